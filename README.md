@@ -1,0 +1,2 @@
+# recurrences
+Rewrites a formula in a stepping variable as a chain of recurrences, so that each next value costs a few additions or multiplications.
