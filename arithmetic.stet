@@ -1,0 +1,74 @@
+// What the package needs of a number type, and how std's numbers provide it.
+
+import big
+
+// A type of number that formulas can be written over.
+//
+// Its arithmetic is *exact* if `plus` and `times` obey the usual laws of a commutative ring, and
+// the other members keep the laws in their comments. Only the first three have to be given.
+pub trait Arithmetic: Owned + Copy + Equal + Shown {
+  from_int(n: Int) -> Self
+  plus(self, other: Self) -> Self
+  times(self, other: Self) -> Self
+
+  // Returns the one number that gives this one when it's multiplied by `divisor`, or none if there
+  // isn't exactly one.
+  divided_by(self, divisor: Self) -> Self? {
+    if divisor == Self.from_int(1) { self } else { none }
+  }
+
+  // Returns this number to a power, or none if the type has no such number. Wherever the powers
+  // `a` and `b` exist, the power `a + b` has to exist too, and be their product.
+  raised_to(self, _exponent: Self) -> Self? { none }
+
+  // Whether dividing by any number but zero has an answer. If so, a divisor that's the same along
+  // a row is inverted once for the row.
+  const is_field: Bool = false
+}
+
+F64 is Arithmetic {
+  is_field = true
+
+  fn from_int(n: Int) -> F64 { F64(n) }
+  fn plus(self, other: F64) -> F64 { self + other }
+  fn times(self, other: F64) -> F64 { self * other }
+
+  fn divided_by(self, divisor: F64) -> F64? {
+    if divisor == 0.0 { none } else { self / divisor }
+  }
+
+  fn raised_to(self, exponent: F64) -> F64? {
+    power = @pow(exponent)
+    if power.is_nan() or (self == 0.0 and exponent < 0.0) { none } else { power }
+  }
+}
+
+big.Integer is Arithmetic {
+  fn from_int(n: Int) -> big.Integer { big.Integer.from_int(n) }
+  fn plus(self, other: big.Integer) -> big.Integer { @add(other) }
+  fn times(self, other: big.Integer) -> big.Integer { @mul(other) }
+
+  fn divided_by(self, divisor: big.Integer) -> big.Integer? {
+    division = try @div_rem_truncated(divisor)
+    if division.remainder.is_zero() { division.quotient } else { none }
+  }
+
+  fn raised_to(self, exponent: big.Integer) -> big.Integer? {
+    is_unit = @magnitude == big.Nat.from_u64(1)
+    if exponent.negative and not is_unit { none } else { integer_power(self, exponent.magnitude) }
+  }
+}
+
+pub fn integer_power(base: big.Integer, exponent: big.Nat) -> big.Integer {
+  if exponent.is_zero() { return big.Integer.from_int(1) }
+
+  // The powers of -1, 0 and 1 stay small, however large the exponent is.
+  if base.magnitude.bit_length() <= 1 {
+    return if exponent.is_odd() { base } else { base.abs() }
+  }
+
+  count = exponent.to_integer().to_int() else power_is_too_large()
+  base.pow(Size.of(count) else power_is_too_large())
+}
+
+fn power_is_too_large() -> never { panic("this power has more digits than memory can hold") }
