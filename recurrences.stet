@@ -4,5 +4,7 @@
 pub module
 
 import ./arithmetic
+import ./fraction
 
 pub trait Arithmetic = arithmetic.Arithmetic
+pub type Fraction = fraction.Fraction

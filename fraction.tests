@@ -1,0 +1,20 @@
+test "a fraction is kept in lowest terms" {
+  expect Fraction(6, -4) == Fraction(-3, 2)
+  expect "{Fraction(6, -4)} {Fraction(8, 4)} {Fraction(0, -5)}" == "-3/2 2 0"
+  expect Fraction.of(Integer.from_int(1), Integer.from_int(0)) is none
+}
+
+test "fractions follow the school rules" (a: i16, b: i16, c: i16, d: i16) {
+  if b == 0 or d == 0 { return }
+  (left, right) = (Fraction(a, b), Fraction(c, d))
+  expect left.plus(right) == Fraction(Int(a) * d + Int(c) * b, Int(b) * d)
+  expect left.times(right) == Fraction(Int(a) * c, Int(b) * d)
+  expect left.divided_by(right) == if c == 0 { none } else { Fraction(Int(a) * d, Int(b) * c) }
+}
+
+test "a fraction has whole powers" {
+  expect Fraction(-2, 3).raised_to(Fraction(-3)) == Fraction(-27, 8)
+  expect Fraction(0).raised_to(Fraction(0)) == Fraction(1)
+  expect Fraction(0).raised_to(Fraction(-1)) is none
+  expect Fraction(4).raised_to(Fraction(1, 2)) is none
+}
