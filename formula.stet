@@ -1,0 +1,164 @@
+// Expression trees, with the direct evaluation that says what they mean.
+
+import ./arithmetic { Arithmetic }
+
+// Formulas share their parts, so copying one is cheap.
+pub type Formula<N: Arithmetic> =
+  | constant(N)
+  | variable(Text)
+  | sum(Frozen<Formula<N>>, Frozen<Formula<N>>)
+  | difference(Frozen<Formula<N>>, Frozen<Formula<N>>)
+  | product(Frozen<Formula<N>>, Frozen<Formula<N>>)
+  | quotient(Frozen<Formula<N>>, Frozen<Formula<N>>)
+  | power(Frozen<Formula<N>>, Size)
+  | exponential(N, Frozen<Formula<N>>)
+  | call(Function<N>, Frozen<List<Formula<N>>>)
+
+// A function of the user's. It returns none where it has no value.
+pub data Function<N: Arithmetic> { name: Text, apply: fn([N]) -> N? }
+
+// The formula has a variable that wasn't given a value or an axis.
+pub data UnknownVariable { name: Text }
+
+UnknownVariable is Shown {
+  fn text(self) -> Text { "the formula's variable {@name} has no value or axis" }
+}
+
+pub fn Formula.whole(n: Int) -> Formula<N> { :constant(N.from_int(n)) }
+
+pub fn Formula.plus(self, other: Formula<N>) -> Formula<N> {
+  :sum(Frozen.of(self), Frozen.of(other))
+}
+
+pub fn Formula.minus(self, other: Formula<N>) -> Formula<N> {
+  :difference(Frozen.of(self), Frozen.of(other))
+}
+
+pub fn Formula.times(self, other: Formula<N>) -> Formula<N> {
+  :product(Frozen.of(self), Frozen.of(other))
+}
+
+pub fn Formula.over(self, divisor: Formula<N>) -> Formula<N> {
+  :quotient(Frozen.of(self), Frozen.of(divisor))
+}
+
+pub fn Formula.negated(self) -> Formula<N> { Formula<N>.whole(-1).times(self) }
+
+// Returns this formula to a fixed power. Any number to the power 0 is 1.
+pub fn Formula.to_the(self, exponent: Size) -> Formula<N> { :power(Frozen.of(self), exponent) }
+
+// Returns a fixed base to the power of this formula.
+pub fn Formula.as_exponent_of(self, take base: N) -> Formula<N> {
+  :exponential(base, Frozen.of(self))
+}
+
+// Returns a function of this formula, such as its sine. The name is only for display.
+pub fn Formula.through(self, name: Str, take function: fn(N) -> N?) -> Formula<N> {
+  Formula<N>.call_of(name, apply_to_first(_, function), [self])
+}
+
+// Returns a function of any number of formulas, which is given their values in order.
+pub fn Formula.call_of(
+  name: Str,
+  take apply: fn([N]) -> N?,
+  take arguments: List<Formula<N>>,
+) -> Formula<N> {
+  :call(Function { name, apply }, Frozen.of(arguments))
+}
+
+fn apply_to_first<N: Arithmetic>(arguments: [N], function: fn(N) -> N?) -> N? {
+  function(arguments[0])
+}
+
+// Evaluates the formula directly, where each variable has the value that's paired with its name.
+// Returns none if any part of it has no value there.
+pub fn Formula.evaluate(self, point: [(Str, N)]) -> N? fails UnknownVariable {
+  match self {
+    :constant(number) => number
+    :variable(name) => {
+      (_, value) = point.first_where(pair => pair.0 == name) else fail UnknownVariable { name }
+      value
+    }
+    :sum(a, b) => (try a.evaluate(point)).plus(try b.evaluate(point))
+    :difference(a, b) => (try a.evaluate(point)).plus((try b.evaluate(point)).times(N.from_int(-1)))
+    :product(a, b) => (try a.evaluate(point)).times(try b.evaluate(point))
+    :quotient(a, b) => (try a.evaluate(point)).divided_by(try b.evaluate(point))
+    :power(base, exponent) => whole_power(try base.evaluate(point), exponent)
+    :exponential(base, exponent) => base.raised_to(try exponent.evaluate(point))
+    :call(function, arguments) => {
+      var values = List<N>()
+      for argument in arguments.value { values.push(try argument.evaluate(point)) }
+      function.apply(values)
+    }
+  }
+}
+
+fn whole_power<N: Arithmetic>(base: N, exponent: Size) -> N {
+  if exponent == 0 { return N.from_int(1) }
+  if exponent == 1 { return base }
+  even = whole_power(base.times(base), exponent / 2)
+  if exponent % 2 == 0 { even } else { even.times(base) }
+}
+
+Formula<N: Arithmetic> is Shown {
+  fn text(self) -> Text {
+    var out = ""
+    @write(:sum, edit out)
+    out
+  }
+}
+
+// How tightly a formula's text holds together, from the loosest.
+type Binding = sum | product | power | atom
+
+fn Formula.binding(self) -> Binding {
+  match self {
+    :constant(number) => {
+      if "{number}".bytes.all(byte => byte.is_digit() or byte == '.') { :atom } else { :product }
+    }
+    :sum(_, _) | :difference(_, _) => :sum
+    :product(_, _) | :quotient(_, _) => :product
+    :power(_, _) | :exponential(_, _) => :power
+    :variable(_) | :call(_, _) => :atom
+  }
+}
+
+// Adds the formula's text, in parentheses if it binds more loosely than its place needs.
+fn Formula.write(self, needed: Binding, edit out: Text) {
+  is_wrapped = Int(@binding()) < Int(needed)
+  if is_wrapped { out.add("(") }
+  match self {
+    :constant(number) => out.add("{number}")
+    :variable(name) => out.add(name)
+    :sum(a, b) | :difference(a, b) => {
+      a.write(:sum, edit out)
+      out.add(if self is :sum(_, _) { " + " } else { " - " })
+      b.write(:product, edit out)
+    }
+    :product(a, b) | :quotient(a, b) => {
+      a.write(:product, edit out)
+      out.add(if self is :product(_, _) { " * " } else { " / " })
+      b.write(:power, edit out)
+    }
+    :power(base, exponent) => {
+      base.write(:atom, edit out)
+      out.add("^{exponent}")
+    }
+    :exponential(base, exponent) => {
+      Formula<N>.constant(base).write(:atom, edit out)
+      out.add("^")
+      exponent.write(:atom, edit out)
+    }
+    :call(function, arguments) => {
+      out.add("{function.name}(")
+      for index, argument in arguments.value {
+        if index > 0 { out.add(", ") }
+        argument.write(:sum, edit out)
+      }
+
+      out.add(")")
+    }
+  }
+
+  if is_wrapped { out.add(")") }
+}

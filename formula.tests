@@ -1,0 +1,42 @@
+import ./fraction { Fraction }
+
+type Exact = Formula<Fraction>
+
+fn x() -> Exact { :variable("x") }
+fn y() -> Exact { :variable("y") }
+
+fn root(x: F64) -> F64? {
+  if x < 0.0 { none } else { x.sqrt() }
+}
+
+fn first_minus_second(pair: [F64]) -> F64? { pair[0] - pair[1] }
+
+test "a formula is evaluated at a point" {
+  formula = x().to_the(5).minus(y().as_exponent_of(Fraction(2))).over(x().times(y()).plus(x()))
+  expect formula.evaluate([("x", Fraction(3)), ("y", Fraction(-2))]) == Fraction(-971, 12)
+  expect x().to_the(0).negated().evaluate([("x", Fraction(0))]) == Fraction(-1)
+}
+
+test "the user's functions are called with their arguments in order" {
+  t = Formula<F64>.variable("t")
+  formula = Formula<F64>.call_of("gap", first_minus_second, [t, t.through("root", root)])
+  expect formula.evaluate([("t", 9.0)]) == 6.0
+  expect formula.evaluate([("t", -9.0)]) is none
+  expect "{formula}" == "gap(t, root(t))"
+}
+
+test "a formula has no value where any part of it has none" {
+  pole = Exact.whole(1).over(x())
+  expect Exact.whole(0).times(pole).evaluate([("x", Fraction(0))]) is none
+  expect pole.to_the(0).evaluate([("x", Fraction(0))]) is none
+}
+
+test "a variable without a value is refused" {
+  expect x().plus(y()).evaluate([("x", Fraction(1))]) fails UnknownVariable { name: "y" }
+}
+
+test "a formula is shown with the parentheses that it needs" {
+  expect "{x().minus(y().minus(x())).times(y().to_the(2))}" == "(x - (y - x)) * y^2"
+  expect "{x().over(x().times(y())).plus(x().to_the(2).to_the(3))}" == "x / (x * y) + (x^2)^3"
+  expect "{x().negated().as_exponent_of(Fraction(1, 2))}" == "(1/2)^(-1 * x)"
+}
