@@ -1,9 +1,5 @@
 import ./fraction { Fraction }
-
-type Exact = Formula<Fraction>
-
-fn x() -> Exact { :variable("x") }
-fn y() -> Exact { :variable("y") }
+import ./helpers { Exact, x, y }
 
 fn root(x: F64) -> F64? {
   if x < 0.0 { none } else { x.sqrt() }

@@ -1,0 +1,21 @@
+// Short ways to write the tests' formulas and grids.
+
+import ./formula { Formula }
+import ./fraction { Fraction }
+import ./grid { Axis }
+
+pub type Exact = Formula<Fraction>
+
+pub fn x() -> Exact { :variable("x") }
+pub fn y() -> Exact { :variable("y") }
+pub fn whole(n: Int) -> Exact { Exact.whole(n) }
+
+// Returns f(argument), for a function that the package can't see into.
+pub fn f(argument: Exact) -> Exact { argument.through("f", numerator) }
+
+fn numerator(number: Fraction) -> Fraction? { Fraction.of(number.numerator, Fraction(1).numerator) }
+
+// Returns axes that count from 0.
+pub fn counting(names: [Str]) -> List<Axis<Fraction>> {
+  names.map(name => Axis { name, start: Fraction(0), step: Fraction(1) })
+}

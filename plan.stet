@@ -1,0 +1,162 @@
+// What a stepper does on each axis, as data that a loop optimizer could write code from.
+
+import ./arithmetic { Arithmetic }
+import ./chain { Operator }
+import ./formula { Formula, UnknownVariable }
+import ./grid { Axis }
+import ./term { Action, Algebra, Computation, Term }
+
+// A program over numbered slots, with a level for each axis, from the outermost.
+//
+// To enter a level, load its chains and run its operations in order. To step along an axis, step
+// its level's chains, run its operations, and enter each level inside it.
+pub data Plan<N: Arithmetic> { levels: List<Level<N>>, slot_count: Size, output: Input<N> }
+
+pub data Level<N: Arithmetic> {
+  axis: Axis<N>,
+  recurrences: List<Recurrence<N>> = [],
+  operations: List<Operation<N>> = [],
+}
+
+// A chain whose links are in consecutive slots. They're loaded from constants and outer levels.
+pub data Recurrence<N: Arithmetic> { first_slot: Size, operator: Operator, starts: List<Input<N>> }
+
+pub data Operation<N: Arithmetic> { slot: Size, action: Action<N>, inputs: List<Input<N>> }
+
+pub type Input<N: Arithmetic> = constant(N) | slot(Size)
+
+pub fn plan_for<N: Arithmetic>(formula: Formula<N>, axes: [Axis<N>]) -> Plan<N>
+    fails UnknownVariable {
+  var algebra = Algebra<N>.new()
+  root = convert(formula, axes, edit algebra)
+
+  var layout = Layout<N> { levels: axes.map(axis => Level<N> { axis }), slots: Map() }
+  needed = needed_computations(algebra.computations, root)
+  for index, computation in algebra.computations {
+    if needed[index] { layout.add_operation(index, computation) }
+  }
+
+  output = layout.input_for(root)
+  Plan { levels: layout.levels, slot_count: layout.slot_count, output }
+}
+
+// Converts a formula from its leaves upward.
+fn convert<N: Arithmetic>(formula: Formula<N>, axes: [Axis<N>], edit algebra: Algebra<N>) -> Term<N>
+    fails UnknownVariable {
+  match formula {
+    :constant(number) => :constant(number)
+    :variable(name) => {
+      at = axes.find_where(axis => axis.name == name) else fail UnknownVariable { name }
+      Term<N>.of_links(at, :add, [:constant(axes[at].start), :constant(axes[at].step)])
+    }
+    :sum(a, b) | :product(a, b) => {
+      (left, right) = (convert(a, axes, edit algebra), convert(b, axes, edit algebra))
+      algebra.combine(if formula is :sum(_, _) { :add } else { :multiply }, left, right)
+    }
+    :difference(a, b) => convert(a.plus(b.negated()), axes, edit algebra)
+    :quotient(a, b) => {
+      (dividend, divisor) = (convert(a, axes, edit algebra), convert(b, axes, edit algebra))
+      algebra.direct(:divide, [dividend, divisor], formula)
+    }
+    :power(a, exponent) => {
+      base = convert(a, axes, edit algebra)
+      algebra.power(base, exponent)
+    }
+    :exponential(base, a) => {
+      exponent = convert(a, axes, edit algebra)
+      algebra.direct(:raise(base), [exponent], formula)
+    }
+    :call(function, arguments) => {
+      operands = arguments.value.map(argument => convert(argument, axes, edit algebra))
+      algebra.direct(:call(function), operands, formula)
+    }
+  }
+}
+
+// A direct action is needed even if its value isn't, as in 0 * (1 / x), since the formula has no
+// value where it has none.
+fn needed_computations<N: Arithmetic>(computations: [Computation<N>], root: Term<N>) -> List<Bool> {
+  var needed = computations.map(computation => computation.action is :direct(_, _))
+  mark_needed(root, edit needed)
+  for index, computation in reverse computations {
+    if not needed[index] { continue }
+    for operand in computation.operands { mark_needed(operand, edit needed) }
+  }
+
+  needed
+}
+
+fn mark_needed<N: Arithmetic>(term: Term<N>, edit needed: [Bool]) {
+  match term {
+    :constant(_) => {}
+    :chain(chain) => for link in chain.links { mark_needed(link, edit needed) }
+    :computed(computed) => needed[computed.index] = true
+  }
+}
+
+// A plan that's being built. `slots` has the slot of each computation that's in it so far.
+type Layout<N: Arithmetic> { levels: List<Level<N>>, slots: Map<Size, Size>, slot_count: Size = 0 }
+
+fn Layout.add_operation(edit self, index: Size, computation: Computation<N>) {
+  inputs = computation.operands.map(operand => @input_for(operand))
+  slot = @reserve(1)
+  @slots[index] = slot
+  @levels[computation.axis].operations.push(Operation { slot, action: computation.action, inputs })
+}
+
+// Returns where a term's value is found, and adds the chains that keep it there.
+fn Layout.input_for(edit self, term: Term<N>) -> Input<N> {
+  match term {
+    :constant(number) => :constant(number)
+    :computed(computed) => :slot(@slots.get(computed.index) else panic("operands are placed first"))
+    :chain(chain) => {
+      starts = chain.links.map(link => @input_for(link))
+      first_slot = @reserve(starts.size)
+      recurrence = Recurrence { first_slot, operator: chain.operator, starts }
+      @levels[chain.axis].recurrences.push(recurrence)
+      :slot(first_slot)
+    }
+  }
+}
+
+fn Layout.reserve(edit self, count: Size) -> Size {
+  @slot_count += count
+  @slot_count - count
+}
+
+// Shows a line for each chain and each operation, such as "x: v0 = {0, +, 1, +, 2}".
+Plan<N: Arithmetic> is Shown {
+  fn text(self) -> Text {
+    var out = ""
+    for level in @levels {
+      for recurrence in level.recurrences {
+        links =
+          recurrence.starts.map(start => start.label()).join(", {recurrence.operator.symbol}, ")
+        out.add("{level.axis.name}: v{recurrence.first_slot} = \{{links}}\n")
+      }
+
+      for operation in level.operations {
+        out.add("{level.axis.name}: v{operation.slot} = {operation.label()}\n")
+      }
+    }
+
+    out + "value: {@output.label()}"
+  }
+}
+
+fn Input.label(self) -> Text {
+  match self {
+    :constant(number) => "{number}"
+    :slot(slot) => "v{slot}"
+  }
+}
+
+fn Operation.label(self) -> Text {
+  inputs = @inputs.map(input => input.label())
+  match @action {
+    :join(operator) => inputs.join(" {operator.symbol} ")
+    :direct(:divide, _) => inputs.join(" / ")
+    :direct(:raise(base), _) => "({base})^{inputs[0]}"
+    :direct(:call(function), _) => "{function.name}({inputs.join(", ")})"
+  }
+}
