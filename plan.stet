@@ -25,6 +25,13 @@ pub data Operation<N: Arithmetic> { slot: Size, action: Action<N>, inputs: List<
 
 pub type Input<N: Arithmetic> = constant(N) | slot(Size)
 
+pub fn Input.read_from(self, slots: [N]) -> read N {
+  match self {
+    :constant(number) => number
+    :slot(slot) => slots[slot]
+  }
+}
+
 pub fn plan_for<N: Arithmetic>(formula: Formula<N>, axes: [Axis<N>]) -> Plan<N>
     fails UnknownVariable {
   var algebra = Algebra<N>.new()

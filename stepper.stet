@@ -1,0 +1,100 @@
+// Runs a plan over its grid.
+
+import ./arithmetic { Arithmetic }
+import ./chain
+import ./formula { Formula, UnknownVariable }
+import ./grid { Axis, BadGrid, check_axes }
+import ./plan { Input, Level, Plan, plan_for }
+
+// A formula's value at one point of a grid, and the running values that lead to the next.
+pub type Stepper<N: Arithmetic> {
+  pub readonly plan: Plan<N>,
+  // How many steps have been taken along each axis, from the outermost.
+  pub readonly position: List<Size>,
+  // The contents of the plan's slots.
+  pub readonly running_values: List<N>,
+  // The outermost axis on which an operation has no value. What's inside it waits until it has.
+  undefined_axis: Size?,
+}
+
+pub Stepper is Equal
+
+// Returns a stepper at the first point of a grid, whose axes are listed from the outermost.
+pub fn Stepper.new(formula: Formula<N>, axes: [Axis<N>]) -> Stepper<N>
+    fails BadGrid | UnknownVariable {
+  check_axes(axes)
+  plan = plan_for(formula, axes)
+  running_values = List.filled(plan.slot_count, N.from_int(0))
+  position = List.filled(axes.size, Size(0))
+  var stepper = Stepper { plan, position, running_values, undefined_axis: none }
+  stepper.enter(0)
+  stepper
+}
+
+// Returns the formula's value at this point, or none if it has none here.
+pub fn Stepper.value(self) -> N? {
+  if @undefined_axis is none { @plan.output.read_from(@running_values) } else { none }
+}
+
+// Returns the value that an axis's variable has at this point.
+pub fn Stepper.coordinate(self, axis: Size) -> N {
+  require axis < @position.size
+
+  @plan.levels[axis].axis.at(@position[axis])
+}
+
+// Takes a step along the innermost axis.
+pub fn Stepper.step(edit self) { @step_along(@position.size - 1) }
+
+// Takes a step along an axis, and goes back to the start of the axes inside it, as nested loops do.
+pub fn Stepper.step_along(edit self, axis: Size) {
+  require axis < @position.size
+
+  @position[axis] += 1
+  @position[axis + 1..].fill(0)
+  if @undefined_axis is some(outer) and outer < axis { return }
+
+  @undefined_axis = none
+  for recurrence in @plan.levels[axis].recurrences {
+    end = recurrence.first_slot + recurrence.starts.size
+    chain.step(edit @running_values[recurrence.first_slot..end], recurrence.operator)
+  }
+
+  if @finish_level(axis) { @enter(axis + 1) }
+}
+
+// Sets up the levels from this one inward.
+fn Stepper.enter(edit self, first: Size) {
+  for axis in first..@position.size {
+    load_chains(@plan.levels[axis], edit @running_values)
+    if not @finish_level(axis) { return }
+  }
+}
+
+// Runs a level's operations once its chains are in place. Returns false if one has no value.
+fn Stepper.finish_level(edit self, axis: Size) -> Bool {
+  if run_operations(@plan.levels[axis], edit @running_values) { return true }
+  @undefined_axis = axis
+  false
+}
+
+fn load_chains<N: Arithmetic>(level: Level<N>, edit slots: [N]) {
+  for recurrence in level.recurrences {
+    for at, start in recurrence.starts {
+      slots[recurrence.first_slot + at] = start.read_from(slots)
+    }
+  }
+}
+
+fn run_operations<N: Arithmetic>(level: Level<N>, edit slots: [N]) -> Bool {
+  for operation in level.operations {
+    inputs = operation.inputs
+    slots[operation.slot] = match operation.action {
+      :join(operator) => operator.apply(inputs[0].read_from(slots), inputs[1].read_from(slots))
+      :direct(action, _) =>
+        action.apply(inputs.map(input => input.read_from(slots))) else return false
+    }
+  }
+
+  true
+}

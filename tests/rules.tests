@@ -1,0 +1,44 @@
+// The rules in NOTES.md, on random formulas and grids.
+
+import big { Integer }
+import random
+import recurrences { Arithmetic, Fraction, Stepper }
+import ./model { Word, random_axes, random_formula, value_at }
+
+const formulas_per_seed = 4
+
+// Takes a step along a random axis, and notes where that leads.
+fn wander<N: Arithmetic>(edit rng: random.Rng, edit stepper: Stepper<N>, edit position: [Size]) {
+  axis = if rng.below(2) == 0 { position.size - 1 } else { rng.below(position.size) }
+  stepper.step_along(axis)
+  position[axis] += 1
+  for inner in axis + 1..position.size { position[inner] = 0 }
+}
+
+fn expect_steps_match_the_model<N: Arithmetic>(seed: u64, depth: Int) {
+  var rng = random.new(seed)
+  for _ in 0..formulas_per_seed {
+    axes = random_axes<N>(edit rng)
+    formula = random_formula(edit rng, axes, depth)
+    var stepper = Stepper(formula, axes), position = List.filled(axes.size, Size(0))
+    for _ in 0..12 {
+      expected = value_at(formula, axes, position)
+      expect (formula, position, stepper.value()) == (formula, stepper.position, expected)
+      point = List.filled_by(axes.size, at => (axes[at].name[..], stepper.coordinate(at)))
+      expect formula.evaluate(point) == expected
+      wander(edit rng, edit stepper, edit position)
+    }
+  }
+}
+
+test "every step equals direct evaluation, in integers" (seed: u64) {
+  expect_steps_match_the_model<Integer>(seed, 3)
+}
+
+test "every step equals direct evaluation, in fractions" (seed: u64) {
+  expect_steps_match_the_model<Fraction>(seed, 3)
+}
+
+test "every step equals direct evaluation, in a user's type" (seed: u64) {
+  expect_steps_match_the_model<Word>(seed, 5)
+}
