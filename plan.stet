@@ -131,6 +131,51 @@ fn Layout.reserve(edit self, count: Size) -> Size {
   @slot_count - count
 }
 
+// The work of one step. A direct evaluation is a division, a power or a call of a user's function.
+pub data Cost { additions: Size = 0, multiplications: Size = 0, direct_evaluations: Size = 0 }
+
+// A part of the formula whose outermost operation is evaluated afresh at each step along `axis`, or
+// along an axis outside it. Its operands are still kept as running values where they can be.
+pub data DirectPart<N: Arithmetic> { formula: Formula<N>, axis: Size }
+
+pub fn Plan.cost_along(self, axis: Size) -> Cost {
+  require axis < @levels.size
+
+  var cost = Cost {}
+  for recurrence in @levels[axis].recurrences {
+    cost.count(recurrence.operator, recurrence.starts.size - 1)
+  }
+
+  for level in @levels[axis..] {
+    for operation in level.operations {
+      match operation.action {
+        :join(operator) => cost.count(operator, 1)
+        :direct(_, _) => cost.direct_evaluations += 1
+      }
+    }
+  }
+
+  cost
+}
+
+fn Cost.count(edit self, operator: Operator, times: Size) {
+  match operator {
+    :add => @additions += times
+    :multiply => @multiplications += times
+  }
+}
+
+pub fn Plan.direct_parts(self) -> List<DirectPart<N>> {
+  var parts = List<DirectPart<N>>()
+  for axis, level in @levels {
+    for operation in level.operations {
+      if operation.action is :direct(_, formula) { parts.push(DirectPart { formula, axis }) }
+    }
+  }
+
+  parts
+}
+
 // Shows a line for each chain and each operation, such as "x: v0 = {0, +, 1, +, 2}".
 Plan<N: Arithmetic> is Shown {
   fn text(self) -> Text {

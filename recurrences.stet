@@ -22,6 +22,10 @@ pub type Function<N: Arithmetic> = formula.Function<N>
 pub type Axis<N: Arithmetic> = grid.Axis<N>
 pub type Stepper<N: Arithmetic> = stepper.Stepper<N>
 
+// What a stepper reports about its work.
+pub type Cost = plan.Cost
+pub type DirectPart<N: Arithmetic> = plan.DirectPart<N>
+
 // Why a stepper can't be made.
 pub type BadGrid = grid.BadGrid
 pub type UnknownVariable = formula.UnknownVariable

@@ -4,7 +4,7 @@ import ./arithmetic { Arithmetic }
 import ./chain
 import ./formula { Formula, UnknownVariable }
 import ./grid { Axis, BadGrid, check_axes }
-import ./plan { Input, Level, Plan, plan_for }
+import ./plan { Cost, DirectPart, Level, Plan, plan_for }
 
 // A formula's value at one point of a grid, and the running values that lead to the next.
 pub type Stepper<N: Arithmetic> {
@@ -42,6 +42,20 @@ pub fn Stepper.coordinate(self, axis: Size) -> N {
 
   @plan.levels[axis].axis.at(@position[axis])
 }
+
+// Returns the work that `step` does. It does less where the formula has no value.
+pub fn Stepper.cost(self) -> Cost { @cost_along(@position.size - 1) }
+
+// Returns the work that `step_along` does, including setting up the axes inside this one.
+pub fn Stepper.cost_along(self, axis: Size) -> Cost {
+  require axis < @position.size
+
+  @plan.cost_along(axis)
+}
+
+// Returns the parts of the formula that still need direct evaluation. If there are none, every step
+// is made of additions and multiplications alone.
+pub fn Stepper.direct_parts(self) -> List<DirectPart<N>> { @plan.direct_parts() }
 
 // Takes a step along the innermost axis.
 pub fn Stepper.step(edit self) { @step_along(@position.size - 1) }

@@ -1,5 +1,5 @@
 import ./fraction { Fraction }
-import ./helpers { counting, whole, x, y }
+import ./helpers { counting, f, whole, x, y }
 
 // Returns the next few values along the innermost axis, with a dash where there's none.
 fn row(edit stepper: Stepper<Fraction>, count: Size) -> Text {
@@ -30,4 +30,12 @@ test "a new row starts from its first point, even after a row that has no values
 test "a bad grid is refused" {
   expect Stepper(whole(1), counting([])) fails BadGrid.no_axes
   expect Stepper(whole(0).times(y()), counting(["x"])) fails UnknownVariable { name: "y" }
+}
+
+test "the parts that are evaluated directly are listed with their axes" {
+  stepper = Stepper(f(y()).times(f(whole(1).over(x()))), counting(["y", "x"]))
+  expect stepper.direct_parts().map(part => "{part.formula} on {part.axis}")
+    == ["f(y) on 0", "1 / x on 1", "f(1 / x) on 1"]
+  expect stepper.cost() == Cost { additions: 1, multiplications: 1, direct_evaluations: 2 }
+  expect stepper.cost_along(0) == Cost { additions: 1, multiplications: 1, direct_evaluations: 3 }
 }
