@@ -28,3 +28,23 @@ test "a part that may have no value is kept, though its value isn't used" {
 test "every variable needs an axis" {
   expect lines_of(x().plus(y()), ["x"]) fails UnknownVariable { name: "y" }
 }
+
+test "a polynomial becomes one chain of its differences" {
+  cubic = x().to_the(3).minus(whole(2).times(x())).plus(whole(5))
+  expect lines_of(cubic, ["x"]) == [`x: v0 = {5, +, -1, +, 6, +, 6}`, "value: v0"]
+}
+
+test "terms that cancel cost nothing" {
+  expect lines_of(x().plus(whole(1)).to_the(2).minus(x().to_the(2)), ["x"])
+    == [`x: v0 = {1, +, 2}`, "value: v0"]
+}
+
+test "on a nested grid, a row's chain starts from chains of the outer axis" {
+  expect lines_of(x().plus(y()).to_the(2), ["y", "x"])
+    == [`y: v0 = {0, +, 1, +, 2}`, `y: v3 = {1, +, 2}`, `x: v5 = {v0, +, v3, +, 2}`, "value: v5"]
+}
+
+test "a coefficient that needs direct evaluation is worked out once for each row" {
+  expect lines_of(f(y()).times(x()).plus(whole(7)), ["y", "x"])
+    == [`y: v0 = {0, +, 1}`, "y: v2 = f(v0)", `x: v3 = {7, +, v2}`, "value: v3"]
+}

@@ -53,6 +53,13 @@ fn Term.axis(self) -> Int {
   }
 }
 
+// Returns the term's links as a chain along `axis`, if it is one. A term that doesn't depend on the
+// axis is a chain of one link, with either operator.
+fn Term.links(self, axis: Int, operator: Operator) -> List<Term<N>>? {
+  if @axis() < axis { return [self] }
+  if self is :chain(chain) and chain.operator == operator { chain.links } else { none }
+}
+
 // A computation's operands only refer to the computations before it.
 pub type Algebra<N: Arithmetic> { pub readonly computations: List<Computation<N>> }
 
@@ -64,7 +71,59 @@ pub fn Algebra.combine(edit self, operator: Operator, a: Term<N>, b: Term<N>) ->
     return :constant(operator.apply(left, right))
   }
 
+  if operator == :multiply and (a.is_whole(0) or b.is_whole(0)) { return Term<N>.whole(0) }
+
+  axis = Size(max(a.axis(), b.axis()))
+  if a.links(axis, operator) is some(left) and b.links(axis, operator) is some(right) {
+    return Term<N>.of_links(axis, operator, @link_by_link(operator, left, right))
+  }
+
+  if operator == :multiply
+      and a.links(axis, :add) is some(left)
+      and b.links(axis, :add) is some(right) {
+    return Term<N>.of_links(axis, :add, @polynomial_product(left, right))
+  }
+
   @join(operator, a, b)
+}
+
+// {a, +, b} + {c, +, d} is {a + c, +, b + d}, and the same goes for multiplication.
+fn Algebra.link_by_link(
+  edit self,
+  operator: Operator,
+  a: [Term<N>],
+  b: [Term<N>],
+) -> List<Term<N>> {
+  (shorter, longer) = if a.size < b.size { (a, b) } else { (b, a) }
+  var links = List<Term<N>>()
+  for at, link in shorter { links.push(@combine(operator, link, longer[at])) }
+  links.extend(longer[shorter.size..])
+  links
+}
+
+// Multiplies two chains of sums, by Leibniz's rule for differences: link j + k of the product gets
+// C(j + k, j) times link j of `a`, times what link k of `b` is after j steps.
+fn Algebra.polynomial_product(edit self, a: [Term<N>], b: [Term<N>]) -> List<Term<N>> {
+  require a.size > 0, b.size > 0
+
+  var links = List.filled(a.size + b.size - 1, Term<N>.whole(0))
+  var stepped = copy b, weights = List.filled(b.size, N.from_int(1))
+  for j, link in a {
+    if j > 0 {
+      for k in 1..b.size {
+        stepped[k - 1] = @combine(:add, stepped[k - 1], stepped[k])
+        weights[k] = weights[k].plus(weights[k - 1])
+      }
+    }
+
+    for k in 0..b.size {
+      weighted = @combine(:multiply, :constant(weights[k]), link)
+      product = @combine(:multiply, weighted, stepped[k])
+      links[j + k] = @combine(:add, links[j + k], product)
+    }
+  }
+
+  links
 }
 
 pub fn Algebra.power(edit self, base: Term<N>, exponent: Size) -> Term<N> {

@@ -96,6 +96,33 @@ pub fn random_formula<N: Arithmetic>(edit rng: Rng, axes: [Axis<N>], depth: Int)
   }
 }
 
+// Returns a polynomial in x, with its degree as it's written. Its coefficients are any formulas of
+// the outer axes.
+pub fn random_polynomial<N: Arithmetic>(
+  edit rng: Rng,
+  axes: [Axis<N>],
+  depth: Int,
+) -> (Formula<N>, Int) {
+  outer = axes[..axes.size - 1]
+  if depth == 0 {
+    if rng.below(2) == 0 { return (:variable("x"), 1) }
+    if outer.is_empty() { return (:constant(random_number<N>(edit rng)), 0) }
+    return (random_formula(edit rng, outer, 1), 0)
+  }
+
+  (a, a_degree) = random_polynomial(edit rng, axes, depth - 1)
+  (b, b_degree) = random_polynomial(edit rng, axes, rng.below(depth))
+  match rng.below(6) {
+    0 => (a.plus(b), max(a_degree, b_degree))
+    1 => (a.minus(b), max(a_degree, b_degree))
+    2..=4 => (a.times(b), a_degree + b_degree)
+    else => {
+      exponent = rng.below(4)
+      (a.to_the(exponent), a_degree * exponent)
+    }
+  }
+}
+
 fn random_leaf<N: Arithmetic>(edit rng: Rng, axes: [Axis<N>]) -> Formula<N> {
   if rng.below(3) == 0 {
     :constant(random_number<N>(edit rng))

@@ -2,8 +2,8 @@
 
 import big { Integer }
 import random
-import recurrences { Arithmetic, Fraction, Stepper }
-import ./model { Word, random_axes, random_formula, value_at }
+import recurrences { Arithmetic, Cost, Fraction, Stepper }
+import ./model { Word, random_axes, random_formula, random_polynomial, value_at }
 
 const formulas_per_seed = 4
 
@@ -41,4 +41,23 @@ test "every step equals direct evaluation, in fractions" (seed: u64) {
 
 test "every step equals direct evaluation, in a user's type" (seed: u64) {
   expect_steps_match_the_model<Word>(seed, 5)
+}
+
+fn expect_cost_within_degree<N: Arithmetic>(seed: u64) {
+  var rng = random.new(seed)
+  axes = random_axes<N>(edit rng)
+  (polynomial, degree) = random_polynomial(edit rng, axes, 3)
+  var stepper = Stepper(polynomial, axes), position = List.filled(axes.size, Size(0))
+  cost = stepper.cost()
+  expect cost.additions <= degree and cost == Cost { additions: cost.additions }
+  for _ in 0..12 {
+    expect stepper.value() == value_at(polynomial, axes, position)
+    wander(edit rng, edit stepper, edit position)
+  }
+}
+
+test "a polynomial takes no more additions than its degree, and nothing else" (seed: u64) {
+  expect_cost_within_degree<Integer>(seed)
+  expect_cost_within_degree<Fraction>(seed)
+  expect_cost_within_degree<Word>(seed)
 }
