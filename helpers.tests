@@ -10,6 +10,8 @@ pub fn x() -> Exact { :variable("x") }
 pub fn y() -> Exact { :variable("y") }
 pub fn whole(n: Int) -> Exact { Exact.whole(n) }
 
+pub fn two_to(exponent: Exact) -> Exact { exponent.as_exponent_of(Fraction(2)) }
+
 // Returns f(argument), for a function that the package can't see into.
 pub fn f(argument: Exact) -> Exact { argument.through("f", numerator) }
 

@@ -71,7 +71,7 @@ fn convert<N: Arithmetic>(formula: Formula<N>, axes: [Axis<N>], edit algebra: Al
     }
     :exponential(base, a) => {
       exponent = convert(a, axes, edit algebra)
-      algebra.direct(:raise(base), [exponent], formula)
+      algebra.exponential(base, exponent, formula)
     }
     :call(function, arguments) => {
       operands = arguments.value.map(argument => convert(argument, axes, edit algebra))

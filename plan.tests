@@ -1,4 +1,5 @@
-import ./helpers { Exact, counting, f, whole, x, y }
+import ./fraction { Fraction }
+import ./helpers { Exact, counting, f, two_to, whole, x, y }
 
 fn lines_of(formula: Exact, names: [Str]) -> List<Text> {
   "{plan_for(formula, counting(names))}".lines().map(line => Text(line))
@@ -47,4 +48,25 @@ test "on a nested grid, a row's chain starts from chains of the outer axis" {
 test "a coefficient that needs direct evaluation is worked out once for each row" {
   expect lines_of(f(y()).times(x()).plus(whole(7)), ["y", "x"])
     == [`y: v0 = {0, +, 1}`, "y: v2 = f(v0)", `x: v3 = {7, +, v2}`, "value: v3"]
+}
+
+test "exponentials of polynomials multiply into one chain of products" {
+  formula = whole(5).times(two_to(x().to_the(2))).times(x().negated().as_exponent_of(Fraction(3)))
+  expect lines_of(formula, ["x"]) == [`x: v0 = {5, *, 2/3, *, 4}`, "value: v0"]
+}
+
+test "an exponential on a nested grid gets its ratio from the outer axis" {
+  expect lines_of(two_to(x().times(y())), ["y", "x"])
+    == [`y: v0 = {1, *, 2}`, `x: v2 = {1, *, v0}`, "value: v2"]
+}
+
+test "a polynomial times an exponential is two chains and a multiplication" {
+  expect lines_of(x().times(two_to(x())), ["x"]).size == 4
+  expect plan_for(x().times(two_to(x())), counting(["x"])).cost_along(0)
+    == Cost { additions: 1, multiplications: 2 }
+}
+
+test "a tower of exponentials is evaluated directly" {
+  expect lines_of(two_to(two_to(x())), ["x"])
+    == [`x: v0 = {1, *, 2}`, "x: v2 = (2)^v0", "value: v2"]
 }

@@ -1,8 +1,9 @@
+import big { Integer }
 import ./fraction { Fraction }
 import ./helpers { counting, f, whole, x, y }
 
 // Returns the next few values along the innermost axis, with a dash where there's none.
-fn row(edit stepper: Stepper<Fraction>, count: Size) -> Text {
+fn row<N: Arithmetic>(edit stepper: Stepper<N>, count: Size) -> Text {
   var cells = List<Text>()
   for _ in 0..count {
     cells.push(stepper.value().map(value => "{value}") else "-")
@@ -38,4 +39,15 @@ test "the parts that are evaluated directly are listed with their axes" {
     == ["f(y) on 0", "1 / x on 1", "f(1 / x) on 1"]
   expect stepper.cost() == Cost { additions: 1, multiplications: 1, direct_evaluations: 2 }
   expect stepper.cost_along(0) == Cost { additions: 1, multiplications: 1, direct_evaluations: 3 }
+}
+
+fn integers_from(start: Int, step: Int) -> List<Axis<Integer>> {
+  [Axis { name: "x", start: Integer.from_int(start), step: Integer.from_int(step) }]
+}
+
+test "an exponential whose ratio isn't in the number type is evaluated directly" {
+  halving = Formula<Integer>.variable("x").as_exponent_of(Integer.from_int(2))
+  var stepper = Stepper(halving, integers_from(3, -1))
+  expect row(edit stepper, 5) == "8 4 2 1 -"
+  expect stepper.direct_parts().map(part => part.formula) == [halving]
 }

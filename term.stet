@@ -134,6 +134,25 @@ pub fn Algebra.power(edit self, base: Term<N>, exponent: Size) -> Term<N> {
   if exponent % 2 == 0 { even } else { @combine(:multiply, even, base) }
 }
 
+// Returns `base` to the power `exponent`, which is the formula `part`.
+pub fn Algebra.exponential(edit self, base: N, exponent: Term<N>, part: Formula<N>) -> Term<N> {
+  exponential_chain(base, exponent) else @direct(:raise(base), [exponent], part)
+}
+
+// b^{c, +, d} is {b^c, *, b^d}. Returns none unless all of those powers are known to exist, since
+// the formula may still have values: 2^(9 - x) starts with ten integers, though 2^-1 isn't one.
+fn exponential_chain<N: Arithmetic>(base: N, exponent: Term<N>) -> Term<N>? {
+  match exponent {
+    :constant(number) => :constant(try base.raised_to(number))
+    :chain(chain) if chain.operator == :add => {
+      var links = List<Term<N>>()
+      for link in chain.links { links.push(try exponential_chain(base, link)) }
+      Term<N>.of_links(chain.axis, :multiply, links)
+    }
+    :chain(_) | :computed(_) => none
+  }
+}
+
 // Returns a term that evaluates `part` afresh each time, unless its value is known now.
 pub fn Algebra.direct(
   edit self,
