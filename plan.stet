@@ -63,7 +63,7 @@ fn convert<N: Arithmetic>(formula: Formula<N>, axes: [Axis<N>], edit algebra: Al
     :difference(a, b) => convert(a.plus(b.negated()), axes, edit algebra)
     :quotient(a, b) => {
       (dividend, divisor) = (convert(a, axes, edit algebra), convert(b, axes, edit algebra))
-      algebra.direct(:divide, [dividend, divisor], formula)
+      algebra.quotient(dividend, divisor, a, b)
     }
     :power(a, exponent) => {
       base = convert(a, axes, edit algebra)

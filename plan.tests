@@ -70,3 +70,16 @@ test "a tower of exponentials is evaluated directly" {
   expect lines_of(two_to(two_to(x())), ["x"])
     == [`x: v0 = {1, *, 2}`, "x: v2 = (2)^v0", "value: v2"]
 }
+
+test "dividing by a constant or an exponential needs no division at a step" {
+  expect lines_of(x().to_the(2).over(whole(4)), ["x"])
+    == [`x: v0 = {0, +, 1/4, +, 1/2}`, "value: v0"]
+  expect lines_of(whole(3).over(two_to(x())), ["x"]) == [`x: v0 = {3, *, 1/2}`, "value: v0"]
+  expect plan_for(x().over(two_to(x())), counting(["x"])).direct_parts().is_empty()
+}
+
+test "a divisor that's the same along a row is inverted once for the row" {
+  plan = plan_for(x().to_the(2).over(y()).plus(x()), counting(["y", "x"]))
+  expect plan.cost_along(1) == Cost { additions: 2 }
+  expect plan.direct_parts() == [DirectPart { formula: whole(1).over(y()), axis: 0 }]
+}

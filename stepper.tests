@@ -51,3 +51,20 @@ test "an exponential whose ratio isn't in the number type is evaluated directly"
   expect row(edit stepper, 5) == "8 4 2 1 -"
   expect stepper.direct_parts().map(part => part.formula) == [halving]
 }
+
+test "a quotient of integers is a chain if it's whole at every step" {
+  n = Formula<Integer>.variable("x")
+  two = Formula<Integer>.whole(2)
+  var triangles = Stepper(n.times(n).plus(n).over(two), integers_from(0, 1))
+  expect row(edit triangles, 5) == "0 1 3 6 10" and triangles.cost() == Cost { additions: 2 }
+
+  var halves = Stepper(n.over(two), integers_from(0, 1))
+  expect row(edit halves, 5) == "0 - 1 - 2"
+}
+
+test "a formula that always divides by zero has no values" {
+  var stepper = Stepper(each(x(), whole(0)).over(x().minus(x())), counting(["y", "x"]))
+  expect row(edit stepper, 2) == "- -"
+  stepper.step_along(0)
+  expect row(edit stepper, 2) == "- -"
+}

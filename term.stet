@@ -134,6 +134,49 @@ pub fn Algebra.power(edit self, base: Term<N>, exponent: Size) -> Term<N> {
   if exponent % 2 == 0 { even } else { @combine(:multiply, even, base) }
 }
 
+// Returns `a` divided by `b`, which are the terms for the formulas `dividend` and `divisor`.
+pub fn Algebra.quotient(
+  edit self,
+  a: Term<N>,
+  b: Term<N>,
+  dividend: Formula<N>,
+  divisor: Formula<N>,
+) -> Term<N> {
+  if quotient_chain(a, b) is some(quotient) { return quotient }
+
+  one = Term<N>.whole(1)
+  if quotient_chain(one, b) is some(inverse) { return @combine(:multiply, a, inverse) }
+  if N.is_field and b.axis() < a.axis() {
+    inverse = @direct(:divide, [one, b], Formula<N>.whole(1).over(divisor))
+    return @combine(:multiply, a, inverse)
+  }
+
+  @direct(:divide, [a, b], dividend.over(divisor))
+}
+
+// Divides link by link. Returns none unless that's known to be exact at every point.
+fn quotient_chain<N: Arithmetic>(a: Term<N>, b: Term<N>) -> Term<N>? {
+  if b.is_whole(1) { return a }
+  if a is :constant(left) and b is :constant(right) { return :constant(try left.divided_by(right)) }
+
+  axis = Size(max(a.axis(), b.axis()))
+  var links = List<Term<N>>()
+
+  // {c, +, d} / b is {c / b, +, d / b}.
+  if b.axis() < axis and a.links(axis, :add) is some(addends) {
+    for addend in addends { links.push(try quotient_chain(addend, b)) }
+    return Term<N>.of_links(axis, :add, links)
+  }
+
+  // {c, *, d} / {e, *, f} is {c / e, *, d / f}.
+  var top = try a.links(axis, :multiply), bottom = try b.links(axis, :multiply)
+  size = max(top.size, bottom.size)
+  top.grow_to(size, Term<N>.whole(1))
+  bottom.grow_to(size, Term<N>.whole(1))
+  for at in 0..size { links.push(try quotient_chain(top[at], bottom[at])) }
+  Term<N>.of_links(axis, :multiply, links)
+}
+
 // Returns `base` to the power `exponent`, which is the formula `part`.
 pub fn Algebra.exponential(edit self, base: N, exponent: Term<N>, part: Formula<N>) -> Term<N> {
   exponential_chain(base, exponent) else @direct(:raise(base), [exponent], part)
