@@ -83,3 +83,13 @@ test "a divisor that's the same along a row is inverted once for the row" {
   expect plan.cost_along(1) == Cost { additions: 2 }
   expect plan.direct_parts() == [DirectPart { formula: whole(1).over(y()), axis: 0 }]
 }
+
+test "chains are merged across a part that's evaluated directly" {
+  sum = x().to_the(2).plus(f(x())).plus(x()).plus(whole(1))
+  expect lines_of(sum, ["x"])[1] == `x: v3 = {1, +, 2, +, 2}`
+  expect plan_for(sum, counting(["x"])).cost_along(0)
+    == Cost { additions: 4, direct_evaluations: 1 }
+
+  product = two_to(x()).times(f(x())).over(two_to(x()))
+  expect lines_of(product, ["x"]) == [`x: v0 = {0, +, 1}`, "x: v2 = f(v0)", "value: v2"]
+}

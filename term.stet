@@ -84,7 +84,26 @@ pub fn Algebra.combine(edit self, operator: Operator, a: Term<N>, b: Term<N>) ->
     return Term<N>.of_links(axis, :add, @polynomial_product(left, right))
   }
 
-  @join(operator, a, b)
+  // Chains are gathered on the left, so x^2 + f(x) + x has one chain for x^2 + x.
+  (a_chain, a_rest) = @split(a, axis, operator)
+  (b_chain, b_rest) = @split(b, axis, operator)
+  chains = @combine(operator, a_chain, b_chain)
+  rest = @join(operator, a_rest, b_rest)
+  @join(operator, chains, rest)
+}
+
+// Takes a term apart into a chain with this operator, and the rest that it's joined to.
+fn Algebra.split(self, term: Term<N>, axis: Size, operator: Operator) -> (Term<N>, Term<N>) {
+  nothing = Term<N>.whole(operator.identity)
+  if term.links(axis, operator) is not none { return (term, nothing) }
+  if term is :computed(computed) {
+    computation = @computations[computed.index]
+    if computation.action == :join(operator) and computation.operands is [left, right] {
+      if left.links(axis, operator) is not none { return (left, right) }
+    }
+  }
+
+  (nothing, term)
 }
 
 // {a, +, b} + {c, +, d} is {a + c, +, b + d}, and the same goes for multiplication.
