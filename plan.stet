@@ -21,6 +21,9 @@ pub data Level<N: Arithmetic> {
 // A chain whose links are in consecutive slots. They're loaded from constants and outer levels.
 pub data Recurrence<N: Arithmetic> { first_slot: Size, operator: Operator, starts: List<Input<N>> }
 
+// Returns the slot after the chain's last.
+pub fn Recurrence.end_slot(self) -> Size { @first_slot + @starts.size }
+
 pub data Operation<N: Arithmetic> { slot: Size, action: Action<N>, inputs: List<Input<N>> }
 
 pub type Input<N: Arithmetic> = constant(N) | slot(Size)

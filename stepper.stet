@@ -69,18 +69,28 @@ pub fn Stepper.step_along(edit self, axis: Size) {
   if @undefined_axis is some(outer) and outer < axis { return }
 
   @undefined_axis = none
-  for recurrence in @plan.levels[axis].recurrences {
-    end = recurrence.first_slot + recurrence.starts.size
-    chain.step(edit @running_values[recurrence.first_slot..end], recurrence.operator)
-  }
-
+  step_chains(@plan.levels[axis], edit @running_values)
   if @finish_level(axis) { @enter(axis + 1) }
 }
 
-// Sets up the levels from this one inward.
+// Goes to any position, forward or back, which is a count of steps for each axis. With exact
+// numbers, that leaves the stepper equal to one that stepped there.
+pub fn Stepper.jump_to(edit self, position: [Size]) {
+  require position.size == @position.size
+
+  @position = position
+  @undefined_axis = none
+  @enter(0)
+}
+
+// Sets up the levels from this one inward, each at its position.
 fn Stepper.enter(edit self, first: Size) {
   for axis in first..@position.size {
     load_chains(@plan.levels[axis], edit @running_values)
+    if @position[axis] > 0 {
+      jump_chains(@plan.levels[axis], edit @running_values, @position[axis])
+    }
+
     if not @finish_level(axis) { return }
   }
 }
@@ -89,7 +99,20 @@ fn Stepper.enter(edit self, first: Size) {
 fn Stepper.finish_level(edit self, axis: Size) -> Bool {
   if run_operations(@plan.levels[axis], edit @running_values) { return true }
   @undefined_axis = axis
+  @clear_from(axis)
   false
+}
+
+// Clears the slots that couldn't be worked out, which would otherwise show the way here.
+fn Stepper.clear_from(edit self, first: Size) {
+  for axis in first..@position.size {
+    level = @plan.levels[axis]
+    for operation in level.operations { @running_values[operation.slot] = N.from_int(0) }
+    if axis == first { continue }
+    for recurrence in level.recurrences {
+      @running_values[recurrence.first_slot..recurrence.end_slot()].fill(N.from_int(0))
+    }
+  }
 }
 
 fn load_chains<N: Arithmetic>(level: Level<N>, edit slots: [N]) {
@@ -97,6 +120,18 @@ fn load_chains<N: Arithmetic>(level: Level<N>, edit slots: [N]) {
     for at, start in recurrence.starts {
       slots[recurrence.first_slot + at] = start.read_from(slots)
     }
+  }
+}
+
+fn step_chains<N: Arithmetic>(level: Level<N>, edit slots: [N]) {
+  for recurrence in level.recurrences {
+    chain.step(edit slots[recurrence.first_slot..recurrence.end_slot()], recurrence.operator)
+  }
+}
+
+fn jump_chains<N: Arithmetic>(level: Level<N>, edit slots: [N], steps: Size) {
+  for recurrence in level.recurrences {
+    chain.jump(edit slots[recurrence.first_slot..recurrence.end_slot()], recurrence.operator, steps)
   }
 }
 

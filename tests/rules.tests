@@ -61,3 +61,37 @@ test "a polynomial takes no more additions than its degree, and nothing else" (s
   expect_cost_within_degree<Fraction>(seed)
   expect_cost_within_degree<Word>(seed)
 }
+
+fn expect_jumps_match_steps<N: Arithmetic>(seed: u64, depth: Int) {
+  var rng = random.new(seed)
+  axes = random_axes<N>(edit rng)
+  start = Stepper(random_formula(edit rng, axes, depth), axes)
+  var stepped = copy start, jumped = copy start, position = List.filled(axes.size, Size(0))
+  for _ in 0..12 {
+    wander(edit rng, edit stepped, edit position)
+
+    // Where a jump starts from makes no difference, and it may go backward.
+    jumped.jump_to(axes.map(_ => Size(rng.below(9))))
+    jumped.jump_to(position)
+    expect jumped.running_values == stepped.running_values
+    expect jumped == stepped
+  }
+}
+
+test "jumping to a position gives the same state as stepping there" (seed: u64) {
+  expect_jumps_match_steps<Integer>(seed, 3)
+  expect_jumps_match_steps<Fraction>(seed, 2)
+  expect_jumps_match_steps<Word>(seed, 4)
+}
+
+test "steps after a very long jump equal direct evaluation" (seed: u64) {
+  var rng = random.new(seed)
+  axes = random_axes<Word>(edit rng)
+  formula = random_formula(edit rng, axes, 4)
+  var stepper = Stepper(formula, axes), position = axes.map(_ => Size(rng.below(1 << 55)))
+  stepper.jump_to(position)
+  for _ in 0..6 {
+    expect stepper.value() == value_at(formula, axes, position)
+    wander(edit rng, edit stepper, edit position)
+  }
+}
