@@ -24,6 +24,10 @@ pub trait Arithmetic: Owned + Copy + Equal + Shown {
   // Whether dividing by any number but zero has an answer. If so, a divisor that's the same along
   // a row is inverted once for the row.
   const is_field: Bool = false
+
+  // Whether this may be a product that overflowed or underflowed, so that multiplying it further
+  // would give wrong answers. An exact type has no such numbers.
+  is_out_of_range(self) -> Bool { false }
 }
 
 F64 is Arithmetic {
@@ -41,6 +45,8 @@ F64 is Arithmetic {
     power = @pow(exponent)
     if power.is_nan() or (self == 0.0 and exponent < 0.0) { none } else { power }
   }
+
+  fn is_out_of_range(self) -> Bool { not (F64.smallest_normal() <= @abs() <= F64.max_value()) }
 }
 
 big.Integer is Arithmetic {

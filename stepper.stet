@@ -13,9 +13,16 @@ pub type Stepper<N: Arithmetic> {
   pub readonly position: List<Size>,
   // The contents of the plan's slots.
   pub readonly running_values: List<N>,
-  // The outermost axis on which an operation has no value. What's inside it waits until it has.
-  undefined_axis: Size?,
+  formula: Formula<N>,
+  halt: Halt?,
 }
+
+// The outermost level that can't be worked out at this point. The levels inside it wait.
+data Halt { axis: Size, reason: HaltReason }
+
+// An operation that has no value is tried again at its level's next step. A running product that
+// has left a float's range can't come back, so it stays that way until it's loaded again.
+type HaltReason = no_value | out_of_range
 
 pub Stepper is Equal
 
@@ -26,14 +33,30 @@ pub fn Stepper.new(formula: Formula<N>, axes: [Axis<N>]) -> Stepper<N>
   plan = plan_for(formula, axes)
   running_values = List.filled(plan.slot_count, N.from_int(0))
   position = List.filled(axes.size, Size(0))
-  var stepper = Stepper { plan, position, running_values, undefined_axis: none }
+  var stepper = Stepper { plan, position, running_values, formula, halt: none }
   stepper.enter(0)
   stepper
 }
 
 // Returns the formula's value at this point, or none if it has none here.
 pub fn Stepper.value(self) -> N? {
-  if @undefined_axis is none { @plan.output.read_from(@running_values) } else { none }
+  halt = @halt else return @plan.output.read_from(@running_values)
+  match halt.reason {
+    :no_value => none
+    :out_of_range => @evaluate_directly()
+  }
+}
+
+// Returns true while a running product of floats has overflowed or underflowed. Until the next row
+// or jump that brings it back, `value` evaluates the whole formula directly, which `cost` leaves
+// out.
+pub fn Stepper.is_out_of_range(self) -> Bool {
+  @halt is some(halt) and halt.reason == :out_of_range
+}
+
+fn Stepper.evaluate_directly(self) -> N? {
+  point = List.filled_by(@position.size, at => (@plan.levels[at].axis.name[..], @coordinate(at)))
+  @formula.evaluate(point) catch _ { panic("every variable was given an axis") }
 }
 
 // Returns the value that an axis's variable has at this point.
@@ -66,9 +89,11 @@ pub fn Stepper.step_along(edit self, axis: Size) {
 
   @position[axis] += 1
   @position[axis + 1..].fill(0)
-  if @undefined_axis is some(outer) and outer < axis { return }
+  if @halt is some(halt) {
+    if halt.axis < axis or (halt.axis == axis and halt.reason == :out_of_range) { return }
+    @halt = none
+  }
 
-  @undefined_axis = none
   step_chains(@plan.levels[axis], edit @running_values)
   if @finish_level(axis) { @enter(axis + 1) }
 }
@@ -79,7 +104,7 @@ pub fn Stepper.jump_to(edit self, position: [Size]) {
   require position.size == @position.size
 
   @position = position
-  @undefined_axis = none
+  @halt = none
   @enter(0)
 }
 
@@ -87,7 +112,7 @@ pub fn Stepper.jump_to(edit self, position: [Size]) {
 fn Stepper.enter(edit self, first: Size) {
   for axis in first..@position.size {
     load_chains(@plan.levels[axis], edit @running_values)
-    if @position[axis] > 0 {
+    if @position[axis] > 0 and is_in_range(@plan.levels[axis], @running_values) {
       jump_chains(@plan.levels[axis], edit @running_values, @position[axis])
     }
 
@@ -95,10 +120,17 @@ fn Stepper.enter(edit self, first: Size) {
   }
 }
 
-// Runs a level's operations once its chains are in place. Returns false if one has no value.
+// Runs a level's operations once its chains are in place. Returns false if the level halts.
 fn Stepper.finish_level(edit self, axis: Size) -> Bool {
-  if run_operations(@plan.levels[axis], edit @running_values) { return true }
-  @undefined_axis = axis
+  level = @plan.levels[axis]
+  if not is_in_range(level, @running_values) {
+    @halt = Halt { axis, reason: :out_of_range }
+  } else if not run_operations(level, edit @running_values) {
+    @halt = Halt { axis, reason: :no_value }
+  } else {
+    return true
+  }
+
   @clear_from(axis)
   false
 }
@@ -133,6 +165,13 @@ fn jump_chains<N: Arithmetic>(level: Level<N>, edit slots: [N], steps: Size) {
   for recurrence in level.recurrences {
     chain.jump(edit slots[recurrence.first_slot..recurrence.end_slot()], recurrence.operator, steps)
   }
+}
+
+fn is_in_range<N: Arithmetic>(level: Level<N>, slots: [N]) -> Bool {
+  level.recurrences.all(recurrence => {
+    recurrence.operator == :add
+      or not slots[recurrence.first_slot..recurrence.end_slot()].any(link => link.is_out_of_range())
+  })
 }
 
 fn run_operations<N: Arithmetic>(level: Level<N>, edit slots: [N]) -> Bool {

@@ -205,7 +205,10 @@ pub fn Algebra.exponential(edit self, base: N, exponent: Term<N>, part: Formula<
 // the formula may still have values: 2^(9 - x) starts with ten integers, though 2^-1 isn't one.
 fn exponential_chain<N: Arithmetic>(base: N, exponent: Term<N>) -> Term<N>? {
   match exponent {
-    :constant(number) => :constant(try base.raised_to(number))
+    :constant(number) => {
+      power = try base.raised_to(number)
+      if power.is_out_of_range() { none } else { :constant(power) }
+    }
     :chain(chain) if chain.operator == :add => {
       var links = List<Term<N>>()
       for link in chain.links { links.push(try exponential_chain(base, link)) }

@@ -1,0 +1,59 @@
+// Floats aren't exact, so these compare a stepper with the usual float expression, to a tolerance.
+
+import recurrences { Axis, Cost, Formula, Stepper }
+
+type Real = Formula<F64>
+
+fn x() -> Real { :variable("x") }
+fn y() -> Real { :variable("y") }
+fn exp(exponent: Real) -> Real { exponent.as_exponent_of(F64(1).exp()) }
+
+// Checks each value along a row to a relative error, down to where floats lose their digits.
+fn expect_row(edit stepper: Stepper<F64>, count: Size, error: F64, expected_at: fn(F64) -> F64) {
+  for _ in 0..count {
+    expected = expected_at(stepper.coordinate(stepper.position.size - 1))
+    value = stepper.value() else panic("these formulas have a value everywhere")
+    expect value == expected or (value - expected).abs() <= error * expected.abs() + 1e-300
+    stepper.step()
+  }
+}
+
+test "a cubic keeps nine digits over a million steps" {
+  cubic = x().to_the(3).plus(x()).plus(Real.whole(1))
+  var stepper = Stepper(cubic, [Axis { name: "x", start: 0.0, step: 1e-5 }])
+  expect_row(edit stepper, 1_000_000, 1e-9, at => at * at * at + at + 1.0)
+}
+
+test "a bell curve takes two multiplications a step" {
+  var stepper = Stepper(exp(x().to_the(2).negated()), [Axis { name: "x", start: -5.0, step: 0.01 }])
+  expect_row(edit stepper, 1000, 1e-9, at => (-at * at).exp())
+  expect stepper.cost() == Cost { multiplications: 2 } and not stepper.is_out_of_range()
+}
+
+test "a bell curve that starts too far out for a float still has its peak" {
+  var stepper = Stepper(exp(x().to_the(2).negated()), [Axis { name: "x", start: -40.0, step: 0.1 }])
+  expect_row(edit stepper, 800, 1e-9, at => (-at * at).exp())
+  expect stepper.direct_parts().size == 1
+}
+
+test "a curve comes back after it has underflowed or overflowed" {
+  sign = each(1.0, -1.0)
+  formula = exp(x().to_the(2).minus(Real.whole(900)).times(:constant(sign)))
+  var stepper = Stepper(formula, [Axis { name: "x", start: -30.0, step: 0.1 }])
+  expect_row(edit stepper, 600, 1e-9, at => (sign * (at * at - 900.0)).exp())
+  expect stepper.is_out_of_range()
+
+  stepper.jump_to([590])
+  expect not stepper.is_out_of_range()
+  expect_row(edit stepper, 10, 1e-9, at => (sign * (at * at - 900.0)).exp())
+}
+
+test "a ridge is found in rows that start too far from it for a float" {
+  axes = ["y", "x"].map(name => Axis { name, start: -20.0, step: 0.5 })
+  var stepper = Stepper(exp(x().minus(y()).to_the(2).negated()), axes)
+  for _ in 0..=80 {
+    row = stepper.coordinate(0)
+    expect_row(edit stepper, 81, 1e-9, at => (-(at - row) * (at - row)).exp())
+    stepper.step_along(0)
+  }
+}
