@@ -1,5 +1,4 @@
 import big { Integer }
-import ./fraction { Fraction }
 import ./helpers { counting, f, whole, x, y }
 
 // Returns the next few values along the innermost axis, with a dash where there's none.
