@@ -8,8 +8,13 @@ import big
 // the other members keep the laws in their comments. Only the first three have to be given.
 pub trait Arithmetic: Owned + Copy + Equal + Shown {
   from_int(n: Int) -> Self
+    claim if Self.is_integer { result.integer() == n }
+
   plus(self, other: Self) -> Self
+    claim if Self.is_integer { result.integer() == @integer() + other.integer() }
+
   times(self, other: Self) -> Self
+    claim if Self.is_integer { result.integer() == @integer() * other.integer() }
 
   // Returns the one number that gives this one when it's multiplied by `divisor`, or none if there
   // isn't exactly one.
@@ -28,6 +33,10 @@ pub trait Arithmetic: Owned + Copy + Equal + Shown {
   // Whether this may be a product that overflowed or underflowed, so that multiplying it further
   // would give wrong answers. An exact type has no such numbers.
   is_out_of_range(self) -> Bool { false }
+
+  // These two are only for the package's proofs, which are about big.Integer. Leave them out.
+  const is_integer: Bool = false
+  spec integer(self) -> Int { 0 }
 }
 
 F64 is Arithmetic {
@@ -50,6 +59,9 @@ F64 is Arithmetic {
 }
 
 big.Integer is Arithmetic {
+  is_integer = true
+
+  spec fn integer(self) -> Int { @value() }
   fn from_int(n: Int) -> big.Integer { big.Integer.from_int(n) }
   fn plus(self, other: big.Integer) -> big.Integer { @add(other) }
   fn times(self, other: big.Integer) -> big.Integer { @mul(other) }

@@ -4,6 +4,8 @@
 // its value is a + b C(n, 1) + c C(n, 2), where C is the binomial coefficient. A chain of products
 // is the same with multiplication, and its value is a b^C(n, 1) c^C(n, 2).
 
+part proofs/chain
+
 import big { Nat }
 import ./arithmetic { Arithmetic }
 
@@ -19,28 +21,94 @@ pub fn Operator.apply<N: Arithmetic>(self, a: N, b: N) -> N {
   }
 }
 
+pub spec fn Operator.exact(self, a: Int, b: Int) -> Int {
+  if self == :add { a + b } else { a * b }
+}
+
+// The value that a chain with these links has after some steps.
+pub spec fn value_after(links: [Int], operator: Operator, steps: Int) -> Int {
+  decreases steps
+
+  if links.size == 0 {
+    return if operator == :add { 0 } else { 1 }
+  }
+
+  if steps <= 0 { return links[0] }
+  operator.exact(
+    value_after(links, operator, steps - 1),
+    value_after(links[1..], operator, steps - 1),
+  )
+}
+
+// Whether `after` has the links that `before` has after some steps.
+pub spec fn is_moved(before: [Int], after: [Int], operator: Operator, steps: Int) -> Bool {
+  after.size == before.size
+    and every at in 0..after.size { after[at] == value_after(before[at..], operator, steps) }
+}
+
+pub spec fn integers<N: Arithmetic>(numbers: [N]) -> [Int] {
+  numbers.map(number => number.integer())
+}
+
 // Takes one step, with one operation for each link but the last.
 pub fn step<N: Arithmetic>(edit links: [N], operator: Operator) {
-  for at in 1..links.size { links[at - 1] = operator.apply(links[at - 1], links[at]) }
+  claim if N.is_integer { is_moved(integers(old links), integers(links), operator, 1) }
+
+  spec start = integers(links)
+  proof one_step(start, operator)
+  for at in 1..links.size {
+    invariant if N.is_integer {
+      every i in 0..links.size {
+        links[i].integer()
+          == if i < at - 1 { operator.exact(start[i], start[i + 1]) } else { start[i] }
+      }
+    }
+
+    links[at - 1] = operator.apply(links[at - 1], links[at])
+  }
 }
 
 // Takes any number of steps at once.
 pub fn jump<N: Arithmetic>(edit links: [N], operator: Operator, steps: Size) {
+  claim if N.is_integer {
+    is_moved(integers(old links), integers(links), operator, steps)
+  }
+
+  spec start = integers(links)
+
   // Each link is the head of the chain that starts there, so it only needs those after it.
   counts = binomials(steps, links.size)
   match operator {
     :add => {
       weights = counts.map(count => from_nat<N>(count))
-      for at in 0..links.size { links[at] = weighted_sum(links[at..], weights) }
+      for at in 0..links.size {
+        invariant if N.is_integer { is_moved_up_to(start, integers(links), :add, steps, at) }
+
+        prove if N.is_integer { integers(links[at..]) == start[at..] }
+        proof sum_after(start[at..], integers(weights), steps)
+        links[at] = weighted_sum(links[at..], weights)
+      }
     }
-    :multiply => for at in 0..links.size { links[at] = product_of_powers(links[at..], counts) }
+    :multiply => for at in 0..links.size {
+      invariant if N.is_integer { is_moved_up_to(start, integers(links), :multiply, steps, at) }
+
+      prove if N.is_integer { integers(links[at..]) == start[at..] }
+      proof product_after(start[at..], naturals(counts), steps)
+      links[at] = product_of_powers(links[at..], counts)
+    }
   }
 }
 
 // Returns C(n, 0), C(n, 1) and so on, `size` of them.
 fn binomials(n: Size, size: Size) -> List<Nat> {
+  claim result.size == size and every k in 0..size { result[k].value() == choose(n, k) }
+
   var row = List<Nat>(), next = Nat.from_u64(1)
   for k in 0..size {
+    invariant row.size == k and next.value() == choose(n, k)
+    invariant every i in 0..k { row[i].value() == choose(n, i) }
+
+    proof next_in_row(n, k)
     row.push(next)
     if k <= n {
       multiple = next.mul(Nat.from_u64(u64(n - k)))
@@ -52,16 +120,34 @@ fn binomials(n: Size, size: Size) -> List<Nat> {
 }
 
 fn from_nat<N: Arithmetic>(number: Nat) -> N {
+  claim if N.is_integer { result.integer() == number.value() }
+
+  bytes = number.bytes()
   var total = N.from_int(0)
-  for byte in number.bytes() { total = total.times(N.from_int(256)).plus(N.from_int(byte)) }
+  for at, byte in bytes {
+    invariant if N.is_integer { total.integer() == big_endian(bytes[..at]) }
+
+    total = total.times(N.from_int(256)).plus(N.from_int(byte))
+  }
+
   total
 }
 
 fn weighted_sum<N: Arithmetic>(links: [N], weights: [N]) -> N {
   require links.size <= weights.size
+  claim if N.is_integer {
+    result.integer() == dot(integers(links), integers(weights), links.size)
+  }
 
   var total = N.from_int(0)
-  for at, link in links { total = total.plus(link.times(weights[at])) }
+  for at, link in links {
+    invariant if N.is_integer {
+      total.integer() == dot(integers(links), integers(weights), at)
+    }
+
+    total = total.plus(link.times(weights[at]))
+  }
+
   total
 }
 
@@ -69,17 +155,45 @@ fn weighted_sum<N: Arithmetic>(links: [N], weights: [N]) -> N {
 // powers often overflow and underflow where their product is an ordinary number.
 fn product_of_powers<N: Arithmetic>(links: [N], exponents: [Nat]) -> N {
   require links.size <= exponents.size
+  claim if N.is_integer {
+    result.integer() == powers(integers(links), naturals(exponents), links.size)
+  }
 
-  bits = exponents[..links.size].map(exponent => exponent.bit_length()).max() else 0
+  var bits = 0
+  for at in 0..links.size {
+    invariant bits >= 0 and every i in 0..at { big.bit_size(exponents[i].value()) <= bits }
+
+    bits = max(bits, exponents[at].bit_length())
+  }
+
+  spec bases = integers(links)
+  spec whole = naturals(exponents)
+  prove every at in 0..links.size { whole[at] < big.power(2, bits) } by {
+    big.bit_size_upper_bound(whole[at])
+    big.power_of_two_is_monotonic(big.bit_size(whole[at]), bits)
+  }
+
+  proof no_high_bits(bases, whole, bits, links.size)
+
   var total = N.from_int(1)
   for bit in reverse 0..bits {
+    invariant if N.is_integer {
+      total.integer() == powers(bases, shifted(whole, bit), links.size)
+    }
+
     var factor = copy total
     for at, link in links {
+      invariant if N.is_integer {
+        factor.integer() == total.integer() * picked(bases, whole, bit, at)
+      }
+
       if exponents[at].has_bit(bit) { factor = factor.times(link) }
     }
 
+    proof one_more_bit(bases, whole, bit, links.size)
     total = total.times(factor)
   }
 
+  prove shifted(whole, 0) == whole
   total
 }

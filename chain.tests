@@ -1,9 +1,9 @@
 import big { Integer }
 
-fn integers(numbers: [Int]) -> List<Integer> { numbers.map(Integer.from_int) }
+fn links_of(numbers: [Int]) -> List<Integer> { numbers.map(Integer.from_int) }
 
 fn first_values(start: [Int], operator: Operator) -> List<Integer> {
-  var links = integers(start), values = List<Integer>()
+  var links = links_of(start), values = List<Integer>()
   for _ in 0..5 {
     values.push(links[0])
     step(edit links, operator)
@@ -13,12 +13,12 @@ fn first_values(start: [Int], operator: Operator) -> List<Integer> {
 }
 
 test "chains step through the cubes, and through 2 to the power of the squares" {
-  expect first_values([0, 1, 6, 6], :add) == integers([0, 1, 8, 27, 64])
-  expect first_values([1, 2, 4], :multiply) == integers([1, 2, 16, 512, 65536])
+  expect first_values([0, 1, 6, 6], :add) == links_of([0, 1, 8, 27, 64])
+  expect first_values([1, 2, 4], :multiply) == links_of([1, 2, 16, 512, 65536])
 }
 
 fn expect_jump_matches_steps(start: [Int], operator: Operator, steps: Size) {
-  var stepped = integers(start), jumped = integers(start)
+  var stepped = links_of(start), jumped = links_of(start)
   for _ in 0..steps { step(edit stepped, operator) }
   jump(edit jumped, operator, steps)
   expect jumped == stepped
@@ -33,7 +33,7 @@ test "a chain of products jumps to where it would step" (start: [i8; 4]) {
 }
 
 test "a jump can be far longer than anyone could step" {
-  var cubes = integers([0, 1, 6, 6])
+  var cubes = links_of([0, 1, 6, 6])
   jump(edit cubes, :add, 1 << 50)
   expect cubes[0] == Integer.from_int(2).pow(150)
 }
