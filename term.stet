@@ -4,8 +4,9 @@
 // only depend on the axes outside it.
 
 import ./arithmetic { Arithmetic }
-import ./chain { Operator }
+import ./chain { Operator, choose }
 import ./formula { Formula, Function }
+import ./polynomial { is_product, is_sum, leibniz, link_after }
 
 pub type Term<N: Arithmetic> = constant(N) | chain(Chain<N>) | computed(Computed)
 
@@ -38,9 +39,32 @@ fn Term.is_whole(self, n: Int) -> Bool { self is :constant(number) and number ==
 // Returns a chain, without the links at its end that would change nothing.
 pub fn Term.of_links(axis: Size, operator: Operator, take links: List<Term<N>>) -> Term<N> {
   require links.size > 0
+  claim if axis == 0 and operator == :add and are_constants(old links) {
+    result.is_plain()
+      and result.numbers().size <= (old links).size
+      and every n: Size { result.at(n) == link_after(numbers_in(old links), 0, n) }
+  }
 
+  spec all = links
   var kept = links
-  while kept.size > 1 and kept[kept.size - 1].is_whole(operator.identity) { _ = kept.pop() }
+  while kept.size > 1 and kept[kept.size - 1].is_whole(operator.identity) {
+    invariant 1 <= kept.size <= all.size and identical(kept, all[..kept.size])
+    invariant if are_constants(all) and operator == :add {
+      every at in kept.size..all.size { all[at].number() == 0 }
+    }
+
+    _ = kept.pop()
+  }
+
+  prove if are_constants(all) and operator == :add {
+    every n: Size {
+      link_after(numbers_in(kept), 0, n) == link_after(numbers_in(all), 0, n)
+    }
+  } by {
+    polynomial.zeros_add_nothing(numbers_in(kept), numbers_in(all))
+  }
+
+  prove if kept.size == 1 { numbers_in(kept) == [kept[0].number()] }
   if kept.size == 1 { kept.remove(0) } else { :chain(Chain { axis, operator, links: kept }) }
 }
 
@@ -67,6 +91,22 @@ pub fn Algebra.new() -> Algebra<N> { Algebra { computations: [] } }
 
 // Returns the sum or the product of two terms.
 pub fn Algebra.combine(edit self, operator: Operator, a: Term<N>, b: Term<N>) -> Term<N> {
+  claim if a.is_number() and b.is_number() {
+    result.is_number() and result.number() == operator.exact(a.number(), b.number())
+  }
+
+  claim if a.is_plain() and b.is_plain() {
+    result.is_plain()
+      and @computations.size == old @computations.size
+      and result.degree()
+        <= (if operator == :add { max(a.degree(), b.degree()) } else { a.degree() + b.degree() })
+      and every n: Size { result.at(n) == operator.exact(a.at(n), b.at(n)) }
+  }
+
+  proof polynomial.one_link_stays(a.number())
+  proof polynomial.one_link_stays(b.number())
+  proof polynomial.one_link_stays(operator.exact(a.number(), b.number()))
+  proof polynomial.one_link_stays(0)
   if a is :constant(left) and b is :constant(right) {
     return :constant(operator.apply(left, right))
   }
@@ -75,13 +115,25 @@ pub fn Algebra.combine(edit self, operator: Operator, a: Term<N>, b: Term<N>) ->
 
   axis = Size(max(a.axis(), b.axis()))
   if a.links(axis, operator) is some(left) and b.links(axis, operator) is some(right) {
-    return Term<N>.of_links(axis, operator, @link_by_link(operator, left, right))
+    links = @link_by_link(operator, left, right)
+    prove if a.is_plain() and b.is_plain() {
+      numbers_in(left) == a.numbers() and numbers_in(right) == b.numbers()
+    }
+
+    proof polynomial.sums_always_add(a.numbers(), b.numbers(), numbers_in(links))
+    return Term<N>.of_links(axis, operator, links)
   }
 
   if operator == :multiply
       and a.links(axis, :add) is some(left)
       and b.links(axis, :add) is some(right) {
-    return Term<N>.of_links(axis, :add, @polynomial_product(left, right))
+    links = @polynomial_product(left, right)
+    prove if a.is_plain() and b.is_plain() {
+      numbers_in(left) == a.numbers() and numbers_in(right) == b.numbers()
+    }
+
+    proof polynomial.products_always_multiply(a.numbers(), b.numbers(), numbers_in(links))
+    return Term<N>.of_links(axis, :add, links)
   }
 
   // Chains are gathered on the left, so x^2 + f(x) + x has one chain for x^2 + x.
@@ -113,9 +165,27 @@ fn Algebra.link_by_link(
   a: [Term<N>],
   b: [Term<N>],
 ) -> List<Term<N>> {
+  spec is_simple = operator == :add and are_constants(a) and are_constants(b)
+  claim result.size == max(a.size, b.size)
+  claim if is_simple {
+    are_constants(result)
+      and @computations.size == old @computations.size
+      and is_sum(numbers_in(a), numbers_in(b), numbers_in(result))
+  }
+
   (shorter, longer) = if a.size < b.size { (a, b) } else { (b, a) }
   var links = List<Term<N>>()
-  for at, link in shorter { links.push(@combine(operator, link, longer[at])) }
+  for at, link in shorter {
+    invariant links.size == at
+    invariant if is_simple {
+      are_constants(links)
+        and @computations.size == old @computations.size
+        and every i in 0..at { links[i].number() == a[i].number() + b[i].number() }
+    }
+
+    links.push(@combine(operator, link, longer[at]))
+  }
+
   links.extend(longer[shorter.size..])
   links
 }
@@ -124,18 +194,74 @@ fn Algebra.link_by_link(
 // C(j + k, j) times link j of `a`, times what link k of `b` is after j steps.
 fn Algebra.polynomial_product(edit self, a: [Term<N>], b: [Term<N>]) -> List<Term<N>> {
   require a.size > 0, b.size > 0
+  spec is_simple = are_constants(a) and are_constants(b)
+  spec first = numbers_in(a)
+  spec second = numbers_in(b)
+  claim if is_simple {
+    are_constants(result)
+      and @computations.size == old @computations.size
+      and is_product(first, second, numbers_in(result))
+  }
 
   var links = List.filled(a.size + b.size - 1, Term<N>.whole(0))
   var stepped = copy b, weights = List.filled(b.size, N.from_int(1))
   for j, link in a {
+    invariant links.size == a.size + b.size - 1
+      and stepped.size == b.size
+      and weights.size == b.size
+    invariant if is_simple {
+      @computations.size == old @computations.size
+        and are_constants(links)
+        and are_constants(stepped)
+    }
+
+    invariant if is_simple {
+      every at in 0..links.size { links[at].number() == leibniz(first, second, at, 0, j) }
+    }
+
+    invariant if is_simple { is_at_row(second, stepped, weights, max(j - 1, 0)) }
+
     if j > 0 {
+      proof polynomial.diagonal_is_one(j)
+      proof polynomial.diagonal_is_one(j - 1)
       for k in 1..b.size {
+        invariant stepped.size == b.size and weights.size == b.size
+        invariant if is_simple {
+          @computations.size == old @computations.size and are_constants(stepped)
+        }
+
+        invariant if is_simple {
+          every i in 0..b.size {
+            stepped[i].number() == link_after(second, i, if i < k - 1 { j } else { j - 1 })
+              and weights[i].integer()
+                == if i < k { choose(j + i, j) } else { choose(j - 1 + i, j - 1) }
+          }
+        }
+
+        proof polynomial.link_steps(second, k - 1, j - 1)
+        prove choose(j + k, j) == choose(j - 1 + k, j - 1) + choose(j + k - 1, j)
         stepped[k - 1] = @combine(:add, stepped[k - 1], stepped[k])
         weights[k] = weights[k].plus(weights[k - 1])
       }
+
+      proof polynomial.link_steps(second, b.size - 1, j - 1)
     }
 
+    prove if is_simple { is_at_row(second, stepped, weights, j) }
+
     for k in 0..b.size {
+      invariant links.size == a.size + b.size - 1
+      invariant if is_simple {
+        @computations.size == old @computations.size and are_constants(links)
+      }
+
+      invariant if is_simple {
+        every at in 0..links.size {
+          links[at].number()
+            == leibniz(first, second, at, 0, if j <= at < j + k { j + 1 } else { j })
+        }
+      }
+
       weighted = @combine(:multiply, :constant(weights[k]), link)
       product = @combine(:multiply, weighted, stepped[k])
       links[j + k] = @combine(:add, links[j + k], product)
@@ -146,10 +272,30 @@ fn Algebra.polynomial_product(edit self, a: [Term<N>], b: [Term<N>]) -> List<Ter
 }
 
 pub fn Algebra.power(edit self, base: Term<N>, exponent: Size) -> Term<N> {
+  claim if base.is_plain() {
+    result.is_plain()
+      and @computations.size == old @computations.size
+      and result.degree() <= base.degree() * exponent
+      and every n: Size { result.at(n) == base.at(n).power(exponent) }
+  }
+
+  proof polynomial.one_link_stays(1)
+  prove every n: Size {
+    base.at(n).power(exponent)
+      == (base.at(n) * base.at(n)).power(exponent / 2)
+        * if exponent % 2 == 0 { 1 } else { base.at(n) }
+  } by {
+    polynomial.power_by_squaring(base.at(n), exponent)
+  }
+
   if exponent == 0 { return Term<N>.whole(1) }
   if exponent == 1 { return base }
   square = @combine(:multiply, base, base)
   even = @power(square, exponent / 2)
+  prove if base.is_plain() {
+    square.degree() * (exponent / 2) <= 2 * base.degree() * (exponent / 2)
+  }
+
   if exponent % 2 == 0 { even } else { @combine(:multiply, even, base) }
 }
 
@@ -245,4 +391,48 @@ fn Algebra.compute(edit self, take action: Action<N>, take operands: List<Term<N
   for operand in operands { axis = max(axis, operand.axis()) }
   @computations.push(Computation { axis, action, operands })
   :computed(Computed { axis, index: @computations.size - 1 })
+}
+
+// The claims above are about polynomials over big integers on one axis, in these terms.
+
+spec fn Term.is_number(self) -> Bool { N.is_integer and self is :constant(_) }
+
+pub spec fn Term.number(self) -> Int {
+  if self is :constant(number) { number.integer() } else { 0 }
+}
+
+pub spec fn are_constants<N: Arithmetic>(terms: [Term<N>]) -> Bool {
+  N.is_integer and every term in terms { term is :constant(_) }
+}
+
+pub spec fn numbers_in<N: Arithmetic>(terms: [Term<N>]) -> [Int] {
+  terms.map(term => term.number())
+}
+
+// Whether the term is an integer, or a chain of sums of integers along the first axis.
+pub spec fn Term.is_plain(self) -> Bool {
+  match self {
+    :constant(_) => N.is_integer
+    :chain(chain) => chain.axis == 0
+      and chain.operator == :add
+      and chain.links.size > 0
+      and are_constants(chain.links)
+    :computed(_) => false
+  }
+}
+
+pub spec fn Term.numbers(self) -> [Int] {
+  if self is :chain(chain) { numbers_in(chain.links) } else { [@number()] }
+}
+
+pub spec fn Term.degree(self) -> Int { @numbers().size - 1 }
+
+// The term's value after some steps.
+pub spec fn Term.at(self, steps: Int) -> Int { link_after(@numbers(), 0, steps) }
+
+// Whether `stepped` is `links` after j steps, and each weight k is C(j + k, j).
+spec fn is_at_row<N: Arithmetic>(links: [Int], stepped: [Term<N>], weights: [N], j: Int) -> Bool {
+  stepped.size == links.size and weights.size == links.size and every k in 0..links.size {
+    stepped[k].number() == link_after(links, k, j) and weights[k].integer() == choose(j + k, j)
+  }
 }

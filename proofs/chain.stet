@@ -3,7 +3,7 @@
 part of chain
 
 // The binomial coefficient C(n, k).
-spec fn choose(n: Int, k: Int) -> Int {
+pub spec fn choose(n: Int, k: Int) -> Int {
   decreases n
   claim result >= 0
   claim if k > n >= 0 { result == 0 }
