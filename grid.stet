@@ -7,6 +7,8 @@ pub data Axis<N: Arithmetic> { name: Text, start: N, step: N }
 
 pub fn Axis.at(self, steps: Size) -> N { @start.plus(@step.times(N.from_int(steps))) }
 
+pub spec fn Axis.exact_at(self, steps: Int) -> Int { @start.integer() + @step.integer() * steps }
+
 pub type BadGrid = no_axes | repeated_axis(Text)
 
 BadGrid is Shown {

@@ -4,6 +4,7 @@ import ./arithmetic { Arithmetic }
 import ./chain { Operator }
 import ./formula { Formula, UnknownVariable }
 import ./grid { Axis }
+import ./polynomial { link_after }
 import ./term { Action, Algebra, Computation, Term }
 
 // A program over numbered slots, with a level for each axis, from the outermost.
@@ -37,39 +38,77 @@ pub fn Input.read_from(self, slots: [N]) -> read N {
 
 pub fn plan_for<N: Arithmetic>(formula: Formula<N>, axes: [Axis<N>]) -> Plan<N>
     fails UnknownVariable {
+  claim if is_integer_polynomial(formula, axes) {
+    succeeds
+      and result.is_one_chain()
+      and result.numbers().size - 1 <= formula.degree()
+      and every n: Size {
+        link_after(result.numbers(), 0, n) == formula.exact_at(axes[0].exact_at(n))
+      }
+  }
+
   var algebra = Algebra<N>.new()
   root = convert(formula, axes, edit algebra)
 
   var layout = Layout<N> { levels: axes.map(axis => Level<N> { axis }), slots: Map() }
   needed = needed_computations(algebra.computations, root)
+  spec empty = layout
   for index, computation in algebra.computations {
+    invariant if index == 0 { identical(layout, empty) }
+
     if needed[index] { layout.add_operation(index, computation) }
   }
 
   output = layout.input_for(root)
-  Plan { levels: layout.levels, slot_count: layout.slot_count, output }
+  plan = Plan { levels: layout.levels, slot_count: layout.slot_count, output }
+  prove if is_integer_polynomial(formula, axes) { plan.numbers() == root.numbers() }
+  plan
 }
 
 // Converts a formula from its leaves upward.
 fn convert<N: Arithmetic>(formula: Formula<N>, axes: [Axis<N>], edit algebra: Algebra<N>) -> Term<N>
     fails UnknownVariable {
+  claim if is_integer_polynomial(formula, axes) {
+    succeeds
+      and result.is_plain()
+      and result.degree() <= formula.degree()
+      and algebra.computations.size == (old algebra).computations.size
+      and every n: Size { result.at(n) == formula.exact_at(axes[0].exact_at(n)) }
+  }
+
   match formula {
-    :constant(number) => :constant(number)
+    :constant(number) => {
+      proof polynomial.one_link_stays(number.integer())
+      :constant(number)
+    }
     :variable(name) => {
       at = axes.find_where(axis => axis.name == name) else fail UnknownVariable { name }
-      Term<N>.of_links(at, :add, [:constant(axes[at].start), :constant(axes[at].step)])
+      links: List<Term<N>> = [:constant(axes[at].start), :constant(axes[at].step)]
+      prove every n: Size {
+        link_after(term.numbers_in(links), 0, n) == axes[at].exact_at(n)
+      } by {
+        polynomial.even_steps(term.numbers_in(links), n)
+      }
+
+      Term<N>.of_links(at, :add, links)
     }
     :sum(a, b) | :product(a, b) => {
       (left, right) = (convert(a, axes, edit algebra), convert(b, axes, edit algebra))
       algebra.combine(if formula is :sum(_, _) { :add } else { :multiply }, left, right)
     }
-    :difference(a, b) => convert(a.plus(b.negated()), axes, edit algebra)
+    :difference(a, b) => {
+      (left, right) = (convert(a, axes, edit algebra), convert(b, axes, edit algebra))
+      proof polynomial.one_link_stays(-1)
+      negated = algebra.combine(:multiply, Term<N>.whole(-1), right)
+      algebra.combine(:add, left, negated)
+    }
     :quotient(a, b) => {
       (dividend, divisor) = (convert(a, axes, edit algebra), convert(b, axes, edit algebra))
       algebra.quotient(dividend, divisor, a, b)
     }
     :power(a, exponent) => {
       base = convert(a, axes, edit algebra)
+      prove if base.degree() <= a.degree() { base.degree() * exponent <= a.degree() * exponent }
       algebra.power(base, exponent)
     }
     :exponential(base, a) => {
@@ -116,11 +155,42 @@ fn Layout.add_operation(edit self, index: Size, computation: Computation<N>) {
 
 // Returns where a term's value is found, and adds the chains that keep it there.
 fn Layout.input_for(edit self, term: Term<N>) -> Input<N> {
+  claim if term is :constant(number) {
+    identical(result, Input<N>.constant(number)) and identical(self, old self)
+  }
+
+  claim if term is :chain(chain)
+      and term.is_plain()
+      and old @levels.size == 1
+      and (old @levels)[0].recurrences.is_empty() {
+    result is :slot(slot)
+      and slot == old @slot_count
+      and @slot_count == slot + chain.links.size
+      and @levels.size == 1
+      and @levels[0].operations.size == (old @levels)[0].operations.size
+      and @levels[0].recurrences is [only]
+      and only.first_slot == slot
+      and only.operator == :add
+      and only.has_constant_starts()
+      and only.numbers() == term.numbers()
+  }
+
   match term {
     :constant(number) => :constant(number)
     :computed(computed) => :slot(@slots.get(computed.index) else panic("operands are placed first"))
     :chain(chain) => {
-      starts = chain.links.map(link => @input_for(link))
+      var starts = List<Input<N>>()
+      for at, link in chain.links {
+        invariant starts.size == at
+        invariant if term.is_plain() {
+          identical(self, old self) and every i in 0..at {
+            starts[i] is :constant(_) and starts[i].number() == chain.links[i].number()
+          }
+        }
+
+        starts.push(@input_for(link))
+      }
+
       first_slot = @reserve(starts.size)
       recurrence = Recurrence { first_slot, operator: chain.operator, starts }
       @levels[chain.axis].recurrences.push(recurrence)
@@ -143,6 +213,11 @@ pub data DirectPart<N: Arithmetic> { formula: Formula<N>, axis: Size }
 
 pub fn Plan.cost_along(self, axis: Size) -> Cost {
   require axis < @levels.size
+  claim if @is_one_chain() {
+    result.additions == @numbers().size - 1
+      and result.multiplications == 0
+      and result.direct_evaluations == 0
+  }
 
   var cost = Cost {}
   for recurrence in @levels[axis].recurrences {
@@ -214,4 +289,43 @@ fn Operation.label(self) -> Text {
     :direct(:raise(base), _) => "({base})^{inputs[0]}"
     :direct(:call(function), _) => "{function.name}({inputs.join(", ")})"
   }
+}
+
+// The claims above are about polynomials over big integers on one axis, in these terms.
+
+pub spec fn is_integer_polynomial<N: Arithmetic>(formula: Formula<N>, axes: [Axis<N>]) -> Bool {
+  N.is_integer and axes.size == 1 and formula.is_polynomial_in(axes[0].name)
+}
+
+// Whether the plan is just an integer, or one chain of sums that starts from integers.
+pub spec fn Plan.is_one_chain(self) -> Bool {
+  N.is_integer and @levels.size == 1 and @levels[0].operations.is_empty() and match @output {
+    :constant(_) => @levels[0].recurrences.is_empty()
+    :slot(slot) => slot == 0
+      and @levels[0].recurrences is [only]
+      and only.first_slot == 0
+      and only.operator == :add
+      and only.has_constant_starts()
+      and only.starts.size == @slot_count
+      and @slot_count > 0
+  }
+}
+
+// The links that such a plan starts with.
+pub spec fn Plan.numbers(self) -> [Int] {
+  if @levels is [level] and level.recurrences is [only] {
+    only.numbers()
+  } else {
+    [@output.number()]
+  }
+}
+
+pub spec fn Recurrence.has_constant_starts(self) -> Bool {
+  every start in @starts { start is :constant(_) }
+}
+
+pub spec fn Recurrence.numbers(self) -> [Int] { @starts.map(start => start.number()) }
+
+pub spec fn Input.number(self) -> Int {
+  if self is :constant(number) { number.integer() } else { 0 }
 }
