@@ -39,12 +39,7 @@ pub fn Input.read_from(self, slots: [N]) -> read N {
 pub fn plan_for<N: Arithmetic>(formula: Formula<N>, axes: [Axis<N>]) -> Plan<N>
     fails UnknownVariable {
   claim if is_integer_polynomial(formula, axes) {
-    succeeds
-      and result.is_one_chain()
-      and result.numbers().size - 1 <= formula.degree()
-      and every n: Size {
-        link_after(result.numbers(), 0, n) == formula.exact_at(axes[0].exact_at(n))
-      }
+    succeeds and result.runs_polynomial(formula, axes[0])
   }
 
   var algebra = Algebra<N>.new()
@@ -297,10 +292,17 @@ pub spec fn is_integer_polynomial<N: Arithmetic>(formula: Formula<N>, axes: [Axi
   N.is_integer and axes.size == 1 and formula.is_polynomial_in(axes[0].name)
 }
 
+// Whether the plan is one chain that has the polynomial's values, and no more links than it needs.
+pub spec fn Plan.runs_polynomial(self, formula: Formula<N>, axis: Axis<N>) -> Bool {
+  @is_one_chain() and @numbers().size - 1 <= formula.degree() and every n: Size {
+    link_after(@numbers(), 0, n) == formula.exact_at(axis.exact_at(n))
+  }
+}
+
 // Whether the plan is just an integer, or one chain of sums that starts from integers.
 pub spec fn Plan.is_one_chain(self) -> Bool {
   N.is_integer and @levels.size == 1 and @levels[0].operations.is_empty() and match @output {
-    :constant(_) => @levels[0].recurrences.is_empty()
+    :constant(_) => @levels[0].recurrences.is_empty() and @slot_count == 0
     :slot(slot) => slot == 0
       and @levels[0].recurrences is [only]
       and only.first_slot == 0

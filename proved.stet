@@ -2,30 +2,105 @@
 
 import big { Integer }
 import ./chain { Operator, integers, is_moved }
+import ./formula { Formula }
+import ./grid { Axis }
+import ./plan { Cost }
+import ./stepper { Stepper }
 
-// Jumping along a chain leaves every link as stepping would.
-pub fn jump_matches_steps(links: [Integer], operator: Operator, steps: Size) -> Bool {
+pub type Move = step | jump_to(Size)
+
+// After any steps and jumps, a polynomial's stepper has its exact value at the point that they lead
+// to.
+pub fn value_after_moves(
+  polynomial: Formula<Integer>,
+  axis: Axis<Integer>,
+  moves: [Move],
+) -> Integer? {
+  proved require polynomial.is_polynomial_in(axis.name)
+  claim succeeds
+    and result is some(value)
+    and value.value() == polynomial.exact_at(axis.exact_at(position_after(moves)))
+
+  var stepper = Stepper(polynomial, [axis])
+  for done, move in moves {
+    invariant stepper.is_on_course() and stepper.plan.runs_polynomial(polynomial, axis)
+    invariant stepper.position[0] == position_after(moves[..done])
+
+    match move {
+      :step => stepper.step()
+      :jump_to(position) => stepper.jump_to([position])
+    }
+  }
+
+  stepper.value()
+}
+
+spec fn position_after(moves: [Move]) -> Int {
+  last = moves.last() else return 0
+  match last {
+    :step => position_after(moves[..moves.size - 1]) + 1
+    :jump_to(position) => position
+  }
+}
+
+// The cost of a polynomial's step is at most its degree in additions, and nothing else.
+pub fn cost_of(polynomial: Formula<Integer>, axis: Axis<Integer>) -> Cost {
+  proved require polynomial.is_polynomial_in(axis.name)
+  claim succeeds
+    and result.additions <= polynomial.degree()
+    and result.multiplications == 0
+    and result.direct_evaluations == 0
+
+  Stepper(polynomial, [axis]).cost()
+}
+
+// A polynomial's stepper has the same position and running values after a jump as after steps.
+pub fn stepper_jump_matches_steps(
+  polynomial: Formula<Integer>,
+  axis: Axis<Integer>,
+  steps: Size,
+) -> Bool {
+  proved require polynomial.is_polynomial_in(axis.name)
+  claim succeeds and result
+
+  start = Stepper(polynomial, [axis])
+  var stepped = copy start, jumped = copy start
+  for done in 0..steps {
+    invariant stepped.is_on_course()
+      and stepped.position[0] == done
+      and identical(stepped.plan, start.plan)
+
+    stepped.step()
+  }
+
+  jumped.jump_to([steps])
+  proof equal_by_values(jumped.running_values, stepped.running_values)
+  jumped.position == stepped.position and jumped.running_values == stepped.running_values
+}
+
+// Jumping along any chain, of sums or of products, leaves every link as stepping would.
+pub fn chain_jump_matches_steps(links: [Integer], operator: Operator, steps: Size) -> Bool {
   claim result
 
   var stepped = copy links, jumped = copy links
   for done in 0..steps {
     invariant is_moved(integers(links), integers(stepped), operator, done)
 
-    prove every at in 0..links.size {
-      chain.value_after(integers(stepped)[at..], operator, 1)
-        == chain.value_after(integers(links)[at..], operator, done + 1)
-    } by {
-      chain.moves_add_up(integers(links), integers(stepped), operator, done, 1, at)
-    }
-
+    proof chain.one_more_step(integers(links), integers(stepped), operator, done)
     chain.step(edit stepped, operator)
   }
 
   chain.jump(edit jumped, operator, steps)
-  prove every at in 0..links.size { jumped[at] == stepped[at] } by {
-    prove integers(jumped)[at] == integers(stepped)[at]
-    jumped[at].equals_by_value(stepped[at])
-  }
-
+  proof equal_by_values(jumped, stepped)
   jumped == stepped
+}
+
+proof fn equal_by_values(a: [Integer], b: [Integer]) {
+  require integers(a) == integers(b)
+  claim a == b
+
+  prove every at in 0..a.size { a[at] == b[at] } by {
+    prove integers(a)[at] == integers(b)[at]
+    a[at].equals_by_value(b[at])
+  }
 }

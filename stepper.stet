@@ -1,10 +1,11 @@
 // Runs a plan over its grid.
 
 import ./arithmetic { Arithmetic }
-import ./chain
+import ./chain { integers, is_moved }
 import ./formula { Formula, UnknownVariable }
 import ./grid { Axis, BadGrid, check_axes }
-import ./plan { Cost, DirectPart, Level, Plan, plan_for }
+import ./plan { Cost, DirectPart, Level, Plan, is_integer_polynomial, plan_for }
+import ./polynomial { link_after }
 
 // A formula's value at one point of a grid, and the running values that lead to the next.
 pub type Stepper<N: Arithmetic> {
@@ -29,6 +30,13 @@ pub Stepper is Equal
 // Returns a stepper at the first point of a grid, whose axes are listed from the outermost.
 pub fn Stepper.new(formula: Formula<N>, axes: [Axis<N>]) -> Stepper<N>
     fails BadGrid | UnknownVariable {
+  claim if is_integer_polynomial(formula, axes) {
+    succeeds
+      and result.is_on_course()
+      and result.position[0] == 0
+      and result.plan.runs_polynomial(formula, axes[0])
+  }
+
   check_axes(axes)
   plan = plan_for(formula, axes)
   running_values = List.filled(plan.slot_count, N.from_int(0))
@@ -40,6 +48,11 @@ pub fn Stepper.new(formula: Formula<N>, axes: [Axis<N>]) -> Stepper<N>
 
 // Returns the formula's value at this point, or none if it has none here.
 pub fn Stepper.value(self) -> N? {
+  claim if @is_on_course() {
+    result is some(number) and number.integer() == link_after(@plan.numbers(), 0, @position[0])
+  }
+
+  proof polynomial.one_link_stays(@plan.output.number())
   halt = @halt else return @plan.output.read_from(@running_values)
   match halt.reason {
     :no_value => none
@@ -86,7 +99,11 @@ pub fn Stepper.step(edit self) { @step_along(@position.size - 1) }
 // Takes a step along an axis, and goes back to the start of the axes inside it, as nested loops do.
 pub fn Stepper.step_along(edit self, axis: Size) {
   require axis < @position.size
+  claim if (old self).is_on_course() {
+    @is_on_course() and @position[0] == (old @position)[0] + 1 and identical(@plan, old @plan)
+  }
 
+  proof chain.one_more_step(@plan.numbers(), integers(@running_values), :add, @position[0])
   @position[axis] += 1
   @position[axis + 1..].fill(0)
   if @halt is some(halt) {
@@ -102,6 +119,9 @@ pub fn Stepper.step_along(edit self, axis: Size) {
 // numbers, that leaves the stepper equal to one that stepped there.
 pub fn Stepper.jump_to(edit self, position: [Size]) {
   require position.size == @position.size
+  claim if (old self).is_on_course() {
+    @is_on_course() and @position == position and identical(@plan, old @plan)
+  }
 
   @position = position
   @halt = none
@@ -110,7 +130,15 @@ pub fn Stepper.jump_to(edit self, position: [Size]) {
 
 // Sets up the levels from this one inward, each at its position.
 fn Stepper.enter(edit self, first: Size) {
+  claim @position == old @position and identical(@plan, old @plan)
+  claim if first == 0 and (old self).has_one_chain() { @is_on_course() }
+  claim if first >= @position.size { identical(self, old self) }
+
   for axis in first..@position.size {
+    invariant @position == old @position and identical(@plan, old @plan)
+    invariant if axis == first { identical(self, old self) }
+    invariant if first == 0 and axis == 1 and (old self).has_one_chain() { @is_on_course() }
+
     load_chains(@plan.levels[axis], edit @running_values)
     if @position[axis] > 0 and is_in_range(@plan.levels[axis], @running_values) {
       jump_chains(@plan.levels[axis], edit @running_values, @position[axis])
@@ -122,6 +150,9 @@ fn Stepper.enter(edit self, first: Size) {
 
 // Runs a level's operations once its chains are in place. Returns false if the level halts.
 fn Stepper.finish_level(edit self, axis: Size) -> Bool {
+  claim @position == old @position and identical(@plan, old @plan)
+  claim if axis == 0 and (old self).has_one_chain() { result and identical(self, old self) }
+
   level = @plan.levels[axis]
   if not is_in_range(level, @running_values) {
     @halt = Halt { axis, reason: :out_of_range }
@@ -148,21 +179,51 @@ fn Stepper.clear_from(edit self, first: Size) {
 }
 
 fn load_chains<N: Arithmetic>(level: Level<N>, edit slots: [N]) {
-  for recurrence in level.recurrences {
+  claim if is_only_chain(level, slots.size) {
+    is_moved(level.recurrences[0].numbers(), integers(slots), :add, 0)
+  }
+
+  for index, recurrence in level.recurrences {
+    invariant if is_only_chain(level, slots.size) and index == 1 {
+      every i in 0..slots.size {
+        slots[i].integer() == level.recurrences[0].starts[i].number()
+      }
+    }
+
     for at, start in recurrence.starts {
+      invariant if is_only_chain(level, slots.size) {
+        every i in 0..at { slots[i].integer() == recurrence.starts[i].number() }
+      }
+
       slots[recurrence.first_slot + at] = start.read_from(slots)
     }
   }
 }
 
 fn step_chains<N: Arithmetic>(level: Level<N>, edit slots: [N]) {
-  for recurrence in level.recurrences {
+  spec is_simple = is_only_chain(level, slots.size)
+  claim if is_simple { is_moved(integers(old slots), integers(slots), :add, 1) }
+
+  for index, recurrence in level.recurrences {
+    invariant if index == 0 { identical(slots, old slots) }
+    invariant if is_simple and index == 1 {
+      is_moved(integers(old slots), integers(slots), :add, 1)
+    }
+
     chain.step(edit slots[recurrence.first_slot..recurrence.end_slot()], recurrence.operator)
   }
 }
 
 fn jump_chains<N: Arithmetic>(level: Level<N>, edit slots: [N], steps: Size) {
-  for recurrence in level.recurrences {
+  spec is_simple = is_only_chain(level, slots.size)
+  claim if is_simple { is_moved(integers(old slots), integers(slots), :add, steps) }
+
+  for index, recurrence in level.recurrences {
+    invariant if index == 0 { identical(slots, old slots) }
+    invariant if is_simple and index == 1 {
+      is_moved(integers(old slots), integers(slots), :add, steps)
+    }
+
     chain.jump(edit slots[recurrence.first_slot..recurrence.end_slot()], recurrence.operator, steps)
   }
 }
@@ -185,4 +246,29 @@ fn run_operations<N: Arithmetic>(level: Level<N>, edit slots: [N]) -> Bool {
   }
 
   true
+}
+
+// The claims above are about polynomials over big integers on one axis, in these terms.
+
+pub spec fn Stepper.has_one_chain(self) -> Bool {
+  @plan.is_one_chain()
+    and @position.size == 1
+    and @running_values.size == @plan.slot_count
+    and @halt is none
+}
+
+// Whether the running values are the plan's chain, moved along to the stepper's position.
+pub spec fn Stepper.is_on_course(self) -> Bool {
+  @has_one_chain()
+    and (@running_values.is_empty()
+      or is_moved(@plan.numbers(), integers(@running_values), :add, @position[0]))
+}
+
+spec fn is_only_chain<N: Arithmetic>(level: Level<N>, slot_count: Int) -> Bool {
+  N.is_integer
+    and level.recurrences is [only]
+    and only.first_slot == 0
+    and only.operator == :add
+    and only.has_constant_starts()
+    and only.starts.size == slot_count
 }

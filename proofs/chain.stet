@@ -173,7 +173,7 @@ proof fn square_and_multiply(base: Int, exponent: Int, bit: Int) {
 }
 
 // Some steps and then some more are the same as all of them at once.
-pub proof fn moves_add_up(
+proof fn moves_add_up(
   start: [Int],
   middle: [Int],
   operator: Operator,
@@ -190,5 +190,22 @@ pub proof fn moves_add_up(
     moves_add_up(start, middle, operator, first, more - 1, at)
     moves_add_up(start, middle, operator, first, more - 1, at + 1)
     prove start[at..][1..] == start[at + 1..] and middle[at..][1..] == middle[at + 1..]
+  }
+}
+
+pub proof fn one_more_step(start: [Int], middle: [Int], operator: Operator, steps: Int) {
+  require steps >= 0
+  claim if is_moved(start, middle, operator, steps) {
+    every at in 0..start.size {
+      value_after(middle[at..], operator, 1) == value_after(start[at..], operator, steps + 1)
+    }
+  }
+
+  if is_moved(start, middle, operator, steps) {
+    prove every at in 0..start.size {
+      value_after(middle[at..], operator, 1) == value_after(start[at..], operator, steps + 1)
+    } by {
+      moves_add_up(start, middle, operator, steps, 1, at)
+    }
   }
 }
