@@ -1,6 +1,7 @@
 // Expression trees, with the direct evaluation that says what they mean.
 
 import ./arithmetic { Arithmetic }
+import ./proofs/polynomial
 
 // Formulas share their parts, so copying one is cheap.
 pub type Formula<N: Arithmetic> =
@@ -73,6 +74,10 @@ fn apply_to_first<N: Arithmetic>(arguments: [N], function: fn(N) -> N?) -> N? {
 // Evaluates the formula directly, where each variable has the value that's paired with its name.
 // Returns none if any part of it has no value there.
 pub fn Formula.evaluate(self, point: [(Str, N)]) -> N? fails UnknownVariable {
+  claim if N.is_integer and point is [(name, x)] and @is_polynomial_in(name) {
+    succeeds and result is some(value) and value.integer() == @exact_at(x.integer())
+  }
+
   match self {
     :constant(number) => number
     :variable(name) => {
@@ -94,6 +99,9 @@ pub fn Formula.evaluate(self, point: [(Str, N)]) -> N? fails UnknownVariable {
 }
 
 fn whole_power<N: Arithmetic>(base: N, exponent: Size) -> N {
+  claim if N.is_integer { result.integer() == base.integer().power(exponent) }
+
+  proof polynomial.power_by_squaring(base.integer(), exponent)
   if exponent == 0 { return N.from_int(1) }
   if exponent == 1 { return base }
   even = whole_power(base.times(base), exponent / 2)

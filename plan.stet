@@ -4,7 +4,7 @@ import ./arithmetic { Arithmetic }
 import ./chain { Operator }
 import ./formula { Formula, UnknownVariable }
 import ./grid { Axis }
-import ./polynomial { link_after }
+import ./proofs/polynomial { link_after }
 import ./term { Action, Algebra, Computation, Term }
 
 // A program over numbered slots, with a level for each axis, from the outermost.

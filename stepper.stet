@@ -5,7 +5,7 @@ import ./chain { integers, is_moved }
 import ./formula { Formula, UnknownVariable }
 import ./grid { Axis, BadGrid, check_axes }
 import ./plan { Cost, DirectPart, Level, Plan, is_integer_polynomial, plan_for }
-import ./polynomial { link_after }
+import ./proofs/polynomial { link_after }
 
 // A formula's value at one point of a grid, and the running values that lead to the next.
 pub type Stepper<N: Arithmetic> {

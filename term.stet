@@ -6,7 +6,7 @@
 import ./arithmetic { Arithmetic }
 import ./chain { Operator, choose }
 import ./formula { Formula, Function }
-import ./polynomial { is_product, is_sum, leibniz, link_after }
+import ./proofs/polynomial { is_product, is_sum, leibniz, link_after }
 
 pub type Term<N: Arithmetic> = constant(N) | chain(Chain<N>) | computed(Computed)
 

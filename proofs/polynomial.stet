@@ -1,6 +1,6 @@
 // Facts about chains of sums of integers, which the proofs of the algebra rely on. There's no code.
 
-import ./chain { choose, value_after }
+import ../chain { choose, value_after }
 
 // Link `at` of a chain of sums after some steps. Beyond its ends, every link is 0.
 pub spec fn link_after(links: [Int], at: Int, steps: Int) -> Int {
