@@ -27,34 +27,34 @@ UnknownVariable is Shown {
 
 pub fn Formula.whole(n: Int) -> Formula<N> { :constant(N.from_int(n)) }
 
-pub fn Formula.plus(self, other: Formula<N>) -> Formula<N> {
+pub fn Formula.plus(take self, take other: Formula<N>) -> Formula<N> {
   :sum(Frozen.of(self), Frozen.of(other))
 }
 
-pub fn Formula.minus(self, other: Formula<N>) -> Formula<N> {
+pub fn Formula.minus(take self, take other: Formula<N>) -> Formula<N> {
   :difference(Frozen.of(self), Frozen.of(other))
 }
 
-pub fn Formula.times(self, other: Formula<N>) -> Formula<N> {
+pub fn Formula.times(take self, take other: Formula<N>) -> Formula<N> {
   :product(Frozen.of(self), Frozen.of(other))
 }
 
-pub fn Formula.over(self, divisor: Formula<N>) -> Formula<N> {
+pub fn Formula.over(take self, take divisor: Formula<N>) -> Formula<N> {
   :quotient(Frozen.of(self), Frozen.of(divisor))
 }
 
-pub fn Formula.negated(self) -> Formula<N> { Formula<N>.whole(-1).times(self) }
+pub fn Formula.negated(take self) -> Formula<N> { Formula<N>.whole(-1).times(self) }
 
 // Returns this formula to a fixed power. Any number to the power 0 is 1.
-pub fn Formula.to_the(self, exponent: Size) -> Formula<N> { :power(Frozen.of(self), exponent) }
+pub fn Formula.to_the(take self, exponent: Size) -> Formula<N> { :power(Frozen.of(self), exponent) }
 
 // Returns a fixed base to the power of this formula.
-pub fn Formula.as_exponent_of(self, take base: N) -> Formula<N> {
+pub fn Formula.as_exponent_of(take self, take base: N) -> Formula<N> {
   :exponential(base, Frozen.of(self))
 }
 
 // Returns a function of this formula, such as its sine. The name is only for display.
-pub fn Formula.through(self, name: Str, take function: fn(N) -> N?) -> Formula<N> {
+pub fn Formula.through(take self, name: Str, take function: fn(N) -> N?) -> Formula<N> {
   Formula<N>.call_of(name, apply_to_first(_, function), [self])
 }
 
@@ -98,6 +98,7 @@ pub fn Formula.evaluate(self, point: [(Str, N)]) -> N? fails UnknownVariable {
   }
 }
 
+// allow(may-not-terminate): each call halves the exponent.
 fn whole_power<N: Arithmetic>(base: N, exponent: Size) -> N {
   claim if N.is_integer { result.integer() == base.integer().power(exponent) }
 
@@ -132,6 +133,7 @@ fn Formula.binding(self) -> Binding {
 }
 
 // Adds the formula's text, in parentheses if it binds more loosely than its place needs.
+// allow(may-not-terminate): each call is for an operand, so it's as deep as the formula.
 fn Formula.write(self, needed: Binding, edit out: Text) {
   is_wrapped = Int(@binding()) < Int(needed)
   if is_wrapped { out.add("(") }

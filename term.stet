@@ -90,6 +90,8 @@ pub type Algebra<N: Arithmetic> { pub readonly computations: List<Computation<N>
 pub fn Algebra.new() -> Algebra<N> { Algebra { computations: [] } }
 
 // Returns the sum or the product of two terms.
+// allow(may-not-terminate): it recurses on links, which belong to an outer axis, or once on
+// two chains, which then merge.
 pub fn Algebra.combine(edit self, operator: Operator, a: Term<N>, b: Term<N>) -> Term<N> {
   claim if a.is_number() and b.is_number() {
     result.is_number() and result.number() == operator.exact(a.number(), b.number())
@@ -271,6 +273,7 @@ fn Algebra.polynomial_product(edit self, a: [Term<N>], b: [Term<N>]) -> List<Ter
   links
 }
 
+// allow(may-not-terminate): each call halves the exponent.
 pub fn Algebra.power(edit self, base: Term<N>, exponent: Size) -> Term<N> {
   claim if base.is_plain() {
     result.is_plain()
@@ -320,6 +323,7 @@ pub fn Algebra.quotient(
 }
 
 // Divides link by link. Returns none unless that's known to be exact at every point.
+// allow(may-not-terminate): it recurses on links, which belong to an outer axis.
 fn quotient_chain<N: Arithmetic>(a: Term<N>, b: Term<N>) -> Term<N>? {
   if b.is_whole(1) { return a }
   if a is :constant(left) and b is :constant(right) { return :constant(try left.divided_by(right)) }
@@ -349,6 +353,7 @@ pub fn Algebra.exponential(edit self, base: N, exponent: Term<N>, part: Formula<
 
 // b^{c, +, d} is {b^c, *, b^d}. Returns none unless all of those powers are known to exist, since
 // the formula may still have values: 2^(9 - x) starts with ten integers, though 2^-1 isn't one.
+// allow(may-not-terminate): it recurses on links, which belong to an outer axis.
 fn exponential_chain<N: Arithmetic>(base: N, exponent: Term<N>) -> Term<N>? {
   match exponent {
     :constant(number) => {
