@@ -55,7 +55,6 @@ pub fn step<N: Arithmetic>(edit links: [N], operator: Operator) {
   claim if N.is_integer { is_moved(integers(old links), integers(links), operator, 1) }
 
   spec start = integers(links)
-  proof one_step(start, operator)
   for at in 1..links.size {
     invariant if N.is_integer {
       every i in 0..links.size {
@@ -106,7 +105,6 @@ fn binomials(n: Size, size: Size) -> List<Nat> {
   var row = List<Nat>(), next = Nat.from_u64(1)
   for k in 0..size {
     invariant row.size == k and next.value() == choose(n, k)
-    invariant every i in 0..k { row[i].value() == choose(n, i) }
 
     proof next_in_row(n, k)
     row.push(next)
@@ -140,13 +138,7 @@ fn weighted_sum<N: Arithmetic>(links: [N], weights: [N]) -> N {
   }
 
   var total = N.from_int(0)
-  for at, link in links {
-    invariant if N.is_integer {
-      total.integer() == dot(integers(links), integers(weights), at)
-    }
-
-    total = total.plus(link.times(weights[at]))
-  }
+  for at, link in links { total = total.plus(link.times(weights[at])) }
 
   total
 }
@@ -160,11 +152,7 @@ fn product_of_powers<N: Arithmetic>(links: [N], exponents: [Nat]) -> N {
   }
 
   var bits = 0
-  for at in 0..links.size {
-    invariant bits >= 0 and every i in 0..at { big.bit_size(exponents[i].value()) <= bits }
-
-    bits = max(bits, exponents[at].bit_length())
-  }
+  for at in 0..links.size { bits = max(bits, exponents[at].bit_length()) }
 
   spec bases = integers(links)
   spec whole = naturals(exponents)

@@ -55,9 +55,7 @@ pub fn plan_for<N: Arithmetic>(formula: Formula<N>, axes: [Axis<N>]) -> Plan<N>
   }
 
   output = layout.input_for(root)
-  plan = Plan { levels: layout.levels, slot_count: layout.slot_count, output }
-  prove if is_integer_polynomial(formula, axes) { plan.numbers() == root.numbers() }
-  plan
+  Plan { levels: layout.levels, slot_count: layout.slot_count, output }
 }
 
 // Converts a formula from its leaves upward.
@@ -103,7 +101,6 @@ fn convert<N: Arithmetic>(formula: Formula<N>, axes: [Axis<N>], edit algebra: Al
     }
     :power(a, exponent) => {
       base = convert(a, axes, edit algebra)
-      prove if base.degree() <= a.degree() { base.degree() * exponent <= a.degree() * exponent }
       algebra.power(base, exponent)
     }
     :exponential(base, a) => {
@@ -176,7 +173,6 @@ fn Layout.input_for(edit self, term: Term<N>) -> Input<N> {
     :chain(chain) => {
       var starts = List<Input<N>>()
       for at, link in chain.links {
-        invariant starts.size == at
         invariant if term.is_plain() {
           identical(self, old self) and every i in 0..at {
             starts[i] is :constant(_) and starts[i].number() == chain.links[i].number()

@@ -23,6 +23,7 @@ pub fn value_after_moves(
 
   var stepper = Stepper(polynomial, [axis])
   for done, move in moves {
+    // The plan has the polynomial's values, and each move keeps the running values on its chain.
     invariant stepper.is_on_course() and stepper.plan.runs_polynomial(polynomial, axis)
     invariant stepper.position[0] == position_after(moves[..done])
 
@@ -86,7 +87,6 @@ pub fn chain_jump_matches_steps(links: [Integer], operator: Operator, steps: Siz
   for done in 0..steps {
     invariant is_moved(integers(links), integers(stepped), operator, done)
 
-    proof chain.one_more_step(integers(links), integers(stepped), operator, done)
     chain.step(edit stepped, operator)
   }
 
@@ -99,8 +99,5 @@ proof fn equal_by_values(a: [Integer], b: [Integer]) {
   require integers(a) == integers(b)
   claim a == b
 
-  prove every at in 0..a.size { a[at] == b[at] } by {
-    prove integers(a)[at] == integers(b)[at]
-    a[at].equals_by_value(b[at])
-  }
+  prove every at in 0..a.size { a[at] == b[at] } by { a[at].equals_by_value(b[at]) }
 }

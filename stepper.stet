@@ -103,7 +103,6 @@ pub fn Stepper.step_along(edit self, axis: Size) {
     @is_on_course() and @position[0] == (old @position)[0] + 1 and identical(@plan, old @plan)
   }
 
-  proof chain.one_more_step(@plan.numbers(), integers(@running_values), :add, @position[0])
   @position[axis] += 1
   @position[axis + 1..].fill(0)
   if @halt is some(halt) {
@@ -135,7 +134,6 @@ fn Stepper.enter(edit self, first: Size) {
   claim if first >= @position.size { identical(self, old self) }
 
   for axis in first..@position.size {
-    invariant @position == old @position and identical(@plan, old @plan)
     invariant if axis == first { identical(self, old self) }
     invariant if first == 0 and axis == 1 and (old self).has_one_chain() { @is_on_course() }
 
@@ -183,13 +181,7 @@ fn load_chains<N: Arithmetic>(level: Level<N>, edit slots: [N]) {
     is_moved(level.recurrences[0].numbers(), integers(slots), :add, 0)
   }
 
-  for index, recurrence in level.recurrences {
-    invariant if is_only_chain(level, slots.size) and index == 1 {
-      every i in 0..slots.size {
-        slots[i].integer() == level.recurrences[0].starts[i].number()
-      }
-    }
-
+  for recurrence in level.recurrences {
     for at, start in recurrence.starts {
       invariant if is_only_chain(level, slots.size) {
         every i in 0..at { slots[i].integer() == recurrence.starts[i].number() }
@@ -204,12 +196,7 @@ fn step_chains<N: Arithmetic>(level: Level<N>, edit slots: [N]) {
   spec is_simple = is_only_chain(level, slots.size)
   claim if is_simple { is_moved(integers(old slots), integers(slots), :add, 1) }
 
-  for index, recurrence in level.recurrences {
-    invariant if index == 0 { identical(slots, old slots) }
-    invariant if is_simple and index == 1 {
-      is_moved(integers(old slots), integers(slots), :add, 1)
-    }
-
+  for recurrence in level.recurrences {
     chain.step(edit slots[recurrence.first_slot..recurrence.end_slot()], recurrence.operator)
   }
 }
@@ -220,9 +207,6 @@ fn jump_chains<N: Arithmetic>(level: Level<N>, edit slots: [N], steps: Size) {
 
   for index, recurrence in level.recurrences {
     invariant if index == 0 { identical(slots, old slots) }
-    invariant if is_simple and index == 1 {
-      is_moved(integers(old slots), integers(slots), :add, steps)
-    }
 
     chain.jump(edit slots[recurrence.first_slot..recurrence.end_slot()], recurrence.operator, steps)
   }

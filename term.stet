@@ -48,7 +48,6 @@ pub fn Term.of_links(axis: Size, operator: Operator, take links: List<Term<N>>) 
   spec all = links
   var kept = links
   while kept.size > 1 and kept[kept.size - 1].is_whole(operator.identity) {
-    invariant 1 <= kept.size <= all.size and identical(kept, all[..kept.size])
     invariant if are_constants(all) and operator == :add {
       every at in kept.size..all.size { all[at].number() == 0 }
     }
@@ -64,7 +63,6 @@ pub fn Term.of_links(axis: Size, operator: Operator, take links: List<Term<N>>) 
     polynomial.zeros_add_nothing(numbers_in(kept), numbers_in(all))
   }
 
-  prove if kept.size == 1 { numbers_in(kept) == [kept[0].number()] }
   if kept.size == 1 { kept.remove(0) } else { :chain(Chain { axis, operator, links: kept }) }
 }
 
@@ -108,7 +106,6 @@ pub fn Algebra.combine(edit self, operator: Operator, a: Term<N>, b: Term<N>) ->
   proof polynomial.one_link_stays(a.number())
   proof polynomial.one_link_stays(b.number())
   proof polynomial.one_link_stays(operator.exact(a.number(), b.number()))
-  proof polynomial.one_link_stays(0)
   if a is :constant(left) and b is :constant(right) {
     return :constant(operator.apply(left, right))
   }
@@ -118,10 +115,6 @@ pub fn Algebra.combine(edit self, operator: Operator, a: Term<N>, b: Term<N>) ->
   axis = Size(max(a.axis(), b.axis()))
   if a.links(axis, operator) is some(left) and b.links(axis, operator) is some(right) {
     links = @link_by_link(operator, left, right)
-    prove if a.is_plain() and b.is_plain() {
-      numbers_in(left) == a.numbers() and numbers_in(right) == b.numbers()
-    }
-
     proof polynomial.sums_always_add(a.numbers(), b.numbers(), numbers_in(links))
     return Term<N>.of_links(axis, operator, links)
   }
@@ -130,10 +123,6 @@ pub fn Algebra.combine(edit self, operator: Operator, a: Term<N>, b: Term<N>) ->
       and a.links(axis, :add) is some(left)
       and b.links(axis, :add) is some(right) {
     links = @polynomial_product(left, right)
-    prove if a.is_plain() and b.is_plain() {
-      numbers_in(left) == a.numbers() and numbers_in(right) == b.numbers()
-    }
-
     proof polynomial.products_always_multiply(a.numbers(), b.numbers(), numbers_in(links))
     return Term<N>.of_links(axis, :add, links)
   }
@@ -178,7 +167,6 @@ fn Algebra.link_by_link(
   (shorter, longer) = if a.size < b.size { (a, b) } else { (b, a) }
   var links = List<Term<N>>()
   for at, link in shorter {
-    invariant links.size == at
     invariant if is_simple {
       are_constants(links)
         and @computations.size == old @computations.size
@@ -295,10 +283,6 @@ pub fn Algebra.power(edit self, base: Term<N>, exponent: Size) -> Term<N> {
   if exponent == 1 { return base }
   square = @combine(:multiply, base, base)
   even = @power(square, exponent / 2)
-  prove if base.is_plain() {
-    square.degree() * (exponent / 2) <= 2 * base.degree() * (exponent / 2)
-  }
-
   if exponent % 2 == 0 { even } else { @combine(:multiply, even, base) }
 }
 

@@ -44,13 +44,6 @@ spec fn is_moved_up_to(
   }
 }
 
-proof fn one_step(links: [Int], operator: Operator) {
-  claim every at in 0..links.size {
-    value_after(links[at..], operator, 1)
-      == if at + 1 < links.size { operator.exact(links[at], links[at + 1]) } else { links[at] }
-  }
-}
-
 // Chains of sums.
 
 spec fn dot(links: [Int], weights: [Int], count: Int) -> Int {
@@ -168,44 +161,5 @@ proof fn square_and_multiply(base: Int, exponent: Int, bit: Int) {
   spec high = exponent / big.power(2, bit + 1)
   claim base.power(low) == base.power(high) * base.power(high) * if low % 2 == 1 { base } else { 1 }
 
-  prove high == low / 2
   power_of_sum(base, high, high)
-}
-
-// Some steps and then some more are the same as all of them at once.
-proof fn moves_add_up(
-  start: [Int],
-  middle: [Int],
-  operator: Operator,
-  first: Int,
-  more: Int,
-  at: Int,
-) {
-  require is_moved(start, middle, operator, first), first >= 0, more >= 0, 0 <= at <= start.size
-  decreases more
-  claim value_after(middle[at..], operator, more)
-    == value_after(start[at..], operator, first + more)
-
-  if more > 0 and at < start.size {
-    moves_add_up(start, middle, operator, first, more - 1, at)
-    moves_add_up(start, middle, operator, first, more - 1, at + 1)
-    prove start[at..][1..] == start[at + 1..] and middle[at..][1..] == middle[at + 1..]
-  }
-}
-
-pub proof fn one_more_step(start: [Int], middle: [Int], operator: Operator, steps: Int) {
-  require steps >= 0
-  claim if is_moved(start, middle, operator, steps) {
-    every at in 0..start.size {
-      value_after(middle[at..], operator, 1) == value_after(start[at..], operator, steps + 1)
-    }
-  }
-
-  if is_moved(start, middle, operator, steps) {
-    prove every at in 0..start.size {
-      value_after(middle[at..], operator, 1) == value_after(start[at..], operator, steps + 1)
-    } by {
-      moves_add_up(start, middle, operator, steps, 1, at)
-    }
-  }
 }

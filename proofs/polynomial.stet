@@ -15,8 +15,6 @@ pub proof fn link_steps(links: [Int], at: Int, steps: Int) {
   require at >= 0, steps >= 0
   claim link_after(links, at, steps + 1)
     == link_after(links, at, steps) + link_after(links, at + 1, steps)
-
-  if at < links.size { prove links[at..][1..] == links[at + 1..] }
 }
 
 // The chain {start, +, step} counts in even steps.
@@ -26,11 +24,7 @@ pub proof fn even_steps(links: [Int], steps: Int) {
   claim link_after(links, 1, steps) == link(links, 1)
   claim link_after(links, 0, steps) == link(links, 0) + link(links, 1) * steps
 
-  if steps > 0 {
-    even_steps(links, steps - 1)
-    link_steps(links, 0, steps - 1)
-    link_steps(links, 1, steps - 1)
-  }
+  if steps > 0 { even_steps(links, steps - 1) }
 }
 
 pub spec fn is_sum(a: [Int], b: [Int], sum: [Int]) -> Bool {
@@ -46,11 +40,6 @@ pub proof fn sums_add(a: [Int], b: [Int], sum: [Int], at: Int, steps: Int) {
   if steps > 0 {
     sums_add(a, b, sum, at, steps - 1)
     sums_add(a, b, sum, at + 1, steps - 1)
-    link_steps(a, at, steps - 1)
-    link_steps(b, at, steps - 1)
-    link_steps(sum, at, steps - 1)
-  } else {
-    prove link(sum, at) == link(a, at) + link(b, at)
   }
 }
 
@@ -87,10 +76,7 @@ proof fn product_follows_leibniz(a: [Int], b: [Int], product: [Int], at: Int, st
   if steps > 0 {
     product_follows_leibniz(a, b, product, at, steps - 1)
     product_follows_leibniz(a, b, product, at + 1, steps - 1)
-    link_steps(product, at, steps - 1)
     leibniz_steps(a, b, at, steps - 1, a.size)
-  } else if at >= product.size {
-    prove every count in 0..a.size + 1 { leibniz(a, b, at, 0, count) == 0 }
   }
 }
 
@@ -105,12 +91,8 @@ proof fn leibniz_steps(a: [Int], b: [Int], at: Int, steps: Int, count: Int) {
         * link_after(b, at + 1 - count, steps + count)
 
   j = count - 1
-  link_steps(a, j, steps)
   if j <= at { link_steps(b, at - j, steps + j) }
-  if j > 0 {
-    leibniz_steps(a, b, at, steps, j)
-    prove choose(at + 1, j) == choose(at, j) + choose(at, j - 1)
-  }
+  if j > 0 { leibniz_steps(a, b, at, steps, j) }
 }
 
 pub proof fn one_link_stays(link: Int) {
