@@ -8,5 +8,19 @@
 1. With exact numbers, every step gives me what evaluating the formula at that point would, and no value where that has none.
 2. My polynomial takes no more additions per step than its degree, and nothing else.
 3. Jumping to a position leaves the stepper just as stepping there would.
-4. The cost that I'm told is the work that a step does, and every part that's still evaluated directly is listed.
+4. With exact numbers, the cost that I'm told is the work that a step does, and every part that's still evaluated directly is listed.
 5. With floats, a running product that overflows or underflows doesn't spoil my later values.
+
+## Other rules
+- A formula has no value where any part of it has none, even one that's multiplied by 0 or raised to the power 0.
+- Any number to the power 0 is 1, including 0.
+- A fraction takes no roots, so `4^x` has no value at x = 1/2. Among the integers, a quotient has to be whole, and only 1 and -1 have negative powers.
+- A float has no quotient for a zero divisor, and no power that isn't a real number. An overflow is infinity, as usual.
+- Terms may not be seen to cancel unless they're polynomials in every variable. In `2^y * x^2 - 2^y * x^2 + x`, the degree counts as 2.
+- A subtraction is a multiplication by -1 and an addition, so subtracting a part that isn't a chain costs both.
+- A part that's written twice is evaluated twice.
+- A user's function of constants is called once, as the stepper is made. A constant part with no value is listed as a direct part of axis 0.
+- An axis has no end. Stepping past position 2^56 panics.
+- A chain looks as many steps ahead as its degree, so an exact exponential needs room for those values from the start. A power that couldn't fit in memory panics.
+- A formula is walked recursively. In a native program, one that's 100,000 levels deep works, and one of a million runs out of stack.
+- `evaluate` only fails for a variable without a value if it gets that far, so a part with no value may hide one. Making a stepper always finds it.

@@ -1,2 +1,96 @@
 # recurrences
-Rewrites a formula in a stepping variable as a chain of recurrences, so that each next value costs a few additions or multiplications.
+A Stet package that rewrites a formula in a stepping variable as a chain of recurrences, so that each next value costs a few additions or multiplications. The cubes are the chain `{0, +, 1, +, 6, +, 6}`: four running values, each added to its left neighbor at every step.
+
+Add it with `stet add DIR local/recurrences`, where DIR is this folder.
+
+```stet
+import local/recurrences { Axis, Formula, Fraction, Stepper }
+
+fn main() {
+  x = Formula<Fraction>.variable("x")
+  formula = x.to_the(3).minus(x)  // x^3 - x
+
+  var stepper = Stepper(formula, [Axis { name: "x", start: Fraction(0), step: Fraction(1, 2) }])
+  Console.print("{stepper.cost().additions} additions a step")  // 3
+
+  for _ in 0..4 {
+    if stepper.value() is some(value) { Console.print("{value}") }  // 0, -3/8, 0 and 15/8
+    stepper.step()
+  }
+
+  stepper.jump_to([2000])
+  if stepper.value() is some(value) { Console.print("{value}") }  // 999999000
+}
+```
+
+demo/main.stet makes an integer table, a nested grid and a plot. Build it with `stet build demo/main.stet -o tmp/demo`. bench/main.stet times stepping against evaluating the tree.
+
+## Formulas
+Start from `Formula<N>.variable("x")`, `.constant(number)` or `.whole(3)`. A Formula is a variant, so you can also match on one.
+
+| Write | For | It becomes |
+|-|-|-|
+| `a.plus(b)`, `a.minus(b)`, `a.times(b)`, `a.negated()`, `a.to_the(3)` | polynomials | one chain of sums |
+| `a.as_exponent_of(base)` | base^a | a chain of products, if `a` is a polynomial in the grid's variables with constant coefficients, and the number type has the ratios that it needs |
+| `a.over(b)` | a / b | a chain, if `b` is a constant or an exponential that divides exactly. In floats and fractions, a `b` that's the same along a row is inverted once for the row |
+| `a.through("sin", sine)`, `Formula<N>.call_of(name, function, arguments)` | your own functions, which return none where they have no value | direct evaluation, of arguments that are still chains |
+
+What doesn't become a chain is evaluated directly. Two chains that can't merge, as in x * 2^x, are joined by one addition or multiplication. `formula.evaluate([("x", number)])` evaluates a whole formula directly.
+
+## Steppers
+`Stepper(formula, axes)` takes the axes from the outermost, like nested loops, and numbers them from 0. It fails if there's no axis, if two have one name, or if a variable has none.
+
+| Call | What it does |
+|-|-|
+| `value()` | Returns the formula's value here, or none where it has none, as at a division by zero |
+| `step()` | Moves along the innermost axis |
+| `step_along(axis)` | Moves along any axis, and goes back to the start of those inside it |
+| `jump_to(position)` | Goes straight to a count of steps for each axis, forward or back |
+| `position`, `coordinate(axis)` | Say where it is, in steps and as a variable's value |
+| `cost()`, `cost_along(axis)` | Count a step's additions, multiplications and direct evaluations |
+| `direct_parts()` | Lists the divisions, powers and calls that are still evaluated directly, each with its axis |
+| `plan`, `running_values` | Give the chains and operations as data, and their state. A plan can be printed |
+
+Making a stepper, or a jump, takes some d^2 operations for degree d. For x^1000 in big integers, that's a few seconds.
+
+## Numbers
+`F64`, `big.Integer` and this package's `Fraction` work as they are. Int doesn't, since a chain holds differences that can overflow where the formula's values don't. A type of your own needs three functions, and may add `divided_by` and `raised_to`, whose laws are in arithmetic.stet.
+
+```stet
+import local/recurrences { Arithmetic, Axis, Formula, Stepper }
+
+data Wrapping { bits: u64 }
+
+Wrapping is Arithmetic {
+  fn from_int(n: Int) -> Wrapping { Wrapping { bits: u64.wrap(n) } }
+  fn plus(self, other: Wrapping) -> Wrapping { Wrapping { bits: @bits +% other.bits } }
+  fn times(self, other: Wrapping) -> Wrapping { Wrapping { bits: @bits *% other.bits } }
+}
+
+fn main() {
+  axis = Axis { name: "i", start: Wrapping { bits: 0 }, step: Wrapping { bits: 1 } }
+  var stepper = Stepper(Formula<Wrapping>.variable("i").to_the(2), [axis])
+  stepper.jump_to([(1 << 32) + 1])
+  if stepper.value() is some(square) { Console.print("{square.bits}") }  // 8589934593
+}
+```
+
+**Floats drift,** since each step inherits the rounding of those before it, and a jump inherits the rounding of the first links. From 0 to 1 in a million steps, a cubic keeps 11 digits and e^(-x^2) keeps about 5. A high degree that runs toward zero does far worse: x^50 from -1 to 1 keeps none. Make a new stepper further along to start afresh, or use fractions. If a running product overflows or underflows, `value()` evaluates the whole formula directly, and `is_out_of_range()` says so.
+
+## What's proved
+These are proved for `big.Integer`, and for calls that return, so running out of memory or stack isn't ruled out. The laws are in proved.stet.
+
+For any formula on one axis that's built from constants, its variable, `+`, `-`, `*` and fixed powers:
+- A stepper can be made. After any steps and jumps, it has the formula's exact value, which is also what `evaluate` gives.
+- Its reported cost is at most the formula's degree in additions, and nothing else. The degree is as it's written, before any terms cancel.
+- A jump leaves the same position and running values as stepping there.
+
+For any single chain, of sums or of products, a jump leaves the same running values as stepping.
+
+## What's only tested
+- The same three rules for nested grids, exponentials, division, your own functions and points with no value, and for fractions and a user's type. Random formulas are compared with a separate plain evaluator.
+- That the reported cost is the work that a step really does, by a number type that counts its operations.
+- Floats, on a few curves, including ones that overflow and underflow.
+- The arithmetic of `Fraction`, and the text of formulas and plans.
+
+An axis number, the size of a position and the denominator in `Fraction(a, b)` are checked at run time, and a bad one panics.
