@@ -1,6 +1,7 @@
 // What the package needs of a number type, and how std's numbers provide it.
 
 import big
+import ./in_place
 
 // A type of number that formulas can be written over.
 //
@@ -34,9 +35,28 @@ pub trait Arithmetic: Owned + Copy + Equal + Shown {
   // would give wrong answers. An exact type has no such numbers.
   is_out_of_range(self) -> Bool { false }
 
+  // These change a running value to what `plus` and `times` would give. A type that owns memory can
+  // save time by reusing it.
+  accumulate_sum(edit self, other: Self) { self = @plus(other) }
+  accumulate_product(edit self, a: Self, b: Self) { self = @plus(a.times(b)) }
+
+  // Returns a count that may be too large for `from_int`.
+  from_natural(count: big.Nat) -> Self { from_bytes<Self>(count) }
+
   // These two are only for the package's proofs, which are about big.Integer. Leave them out.
   const is_integer: Bool = false
   spec integer(self) -> Int { 0 }
+}
+
+// Builds a number from its highest byte down. A float is rounded at each one.
+fn from_bytes<N: Arithmetic>(count: big.Nat) -> N {
+  var total = N.from_int(0)
+  for at in reverse 0..count.bit_length().ceil_div(8) {
+    byte = u8.wrap(count.limbs[at / 8] >> (8 * (at % 8)))
+    total = total.times(N.from_int(256)).plus(N.from_int(byte))
+  }
+
+  total
 }
 
 F64 is Arithmetic {
@@ -45,6 +65,10 @@ F64 is Arithmetic {
   fn from_int(n: Int) -> F64 { F64(n) }
   fn plus(self, other: F64) -> F64 { self + other }
   fn times(self, other: F64) -> F64 { self * other }
+
+  fn from_natural(count: big.Nat) -> F64 {
+    if count.limbs is [only] and only < (1 << 53) { F64(Int(only)) } else { from_bytes<F64>(count) }
+  }
 
   fn divided_by(self, divisor: F64) -> F64? {
     if divisor == 0.0 { none } else { self / divisor }
@@ -65,6 +89,12 @@ big.Integer is Arithmetic {
   fn from_int(n: Int) -> big.Integer { big.Integer.from_int(n) }
   fn plus(self, other: big.Integer) -> big.Integer { @add(other) }
   fn times(self, other: big.Integer) -> big.Integer { @mul(other) }
+  fn from_natural(count: big.Nat) -> big.Integer { count.to_integer() }
+  inline fn accumulate_sum(edit self, other: big.Integer) { in_place.add(edit self, other) }
+
+  fn accumulate_product(edit self, a: big.Integer, b: big.Integer) {
+    in_place.add_product(edit self, a, b)
+  }
 
   fn divided_by(self, divisor: big.Integer) -> big.Integer? {
     division = try @div_rem_truncated(divisor)

@@ -8,6 +8,7 @@ part proofs/chain
 
 import big { Nat }
 import ./arithmetic { Arithmetic }
+import ./in_place
 
 pub table Operator | symbol: Str | identity: Int {
   add              | "+"         | 0
@@ -52,7 +53,7 @@ pub spec fn integers<N: Arithmetic>(numbers: [N]) -> [Int] {
 
 // Takes one step, with one operation for each link but the last.
 pub fn step<N: Arithmetic>(edit links: [N], operator: Operator) {
-  claim if N.is_integer { is_moved(integers(old links), integers(links), operator, 1) }
+  tested claim if N.is_integer { is_moved(integers(old links), integers(links), operator, 1) }
 
   spec start = integers(links)
   for at in 1..links.size {
@@ -63,23 +64,25 @@ pub fn step<N: Arithmetic>(edit links: [N], operator: Operator) {
       }
     }
 
-    links[at - 1] = operator.apply(links[at - 1], links[at])
+    match operator {
+      :add => links[at - 1].accumulate_sum(links[at])
+      :multiply => links[at - 1] = links[at - 1].times(links[at])
+    }
   }
 }
 
 // Takes any number of steps at once.
 pub fn jump<N: Arithmetic>(edit links: [N], operator: Operator, steps: Size) {
-  claim if N.is_integer {
+  tested claim if N.is_integer {
     is_moved(integers(old links), integers(links), operator, steps)
   }
 
   spec start = integers(links)
 
   // Each link is the head of the chain that starts there, so it only needs those after it.
-  counts = binomials(steps, links.size)
   match operator {
     :add => {
-      weights = counts.map(count => from_nat<N>(count))
+      weights = binomials(steps, links.size, count => N.from_natural(count))
       for at in 0..links.size {
         invariant if N.is_integer { is_moved_up_to(start, integers(links), :add, steps, at) }
 
@@ -88,57 +91,42 @@ pub fn jump<N: Arithmetic>(edit links: [N], operator: Operator, steps: Size) {
         links[at] = weighted_sum(links[at..], weights)
       }
     }
-    :multiply => for at in 0..links.size {
-      invariant if N.is_integer { is_moved_up_to(start, integers(links), :multiply, steps, at) }
+    :multiply => {
+      counts = binomials(steps, links.size, count => copy count)
+      for at in 0..links.size {
+        invariant if N.is_integer { is_moved_up_to(start, integers(links), :multiply, steps, at) }
 
-      prove if N.is_integer { integers(links[at..]) == start[at..] }
-      proof product_after(start[at..], naturals(counts), steps)
-      links[at] = product_of_powers(links[at..], counts)
+        prove if N.is_integer { integers(links[at..]) == start[at..] }
+        proof product_after(start[at..], naturals(counts), steps)
+        links[at] = product_of_powers(links[at..], counts)
+      }
     }
   }
 }
 
-// Returns C(n, 0), C(n, 1) and so on, `size` of them.
-fn binomials(n: Size, size: Size) -> List<Nat> {
-  claim result.size == size and every k in 0..size { result[k].value() == choose(n, k) }
-
-  var row = List<Nat>(), next = Nat.from_u64(1)
+// Returns what `convert` makes of C(n, 0), C(n, 1) and so on, `size` of them.
+inline fn binomials<T: Owned>(n: Size, size: Size, convert: fn(Nat) -> T) -> List<T> {
+  var row = List<T>(), next = Nat.from_u64(1)
+  row.reserve_exact(size)
   for k in 0..size {
-    invariant row.size == k and next.value() == choose(n, k)
+    invariant row.size == k and (k == size or next.value() == choose(n, k))
 
     proof next_in_row(n, k)
-    row.push(next)
-    if k <= n {
-      multiple = next.mul(Nat.from_u64(u64(n - k)))
-      next = (multiple.div_rem(Nat.from_u64(u64(k + 1))) else panic("k + 1 isn't zero")).quotient
-    }
+    row.push(convert(next))
+    if k <= n and k + 1 < size { in_place.scale(edit next, u64(n - k), u64(k + 1)) }
   }
 
   row
 }
 
-fn from_nat<N: Arithmetic>(number: Nat) -> N {
-  claim if N.is_integer { result.integer() == number.value() }
-
-  bytes = number.bytes()
-  var total = N.from_int(0)
-  for at, byte in bytes {
-    invariant if N.is_integer { total.integer() == big_endian(bytes[..at]) }
-
-    total = total.times(N.from_int(256)).plus(N.from_int(byte))
-  }
-
-  total
-}
-
 fn weighted_sum<N: Arithmetic>(links: [N], weights: [N]) -> N {
   require links.size <= weights.size
-  claim if N.is_integer {
+  tested claim if N.is_integer {
     result.integer() == dot(integers(links), integers(weights), links.size)
   }
 
   var total = N.from_int(0)
-  for at, link in links { total = total.plus(link.times(weights[at])) }
+  for at, link in links { total.accumulate_product(link, weights[at]) }
 
   total
 }
