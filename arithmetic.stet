@@ -43,6 +43,10 @@ pub trait Arithmetic: Owned + Copy + Equal + Shown {
   // Returns a count that may be too large for `from_int`.
   from_natural(count: big.Nat) -> Self { from_bytes<Self>(count) }
 
+  // Whether this is F64, whose steps are so cheap that they're compiled into the caller's loop.
+  // Leave it out.
+  const is_float: Bool = false
+
   // These two are only for the package's proofs, which are about big.Integer. Leave them out.
   const is_integer: Bool = false
   spec integer(self) -> Int { 0 }
@@ -61,6 +65,7 @@ fn from_bytes<N: Arithmetic>(count: big.Nat) -> N {
 
 F64 is Arithmetic {
   is_field = true
+  is_float = true
 
   fn from_int(n: Int) -> F64 { F64(n) }
   fn plus(self, other: F64) -> F64 { self + other }

@@ -7,6 +7,7 @@
 part proofs/chain
 
 import big { Nat }
+import hint
 import ./arithmetic { Arithmetic }
 import ./in_place
 
@@ -69,6 +70,52 @@ pub fn step<N: Arithmetic>(edit links: [N], operator: Operator) {
       :multiply => links[at - 1] = links[at - 1].times(links[at])
     }
   }
+}
+
+// Steps a chain of sums that has at least two links.
+pub inline fn step_sums<N: Arithmetic>(edit links: [N]) {
+  if not N.is_float { return step(edit links, :add) }
+
+  // The tests between the additions keep them from being vectorized. Each vector would be loaded
+  // across two that the last step stored, which stalls the processor.
+  links[0].accumulate_sum(links[1])
+  if links.size == 2 { return }
+  links[1].accumulate_sum(links[2])
+  if links.size == 3 { return }
+  links[2].accumulate_sum(links[3])
+  if links.size == 4 { return }
+  for at in 4..12 {
+    links[at - 1].accumulate_sum(links[at])
+    if links.size == at + 1 { return }
+  }
+
+  step_apart(edit links[11..], :add)
+}
+
+// Steps a chain of products that has at least two links, and returns whether they're still in
+// range.
+pub inline fn step_products<N: Arithmetic>(edit links: [N]) -> Bool {
+  links[0] = links[0].times(links[1])
+  if links.size == 2 { return not links[0].is_out_of_range() }
+  links[1] = links[1].times(links[2])
+  if links.size == 3 {
+    return not (links[0].is_out_of_range() or links[1].is_out_of_range())
+  }
+
+  step_apart(edit links[2..], :multiply)
+  is_in_range(links)
+}
+
+fn step_apart<N: Arithmetic>(edit links: [N], operator: Operator) {
+  hint.no_inline()
+
+  step(edit links, operator)
+}
+
+pub fn is_in_range<N: Arithmetic>(links: [N]) -> Bool {
+  hint.no_inline()
+
+  not links.any(link => link.is_out_of_range())
 }
 
 // Takes any number of steps at once.

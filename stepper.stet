@@ -1,10 +1,12 @@
 // Runs a plan over its grid.
 
+import hint
 import ./arithmetic { Arithmetic }
 import ./chain { integers, is_moved }
 import ./formula { Formula, UnknownVariable }
 import ./grid { Axis, BadGrid, check_axes }
 import ./plan { Cost, DirectPart, Level, Plan, is_integer_polynomial, plan_for }
+import ./shortcut { Pair, Shape, shape_of }
 import ./proofs/polynomial { link_after }
 
 // A formula's value at one point of a grid, and the running values that lead to the next.
@@ -16,16 +18,34 @@ pub type Stepper<N: Arithmetic> {
   pub readonly running_values: List<N>,
   formula: Formula<N>,
   halt: Halt?,
-}
+  // The rest only change how long a call takes.
+  shape: Shape,
+  pair: Pair<N>?,
+  // The shortcut that the next step can take, which is none during a halt.
+  next_shape: Shape = :other,
+  // The slot that has the formula's value. It's `no_slot` for a constant, and during a halt, so one
+  // test of its bounds covers those too.
+  value_slot: Size = no_slot,
+} where position.size > 0
+
+const no_slot = Size.largest()
 
 // The outermost level that can't be worked out at this point. The levels inside it wait.
 data Halt { axis: Size, reason: HaltReason }
 
 // An operation that has no value is tried again at its level's next step. A running product that
 // has left a float's range can't come back, so it stays that way until it's loaded again.
-type HaltReason = no_value | out_of_range
+pub type HaltReason = no_value | out_of_range
 
-pub Stepper is Equal
+pub Stepper<N: Arithmetic> is Equal {
+  fn equals(self, other: Self) -> Bool {
+    @plan == other.plan
+      and @position == other.position
+      and @running_values == other.running_values
+      and @formula == other.formula
+      and @halt == other.halt
+  }
+}
 
 // Returns a stepper at the first point of a grid, whose axes are listed from the outermost.
 pub fn Stepper.new(formula: Formula<N>, axes: [Axis<N>]) -> Stepper<N>
@@ -41,18 +61,29 @@ pub fn Stepper.new(formula: Formula<N>, axes: [Axis<N>]) -> Stepper<N>
   plan = plan_for(formula, axes)
   running_values = List.filled(plan.slot_count, N.from_int(0))
   position = List.filled(axes.size, Size(0))
-  var stepper = Stepper { plan, position, running_values, formula, halt: none }
+  pair = Pair.for_level(plan.levels[axes.size - 1])
+  shape = shape_of(plan, pair)
+  var stepper = Stepper { plan, position, running_values, formula, halt: none, shape, pair }
+  stepper.resume()
   stepper.enter(0)
   stepper
 }
 
 // Returns the formula's value at this point, or none if it has none here.
-pub fn Stepper.value(self) -> N? {
+pub inline fn Stepper.value(self) -> N? {
   claim if @is_on_course() {
     result is some(number) and number.integer() == link_after(@plan.numbers(), 0, @position[0])
   }
 
   proof polynomial.one_link_stays(@plan.output.number())
+  if @value_slot < @running_values.size { return @running_values[@value_slot] }
+  hint.cold_path()
+  @value_in_no_slot()
+}
+
+fn Stepper.value_in_no_slot(self) -> N? {
+  hint.no_inline()
+
   halt = @halt else return @plan.output.read_from(@running_values)
   match halt.reason {
     :no_value => none
@@ -94,7 +125,21 @@ pub fn Stepper.cost_along(self, axis: Size) -> Cost {
 pub fn Stepper.direct_parts(self) -> List<DirectPart<N>> { @plan.direct_parts() }
 
 // Takes a step along the innermost axis.
-pub fn Stepper.step(edit self) { @step_along(@position.size - 1) }
+pub inline fn Stepper.step(edit self) {
+  axis = @position.size - 1
+  if @next_shape == :sums {
+    @position[axis] += 1
+    chain.step_sums(edit @running_values[@value_slot..])
+  } else if @next_shape == :products {
+    @position[axis] += 1
+    if not chain.step_products(edit @running_values[@value_slot..]) { @stop(axis, :out_of_range) }
+  } else if N.is_float and @next_shape == :pair and edit @pair is some(pair) {
+    @position[axis] += 1
+    if pair.step(@position[axis], edit @running_values) is some(reason) { @stop(axis, reason) }
+  } else {
+    @step_along(axis)
+  }
+}
 
 // Takes a step along an axis, and goes back to the start of the axes inside it, as nested loops do.
 pub fn Stepper.step_along(edit self, axis: Size) {
@@ -103,11 +148,12 @@ pub fn Stepper.step_along(edit self, axis: Size) {
     @is_on_course() and @position[0] == (old @position)[0] + 1 and identical(@plan, old @plan)
   }
 
+  hint.no_inline()
   @position[axis] += 1
   @position[axis + 1..].fill(0)
   if @halt is some(halt) {
     if halt.axis < axis or (halt.axis == axis and halt.reason == :out_of_range) { return }
-    @halt = none
+    @resume()
   }
 
   step_chains(@plan.levels[axis], edit @running_values)
@@ -123,7 +169,7 @@ pub fn Stepper.jump_to(edit self, position: [Size]) {
   }
 
   @position = position
-  @halt = none
+  @resume()
   @enter(0)
 }
 
@@ -133,6 +179,7 @@ fn Stepper.enter(edit self, first: Size) {
   claim if first == 0 and (old self).has_one_chain() { @is_on_course() }
   claim if first >= @position.size { identical(self, old self) }
 
+  if first < @position.size and edit @pair is some(pair) { pair.enter(@position) }
   for axis in first..@position.size {
     invariant if axis == first { identical(self, old self) }
     invariant if first == 0 and axis == 1 and (old self).has_one_chain() { @is_on_course() }
@@ -153,19 +200,27 @@ fn Stepper.finish_level(edit self, axis: Size) -> Bool {
 
   level = @plan.levels[axis]
   if not is_in_range(level, @running_values) {
-    @halt = Halt { axis, reason: :out_of_range }
+    @stop(axis, :out_of_range)
   } else if not run_operations(level, edit @running_values) {
-    @halt = Halt { axis, reason: :no_value }
+    @stop(axis, :no_value)
   } else {
     return true
   }
 
-  @clear_from(axis)
   false
 }
 
-// Clears the slots that couldn't be worked out, which would otherwise show the way here.
-fn Stepper.clear_from(edit self, first: Size) {
+fn Stepper.resume(edit self) {
+  (@halt, @next_shape) = (none, @shape)
+  @value_slot = if @plan.output is :slot(slot) { slot } else { no_slot }
+}
+
+// Halts at a level. It clears the slots that couldn't be worked out, which would otherwise show the
+// way here.
+fn Stepper.stop(edit self, first: Size, reason: HaltReason) {
+  hint.no_inline()
+
+  (@halt, @next_shape, @value_slot) = (Halt { axis: first, reason }, :other, no_slot)
   for axis in first..@position.size {
     level = @plan.levels[axis]
     for operation in level.operations { @running_values[operation.slot] = N.from_int(0) }
@@ -224,6 +279,10 @@ fn run_operations<N: Arithmetic>(level: Level<N>, edit slots: [N]) -> Bool {
     inputs = operation.inputs
     slots[operation.slot] = match operation.action {
       :join(operator) => operator.apply(inputs[0].read_from(slots), inputs[1].read_from(slots))
+      :direct(:divide, _) =>
+        inputs[0].read_from(slots).divided_by(inputs[1].read_from(slots)) else return false
+      :direct(action, _) if inputs is [:slot(slot)] =>
+        action.apply(slots[slot..=slot]) else return false
       :direct(action, _) =>
         action.apply(inputs.map(input => input.read_from(slots))) else return false
     }

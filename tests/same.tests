@@ -194,3 +194,44 @@ test "a table maker's polynomials" {
   fractions.step(600)
   for _ in 0..10 { fractions.wander(edit rng, 40) }
 }
+
+fn logarithm(number: F64) -> F64? {
+  if number <= 0.0 { none } else { number.ln() }
+}
+
+// Returns a chain of sums or of products, a function of one, or something that a row doesn't
+// change.
+fn any_side(edit rng: Rng) -> Formula<F64> {
+  y = Formula<F64>.variable("y")
+  polynomial = dense<F64>("x", 1 + rng.below(1 + rng.below(14)))
+  inner = match rng.below(6) {
+    0 => :constant(any_float(edit rng))
+    1 => y.through("sin", sine)
+    2 => polynomial.plus(y)
+    3 => dense<F64>("x", 1 + rng.below(4)).as_exponent_of(any_float(edit rng).abs())
+    else => polynomial
+  }
+
+  match rng.below(4) {
+    0 => inner.through("sin", sine)
+    1 => inner.through("ln", logarithm)
+    else => inner
+  }
+}
+
+test "one operation on two sides, with poles and overflows, row after row" (seed: u64) {
+  var rng = random.new(seed)
+  (left, right) = (any_side(edit rng), any_side(edit rng))
+  formula = [left.plus(right), left.times(right), left.over(right), left][rng.below(4)]
+  axes =
+    ["y", "x"].map(name => Axis { name, start: any_float(edit rng), step: any_float(edit rng) })
+  var twins = Twins(formula, axes, same_bits)
+  for _ in 0..8 {
+    twins.step(rng.below(16))
+    if rng.below(3) == 0 {
+      twins.jump_to([rng.below(3), rng.below(4)])
+    } else {
+      twins.step_along(0)
+    }
+  }
+}
