@@ -2,6 +2,7 @@
 
 import big
 import ./in_place
+import ./ratio { Ratio }
 
 // A type of number that formulas can be written over.
 //
@@ -43,9 +44,12 @@ pub trait Arithmetic: Owned + Copy + Equal + Shown {
   // Returns a count that may be too large for `from_int`.
   from_natural(count: big.Nat) -> Self { from_bytes<Self>(count) }
 
-  // Whether this is F64, whose steps are so cheap that they're compiled into the caller's loop.
-  // Leave it out.
+  // These four are only for the package's shortcuts in its own number types. Leave them out.
+  // `to_ratio` is in lowest terms, and so is what `assign_ratio` is given.
   const is_float: Bool = false
+  const is_fraction: Bool = false
+  to_ratio(self) -> Ratio? { none }
+  assign_ratio(edit self, _ratio: Ratio) { panic("only a type that has ratios is given one") }
 
   // These two are only for the package's proofs, which are about big.Integer. Leave them out.
   const is_integer: Bool = false

@@ -106,7 +106,7 @@ pub inline fn step_products<N: Arithmetic>(edit links: [N]) -> Bool {
   is_in_range(links)
 }
 
-fn step_apart<N: Arithmetic>(edit links: [N], operator: Operator) {
+pub fn step_apart<N: Arithmetic>(edit links: [N], operator: Operator) {
   hint.no_inline()
 
   step(edit links, operator)

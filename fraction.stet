@@ -2,6 +2,7 @@
 
 import big { Integer }
 import ./arithmetic { Arithmetic, integer_power }
+import ./ratio { Ratio, ratio_of }
 
 // It's kept in lowest terms with a positive denominator, so `==` compares values.
 pub type Fraction { pub readonly numerator: Integer, pub readonly denominator: Integer }
@@ -21,6 +22,14 @@ pub fn Fraction.of(numerator: Integer, denominator: Integer) -> Fraction? {
 }
 
 fn reduced(numerator: Integer, denominator: Integer) -> Fraction {
+  if denominator.magnitude.to_u64() is some(bottom) and ratio_of(numerator, bottom) is some(ratio) {
+    var fraction = Fraction.from_int(0)
+    fraction.assign_ratio(
+      Ratio(if denominator.negative { -ratio.numerator() } else { ratio.numerator() }, bottom)
+    )
+    return fraction
+  }
+
   common = numerator.magnitude.gcd(denominator.magnitude)
   divisor = Integer.from_sign_and_magnitude(denominator.negative, common)
   Fraction {
@@ -39,8 +48,11 @@ Fraction is Shown {
 
 pub Fraction is Arithmetic {
   is_field = true
+  is_fraction = true
 
-  fn from_int(n: Int) -> Fraction { Fraction(n) }
+  fn from_int(n: Int) -> Fraction {
+    Fraction { numerator: Integer.from_int(n), denominator: Integer.from_int(1) }
+  }
 
   fn plus(self, other: Fraction) -> Fraction {
     numerator = @numerator.mul(other.denominator).add(other.numerator.mul(@denominator))
@@ -53,6 +65,13 @@ pub Fraction is Arithmetic {
 
   fn divided_by(self, divisor: Fraction) -> Fraction? {
     Fraction.of(@numerator.mul(divisor.denominator), @denominator.mul(divisor.numerator))
+  }
+
+  fn to_ratio(self) -> Ratio? { ratio_of(@numerator, try @denominator.magnitude.to_u64()) }
+
+  inline fn assign_ratio(edit self, ratio: Ratio) {
+    ratio.copy_numerator(edit @numerator)
+    ratio.copy_denominator(edit @denominator)
   }
 
   // Takes no roots, so the exponent has to be whole.

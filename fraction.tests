@@ -18,3 +18,17 @@ test "a fraction has whole powers" {
   expect Fraction(0).raised_to(Fraction(-1)) is none
   expect Fraction(4).raised_to(Fraction(1, 2)) is none
 }
+
+test "a fraction is in lowest terms, whether or not its parts fit in words" (
+  a: Int,
+  b: Int,
+  common: u16,
+) {
+  if b == 0 or common == 0 { return }
+  top = Integer.from_int(a).mul_int(common).shl(each(0, 48, 64))
+  bottom = Integer.from_int(b).mul_int(common)
+  fraction = Fraction.of(top, bottom) else panic("the denominator isn't zero")
+  expect fraction.numerator.mul(bottom) == fraction.denominator.mul(top)
+  expect fraction.numerator.magnitude.gcd(fraction.denominator.magnitude).to_u64() == 1
+  expect fraction.denominator.sign() == 1
+}

@@ -9,8 +9,8 @@ import ./plan { Input, Level, Plan }
 import ./stepper { HaltReason }
 
 // `sums` and `products` are one chain and nothing else, which has the formula's value and the
-// plan's last slots.
-pub type Shape = sums | products | pair | other
+// plan's last slots. `scaled` is such a chain of sums, while a ScaledChain has its fractions.
+pub type Shape = sums | scaled | products | pair | other
 
 // One operation on two sides in floats, as in x * 2^x, p(x) / q(x) or sin(x) * cos(y).
 pub type Pair<N: Arithmetic> { left: Side<N>, right: Side<N>, operation: Binary, slot: u32 }

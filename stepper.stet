@@ -6,6 +6,7 @@ import ./chain { integers, is_moved }
 import ./formula { Formula, UnknownVariable }
 import ./grid { Axis, BadGrid, check_axes }
 import ./plan { Cost, DirectPart, Level, Plan, is_integer_polynomial, plan_for }
+import ./scaled { ScaledChain }
 import ./shortcut { Pair, Shape, shape_of }
 import ./proofs/polynomial { link_after }
 
@@ -21,6 +22,7 @@ pub type Stepper<N: Arithmetic> {
   // The rest only change how long a call takes.
   shape: Shape,
   pair: Pair<N>?,
+  scaled: ScaledChain = ScaledChain(),
   // The shortcut that the next step can take, which is none during a halt.
   next_shape: Shape = :other,
   // The slot that has the formula's value. It's `no_slot` for a constant, and during a halt, so one
@@ -130,6 +132,9 @@ pub inline fn Stepper.step(edit self) {
   if @next_shape == :sums {
     @position[axis] += 1
     chain.step_sums(edit @running_values[@value_slot..])
+  } else if N.is_fraction and @next_shape == :scaled {
+    @position[axis] += 1
+    if not @scaled.step(edit @running_values[@value_slot..]) { @next_shape = :sums }
   } else if @next_shape == :products {
     @position[axis] += 1
     if not chain.step_products(edit @running_values[@value_slot..]) { @stop(axis, :out_of_range) }
@@ -137,7 +142,7 @@ pub inline fn Stepper.step(edit self) {
     @position[axis] += 1
     if pair.step(@position[axis], edit @running_values) is some(reason) { @stop(axis, reason) }
   } else {
-    @step_along(axis)
+    @follow_plan(axis)
   }
 }
 
@@ -148,7 +153,13 @@ pub fn Stepper.step_along(edit self, axis: Size) {
     @is_on_course() and @position[0] == (old @position)[0] + 1 and identical(@plan, old @plan)
   }
 
+  if axis == @position.size - 1 and @next_shape != :other { @step() } else { @follow_plan(axis) }
+}
+
+// Takes a step along an axis with no shortcut.
+fn Stepper.follow_plan(edit self, axis: Size) {
   hint.no_inline()
+
   @position[axis] += 1
   @position[axis + 1..].fill(0)
   if @halt is some(halt) {
@@ -185,12 +196,26 @@ fn Stepper.enter(edit self, first: Size) {
     invariant if first == 0 and axis == 1 and (old self).has_one_chain() { @is_on_course() }
 
     load_chains(@plan.levels[axis], edit @running_values)
+    if N.is_fraction and axis == @position.size - 1 and @shape == :sums and @enter_scaled() {
+      return
+    }
+
     if @position[axis] > 0 and is_in_range(@plan.levels[axis], @running_values) {
       jump_chains(@plan.levels[axis], edit @running_values, @position[axis])
     }
 
     if not @finish_level(axis) { return }
   }
+}
+
+// Moves the row's chain from its start to its position. Returns false, and leaves it at its start,
+// if that can't be done in machine words.
+fn Stepper.enter_scaled(edit self) -> Bool {
+  edit links = @running_values[@value_slot..]
+  steps = @position[@position.size - 1]
+  does_fit = @scaled.load(links) and (steps == 0 or @scaled.jump(edit links, steps))
+  @next_shape = if does_fit { :scaled } else { :sums }
+  does_fit
 }
 
 // Runs a level's operations once its chains are in place. Returns false if the level halts.
