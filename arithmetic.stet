@@ -2,7 +2,7 @@
 
 import big
 import ./in_place
-import ./ratio { Ratio }
+import ./ratio { Ratio, ratio_of }
 
 // A type of number that formulas can be written over.
 //
@@ -99,6 +99,8 @@ big.Integer is Arithmetic {
   fn plus(self, other: big.Integer) -> big.Integer { @add(other) }
   fn times(self, other: big.Integer) -> big.Integer { @mul(other) }
   fn from_natural(count: big.Nat) -> big.Integer { count.to_integer() }
+  fn to_ratio(self) -> Ratio? { ratio_of(self, 1) }
+  fn assign_ratio(edit self, ratio: Ratio) { ratio.copy_numerator(edit self) }
   inline fn accumulate_sum(edit self, other: big.Integer) { in_place.add(edit self, other) }
 
   fn accumulate_product(edit self, a: big.Integer, b: big.Integer) {

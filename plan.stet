@@ -5,6 +5,7 @@ import ./chain { Operator }
 import ./formula { Formula, UnknownVariable }
 import ./grid { Axis }
 import ./proofs/polynomial { link_after }
+import ./sampled { sampled_chain }
 import ./term { Action, Algebra, Computation, Term }
 
 // A program over numbered slots, with a level for each axis, from the outermost.
@@ -43,7 +44,7 @@ pub fn plan_for<N: Arithmetic>(formula: Formula<N>, axes: [Axis<N>]) -> Plan<N>
   }
 
   var algebra = Algebra<N>.new()
-  root = convert(formula, axes, edit algebra)
+  root = sampled_chain(formula, axes) else convert(formula, axes, edit algebra)
 
   var layout = Layout<N> { levels: axes.map(axis => Level<N> { axis }), slots: Map() }
   needed = needed_computations(algebra.computations, root)

@@ -18,6 +18,17 @@ pub fn Ratio.new(numerator: i128, denominator: u64) -> Ratio {
   Ratio { is_negative: numerator < 0, low, high, denominator: denominator / common }
 }
 
+// Returns the numerator that goes with a multiple of the denominator, unless it's too large.
+pub fn Ratio.numerator_over(self, denominator: u64) -> i128? {
+  product(@numerator(), denominator / @denominator)
+}
+
+// The same as `checked_mul`, but quicker for factors of one word.
+pub inline fn product(a: i128, b: i128) -> i128? {
+  (short_a, short_b) = (Int.wrap(a), Int.wrap(b))
+  if short_a == a and short_b == b { i128(short_a) * short_b } else { a.checked_mul(b) }
+}
+
 pub fn least_common_multiple(a: u64, b: u64) -> u64? {
   if a % b == 0 { a } else { a.checked_mul(b / a.gcd(b)) }
 }

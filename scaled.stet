@@ -7,7 +7,7 @@ import hint
 import ./arithmetic { Arithmetic }
 import ./chain
 import ./in_place { joined, split }
-import ./ratio { Ratio, least_common_multiple }
+import ./ratio { Ratio, least_common_multiple, product }
 
 pub type ScaledChain {
   numerators: List<i128> = [],
@@ -51,7 +51,7 @@ pub fn ScaledChain.load<N: Arithmetic>(edit self, links: [N]) -> Bool {
   @numerators.reserve_exact(links.size)
   for link in links {
     ratio = link.to_ratio() else return false
-    numerator = ratio.numerator().checked_mul(denominator / ratio.denominator) else return false
+    numerator = ratio.numerator_over(denominator) else return false
     if not fits(numerator) { return false }
     @numerators.push(numerator)
   }
@@ -102,12 +102,12 @@ pub fn ScaledChain.jump<N: Arithmetic>(edit self, edit links: [N], steps: Size) 
 
   var weights = List.filled(links.size, i128(1))
   for k in 1..links.size {
-    weights[k] = (weights[k - 1].checked_mul(steps - k + 1) else return false) / k
+    weights[k] = (product(weights[k - 1], steps - k + 1) else return false) / k
   }
 
   for at in 0..links.size {
     for k in 1..links.size - at {
-      term = @numerators[at + k].checked_mul(weights[k]) else return false
+      term = product(@numerators[at + k], weights[k]) else return false
       @numerators[at] = @numerators[at].checked_add(term) else return false
     }
 
