@@ -82,10 +82,35 @@ fn Term.links(self, axis: Int, operator: Operator) -> List<Term<N>>? {
   if self is :chain(chain) and chain.operator == operator { chain.links } else { none }
 }
 
-// A computation's operands only refer to the computations before it.
-pub type Algebra<N: Arithmetic> { pub readonly computations: List<Computation<N>> }
+// These two read what `links` would return, without copying it.
+inline fn Term.link_count(self, axis: Int, operator: Operator) -> Size? {
+  if @axis() < axis { return 1 }
+  if self is :chain(chain) and chain.operator == operator { chain.links.size } else { none }
+}
 
-pub fn Algebra.new() -> Algebra<N> { Algebra { computations: [] } }
+inline fn Term.link(self, axis: Int, at: Size) -> read Term<N> {
+  if self is :chain(chain) and chain.axis == axis { chain.links[at] } else { self }
+}
+
+// Adds the term's links to a list, if it's a constant or a chain of sums of constants along `axis`.
+// Otherwise it returns false, and may have added some.
+inline fn Term.list_numbers(self, axis: Size, edit numbers: List<N>) -> Bool {
+  for at in 0..(@link_count(axis, :add) else return false) {
+    :constant(number) = @link(axis, at) else return false
+    numbers.push(number)
+  }
+
+  true
+}
+
+// A computation's operands only refer to the computations before it.
+pub type Algebra<N: Arithmetic> {
+  pub readonly computations: List<Computation<N>> = [],
+  // Room for `product_of_numbers` to work in, which is kept to save allocating it each time.
+  scratch: List<N> = [],
+}
+
+pub fn Algebra.new() -> Algebra<N> { Algebra {} }
 
 // Returns the sum or the product of two terms.
 // allow(may-not-terminate): it recurses on links, which belong to an outer axis, or once on
@@ -113,10 +138,19 @@ pub fn Algebra.combine(edit self, operator: Operator, a: Term<N>, b: Term<N>) ->
   if operator == :multiply and (a.is_whole(0) or b.is_whole(0)) { return Term<N>.whole(0) }
 
   axis = Size(max(a.axis(), b.axis()))
-  if a.links(axis, operator) is some(left) and b.links(axis, operator) is some(right) {
-    links = @link_by_link(operator, left, right)
+  if a.link_count(axis, operator) is some(left) and b.link_count(axis, operator) is some(right) {
+    links = if left < right {
+      @link_by_link(operator, axis, a, left, b, right)
+    } else {
+      @link_by_link(operator, axis, b, right, a, left)
+    }
+
     proof polynomial.sums_always_add(a.numbers(), b.numbers(), numbers_in(links))
     return Term<N>.of_links(axis, operator, links)
+  }
+
+  if operator == :multiply and @product_of_numbers(axis, a, b) is some(links) {
+    return Term<N>.of_links(axis, :add, links)
   }
 
   if operator == :multiply
@@ -138,11 +172,11 @@ pub fn Algebra.combine(edit self, operator: Operator, a: Term<N>, b: Term<N>) ->
 // Takes a term apart into a chain with this operator, and the rest that it's joined to.
 fn Algebra.split(self, term: Term<N>, axis: Size, operator: Operator) -> (Term<N>, Term<N>) {
   nothing = Term<N>.whole(operator.identity)
-  if term.links(axis, operator) is not none { return (term, nothing) }
+  if term.link_count(axis, operator) is not none { return (term, nothing) }
   if term is :computed(computed) {
     computation = @computations[computed.index]
     if computation.action == :join(operator) and computation.operands is [left, right] {
-      if left.links(axis, operator) is not none { return (left, right) }
+      if left.link_count(axis, operator) is not none { return (left, right) }
     }
   }
 
@@ -153,31 +187,51 @@ fn Algebra.split(self, term: Term<N>, axis: Size, operator: Operator) -> (Term<N
 fn Algebra.link_by_link(
   edit self,
   operator: Operator,
-  a: [Term<N>],
-  b: [Term<N>],
+  axis: Size,
+  shorter: Term<N>,
+  short_size: Size,
+  longer: Term<N>,
+  size: Size,
 ) -> List<Term<N>> {
-  spec is_simple = operator == :add and are_constants(a) and are_constants(b)
-  claim result.size == max(a.size, b.size)
-  claim if is_simple {
-    are_constants(result)
-      and @computations.size == old @computations.size
-      and is_sum(numbers_in(a), numbers_in(b), numbers_in(result))
-  }
+  List.filled_by(size, at => {
+    other = longer.link(axis, at)
+    if at >= short_size { return other }
+    link = shorter.link(axis, at)
+    if link is :constant(left) and other is :constant(right) {
+      :constant(operator.apply(left, right))
+    } else {
+      @combine(operator, link, other)
+    }
+  })
+}
 
-  (shorter, longer) = if a.size < b.size { (a, b) } else { (b, a) }
-  var links = List<Term<N>>()
-  for at, link in shorter {
-    invariant if is_simple {
-      are_constants(links)
-        and @computations.size == old @computations.size
-        and every i in 0..at { links[i].number() == a[i].number() + b[i].number() }
+// Does the arithmetic of `polynomial_product`, in the same order, where every link is a constant.
+// Returns none for any other terms.
+fn Algebra.product_of_numbers(edit self, axis: Size, a: Term<N>, b: Term<N>) -> List<Term<N>>? {
+  @scratch.clear()
+  if not a.list_numbers(axis, edit @scratch) { return none }
+  height = @scratch.size
+  if not b.list_numbers(axis, edit @scratch) { return none }
+  width = @scratch.size - height
+  @scratch.grow_by(width, N.from_int(1))
+  @scratch.grow_by(height + width - 1, N.from_int(0))
+  (stepped, weights, totals) = (height, height + width, height + 2 * width)
+  edit numbers = @scratch[..]
+  for j in 0..height {
+    if j > 0 {
+      for k in 1..width {
+        numbers[stepped + k - 1] = numbers[stepped + k - 1].plus(numbers[stepped + k])
+        numbers[weights + k] = numbers[weights + k].plus(numbers[weights + k - 1])
+      }
     }
 
-    links.push(@combine(operator, link, longer[at]))
+    for k in 0..width {
+      product = numbers[weights + k].times(numbers[j]).times(numbers[stepped + k])
+      numbers[totals + j + k].accumulate_sum(product)
+    }
   }
 
-  links.extend(longer[shorter.size..])
-  links
+  numbers[totals..].map(total => Term<N>.constant(total))
 }
 
 // Multiplies two chains of sums, by Leibniz's rule for differences: link j + k of the product gets
