@@ -74,6 +74,8 @@ pub fn step<N: Arithmetic>(edit links: [N], operator: Operator) {
 
 // Steps a chain of sums that has at least two links.
 pub inline fn step_sums<N: Arithmetic>(edit links: [N]) {
+  require links.size >= 2
+
   if not N.is_float { return step(edit links, :add) }
 
   // The tests between the additions keep them from being vectorized. Each vector would be loaded
@@ -95,6 +97,8 @@ pub inline fn step_sums<N: Arithmetic>(edit links: [N]) {
 // Steps a chain of products that has at least two links, and returns whether they're still in
 // range.
 pub inline fn step_products<N: Arithmetic>(edit links: [N]) -> Bool {
+  require links.size >= 2
+
   links[0] = links[0].times(links[1])
   if links.size == 2 { return not links[0].is_out_of_range() }
   links[1] = links[1].times(links[2])
@@ -210,7 +214,12 @@ fn product_of_powers<N: Arithmetic>(links: [N], exponents: [Nat]) -> N {
         factor.integer() == total.integer() * picked(bases, whole, bit, at)
       }
 
-      if exponents[at].has_bit(bit) { factor = factor.times(link) }
+      if N.is_float {
+        // Multiplying by 1 changes nothing, and costs less than a branch that can't be predicted.
+        factor = factor.times([N.from_int(1), link][Int(exponents[at].has_bit(bit))])
+      } else if exponents[at].has_bit(bit) {
+        factor = factor.times(link)
+      }
     }
 
     proof one_more_bit(bases, whole, bit, links.size)
