@@ -1,5 +1,6 @@
 // What a stepper does on each axis, as data that a loop optimizer could write code from.
 
+import hint
 import ./arithmetic { Arithmetic }
 import ./chain { Operator }
 import ./formula { Formula, UnknownVariable }
@@ -75,17 +76,7 @@ fn convert<N: Arithmetic>(formula: Formula<N>, axes: [Axis<N>], edit algebra: Al
       proof polynomial.one_link_stays(number.integer())
       :constant(number)
     }
-    :variable(name) => {
-      at = axes.find_where(axis => axis.name == name) else fail UnknownVariable { name }
-      links: List<Term<N>> = [:constant(axes[at].start), :constant(axes[at].step)]
-      prove every n: Size {
-        link_after(term.numbers_in(links), 0, n) == axes[at].exact_at(n)
-      } by {
-        polynomial.even_steps(term.numbers_in(links), n)
-      }
-
-      Term<N>.of_links(at, :add, links)
-    }
+    :variable(name) => variable_term(name, axes)
     :sum(a, b) | :product(a, b) => {
       (left, right) = (convert(a, axes, edit algebra), convert(b, axes, edit algebra))
       algebra.combine(if formula is :sum(_, _) { :add } else { :multiply }, left, right)
@@ -113,6 +104,27 @@ fn convert<N: Arithmetic>(formula: Formula<N>, axes: [Axis<N>], edit algebra: Al
       algebra.direct(:call(function), operands, formula)
     }
   }
+}
+
+// This is kept out of `convert`, whose use of the stack limits how deep a formula can be.
+fn variable_term<N: Arithmetic>(name: Str, axes: [Axis<N>]) -> Term<N> fails UnknownVariable {
+  claim if N.is_integer and axes.size == 1 and name == axes[0].name {
+    succeeds
+      and result.is_plain()
+      and result.degree() <= 1
+      and every n: Size { result.at(n) == axes[0].exact_at(n) }
+  }
+
+  hint.no_inline()
+  at = axes.find_where(axis => axis.name == name) else fail UnknownVariable { name }
+  links: List<Term<N>> = [:constant(axes[at].start), :constant(axes[at].step)]
+  prove every n: Size {
+    link_after(term.numbers_in(links), 0, n) == axes[at].exact_at(n)
+  } by {
+    polynomial.even_steps(term.numbers_in(links), n)
+  }
+
+  Term<N>.of_links(at, :add, links)
 }
 
 // A direct action is needed even if its value isn't, as in 0 * (1 / x), since the formula has no

@@ -14,11 +14,14 @@ import ./term { Term }
 // The last link of x^34 is at least 34!, which is too large for an i128.
 const max_degree = 33
 
+// A deeper formula is left to the algebra, which needs less of the stack for each level.
+const max_levels = 1000
+
 // Returns none if the formula isn't such a polynomial, or its numbers don't fit in machine words.
 pub fn sampled_chain<N: Arithmetic>(formula: Formula<N>, axes: [Axis<N>]) -> Term<N>? {
   if not (N.is_integer or N.is_fraction) { return none }
   var variable: Size? = none
-  count = 1 + try degree_of(formula, axes, edit variable)
+  count = 1 + try degree_of(formula, axes, max_levels, edit variable)
   axis = try variable
   var sampler = try Sampler.along(axes[axis], count)
   denominator = try sampler.push(formula)
@@ -37,8 +40,15 @@ pub fn sampled_chain<N: Arithmetic>(formula: Formula<N>, axes: [Axis<N>]) -> Ter
 }
 
 // Returns a polynomial's degree as it's written, and notes its variable's axis.
-// allow(may-not-terminate): each call is for an operand, so it's as deep as the formula.
-fn degree_of<N: Arithmetic>(formula: Formula<N>, axes: [Axis<N>], edit variable: Size?) -> Size? {
+fn degree_of<N: Arithmetic>(
+  formula: Formula<N>,
+  axes: [Axis<N>],
+  levels: Size,
+  edit variable: Size?,
+) -> Size? {
+  decreases levels
+
+  if levels == 0 { return none }
   degree = match formula {
     :constant(_) => 0
     :variable(name) => {
@@ -48,11 +58,15 @@ fn degree_of<N: Arithmetic>(formula: Formula<N>, axes: [Axis<N>], edit variable:
       1
     }
     :sum(a, b) | :difference(a, b) | :product(a, b) => {
-      (left, right) = (try degree_of(a, axes, edit variable), try degree_of(b, axes, edit variable))
+      (left, right) = (
+        try degree_of(a, axes, levels - 1, edit variable),
+        try degree_of(b, axes, levels - 1, edit variable),
+      )
       if formula is :product(_, _) { left + right } else { max(left, right) }
     }
-    :power(a, exponent) => (try degree_of(a, axes, edit variable)) * exponent
-    :quotient(a, b) if N.is_fraction and b is :constant(_) => try degree_of(a, axes, edit variable)
+    :power(a, exponent) => (try degree_of(a, axes, levels - 1, edit variable)) * exponent
+    :quotient(a, b) if N.is_fraction and b is :constant(_) =>
+      try degree_of(a, axes, levels - 1, edit variable)
     :quotient(_, _) | :exponential(_, _) | :call(_, _) => return none
   }
 

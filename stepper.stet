@@ -168,7 +168,7 @@ fn Stepper.follow_plan(edit self, axis: Size) {
   }
 
   step_chains(@plan.levels[axis], edit @running_values)
-  if @finish_level(axis) { @enter(axis + 1) }
+  if @finish_level(axis) and axis + 1 < @position.size { @enter(axis + 1) }
 }
 
 // Goes to any position, forward or back, which is a count of steps for each axis. With exact
@@ -188,9 +188,8 @@ pub fn Stepper.jump_to(edit self, position: [Size]) {
 fn Stepper.enter(edit self, first: Size) {
   claim @position == old @position and identical(@plan, old @plan)
   claim if first == 0 and (old self).has_one_chain() { @is_on_course() }
-  claim if first >= @position.size { identical(self, old self) }
 
-  if first < @position.size and edit @pair is some(pair) { pair.enter(@position) }
+  if edit @pair is some(pair) { pair.enter(@position) }
   for axis in first..@position.size {
     invariant if axis == first { identical(self, old self) }
     invariant if first == 0 and axis == 1 and (old self).has_one_chain() { @is_on_course() }
@@ -219,7 +218,7 @@ fn Stepper.enter_scaled(edit self) -> Bool {
 }
 
 // Runs a level's operations once its chains are in place. Returns false if the level halts.
-fn Stepper.finish_level(edit self, axis: Size) -> Bool {
+inline fn Stepper.finish_level(edit self, axis: Size) -> Bool {
   claim @position == old @position and identical(@plan, old @plan)
   claim if axis == 0 and (old self).has_one_chain() { result and identical(self, old self) }
 
@@ -277,7 +276,11 @@ fn step_chains<N: Arithmetic>(level: Level<N>, edit slots: [N]) {
   claim if is_simple { is_moved(integers(old slots), integers(slots), :add, 1) }
 
   for recurrence in level.recurrences {
-    chain.step(edit slots[recurrence.first_slot..recurrence.end_slot()], recurrence.operator)
+    edit links = slots[recurrence.first_slot..recurrence.end_slot()]
+    match recurrence.operator {
+      :add => chain.step_sums(edit links)
+      :multiply => _ = chain.step_products(edit links)
+    }
   }
 }
 

@@ -33,4 +33,8 @@ fn main() {
   }
 
   check("a deep tree", long_sum, ["x"], 7)
+
+  var deepest = copy x
+  for _ in 0..100_000 { deepest = deepest.plus(Whole.whole(1)) }
+  check("a tree of 100,000 levels", deepest, ["x"], 1)
 }
