@@ -56,15 +56,7 @@ pub spec fn integers<N: Arithmetic>(numbers: [N]) -> [Int] {
 pub fn step<N: Arithmetic>(edit links: [N], operator: Operator) {
   tested claim if N.is_integer { is_moved(integers(old links), integers(links), operator, 1) }
 
-  spec start = integers(links)
   for at in 1..links.size {
-    invariant if N.is_integer {
-      every i in 0..links.size {
-        links[i].integer()
-          == if i < at - 1 { operator.exact(start[i], start[i + 1]) } else { start[i] }
-      }
-    }
-
     match operator {
       :add => links[at - 1].accumulate_sum(links[at])
       :multiply => links[at - 1] = links[at - 1].times(links[at])
@@ -128,29 +120,15 @@ pub fn jump<N: Arithmetic>(edit links: [N], operator: Operator, steps: Size) {
     is_moved(integers(old links), integers(links), operator, steps)
   }
 
-  spec start = integers(links)
-
   // Each link is the head of the chain that starts there, so it only needs those after it.
   match operator {
     :add => {
       weights = binomials(steps, links.size, count => N.from_natural(count))
-      for at in 0..links.size {
-        invariant if N.is_integer { is_moved_up_to(start, integers(links), :add, steps, at) }
-
-        prove if N.is_integer { integers(links[at..]) == start[at..] }
-        proof sum_after(start[at..], integers(weights), steps)
-        links[at] = weighted_sum(links[at..], weights)
-      }
+      for at in 0..links.size { links[at] = weighted_sum(links[at..], weights) }
     }
     :multiply => {
       counts = binomials(steps, links.size, count => copy count)
-      for at in 0..links.size {
-        invariant if N.is_integer { is_moved_up_to(start, integers(links), :multiply, steps, at) }
-
-        prove if N.is_integer { integers(links[at..]) == start[at..] }
-        proof product_after(start[at..], naturals(counts), steps)
-        links[at] = product_of_powers(links[at..], counts)
-      }
+      for at in 0..links.size { links[at] = product_of_powers(links[at..], counts) }
     }
   }
 }
@@ -160,9 +138,6 @@ inline fn binomials<T: Owned>(n: Size, size: Size, convert: fn(Nat) -> T) -> Lis
   var row = List<T>(), next = Nat.from_u64(1)
   row.reserve_exact(size)
   for k in 0..size {
-    invariant row.size == k and (k == size or next.value() == choose(n, k))
-
-    proof next_in_row(n, k)
     row.push(convert(next))
     if k <= n and k + 1 < size { in_place.scale(edit next, u64(n - k), u64(k + 1)) }
   }

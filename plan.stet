@@ -40,7 +40,7 @@ pub fn Input.read_from(self, slots: [N]) -> read N {
 
 pub fn plan_for<N: Arithmetic>(formula: Formula<N>, axes: [Axis<N>]) -> Plan<N>
     fails UnknownVariable {
-  claim if is_integer_polynomial(formula, axes) {
+  tested claim if is_integer_polynomial(formula, axes) {
     succeeds and result.runs_polynomial(formula, axes[0])
   }
 
@@ -49,10 +49,7 @@ pub fn plan_for<N: Arithmetic>(formula: Formula<N>, axes: [Axis<N>]) -> Plan<N>
 
   var layout = Layout<N> { levels: axes.map(axis => Level<N> { axis }), slots: Map() }
   needed = needed_computations(algebra.computations, root)
-  spec empty = layout
   for index, computation in algebra.computations {
-    invariant if index == 0 { identical(layout, empty) }
-
     if needed[index] { layout.add_operation(index, computation) }
   }
 

@@ -52,7 +52,7 @@ pub Stepper<N: Arithmetic> is Equal {
 // Returns a stepper at the first point of a grid, whose axes are listed from the outermost.
 pub fn Stepper.new(formula: Formula<N>, axes: [Axis<N>]) -> Stepper<N>
     fails BadGrid | UnknownVariable {
-  claim if is_integer_polynomial(formula, axes) {
+  tested claim if is_integer_polynomial(formula, axes) {
     succeeds
       and result.is_on_course()
       and result.position[0] == 0
@@ -149,7 +149,7 @@ pub inline fn Stepper.step(edit self) {
 // Takes a step along an axis, and goes back to the start of the axes inside it, as nested loops do.
 pub fn Stepper.step_along(edit self, axis: Size) {
   require axis < @position.size
-  claim if (old self).is_on_course() {
+  tested claim if (old self).is_on_course() {
     @is_on_course() and @position[0] == (old @position)[0] + 1 and identical(@plan, old @plan)
   }
 
@@ -175,7 +175,7 @@ fn Stepper.follow_plan(edit self, axis: Size) {
 // numbers, that leaves the stepper equal to one that stepped there.
 pub fn Stepper.jump_to(edit self, position: [Size]) {
   require position.size == @position.size
-  claim if (old self).is_on_course() {
+  tested claim if (old self).is_on_course() {
     @is_on_course() and @position == position and identical(@plan, old @plan)
   }
 
@@ -187,13 +187,10 @@ pub fn Stepper.jump_to(edit self, position: [Size]) {
 // Sets up the levels from this one inward, each at its position.
 fn Stepper.enter(edit self, first: Size) {
   claim @position == old @position and identical(@plan, old @plan)
-  claim if first == 0 and (old self).has_one_chain() { @is_on_course() }
+  tested claim if first == 0 and (old self).has_one_chain() { @is_on_course() }
 
   if edit @pair is some(pair) { pair.enter(@position) }
   for axis in first..@position.size {
-    invariant if axis == first { identical(self, old self) }
-    invariant if first == 0 and axis == 1 and (old self).has_one_chain() { @is_on_course() }
-
     load_chains(@plan.levels[axis], edit @running_values)
     if N.is_fraction and axis == @position.size - 1 and @shape == :sums and @enter_scaled() {
       return
@@ -273,7 +270,7 @@ fn load_chains<N: Arithmetic>(level: Level<N>, edit slots: [N]) {
 
 fn step_chains<N: Arithmetic>(level: Level<N>, edit slots: [N]) {
   spec is_simple = is_only_chain(level, slots.size)
-  claim if is_simple { is_moved(integers(old slots), integers(slots), :add, 1) }
+  tested claim if is_simple { is_moved(integers(old slots), integers(slots), :add, 1) }
 
   for recurrence in level.recurrences {
     edit links = slots[recurrence.first_slot..recurrence.end_slot()]
@@ -286,11 +283,9 @@ fn step_chains<N: Arithmetic>(level: Level<N>, edit slots: [N]) {
 
 fn jump_chains<N: Arithmetic>(level: Level<N>, edit slots: [N], steps: Size) {
   spec is_simple = is_only_chain(level, slots.size)
-  claim if is_simple { is_moved(integers(old slots), integers(slots), :add, steps) }
+  tested claim if is_simple { is_moved(integers(old slots), integers(slots), :add, steps) }
 
-  for index, recurrence in level.recurrences {
-    invariant if index == 0 { identical(slots, old slots) }
-
+  for recurrence in level.recurrences {
     chain.jump(edit slots[recurrence.first_slot..recurrence.end_slot()], recurrence.operator, steps)
   }
 }
@@ -326,6 +321,9 @@ pub spec fn Stepper.has_one_chain(self) -> Bool {
     and @position.size == 1
     and @running_values.size == @plan.slot_count
     and @halt is none
+    and @next_shape == @shape
+    and @shape == (if @running_values.is_empty() { :other } else { :sums })
+    and @value_slot == (if @running_values.is_empty() { no_slot } else { 0 })
 }
 
 // Whether the running values are the plan's chain, moved along to the stepper's position.

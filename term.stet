@@ -7,7 +7,7 @@ import hint
 import ./arithmetic { Arithmetic }
 import ./chain { Operator, choose }
 import ./formula { Formula, Function }
-import ./proofs/polynomial { is_product, is_sum, leibniz, link_after }
+import ./proofs/polynomial { is_product, is_sum, leibniz, link, link_after }
 
 pub type Term<N: Arithmetic> = constant(N) | chain(Chain<N>) | computed(Computed)
 
@@ -83,10 +83,13 @@ fn Term.links(self, axis: Int, operator: Operator) -> List<Term<N>>? {
   if self is :chain(chain) and chain.operator == operator { chain.links } else { none }
 }
 
-// These two read what `links` would return, without copying it.
-inline fn Term.link_count(self, axis: Int, operator: Operator) -> Size? {
-  if @axis() < axis { return 1 }
-  if self is :chain(chain) and chain.operator == operator { chain.links.size } else { none }
+// These three read what `links` would return, without copying it.
+inline fn Term.has_links(self, axis: Int, operator: Operator) -> Bool {
+  @axis() < axis or (self is :chain(chain) and chain.operator == operator)
+}
+
+inline fn Term.size_along(self, axis: Int) -> Size {
+  if self is :chain(chain) and chain.axis == axis { chain.links.size } else { 1 }
 }
 
 inline fn Term.link(self, axis: Int, at: Size) -> read Term<N> {
@@ -96,7 +99,8 @@ inline fn Term.link(self, axis: Int, at: Size) -> read Term<N> {
 // Adds the term's links to a list, if it's a constant or a chain of sums of constants along `axis`.
 // Otherwise it returns false, and may have added some.
 inline fn Term.list_numbers(self, axis: Size, edit numbers: List<N>) -> Bool {
-  for at in 0..(@link_count(axis, :add) else return false) {
+  if not @has_links(axis, :add) { return false }
+  for at in 0..@size_along(axis) {
     :constant(number) = @link(axis, at) else return false
     numbers.push(number)
   }
@@ -139,18 +143,16 @@ pub fn Algebra.combine(edit self, operator: Operator, a: Term<N>, b: Term<N>) ->
   if operator == :multiply and (a.is_whole(0) or b.is_whole(0)) { return Term<N>.whole(0) }
 
   axis = Size(max(a.axis(), b.axis()))
-  if a.link_count(axis, operator) is some(left) and b.link_count(axis, operator) is some(right) {
-    links = if left < right {
-      @link_by_link(operator, axis, a, left, b, right)
-    } else {
-      @link_by_link(operator, axis, b, right, a, left)
-    }
-
+  if a.has_links(axis, operator) and b.has_links(axis, operator) {
+    (shorter, longer) = if a.size_along(axis) < b.size_along(axis) { (a, b) } else { (b, a) }
+    links = @link_by_link(operator, axis, shorter, longer)
     proof polynomial.sums_always_add(a.numbers(), b.numbers(), numbers_in(links))
     return Term<N>.of_links(axis, operator, links)
   }
 
-  if operator == :multiply and @product_of_numbers(axis, a, b) is some(links) {
+  if operator == :multiply
+      and not (N.is_integer or N.is_fraction)
+      and @product_of_numbers(axis, a, b) is some(links) {
     return Term<N>.of_links(axis, :add, links)
   }
 
@@ -173,11 +175,11 @@ pub fn Algebra.combine(edit self, operator: Operator, a: Term<N>, b: Term<N>) ->
 // Takes a term apart into a chain with this operator, and the rest that it's joined to.
 fn Algebra.split(self, term: Term<N>, axis: Size, operator: Operator) -> (Term<N>, Term<N>) {
   nothing = Term<N>.whole(operator.identity)
-  if term.link_count(axis, operator) is not none { return (term, nothing) }
+  if term.has_links(axis, operator) { return (term, nothing) }
   if term is :computed(computed) {
     computation = @computations[computed.index]
     if computation.action == :join(operator) and computation.operands is [left, right] {
-      if left.link_count(axis, operator) is not none { return (left, right) }
+      if left.has_links(axis, operator) { return (left, right) }
     }
   }
 
@@ -190,24 +192,47 @@ fn Algebra.link_by_link(
   operator: Operator,
   axis: Size,
   shorter: Term<N>,
-  short_size: Size,
   longer: Term<N>,
-  size: Size,
 ) -> List<Term<N>> {
-  List.filled_by(size, at => {
-    other = longer.link(axis, at)
-    if at >= short_size { return other }
-    link = shorter.link(axis, at)
-    if link is :constant(left) and other is :constant(right) {
-      :constant(operator.apply(left, right))
-    } else {
-      @combine(operator, link, other)
+  spec is_simple = operator == :add
+    and axis == 0
+    and shorter.is_plain()
+    and longer.is_plain()
+    and shorter.degree() <= longer.degree()
+  claim if is_simple {
+    are_constants(result)
+      and result.size == longer.numbers().size
+      and @computations.size == old @computations.size
+      and is_sum(shorter.numbers(), longer.numbers(), numbers_in(result))
+  }
+
+  var links = List<Term<N>>()
+  links.reserve_exact(longer.size_along(axis))
+  for at in 0..longer.size_along(axis) {
+    invariant if is_simple {
+      are_constants(links) and @computations.size == old @computations.size and every i in 0..at {
+        links[i].number() == link(shorter.numbers(), i) + link(longer.numbers(), i)
+      }
     }
-  })
+
+    other = longer.link(axis, at)
+    links.push(
+      if at >= shorter.size_along(axis) {
+        other
+      } else if shorter.link(axis, at) is :constant(left) and other is :constant(right) {
+        :constant(operator.apply(left, right))
+      } else {
+        @combine(operator, shorter.link(axis, at), other)
+      }
+    )
+  }
+
+  links
 }
 
 // Does the arithmetic of `polynomial_product`, in the same order, where every link is a constant.
-// Returns none for any other terms.
+// Returns none for any other terms. Big integers and fractions don't come here, since they're
+// costly to copy, and sampled.stet has a quicker way for them.
 fn Algebra.product_of_numbers(edit self, axis: Size, a: Term<N>, b: Term<N>) -> List<Term<N>>? {
   @scratch.clear()
   if not a.list_numbers(axis, edit @scratch) { return none }

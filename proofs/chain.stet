@@ -11,7 +11,7 @@ pub spec fn choose(n: Int, k: Int) -> Int {
   if k <= 0 { 1 } else if n <= 0 { 0 } else { choose(n - 1, k - 1) + choose(n - 1, k) }
 }
 
-proof fn next_in_row(n: Int, k: Int) {
+pub proof fn next_in_row(n: Int, k: Int) {
   require n >= 0, k >= 0
   decreases n
   claim choose(n, k + 1) * (k + 1) == choose(n, k) * (n - k)
@@ -31,19 +31,6 @@ spec fn is_pascal_row(row: [Int], n: Int) -> Bool {
 
 spec fn naturals(numbers: [Nat]) -> [Int] { numbers.map(number => number.value()) }
 
-// Whether the links before `done` have been moved, and the others are as they were.
-spec fn is_moved_up_to(
-  before: [Int],
-  now: [Int],
-  operator: Operator,
-  steps: Int,
-  done: Int,
-) -> Bool {
-  now.size == before.size and every at in 0..now.size {
-    now[at] == if at < done { value_after(before[at..], operator, steps) } else { before[at] }
-  }
-}
-
 // Chains of sums.
 
 spec fn dot(links: [Int], weights: [Int], count: Int) -> Int {
@@ -56,7 +43,7 @@ spec fn dot(links: [Int], weights: [Int], count: Int) -> Int {
   }
 }
 
-proof fn sum_after(links: [Int], row: [Int], steps: Int) {
+pub proof fn sum_after(links: [Int], row: [Int], steps: Int) {
   require steps >= 0, links.size <= row.size
   decreases steps
   claim if is_pascal_row(row, steps) {
@@ -86,7 +73,7 @@ spec fn powers(links: [Int], exponents: [Int], count: Int) -> Int {
   powers(links, exponents, count - 1) * links[count - 1].power(exponents[count - 1])
 }
 
-proof fn product_after(links: [Int], row: [Int], steps: Int) {
+pub proof fn product_after(links: [Int], row: [Int], steps: Int) {
   require steps >= 0, links.size <= row.size, is_pascal_row(row, steps)
   decreases steps
   claim value_after(links, :multiply, steps) == powers(links, row, links.size)
