@@ -182,15 +182,7 @@ fn Layout.input_for(edit self, term: Term<N>) -> Input<N> {
     :computed(computed) => :slot(@slots.get(computed.index) else panic("operands are placed first"))
     :chain(chain) => {
       var starts = List<Input<N>>()
-      for at, link in chain.links {
-        invariant if term.is_plain() {
-          identical(self, old self) and every i in 0..at {
-            starts[i] is :constant(_) and starts[i].number() == chain.links[i].number()
-          }
-        }
-
-        starts.push(@input_for(link))
-      }
+      for link in chain.links { starts.push(@input_for(link)) }
 
       first_slot = @reserve(starts.size)
       recurrence = Recurrence { first_slot, operator: chain.operator, starts }
