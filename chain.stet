@@ -7,7 +7,6 @@
 part proofs/chain
 
 import big { Nat }
-import hint
 import ./arithmetic { Arithmetic }
 import ./in_place
 
@@ -64,6 +63,9 @@ pub fn step<N: Arithmetic>(edit links: [N], operator: Operator) {
   }
 }
 
+// So many of a chain of floats' links are stepped in straight-line code.
+const unrolled_links = 12
+
 // Steps a chain of sums that has at least two links.
 pub inline fn step_sums<N: Arithmetic>(edit links: [N]) {
   require links.size >= 2
@@ -72,18 +74,17 @@ pub inline fn step_sums<N: Arithmetic>(edit links: [N]) {
 
   // The tests between the additions keep them from being vectorized. Each vector would be loaded
   // across two that the last step stored, which stalls the processor.
-  links[0].accumulate_sum(links[1])
-  if links.size == 2 { return }
-  links[1].accumulate_sum(links[2])
-  if links.size == 3 { return }
-  links[2].accumulate_sum(links[3])
-  if links.size == 4 { return }
-  for at in 4..12 {
+  for at in 1..unrolled_links {
     links[at - 1].accumulate_sum(links[at])
     if links.size == at + 1 { return }
   }
 
-  step_apart(edit links[11..], :add)
+  var at = unrolled_links
+  loop {
+    links[at - 1].accumulate_sum(links[at])
+    at += 1
+    if links.size == at { return }
+  }
 }
 
 // Steps a chain of products that has at least two links, and returns whether they're still in
@@ -98,20 +99,12 @@ pub inline fn step_products<N: Arithmetic>(edit links: [N]) -> Bool {
     return not (links[0].is_out_of_range() or links[1].is_out_of_range())
   }
 
-  step_apart(edit links[2..], :multiply)
-  is_in_range(links)
-}
-
-pub fn step_apart<N: Arithmetic>(edit links: [N], operator: Operator) {
-  hint.no_inline()
-
-  step(edit links, operator)
-}
-
-pub fn is_in_range<N: Arithmetic>(links: [N]) -> Bool {
-  hint.no_inline()
-
-  not links.any(link => link.is_out_of_range())
+  var at = 3
+  loop {
+    links[at - 1] = links[at - 1].times(links[at])
+    at += 1
+    if links.size == at { return not links.any(link => link.is_out_of_range()) }
+  }
 }
 
 // Takes any number of steps at once.

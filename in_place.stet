@@ -3,12 +3,10 @@
 // A limb is one 64-bit digit of a number, and the lowest comes first.
 
 import big { Integer, Nat }
-import hint
 
 // Adds `other` to `total`.
 pub inline fn add(edit total: Integer, other: Integer) {
   if total.negative != other.negative or not add_short(edit total, other.magnitude.limbs) {
-    hint.cold_path()
     add_any(edit total, other)
   }
 }
@@ -71,8 +69,6 @@ inline fn add_four(edit total: Integer, b: [u64]) -> Bool {
 }
 
 fn add_any(edit total: Integer, other: Integer) {
-  hint.no_inline()
-
   if total.negative == other.negative {
     add_limbs(edit total.magnitude.limbs, other.magnitude.limbs)
   } else if total.magnitude.compare(other.magnitude) > 0 {

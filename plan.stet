@@ -1,6 +1,5 @@
 // What a stepper does on each axis, as data that a loop optimizer could write code from.
 
-import hint
 import ./arithmetic { Arithmetic }
 import ./chain { Operator }
 import ./formula { Formula, UnknownVariable }
@@ -68,42 +67,51 @@ fn convert<N: Arithmetic>(formula: Formula<N>, axes: [Axis<N>], edit algebra: Al
       and every n: Size { result.at(n) == formula.exact_at(axes[0].exact_at(n)) }
   }
 
+  // The work is in another function, since this one's use of the stack limits a formula's depth.
+  match formula {
+    :constant(_) | :variable(_) => term_for(formula, [], axes, edit algebra)
+    :sum(a, b) | :difference(a, b) | :product(a, b) | :quotient(a, b) => {
+      operands = [convert(a, axes, edit algebra), convert(b, axes, edit algebra)]
+      term_for(formula, operands, axes, edit algebra)
+    }
+    :power(a, _) | :exponential(_, a) => {
+      operand = convert(a, axes, edit algebra)
+      term_for(formula, [operand], axes, edit algebra)
+    }
+    :call(_, arguments) => {
+      operands = arguments.value.map(argument => convert(argument, axes, edit algebra))
+      term_for(formula, operands, axes, edit algebra)
+    }
+  }
+}
+
+// Returns what a formula becomes, given what its operands became.
+fn term_for<N: Arithmetic>(
+  formula: Formula<N>,
+  operands: [Term<N>],
+  axes: [Axis<N>],
+  edit algebra: Algebra<N>,
+) -> Term<N> fails UnknownVariable {
   match formula {
     :constant(number) => {
       proof polynomial.one_link_stays(number.integer())
       :constant(number)
     }
     :variable(name) => variable_term(name, axes)
-    :sum(a, b) | :product(a, b) => {
-      (left, right) = (convert(a, axes, edit algebra), convert(b, axes, edit algebra))
-      algebra.combine(if formula is :sum(_, _) { :add } else { :multiply }, left, right)
-    }
-    :difference(a, b) => {
-      (left, right) = (convert(a, axes, edit algebra), convert(b, axes, edit algebra))
+    :sum(_, _) => algebra.combine(:add, operands[0], operands[1])
+    :product(_, _) => algebra.combine(:multiply, operands[0], operands[1])
+    :difference(_, _) => {
       proof polynomial.one_link_stays(-1)
-      negated = algebra.combine(:multiply, Term<N>.whole(-1), right)
-      algebra.combine(:add, left, negated)
+      negated = algebra.combine(:multiply, Term<N>.whole(-1), operands[1])
+      algebra.combine(:add, operands[0], negated)
     }
-    :quotient(a, b) => {
-      (dividend, divisor) = (convert(a, axes, edit algebra), convert(b, axes, edit algebra))
-      algebra.quotient(dividend, divisor, a, b)
-    }
-    :power(a, exponent) => {
-      base = convert(a, axes, edit algebra)
-      algebra.power(base, exponent)
-    }
-    :exponential(base, a) => {
-      exponent = convert(a, axes, edit algebra)
-      algebra.exponential(base, exponent, formula)
-    }
-    :call(function, arguments) => {
-      operands = arguments.value.map(argument => convert(argument, axes, edit algebra))
-      algebra.direct(:call(function), operands, formula)
-    }
+    :quotient(a, b) => algebra.quotient(operands[0], operands[1], a, b)
+    :power(_, exponent) => algebra.power(operands[0], exponent)
+    :exponential(base, _) => algebra.exponential(base, operands[0], formula)
+    :call(function, _) => algebra.direct(:call(function), operands, formula)
   }
 }
 
-// This is kept out of `convert`, whose use of the stack limits how deep a formula can be.
 fn variable_term<N: Arithmetic>(name: Str, axes: [Axis<N>]) -> Term<N> fails UnknownVariable {
   claim if N.is_integer and axes.size == 1 and name == axes[0].name {
     succeeds
@@ -112,7 +120,6 @@ fn variable_term<N: Arithmetic>(name: Str, axes: [Axis<N>]) -> Term<N> fails Unk
       and every n: Size { result.at(n) == axes[0].exact_at(n) }
   }
 
-  hint.no_inline()
   at = axes.find_where(axis => axis.name == name) else fail UnknownVariable { name }
   links: List<Term<N>> = [:constant(axes[at].start), :constant(axes[at].step)]
   prove every n: Size {

@@ -4,7 +4,6 @@
 // few points in machine words, and allocates nothing but the links. Exact numbers have only one
 // such chain, so it's the one that the algebra would find.
 
-import hint
 import ./arithmetic { Arithmetic }
 import ./formula { Formula }
 import ./grid { Axis }
@@ -115,11 +114,7 @@ fn Sampler.push<N: Arithmetic>(edit self, formula: Formula<N>) -> u64? {
   }
 }
 
-fn reciprocal<N: Arithmetic>(number: N) -> Ratio? {
-  hint.no_inline()
-
-  N.from_int(1).divided_by(number)?.to_ratio()
-}
+fn reciprocal<N: Arithmetic>(number: N) -> Ratio? { N.from_int(1).divided_by(number)?.to_ratio() }
 
 fn Sampler.push_constant(edit self, ratio: Ratio) -> u64 {
   @stack.grow_by(@count, ratio.numerator())
@@ -134,8 +129,6 @@ fn Sampler.push_variable(edit self) -> u64 {
 // These replace the top rows with their result. They take those rows' denominators, and return its.
 
 fn Sampler.add(edit self, left: u64, right: u64, sign: Int) -> u64? {
-  hint.no_inline()
-
   denominator = try least_common_multiple(left, right)
   (left_scale, right_scale) = (i128(denominator / left), i128(denominator / right) * sign)
   top = @stack.size - @count
@@ -149,8 +142,6 @@ fn Sampler.add(edit self, left: u64, right: u64, sign: Int) -> u64? {
 }
 
 fn Sampler.multiply(edit self, left: u64, right: u64) -> u64? {
-  hint.no_inline()
-
   top = @stack.size - @count
   for at in top..@stack.size {
     @stack[at - @count] = try product(@stack[at - @count], @stack[at])
@@ -161,8 +152,6 @@ fn Sampler.multiply(edit self, left: u64, right: u64) -> u64? {
 }
 
 fn Sampler.raise(edit self, denominator: u64, exponent: Size) -> u64? {
-  hint.no_inline()
-
   for edit value in @stack[@stack.size - @count..] {
     var power: i128 = if exponent == 0 { 1 } else { value }
     for bit in reverse 0..u64(exponent).bit_width() - 1 {

@@ -3,7 +3,6 @@
 // A step only adds the numerators. The links still have to be shown in lowest terms, so the
 // denominator is factored beforehand, and dividing by one of its primes is then a multiplication.
 
-import hint
 import ./arithmetic { Arithmetic }
 import ./chain
 import ./in_place { joined, split }
@@ -79,12 +78,10 @@ fn ScaledChain.factor(edit self, denominator: u64) {
 pub fn ScaledChain.step<N: Arithmetic>(edit self, edit links: [N]) -> Bool {
   require links.size == @numerators.size
 
-  hint.no_inline()
   for at in 1..links.size {
     sum = @numerators[at - 1] +% @numerators[at]
     if not fits(sum) {
-      hint.cold_path()
-      chain.step_apart(edit links[at - 1..], :add)
+      chain.step(edit links[at - 1..], :add)
       return false
     }
 
@@ -120,10 +117,7 @@ pub fn ScaledChain.jump<N: Arithmetic>(edit self, edit links: [N], steps: Size) 
 
 // Sets a link to a numerator over the denominator, in lowest terms.
 inline fn ScaledChain.write<N: Arithmetic>(self, numerator: i128, edit link: N) {
-  if not @is_factored {
-    hint.cold_path()
-    return link.assign_ratio(Ratio(numerator, @denominator))
-  }
+  if not @is_factored { return link.assign_ratio(Ratio(numerator, @denominator)) }
 
   is_negative = numerator < 0
   (low, high) = split(if is_negative { 0 -% numerator } else { numerator })

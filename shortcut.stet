@@ -1,7 +1,6 @@
 // Shortcuts for a step along the innermost axis, where its level has one of a few common shapes.
 // Each does the plan's own operations in the plan's own slots, without reading the plan again.
 
-import hint
 import ./arithmetic { Arithmetic }
 import ./chain { Operator }
 import ./formula { Function }
@@ -122,7 +121,7 @@ pub fn Pair.enter(edit self, position: [Size]) {
 // Takes a step to this column, and returns why the level has to halt, if it does.
 pub inline fn Pair.step(edit self, column: Size, edit slots: [N]) -> HaltReason? {
   var left = @left.step(edit slots) else {
-    @right.step_apart(edit slots)
+    _ = @right.step(edit slots)
     return :out_of_range
   }
 
@@ -179,12 +178,6 @@ inline fn step_products<size, N: Arithmetic>(edit slots: [N], first: Size) -> N?
   if head.is_out_of_range() { none } else { head }
 }
 
-fn Side.step_apart(self, edit slots: [N]) {
-  hint.no_inline()
-
-  _ = @step(edit slots)
-}
-
 inline fn Call.run(edit self, argument: Size, column: Size, edit slots: [N]) -> N? {
   if @is_remembering and column < @results.size and @results[column] != N.from_int(0) {
     slots[@slot] = @results[column]
@@ -195,8 +188,6 @@ inline fn Call.run(edit self, argument: Size, column: Size, edit slots: [N]) -> 
 }
 
 fn Call.evaluate(edit self, argument: Size, column: Size, edit slots: [N]) -> N? {
-  hint.no_inline()
-
   result = try @function.apply(slots[argument..=argument])
   slots[@slot] = result
   if @is_remembering and column < max_remembered_columns {

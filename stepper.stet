@@ -1,6 +1,5 @@
 // Runs a plan over its grid.
 
-import hint
 import ./arithmetic { Arithmetic }
 import ./chain { integers, is_moved }
 import ./formula { Formula, UnknownVariable }
@@ -79,13 +78,10 @@ pub inline fn Stepper.value(self) -> N? {
 
   proof polynomial.one_link_stays(@plan.output.number())
   if @value_slot < @running_values.size { return @running_values[@value_slot] }
-  hint.cold_path()
   @value_in_no_slot()
 }
 
 fn Stepper.value_in_no_slot(self) -> N? {
-  hint.no_inline()
-
   halt = @halt else return @plan.output.read_from(@running_values)
   match halt.reason {
     :no_value => none
@@ -158,8 +154,6 @@ pub fn Stepper.step_along(edit self, axis: Size) {
 
 // Takes a step along an axis with no shortcut.
 fn Stepper.follow_plan(edit self, axis: Size) {
-  hint.no_inline()
-
   @position[axis] += 1
   @position[axis + 1..].fill(0)
   if @halt is some(halt) {
@@ -239,8 +233,6 @@ fn Stepper.resume(edit self) {
 // Halts at a level. It clears the slots that couldn't be worked out, which would otherwise show the
 // way here.
 fn Stepper.stop(edit self, first: Size, reason: HaltReason) {
-  hint.no_inline()
-
   (@halt, @next_shape, @value_slot) = (Halt { axis: first, reason }, :other, no_slot)
   for axis in first..@position.size {
     level = @plan.levels[axis]

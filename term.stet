@@ -3,7 +3,6 @@
 // Axes are numbered from the outermost. A chain runs along one axis, and its links are terms that
 // only depend on the axes outside it.
 
-import hint
 import ./arithmetic { Arithmetic }
 import ./chain { Operator, choose }
 import ./formula { Formula, Function }
@@ -374,8 +373,6 @@ pub fn Algebra.quotient(
   dividend: Formula<N>,
   divisor: Formula<N>,
 ) -> Term<N> {
-  hint.no_inline()
-
   if quotient_chain(a, b) is some(quotient) { return quotient }
 
   one = Term<N>.whole(1)

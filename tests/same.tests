@@ -235,3 +235,26 @@ test "one operation on two sides, with poles and overflows, row after row" (seed
     }
   }
 }
+
+test "chains of floats of every length" {
+  polynomial = dense<F64>("x", each(1..20))
+  formula = if each(true, false) { polynomial } else { polynomial.as_exponent_of(1.5) }
+  var twins = Twins(formula, [Axis { name: "x", start: -0.7, step: 0.07 }], same_bits)
+  twins.step(60)
+}
+
+test "rows that are longer than a stepper remembers" {
+  wave = Formula<F64>.variable("x").through("sin", sine).times(:variable("y"))
+  axes = ["y", "x"].map(name => Axis { name, start: 1.0, step: 0.001 })
+  var twins = Twins(wave, axes, same_bits)
+  for _ in 0..2 {
+    twins.step_along(0)
+    twins.step(66_000)
+  }
+
+  // What it remembers isn't part of its state.
+  var fresh = Stepper(wave, axes)
+  fresh.jump_to([1, 7])
+  twins.jump_to([1, 7])
+  expect twins.fast == fresh
+}
