@@ -42,14 +42,15 @@ pub trait Arithmetic: Owned + Copy + Equal + Shown {
   accumulate_product(edit self, a: Self, b: Self) { self = @plus(a.times(b)) }
 
   // Returns a count that may be too large for `from_int`.
-  from_natural(count: big.Nat) -> Self { from_bytes<Self>(count) }
+  from_big_count(count: big.Nat) -> Self { from_bytes<Self>(count) }
 
   // These four are only for the package's shortcuts in its own number types. Leave them out.
-  // `to_ratio` is in lowest terms, and so is what `assign_ratio` is given.
+  // Their ratios are in lowest terms. A type can't meet this trait if it has a method with the name
+  // of a member that it leaves out, so optional members need unusual names.
   const is_float: Bool = false
   const is_fraction: Bool = false
-  to_ratio(self) -> Ratio? { none }
-  assign_ratio(edit self, _ratio: Ratio) { panic("only a type that has ratios is given one") }
+  as_word_ratio(self) -> Ratio? { none }
+  assign_word_ratio(edit self, _ratio: Ratio) { panic("only a type that has ratios is given one") }
 
   // These two are only for the package's proofs, which are about big.Integer. Leave them out.
   const is_integer: Bool = false
@@ -75,7 +76,7 @@ F64 is Arithmetic {
   fn plus(self, other: F64) -> F64 { self + other }
   fn times(self, other: F64) -> F64 { self * other }
 
-  fn from_natural(count: big.Nat) -> F64 {
+  fn from_big_count(count: big.Nat) -> F64 {
     if count.limbs is [only] and only < (1 << 53) { F64(Int(only)) } else { from_bytes<F64>(count) }
   }
 
@@ -98,9 +99,9 @@ big.Integer is Arithmetic {
   fn from_int(n: Int) -> big.Integer { big.Integer.from_int(n) }
   fn plus(self, other: big.Integer) -> big.Integer { @add(other) }
   fn times(self, other: big.Integer) -> big.Integer { @mul(other) }
-  fn from_natural(count: big.Nat) -> big.Integer { count.to_integer() }
-  fn to_ratio(self) -> Ratio? { ratio_of(self, 1) }
-  fn assign_ratio(edit self, ratio: Ratio) { ratio.copy_numerator(edit self) }
+  fn from_big_count(count: big.Nat) -> big.Integer { count.to_integer() }
+  fn as_word_ratio(self) -> Ratio? { ratio_of(self, 1) }
+  fn assign_word_ratio(edit self, ratio: Ratio) { ratio.copy_numerator(edit self) }
   inline fn accumulate_sum(edit self, other: big.Integer) { in_place.add(edit self, other) }
 
   fn accumulate_product(edit self, a: big.Integer, b: big.Integer) {

@@ -116,7 +116,7 @@ pub fn jump<N: Arithmetic>(edit links: [N], operator: Operator, steps: Size) {
   // Each link is the head of the chain that starts there, so it only needs those after it.
   match operator {
     :add => {
-      weights = binomials(steps, links.size, count => N.from_natural(count))
+      weights = binomials(steps, links.size, count => N.from_big_count(count))
       for at in 0..links.size { links[at] = weighted_sum(links[at..], weights) }
     }
     :multiply => {

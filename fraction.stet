@@ -24,7 +24,7 @@ pub fn Fraction.of(numerator: Integer, denominator: Integer) -> Fraction? {
 fn reduced(numerator: Integer, denominator: Integer) -> Fraction {
   if denominator.magnitude.to_u64() is some(bottom) and ratio_of(numerator, bottom) is some(ratio) {
     var fraction = Fraction.from_int(0)
-    fraction.assign_ratio(
+    fraction.assign_word_ratio(
       Ratio(if denominator.negative { -ratio.numerator() } else { ratio.numerator() }, bottom)
     )
     return fraction
@@ -67,9 +67,9 @@ pub Fraction is Arithmetic {
     Fraction.of(@numerator.mul(divisor.denominator), @denominator.mul(divisor.numerator))
   }
 
-  fn to_ratio(self) -> Ratio? { ratio_of(@numerator, try @denominator.magnitude.to_u64()) }
+  fn as_word_ratio(self) -> Ratio? { ratio_of(@numerator, try @denominator.magnitude.to_u64()) }
 
-  inline fn assign_ratio(edit self, ratio: Ratio) {
+  inline fn assign_word_ratio(edit self, ratio: Ratio) {
     ratio.copy_numerator(edit @numerator)
     ratio.copy_denominator(edit @denominator)
   }

@@ -1,4 +1,5 @@
-// Laws about several calls, for big integers. This file is only here for its proofs.
+// Laws about several calls, for big integers. This file is only here for its claims, which are
+// tested until in_place.stet and sampled.stet have proofs.
 
 import big { Integer }
 import ./chain { Operator, integers, is_moved }

@@ -45,7 +45,7 @@ pub inline fn ratio_of(number: Integer, denominator: u64) -> Ratio? {
   Ratio { is_negative: number.negative, low, high, denominator }
 }
 
-// These two change a big integer without giving up its memory.
+// Changes a big integer without giving up its memory.
 pub inline fn Ratio.copy_numerator(self, edit number: Integer) {
   edit limbs = number.magnitude.limbs
   if limbs.size == 1 and @high == 0 and @low != 0 {
@@ -60,6 +60,7 @@ pub inline fn Ratio.copy_numerator(self, edit number: Integer) {
   number.negative = @is_negative
 }
 
+// The number has to be positive, and have one limb.
 pub inline fn Ratio.copy_denominator(self, edit number: Integer) {
   number.magnitude.limbs[0] = @denominator
 }

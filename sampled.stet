@@ -30,7 +30,7 @@ pub fn sampled_chain<N: Arithmetic>(formula: Formula<N>, axes: [Axis<N>]) -> Ter
   for done in 0..count {
     if values[0] == i128.min_value() { return none }
     var link = N.from_int(0)
-    link.assign_ratio(Ratio(values[0], denominator))
+    link.assign_word_ratio(Ratio(values[0], denominator))
     links.push(:constant(link))
     for at in 1..count - done { values[at - 1] = try values[at].checked_sub(values[at - 1]) }
   }
@@ -77,7 +77,7 @@ fn degree_of<N: Arithmetic>(
 type Sampler { stack: List<i128>, count: Size, variable_denominator: u64 }
 
 fn Sampler.along<N: Arithmetic>(axis: Axis<N>, count: Size) -> Sampler? {
-  (start, step) = (try axis.start.to_ratio(), try axis.step.to_ratio())
+  (start, step) = (try axis.start.as_word_ratio(), try axis.step.as_word_ratio())
   denominator = try least_common_multiple(start.denominator, step.denominator)
   increase = try step.numerator_over(denominator)
   var stack = List<i128>()
@@ -91,7 +91,7 @@ fn Sampler.along<N: Arithmetic>(axis: Axis<N>, count: Size) -> Sampler? {
 // allow(may-not-terminate): each call is for an operand, so it's as deep as the formula.
 fn Sampler.push<N: Arithmetic>(edit self, formula: Formula<N>) -> u64? {
   match formula {
-    :constant(number) => @push_constant(try number.to_ratio())
+    :constant(number) => @push_constant(try number.as_word_ratio())
     :variable(_) => @push_variable()
     :sum(a, b) | :difference(a, b) | :product(a, b) => {
       (left, right) = (try @push(a), try @push(b))
@@ -114,7 +114,9 @@ fn Sampler.push<N: Arithmetic>(edit self, formula: Formula<N>) -> u64? {
   }
 }
 
-fn reciprocal<N: Arithmetic>(number: N) -> Ratio? { N.from_int(1).divided_by(number)?.to_ratio() }
+fn reciprocal<N: Arithmetic>(number: N) -> Ratio? {
+  N.from_int(1).divided_by(number)?.as_word_ratio()
+}
 
 fn Sampler.push_constant(edit self, ratio: Ratio) -> u64 {
   @stack.grow_by(@count, ratio.numerator())

@@ -19,7 +19,7 @@ pub type ScaledChain {
 
 // In arithmetic that wraps at one limb or at two, multiplying by `inverse` takes the prime's
 // multiples to their quotients, whose top limb is at most `max_limb`. Other numbers go higher.
-data Prime { prime: u64, inverse: i128, max_limb: u64, power: u64 = 0 }
+data Prime { prime: u64, inverse: i128, max_limb: u64, power: u64 = 0 } where prime >= 3
 
 const odd_primes: List<Prime> = [
   3, 5, 7, 11, 13, 17, 19, 23, 29, 31, 37, 41, 43, 47, 53, 59, 61, 67, 71, 73, 79, 83, 89, 97,
@@ -41,7 +41,7 @@ pub fn ScaledChain.new() -> ScaledChain { ScaledChain {} }
 pub fn ScaledChain.load<N: Arithmetic>(edit self, links: [N]) -> Bool {
   var denominator: u64 = 1
   for link in reverse links {
-    ratio = link.to_ratio() else return false
+    ratio = link.as_word_ratio() else return false
     denominator = least_common_multiple(denominator, ratio.denominator) else return false
   }
 
@@ -49,7 +49,7 @@ pub fn ScaledChain.load<N: Arithmetic>(edit self, links: [N]) -> Bool {
   @numerators.clear()
   @numerators.reserve_exact(links.size)
   for link in links {
-    ratio = link.to_ratio() else return false
+    ratio = link.as_word_ratio() else return false
     numerator = ratio.numerator_over(denominator) else return false
     if not fits(numerator) { return false }
     @numerators.push(numerator)
@@ -66,7 +66,12 @@ fn ScaledChain.factor(edit self, denominator: u64) {
   for prime in odd_primes {
     if rest == 1 { break }
     var power: u64 = 0
-    while rest % prime.prime == 0 { (rest, power) = (rest / prime.prime, power + 1) }
+    while rest >= prime.prime and rest % prime.prime == 0 {
+      decreases rest
+
+      (rest, power) = (rest / prime.prime, power + 1)
+    }
+
     if power > 0 { @primes.push(Prime { ..prime, power }) }
   }
 
@@ -117,7 +122,9 @@ pub fn ScaledChain.jump<N: Arithmetic>(edit self, edit links: [N], steps: Size) 
 
 // Sets a link to a numerator over the denominator, in lowest terms.
 inline fn ScaledChain.write<N: Arithmetic>(self, numerator: i128, edit link: N) {
-  if not @is_factored { return link.assign_ratio(Ratio(numerator, @denominator)) }
+  if not @is_factored {
+    return link.assign_word_ratio(Ratio(numerator, @denominator))
+  }
 
   is_negative = numerator < 0
   (low, high) = split(if is_negative { 0 -% numerator } else { numerator })
@@ -133,7 +140,7 @@ inline fn ScaledChain.write<N: Arithmetic>(self, numerator: i128, edit link: N) 
       }
     }
 
-    link.assign_ratio(Ratio { is_negative, low: top, high: 0, denominator: bottom })
+    link.assign_word_ratio(Ratio { is_negative, low: top, high: 0, denominator: bottom })
   } else {
     var top = joined((low >> twos) | ((high <<% 1) <<% (63 - twos)), high >> twos)
     for prime in @primes {
@@ -145,7 +152,7 @@ inline fn ScaledChain.write<N: Arithmetic>(self, numerator: i128, edit link: N) 
       }
     }
 
-    link.assign_ratio(Ratio {
+    link.assign_word_ratio(Ratio {
       is_negative,
       low: split(top).0,
       high: split(top).1,
