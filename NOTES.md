@@ -19,6 +19,7 @@
 - Terms may not be seen to cancel unless they're polynomials in every variable. In `2^y * x^2 - 2^y * x^2 + x`, the degree counts as 2.
 - A subtraction is a multiplication by -1 and an addition, so subtracting a part that isn't a chain costs both.
 - A part that's written twice is evaluated twice.
+- With floats, a user's function of the row's own variable may not be called again in later rows, since a stepper can remember its results for the first 65,536 columns. `cost` still counts the call.
 - A user's function of constants is called once, as the stepper is made. A constant part with no value is listed as a direct part of axis 0.
 - An axis has no end. Stepping past position 2^56 panics.
 - A chain looks as many steps ahead as its degree, so an exact exponential needs room for those values from the start. A power that couldn't fit in memory panics.

@@ -23,7 +23,7 @@ fn main() {
 }
 ```
 
-demo/main.stet makes an integer table, a nested grid and a plot. Build it with `stet build demo/main.stet -o tmp/demo`. bench/main.stet times stepping against evaluating the tree.
+demo/main.stet makes an integer table, a nested grid and a plot. Build it with `stet build demo/main.stet -o tmp/demo`. bench/main.stet times stepping against evaluating the tree, and bench/load.stet times a plotter's and a table maker's work.
 
 ## Formulas
 Start from `Formula<N>.variable("x")`, `.constant(number)` or `.whole(3)`. A Formula is a variant, so you can also match on one.
@@ -53,8 +53,19 @@ What doesn't become a chain is evaluated directly. Two chains that can't merge, 
 
 Making a stepper, or a jump, takes some d^2 operations for degree d. For x^1000 in big integers, that's a few seconds.
 
+With `value()` and `step()` at every point, these were the times for a point on one core of a 2 GHz server:
+
+| Formula | Time |
+|-|-|
+| A cubic, a bicubic surface or e^(-x^2 - y^2), in floats | 4 ns |
+| Degree 10, x / (x^2 + y^2 + 1) or the bell times sin x, in floats | 6 to 9 ns |
+| Degree 10 in big integers | 40 ns |
+| Degree 5 in fractions, at steps of 1/100 | 80 ns |
+
+A row of floats is fastest when it's one chain, or one operation on two short chains or functions of them. To skip such a function in later rows, a stepper may keep 8 bytes for each column, up to 512 KB. A polynomial in fractions is fastest while its links have a common denominator below 2^64, and numerators over it below 2^126. Past that it's tens of times slower. None of this changes an answer.
+
 ## Numbers
-`F64`, `big.Integer` and this package's `Fraction` work as they are. Int doesn't, since a chain holds differences that can overflow where the formula's values don't. A type of your own needs three functions, and may add `divided_by` and `raised_to`, whose laws are in arithmetic.stet.
+`F64`, `big.Integer` and this package's `Fraction` work as they are. Int doesn't, since a chain holds differences that can overflow where the formula's values don't. A type of your own needs three functions, and may add `divided_by` and `raised_to`, whose laws are in arithmetic.stet. One that owns memory can add `accumulate_sum` and `accumulate_product`, to reuse it.
 
 ```stet
 import local/recurrences { Arithmetic, Axis, Formula, Stepper }
@@ -78,19 +89,17 @@ fn main() {
 **Floats drift,** since each step inherits the rounding of those before it, and a jump inherits the rounding of the first links. From 0 to 1 in a million steps, a cubic keeps 11 digits and e^(-x^2) keeps about 5. A high degree that runs toward zero does far worse: x^50 from -1 to 1 keeps none. Make a new stepper further along to start afresh, or use fractions. If a running product overflows or underflows, `value()` evaluates the whole formula directly, and `is_out_of_range()` says so.
 
 ## What's proved
-These are proved for `big.Integer`, and for calls that return, so running out of memory or stack isn't ruled out. The laws are in proved.stet.
+These are proved for `big.Integer`, and for calls that return, so running out of memory or stack isn't ruled out.
 
 For any formula on one axis that's built from constants, its variable, `+`, `-`, `*` and fixed powers:
-- A stepper can be made. After any steps and jumps, it has the formula's exact value, which is also what `evaluate` gives.
-- Its reported cost is at most the formula's degree in additions, and nothing else. The degree is as it's written, before any terms cancel.
-- A jump leaves the same position and running values as stepping there.
-
-For any single chain, of sums or of products, a jump leaves the same running values as stepping.
+- `evaluate` gives the formula's exact value.
+- The algebra of chains finds one chain that has that value at every step, and needs no more additions than the degree as it's written. A stepper only uses the algebra for such a formula when a shortcut in machine words can't do the job. That shortcut, and running the chain, are only tested.
 
 ## What's only tested
-- The same three rules for nested grids, exponentials, division, your own functions and points with no value, and for fractions and a user's type. Random formulas are compared with a separate plain evaluator.
+- The spec's three rules: every step equals direct evaluation, a polynomial needs no more additions than its degree, and a jump leaves the same state as stepping. Random formulas, with nested grids, exponentials, division, your own functions and points with no value, are compared with a separate plain evaluator in big integers, fractions and a user's type. For integer polynomials the rules are also stated in proved.stet, as claims that are tested and not proved.
+- That the shortcuts change no plan, value or running value, down to a float's last bit. They're compared with a plain converter and stepper that are kept in tests/.
 - That the reported cost is the work that a step really does, by a number type that counts its operations.
 - Floats, on a few curves, including ones that overflow and underflow.
-- The arithmetic of `Fraction`, and the text of formulas and plans.
+- The arithmetic of `Fraction`, the arithmetic on big integers that's done in place, and the text of formulas and plans.
 
 An axis number, the size of a position and the denominator in `Fraction(a, b)` are checked at run time, and a bad one panics.
