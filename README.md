@@ -53,7 +53,7 @@ What doesn't become a chain is evaluated directly. Two chains that can't merge, 
 
 Making a stepper, or a jump, takes some d^2 operations for degree d. For x^1000 in big integers, that's a few seconds.
 
-With `value()` and `step()` at every point, these were the times for a point on one core of a 2 GHz server:
+With `value()` and `step()` at every point, these were the best times for a point on one core of a 2 GHz server. They doubled when it was busy.
 
 | Formula | Time |
 |-|-|
