@@ -38,11 +38,26 @@ pub trait Arithmetic: Owned + Copy + Equal + Shown {
 
   // These change a running value to what `plus` and `times` would give. A type that owns memory can
   // save time by reusing it.
-  accumulate_sum(edit self, other: Self) { self = @plus(other) }
-  accumulate_product(edit self, a: Self, b: Self) { self = @plus(a.times(b)) }
+  accumulate_sum(edit self, other: Self) {
+    claim if Self.is_integer { @integer() == (old self).integer() + other.integer() }
+
+    self = @plus(other)
+  }
+
+  accumulate_product(edit self, a: Self, b: Self) {
+    claim if Self.is_integer {
+      @integer() == (old self).integer() + a.integer() * b.integer()
+    }
+
+    self = @plus(a.times(b))
+  }
 
   // Returns a count that may be too large for `from_int`.
-  from_big_count(count: big.Nat) -> Self { from_bytes<Self>(count) }
+  from_big_count(count: big.Nat) -> Self {
+    claim if Self.is_integer { result.integer() == count.value() }
+
+    from_bytes<Self>(count)
+  }
 
   // These four are only for the package's shortcuts in its own number types. Leave them out.
   // Their ratios are in lowest terms. A type can't meet this trait if it has a method with the name
