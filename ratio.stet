@@ -2,39 +2,103 @@
 
 import big { Integer }
 import ./in_place { joined, split }
+import ./rational { Rational, are_coprime, exact_division, fraction, gcd }
 
 // The numerator's magnitude is below 2^127, and is kept as two limbs.
 pub data Ratio { is_negative: Bool, low: u64, high: u64, denominator: u64 }
 
+pub spec fn Ratio.is_valid(self) -> Bool { @high < (1 << 63) and @denominator > 0 }
+
+pub spec fn Ratio.top(self) -> Int {
+  if @is_negative { -(@low + (@high << 64)) } else { @low + (@high << 64) }
+}
+
+pub spec fn Ratio.value(self) -> Rational { fraction(@top(), @denominator) }
+
 pub fn Ratio.numerator(self) -> i128 {
+  claim if @is_valid() { result == @top() }
+
   if @is_negative { -joined(@low, @high) } else { joined(@low, @high) }
 }
 
-// Returns a ratio in lowest terms. The denominator mustn't be 0.
+// Returns a ratio in lowest terms.
 pub fn Ratio.new(numerator: i128, denominator: u64) -> Ratio {
+  require denominator > 0
+  claim result.is_valid() and result.value() == fraction(numerator, denominator)
+  claim are_coprime(result.top(), result.denominator) and result.denominator <= denominator
+
   magnitude = numerator.abs()
-  common = if denominator == 1 { 1 } else { denominator.gcd(u64(magnitude % denominator)) }
+  common = if denominator == 1 {
+    1
+  } else {
+    greatest_common_divisor(denominator, u64(magnitude % denominator))
+  }
+
+  prove common == gcd(magnitude, denominator) by { unfold gcd(magnitude, denominator) 2 }
+  proof rational.cancel_gcd(numerator, denominator)
   (low, high) = split(if common == 1 { magnitude } else { magnitude / common })
   Ratio { is_negative: numerator < 0, low, high, denominator: denominator / common }
 }
 
 // Returns the numerator that goes with a multiple of the denominator, unless it's too large.
 pub fn Ratio.numerator_over(self, denominator: u64) -> i128? {
+  spec is_multiple = @is_valid() and denominator > 0 and denominator % @denominator == 0
+  claim if is_multiple and result is some(top) { fraction(top, denominator) == @value() }
+
+  proof if is_multiple { rational.over_multiple(@top(), @denominator, denominator) }
   product(@numerator(), denominator / @denominator)
 }
 
 // The same as `checked_mul`, but quicker for factors of one word.
 pub inline fn product(a: i128, b: i128) -> i128? {
+  claim if result is some(number) { number == a * b }
+  claim (result is not none) == (i128.min_value() <= a * b <= i128.max_value())
+
   (short_a, short_b) = (Int.wrap(a), Int.wrap(b))
   if short_a == a and short_b == b { i128(short_a) * short_b } else { a.checked_mul(b) }
 }
 
+// Returns none if it's too large.
 pub fn least_common_multiple(a: u64, b: u64) -> u64? {
-  if a % b == 0 { a } else { a.checked_mul(b / a.gcd(b)) }
+  claim if a > 0 and b > 0 and result is some(multiple) {
+    0 < multiple <= a * b and multiple % a == 0 and multiple % b == 0
+  }
+
+  if a % b == 0 { return a }
+  common = greatest_common_divisor(a, b)
+  proof {
+    rational.gcd_divides(a, b)
+    exact_division(a * (b / common), a, b / common)
+    exact_division(a * (b / common), b, a / common)
+  }
+
+  a.checked_mul(b / common)
+}
+
+// Unlike std's `gcd`, this claims what its result is.
+fn greatest_common_divisor(a: u64, b: u64) -> u64 {
+  claim result == gcd(a, b)
+
+  var first = a, second = b
+  while second != 0 {
+    invariant gcd(first, second) == gcd(a, b)
+    decreases second
+
+    (first, second) = (second, first % second)
+  }
+
+  first
 }
 
 // Returns this number over a denominator, unless it's too large.
 pub inline fn ratio_of(number: Integer, denominator: u64) -> Ratio? {
+  claim if result is some(ratio) {
+    ratio.top() == number.value()
+      and ratio.denominator == denominator
+      and (denominator == 0 or ratio.is_valid())
+  }
+
+  proof unfold big.limbs_value(number.magnitude.limbs) 3
   (low, high): (u64, u64) = match number.magnitude.limbs {
     [] => (0, 0)
     [only] => (only, 0)
@@ -47,6 +111,8 @@ pub inline fn ratio_of(number: Integer, denominator: u64) -> Ratio? {
 
 // Changes a big integer without giving up its memory.
 pub inline fn Ratio.copy_numerator(self, edit number: Integer) {
+  claim number.value() == @top()
+
   edit limbs = number.magnitude.limbs
   if limbs.size == 1 and @high == 0 and @low != 0 {
     limbs[0] = @low
@@ -57,11 +123,14 @@ pub inline fn Ratio.copy_numerator(self, edit number: Integer) {
     assign_limbs(edit number.magnitude.limbs, @low, @high)
   }
 
+  proof unfold big.limbs_value(number.magnitude.limbs) 3
   number.negative = @is_negative
 }
 
-// The number has to be positive, and have one limb.
 pub inline fn Ratio.copy_denominator(self, edit number: Integer) {
+  require number.magnitude.limbs.size == 1
+  claim if (old number).value() > 0 { number.value() == @denominator and @denominator > 0 }
+
   number.magnitude.limbs[0] = @denominator
 }
 
