@@ -1,8 +1,11 @@
 // What the package needs of a number type, and how std's numbers provide it.
 
+part proofs/arithmetic
+
 import big
 import ./in_place
 import ./ratio { Ratio, ratio_of }
+import ./rational { Domain, Rational, integer }
 
 // A type of number that formulas can be written over.
 //
@@ -11,22 +14,35 @@ import ./ratio { Ratio, ratio_of }
 pub trait Arithmetic: Owned + Copy + Equal + Shown {
   from_int(n: Int) -> Self
     claim if Self.is_integer { result.integer() == n }
+    claim if Self.has_proofs { exact(result) == integer(n) }
 
   plus(self, other: Self) -> Self
     claim if Self.is_integer { result.integer() == @integer() + other.integer() }
+    claim if Self.has_proofs { exact(result) == exact(self).plus(exact(other)) }
 
   times(self, other: Self) -> Self
     claim if Self.is_integer { result.integer() == @integer() * other.integer() }
+    claim if Self.has_proofs { exact(result) == exact(self).times(exact(other)) }
 
   // Returns the one number that gives this one when it's multiplied by `divisor`, or none if there
   // isn't exactly one.
   divided_by(self, divisor: Self) -> Self? {
+    claim if Self.has_proofs {
+      exact_or_none(result) == domain<Self>().quotient(exact(self), exact(divisor))
+    }
+
     if divisor == Self.from_int(1) { self } else { none }
   }
 
   // Returns this number to a power, or none if the type has no such number. Wherever the powers
   // `a` and `b` exist, the power `a + b` has to exist too, and be their product.
-  raised_to(self, _exponent: Self) -> Self? { none }
+  raised_to(self, _exponent: Self) -> Self? {
+    claim if Self.has_proofs {
+      exact_or_none(result) == domain<Self>().raised(exact(self), exact(_exponent))
+    }
+
+    none
+  }
 
   // Whether dividing by any number but zero has an answer. If so, a divisor that's the same along
   // a row is inverted once for the row.
@@ -39,14 +55,14 @@ pub trait Arithmetic: Owned + Copy + Equal + Shown {
   // These change a running value to what `plus` and `times` would give. A type that owns memory can
   // save time by reusing it.
   accumulate_sum(edit self, other: Self) {
-    claim if Self.is_integer { @integer() == (old self).integer() + other.integer() }
+    claim if Self.has_proofs { exact(self) == exact(old self).plus(exact(other)) }
 
     self = @plus(other)
   }
 
   accumulate_product(edit self, a: Self, b: Self) {
-    claim if Self.is_integer {
-      @integer() == (old self).integer() + a.integer() * b.integer()
+    claim if Self.has_proofs {
+      exact(self) == exact(old self).plus(exact(a).times(exact(b)))
     }
 
     self = @plus(a.times(b))
@@ -54,7 +70,7 @@ pub trait Arithmetic: Owned + Copy + Equal + Shown {
 
   // Returns a count that may be too large for `from_int`.
   from_big_count(count: big.Nat) -> Self {
-    claim if Self.is_integer { result.integer() == count.value() }
+    claim if Self.has_proofs { exact(result) == integer(count.value()) }
 
     from_bytes<Self>(count)
   }
@@ -64,19 +80,59 @@ pub trait Arithmetic: Owned + Copy + Equal + Shown {
   // of a member that it leaves out, so optional members need unusual names.
   const is_float: Bool = false
   const is_fraction: Bool = false
-  as_word_ratio(self) -> Ratio? { none }
-  assign_word_ratio(edit self, _ratio: Ratio) { panic("only a type that has ratios is given one") }
 
-  // These two are only for the package's proofs, which are about big.Integer. Leave them out.
+  as_word_ratio(self) -> Ratio? {
+    claim if Self.has_proofs and result is some(ratio) {
+      can_hold<Self>(ratio) and ratio.value() == exact(self)
+    }
+
+    none
+  }
+
+  assign_word_ratio(edit self, _ratio: Ratio) {
+    claim if Self.has_proofs and can_hold<Self>(_ratio) { exact(self) == _ratio.value() }
+
+    panic("only a type that has ratios is given one")
+  }
+
+  // These are only for the package's proofs, which are about big.Integer and Fraction. Leave them
+  // out.
+  const has_proofs: Bool = false
   const is_integer: Bool = false
+  spec value_in_proofs(self) -> Rational { integer(0) }
   spec integer(self) -> Int { 0 }
+}
+
+// The rational number that a big.Integer or a Fraction stands for.
+pub spec fn exact<N: Arithmetic>(number: N) -> Rational { number.value_in_proofs() }
+
+pub spec fn exact_or_none<N: Arithmetic>(number: N?) -> Rational? {
+  if number is some(known) { exact(known) } else { none }
+}
+
+pub spec fn exacts<N: Arithmetic>(numbers: [N]) -> [Rational] {
+  numbers.map(number => exact(number))
+}
+
+pub spec fn domain<N: Arithmetic>() -> Domain {
+  if N.is_integer { :integers } else { :rationals }
+}
+
+pub spec fn can_hold<N: Arithmetic>(ratio: Ratio) -> Bool {
+  ratio.is_valid() and (not N.is_integer or ratio.denominator == 1)
 }
 
 // Builds a number from its highest byte down. A float is rounded at each one.
 fn from_bytes<N: Arithmetic>(count: big.Nat) -> N {
+  claim if N.has_proofs { exact(result) == integer(count.value()) }
+
+  proof no_bytes_above(count.value())
   var total = N.from_int(0)
   for at in reverse 0..count.bit_length().ceil_div(8) {
+    invariant if N.has_proofs { exact(total) == integer(count.value() / pow256(at)) }
+
     byte = u8.wrap(count.limbs[at / 8] >> (8 * (at % 8)))
+    proof one_more_byte(count.limbs, at)
     total = total.times(N.from_int(256)).plus(N.from_int(byte))
   }
 
@@ -108,8 +164,10 @@ F64 is Arithmetic {
 }
 
 big.Integer is Arithmetic {
+  has_proofs = true
   is_integer = true
 
+  spec fn value_in_proofs(self) -> Rational { integer(@value()) }
   spec fn integer(self) -> Int { @value() }
   fn from_int(n: Int) -> big.Integer { big.Integer.from_int(n) }
   fn plus(self, other: big.Integer) -> big.Integer { @add(other) }
@@ -125,16 +183,32 @@ big.Integer is Arithmetic {
 
   fn divided_by(self, divisor: big.Integer) -> big.Integer? {
     division = try @div_rem_truncated(divisor)
+    proof rational.quotient_of_integers(
+      @value(),
+      divisor.value(),
+      division.quotient.value(),
+      division.remainder.value(),
+    )
+
     if division.remainder.is_zero() { division.quotient } else { none }
   }
 
   fn raised_to(self, exponent: big.Integer) -> big.Integer? {
     is_unit = @magnitude == big.Nat.from_u64(1)
+    proof {
+      @magnitude.equals_by_value(big.Nat.from_u64(1))
+      exponent.magnitude.equals_by_value(big.Nat.zero())
+      whole_powers(@value(), exponent.value())
+    }
+
     if exponent.negative and not is_unit { none } else { integer_power(self, exponent.magnitude) }
   }
 }
 
 pub fn integer_power(base: big.Integer, exponent: big.Nat) -> big.Integer {
+  claim result.value() == base.value().power(exponent.value())
+
+  proof simple_powers(base.value(), exponent.value())
   if exponent.is_zero() { return big.Integer.from_int(1) }
 
   // The powers of -1, 0 and 1 stay small, however large the exponent is.

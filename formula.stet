@@ -1,7 +1,7 @@
 // Expression trees, with the direct evaluation that says what they mean.
 
-import ./arithmetic { Arithmetic }
-import ./proofs/polynomial
+import ./arithmetic { Arithmetic, domain, exact, exact_or_none }
+import ./rational { Rational, integer }
 
 // Formulas share their parts, so copying one is cheap.
 pub type Formula<N: Arithmetic> =
@@ -74,8 +74,9 @@ fn apply_to_first<N: Arithmetic>(arguments: [N], function: fn(N) -> N?) -> N? {
 // Evaluates the formula directly, where each variable has the value that's paired with its name.
 // Returns none if any part of it has no value there.
 pub fn Formula.evaluate(self, point: [(Str, N)]) -> N? fails UnknownVariable {
-  claim if N.is_integer and point is [(name, x)] and @is_polynomial_in(name) {
-    succeeds and result is some(value) and value.integer() == @exact_at(x.integer())
+  spec names = point.map(pair => pair.0.bytes)
+  claim if N.has_proofs and @is_arithmetic_in(names) {
+    succeeds and exact_or_none(result) == @value_at(names, point.map(pair => exact(pair.1)))
   }
 
   match self {
@@ -100,9 +101,9 @@ pub fn Formula.evaluate(self, point: [(Str, N)]) -> N? fails UnknownVariable {
 
 // allow(may-not-terminate): each call halves the exponent.
 fn whole_power<N: Arithmetic>(base: N, exponent: Size) -> N {
-  claim if N.is_integer { result.integer() == base.integer().power(exponent) }
+  claim if N.has_proofs { exact(result) == exact(base).power(exponent) }
 
-  proof polynomial.power_by_squaring(base.integer(), exponent)
+  proof rational.power_by_squaring(exact(base), exponent)
   if exponent == 0 { return N.from_int(1) }
   if exponent == 1 { return base }
   even = whole_power(base.times(base), exponent / 2)
@@ -173,7 +174,37 @@ fn Formula.write(self, needed: Binding, edit out: Text) {
   if is_wrapped { out.add(")") }
 }
 
-// What a polynomial is, for claims.
+// What a formula means, for claims.
+
+// Whether the formula calls none of the user's functions, and has no variables but these.
+internal spec fn Formula.is_arithmetic_in(self, names: [[u8]]) -> Bool {
+  match self {
+    :constant(_) => true
+    :variable(name) => names.has(name.bytes)
+    :sum(a, b) | :difference(a, b) | :product(a, b) | :quotient(a, b) =>
+      a.is_arithmetic_in(names) and b.is_arithmetic_in(names)
+    :power(a, _) | :exponential(_, a) => a.is_arithmetic_in(names)
+    :call(_, _) => false
+  }
+}
+
+// Such a formula's exact value, where the variables with these names have these values.
+internal spec fn Formula.value_at(self, names: [[u8]], values: [Rational]) -> Rational? {
+  match self {
+    :constant(number) => exact(number)
+    :variable(name) => values.get(try names.find(name.bytes))
+    :sum(a, b) => (try a.value_at(names, values)).plus(try b.value_at(names, values))
+    :difference(a, b) =>
+      (try a.value_at(names, values)).plus((try b.value_at(names, values)).times(integer(-1)))
+    :product(a, b) => (try a.value_at(names, values)).times(try b.value_at(names, values))
+    :quotient(a, b) =>
+      domain<N>().quotient(try a.value_at(names, values), try b.value_at(names, values))
+    :power(base, exponent) => (try base.value_at(names, values)).power(exponent)
+    :exponential(base, exponent) =>
+      domain<N>().raised(exact(base), try exponent.value_at(names, values))
+    :call(_, _) => none
+  }
+}
 
 // Whether the formula is made of constants, this variable, sums, differences, products and powers.
 pub spec fn Formula.is_polynomial_in(self, variable: Str) -> Bool {

@@ -1,41 +1,60 @@
 // Exact fractions of any size, for tables whose step isn't a whole number.
 
 import big { Integer }
-import ./arithmetic { Arithmetic, integer_power }
+import ./arithmetic { Arithmetic, exact, exact_or_none, integer_power }
 import ./ratio { Ratio, ratio_of }
+import ./rational { Domain, Rational, integer, over }
 
 // It's kept in lowest terms with a positive denominator, so `==` compares values.
 pub type Fraction { pub readonly numerator: Integer, pub readonly denominator: Integer }
+  claim @denominator.value() > 0
 
 pub Fraction is Equal
 
 // Returns a fraction such as `Fraction(1, 10)`, or a whole number such as `Fraction(3)`.
 pub fn Fraction.new(numerator: Int, denominator: Int = 1) -> Fraction {
   require denominator != 0
+  claim exact(result) == over(numerator, denominator)
 
   reduced(Integer.from_int(numerator), Integer.from_int(denominator))
 }
 
 // Returns none if the denominator is zero.
 pub fn Fraction.of(numerator: Integer, denominator: Integer) -> Fraction? {
+  claim exact_or_none(result)
+    == if denominator.value() == 0 { none } else { over(numerator.value(), denominator.value()) }
+
   if denominator.is_zero() { none } else { reduced(numerator, denominator) }
 }
 
 fn reduced(numerator: Integer, denominator: Integer) -> Fraction {
-  if denominator.magnitude.to_u64() is some(bottom) and ratio_of(numerator, bottom) is some(ratio) {
-    var fraction = Fraction.from_int(0)
-    fraction.assign_word_ratio(
-      Ratio(if denominator.negative { -ratio.numerator() } else { ratio.numerator() }, bottom)
+  spec top = numerator.value()
+  spec bottom = denominator.value()
+  proved require bottom != 0
+  claim exact(result) == over(top, bottom)
+
+  if denominator.magnitude.to_u64() is some(word) and ratio_of(numerator, word) is some(ratio) {
+    proof rational.equal_fractions(-top, -bottom, top, bottom)
+    var short = Fraction.from_int(0)
+    short.assign_word_ratio(
+      Ratio(if denominator.negative { -ratio.numerator() } else { ratio.numerator() }, word)
     )
-    return fraction
+    return short
   }
 
   common = numerator.magnitude.gcd(denominator.magnitude)
   divisor = Integer.from_sign_and_magnitude(denominator.negative, common)
-  Fraction {
-    numerator: numerator.divided_by(divisor) else panic("a common divisor leaves no remainder"),
-    denominator: denominator.divided_by(divisor) else panic("a common divisor leaves no remainder"),
-  }
+  (above, below) = (without_factor(numerator, divisor), without_factor(denominator, divisor))
+  proof rational.equal_fractions(above.value(), below.value(), top, bottom)
+  Fraction { numerator: above, denominator: below }
+}
+
+fn without_factor(number: Integer, factor: Integer) -> Integer {
+  claim result.value() * factor.value() == number.value()
+
+  rest = number.divided_by(factor) else panic("a common divisor leaves no remainder")
+  proof rational.quotient_undoes(:integers, exact(number), exact(factor), exact(rest))
+  rest
 }
 
 fn Fraction.is_whole(self) -> Bool { @denominator == Integer.from_int(1) }
@@ -49,21 +68,27 @@ Fraction is Shown {
 pub Fraction is Arithmetic {
   is_field = true
   is_fraction = true
+  has_proofs = true
+
+  spec fn value_in_proofs(self) -> Rational { over(@numerator.value(), @denominator.value()) }
 
   fn from_int(n: Int) -> Fraction {
     Fraction { numerator: Integer.from_int(n), denominator: Integer.from_int(1) }
   }
 
   fn plus(self, other: Fraction) -> Fraction {
+    proof school_rules(self, other)
     numerator = @numerator.mul(other.denominator).add(other.numerator.mul(@denominator))
     reduced(numerator, @denominator.mul(other.denominator))
   }
 
   fn times(self, other: Fraction) -> Fraction {
+    proof school_rules(self, other)
     reduced(@numerator.mul(other.numerator), @denominator.mul(other.denominator))
   }
 
   fn divided_by(self, divisor: Fraction) -> Fraction? {
+    proof school_rules(self, divisor)
     Fraction.of(@numerator.mul(divisor.denominator), @denominator.mul(divisor.numerator))
   }
 
@@ -76,9 +101,38 @@ pub Fraction is Arithmetic {
 
   // Takes no roots, so the exponent has to be whole.
   fn raised_to(self, exponent: Fraction) -> Fraction? {
-    if not exponent.is_whole() { return none }
-    top = integer_power(@numerator, exponent.numerator.magnitude)
-    bottom = integer_power(@denominator, exponent.numerator.magnitude)
-    if exponent.numerator.negative { Fraction.of(bottom, top) } else { Fraction.of(top, bottom) }
+    proof is_whole_if_divisible(exponent.numerator.value(), exponent.denominator.value())
+    count = try exponent.numerator.divided_by(exponent.denominator)
+    top = integer_power(@numerator, count.magnitude)
+    bottom = integer_power(@denominator, count.magnitude)
+    proof {
+      rational.power_of_fraction(@numerator.value(), @denominator.value(), count.magnitude.value())
+      rational.quotient_of_fractions(1, 1, top.value(), bottom.value())
+    }
+
+    if count.negative { Fraction.of(bottom, top) } else { Fraction.of(top, bottom) }
   }
+}
+
+proof fn school_rules(left: Fraction, right: Fraction) {
+  spec (a, b) = (left.numerator.value(), left.denominator.value())
+  spec (c, d) = (right.numerator.value(), right.denominator.value())
+  claim exact(left).plus(exact(right)) == over(a * d + c * b, b * d)
+  claim exact(left).times(exact(right)) == over(a * c, b * d)
+  claim Domain.rationals.quotient(exact(left), exact(right))
+    == if c == 0 { none } else { over(a * d, b * c) }
+
+  rational.sum_of_fractions(a, b, c, d)
+  rational.product_of_fractions(a, b, c, d)
+  rational.quotient_of_fractions(a, b, c, d)
+}
+
+proof fn is_whole_if_divisible(top: Int, bottom: Int) {
+  require bottom > 0
+
+  spec number = over(top, bottom)
+  claim Domain.integers.quotient(integer(top), integer(bottom))
+    == if number.bottom == 1 { number } else { none }
+
+  unfold Domain.integers.quotient(integer(top), integer(bottom))
 }

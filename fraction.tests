@@ -32,3 +32,8 @@ test "a fraction is in lowest terms, whether or not its parts fit in words" (
   expect fraction.numerator.magnitude.gcd(fraction.denominator.magnitude).to_u64() == 1
   expect fraction.denominator.sign() == 1
 }
+
+test "a count of any size becomes the same number" (limbs: [u64; 3], size: u8) {
+  count = big.Nat.from_limbs(limbs[..size % 4])
+  expect Fraction.from_big_count(count) == Fraction.of(count.to_integer(), Integer.from_int(1))
+}

@@ -2,7 +2,7 @@
 
 import big { Integer }
 import ./in_place { joined, split }
-import ./rational { Rational, are_coprime, exact_division, fraction, gcd }
+import ./rational { Rational, are_coprime, exact_division, gcd, over }
 
 // The numerator's magnitude is below 2^127, and is kept as two limbs.
 pub data Ratio { is_negative: Bool, low: u64, high: u64, denominator: u64 }
@@ -13,7 +13,7 @@ pub spec fn Ratio.top(self) -> Int {
   if @is_negative { -(@low + (@high << 64)) } else { @low + (@high << 64) }
 }
 
-pub spec fn Ratio.value(self) -> Rational { fraction(@top(), @denominator) }
+pub spec fn Ratio.value(self) -> Rational { over(@top(), @denominator) }
 
 pub fn Ratio.numerator(self) -> i128 {
   claim if @is_valid() { result == @top() }
@@ -24,7 +24,7 @@ pub fn Ratio.numerator(self) -> i128 {
 // Returns a ratio in lowest terms.
 pub fn Ratio.new(numerator: i128, denominator: u64) -> Ratio {
   require denominator > 0
-  claim result.is_valid() and result.value() == fraction(numerator, denominator)
+  claim result.is_valid() and result.value() == over(numerator, denominator)
   claim are_coprime(result.top(), result.denominator) and result.denominator <= denominator
 
   magnitude = numerator.abs()
@@ -43,7 +43,7 @@ pub fn Ratio.new(numerator: i128, denominator: u64) -> Ratio {
 // Returns the numerator that goes with a multiple of the denominator, unless it's too large.
 pub fn Ratio.numerator_over(self, denominator: u64) -> i128? {
   spec is_multiple = @is_valid() and denominator > 0 and denominator % @denominator == 0
-  claim if is_multiple and result is some(top) { fraction(top, denominator) == @value() }
+  claim if is_multiple and result is some(top) { over(top, denominator) == @value() }
 
   proof if is_multiple { rational.over_multiple(@top(), @denominator, denominator) }
   product(@numerator(), denominator / @denominator)

@@ -22,7 +22,7 @@ pub spec fn are_coprime(a: Int, b: Int) -> Bool {
   gcd(max(a, -a), max(b, -b)) == 1
 }
 
-pub spec fn whole(n: Int) -> Rational {
+pub spec fn integer(n: Int) -> Rational {
   opaque
 
   claim result.top == n and result.bottom == 1
@@ -33,12 +33,12 @@ pub spec fn whole(n: Int) -> Rational {
 }
 
 // The number top / bottom, or 0 if bottom is 0.
-pub spec fn fraction(top: Int, bottom: Int) -> Rational {
+pub spec fn over(top: Int, bottom: Int) -> Rational {
   opaque
 
   claim bottom == 0 or result.top * bottom == top * result.bottom
 
-  if bottom == 0 { return whole(0) }
+  if bottom == 0 { return integer(0) }
   (a, b) = (max(top, -top), max(bottom, -bottom))
   common = gcd(a, b)
   (low, high) = (a / common, b / common)
@@ -50,11 +50,38 @@ pub spec fn fraction(top: Int, bottom: Int) -> Rational {
 pub spec fn Rational.plus(self, other: Rational) -> Rational {
   opaque
 
-  fraction(@top * other.bottom + other.top * @bottom, @bottom * other.bottom)
+  over(@top * other.bottom + other.top * @bottom, @bottom * other.bottom)
 }
 
 pub spec fn Rational.times(self, other: Rational) -> Rational {
   opaque
 
-  fraction(@top * other.top, @bottom * other.bottom)
+  over(@top * other.top, @bottom * other.bottom)
+}
+
+// This number to a power, which is 1 unless the exponent is positive.
+pub spec fn Rational.power(self, exponent: Int) -> Rational {
+  if exponent <= 0 { integer(1) } else { @power(exponent - 1).times(self) }
+}
+
+// The numbers that an answer has to be among.
+pub type Domain = integers | rationals
+
+pub spec fn Domain.has(self, number: Rational) -> Bool { self == :rationals or number.bottom == 1 }
+
+// There's no quotient for a divisor of zero.
+pub spec fn Domain.quotient(self, a: Rational, b: Rational) -> Rational? {
+  opaque
+
+  quotient = over(a.top * b.bottom, a.bottom * b.top)
+  if b != integer(0) and @has(quotient) { quotient } else { none }
+}
+
+// No roots are taken, so the exponent has to be whole.
+pub spec fn Domain.raised(self, base: Rational, exponent: Rational) -> Rational? {
+  opaque
+
+  if exponent.bottom != 1 { return none }
+  if exponent.top >= 0 { return base.power(exponent.top) }
+  @quotient(integer(1), base.power(-exponent.top))
 }

@@ -42,24 +42,24 @@ pub proof fn equal_if_crossed(a: Rational, b: Rational) {
 
 pub proof fn is_fraction(number: Rational, top: Int, bottom: Int) {
   require bottom != 0, number.top * bottom == top * number.bottom
-  claim number == fraction(top, bottom)
+  claim number == over(top, bottom)
 
-  other = fraction(top, bottom)
+  other = over(top, bottom)
   prove number.top * other.bottom * bottom == other.top * number.bottom * bottom
   equal_if_crossed(number, other)
 }
 
 pub proof fn own_fraction(number: Rational) {
-  claim number == fraction(number.top, number.bottom)
+  claim number == over(number.top, number.bottom)
 
   is_fraction(number, number.top, number.bottom)
 }
 
 pub proof fn equal_fractions(a: Int, b: Int, c: Int, d: Int) {
   require b != 0, d != 0, a * d == c * b
-  claim fraction(a, b) == fraction(c, d)
+  claim over(a, b) == over(c, d)
 
-  number = fraction(a, b)
+  number = over(a, b)
   prove number.top * d * b == c * number.bottom * b
   is_fraction(number, c, d)
 }
@@ -72,7 +72,7 @@ pub proof fn cancel_gcd(top: Int, bottom: Int) {
   spec common = gcd(size, bottom)
   spec reduced = if top < 0 { -(size / common) } else { size / common }
   claim 0 < bottom / common <= bottom and are_coprime(reduced, bottom / common)
-  claim fraction(reduced, bottom / common) == fraction(top, bottom)
+  claim over(reduced, bottom / common) == over(top, bottom)
 
   gcd_divides(size, bottom)
   gcd_scales(size / common, bottom / common, common)
@@ -81,16 +81,16 @@ pub proof fn cancel_gcd(top: Int, bottom: Int) {
 
 pub proof fn over_multiple(top: Int, bottom: Int, multiple: Int) {
   require bottom > 0, multiple > 0, multiple % bottom == 0
-  claim fraction(top * (multiple / bottom), multiple) == fraction(top, bottom)
+  claim over(top * (multiple / bottom), multiple) == over(top, bottom)
 
   equal_fractions(top * (multiple / bottom), multiple, top, bottom)
 }
 
 pub proof fn sum_of_fractions(a: Int, b: Int, c: Int, d: Int) {
   require b != 0, d != 0
-  claim fraction(a, b).plus(fraction(c, d)) == fraction(a * d + c * b, b * d)
+  claim over(a, b).plus(over(c, d)) == over(a * d + c * b, b * d)
 
-  (x, y) = (fraction(a, b), fraction(c, d))
+  (x, y) = (over(a, b), over(c, d))
   big.multiply_both_sides(y.bottom * d, x.top * b, a * x.bottom)
   big.multiply_both_sides(x.bottom * b, y.top * d, c * y.bottom)
   equal_fractions(x.top * y.bottom + y.top * x.bottom, x.bottom * y.bottom, a * d + c * b, b * d)
@@ -98,9 +98,9 @@ pub proof fn sum_of_fractions(a: Int, b: Int, c: Int, d: Int) {
 
 pub proof fn product_of_fractions(a: Int, b: Int, c: Int, d: Int) {
   require b != 0, d != 0
-  claim fraction(a, b).times(fraction(c, d)) == fraction(a * c, b * d)
+  claim over(a, b).times(over(c, d)) == over(a * c, b * d)
 
-  (x, y) = (fraction(a, b), fraction(c, d))
+  (x, y) = (over(a, b), over(c, d))
   big.multiply_both_sides(y.top * d, x.top * b, a * x.bottom)
   big.multiply_both_sides(a * x.bottom, y.top * d, c * y.bottom)
   equal_fractions(x.top * y.top, x.bottom * y.bottom, a * c, b * d)
@@ -139,20 +139,110 @@ pub proof fn distributes(a: Rational, b: Rational, c: Rational) {
   )
 }
 
+pub proof fn zero_has_top_zero(number: Rational) {
+  claim (number == integer(0)) == (number.top == 0)
+
+  if number.top == 0 { equal_if_crossed(number, integer(0)) }
+}
+
+// A quotient is the one number that gives `a` when it's multiplied by `b`.
+pub proof fn quotient_undoes(domain: Domain, a: Rational, b: Rational, number: Rational) {
+  claim (domain.quotient(a, b) == number)
+    == (b != integer(0) and domain.has(number) and number.times(b) == a)
+
+  zero_has_top_zero(b)
+  unfold domain.quotient(a, b)
+  if b.top != 0 {
+    (top, bottom) = (number.top * b.top, number.bottom * b.bottom)
+    prove number.times(b) == over(top, bottom)
+    if number.times(b) == a { is_fraction(number, a.top * b.bottom, a.bottom * b.top) }
+    if domain.quotient(a, b) == number { is_fraction(a, top, bottom) }
+  }
+}
+
+pub proof fn quotient_of_fractions(a: Int, b: Int, c: Int, d: Int) {
+  require b != 0, d != 0
+  claim Domain.rationals.quotient(over(a, b), over(c, d))
+    == if c == 0 { none } else { over(a * d, b * c) }
+
+  zero_has_top_zero(over(c, d))
+  if c != 0 {
+    product_of_fractions(a * d, b * c, c, d)
+    equal_fractions(a * d * c, b * c * d, a, b)
+    quotient_undoes(:rationals, over(a, b), over(c, d), over(a * d, b * c))
+  }
+}
+
+pub proof fn quotient_of_integers(a: Int, b: Int, quotient: Int, remainder: Int) {
+  require a == quotient * b + remainder, max(remainder, -remainder) < max(b, -b)
+  claim Domain.integers.quotient(integer(a), integer(b))
+    == if remainder == 0 { integer(quotient) } else { none }
+
+  quotient_undoes(:integers, integer(a), integer(b), integer(quotient))
+  if Domain.integers.quotient(integer(a), integer(b)) is some(other) {
+    quotient_undoes(:integers, integer(a), integer(b), other)
+    prove (other.top - quotient) * b == remainder
+    prove other.top == quotient
+  }
+}
+
+pub proof fn power_of_fraction(top: Int, bottom: Int, exponent: Int) {
+  require bottom > 0
+  decreases exponent
+  claim bottom.power(exponent) > 0
+  claim over(top, bottom).power(exponent) == over(top.power(exponent), bottom.power(exponent))
+
+  if exponent > 0 {
+    power_of_fraction(top, bottom, exponent - 1)
+    product_of_fractions(top.power(exponent - 1), bottom.power(exponent - 1), top, bottom)
+  }
+}
+
+pub proof fn power_of_integer(n: Int, exponent: Int) {
+  claim integer(n).power(exponent) == integer(n.power(exponent))
+}
+
+pub proof fn exponents_add(base: Rational, m: Int, n: Int) {
+  require m >= 0, n >= 0
+  decreases n
+  claim base.power(m + n) == base.power(m).times(base.power(n))
+
+  if n > 0 {
+    exponents_add(base, m, n - 1)
+    products_associate(base.power(m), base.power(n - 1), base)
+  }
+}
+
+pub proof fn power_by_squaring(base: Rational, exponent: Int) {
+  require exponent >= 0
+  decreases exponent
+
+  spec even = base.times(base).power(exponent / 2)
+  claim base.power(exponent) == if exponent % 2 == 0 { even } else { even.times(base) }
+
+  if exponent % 2 == 1 {
+    power_by_squaring(base, exponent - 1)
+  } else if exponent > 0 {
+    power_by_squaring(base, exponent - 2)
+    products_associate(base.power(exponent - 2), base, base)
+    unfold base.power(exponent) 2
+  }
+}
+
 // The prover uses these without being asked.
 
 pub proof fn over_one(n: Int) {
-  about fraction(n, 1)
-  claim fraction(n, 1) == whole(n)
+  about over(n, 1)
+  claim over(n, 1) == integer(n)
 
-  own_fraction(whole(n))
+  own_fraction(integer(n))
 }
 
 pub proof fn simple_sums(a: Rational, b: Rational) {
   about a.plus(b)
   claim a.plus(b) == b.plus(a)
-  claim if b == whole(0) { a.plus(b) == a }
-  claim if a.bottom == 1 and b.bottom == 1 { a.plus(b) == whole(a.top + b.top) }
+  claim if b == integer(0) { a.plus(b) == a }
+  claim if a.bottom == 1 and b.bottom == 1 { a.plus(b) == integer(a.top + b.top) }
 
   own_fraction(a)
 }
@@ -160,11 +250,12 @@ pub proof fn simple_sums(a: Rational, b: Rational) {
 pub proof fn simple_products(a: Rational, b: Rational) {
   about a.times(b)
   claim a.times(b) == b.times(a)
-  claim if b == whole(1) { a.times(b) == a }
-  claim (a.times(b) == whole(0)) == (a == whole(0) or b == whole(0))
+  claim if b == integer(1) { a.times(b) == a }
+  claim if a.bottom == 1 and b.bottom == 1 { a.times(b) == integer(a.top * b.top) }
+  claim (a.times(b) == integer(0)) == (a == integer(0) or b == integer(0))
 
   own_fraction(a)
-  if a.top == 0 { equal_if_crossed(a, whole(0)) }
-  if b.top == 0 { equal_if_crossed(b, whole(0)) }
-  if a.times(b).top == 0 { equal_if_crossed(a.times(b), whole(0)) }
+  zero_has_top_zero(a)
+  zero_has_top_zero(b)
+  zero_has_top_zero(a.times(b))
 }
