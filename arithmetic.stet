@@ -14,20 +14,20 @@ import ./rational { Domain, Rational, integer }
 pub trait Arithmetic: Owned + Copy + Equal + Shown {
   from_int(n: Int) -> Self
     claim if Self.is_integer { result.integer() == n }
-    claim if Self.has_proofs { exact(result) == integer(n) }
+    claim if is_exact<Self>() { exact(result) == integer(n) }
 
   plus(self, other: Self) -> Self
     claim if Self.is_integer { result.integer() == @integer() + other.integer() }
-    claim if Self.has_proofs { exact(result) == exact(self).plus(exact(other)) }
+    claim if is_exact<Self>() { exact(result) == exact(self).plus(exact(other)) }
 
   times(self, other: Self) -> Self
     claim if Self.is_integer { result.integer() == @integer() * other.integer() }
-    claim if Self.has_proofs { exact(result) == exact(self).times(exact(other)) }
+    claim if is_exact<Self>() { exact(result) == exact(self).times(exact(other)) }
 
   // Returns the one number that gives this one when it's multiplied by `divisor`, or none if there
   // isn't exactly one.
   divided_by(self, divisor: Self) -> Self? {
-    claim if Self.has_proofs {
+    claim if is_exact<Self>() {
       exact_or_none(result) == domain<Self>().quotient(exact(self), exact(divisor))
     }
 
@@ -37,7 +37,7 @@ pub trait Arithmetic: Owned + Copy + Equal + Shown {
   // Returns this number to a power, or none if the type has no such number. Wherever the powers
   // `a` and `b` exist, the power `a + b` has to exist too, and be their product.
   raised_to(self, _exponent: Self) -> Self? {
-    claim if Self.has_proofs {
+    claim if is_exact<Self>() {
       exact_or_none(result) == domain<Self>().raised(exact(self), exact(_exponent))
     }
 
@@ -50,18 +50,22 @@ pub trait Arithmetic: Owned + Copy + Equal + Shown {
 
   // Whether this may be a product that overflowed or underflowed, so that multiplying it further
   // would give wrong answers. An exact type has no such numbers.
-  is_out_of_range(self) -> Bool { false }
+  is_out_of_range(self) -> Bool {
+    claim not (is_exact<Self>() and result)
+
+    false
+  }
 
   // These change a running value to what `plus` and `times` would give. A type that owns memory can
   // save time by reusing it.
   accumulate_sum(edit self, other: Self) {
-    claim if Self.has_proofs { exact(self) == exact(old self).plus(exact(other)) }
+    claim if is_exact<Self>() { exact(self) == exact(old self).plus(exact(other)) }
 
     self = @plus(other)
   }
 
   accumulate_product(edit self, a: Self, b: Self) {
-    claim if Self.has_proofs {
+    claim if is_exact<Self>() {
       exact(self) == exact(old self).plus(exact(a).times(exact(b)))
     }
 
@@ -70,7 +74,7 @@ pub trait Arithmetic: Owned + Copy + Equal + Shown {
 
   // Returns a count that may be too large for `from_int`.
   from_big_count(count: big.Nat) -> Self {
-    claim if Self.has_proofs { exact(result) == integer(count.value()) }
+    claim if is_exact<Self>() { exact(result) == integer(count.value()) }
 
     from_bytes<Self>(count)
   }
@@ -82,7 +86,7 @@ pub trait Arithmetic: Owned + Copy + Equal + Shown {
   const is_fraction: Bool = false
 
   as_word_ratio(self) -> Ratio? {
-    claim if Self.has_proofs and result is some(ratio) {
+    claim if is_exact<Self>() and result is some(ratio) {
       can_hold<Self>(ratio) and ratio.value() == exact(self)
     }
 
@@ -90,17 +94,21 @@ pub trait Arithmetic: Owned + Copy + Equal + Shown {
   }
 
   assign_word_ratio(edit self, _ratio: Ratio) {
-    claim if Self.has_proofs and can_hold<Self>(_ratio) { exact(self) == _ratio.value() }
+    claim if is_exact<Self>() and can_hold<Self>(_ratio) { exact(self) == _ratio.value() }
 
     panic("only a type that has ratios is given one")
   }
 
   // These are only for the package's proofs, which are about big.Integer and Fraction. Leave them
   // out.
-  const has_proofs: Bool = false
   const is_integer: Bool = false
   spec value_in_proofs(self) -> Rational { integer(0) }
   spec integer(self) -> Int { 0 }
+}
+
+// Whether this is one of the two types that the proofs are about.
+pub inline spec fn is_exact<N: Arithmetic>() -> Bool {
+  (N.is_integer or N.is_fraction) and not N.is_float
 }
 
 // The rational number that a big.Integer or a Fraction stands for.
@@ -124,12 +132,12 @@ pub spec fn can_hold<N: Arithmetic>(ratio: Ratio) -> Bool {
 
 // Builds a number from its highest byte down. A float is rounded at each one.
 fn from_bytes<N: Arithmetic>(count: big.Nat) -> N {
-  claim if N.has_proofs { exact(result) == integer(count.value()) }
+  claim if is_exact<N>() { exact(result) == integer(count.value()) }
 
   proof no_bytes_above(count.value())
   var total = N.from_int(0)
   for at in reverse 0..count.bit_length().ceil_div(8) {
-    invariant if N.has_proofs { exact(total) == integer(count.value() / pow256(at)) }
+    invariant if is_exact<N>() { exact(total) == integer(count.value() / pow256(at)) }
 
     byte = u8.wrap(count.limbs[at / 8] >> (8 * (at % 8)))
     proof one_more_byte(count.limbs, at)
@@ -164,7 +172,6 @@ F64 is Arithmetic {
 }
 
 big.Integer is Arithmetic {
-  has_proofs = true
   is_integer = true
 
   spec fn value_in_proofs(self) -> Rational { integer(@value()) }

@@ -7,8 +7,12 @@
 part proofs/chain
 
 import big { Nat }
-import ./arithmetic { Arithmetic }
+import ./arithmetic { Arithmetic, exact, exacts, is_exact }
 import ./in_place
+import ./proofs/links as laws {
+  combination, interchange, is_moved_up_to, is_pascal_row, pascal_row,
+}
+import ./rational { Rational, integer }
 
 pub table Operator | symbol: Str | identity: Int {
   add              | "+"         | 0
@@ -53,9 +57,14 @@ pub spec fn integers<N: Arithmetic>(numbers: [N]) -> [Int] {
 
 // Takes one step, with one operation for each link but the last.
 pub fn step<N: Arithmetic>(edit links: [N], operator: Operator) {
-  tested claim if N.is_integer { is_moved(integers(old links), integers(links), operator, 1) }
+  claim if is_exact<N>() { laws.is_moved(exacts(old links), exacts(links), operator, 1) }
 
   for at in 1..links.size {
+    invariant if is_exact<N>() {
+      is_moved_up_to(exacts(old links), exacts(links), operator, 1, at - 1)
+    }
+
+    proof laws.first_step(exacts(old links), operator, at - 1)
     match operator {
       :add => links[at - 1].accumulate_sum(links[at])
       :multiply => links[at - 1] = links[at - 1].times(links[at])
@@ -69,6 +78,7 @@ const unrolled_links = 12
 // Steps a chain of sums that has at least two links.
 pub inline fn step_sums<N: Arithmetic>(edit links: [N]) {
   require links.size >= 2
+  claim if is_exact<N>() { laws.is_moved(exacts(old links), exacts(links), :add, 1) }
 
   if not N.is_float { return step(edit links, :add) }
 
@@ -91,6 +101,14 @@ pub inline fn step_sums<N: Arithmetic>(edit links: [N]) {
 // range.
 pub inline fn step_products<N: Arithmetic>(edit links: [N]) -> Bool {
   require links.size >= 2
+  claim if is_exact<N>() {
+    result and laws.is_moved(exacts(old links), exacts(links), :multiply, 1)
+  }
+
+  proof {
+    laws.first_step(exacts(links), :multiply, 0)
+    laws.first_step(exacts(links), :multiply, 1)
+  }
 
   links[0] = links[0].times(links[1])
   if links.size == 2 { return not links[0].is_out_of_range() }
@@ -101,6 +119,11 @@ pub inline fn step_products<N: Arithmetic>(edit links: [N]) -> Bool {
 
   var at = 3
   loop {
+    invariant if is_exact<N>() {
+      is_moved_up_to(exacts(old links), exacts(links), :multiply, 1, at - 1)
+    }
+
+    proof laws.first_step(exacts(old links), :multiply, at - 1)
     links[at - 1] = links[at - 1].times(links[at])
     at += 1
     if links.size == at { return not links.any(link => link.is_out_of_range()) }
@@ -109,43 +132,95 @@ pub inline fn step_products<N: Arithmetic>(edit links: [N]) -> Bool {
 
 // Takes any number of steps at once.
 pub fn jump<N: Arithmetic>(edit links: [N], operator: Operator, steps: Size) {
-  tested claim if N.is_integer {
-    is_moved(integers(old links), integers(links), operator, steps)
+  claim if is_exact<N>() {
+    laws.is_moved(exacts(old links), exacts(links), operator, steps)
   }
+
+  spec start = exacts(links)
 
   // Each link is the head of the chain that starts there, so it only needs those after it.
   match operator {
     :add => {
-      weights = binomials(steps, links.size, count => N.from_big_count(count))
-      for at in 0..links.size { links[at] = weighted_sum(links[at..], weights) }
+      weights = binomial_weights<N>(steps, links.size)
+      for at in 0..links.size {
+        invariant if is_exact<N>() { is_moved_up_to(start, exacts(links), :add, steps, at) }
+
+        prove if is_exact<N>() { exacts(links[at..]) == start[at..] }
+        proof if is_exact<N>() { laws.jump_lands(start, :add, at, counts_in(weights), steps) }
+        links[at] = weighted_sum(links[at..], weights)
+      }
     }
     :multiply => {
-      counts = binomials(steps, links.size, count => copy count)
-      for at in 0..links.size { links[at] = product_of_powers(links[at..], counts) }
+      counts = binomials(steps, links.size)
+      for at in 0..links.size {
+        invariant if is_exact<N>() { is_moved_up_to(start, exacts(links), :multiply, steps, at) }
+
+        prove if is_exact<N>() { exacts(links[at..]) == start[at..] }
+        proof laws.jump_lands(start, :multiply, at, naturals(counts), steps)
+        links[at] = product_of_powers(links[at..], counts)
+      }
     }
   }
 }
 
-// Returns what `convert` makes of C(n, 0), C(n, 1) and so on, `size` of them.
-inline fn binomials<T: Owned>(n: Size, size: Size, convert: fn(Nat) -> T) -> List<T> {
-  var row = List<T>(), next = Nat.from_u64(1)
+// Returns C(n, 0), C(n, 1) and so on, `size` of them.
+inline fn binomials(n: Size, size: Size) -> List<Nat> {
+  claim result.size == size and every k in 0..size { result[k].value() == choose(n, k) }
+
+  var row = List<Nat>(), next = Nat.from_u64(1)
   row.reserve_exact(size)
   for k in 0..size {
-    row.push(convert(next))
-    if k <= n and k + 1 < size { in_place.scale(edit next, u64(n - k), u64(k + 1)) }
+    invariant k == size or next.value() == choose(n, k)
+
+    row.push(copy next)
+    if k + 1 < size { next_binomial(edit next, n, k) }
   }
 
   row
 }
 
+// The same, as numbers of a chain's type. It doesn't allocate a Nat for each.
+inline fn binomial_weights<N: Arithmetic>(n: Size, size: Size) -> List<N> {
+  claim result.size == size
+  claim if is_exact<N>() {
+    every k in 0..size { exact(result[k]) == integer(choose(n, k)) }
+  }
+
+  var row = List<N>(), next = Nat.from_u64(1)
+  row.reserve_exact(size)
+  for k in 0..size {
+    invariant k == size or next.value() == choose(n, k)
+
+    row.push(N.from_big_count(next))
+    if k + 1 < size { next_binomial(edit next, n, k) }
+  }
+
+  row
+}
+
+// Changes C(n, k) to C(n, k + 1).
+inline fn next_binomial(edit count: Nat, n: Size, k: Size) {
+  claim if (old count).value() == choose(n, k) { count.value() == choose(n, k + 1) }
+
+  proof next_in_row(n, k)
+  if k <= n { in_place.scale(edit count, u64(n - k), u64(k + 1)) }
+}
+
 fn weighted_sum<N: Arithmetic>(links: [N], weights: [N]) -> N {
   require links.size <= weights.size
-  tested claim if N.is_integer {
-    result.integer() == dot(integers(links), integers(weights), links.size)
+  spec is_whole = is_exact<N>() and every weight in weights { exact(weight).bottom == 1 }
+  claim if is_whole {
+    exact(result) == combination(:add, exacts(links), counts_in(weights), links.size)
   }
 
   var total = N.from_int(0)
-  for at, link in links { total.accumulate_product(link, weights[at]) }
+  for at, link in links {
+    invariant if is_whole {
+      exact(total) == combination(:add, exacts(links), counts_in(weights), at)
+    }
+
+    total.accumulate_product(link, weights[at])
+  }
 
   total
 }
@@ -154,14 +229,14 @@ fn weighted_sum<N: Arithmetic>(links: [N], weights: [N]) -> N {
 // powers often overflow and underflow where their product is an ordinary number.
 fn product_of_powers<N: Arithmetic>(links: [N], exponents: [Nat]) -> N {
   require links.size <= exponents.size
-  claim if N.is_integer {
-    result.integer() == powers(integers(links), naturals(exponents), links.size)
+  claim if is_exact<N>() {
+    exact(result) == powers(exacts(links), naturals(exponents), links.size)
   }
 
   var bits = 0
   for at in 0..links.size { bits = max(bits, exponents[at].bit_length()) }
 
-  spec bases = integers(links)
+  spec bases = exacts(links)
   spec whole = naturals(exponents)
   prove every at in 0..links.size { whole[at] < big.power(2, bits) } by {
     big.bit_size_upper_bound(whole[at])
@@ -172,16 +247,17 @@ fn product_of_powers<N: Arithmetic>(links: [N], exponents: [Nat]) -> N {
 
   var total = N.from_int(1)
   for bit in reverse 0..bits {
-    invariant if N.is_integer {
-      total.integer() == powers(bases, shifted(whole, bit), links.size)
+    invariant if is_exact<N>() {
+      exact(total) == powers(bases, shifted(whole, bit), links.size)
     }
 
     var factor = copy total
     for at, link in links {
-      invariant if N.is_integer {
-        factor.integer() == total.integer() * picked(bases, whole, bit, at)
+      invariant if is_exact<N>() {
+        exact(factor) == exact(total).times(picked(bases, whole, bit, at))
       }
 
+      proof rational.products_associate(exact(total), picked(bases, whole, bit, at), exact(link))
       if N.is_float {
         // Multiplying by 1 changes nothing, and costs less than a branch that can't be predicted.
         factor = factor.times([N.from_int(1), link][Int(exponents[at].has_bit(bit))])

@@ -1,6 +1,6 @@
 // Expression trees, with the direct evaluation that says what they mean.
 
-import ./arithmetic { Arithmetic, domain, exact, exact_or_none }
+import ./arithmetic { Arithmetic, domain, exact, exact_or_none, is_exact }
 import ./rational { Rational, integer }
 
 // Formulas share their parts, so copying one is cheap.
@@ -75,7 +75,7 @@ fn apply_to_first<N: Arithmetic>(arguments: [N], function: fn(N) -> N?) -> N? {
 // Returns none if any part of it has no value there.
 pub fn Formula.evaluate(self, point: [(Str, N)]) -> N? fails UnknownVariable {
   spec names = point.map(pair => pair.0.bytes)
-  claim if N.has_proofs and @is_arithmetic_in(names) {
+  claim if is_exact<N>() and @is_arithmetic_in(names) {
     succeeds and exact_or_none(result) == @value_at(names, point.map(pair => exact(pair.1)))
   }
 
@@ -101,7 +101,7 @@ pub fn Formula.evaluate(self, point: [(Str, N)]) -> N? fails UnknownVariable {
 
 // allow(may-not-terminate): each call halves the exponent.
 fn whole_power<N: Arithmetic>(base: N, exponent: Size) -> N {
-  claim if N.has_proofs { exact(result) == exact(base).power(exponent) }
+  claim if is_exact<N>() { exact(result) == exact(base).power(exponent) }
 
   proof rational.power_by_squaring(exact(base), exponent)
   if exponent == 0 { return N.from_int(1) }

@@ -68,7 +68,6 @@ Fraction is Shown {
 pub Fraction is Arithmetic {
   is_field = true
   is_fraction = true
-  has_proofs = true
 
   spec fn value_in_proofs(self) -> Rational { over(@numerator.value(), @denominator.value()) }
 

@@ -2,10 +2,12 @@
 // tested until in_place.stet and sampled.stet have proofs.
 
 import big { Integer }
-import ./chain { Operator, integers, is_moved }
+import ./arithmetic { exacts }
+import ./chain { Operator }
 import ./formula { Formula }
 import ./grid { Axis }
 import ./plan { Cost }
+import ./proofs/links { is_moved, one_more_step }
 import ./stepper { Stepper }
 
 pub type Move = step | jump_to(Size)
@@ -70,10 +72,28 @@ pub fn stepper_jump_matches_steps(
 
 // Jumping along any chain, of sums or of products, leaves every link as stepping would.
 pub fn chain_jump_matches_steps(links: [Integer], operator: Operator, steps: Size) -> Bool {
-  tested claim result
+  claim result
 
   var stepped = copy links, jumped = copy links
-  for _ in 0..steps { chain.step(edit stepped, operator) }
+  for done in 0..steps {
+    invariant is_moved(exacts(links), exacts(stepped), operator, done)
+
+    spec before = exacts(stepped)
+    chain.step(edit stepped, operator)
+    proof one_more_step(exacts(links), before, exacts(stepped), operator, done)
+  }
+
   chain.jump(edit jumped, operator, steps)
+  proof equal_by_values(jumped, stepped)
   jumped == stepped
+}
+
+proof fn equal_by_values(a: [Integer], b: [Integer]) {
+  require exacts(a) == exacts(b)
+  claim a == b
+
+  prove every at in 0..a.size { a[at] == b[at] } by {
+    prove exacts(a)[at] == exacts(b)[at]
+    a[at].equals_by_value(b[at])
+  }
 }
