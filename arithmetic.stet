@@ -102,13 +102,19 @@ pub trait Arithmetic: Owned + Copy + Equal + Shown {
   // These are only for the package's proofs, which are about big.Integer and Fraction. Leave them
   // out.
   const is_integer: Bool = false
-  spec value_in_proofs(self) -> Rational { integer(0) }
+
+  spec value_in_proofs(self) -> Rational {
+    claim domain<Self>().has(result)
+
+    integer(0)
+  }
+
   spec integer(self) -> Int { 0 }
 }
 
 // Whether this is one of the two types that the proofs are about.
 pub inline spec fn is_exact<N: Arithmetic>() -> Bool {
-  (N.is_integer or N.is_fraction) and not N.is_float
+  N.is_integer != N.is_fraction and N.is_field == N.is_fraction and not N.is_float
 }
 
 // The rational number that a big.Integer or a Fraction stands for.

@@ -1,13 +1,45 @@
 // The evenly spaced points that a formula is evaluated at.
 
-import ./arithmetic { Arithmetic }
+import ./arithmetic { Arithmetic, exact, is_exact }
+import ./formula { Formula }
+import ./rational { Rational, integer }
 
 // The variable with this name takes the values start, start + step, start + 2 step, and so on.
 pub data Axis<N: Arithmetic> { name: Text, start: N, step: N }
 
-pub fn Axis.at(self, steps: Size) -> N { @start.plus(@step.times(N.from_int(steps))) }
+pub fn Axis.at(self, steps: Size) -> N {
+  claim if is_exact<N>() { exact(result) == @value_at(steps) }
+
+  @start.plus(@step.times(N.from_int(steps)))
+}
+
+internal spec fn Axis.value_at(self, steps: Int) -> Rational {
+  exact(@start).plus(exact(@step).times(integer(steps)))
+}
 
 pub spec fn Axis.exact_at(self, steps: Int) -> Int { @start.integer() + @step.integer() * steps }
+
+pub spec fn steps_along(position: [Size], axis: Int) -> Int {
+  claim result >= 0
+
+  position.get(axis) else 0
+}
+
+pub spec fn names_of<N: Arithmetic>(axes: [Axis<N>]) -> [[u8]] { axes.map(axis => axis.name.bytes) }
+
+// The values that the variables have at a position.
+pub spec fn point_at<N: Arithmetic>(axes: [Axis<N>], position: [Size]) -> [Rational] {
+  range_list(0, axes.size).map(at => axes[at].value_at(steps_along(position, at)))
+}
+
+// A formula's exact value at a position.
+pub inline spec fn value_on<N: Arithmetic>(
+  formula: Formula<N>,
+  axes: [Axis<N>],
+  position: [Size],
+) -> Rational? {
+  formula.value_at(names_of(axes), point_at(axes, position))
+}
 
 pub type BadGrid = no_axes | repeated_axis(Text)
 

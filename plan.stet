@@ -1,12 +1,13 @@
 // What a stepper does on each axis, as data that a loop optimizer could write code from.
 
-import ./arithmetic { Arithmetic }
+import ./arithmetic { Arithmetic, is_exact }
 import ./chain { Operator }
 import ./formula { Formula, UnknownVariable }
-import ./grid { Axis }
+import ./grid { Axis, names_of, steps_along, value_on }
+import ./proofs/algebra as chains
 import ./proofs/polynomial { link_after }
 import ./sampled { sampled_chain }
-import ./term { Action, Algebra, Computation, Term }
+import ./term { Action, Algebra, Computation, Term, are_valid, extends, reach, values, yields }
 
 // A program over numbered slots, with a level for each axis, from the outermost.
 //
@@ -59,12 +60,27 @@ pub fn plan_for<N: Arithmetic>(formula: Formula<N>, axes: [Axis<N>]) -> Plan<N>
 // Converts a formula from its leaves upward.
 fn convert<N: Arithmetic>(formula: Formula<N>, axes: [Axis<N>], edit algebra: Algebra<N>) -> Term<N>
     fails UnknownVariable {
-  claim if is_integer_polynomial(formula, axes) {
+  spec before = (old algebra).computations
+  spec is_covered = is_exact<N>()
+    and are_valid(before)
+    and axes.size == 1
+    and formula.is_polynomial_in(axes[0].name)
+  claim if is_covered {
     succeeds
-      and result.is_plain()
-      and result.degree() <= formula.degree()
-      and algebra.computations.size == (old algebra).computations.size
-      and every n: Size { result.at(n) == formula.exact_at(axes[0].exact_at(n)) }
+      and extends(before, algebra.computations, axes.size)
+      and result.is_valid(algebra.computations)
+  }
+
+  claim if is_covered and succeeds {
+    every position: List<Size> {
+      yields(before, algebra.computations, result, position, value_on(formula, axes, position))
+    }
+  }
+
+  claim if is_covered and succeeds {
+    result.is_polynomial(0)
+      and result.degree(0) <= formula.degree()
+      and reach(algebra.computations) <= reach(before)
   }
 
   // The work is in another function, since this one's use of the stack limits a formula's depth.
@@ -93,15 +109,11 @@ fn term_for<N: Arithmetic>(
   edit algebra: Algebra<N>,
 ) -> Term<N> fails UnknownVariable {
   match formula {
-    :constant(number) => {
-      proof polynomial.one_link_stays(number.integer())
-      :constant(number)
-    }
+    :constant(number) => :constant(number)
     :variable(name) => variable_term(name, axes)
     :sum(_, _) => algebra.combine(:add, operands[0], operands[1])
     :product(_, _) => algebra.combine(:multiply, operands[0], operands[1])
     :difference(_, _) => {
-      proof polynomial.one_link_stays(-1)
       negated = algebra.combine(:multiply, Term<N>.whole(-1), operands[1])
       algebra.combine(:add, operands[0], negated)
     }
@@ -113,19 +125,23 @@ fn term_for<N: Arithmetic>(
 }
 
 fn variable_term<N: Arithmetic>(name: Str, axes: [Axis<N>]) -> Term<N> fails UnknownVariable {
-  claim if N.is_integer and axes.size == 1 and name == axes[0].name {
-    succeeds
-      and result.is_plain()
-      and result.degree() <= 1
-      and every n: Size { result.at(n) == axes[0].exact_at(n) }
+  spec found = names_of(axes).find(name.bytes)
+  claim succeeds == (found is not none)
+  claim if is_exact<N>() and found is some(axis) and succeeds {
+    result.is_polynomial(axis)
+      and result.degree(axis) <= 1
+      and (every computations: List<Computation<N>> { result.is_valid(computations) })
+      and every position: List<Size> {
+        result.at(position) == axes[axis].value_at(steps_along(position, axis))
+      }
   }
 
   at = axes.find_where(axis => axis.name == name) else fail UnknownVariable { name }
   links: List<Term<N>> = [:constant(axes[at].start), :constant(axes[at].step)]
-  prove every n: Size {
-    link_after(term.numbers_in(links), 0, n) == axes[at].exact_at(n)
+  prove every position: List<Size> {
+    term.chain_at(links, :add, at, position) == axes[at].value_at(steps_along(position, at))
   } by {
-    polynomial.even_steps(term.numbers_in(links), n)
+    chains.even_steps(values(links, position), steps_along(position, at))
   }
 
   Term<N>.of_links(at, :add, links)

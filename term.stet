@@ -3,17 +3,22 @@
 // Axes are numbered from the outermost. A chain runs along one axis, and its links are terms that
 // only depend on the axes outside it.
 
-import ./arithmetic { Arithmetic }
+part proofs/term
+
+import ./arithmetic { Arithmetic, domain, exact, is_exact }
 import ./chain { Operator, choose }
 import ./formula { Formula, Function }
-import ./proofs/polynomial { is_product, is_sum, leibniz, link, link_after }
+import ./grid { steps_along }
+import ./proofs/algebra { is_product, leibniz, weighted }
+import ./proofs/links { applied, is_moved, link_after, one_more_step }
+import ./rational { Rational, integer }
 
-pub type Term<N: Arithmetic> = constant(N) | chain(Chain<N>) | computed(Computed)
+pub type Term<N: Arithmetic> = constant(N) | chain(Chain<N>) | computed(Computed<N>)
 
 pub data Chain<N: Arithmetic> { axis: Size, operator: Operator, links: List<Term<N>> }
 
 // Refers to one of the algebra's computations, so that a term that's used twice is computed once.
-pub data Computed { axis: Size, index: Size }
+pub data Computed<N: Arithmetic> { axis: Size, index: Size, work: ProofOnly<Computation<N>> }
 
 // Work that no chain stands for, which is done again whenever its axis or an outer one moves.
 pub data Computation<N: Arithmetic> { axis: Size, action: Action<N>, operands: List<Term<N>> }
@@ -34,40 +39,58 @@ pub fn Direct.apply(self, operands: [N]) -> N? {
 
 pub fn Term.whole(n: Int) -> Term<N> { :constant(N.from_int(n)) }
 
-fn Term.is_whole(self, n: Int) -> Bool { self is :constant(number) and number == N.from_int(n) }
+fn Term.is_whole(self, n: Int) -> Bool {
+  claim if is_exact<N>() and result { self is :constant(number) and exact(number) == integer(n) }
+
+  self is :constant(number) and number == N.from_int(n)
+}
 
 // Returns a chain, without the links at its end that would change nothing.
 pub fn Term.of_links(axis: Size, operator: Operator, take links: List<Term<N>>) -> Term<N> {
   require links.size > 0
-  claim if axis == 0 and operator == :add and are_constants(old links) {
-    result.is_plain()
-      and result.numbers().size <= (old links).size
-      and every n: Size { result.at(n) == link_after(numbers_in(old links), 0, n) }
+  claim every computations: List<Computation<N>> {
+    if are_links(old links, axis, computations) { result.is_valid(computations) }
+  }
+
+  claim if every link in old links { link.axis() < axis } {
+    result.axis() <= axis
+      and result.has_links(axis, operator)
+      and result.size_along(axis) <= (old links).size
+  }
+
+  claim if is_exact<N>() {
+    every position: List<Size> {
+      result.at(position) == chain_at(old links, operator, axis, position)
+    }
   }
 
   spec all = links
   var kept = links
   while kept.size > 1 and kept[kept.size - 1].is_whole(operator.identity) {
-    invariant if are_constants(all) and operator == :add {
-      every at in kept.size..all.size { all[at].number() == 0 }
+    invariant kept.size > 0 and identical(kept, all[..kept.size])
+    invariant if is_exact<N>() {
+      every at in kept.size..all.size {
+        all[at] is :constant(number) and exact(number) == integer(operator.identity)
+      }
     }
 
     _ = kept.pop()
   }
 
-  prove if are_constants(all) and operator == :add {
-    every n: Size {
-      link_after(numbers_in(kept), 0, n) == link_after(numbers_in(all), 0, n)
+  prove every position: List<Size> {
+    if is_exact<N>() {
+      chain_at(kept, operator, axis, position) == chain_at(all, operator, axis, position)
     }
   } by {
-    polynomial.zeros_add_nothing(numbers_in(kept), numbers_in(all))
+    steps = steps_along(position, axis)
+    algebra.same_links(values(kept, position), values(all, position), operator, 0, steps)
   }
 
   if kept.size == 1 { kept.remove(0) } else { :chain(Chain { axis, operator, links: kept }) }
 }
 
 // Returns the innermost axis that the term depends on, or -1 for a constant.
-fn Term.axis(self) -> Int {
+pub fn Term.axis(self) -> Int {
   match self {
     :constant(_) => -1
     :chain(chain) => chain.axis
@@ -120,21 +143,31 @@ pub fn Algebra.new() -> Algebra<N> { Algebra {} }
 // allow(may-not-terminate): it recurses on links, which belong to an outer axis, or once on
 // two chains, which then merge.
 pub fn Algebra.combine(edit self, operator: Operator, a: Term<N>, b: Term<N>) -> Term<N> {
-  claim if a.is_number() and b.is_number() {
-    result.is_number() and result.number() == operator.exact(a.number(), b.number())
+  spec is_covered = covers(old @computations, a) and covers(old @computations, b)
+  spec limit = max(a.axis(), b.axis())
+  claim if is_covered {
+    adds_joins(old @computations, @computations, limit)
+      and result.is_valid(@computations)
+      and result.axis() <= limit
   }
 
-  claim if a.is_plain() and b.is_plain() {
-    result.is_plain()
-      and @computations.size == old @computations.size
-      and result.degree()
-        <= (if operator == :add { max(a.degree(), b.degree()) } else { a.degree() + b.degree() })
-      and every n: Size { result.at(n) == operator.exact(a.at(n), b.at(n)) }
+  claim if is_covered {
+    every position: List<Size> {
+      result.at(position) == applied(operator, a.at(position), b.at(position))
+    }
   }
 
-  proof polynomial.one_link_stays(a.number())
-  proof polynomial.one_link_stays(b.number())
-  proof polynomial.one_link_stays(operator.exact(a.number(), b.number()))
+  claim if is_covered and a.is_polynomial(limit) and b.is_polynomial(limit) {
+    result.is_polynomial(limit)
+      and reach(@computations) <= max(reach(old @computations), limit - 1)
+      and result.degree(limit)
+        <= if operator == :add {
+          max(a.degree(limit), b.degree(limit))
+        } else {
+          a.degree(limit) + b.degree(limit)
+        }
+  }
+
   if a is :constant(left) and b is :constant(right) {
     return :constant(operator.apply(left, right))
   }
@@ -145,7 +178,12 @@ pub fn Algebra.combine(edit self, operator: Operator, a: Term<N>, b: Term<N>) ->
   if a.has_links(axis, operator) and b.has_links(axis, operator) {
     (shorter, longer) = if a.size_along(axis) < b.size_along(axis) { (a, b) } else { (b, a) }
     links = @link_by_link(operator, axis, shorter, longer)
-    proof polynomial.sums_always_add(a.numbers(), b.numbers(), numbers_in(links))
+    proof if is_covered {
+      as_chain(shorter, axis, operator)
+      as_chain(longer, axis, operator)
+      sums_or_products(operator, axis, shorter.links_along(axis), longer.links_along(axis), links)
+    }
+
     return Term<N>.of_links(axis, operator, links)
   }
 
@@ -158,8 +196,12 @@ pub fn Algebra.combine(edit self, operator: Operator, a: Term<N>, b: Term<N>) ->
   if operator == :multiply
       and a.links(axis, :add) is some(left)
       and b.links(axis, :add) is some(right) {
-    links = @polynomial_product(left, right)
-    proof polynomial.products_always_multiply(a.numbers(), b.numbers(), numbers_in(links))
+    links = @polynomial_product(left, right, proof_only(axis))
+    proof {
+      as_chain(a, axis, :add)
+      as_chain(b, axis, :add)
+    }
+
     return Term<N>.of_links(axis, :add, links)
   }
 
@@ -168,11 +210,28 @@ pub fn Algebra.combine(edit self, operator: Operator, a: Term<N>, b: Term<N>) ->
   (b_chain, b_rest) = @split(b, axis, operator)
   chains = @combine(operator, a_chain, b_chain)
   rest = @join(operator, a_rest, b_rest)
+  prove every position: List<Size> {
+    if is_covered {
+      applied(operator, chains.at(position), rest.at(position))
+        == applied(operator, a.at(position), b.at(position))
+    }
+  } by {
+    (first, second) = (a_chain.at(position), b_chain.at(position))
+    links.interchange(operator, first, second, a_rest.at(position), b_rest.at(position))
+  }
+
   @join(operator, chains, rest)
 }
 
 // Takes a term apart into a chain with this operator, and the rest that it's joined to.
 fn Algebra.split(self, term: Term<N>, axis: Size, operator: Operator) -> (Term<N>, Term<N>) {
+  spec is_covered = covers(@computations, term) and term.axis() <= axis
+  claim if is_covered {
+    are_links([result.0, result.1], axis + 1, @computations) and every position: List<Size> {
+      term.at(position) == applied(operator, result.0.at(position), result.1.at(position))
+    }
+  }
+
   nothing = Term<N>.whole(operator.identity)
   if term.has_links(axis, operator) { return (term, nothing) }
   if term is :computed(computed) {
@@ -193,26 +252,24 @@ fn Algebra.link_by_link(
   shorter: Term<N>,
   longer: Term<N>,
 ) -> List<Term<N>> {
-  spec is_simple = operator == :add
-    and axis == 0
-    and shorter.is_plain()
-    and longer.is_plain()
-    and shorter.degree() <= longer.degree()
-  claim if is_simple {
-    are_constants(result)
-      and result.size == longer.numbers().size
-      and @computations.size == old @computations.size
-      and is_sum(shorter.numbers(), longer.numbers(), numbers_in(result))
+  spec first = shorter.links_along(axis)
+  spec second = longer.links_along(axis)
+  spec is_covered =
+    covers_links(old @computations, first, axis) and covers_links(old @computations, second, axis)
+  claim result.size == second.size
+  claim if is_covered {
+    adds_joins(old @computations, @computations, axis - 1)
+      and are_links(result, axis, @computations)
+      and are_merged(operator, first, second, result)
   }
 
   var links = List<Term<N>>()
   links.reserve_exact(longer.size_along(axis))
   for at in 0..longer.size_along(axis) {
-    invariant if is_simple {
-      are_constants(links) and @computations.size == old @computations.size and every i in 0..at {
-        links[i].number() == link(shorter.numbers(), i) + link(longer.numbers(), i)
-      }
-    }
+    invariant links.size == at
+    invariant if is_covered { adds_joins(old @computations, @computations, axis - 1) }
+    invariant if is_covered { are_links(links, axis, @computations) }
+    invariant if is_covered { are_merged(operator, first, second, links) }
 
     other = longer.link(axis, at)
     links.push(
@@ -261,15 +318,29 @@ fn Algebra.product_of_numbers(edit self, axis: Size, a: Term<N>, b: Term<N>) -> 
 
 // Multiplies two chains of sums, by Leibniz's rule for differences: link j + k of the product gets
 // C(j + k, j) times link j of `a`, times what link k of `b` is after j steps.
-fn Algebra.polynomial_product(edit self, a: [Term<N>], b: [Term<N>]) -> List<Term<N>> {
+fn Algebra.polynomial_product(
+  edit self,
+  a: [Term<N>],
+  b: [Term<N>],
+  axis: ProofOnly<Size>,
+) -> List<Term<N>> {
   require a.size > 0, b.size > 0
-  spec is_simple = are_constants(a) and are_constants(b)
-  spec first = numbers_in(a)
-  spec second = numbers_in(b)
-  claim if is_simple {
-    are_constants(result)
-      and @computations.size == old @computations.size
-      and is_product(first, second, numbers_in(result))
+  spec is_covered =
+    covers_links(old @computations, a, axis) and covers_links(old @computations, b, axis)
+  claim result.size == a.size + b.size - 1
+  claim if is_covered {
+    adds_joins(old @computations, @computations, axis - 1)
+      and are_links(result, axis, @computations)
+  }
+
+  claim every position: List<Size> {
+    if is_covered {
+      chain_at(result, :add, axis, position)
+        == chain_at(a, :add, axis, position).times(chain_at(b, :add, axis, position))
+    }
+  } by {
+    steps = steps_along(position, axis)
+    algebra.multiplies(values(a, position), values(b, position), values(result, position), steps)
   }
 
   var links = List.filled(a.size + b.size - 1, Term<N>.whole(0))
@@ -278,84 +349,123 @@ fn Algebra.polynomial_product(edit self, a: [Term<N>], b: [Term<N>]) -> List<Ter
     invariant links.size == a.size + b.size - 1
       and stepped.size == b.size
       and weights.size == b.size
-    invariant if is_simple {
-      @computations.size == old @computations.size
-        and are_constants(links)
-        and are_constants(stepped)
-    }
-
-    invariant if is_simple {
-      every at in 0..links.size { links[at].number() == leibniz(first, second, at, 0, j) }
-    }
-
-    invariant if is_simple { is_at_row(second, stepped, weights, max(j - 1, 0)) }
+    invariant if is_covered { adds_joins(old @computations, @computations, axis - 1) }
+    invariant if is_covered { are_links(links, axis, @computations) }
+    invariant if is_covered { are_links(stepped, axis, @computations) }
+    invariant if is_covered { is_diagonal(weights, max(j - 1, 0)) }
+    invariant if is_covered { is_stepped(b, stepped, max(j - 1, 0)) }
+    invariant if is_covered { has_rows(a, b, links, j) }
 
     if j > 0 {
-      proof polynomial.diagonal_is_one(j)
-      proof polynomial.diagonal_is_one(j - 1)
-      for k in 1..b.size {
-        invariant stepped.size == b.size and weights.size == b.size
-        invariant if is_simple {
-          @computations.size == old @computations.size and are_constants(stepped)
-        }
-
-        invariant if is_simple {
-          every i in 0..b.size {
-            stepped[i].number() == link_after(second, i, if i < k - 1 { j } else { j - 1 })
-              and weights[i].integer()
-                == if i < k { choose(j + i, j) } else { choose(j - 1 + i, j - 1) }
-          }
-        }
-
-        proof polynomial.link_steps(second, k - 1, j - 1)
-        prove choose(j + k, j) == choose(j - 1 + k, j - 1) + choose(j + k - 1, j)
-        stepped[k - 1] = @combine(:add, stepped[k - 1], stepped[k])
-        weights[k] = weights[k].plus(weights[k - 1])
-      }
-
-      proof polynomial.link_steps(second, b.size - 1, j - 1)
+      spec before = stepped
+      @step_links(edit stepped, axis)
+      proof if is_covered { stepped_again(b, before, stepped, j - 1) }
+      next_diagonal(edit weights, proof_only(j))
     }
 
-    prove if is_simple { is_at_row(second, stepped, weights, j) }
-
-    for k in 0..b.size {
-      invariant links.size == a.size + b.size - 1
-      invariant if is_simple {
-        @computations.size == old @computations.size and are_constants(links)
-      }
-
-      invariant if is_simple {
-        every at in 0..links.size {
-          links[at].number()
-            == leibniz(first, second, at, 0, if j <= at < j + k { j + 1 } else { j })
-        }
-      }
-
-      weighted = @combine(:multiply, :constant(weights[k]), link)
-      product = @combine(:multiply, weighted, stepped[k])
-      links[j + k] = @combine(:add, links[j + k], product)
-    }
+    spec before = links
+    @add_row(edit links, j, link, stepped, weights, axis)
+    proof if is_covered { one_more_row(a, b, before, links, j, stepped, weights) }
   }
 
   links
 }
 
-// allow(may-not-terminate): each call halves the exponent.
-pub fn Algebra.power(edit self, base: Term<N>, exponent: Size) -> Term<N> {
-  claim if base.is_plain() {
-    result.is_plain()
-      and @computations.size == old @computations.size
-      and result.degree() <= base.degree() * exponent
-      and every n: Size { result.at(n) == base.at(n).power(exponent) }
+// Takes a step along a chain of sums whose links are terms.
+fn Algebra.step_links(edit self, edit links: [Term<N>], axis: ProofOnly<Size>) {
+  spec is_covered = covers_links(old @computations, old links, axis)
+  claim if is_covered {
+    adds_joins(old @computations, @computations, axis - 1)
+      and are_links(links, axis, @computations)
+      and has_sums(old links, links, links.size)
   }
 
-  proof polynomial.one_link_stays(1)
-  prove every n: Size {
-    base.at(n).power(exponent)
-      == (base.at(n) * base.at(n)).power(exponent / 2)
-        * if exponent % 2 == 0 { 1 } else { base.at(n) }
+  for k in 1..links.size {
+    invariant if is_covered { adds_joins(old @computations, @computations, axis - 1) }
+    invariant if is_covered { are_links(links, axis, @computations) }
+    invariant if is_covered { has_sums(old links, links, k) }
+
+    links[k - 1] = @combine(:add, links[k - 1], links[k])
+  }
+}
+
+// Changes each weight k from C(j - 1 + k, j - 1) to C(j + k, j).
+fn next_diagonal<N: Arithmetic>(edit weights: [N], j: ProofOnly<Int>) {
+  spec is_covered = is_exact<N>() and j > 0 and is_diagonal(old weights, j - 1)
+  claim if is_covered { is_diagonal(weights, j) }
+
+  proof if j > 0 {
+    diagonal_is_one(j)
+    diagonal_is_one(j - 1)
+  }
+
+  for k in 1..weights.size {
+    invariant if is_covered {
+      every i in 0..weights.size {
+        exact(weights[i])
+          == integer(if i < k { choose(j + i, j) } else { choose(j - 1 + i, j - 1) })
+      }
+    }
+
+    prove if j > 0 {
+      choose(j + k, j) == choose(j - 1 + k, j - 1) + choose(j + k - 1, j)
+    }
+
+    weights[k] = weights[k].plus(weights[k - 1])
+  }
+}
+
+// Adds what link j of the first factor gives to a product's links.
+fn Algebra.add_row(
+  edit self,
+  edit links: [Term<N>],
+  j: Size,
+  link: Term<N>,
+  stepped: [Term<N>],
+  weights: [N],
+  axis: ProofOnly<Size>,
+) {
+  require j + stepped.size <= links.size, weights.size == stepped.size
+  spec is_covered = covers_links(old @computations, old links, axis)
+    and covers_links(old @computations, stepped, axis)
+    and covers_links(old @computations, [link], axis)
+  claim if is_covered {
+    adds_joins(old @computations, @computations, axis - 1)
+      and are_links(links, axis, @computations)
+      and has_row(old links, links, j, link, stepped, weights, stepped.size)
+  }
+
+  for k in 0..stepped.size {
+    invariant if is_covered { adds_joins(old @computations, @computations, axis - 1) }
+    invariant if is_covered { are_links(links, axis, @computations) }
+    invariant if is_covered { has_row(old links, links, j, link, stepped, weights, k) }
+
+    scaled = @combine(:multiply, :constant(weights[k]), link)
+    product = @combine(:multiply, scaled, stepped[k])
+    links[j + k] = @combine(:add, links[j + k], product)
+  }
+}
+
+// allow(may-not-terminate): each call halves the exponent.
+pub fn Algebra.power(edit self, base: Term<N>, exponent: Size) -> Term<N> {
+  spec is_covered = covers(old @computations, base)
+  spec limit = base.axis()
+  claim if is_covered {
+    adds_joins(old @computations, @computations, limit)
+      and result.is_valid(@computations)
+      and result.axis() <= limit
+  }
+
+  claim every position: List<Size> {
+    if is_covered { result.at(position) == base.at(position).power(exponent) }
   } by {
-    polynomial.power_by_squaring(base.at(n), exponent)
+    rational.power_by_squaring(base.at(position), exponent)
+  }
+
+  claim if is_covered and base.is_polynomial(limit) {
+    result.is_polynomial(limit)
+      and reach(@computations) <= max(reach(old @computations), limit - 1)
+      and result.degree(limit) <= base.degree(limit) * exponent
   }
 
   if exponent == 0 { return Term<N>.whole(1) }
@@ -448,22 +558,205 @@ pub fn Algebra.direct(
 }
 
 fn Algebra.join(edit self, operator: Operator, a: Term<N>, b: Term<N>) -> Term<N> {
+  spec is_covered = covers(old @computations, a) and covers(old @computations, b)
+  spec limit = max(0, max(a.axis(), b.axis()))
+  claim if is_covered {
+    adds_joins(old @computations, @computations, limit)
+      and result.is_valid(@computations)
+      and result.axis() <= limit
+      and every position: List<Size> {
+        result.at(position) == applied(operator, a.at(position), b.at(position))
+      }
+  }
+
   if a.is_whole(operator.identity) { return b }
   if b.is_whole(operator.identity) { return a }
   @compute(:join(operator), [a, b])
 }
 
 fn Algebra.compute(edit self, take action: Action<N>, take operands: List<Term<N>>) -> Term<N> {
+  spec is_covered = are_valid(old @computations)
+    and (old action).is_arithmetic((old operands).size)
+    and every operand in old operands { operand.is_valid(old @computations) }
+  claim result.axis() == 0 or any operand in old operands { result.axis() == operand.axis() }
+  claim if is_covered {
+    extends(old @computations, @computations, result.axis()) and result.is_valid(@computations)
+  }
+
+  claim if is_covered {
+    every position: List<Size> {
+      value = (old action).exact(values(old operands, position))
+      yields(old @computations, @computations, result, position, value)
+    }
+  }
+
   // A constant part that has no value, such as 1 / 0, goes with the outermost axis.
   var axis: Size = 0
   for operand in operands { axis = max(axis, operand.axis()) }
-  @computations.push(Computation { axis, action, operands })
-  :computed(Computed { axis, index: @computations.size - 1 })
+  computation = Computation { axis, action, operands }
+  proof if is_covered { one_more_computation(@computations, computation) }
+  computed = Computed<N> { axis, index: @computations.size, work: proof_only(computation) }
+  @computations.push(computation)
+  :computed(computed)
 }
 
-// The claims above are about polynomials over big integers on one axis, in these terms.
+// What a term means, for claims.
 
-spec fn Term.is_number(self) -> Bool { N.is_integer and self is :constant(_) }
+// The term's exact value at a position of the grid. A computation that has none counts as 0.
+pub spec fn Term.at(self, position: [Size]) -> Rational {
+  match self {
+    :constant(number) => exact(number)
+    :chain(chain) => link_after(
+      values(chain.links, position),
+      chain.operator,
+      0,
+      steps_along(position, chain.axis),
+    )
+    :computed(computed) =>
+      computed.work.action.exact(values(computed.work.operands, position)) else integer(0)
+  }
+}
+
+pub spec fn values<N: Arithmetic>(terms: [Term<N>], position: [Size]) -> [Rational] {
+  terms.map(term => term.at(position))
+}
+
+pub inline spec fn chain_at<N: Arithmetic>(
+  links: [Term<N>],
+  operator: Operator,
+  axis: Int,
+  position: [Size],
+) -> Rational {
+  link_after(values(links, position), operator, 0, steps_along(position, axis))
+}
+
+pub inline spec fn Computation.at(self, position: [Size]) -> Rational? {
+  @action.exact(values(@operands, position))
+}
+
+internal spec fn Action.exact(self, operands: [Rational]) -> Rational? {
+  (first, second) = (operands.get(0) else integer(0), operands.get(1) else integer(0))
+  match self {
+    :join(operator) => applied(operator, first, second)
+    :direct(:divide, _) => domain<N>().quotient(first, second)
+    :direct(:raise(base), _) => domain<N>().raised(exact(base), first)
+    :direct(:call(_), _) => none
+  }
+}
+
+// Whether this isn't a call of a user's function, and has as many operands as it needs.
+internal spec fn Action.is_arithmetic(self, operands: Int) -> Bool {
+  match self {
+    :join(_) | :direct(:divide, _) => operands == 2
+    :direct(:raise(_), _) => operands == 1
+    :direct(:call(_), _) => false
+  }
+}
+
+// Whether every chain's links are of outer axes, and every computation is one of these.
+pub spec fn Term.is_valid(self, computations: [Computation<N>]) -> Bool {
+  match self {
+    :constant(_) => true
+    :chain(chain) => chain.links.size > 0 and are_links(chain.links, chain.axis, computations)
+    :computed(computed) => computed.index < computations.size
+      and identical(computations[computed.index], computed.work)
+      and computed.axis == computed.work.axis
+      and computed.work.action.is_arithmetic(computed.work.operands.size)
+      and are_links(computed.work.operands, computed.axis + 1, computations)
+  }
+}
+
+// Whether the terms are valid, and only depend on the axes outside this one.
+pub spec fn are_links<N: Arithmetic>(
+  terms: [Term<N>],
+  axis: Int,
+  computations: [Computation<N>],
+) -> Bool {
+  every term in terms { term.axis() < axis and term.is_valid(computations) }
+}
+
+pub spec fn Computation.is_valid(self, computations: [Computation<N>]) -> Bool {
+  @action.is_arithmetic(@operands.size) and are_links(@operands, @axis + 1, computations)
+}
+
+pub spec fn are_valid<N: Arithmetic>(computations: [Computation<N>]) -> Bool {
+  opaque
+
+  every computation in computations { computation.is_valid(computations) }
+}
+
+pub inline spec fn covers<N: Arithmetic>(computations: [Computation<N>], term: Term<N>) -> Bool {
+  is_exact<N>() and are_valid(computations) and term.is_valid(computations)
+}
+
+inline spec fn covers_links<N: Arithmetic>(
+  computations: [Computation<N>],
+  links: [Term<N>],
+  axis: Int,
+) -> Bool {
+  is_exact<N>() and are_valid(computations) and are_links(links, axis, computations)
+}
+
+// Whether all of the computations have values at this position.
+pub spec fn is_defined<N: Arithmetic>(computations: [Computation<N>], position: [Size]) -> Bool {
+  opaque
+
+  every computation in computations { computation.at(position) is not none }
+}
+
+// The innermost axis that has a computation, or -1.
+pub spec fn reach<N: Arithmetic>(computations: [Computation<N>]) -> Int {
+  opaque
+
+  claim result >= -1
+
+  last = computations.last() else return -1
+  max(reach(computations[..computations.size - 1]), Int(last.axis))
+}
+
+// Whether the computations that were added are valid, and belong to no axis inside `limit`.
+pub inline spec fn extends<N: Arithmetic>(
+  before: [Computation<N>],
+  after: [Computation<N>],
+  limit: Int,
+) -> Bool {
+  are_valid(after) and reach(after) <= max(reach(before), limit) and every term: Term<N> {
+    if term.is_valid(before) { term.is_valid(after) }
+  }
+}
+
+// The same, where they have values everywhere.
+pub inline spec fn adds_joins<N: Arithmetic>(
+  before: [Computation<N>],
+  after: [Computation<N>],
+  limit: Int,
+) -> Bool {
+  extends(before, after, limit)
+    and every position: List<Size> { is_defined(after, position) == is_defined(before, position) }
+}
+
+// Whether the term has this value here. If there's none, a computation that was added has none.
+pub inline spec fn yields<N: Arithmetic>(
+  before: [Computation<N>],
+  after: [Computation<N>],
+  term: Term<N>,
+  position: [Size],
+  value: Rational?,
+) -> Bool {
+  is_defined(after, position) == (is_defined(before, position) and value is not none)
+    and (value is none or value == term.at(position))
+}
+
+// Whether the term is a chain of sums along this axis, or only depends on those outside it.
+pub spec fn Term.is_polynomial(self, axis: Int) -> Bool {
+  @axis() < axis or (self is :chain(chain) and chain.axis == axis and chain.operator == :add)
+}
+
+pub spec fn Term.degree(self, axis: Int) -> Int {
+  if self is :chain(chain) and chain.axis == axis { chain.links.size - 1 } else { 0 }
+}
+
+// The claims about a plan's layout are about polynomials over big integers, in these terms.
 
 pub spec fn Term.number(self) -> Int {
   if self is :constant(number) { number.integer() } else { 0 }
@@ -491,16 +784,4 @@ pub spec fn Term.is_plain(self) -> Bool {
 
 pub spec fn Term.numbers(self) -> [Int] {
   if self is :chain(chain) { numbers_in(chain.links) } else { [@number()] }
-}
-
-pub spec fn Term.degree(self) -> Int { @numbers().size - 1 }
-
-// The term's value after some steps.
-pub spec fn Term.at(self, steps: Int) -> Int { link_after(@numbers(), 0, steps) }
-
-// Whether `stepped` is `links` after j steps, and each weight k is C(j + k, j).
-spec fn is_at_row<N: Arithmetic>(links: [Int], stepped: [Term<N>], weights: [N], j: Int) -> Bool {
-  stepped.size == links.size and weights.size == links.size and every k in 0..links.size {
-    stepped[k].number() == link_after(links, k, j) and weights[k].integer() == choose(j + k, j)
-  }
 }
