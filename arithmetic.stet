@@ -103,12 +103,7 @@ pub trait Arithmetic: Owned + Copy + Equal + Shown {
   // out.
   const is_integer: Bool = false
 
-  spec value_in_proofs(self) -> Rational {
-    claim domain<Self>().has(result)
-
-    integer(0)
-  }
-
+  spec value_in_proofs(self) -> Rational { integer(0) }
   spec integer(self) -> Int { 0 }
 }
 
@@ -118,7 +113,11 @@ pub inline spec fn is_exact<N: Arithmetic>() -> Bool {
 }
 
 // The rational number that a big.Integer or a Fraction stands for.
-pub spec fn exact<N: Arithmetic>(number: N) -> Rational { number.value_in_proofs() }
+pub spec fn exact<N: Arithmetic>(number: N) -> Rational {
+  claim domain<N>().has(result)
+
+  if N.is_integer { integer(number.value_in_proofs().top) } else { number.value_in_proofs() }
+}
 
 pub spec fn exact_or_none<N: Arithmetic>(number: N?) -> Rational? {
   if number is some(known) { exact(known) } else { none }

@@ -206,6 +206,33 @@ internal spec fn Formula.value_at(self, names: [[u8]], values: [Rational]) -> Ra
   }
 }
 
+// Whether the formula is a polynomial in one more variable than these outer ones. If there are any,
+// its coefficients may have quotients and exponentials of them.
+internal spec fn Formula.is_polynomial_over(self, outer: [[u8]]) -> Bool {
+  match self {
+    :constant(_) | :variable(_) => true
+    :sum(a, b) | :difference(a, b) | :product(a, b) =>
+      a.is_polynomial_over(outer) and b.is_polynomial_over(outer)
+    :power(base, _) => base.is_polynomial_over(outer)
+    :quotient(_, _) | :exponential(_, _) | :call(_, _) =>
+      outer.size > 0 and @is_arithmetic_in(outer)
+  }
+}
+
+// A polynomial's degree in a variable as it's written, whether or not its highest terms cancel.
+internal spec fn Formula.degree_in(self, variable: [u8]) -> Int {
+  claim result >= 0
+
+  match self {
+    :variable(name) => if name.bytes == variable { 1 } else { 0 }
+    :sum(a, b) | :difference(a, b) => max(a.degree_in(variable), b.degree_in(variable))
+    :product(a, b) => a.degree_in(variable) + b.degree_in(variable)
+    :quotient(a, _) => a.degree_in(variable)
+    :power(base, exponent) => base.degree_in(variable) * exponent
+    :constant(_) | :exponential(_, _) | :call(_, _) => 0
+  }
+}
+
 // Whether the formula is made of constants, this variable, sums, differences, products and powers.
 pub spec fn Formula.is_polynomial_in(self, variable: Str) -> Bool {
   match self {

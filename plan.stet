@@ -7,7 +7,7 @@ import ./grid { Axis, names_of, steps_along, value_on }
 import ./proofs/algebra as chains
 import ./proofs/polynomial { link_after }
 import ./sampled { sampled_chain }
-import ./term { Action, Algebra, Computation, Term, are_valid, extends, reach, values, yields }
+import ./term { Action, Algebra, Computation, Term, are_valid, is_added, reach, values, yields }
 
 // A program over numbered slots, with a level for each axis, from the outermost.
 //
@@ -60,15 +60,11 @@ pub fn plan_for<N: Arithmetic>(formula: Formula<N>, axes: [Axis<N>]) -> Plan<N>
 // Converts a formula from its leaves upward.
 fn convert<N: Arithmetic>(formula: Formula<N>, axes: [Axis<N>], edit algebra: Algebra<N>) -> Term<N>
     fails UnknownVariable {
+  spec names = names_of(axes)
   spec before = (old algebra).computations
-  spec is_covered = is_exact<N>()
-    and are_valid(before)
-    and axes.size == 1
-    and formula.is_polynomial_in(axes[0].name)
+  spec is_covered = is_exact<N>() and are_valid(before) and formula.is_arithmetic_in(names)
   claim if is_covered {
-    succeeds
-      and extends(before, algebra.computations, axes.size)
-      and result.is_valid(algebra.computations)
+    succeeds and is_added(result, before, algebra.computations, axes.size)
   }
 
   claim if is_covered and succeeds {
@@ -77,10 +73,17 @@ fn convert<N: Arithmetic>(formula: Formula<N>, axes: [Axis<N>], edit algebra: Al
     }
   }
 
-  claim if is_covered and succeeds {
-    result.is_polynomial(0)
-      and result.degree(0) <= formula.degree()
-      and reach(algebra.computations) <= reach(before)
+  // What has no variable of the innermost axis is no work for it.
+  spec inner = axes.size - 1
+  claim if is_covered and succeeds and inner > 0 and formula.is_arithmetic_in(names[..inner]) {
+    result.axis() < inner and reach(algebra.computations) <= max(reach(before), inner - 1)
+  }
+
+  // A polynomial becomes one chain, with no more links than its degree needs.
+  claim if is_covered and succeeds and inner >= 0 and formula.is_polynomial_over(names[..inner]) {
+    result.is_polynomial(inner)
+      and result.degree(inner) <= formula.degree_in(names[inner])
+      and reach(algebra.computations) <= max(reach(before), inner - 1)
   }
 
   // The work is in another function, since this one's use of the stack limits a formula's depth.

@@ -3,6 +3,7 @@
 part proofs/rational
 
 import big
+import ./proofs/links
 
 // Each number has just one form, so `==` compares values.
 pub spec data Rational { top: Int, bottom: Int } where bottom > 0 and are_coprime(top, bottom)

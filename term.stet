@@ -5,7 +5,7 @@
 
 part proofs/term
 
-import ./arithmetic { Arithmetic, domain, exact, is_exact }
+import ./arithmetic { Arithmetic, domain, exact, exact_or_none, exacts, is_exact }
 import ./chain { Operator, choose }
 import ./formula { Formula, Function }
 import ./grid { steps_along }
@@ -30,6 +30,10 @@ pub type Action<N: Arithmetic> = join(Operator) | direct(Direct<N>, Formula<N>)
 pub type Direct<N: Arithmetic> = divide | raise(N) | call(Function<N>)
 
 pub fn Direct.apply(self, operands: [N]) -> N? {
+  claim if is_exact<N>() and self is not :call(_) {
+    exact_or_none(result) == @exact(exacts(operands))
+  }
+
   match self {
     :divide => operands[0].divided_by(operands[1])
     :raise(base) => base.raised_to(operands[0])
@@ -483,10 +487,28 @@ pub fn Algebra.quotient(
   dividend: Formula<N>,
   divisor: Formula<N>,
 ) -> Term<N> {
-  if quotient_chain(a, b) is some(quotient) { return quotient }
+  spec is_covered = covers(old @computations, a) and covers(old @computations, b)
+  spec limit = max(0, max(a.axis(), b.axis()))
+  claim if is_covered { is_added(result, old @computations, @computations, limit) }
+  claim if is_covered {
+    every position: List<Size> {
+      value = domain<N>().quotient(a.at(position), b.at(position))
+      yields(old @computations, @computations, result, position, value)
+    }
+  }
+
+  if quotient_chain(a, b) is some(quotient) {
+    proof if is_covered { is_quotient(a, b, quotient) }
+    return quotient
+  }
 
   one = Term<N>.whole(1)
-  if quotient_chain(one, b) is some(inverse) { return @combine(:multiply, a, inverse) }
+  proof by_inverse(a, b)
+  if quotient_chain(one, b) is some(inverse) {
+    proof if is_covered { is_quotient(one, b, inverse) }
+    return @combine(:multiply, a, inverse)
+  }
+
   if N.is_field and b.axis() < a.axis() {
     inverse = @direct(:divide, [one, b], Formula<N>.whole(1).over(divisor))
     return @combine(:multiply, a, inverse)
@@ -498,15 +520,35 @@ pub fn Algebra.quotient(
 // Divides link by link. Returns none unless that's known to be exact at every point.
 // allow(may-not-terminate): it recurses on links, which belong to an outer axis.
 fn quotient_chain<N: Arithmetic>(a: Term<N>, b: Term<N>) -> Term<N>? {
+  claim if is_exact<N>() and result is some(quotient) { divides(a, b, quotient) }
+  claim every computations: List<Computation<N>> {
+    if result is some(quotient) and a.is_valid(computations) and b.is_valid(computations) {
+      quotient.is_valid(computations) and quotient.axis() <= max(a.axis(), b.axis())
+    }
+  }
+
   if b.is_whole(1) { return a }
-  if a is :constant(left) and b is :constant(right) { return :constant(try left.divided_by(right)) }
+  if a is :constant(left) and b is :constant(right) {
+    number = try left.divided_by(right)
+    proof rational.quotient_undoes(domain<N>(), exact(left), exact(right), exact(number))
+    return :constant(number)
+  }
 
   axis = Size(max(a.axis(), b.axis()))
   var links = List<Term<N>>()
 
   // {c, +, d} / b is {c / b, +, d / b}.
   if b.axis() < axis and a.links(axis, :add) is some(addends) {
-    for addend in addends { links.push(try quotient_chain(addend, b)) }
+    for at, addend in addends {
+      invariant links.size == at and are_links_if_valid(a, b, links, axis)
+      invariant if is_exact<N>() {
+        every i in 0..at { divides(addends[i], b, links[i]) }
+      }
+
+      links.push(try quotient_chain(addend, b))
+    }
+
+    proof if is_exact<N>() { sums_divide(addends, b, links, axis) }
     return Term<N>.of_links(axis, :add, links)
   }
 
@@ -515,12 +557,39 @@ fn quotient_chain<N: Arithmetic>(a: Term<N>, b: Term<N>) -> Term<N>? {
   size = max(top.size, bottom.size)
   top.grow_to(size, Term<N>.whole(1))
   bottom.grow_to(size, Term<N>.whole(1))
-  for at in 0..size { links.push(try quotient_chain(top[at], bottom[at])) }
+  prove are_links_if_valid(a, b, top, axis) and are_links_if_valid(a, b, bottom, axis)
+  for at in 0..size {
+    invariant links.size == at and are_links_if_valid(a, b, links, axis)
+    invariant if is_exact<N>() {
+      every i in 0..at { divides(top[i], bottom[i], links[i]) }
+    }
+
+    links.push(try quotient_chain(top[at], bottom[at]))
+  }
+
+  proof if is_exact<N>() {
+    as_chain(a, axis, :multiply)
+    as_chain(b, axis, :multiply)
+    products_divide(a.links_along(axis), b.links_along(axis), top, bottom, links, axis)
+  }
+
   Term<N>.of_links(axis, :multiply, links)
 }
 
 // Returns `base` to the power `exponent`, which is the formula `part`.
 pub fn Algebra.exponential(edit self, base: N, exponent: Term<N>, part: Formula<N>) -> Term<N> {
+  spec is_covered = covers(old @computations, exponent)
+  claim if is_covered {
+    is_added(result, old @computations, @computations, max(0, exponent.axis()))
+  }
+
+  claim if is_covered {
+    every position: List<Size> {
+      value = domain<N>().raised(exact(base), exponent.at(position))
+      yields(old @computations, @computations, result, position, value)
+    }
+  }
+
   exponential_chain(base, exponent) else @direct(:raise(base), [exponent], part)
 }
 
@@ -528,6 +597,13 @@ pub fn Algebra.exponential(edit self, base: N, exponent: Term<N>, part: Formula<
 // the formula may still have values: 2^(9 - x) starts with ten integers, though 2^-1 isn't one.
 // allow(may-not-terminate): it recurses on links, which belong to an outer axis.
 fn exponential_chain<N: Arithmetic>(base: N, exponent: Term<N>) -> Term<N>? {
+  claim if is_exact<N>() and result is some(power) { is_power(base, exponent, power) }
+  claim every computations: List<Computation<N>> {
+    if result is some(power) and exponent.is_valid(computations) {
+      power.is_valid(computations) and power.axis() <= exponent.axis()
+    }
+  }
+
   match exponent {
     :constant(number) => {
       power = try base.raised_to(number)
@@ -535,7 +611,16 @@ fn exponential_chain<N: Arithmetic>(base: N, exponent: Term<N>) -> Term<N>? {
     }
     :chain(chain) if chain.operator == :add => {
       var links = List<Term<N>>()
-      for link in chain.links { links.push(try exponential_chain(base, link)) }
+      for at, link in chain.links {
+        invariant links.size == at and are_links_if_valid(exponent, exponent, links, chain.axis)
+        invariant if is_exact<N>() {
+          every i in 0..at { is_power(base, chain.links[i], links[i]) }
+        }
+
+        links.push(try exponential_chain(base, link))
+      }
+
+      proof if is_exact<N>() { sums_raise(base, chain.links, links, chain.axis) }
       Term<N>.of_links(chain.axis, :multiply, links)
     }
     :chain(_) | :computed(_) => none
@@ -549,7 +634,29 @@ pub fn Algebra.direct(
   take operands: List<Term<N>>,
   part: Formula<N>,
 ) -> Term<N> {
+  spec is_covered = is_exact<N>()
+    and are_valid(old @computations)
+    and action.is_arithmetic((old operands).size)
+    and every operand in old operands { operand.is_valid(old @computations) }
+  claim result.axis() <= 0 or any operand in old operands { result.axis() == operand.axis() }
+  claim if is_covered {
+    is_added(result, old @computations, @computations, result.axis())
+  }
+
+  claim if is_covered {
+    every position: List<Size> {
+      value = action.exact(values(old operands, position))
+      yields(old @computations, @computations, result, position, value)
+    }
+  }
+
   known = operands.filter_map(operand => if operand is :constant(number) { number } else { none })
+  prove if known.size == operands.size {
+    every at in 0..known.size {
+      operands[at] is :constant(number) and identical(known[at], number)
+    }
+  }
+
   if known.size == operands.size and action.apply(known) is some(number) {
     return :constant(number)
   }
@@ -635,21 +742,32 @@ pub inline spec fn Computation.at(self, position: [Size]) -> Rational? {
 }
 
 internal spec fn Action.exact(self, operands: [Rational]) -> Rational? {
+  match self {
+    :join(operator) =>
+      applied(operator, operands.get(0) else integer(0), operands.get(1) else integer(0))
+    :direct(direct, _) => direct.exact(operands)
+  }
+}
+
+internal spec fn Direct.exact(self, operands: [Rational]) -> Rational? {
   (first, second) = (operands.get(0) else integer(0), operands.get(1) else integer(0))
   match self {
-    :join(operator) => applied(operator, first, second)
-    :direct(:divide, _) => domain<N>().quotient(first, second)
-    :direct(:raise(base), _) => domain<N>().raised(exact(base), first)
-    :direct(:call(_), _) => none
+    :divide => domain<N>().quotient(first, second)
+    :raise(base) => domain<N>().raised(exact(base), first)
+    :call(_) => none
   }
 }
 
 // Whether this isn't a call of a user's function, and has as many operands as it needs.
 internal spec fn Action.is_arithmetic(self, operands: Int) -> Bool {
+  if self is :direct(direct, _) { direct.is_arithmetic(operands) } else { operands == 2 }
+}
+
+internal spec fn Direct.is_arithmetic(self, operands: Int) -> Bool {
   match self {
-    :join(_) | :direct(:divide, _) => operands == 2
-    :direct(:raise(_), _) => operands == 1
-    :direct(:call(_), _) => false
+    :divide => operands == 2
+    :raise(_) => operands == 1
+    :call(_) => false
   }
 }
 
@@ -725,7 +843,17 @@ pub inline spec fn extends<N: Arithmetic>(
   }
 }
 
-// The same, where they have values everywhere.
+// The same, where the term is valid among them, and has no axis inside `limit` either.
+pub inline spec fn is_added<N: Arithmetic>(
+  term: Term<N>,
+  before: [Computation<N>],
+  after: [Computation<N>],
+  limit: Int,
+) -> Bool {
+  extends(before, after, limit) and term.is_valid(after) and term.axis() <= limit
+}
+
+// Whether the computations extend those before, and the new ones have values everywhere.
 pub inline spec fn adds_joins<N: Arithmetic>(
   before: [Computation<N>],
   after: [Computation<N>],

@@ -1,7 +1,7 @@
 // Why the algebra's rules for chains give the right values at every step. There's no code.
 
 import ../chain { Operator, choose }
-import ../rational { Rational, distributes, integer, sums_associate }
+import ../rational { Domain, Rational, distributes, integer, sums_associate }
 import ./links { applied, interchange, link, link_after }
 
 // Links that change nothing can be left off a chain's end.
@@ -61,6 +61,75 @@ pub proof fn merges(
       link_after(b, operator, at + 1, steps - 1),
     )
   }
+}
+
+// A chain of integers stays in the integers.
+pub proof fn stays_in(domain: Domain, links: [Rational], operator: Operator, at: Int, steps: Int) {
+  require every number in links { domain.has(number) }
+  decreases steps
+  claim domain.has(link_after(links, operator, at, steps))
+
+  if steps > 0 {
+    stays_in(domain, links, operator, at, steps - 1)
+    stays_in(domain, links, operator, at + 1, steps - 1)
+  }
+}
+
+// Multiplying each link of a chain of sums by a number multiplies its values.
+pub proof fn scales(links: [Rational], factor: Rational, scaled: [Rational], at: Int, steps: Int) {
+  require scaled.size == links.size,
+    every i in 0..links.size { scaled[i] == links[i].times(factor) }
+  decreases steps
+  claim link_after(scaled, :add, at, steps) == link_after(links, :add, at, steps).times(factor)
+
+  if steps > 0 {
+    scales(links, factor, scaled, at, steps - 1)
+    scales(links, factor, scaled, at + 1, steps - 1)
+    distributes(
+      link_after(links, :add, at, steps - 1),
+      link_after(links, :add, at + 1, steps - 1),
+      factor,
+    )
+  }
+}
+
+pub proof fn is_never_zero(links: [Rational], at: Int, steps: Int) {
+  require every number in links { number != integer(0) }
+  decreases steps
+  claim link_after(links, :multiply, at, steps) != integer(0)
+
+  if steps > 0 {
+    is_never_zero(links, at, steps - 1)
+    is_never_zero(links, at + 1, steps - 1)
+  }
+}
+
+// A base's powers of a chain of sums' links are a chain of products, with the powers of its values.
+pub proof fn raises(
+  domain: Domain,
+  base: Rational,
+  exponents: [Rational],
+  powers: [Rational],
+  at: Int,
+  steps: Int,
+) {
+  require domain.has(base), powers.size == exponents.size
+  require every i in 0..powers.size { domain.raised(base, exponents[i]) == powers[i] }
+  decreases steps
+  claim domain.raised(base, link_after(exponents, :add, at, steps))
+    == link_after(powers, :multiply, at, steps)
+
+  if steps > 0 {
+    raises(domain, base, exponents, powers, at, steps - 1)
+    raises(domain, base, exponents, powers, at + 1, steps - 1)
+  }
+
+  rational.raised_adds(
+    domain,
+    base,
+    link_after(exponents, :add, at, steps - 1),
+    link_after(exponents, :add, at + 1, steps - 1),
+  )
 }
 
 // What the first `count` links of `a` give to link `at` of the product of `a` and `b`, by Leibniz's

@@ -229,6 +229,102 @@ pub proof fn power_by_squaring(base: Rational, exponent: Int) {
   }
 }
 
+// Dividing by a number is multiplying by its inverse, if it has one.
+pub proof fn quotient_by_inverse(domain: Domain, a: Rational, b: Rational) {
+  require domain.has(a)
+  claim if domain.quotient(integer(1), b) is some(inverse) {
+    domain.quotient(a, b) == a.times(inverse)
+  }
+
+  claim if domain == :rationals {
+    (domain.quotient(a, b) is none) == (domain.quotient(integer(1), b) is none)
+  }
+
+  unfold domain.quotient(a, b)
+  if domain.quotient(integer(1), b) is some(inverse) {
+    quotient_undoes(domain, integer(1), b, inverse)
+    products_associate(a, inverse, b)
+    quotient_undoes(domain, a, b, a.times(inverse))
+  } else {
+    unfold domain.quotient(integer(1), b)
+  }
+}
+
+proof fn cancels(a: Rational, b: Rational, factor: Rational) {
+  require factor != integer(0), a.times(factor) == b.times(factor)
+  claim a == b
+
+  quotient_undoes(:rationals, a.times(factor), factor, a)
+  quotient_undoes(:rationals, a.times(factor), factor, b)
+}
+
+proof fn power_stays_in(domain: Domain, base: Rational, exponent: Int) {
+  require domain.has(base)
+  claim domain.has(base.power(exponent))
+  claim (base.power(exponent) == integer(0)) == (base == integer(0) and exponent > 0)
+}
+
+pub proof fn answers_are_in(domain: Domain, a: Rational, b: Rational) {
+  require domain.has(a)
+  claim if domain.quotient(a, b) is some(number) { domain.has(number) }
+  claim if domain.raised(a, b) is some(number) { domain.has(number) }
+
+  power_stays_in(domain, a, b.top)
+}
+
+// The power `up - down` is the one number that gives the power `up` when it's multiplied by the
+// power `down`.
+proof fn raised_undoes(domain: Domain, base: Rational, up: Int, down: Int, number: Rational) {
+  require up >= 0, down >= 0, domain.has(base), base != integer(0) or down == 0
+  claim (domain.raised(base, integer(up - down)) == number)
+    == (domain.has(number) and number.times(base.power(down)) == base.power(up))
+
+  (shared, rest) = (base.power(min(up, down)), base.power(max(up - down, down - up)))
+  unfold domain.raised(base, integer(up - down))
+  exponents_add(base, max(up - down, down - up), min(up, down))
+  power_stays_in(domain, base, min(up, down))
+  power_stays_in(domain, base, max(up - down, down - up))
+  if up >= down {
+    if number.times(shared) == rest.times(shared) { cancels(number, rest, shared) }
+  } else {
+    quotient_undoes(domain, integer(1), rest, number)
+    products_associate(number, rest, shared)
+    if number.times(rest).times(shared) == shared {
+      cancels(number.times(rest), integer(1), shared)
+    }
+  }
+}
+
+// Wherever two powers exist, so does the power of the exponents' sum, and it's their product.
+pub proof fn raised_adds(domain: Domain, base: Rational, m: Rational, n: Rational) {
+  require domain.has(base)
+  claim domain.raised(base, integer(0)) == integer(1)
+  claim if domain.raised(base, m) is some(a) and domain.raised(base, n) is some(b) {
+    domain.raised(base, m.plus(n)) == a.times(b)
+  }
+
+  unfold domain.raised(base, integer(0))
+  if domain.raised(base, m) is some(a) and domain.raised(base, n) is some(b) {
+    exponent_is_allowed(domain, base, m)
+    exponent_is_allowed(domain, base, n)
+    (m_up, m_down, n_up, n_down) = (max(m.top, 0), max(-m.top, 0), max(n.top, 0), max(-n.top, 0))
+    raised_undoes(domain, base, m_up, m_down, a)
+    raised_undoes(domain, base, n_up, n_down, b)
+    raised_undoes(domain, base, m_up + n_up, m_down + n_down, a.times(b))
+    exponents_add(base, m_up, n_up)
+    exponents_add(base, m_down, n_down)
+    links.interchange(:multiply, a, b, base.power(m_down), base.power(n_down))
+  }
+}
+
+proof fn exponent_is_allowed(domain: Domain, base: Rational, exponent: Rational) {
+  require domain.raised(base, exponent) is not none
+  claim exponent == integer(exponent.top) and (base != integer(0) or exponent.top >= 0)
+
+  unfold domain.raised(base, exponent)
+  unfold domain.quotient(integer(1), base.power(-exponent.top))
+}
+
 // The prover uses these without being asked.
 
 pub proof fn over_one(n: Int) {

@@ -89,6 +89,149 @@ spec fn are_merged<N: Arithmetic>(
   }
 }
 
+// Quotients and exponentials.
+
+// A term over the integers only has whole values.
+proof fn is_in_domain<N: Arithmetic>(term: Term<N>, position: [Size]) {
+  claim domain<N>().has(term.at(position))
+
+  if term is :chain(chain) {
+    prove every link in chain.links { domain<N>().has(link.at(position)) } by {
+      is_in_domain(link, position)
+    }
+
+    steps = steps_along(position, chain.axis)
+    algebra.stays_in(domain<N>(), values(chain.links, position), chain.operator, 0, steps)
+  } else if term is :computed(computed) {
+    prove every operand in computed.work.operands { domain<N>().has(operand.at(position)) } by {
+      is_in_domain(operand, position)
+    }
+
+    operands = values(computed.work.operands, position)
+    (first, second) = (operands.get(0) else integer(0), operands.get(1) else integer(0))
+    rational.answers_are_in(domain<N>(), first, second)
+    if computed.work.action is :direct(:raise(base), _) {
+      rational.answers_are_in(domain<N>(), exact(base), first)
+    }
+  }
+}
+
+// Whether `quotient` times `b` is `a` at every position, and `b` is never 0.
+spec fn divides<N: Arithmetic>(a: Term<N>, b: Term<N>, quotient: Term<N>) -> Bool {
+  every position: List<Size> {
+    b.at(position) != integer(0) and quotient.at(position).times(b.at(position)) == a.at(position)
+  }
+}
+
+proof fn is_quotient<N: Arithmetic>(a: Term<N>, b: Term<N>, quotient: Term<N>) {
+  require divides(a, b, quotient)
+  claim every position: List<Size> {
+    domain<N>().quotient(a.at(position), b.at(position)) == quotient.at(position)
+  } by {
+    is_in_domain(quotient, position)
+    rational.quotient_undoes(domain<N>(), a.at(position), b.at(position), quotient.at(position))
+  }
+}
+
+proof fn by_inverse<N: Arithmetic>(a: Term<N>, b: Term<N>) {
+  claim every position: List<Size> {
+    inverse = domain<N>().quotient(integer(1), b.at(position))
+    quotient = domain<N>().quotient(a.at(position), b.at(position))
+    if inverse is some(factor) {
+      quotient == a.at(position).times(factor)
+    } else {
+      N.is_integer or quotient is none
+    }
+  } by {
+    is_in_domain(a, position)
+    rational.quotient_by_inverse(domain<N>(), a.at(position), b.at(position))
+  }
+}
+
+proof fn sums_divide<N: Arithmetic>(addends: [Term<N>], b: Term<N>, links: [Term<N>], axis: Int) {
+  require links.size == addends.size,
+    every at in 0..links.size { divides(addends[at], b, links[at]) }
+  claim every position: List<Size> {
+    chain_at(links, :add, axis, position).times(b.at(position))
+      == chain_at(addends, :add, axis, position)
+  } by {
+    steps = steps_along(position, axis)
+    algebra.scales(values(links, position), b.at(position), values(addends, position), 0, steps)
+  }
+
+  claim links.size == 0 or divides(addends[0], b, links[0])
+}
+
+spec fn are_links_if_valid<N: Arithmetic>(
+  a: Term<N>,
+  b: Term<N>,
+  links: [Term<N>],
+  axis: Int,
+) -> Bool {
+  every computations: List<Computation<N>> {
+    if a.is_valid(computations) and b.is_valid(computations) {
+      are_links(links, axis, computations)
+    }
+  }
+}
+
+// Whether `long` is `short` with some ones after it.
+spec fn is_padded<N: Arithmetic>(short: [Term<N>], long: [Term<N>]) -> Bool {
+  short.size <= long.size and every at in 0..long.size {
+    if at < short.size {
+      identical(long[at], short[at])
+    } else {
+      long[at] is :constant(one) and exact(one) == integer(1)
+    }
+  }
+}
+
+proof fn products_divide<N: Arithmetic>(
+  a: [Term<N>],
+  b: [Term<N>],
+  top: [Term<N>],
+  bottom: [Term<N>],
+  links: [Term<N>],
+  axis: Int,
+) {
+  require is_padded(a, top), is_padded(b, bottom), top.size == links.size, bottom.size == links.size
+  require every at in 0..links.size { divides(top[at], bottom[at], links[at]) }
+  claim every position: List<Size> {
+    divisor = chain_at(b, :multiply, axis, position)
+    divisor != integer(0)
+      and chain_at(links, :multiply, axis, position).times(divisor)
+        == chain_at(a, :multiply, axis, position)
+  } by {
+    (divisors, steps) = (values(b, position), steps_along(position, axis))
+    prove every at in 0..links.size {
+      bottom[at].at(position) != integer(0)
+        and links[at].at(position).times(bottom[at].at(position)) == top[at].at(position)
+    }
+
+    algebra.is_never_zero(divisors, 0, steps)
+    algebra.merges(:multiply, values(links, position), divisors, values(a, position), 0, steps)
+  }
+}
+
+// Whether `power` is the base to the power `exponent` at every position.
+spec fn is_power<N: Arithmetic>(base: N, exponent: Term<N>, power: Term<N>) -> Bool {
+  every position: List<Size> {
+    domain<N>().raised(exact(base), exponent.at(position)) == power.at(position)
+  }
+}
+
+proof fn sums_raise<N: Arithmetic>(base: N, exponents: [Term<N>], links: [Term<N>], axis: Int) {
+  require links.size == exponents.size
+  require every at in 0..links.size { is_power(base, exponents[at], links[at]) }
+  claim every position: List<Size> {
+    domain<N>().raised(exact(base), chain_at(exponents, :add, axis, position))
+      == chain_at(links, :multiply, axis, position)
+  } by {
+    (sums, products) = (values(exponents, position), values(links, position))
+    algebra.raises(domain<N>(), exact(base), sums, products, 0, steps_along(position, axis))
+  }
+}
+
 // Multiplying two chains of sums, a row at a time.
 
 // Whether each link before `done - 1` has had the next one added to it.
