@@ -106,6 +106,31 @@ pub proof fn product_of_fractions(a: Int, b: Int, c: Int, d: Int) {
   equal_fractions(x.top * y.top, x.bottom * y.bottom, a * c, b * d)
 }
 
+pub proof fn numerators_add(a: Int, b: Int, bottom: Int) {
+  require bottom != 0
+  claim over(a, bottom).plus(over(b, bottom)) == over(a + b, bottom)
+
+  sum_of_fractions(a, bottom, b, bottom)
+  equal_fractions(a * bottom + b * bottom, bottom * bottom, a + b, bottom)
+}
+
+pub proof fn numerators_subtract(a: Int, b: Int, bottom: Int, difference: Rational) {
+  require bottom != 0, over(a, bottom) == over(b, bottom).plus(difference)
+  claim difference == over(a - b, bottom)
+
+  numerators_add(-b, a, bottom)
+  numerators_add(-b, b, bottom)
+  equal_fractions(0, bottom, 0, 1)
+  sums_associate(over(-b, bottom), over(b, bottom), difference)
+}
+
+pub proof fn numerator_scales(top: Int, bottom: Int, factor: Int) {
+  require bottom != 0
+  claim over(top, bottom).times(integer(factor)) == over(top * factor, bottom)
+
+  product_of_fractions(top, bottom, factor, 1)
+}
+
 pub proof fn sums_associate(a: Rational, b: Rational, c: Rational) {
   claim a.plus(b).plus(c) == a.plus(b.plus(c))
 
@@ -258,7 +283,7 @@ proof fn cancels(a: Rational, b: Rational, factor: Rational) {
   quotient_undoes(:rationals, a.times(factor), factor, b)
 }
 
-proof fn power_stays_in(domain: Domain, base: Rational, exponent: Int) {
+pub proof fn power_stays_in(domain: Domain, base: Rational, exponent: Int) {
   require domain.has(base)
   claim domain.has(base.power(exponent))
   claim (base.power(exponent) == integer(0)) == (base == integer(0) and exponent > 0)
