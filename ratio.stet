@@ -75,19 +75,43 @@ pub fn least_common_multiple(a: u64, b: u64) -> u64? {
   a.checked_mul(b / common)
 }
 
-// Unlike std's `gcd`, this claims what its result is.
+// Unlike std's `gcd`, this claims what its result is. It only shifts and subtracts, which takes
+// half as long as dividing.
 fn greatest_common_divisor(a: u64, b: u64) -> u64 {
   claim result == gcd(a, b)
 
-  var first = a, second = b
-  while second != 0 {
-    invariant gcd(first, second) == gcd(a, b)
-    decreases second
+  if a == 0 or b == 0 { return max(a, b) }
+  var first = odd_part(a), second = odd_part(b)
+  proof rational.gcd_with_twos(first, a.trailing_zeros(), second, b.trailing_zeros())
+  spec odd_gcd = gcd(first, second)
+  while first != second {
+    invariant first % 2 == 1 and second % 2 == 1 and gcd(first, second) == odd_gcd
+    decreases max(first, second)
 
-    (first, second) = (second, first % second)
+    (small, large) = (min(first, second), max(first, second))
+
+    // Either difference has as many twos, so counting them doesn't have to wait for the comparison.
+    twos = (first -% second).trailing_zeros() & 63
+    rest = (large -% small) >> twos
+    prove twos == (large - small).trailing_zeros() by bits
+    prove rest == odd_part(large - small)
+    proof {
+      rational.gcd_commutes(first, second)
+      rational.gcd_of_difference(small, large)
+      rational.gcd_with_twos(small, 0, rest, twos)
+    }
+
+    (first, second) = (small, rest)
   }
 
-  first
+  first << min(a.trailing_zeros(), b.trailing_zeros())
+}
+
+pub inline fn odd_part(n: u64) -> u64 {
+  require n > 0
+  claim result % 2 == 1 and result <= n and result << n.trailing_zeros() == n
+
+  n >> n.trailing_zeros()
 }
 
 // Returns this number over a denominator, unless it's too large.

@@ -30,6 +30,111 @@ proof fn gcd_scales(a: Int, b: Int, factor: Int) {
   }
 }
 
+// Every common divisor divides the greatest one.
+proof fn divides_gcd(a: Int, b: Int, divisor: Int) {
+  require a >= 0, b >= 0, divisor > 0, a % divisor == 0, b % divisor == 0
+  claim gcd(a, b) % divisor == 0
+
+  gcd_scales(a / divisor, b / divisor, divisor)
+  exact_division(gcd(a, b), divisor, gcd(a / divisor, b / divisor))
+}
+
+proof fn multiple_is_divisible(n: Int, factor: Int, divisor: Int) {
+  require divisor > 0, n % divisor == 0
+  claim n * factor % divisor == 0
+
+  exact_division(n * factor, divisor, n / divisor * factor)
+}
+
+proof fn divides_both(a: Int, b: Int) {
+  require a >= 0, b >= 0, a > 0 or b > 0
+  claim a % gcd(a, b) == 0 and b % gcd(a, b) == 0
+
+  gcd_divides(a, b)
+}
+
+proof fn divides_each_other(a: Int, b: Int) {
+  require a > 0, b > 0, a % b == 0, b % a == 0
+  claim a == b
+}
+
+pub proof fn gcd_commutes(a: Int, b: Int) {
+  require a >= 0, b >= 0
+  claim gcd(a, b) == gcd(b, a)
+}
+
+pub proof fn gcd_of_difference(small: Int, large: Int) {
+  require 0 < small <= large
+  claim gcd(small, large - small) == gcd(small, large)
+
+  gcd_commutes(small, large - small)
+  gcd_commutes(small, large)
+  big.division_is_unique(large, small, (large - small) / small + 1, (large - small) % small)
+}
+
+// A factor that `a` has nothing in common with changes no common divisor.
+pub proof fn gcd_ignores(a: Int, b: Int, factor: Int) {
+  require a >= 0, b > 0, factor > 0, gcd(a, factor) == 1
+  claim gcd(a, b * factor) == gcd(a, b)
+
+  (with_it, without_it) = (gcd(a, b * factor), gcd(a, b))
+  divides_both(a, b * factor)
+  divides_both(a, b)
+  multiple_is_divisible(a, b, with_it)
+  gcd_scales(a, factor, b)
+  divides_gcd(a * b, factor * b, with_it)
+  divides_gcd(a, b, with_it)
+  multiple_is_divisible(b, factor, without_it)
+  divides_gcd(a, b * factor, without_it)
+  divides_each_other(with_it, without_it)
+}
+
+pub inline spec fn is_prime(n: Int) -> Bool {
+  n > 1 and every divisor in 2..n { n % divisor != 0 }
+}
+
+pub proof fn gcd_ignores_prime(a: Int, b: Int, prime: Int, count: Int) {
+  require a >= 0, b > 0, is_prime(prime), count <= 0 or a % prime != 0
+  decreases count
+  claim prime.power(count) > 0 and gcd(a, b * prime.power(count)) == gcd(a, b)
+
+  if count > 0 {
+    gcd_ignores_prime(a, b, prime, count - 1)
+    divides_both(a, prime)
+    prove gcd(a, prime) <= prime
+    gcd_ignores(a, b * prime.power(count - 1), prime)
+  }
+}
+
+// What has nothing in common with a number has nothing in common with its divisors.
+pub proof fn divisor_is_coprime(a: Int, factor: Int, b: Int) {
+  require a >= 0, factor > 0, b > 0, gcd(a * factor, b) == 1
+  claim gcd(a, b) == 1
+
+  divides_both(a, b)
+  multiple_is_divisible(a, factor, gcd(a, b))
+  divides_gcd(a * factor, b, gcd(a, b))
+}
+
+// The greatest common divisor of two odd numbers times powers of two.
+pub proof fn gcd_with_twos(a: Int, a_twos: Int, b: Int, b_twos: Int) {
+  require a > 0, b > 0, a % 2 == 1, b % 2 == 1, a_twos >= 0, b_twos >= 0
+
+  spec shared = min(a_twos, b_twos)
+  claim gcd(a << a_twos, b << b_twos) == gcd(a, b) << shared
+
+  (a_rest, b_rest) = (a << (a_twos - shared), b << (b_twos - shared))
+  shift_of_sum(a_twos - shared, shared)
+  shift_of_sum(b_twos - shared, shared)
+  shift_is_power(a_twos - shared)
+  shift_is_power(b_twos - shared)
+  gcd_scales(a_rest, b_rest, 1 << shared)
+  gcd_ignores_prime(a, b, 2, b_twos - shared)
+  gcd_ignores_prime(b, a, 2, a_twos - shared)
+  gcd_commutes(a_rest, b)
+  gcd_commutes(a, b)
+}
+
 pub proof fn equal_if_crossed(a: Rational, b: Rational) {
   require a.top * b.bottom == b.top * a.bottom
   claim a == b
