@@ -39,7 +39,7 @@ proof fn divides_gcd(a: Int, b: Int, divisor: Int) {
   exact_division(gcd(a, b), divisor, gcd(a / divisor, b / divisor))
 }
 
-proof fn multiple_is_divisible(n: Int, factor: Int, divisor: Int) {
+pub proof fn multiple_is_divisible(n: Int, factor: Int, divisor: Int) {
   require divisor > 0, n % divisor == 0
   claim n * factor % divisor == 0
 
