@@ -25,6 +25,11 @@ pub spec fn steps_along(position: [Size], axis: Int) -> Int {
   position.get(axis) else 0
 }
 
+// Whether two positions are the same along the axes outside this one.
+pub spec fn agree_before(here: [Size], there: [Size], axis: Int) -> Bool {
+  every outer in 0..axis { steps_along(here, outer) == steps_along(there, outer) }
+}
+
 pub spec fn names_of<N: Arithmetic>(axes: [Axis<N>]) -> [[u8]] { axes.map(axis => axis.name.bytes) }
 
 // The values that the variables have at a position.

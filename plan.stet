@@ -1,13 +1,23 @@
 // What a stepper does on each axis, as data that a loop optimizer could write code from.
 
-import ./arithmetic { Arithmetic, is_exact }
+part proofs/plan
+
+import ./arithmetic { Arithmetic, exact, is_exact }
 import ./chain { Operator }
 import ./formula { Formula, UnknownVariable }
 import ./grid { Axis, names_of, steps_along, value_on }
 import ./proofs/algebra as chains
 import ./proofs/polynomial { link_after }
+import ./proofs/slots {
+  Slot, begins_with, fits_level, fits_levels, have_values, more_slots, runs_chain, runs_work,
+  stand_for, stands_for, stays_local,
+}
+import ./rational { Rational }
 import ./sampled { sampled_chain }
-import ./term { Action, Algebra, Computation, Term, are_valid, is_added, reach, values, yields }
+import ./term {
+  Action, Algebra, Chain, Computation, Term, are_links, are_valid, is_added, is_defined, reach,
+  values, yields,
+}
 
 // A program over numbered slots, with a level for each axis, from the outermost.
 //
@@ -38,23 +48,57 @@ pub fn Input.read_from(self, slots: [N]) -> read N {
   }
 }
 
-pub fn plan_for<N: Arithmetic>(formula: Formula<N>, axes: [Axis<N>]) -> Plan<N>
-    fails UnknownVariable {
-  tested claim if is_integer_polynomial(formula, axes) {
-    succeeds and result.runs_polynomial(formula, axes[0])
+// Returns a formula's plan and, for proofs, what each of its slots stands for.
+pub fn plan_for<N: Arithmetic>(
+  formula: Formula<N>,
+  axes: [Axis<N>],
+) -> (Plan<N>, ProofOnly<List<Slot<N>>>) fails UnknownVariable {
+  spec names = names_of(axes)
+  spec inner = axes.size - 1
+  spec is_covered = is_exact<N>() and formula.is_arithmetic_in(names)
+  claim if is_covered {
+    succeeds and identical(result.0.axes(), axes) and result.0.runs(formula, result.1)
+  }
+
+  claim if is_covered and succeeds and inner >= 0 and formula.is_polynomial_over(names[..inner]) {
+    result.0.has_only_sums(formula.degree_in(names[inner]))
   }
 
   var algebra = Algebra<N>.new()
+  proof with_no_computations(algebra.computations)
   root = sampled_chain(formula, axes) else convert(formula, axes, edit algebra)
+  prove if is_covered {
+    are_valid(algebra.computations)
+      and root.is_valid(algebra.computations)
+      and every position: List<Size> {
+        value_on(formula, axes, position)
+          == if is_defined(algebra.computations, position) { root.at(position) } else { none }
+      }
+  }
 
-  var layout = Layout<N> { levels: axes.map(axis => Level<N> { axis }), slots: Map() }
+  var layout = Layout<N> {
+    levels: axes.map(axis => Level<N> { axis }),
+    slots: Map(),
+    computations: proof_only(algebra.computations),
+    meanings: proof_only([]),
+  }
+
+  spec empty = layout
+  proof within_reach(algebra.computations)
   needed = needed_computations(algebra.computations, root)
   for index, computation in algebra.computations {
+    invariant identical(layout.computations, algebra.computations)
+    invariant if is_covered { layout.adds_to(empty, reach(algebra.computations)) }
+    invariant if is_covered { layout.has_direct_actions(index) }
+
     if needed[index] { layout.add_operation(index, computation) }
   }
 
   output = layout.input_for(root)
-  Plan { levels: layout.levels, slot_count: layout.slot_count, output }
+  proof if is_covered { same_gaps(layout) }
+  plan = Plan { levels: layout.levels, slot_count: layout.slot_count, output }
+  prove if is_covered { identical(plan.axes(), axes) }
+  (plan, layout.meanings)
 }
 
 // Converts a formula from its leaves upward.
@@ -153,6 +197,9 @@ fn variable_term<N: Arithmetic>(name: Str, axes: [Axis<N>]) -> Term<N> fails Unk
 // A direct action is needed even if its value isn't, as in 0 * (1 / x), since the formula has no
 // value where it has none.
 fn needed_computations<N: Arithmetic>(computations: [Computation<N>], root: Term<N>) -> List<Bool> {
+  claim result.size == computations.size
+  claim every index, computation in computations { computation.action is :join(_) or result[index] }
+
   var needed = computations.map(computation => computation.action is :direct(_, _))
   mark_needed(root, edit needed)
   for index, computation in reverse computations {
@@ -164,6 +211,8 @@ fn needed_computations<N: Arithmetic>(computations: [Computation<N>], root: Term
 }
 
 fn mark_needed<N: Arithmetic>(term: Term<N>, edit needed: [Bool]) {
+  claim every index, was_needed in old needed { needed[index] or not was_needed }
+
   match term {
     :constant(_) => {}
     :chain(chain) => for link in chain.links { mark_needed(link, edit needed) }
@@ -172,47 +221,102 @@ fn mark_needed<N: Arithmetic>(term: Term<N>, edit needed: [Bool]) {
 }
 
 // A plan that's being built. `slots` has the slot of each computation that's in it so far.
-type Layout<N: Arithmetic> { levels: List<Level<N>>, slots: Map<Size, Size>, slot_count: Size = 0 }
+type Layout<N: Arithmetic> {
+  levels: List<Level<N>>,
+  slots: Map<Size, Size>,
+  slot_count: Size = 0,
+  computations: ProofOnly<List<Computation<N>>>,
+  meanings: ProofOnly<List<Slot<N>>>,
+}
 
 fn Layout.add_operation(edit self, index: Size, computation: Computation<N>) {
-  inputs = computation.operands.map(operand => @input_for(operand))
+  spec is_covered = (old self).is_sound()
+    and are_valid(old @computations)
+    and index < old @computations.size
+    and identical(computation, (old @computations)[index])
+  claim identical(@computations, old @computations)
+  claim every other: Size {
+    @slots.has(other) == (other == index or (old @slots).has(other))
+  }
+
+  claim if is_covered { @adds_to(old self, computation.axis) }
+
+  prove if is_covered { computation.is_valid(@computations) } by { unfold are_valid(@computations) }
+  inputs = @inputs_for(computation.operands, proof_only(computation.axis + 1))
+  spec before = self
   slot = @reserve(1)
   @slots[index] = slot
-  @levels[computation.axis].operations.push(Operation { slot, action: computation.action, inputs })
+  operation = Operation { slot, action: computation.action, inputs }
+  spec added = operation
+  @levels[computation.axis].operations.push(operation)
+  spec meaning = Slot<N> {
+    source: :work(computation),
+    index: before.levels[computation.axis].operations.size,
+  }
+
+  @meanings = proof_only(@meanings + [meaning])
+  proof if is_covered {
+    work_is_added(before.levels, @levels, before.meanings, computation, added, @computations)
+    prove every position: List<Size> {
+      if is_defined(@computations, position) { meaning.at(position) is not none }
+    } by {
+      unfold is_defined(@computations, position)
+    }
+  }
+}
+
+fn Layout.inputs_for(edit self, terms: [Term<N>], axis: ProofOnly<Int>) -> List<Input<N>> {
+  spec is_covered = (old self).is_sound() and are_links(terms, axis, old @computations)
+  claim identical(@computations, old @computations) and identical(@slots, old @slots)
+  claim if is_covered {
+    @adds_to(old self, axis - 1) and stand_for(result, terms, @meanings)
+  }
+
+  var inputs = List<Input<N>>()
+  inputs.reserve_exact(terms.size)
+  for at, term in terms {
+    invariant identical(@computations, old @computations) and identical(@slots, old @slots)
+    invariant if is_covered { @adds_to(old self, axis - 1) }
+    invariant if is_covered { stand_for(inputs, terms[..at], @meanings) }
+
+    inputs.push(@input_for(term))
+  }
+
+  inputs
 }
 
 // Returns where a term's value is found, and adds the chains that keep it there.
 fn Layout.input_for(edit self, term: Term<N>) -> Input<N> {
-  claim if term is :constant(number) {
-    identical(result, Input<N>.constant(number)) and identical(self, old self)
+  spec is_covered = (old self).is_sound() and term.is_valid(old @computations)
+  claim identical(@computations, old @computations) and identical(@slots, old @slots)
+  claim if is_covered {
+    @adds_to(old self, term.axis()) and stands_for(result, term, @meanings)
   }
 
-  claim if term is :chain(chain)
-      and term.is_plain()
-      and old @levels.size == 1
-      and (old @levels)[0].recurrences.is_empty() {
-    result is :slot(slot)
-      and slot == old @slot_count
-      and @slot_count == slot + chain.links.size
-      and @levels.size == 1
-      and @levels[0].operations.size == (old @levels)[0].operations.size
-      and @levels[0].recurrences is [only]
-      and only.first_slot == slot
-      and only.operator == :add
-      and only.has_constant_starts()
-      and only.numbers() == term.numbers()
+  claim if is_covered and term is :chain(chain) {
+    chain.axis < @levels.size
+      and @levels[chain.axis].operations.size == (old @levels)[chain.axis].operations.size
+      and @levels[chain.axis].recurrences.size == (old @levels)[chain.axis].recurrences.size + 1
+      and @levels[chain.axis].recurrences.last() is some(last)
+      and last.operator == chain.operator
+      and last.starts.size == chain.links.size
   }
 
   match term {
     :constant(number) => :constant(number)
     :computed(computed) => :slot(@slots.get(computed.index) else panic("operands are placed first"))
     :chain(chain) => {
-      var starts = List<Input<N>>()
-      for link in chain.links { starts.push(@input_for(link)) }
-
+      starts = @inputs_for(chain.links, proof_only(chain.axis))
+      spec before = self
       first_slot = @reserve(starts.size)
       recurrence = Recurrence { first_slot, operator: chain.operator, starts }
+      spec added = recurrence
       @levels[chain.axis].recurrences.push(recurrence)
+      @meanings = proof_only(@meanings + links_of(chain, @levels[chain.axis].recurrences.size - 1))
+      proof if is_covered {
+        chain_is_added(before.levels, @levels, before.meanings, chain, added, @computations)
+      }
+
       :slot(first_slot)
     }
   }
@@ -232,10 +336,10 @@ pub data DirectPart<N: Arithmetic> { formula: Formula<N>, axis: Size }
 
 pub fn Plan.cost_along(self, axis: Size) -> Cost {
   require axis < @levels.size
-  claim if @is_one_chain() {
-    result.additions == @numbers().size - 1
-      and result.multiplications == 0
-      and result.direct_evaluations == 0
+  claim every degree: Size {
+    if axis == @levels.size - 1 and @has_only_sums(degree) {
+      result.additions <= degree and result.multiplications == 0 and result.direct_evaluations == 0
+    }
   }
 
   var cost = Cost {}
@@ -310,7 +414,41 @@ fn Operation.label(self) -> Text {
   }
 }
 
-// The claims above are about polynomials over big integers on one axis, in these terms.
+// What a plan does, for claims.
+
+internal spec fn Plan.axes(self) -> [Axis<N>] { @levels.map(level => level.axis) }
+
+// Whether the slots stand for these things, and the output is then the formula's value. The formula
+// has none just where a slot has none.
+internal spec fn Plan.runs(self, formula: Formula<N>, slots: [Slot<N>]) -> Bool {
+  slots.size == @slot_count
+    and fits_levels(@levels, slots)
+    and (@output is not :slot(_) or (@output is :slot(at) and at < slots.size))
+    and every position: List<Size> {
+      value_on(formula, @axes(), position)
+        == if have_values(slots, position) { @output.at(slots, position) } else { none }
+    }
+}
+
+internal spec fn Input.at(self, slots: [Slot<N>], position: [Size]) -> Rational? {
+  match self {
+    :constant(number) => exact(number)
+    :slot(at) => (try slots.get(at)).at(position)
+  }
+}
+
+// Whether the innermost level has at most one chain of sums, of at most this degree, and no more.
+internal spec fn Plan.has_only_sums(self, degree: Int) -> Bool {
+  @levels.last() is some(level)
+    and degree >= 0
+    and level.operations.is_empty()
+    and level.recurrences.size <= 1
+    and every chain in level.recurrences {
+      chain.operator == :add and chain.starts.size - 1 <= degree
+    }
+}
+
+// The stepper's claims are about polynomials over big integers on one axis, in these terms.
 
 pub spec fn is_integer_polynomial<N: Arithmetic>(formula: Formula<N>, axes: [Axis<N>]) -> Bool {
   N.is_integer and axes.size == 1 and formula.is_polynomial_in(axes[0].name)

@@ -2,7 +2,7 @@ import ./fraction { Fraction }
 import ./helpers { Exact, counting, f, two_to, whole, x, y }
 
 fn lines_of(formula: Exact, names: [Str]) -> List<Text> {
-  "{plan_for(formula, counting(names))}".lines().map(line => Text(line))
+  "{plan_for(formula, counting(names)).0}".lines().map(line => Text(line))
 }
 
 test "a variable is a chain, and constants are worked out at once" {
@@ -62,7 +62,7 @@ test "an exponential on a nested grid gets its ratio from the outer axis" {
 
 test "a polynomial times an exponential is two chains and a multiplication" {
   expect lines_of(x().times(two_to(x())), ["x"]).size == 4
-  expect plan_for(x().times(two_to(x())), counting(["x"])).cost_along(0)
+  expect plan_for(x().times(two_to(x())), counting(["x"])).0.cost_along(0)
     == Cost { additions: 1, multiplications: 2 }
 }
 
@@ -75,11 +75,11 @@ test "dividing by a constant or an exponential needs no division at a step" {
   expect lines_of(x().to_the(2).over(whole(4)), ["x"])
     == [`x: v0 = {0, +, 1/4, +, 1/2}`, "value: v0"]
   expect lines_of(whole(3).over(two_to(x())), ["x"]) == [`x: v0 = {3, *, 1/2}`, "value: v0"]
-  expect plan_for(x().over(two_to(x())), counting(["x"])).direct_parts().is_empty()
+  expect plan_for(x().over(two_to(x())), counting(["x"])).0.direct_parts().is_empty()
 }
 
 test "a divisor that's the same along a row is inverted once for the row" {
-  plan = plan_for(x().to_the(2).over(y()).plus(x()), counting(["y", "x"]))
+  plan = plan_for(x().to_the(2).over(y()).plus(x()), counting(["y", "x"])).0
   expect plan.cost_along(1) == Cost { additions: 2 }
   expect plan.direct_parts() == [DirectPart { formula: whole(1).over(y()), axis: 0 }]
 }
@@ -87,7 +87,7 @@ test "a divisor that's the same along a row is inverted once for the row" {
 test "chains are merged across a part that's evaluated directly" {
   sum = x().to_the(2).plus(f(x())).plus(x()).plus(whole(1))
   expect lines_of(sum, ["x"])[1] == `x: v3 = {1, +, 2, +, 2}`
-  expect plan_for(sum, counting(["x"])).cost_along(0)
+  expect plan_for(sum, counting(["x"])).0.cost_along(0)
     == Cost { additions: 4, direct_evaluations: 1 }
 
   product = two_to(x()).times(f(x())).over(two_to(x()))

@@ -59,7 +59,7 @@ pub fn Stepper.new(formula: Formula<N>, axes: [Axis<N>]) -> Stepper<N>
   }
 
   check_axes(axes)
-  plan = plan_for(formula, axes)
+  (plan, _) = plan_for(formula, axes)
   running_values = List.filled(plan.slot_count, N.from_int(0))
   position = List.filled(axes.size, Size(0))
   pair = Pair.for_level(plan.levels[axes.size - 1])

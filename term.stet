@@ -883,33 +883,3 @@ pub spec fn Term.is_polynomial(self, axis: Int) -> Bool {
 pub spec fn Term.degree(self, axis: Int) -> Int {
   if self is :chain(chain) and chain.axis == axis { chain.links.size - 1 } else { 0 }
 }
-
-// The claims about a plan's layout are about polynomials over big integers, in these terms.
-
-pub spec fn Term.number(self) -> Int {
-  if self is :constant(number) { number.integer() } else { 0 }
-}
-
-pub spec fn are_constants<N: Arithmetic>(terms: [Term<N>]) -> Bool {
-  N.is_integer and every term in terms { term is :constant(_) }
-}
-
-pub spec fn numbers_in<N: Arithmetic>(terms: [Term<N>]) -> [Int] {
-  terms.map(term => term.number())
-}
-
-// Whether the term is an integer, or a chain of sums of integers along the first axis.
-pub spec fn Term.is_plain(self) -> Bool {
-  match self {
-    :constant(_) => N.is_integer
-    :chain(chain) => chain.axis == 0
-      and chain.operator == :add
-      and chain.links.size > 0
-      and are_constants(chain.links)
-    :computed(_) => false
-  }
-}
-
-pub spec fn Term.numbers(self) -> [Int] {
-  if self is :chain(chain) { numbers_in(chain.links) } else { [@number()] }
-}
