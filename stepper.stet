@@ -1,13 +1,15 @@
 // Runs a plan over its grid.
 
-import ./arithmetic { Arithmetic }
+import ./arithmetic { Arithmetic, exact, exacts, is_exact }
 import ./chain { integers, is_moved }
 import ./formula { Formula, UnknownVariable }
 import ./grid { Axis, BadGrid, check_axes }
 import ./plan { Cost, DirectPart, Level, Plan, is_integer_polynomial, plan_for }
 import ./scaled { ScaledChain }
 import ./shortcut { Pair, Shape, shape_of }
+import ./proofs/levels { Place, chain_is_moved, inputs_are_read, start_is_read }
 import ./proofs/polynomial { link_after }
+import ./proofs/slots { Slot }
 
 // A formula's value at one point of a grid, and the running values that lead to the next.
 pub type Stepper<N: Arithmetic> {
@@ -27,6 +29,8 @@ pub type Stepper<N: Arithmetic> {
   // The slot that has the formula's value. It's `no_slot` for a constant, and during a halt, so one
   // test of its bounds covers those too.
   value_slot: Size = no_slot,
+  // What each slot stands for.
+  meanings: ProofOnly<List<Slot<N>>>,
 } where position.size > 0
 
 const no_slot = Size.largest()
@@ -59,12 +63,22 @@ pub fn Stepper.new(formula: Formula<N>, axes: [Axis<N>]) -> Stepper<N>
   }
 
   check_axes(axes)
-  (plan, _) = plan_for(formula, axes)
+  (plan, meanings) = plan_for(formula, axes)
   running_values = List.filled(plan.slot_count, N.from_int(0))
   position = List.filled(axes.size, Size(0))
   pair = Pair.for_level(plan.levels[axes.size - 1])
   shape = shape_of(plan, pair)
-  var stepper = Stepper { plan, position, running_values, formula, halt: none, shape, pair }
+  var stepper = Stepper {
+    plan,
+    position,
+    running_values,
+    formula,
+    halt: none,
+    shape,
+    pair,
+    meanings,
+  }
+
   stepper.resume()
   stepper.enter(0)
   stepper
@@ -161,7 +175,7 @@ fn Stepper.follow_plan(edit self, axis: Size) {
     @resume()
   }
 
-  step_chains(@plan.levels[axis], edit @running_values)
+  step_chains(@plan.levels[axis], edit @running_values, proof_only(@place(axis)))
   if @finish_level(axis) and axis + 1 < @position.size { @enter(axis + 1) }
 }
 
@@ -185,13 +199,14 @@ fn Stepper.enter(edit self, first: Size) {
 
   if edit @pair is some(pair) { pair.enter(@position) }
   for axis in first..@position.size {
-    load_chains(@plan.levels[axis], edit @running_values)
+    place: ProofOnly<Place<N>> = proof_only(@place(axis))
+    load_chains(@plan.levels[axis], edit @running_values, place)
     if N.is_fraction and axis == @position.size - 1 and @shape == :sums and @enter_scaled() {
       return
     }
 
     if @position[axis] > 0 and is_in_range(@plan.levels[axis], @running_values) {
-      jump_chains(@plan.levels[axis], edit @running_values, @position[axis])
+      jump_chains(@plan.levels[axis], edit @running_values, @position[axis], place)
     }
 
     if not @finish_level(axis) { return }
@@ -216,7 +231,7 @@ inline fn Stepper.finish_level(edit self, axis: Size) -> Bool {
   level = @plan.levels[axis]
   if not is_in_range(level, @running_values) {
     @stop(axis, :out_of_range)
-  } else if not run_operations(level, edit @running_values) {
+  } else if not run_operations(level, edit @running_values, proof_only(@place(axis))) {
     @stop(axis, :no_value)
   } else {
     return true
@@ -244,53 +259,109 @@ fn Stepper.stop(edit self, first: Size, reason: HaltReason) {
   }
 }
 
-fn load_chains<N: Arithmetic>(level: Level<N>, edit slots: [N]) {
-  claim if is_only_chain(level, slots.size) {
-    is_moved(level.recurrences[0].numbers(), integers(slots), :add, 0)
+fn load_chains<N: Arithmetic>(level: Level<N>, edit slots: [N], place: ProofOnly<Place<N>>) {
+  spec is_covered = place.is_ready(level, old slots)
+  claim if is_covered {
+    place.is_set_outside(slots) and place.has_links_after(slots, 0)
   }
 
-  for recurrence in level.recurrences {
+  for index, recurrence in level.recurrences {
+    invariant if is_covered {
+      place.is_set_outside(slots) and place.has_chains(slots, 0, index, 0)
+    }
+
     for at, start in recurrence.starts {
-      invariant if is_only_chain(level, slots.size) {
-        every i in 0..at { slots[i].integer() == recurrence.starts[i].number() }
+      invariant if is_covered {
+        place.is_set_outside(slots) and place.has_chains(slots, 0, index, 0)
       }
 
+      invariant if is_covered {
+        every done in recurrence.first_slot..recurrence.first_slot + at {
+          done < slots.size and place.slots[done].after(place.position, 0) == exact(slots[done])
+        }
+      }
+
+      proof if is_covered { start_is_read(level, place, index, slots) }
       slots[recurrence.first_slot + at] = start.read_from(slots)
     }
   }
 }
 
-fn step_chains<N: Arithmetic>(level: Level<N>, edit slots: [N]) {
-  spec is_simple = is_only_chain(level, slots.size)
-  tested claim if is_simple { is_moved(integers(old slots), integers(slots), :add, 1) }
+fn step_chains<N: Arithmetic>(level: Level<N>, edit slots: [N], place: ProofOnly<Place<N>>) {
+  spec from = place.steps() - 1
+  spec is_covered =
+    place.is_ready(level, old slots) and from >= 0 and place.has_links_after(old slots, from)
+  claim if is_covered {
+    place.is_set_outside(slots) and place.has_links_after(slots, from + 1)
+  }
 
-  for recurrence in level.recurrences {
+  for index, recurrence in level.recurrences {
+    invariant if is_covered { place.is_part_moved(level, slots, index, from, from + 1) }
+
+    spec before = slots
     edit links = slots[recurrence.first_slot..recurrence.end_slot()]
     match recurrence.operator {
       :add => chain.step_sums(edit links)
       :multiply => _ = chain.step_products(edit links)
     }
+
+    proof if is_covered { chain_is_moved(level, place, index, before, slots, from, 1) }
   }
 }
 
-fn jump_chains<N: Arithmetic>(level: Level<N>, edit slots: [N], steps: Size) {
-  spec is_simple = is_only_chain(level, slots.size)
-  tested claim if is_simple { is_moved(integers(old slots), integers(slots), :add, steps) }
+fn jump_chains<N: Arithmetic>(
+  level: Level<N>,
+  edit slots: [N],
+  steps: Size,
+  place: ProofOnly<Place<N>>,
+) {
+  spec is_covered = place.is_ready(level, old slots) and place.has_links_after(old slots, 0)
+  claim if is_covered {
+    place.is_set_outside(slots) and place.has_links_after(slots, steps)
+  }
 
-  for recurrence in level.recurrences {
+  for index, recurrence in level.recurrences {
+    invariant if is_covered { place.is_part_moved(level, slots, index, 0, steps) }
+
+    spec before = slots
     chain.jump(edit slots[recurrence.first_slot..recurrence.end_slot()], recurrence.operator, steps)
+    proof if is_covered { chain_is_moved(level, place, index, before, slots, 0, steps) }
   }
 }
 
 fn is_in_range<N: Arithmetic>(level: Level<N>, slots: [N]) -> Bool {
+  claim result or not is_exact<N>()
+
   level.recurrences.all(recurrence => {
     recurrence.operator == :add
       or not slots[recurrence.first_slot..recurrence.end_slot()].any(link => link.is_out_of_range())
   })
 }
 
-fn run_operations<N: Arithmetic>(level: Level<N>, edit slots: [N]) -> Bool {
-  for operation in level.operations {
+// Returns false at the first operation that has no value.
+fn run_operations<N: Arithmetic>(
+  level: Level<N>,
+  edit slots: [N],
+  place: ProofOnly<Place<N>>,
+) -> Bool {
+  spec is_covered =
+    place.is_ready(level, old slots) and place.has_links_after(old slots, place.steps())
+  claim if is_covered {
+    place.is_set_outside(slots) and place.has_links_after(slots, place.steps())
+  }
+
+  claim if is_covered {
+    if result { place.inside().is_set_outside(slots) } else { place.has_gap() }
+  }
+
+  for index, operation in level.operations {
+    invariant if is_covered {
+      place.is_set_outside(slots) and place.has_links_after(slots, place.steps())
+    }
+
+    invariant if is_covered { place.has_results(slots, index) }
+
+    proof if is_covered { inputs_are_read(level, place, index, slots) }
     inputs = operation.inputs
     slots[operation.slot] = match operation.action {
       :join(operator) => operator.apply(inputs[0].read_from(slots), inputs[1].read_from(slots))
@@ -308,6 +379,10 @@ fn run_operations<N: Arithmetic>(level: Level<N>, edit slots: [N]) -> Bool {
 
 // The claims above are about polynomials over big integers on one axis, in these terms.
 
+spec fn Stepper.place(self, axis: Int) -> Place<N> {
+  Place<N> { slots: @meanings, axis, position: @position }
+}
+
 pub spec fn Stepper.has_one_chain(self) -> Bool {
   @plan.is_one_chain()
     and @position.size == 1
@@ -323,13 +398,4 @@ pub spec fn Stepper.is_on_course(self) -> Bool {
   @has_one_chain()
     and (@running_values.is_empty()
       or is_moved(@plan.numbers(), integers(@running_values), :add, @position[0]))
-}
-
-spec fn is_only_chain<N: Arithmetic>(level: Level<N>, slot_count: Int) -> Bool {
-  N.is_integer
-    and level.recurrences is [only]
-    and only.first_slot == 0
-    and only.operator == :add
-    and only.has_constant_starts()
-    and only.starts.size == slot_count
 }

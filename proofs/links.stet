@@ -76,6 +76,25 @@ pub proof fn one_more_step(
   }
 }
 
+// Moving a chain that has moved already adds to its steps.
+pub proof fn moves_add(
+  start: [Rational],
+  moved: [Rational],
+  operator: Operator,
+  at: Int,
+  first: Int,
+  more: Int,
+) {
+  require is_moved(start, moved, operator, first), at >= 0, first >= 0, more >= 0
+  decreases more
+  claim link_after(moved, operator, at, more) == link_after(start, operator, at, first + more)
+
+  if more > 0 {
+    moves_add(start, moved, operator, at, first, more - 1)
+    moves_add(start, moved, operator, at + 1, first, more - 1)
+  }
+}
+
 pub proof fn associates(operator: Operator, a: Rational, b: Rational, c: Rational) {
   claim applied(operator, applied(operator, a, b), c)
     == applied(operator, a, applied(operator, b, c))
