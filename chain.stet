@@ -26,35 +26,6 @@ pub fn Operator.apply<N: Arithmetic>(self, a: N, b: N) -> N {
   }
 }
 
-pub spec fn Operator.exact(self, a: Int, b: Int) -> Int {
-  if self == :add { a + b } else { a * b }
-}
-
-// The value that a chain with these links has after some steps.
-pub spec fn value_after(links: [Int], operator: Operator, steps: Int) -> Int {
-  decreases steps
-
-  if links.size == 0 {
-    return if operator == :add { 0 } else { 1 }
-  }
-
-  if steps <= 0 { return links[0] }
-  operator.exact(
-    value_after(links, operator, steps - 1),
-    value_after(links[1..], operator, steps - 1),
-  )
-}
-
-// Whether `after` has the links that `before` has after some steps.
-pub spec fn is_moved(before: [Int], after: [Int], operator: Operator, steps: Int) -> Bool {
-  after.size == before.size
-    and every at in 0..after.size { after[at] == value_after(before[at..], operator, steps) }
-}
-
-pub spec fn integers<N: Arithmetic>(numbers: [N]) -> [Int] {
-  numbers.map(number => number.integer())
-}
-
 // Takes one step, with one operation for each link but the last.
 pub fn step<N: Arithmetic>(edit links: [N], operator: Operator) {
   claim if is_exact<N>() { laws.is_moved(exacts(old links), exacts(links), operator, 1) }

@@ -25,6 +25,13 @@ pub spec fn steps_along(position: [Size], axis: Int) -> Int {
   position.get(axis) else 0
 }
 
+// Where a step along an axis leads, as in nested loops.
+pub spec fn next_position(position: [Int], axis: Int) -> [Int] {
+  range_list(0, position.size).map(at => {
+    if at < axis { position[at] } else if at == axis { position[at] + 1 } else { 0 }
+  })
+}
+
 // Whether two positions are the same along the axes outside this one.
 pub spec fn agree_before(here: [Size], there: [Size], axis: Int) -> Bool {
   every outer in 0..axis { steps_along(here, outer) == steps_along(there, outer) }
@@ -57,7 +64,15 @@ BadGrid is Shown {
   }
 }
 
+pub spec fn is_grid<N: Arithmetic>(axes: [Axis<N>]) -> Bool {
+  axes.size > 0 and every inner in 0..axes.size {
+    every outer in 0..inner { axes[outer].name != axes[inner].name }
+  }
+}
+
 pub fn check_axes<N: Arithmetic>(axes: [Axis<N>]) fails BadGrid {
+  claim succeeds == is_grid(axes)
+
   if axes.is_empty() { fail :no_axes }
   var names = Set<Text>()
   for axis in axes {

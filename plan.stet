@@ -7,7 +7,6 @@ import ./chain { Operator }
 import ./formula { Formula, UnknownVariable }
 import ./grid { Axis, names_of, steps_along, value_on }
 import ./proofs/algebra as chains
-import ./proofs/polynomial { link_after }
 import ./proofs/slots {
   Slot, begins_with, fits_level, fits_levels, have_values, more_slots, runs_chain, runs_work,
   stand_for, stands_for, stays_local,
@@ -446,50 +445,4 @@ internal spec fn Plan.has_only_sums(self, degree: Int) -> Bool {
     and every chain in level.recurrences {
       chain.operator == :add and chain.starts.size - 1 <= degree
     }
-}
-
-// The stepper's claims are about polynomials over big integers on one axis, in these terms.
-
-pub spec fn is_integer_polynomial<N: Arithmetic>(formula: Formula<N>, axes: [Axis<N>]) -> Bool {
-  N.is_integer and axes.size == 1 and formula.is_polynomial_in(axes[0].name)
-}
-
-// Whether the plan is one chain that has the polynomial's values, and no more links than it needs.
-pub spec fn Plan.runs_polynomial(self, formula: Formula<N>, axis: Axis<N>) -> Bool {
-  @is_one_chain() and @numbers().size - 1 <= formula.degree() and every n: Size {
-    link_after(@numbers(), 0, n) == formula.exact_at(axis.exact_at(n))
-  }
-}
-
-// Whether the plan is just an integer, or one chain of sums that starts from integers.
-pub spec fn Plan.is_one_chain(self) -> Bool {
-  N.is_integer and @levels.size == 1 and @levels[0].operations.is_empty() and match @output {
-    :constant(_) => @levels[0].recurrences.is_empty() and @slot_count == 0
-    :slot(slot) => slot == 0
-      and @levels[0].recurrences is [only]
-      and only.first_slot == 0
-      and only.operator == :add
-      and only.has_constant_starts()
-      and only.starts.size == @slot_count
-      and @slot_count > 0
-  }
-}
-
-// The links that such a plan starts with.
-pub spec fn Plan.numbers(self) -> [Int] {
-  if @levels is [level] and level.recurrences is [only] {
-    only.numbers()
-  } else {
-    [@output.number()]
-  }
-}
-
-pub spec fn Recurrence.has_constant_starts(self) -> Bool {
-  every start in @starts { start is :constant(_) }
-}
-
-pub spec fn Recurrence.numbers(self) -> [Int] { @starts.map(start => start.number()) }
-
-pub spec fn Input.number(self) -> Int {
-  if self is :constant(number) { number.integer() } else { 0 }
 }

@@ -36,7 +36,21 @@ data Call<N: Arithmetic> {
 // Columns beyond these aren't remembered, so a stepper's memory doesn't grow with a long row.
 const max_remembered_columns = 1 << 16
 
+// Whether a plan's innermost level has this shape, which isn't one that only floats have.
+pub spec fn has_shape<N: Arithmetic>(plan: Plan<N>, shape: Shape) -> Bool {
+  shape == :other
+    or (plan.levels.last() is some(level)
+      and level.operations.is_empty()
+      and level.recurrences is [only]
+      and plan.output is :slot(slot)
+      and slot == only.first_slot
+      and slot + only.starts.size == plan.slot_count
+      and shape == if only.operator == :add { :sums } else { :products })
+}
+
 pub fn shape_of<N: Arithmetic>(plan: Plan<N>, pair: Pair<N>?) -> Shape {
+  claim if pair is none { has_shape(plan, result) }
+
   level = plan.levels[plan.levels.size - 1]
   if level.operations.is_empty()
       and level.recurrences is [only]
@@ -49,6 +63,8 @@ pub fn shape_of<N: Arithmetic>(plan: Plan<N>, pair: Pair<N>?) -> Shape {
 }
 
 pub fn Pair.for_level(level: Level<N>) -> Pair<N>? {
+  claim N.is_float or result is none
+
   if not N.is_float { return none }
   last = try level.operations.last()
   operation: Binary = match last.action {

@@ -1,15 +1,18 @@
 // Runs a plan over its grid.
 
-import ./arithmetic { Arithmetic, exact, exacts, is_exact }
-import ./chain { integers, is_moved }
+part proofs/stepper
+
+import ./arithmetic { Arithmetic, exact, exact_or_none, exacts, is_exact }
+import ./chain
 import ./formula { Formula, UnknownVariable }
-import ./grid { Axis, BadGrid, check_axes }
-import ./plan { Cost, DirectPart, Level, Plan, is_integer_polynomial, plan_for }
+import ./grid { Axis, BadGrid, check_axes, is_grid, names_of, next_position, value_on }
+import ./plan { Cost, DirectPart, Level, Plan, plan_for }
+import ./proofs/levels { Place, chain_is_moved, inputs_are_read, same_beside, start_is_read }
+import ./proofs/links { is_moved }
+import ./proofs/slots { Slot, fits_level }
+import ./rational { Rational, integer }
 import ./scaled { ScaledChain }
-import ./shortcut { Pair, Shape, shape_of }
-import ./proofs/levels { Place, chain_is_moved, inputs_are_read, start_is_read }
-import ./proofs/polynomial { link_after }
-import ./proofs/slots { Slot }
+import ./shortcut { Pair, Shape, has_shape, shape_of }
 
 // A formula's value at one point of a grid, and the running values that lead to the next.
 pub type Stepper<N: Arithmetic> {
@@ -32,6 +35,10 @@ pub type Stepper<N: Arithmetic> {
   // What each slot stands for.
   meanings: ProofOnly<List<Slot<N>>>,
 } where position.size > 0
+  // No call loses the formula's value, including any that's added later.
+  claim every pub method {
+    if (old self).is_on_course() { @is_on_course() and @is_set_up_like(old self) }
+  }
 
 const no_slot = Size.largest()
 
@@ -55,11 +62,18 @@ pub Stepper<N: Arithmetic> is Equal {
 // Returns a stepper at the first point of a grid, whose axes are listed from the outermost.
 pub fn Stepper.new(formula: Formula<N>, axes: [Axis<N>]) -> Stepper<N>
     fails BadGrid | UnknownVariable {
-  tested claim if is_integer_polynomial(formula, axes) {
+  spec names = names_of(axes)
+  spec inner = axes.size - 1
+  spec is_covered = is_exact<N>() and is_grid(axes) and formula.is_arithmetic_in(names)
+  claim if is_covered {
     succeeds
       and result.is_on_course()
-      and result.position[0] == 0
-      and result.plan.runs_polynomial(formula, axes[0])
+      and result.is_for(formula, axes)
+      and result.position == axes.map(_ => 0)
+  }
+
+  claim if is_covered and succeeds and formula.is_polynomial_over(names[..inner]) {
+    result.plan.has_only_sums(formula.degree_in(names[inner]))
   }
 
   check_axes(axes)
@@ -87,10 +101,9 @@ pub fn Stepper.new(formula: Formula<N>, axes: [Axis<N>]) -> Stepper<N>
 // Returns the formula's value at this point, or none if it has none here.
 pub inline fn Stepper.value(self) -> N? {
   claim if @is_on_course() {
-    result is some(number) and number.integer() == link_after(@plan.numbers(), 0, @position[0])
+    exact_or_none(result) == value_on(@formula, @plan.axes(), @position)
   }
 
-  proof polynomial.one_link_stays(@plan.output.number())
   if @value_slot < @running_values.size { return @running_values[@value_slot] }
   @value_in_no_slot()
 }
@@ -107,6 +120,8 @@ fn Stepper.value_in_no_slot(self) -> N? {
 // or jump that brings it back, `value` evaluates the whole formula directly, which `cost` leaves
 // out.
 pub fn Stepper.is_out_of_range(self) -> Bool {
+  claim not (@is_on_course() and result)
+
   @halt is some(halt) and halt.reason == :out_of_range
 }
 
@@ -118,6 +133,9 @@ fn Stepper.evaluate_directly(self) -> N? {
 // Returns the value that an axis's variable has at this point.
 pub fn Stepper.coordinate(self, axis: Size) -> N {
   require axis < @position.size
+  claim if @is_on_course() {
+    exact(result) == @plan.axes()[axis].value_at(@position[axis])
+  }
 
   @plan.levels[axis].axis.at(@position[axis])
 }
@@ -138,16 +156,21 @@ pub fn Stepper.direct_parts(self) -> List<DirectPart<N>> { @plan.direct_parts() 
 
 // Takes a step along the innermost axis.
 pub inline fn Stepper.step(edit self) {
+  claim @position == next_position(old @position, old @position.size - 1)
+
   axis = @position.size - 1
   if @next_shape == :sums {
     @position[axis] += 1
     chain.step_sums(edit @running_values[@value_slot..])
+    proof took_shortcut(old self, self)
   } else if N.is_fraction and @next_shape == :scaled {
     @position[axis] += 1
     if not @scaled.step(edit @running_values[@value_slot..]) { @next_shape = :sums }
+    proof took_shortcut(old self, self)
   } else if @next_shape == :products {
     @position[axis] += 1
     if not chain.step_products(edit @running_values[@value_slot..]) { @stop(axis, :out_of_range) }
+    proof took_shortcut(old self, self)
   } else if N.is_float and @next_shape == :pair and edit @pair is some(pair) {
     @position[axis] += 1
     if pair.step(@position[axis], edit @running_values) is some(reason) { @stop(axis, reason) }
@@ -159,17 +182,21 @@ pub inline fn Stepper.step(edit self) {
 // Takes a step along an axis, and goes back to the start of the axes inside it, as nested loops do.
 pub fn Stepper.step_along(edit self, axis: Size) {
   require axis < @position.size
-  tested claim if (old self).is_on_course() {
-    @is_on_course() and @position[0] == (old @position)[0] + 1 and identical(@plan, old @plan)
-  }
+  claim @position == next_position(old @position, axis)
 
   if axis == @position.size - 1 and @next_shape != :other { @step() } else { @follow_plan(axis) }
 }
 
 // Takes a step along an axis with no shortcut.
 fn Stepper.follow_plan(edit self, axis: Size) {
+  spec is_covered =
+    (old self).is_on_course() and (axis < (old self).inner() or old @next_shape == :other)
+  claim @position == next_position(old @position, axis) and @is_set_up_like(old self)
+  claim if is_covered { @is_on_course() }
+
   @position[axis] += 1
   @position[axis + 1..].fill(0)
+  proof if is_covered { keeps_outer_levels(old self, @position, axis) }
   if @halt is some(halt) {
     if halt.axis < axis or (halt.axis == axis and halt.reason == :out_of_range) { return }
     @resume()
@@ -183,9 +210,7 @@ fn Stepper.follow_plan(edit self, axis: Size) {
 // numbers, that leaves the stepper equal to one that stepped there.
 pub fn Stepper.jump_to(edit self, position: [Size]) {
   require position.size == @position.size
-  tested claim if (old self).is_on_course() {
-    @is_on_course() and @position == position and identical(@plan, old @plan)
-  }
+  claim @position == position
 
   @position = position
   @resume()
@@ -194,11 +219,19 @@ pub fn Stepper.jump_to(edit self, position: [Size]) {
 
 // Sets up the levels from this one inward, each at its position.
 fn Stepper.enter(edit self, first: Size) {
-  claim @position == old @position and identical(@plan, old @plan)
-  tested claim if first == 0 and (old self).has_one_chain() { @is_on_course() }
+  spec is_covered = (old self).is_sound()
+    and (old self).is_running()
+    and first < old @position.size
+    and (old self).is_set_outside(first)
+  claim @position == old @position and @is_set_up_like(old self)
+  claim if is_covered { @is_on_course() }
 
   if edit @pair is some(pair) { pair.enter(@position) }
   for axis in first..@position.size {
+    invariant @position == old @position and @is_set_up_like(old self)
+    invariant if is_covered { @is_running() and @is_set_outside(axis) }
+    invariant if is_covered and axis == @position.size { @next_shape == @shape }
+
     place: ProofOnly<Place<N>> = proof_only(@place(axis))
     load_chains(@plan.levels[axis], edit @running_values, place)
     if N.is_fraction and axis == @position.size - 1 and @shape == :sums and @enter_scaled() {
@@ -216,17 +249,36 @@ fn Stepper.enter(edit self, first: Size) {
 // Moves the row's chain from its start to its position. Returns false, and leaves it at its start,
 // if that can't be done in machine words.
 fn Stepper.enter_scaled(edit self) -> Bool {
+  spec is_covered = (old self).is_sound()
+    and (old self).is_running()
+    and N.is_fraction
+    and old @shape == :sums
+    and (old self).has_chains_at((old self).inner(), 0)
+  claim @position == old @position and @is_set_up_like(old self)
+  claim if is_covered and result { @is_on_course() }
+  claim if is_covered and not result {
+    @is_running() and @next_shape == :sums and identical(@running_values, old @running_values)
+  }
+
   edit links = @running_values[@value_slot..]
   steps = @position[@position.size - 1]
   does_fit = @scaled.load(links) and (steps == 0 or @scaled.jump(edit links, steps))
   @next_shape = if does_fit { :scaled } else { :sums }
+  proof if is_covered and does_fit { row_is_moved(old self, self, steps) }
   does_fit
 }
 
 // Runs a level's operations once its chains are in place. Returns false if the level halts.
 inline fn Stepper.finish_level(edit self, axis: Size) -> Bool {
-  claim @position == old @position and identical(@plan, old @plan)
-  claim if axis == 0 and (old self).has_one_chain() { result and identical(self, old self) }
+  spec is_covered = (old self).is_sound()
+    and (old self).is_running()
+    and axis < old @position.size
+    and (old self).has_chains_at(axis, (old @position)[axis])
+  claim @position == old @position and @is_set_up_like(old self)
+  claim if is_covered and not result { @is_on_course() }
+  claim if is_covered and result {
+    @is_running() and @next_shape == old @next_shape and @is_set_outside(axis + 1)
+  }
 
   level = @plan.levels[axis]
   if not is_in_range(level, @running_values) {
@@ -248,14 +300,66 @@ fn Stepper.resume(edit self) {
 // Halts at a level. It clears the slots that couldn't be worked out, which would otherwise show the
 // way here.
 fn Stepper.stop(edit self, first: Size, reason: HaltReason) {
+  spec is_covered = (old self).is_sound()
+  claim @position == old @position and @is_set_up_like(old self)
+  claim @halt == Halt { axis: first, reason } and @next_shape == :other and @value_slot == no_slot
+  claim if is_covered {
+    are_cleared(old @running_values, @running_values, @meanings, slot => is_cleared(slot, first))
+  }
+
   (@halt, @next_shape, @value_slot) = (Halt { axis: first, reason }, :other, no_slot)
   for axis in first..@position.size {
-    level = @plan.levels[axis]
-    for operation in level.operations { @running_values[operation.slot] = N.from_int(0) }
-    if axis == first { continue }
-    for recurrence in level.recurrences {
-      @running_values[recurrence.first_slot..recurrence.end_slot()].fill(N.from_int(0))
+    invariant if is_covered {
+      are_cleared(old @running_values, @running_values, @meanings, slot => {
+        is_cleared(slot, first) and slot.axis() < axis
+      })
     }
+
+    place: ProofOnly<Place<N>> = proof_only(@place(axis))
+    clear_results(@plan.levels[axis], edit @running_values, place)
+    if axis > first {
+      clear_chains(@plan.levels[axis], edit @running_values, place)
+    }
+  }
+}
+
+fn clear_results<N: Arithmetic>(level: Level<N>, edit slots: [N], place: ProofOnly<Place<N>>) {
+  spec is_covered = place.fits(level, old slots)
+  claim if is_covered {
+    are_cleared(old slots, slots, place.slots, slot => place.has_work(slot))
+  }
+
+  for index, operation in level.operations {
+    invariant if is_covered {
+      are_cleared(
+        old slots,
+        slots,
+        place.slots,
+        slot => place.has_work(slot) and slot.index < index,
+      )
+    }
+
+    slots[operation.slot] = N.from_int(0)
+  }
+}
+
+fn clear_chains<N: Arithmetic>(level: Level<N>, edit slots: [N], place: ProofOnly<Place<N>>) {
+  spec is_covered = place.fits(level, old slots)
+  claim if is_covered {
+    are_cleared(old slots, slots, place.slots, slot => place.has_link(slot))
+  }
+
+  for index, recurrence in level.recurrences {
+    invariant if is_covered {
+      are_cleared(
+        old slots,
+        slots,
+        place.slots,
+        slot => place.has_link(slot) and slot.index < index,
+      )
+    }
+
+    slots[recurrence.first_slot..recurrence.end_slot()].fill(N.from_int(0))
   }
 }
 
@@ -377,25 +481,35 @@ fn run_operations<N: Arithmetic>(
   true
 }
 
-// The claims above are about polynomials over big integers on one axis, in these terms.
+// What a stepper's state means, for claims.
 
-spec fn Stepper.place(self, axis: Int) -> Place<N> {
-  Place<N> { slots: @meanings, axis, position: @position }
+// Whether each slot has what it stands for at the stepper's position. If some have no value there,
+// the stepper has halted at the outermost level that has one of them.
+internal spec fn Stepper.is_on_course(self) -> Bool {
+  @is_sound() and match @halt {
+    some(halt) => halt.reason == :no_value and @is_halted_at(halt.axis)
+    none => @is_running()
+      and @is_set_outside(@position.size)
+      and (@next_shape != :scaled or @scaled.has(@running_values[@value_slot..]))
+  }
 }
 
-pub spec fn Stepper.has_one_chain(self) -> Bool {
-  @plan.is_one_chain()
-    and @position.size == 1
-    and @running_values.size == @plan.slot_count
-    and @halt is none
-    and @next_shape == @shape
-    and @shape == (if @running_values.is_empty() { :other } else { :sums })
-    and @value_slot == (if @running_values.is_empty() { no_slot } else { 0 })
+internal spec fn Stepper.is_for(self, formula: Formula<N>, axes: [Axis<N>]) -> Bool {
+  identical(@formula, formula) and identical(@plan.axes(), axes)
 }
 
-// Whether the running values are the plan's chain, moved along to the stepper's position.
-pub spec fn Stepper.is_on_course(self) -> Bool {
-  @has_one_chain()
-    and (@running_values.is_empty()
-      or is_moved(@plan.numbers(), integers(@running_values), :add, @position[0]))
+// Whether two steppers have the same formula and plan.
+internal inline spec fn Stepper.is_set_up_like(self, other: Stepper<N>) -> Bool {
+  identical(@plan, other.plan)
+    and identical(@formula, other.formula)
+    and identical(@meanings, other.meanings)
+    and @shape == other.shape
+    and @running_values.size == other.running_values.size
+}
+
+// Whether two steppers are the same in all that a move changes and `==` compares.
+internal spec fn Stepper.has_state_of(self, other: Stepper<N>) -> Bool {
+  @position == other.position
+    and exacts(@running_values) == exacts(other.running_values)
+    and @halt == other.halt
 }

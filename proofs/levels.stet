@@ -28,11 +28,15 @@ pub spec fn Place.is_set_outside(self, numbers: [N]) -> Bool {
   }
 }
 
-pub inline spec fn Place.is_ready(self, level: Level<N>, numbers: [N]) -> Bool {
+pub inline spec fn Place.fits(self, level: Level<N>, numbers: [N]) -> Bool {
   is_exact<N>()
     and @position.size <= Size.max_items()
     and fits_level(level, @axis, @slots)
-    and @is_set_outside(numbers)
+    and numbers.size == @slots.size
+}
+
+pub inline spec fn Place.is_ready(self, level: Level<N>, numbers: [N]) -> Bool {
+  @fits(level, numbers) and @is_set_outside(numbers)
 }
 
 // Whether the chains from number `first` up to `end` have taken so many steps.
