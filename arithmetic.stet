@@ -13,15 +13,12 @@ import ./rational { Domain, Rational, integer }
 // the other members keep the laws in their comments. Only the first three have to be given.
 pub trait Arithmetic: Owned + Copy + Equal + Shown {
   from_int(n: Int) -> Self
-    claim if Self.is_integer { result.integer() == n }
     claim if is_exact<Self>() { exact(result) == integer(n) }
 
   plus(self, other: Self) -> Self
-    claim if Self.is_integer { result.integer() == @integer() + other.integer() }
     claim if is_exact<Self>() { exact(result) == exact(self).plus(exact(other)) }
 
   times(self, other: Self) -> Self
-    claim if Self.is_integer { result.integer() == @integer() * other.integer() }
     claim if is_exact<Self>() { exact(result) == exact(self).times(exact(other)) }
 
   // Returns the one number that gives this one when it's multiplied by `divisor`, or none if there
@@ -104,7 +101,6 @@ pub trait Arithmetic: Owned + Copy + Equal + Shown {
   const is_integer: Bool = false
 
   spec value_in_proofs(self) -> Rational { integer(0) }
-  spec integer(self) -> Int { 0 }
 }
 
 // Whether this is one of the two types that the proofs are about.
@@ -180,7 +176,6 @@ big.Integer is Arithmetic {
   is_integer = true
 
   spec fn value_in_proofs(self) -> Rational { integer(@value()) }
-  spec fn integer(self) -> Int { @value() }
   fn from_int(n: Int) -> big.Integer { big.Integer.from_int(n) }
   fn plus(self, other: big.Integer) -> big.Integer { @add(other) }
   fn times(self, other: big.Integer) -> big.Integer { @mul(other) }

@@ -232,39 +232,3 @@ internal spec fn Formula.degree_in(self, variable: [u8]) -> Int {
     :constant(_) | :exponential(_, _) | :call(_, _) => 0
   }
 }
-
-// Whether the formula is made of constants, this variable, sums, differences, products and powers.
-pub spec fn Formula.is_polynomial_in(self, variable: Str) -> Bool {
-  match self {
-    :constant(_) => true
-    :variable(name) => name == variable
-    :sum(a, b) | :difference(a, b) | :product(a, b) =>
-      a.is_polynomial_in(variable) and b.is_polynomial_in(variable)
-    :power(base, _) => base.is_polynomial_in(variable)
-    :quotient(_, _) | :exponential(_, _) | :call(_, _) => false
-  }
-}
-
-// A polynomial's degree as it's written, whether or not its highest terms cancel.
-pub spec fn Formula.degree(self) -> Int {
-  match self {
-    :variable(_) => 1
-    :sum(a, b) | :difference(a, b) => max(a.degree(), b.degree())
-    :product(a, b) => a.degree() + b.degree()
-    :power(base, exponent) => base.degree() * exponent
-    else => 0
-  }
-}
-
-// The value of a polynomial over the integers, where its variable is x.
-pub spec fn Formula.exact_at(self, x: Int) -> Int {
-  match self {
-    :constant(number) => number.integer()
-    :variable(_) => x
-    :sum(a, b) => a.exact_at(x) + b.exact_at(x)
-    :difference(a, b) => a.exact_at(x) - b.exact_at(x)
-    :product(a, b) => a.exact_at(x) * b.exact_at(x)
-    :power(base, exponent) => base.exact_at(x).power(exponent)
-    else => 0
-  }
-}

@@ -17,8 +17,6 @@ internal spec fn Axis.value_at(self, steps: Int) -> Rational {
   exact(@start).plus(exact(@step).times(integer(steps)))
 }
 
-pub spec fn Axis.exact_at(self, steps: Int) -> Int { @start.integer() + @step.integer() * steps }
-
 pub spec fn steps_along(position: [Size], axis: Int) -> Int {
   claim result >= 0
 

@@ -341,6 +341,11 @@ pub fn Plan.cost_along(self, axis: Size) -> Cost {
     }
   }
 
+  // Such a step takes one addition for each link but the last.
+  claim if axis == @levels.size - 1 and @has_only_sums(Size.largest()) {
+    result.additions == @levels[axis].recurrences.sum(chain => chain.starts.size - 1)
+  }
+
   var cost = Cost {}
   for recurrence in @levels[axis].recurrences {
     cost.count(recurrence.operator, recurrence.starts.size - 1)
