@@ -235,6 +235,9 @@ fn product_of_powers<N: Arithmetic>(links: [N], exponents: [Nat]) -> N {
       } else if exponents[at].has_bit(bit) {
         factor = factor.times(link)
       }
+
+      // A later link could bring it back into range, without the digits that it has lost.
+      if factor.is_out_of_range() { return factor }
     }
 
     proof one_more_bit(bases, whole, bit, links.size)

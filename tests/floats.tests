@@ -57,3 +57,17 @@ test "a ridge is found in rows that start too far from it for a float" {
     stepper.step_along(0)
   }
 }
+
+// Returns 10^(start + slope x + bend x^2).
+fn ten_to(start: Int, slope: Int, bend: Int = 0) -> Real {
+  line = Real.whole(start).plus(Real.whole(slope).times(x()))
+  line.plus(Real.whole(bend).times(x().to_the(2))).as_exponent_of(10.0)
+}
+
+fn counting() -> List<Axis<F64>> { [Axis { name: "x", start: 0.0, step: 1.0 }] }
+
+test "a jump keeps its digits when a product on the way nearly underflows" {
+  var stepper = Stepper(ten_to(-300, -110, 50), counting())
+  stepper.jump_to([3])
+  expect_row(edit stepper, 2, 1e-12, at => F64(10).pow(-300.0 - 110.0 * at + 50.0 * at * at))
+}

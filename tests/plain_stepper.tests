@@ -141,6 +141,7 @@ fn product_of_powers<N: Arithmetic>(links: [N], exponents: [Nat]) -> N {
     var factor = copy total
     for at, link in links {
       if exponents[at].has_bit(bit) { factor = factor.times(link) }
+      if factor.is_out_of_range() { return factor }
     }
 
     total = total.times(factor)
