@@ -49,6 +49,14 @@ fn Term.is_whole(self, n: Int) -> Bool {
   self is :constant(number) and number == N.from_int(n)
 }
 
+// Such a constant can't be a link of a chain of products. It may have lost digits, which a later
+// factor would hide by bringing it back into range. So what would make one is left unmerged.
+fn Term.is_out_of_range(self) -> Bool {
+  claim not (is_exact<N>() and result)
+
+  self is :constant(number) and number.is_out_of_range()
+}
+
 // Returns a chain, without the links at its end that would change nothing.
 pub fn Term.of_links(axis: Size, operator: Operator, take links: List<Term<N>>) -> Term<N> {
   require links.size > 0
@@ -182,6 +190,10 @@ pub fn Algebra.combine(edit self, operator: Operator, a: Term<N>, b: Term<N>) ->
   if a.has_links(axis, operator) and b.has_links(axis, operator) {
     (shorter, longer) = if a.size_along(axis) < b.size_along(axis) { (a, b) } else { (b, a) }
     links = @link_by_link(operator, axis, shorter, longer)
+    if operator == :multiply and links.any(link => link.is_out_of_range()) {
+      return @join(operator, a, b)
+    }
+
     proof if is_covered {
       as_chain(shorter, axis, operator)
       as_chain(longer, axis, operator)
@@ -213,6 +225,7 @@ pub fn Algebra.combine(edit self, operator: Operator, a: Term<N>, b: Term<N>) ->
   (a_chain, a_rest) = @split(a, axis, operator)
   (b_chain, b_rest) = @split(b, axis, operator)
   chains = @combine(operator, a_chain, b_chain)
+  if operator == :multiply and chains.is_out_of_range() { return @join(operator, a, b) }
   rest = @join(operator, a_rest, b_rest)
   prove every position: List<Size> {
     if is_covered {
@@ -564,7 +577,9 @@ fn quotient_chain<N: Arithmetic>(a: Term<N>, b: Term<N>) -> Term<N>? {
       every i in 0..at { divides(top[i], bottom[i], links[i]) }
     }
 
-    links.push(try quotient_chain(top[at], bottom[at]))
+    link = try quotient_chain(top[at], bottom[at])
+    if link.is_out_of_range() { return none }
+    links.push(link)
   }
 
   proof if is_exact<N>() {

@@ -71,3 +71,20 @@ test "a jump keeps its digits when a product on the way nearly underflows" {
   stepper.jump_to([3])
   expect_row(edit stepper, 2, 1e-12, at => F64(10).pow(-300.0 - 110.0 * at + 50.0 * at * at))
 }
+
+test "factors whose starts underflow or overflow together don't spoil the product" {
+  (start, slope) = each((-160, 20), (-200, 30), (200, -30))
+  formula = ten_to(start, slope).to_the(2).times(ten_to(-start, -slope))
+  var stepper = Stepper(formula, counting())
+  stepper.jump_to([3])
+  expect_row(edit stepper, 5, 1e-12, at => F64(10).pow(F64(start) + F64(slope) * at))
+}
+
+test "a quotient whose start underflows doesn't become 0 for good" {
+  rising = x().times(Real.whole(100)).as_exponent_of(2.0)
+  formula =
+    rising.times(:constant(1e-200)).over(:constant(1e200)).over(rising.times(:constant(1e-300)))
+  var stepper = Stepper(formula, counting())
+  stepper.jump_to([5])
+  expect_row(edit stepper, 3, 1e-12, _ => 1e-100)
+}

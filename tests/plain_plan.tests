@@ -65,6 +65,10 @@ fn Layout.input_for(edit self, term: Term<N>) -> Input<N> {
 fn Term.whole(n: Int) -> Term<N> { :constant(N.from_int(n)) }
 fn Term.is_whole(self, n: Int) -> Bool { self is :constant(number) and number == N.from_int(n) }
 
+fn is_out_of_range<N: Arithmetic>(term: Term<N>) -> Bool {
+  term is :constant(number) and number.is_out_of_range()
+}
+
 fn Term.of_links(axis: Size, operator: Operator, take links: List<Term<N>>) -> Term<N> {
   var kept = links
   while kept.size > 1 and kept[kept.size - 1].is_whole(operator.identity) { _ = kept.pop() }
@@ -139,6 +143,7 @@ fn Algebra.combine(edit self, operator: Operator, a: Term<N>, b: Term<N>) -> Ter
     var links = List<Term<N>>()
     for at, link in shorter { links.push(@combine(operator, link, longer[at])) }
     links.extend(longer[shorter.size..])
+    if operator == :multiply and links.any(is_out_of_range<N>) { return @join(operator, a, b) }
     return Term<N>.of_links(axis, operator, links)
   }
 
@@ -151,6 +156,7 @@ fn Algebra.combine(edit self, operator: Operator, a: Term<N>, b: Term<N>) -> Ter
   (a_chain, a_rest) = @split(a, axis, operator)
   (b_chain, b_rest) = @split(b, axis, operator)
   chains = @combine(operator, a_chain, b_chain)
+  if operator == :multiply and is_out_of_range(chains) { return @join(operator, a, b) }
   rest = @join(operator, a_rest, b_rest)
   @join(operator, chains, rest)
 }
@@ -213,6 +219,7 @@ fn quotient_chain<N: Arithmetic>(a: Term<N>, b: Term<N>) -> Term<N>? {
   top.grow_to(size, Term<N>.whole(1))
   bottom.grow_to(size, Term<N>.whole(1))
   for at in 0..size { links.push(try quotient_chain(top[at], bottom[at])) }
+  if links.any(is_out_of_range<N>) { return none }
   Term<N>.of_links(axis, :multiply, links)
 }
 
