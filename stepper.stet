@@ -46,8 +46,9 @@ const no_slot = Size.largest()
 data Halt { axis: Size, reason: HaltReason }
 
 // An operation that has no value is tried again at its level's next step. A running product that
-// has left a float's range can't come back, so it stays that way until it's loaded again.
-pub type HaltReason = no_value | out_of_range
+// has left a float's range can't come back, so it stays that way until it's loaded again. An
+// operation's product that has left it is tried again.
+pub type HaltReason = no_value | out_of_range | product_out_of_range
 
 pub Stepper<N: Arithmetic> is Equal {
   fn equals(self, other: Self) -> Bool {
@@ -112,17 +113,17 @@ fn Stepper.value_in_no_slot(self) -> N? {
   halt = @halt else return @plan.output.read_from(@running_values)
   match halt.reason {
     :no_value => none
-    :out_of_range => @evaluate_directly()
+    :out_of_range | :product_out_of_range => @evaluate_directly()
   }
 }
 
-// Returns true while a running product of floats has overflowed or underflowed. Until the next row
-// or jump that brings it back, `value` evaluates the whole formula directly, which `cost` leaves
-// out.
+// Returns true while a product of floats on the way to the value has overflowed or underflowed.
+// `value` then evaluates the whole formula directly, which `cost` leaves out. For a running
+// product, that lasts until the next row or jump that brings it back.
 pub fn Stepper.is_out_of_range(self) -> Bool {
   claim not (@is_on_course() and result)
 
-  @halt is some(halt) and halt.reason == :out_of_range
+  @halt is some(halt) and halt.reason != :no_value
 }
 
 fn Stepper.evaluate_directly(self) -> N? {
@@ -281,14 +282,14 @@ inline fn Stepper.finish_level(edit self, axis: Size) -> Bool {
   }
 
   level = @plan.levels[axis]
-  if not is_in_range(level, @running_values) {
-    @stop(axis, :out_of_range)
-  } else if not run_operations(level, edit @running_values, proof_only(@place(axis))) {
-    @stop(axis, :no_value)
+  reason = if is_in_range(level, @running_values) {
+    run_operations(level, edit @running_values, @value_slot, proof_only(@place(axis)))
+      else return true
   } else {
-    return true
+    HaltReason.out_of_range
   }
 
+  @stop(axis, reason)
   false
 }
 
@@ -442,12 +443,13 @@ fn is_in_range<N: Arithmetic>(level: Level<N>, slots: [N]) -> Bool {
   })
 }
 
-// Returns false at the first operation that has no value.
+// Returns why the level has to halt, if it does.
 fn run_operations<N: Arithmetic>(
   level: Level<N>,
   edit slots: [N],
+  value_slot: Size,
   place: ProofOnly<Place<N>>,
-) -> Bool {
+) -> HaltReason? {
   spec is_covered =
     place.is_ready(level, old slots) and place.has_links_after(old slots, place.steps())
   claim if is_covered {
@@ -455,7 +457,11 @@ fn run_operations<N: Arithmetic>(
   }
 
   claim if is_covered {
-    if result { place.inside().is_set_outside(slots) } else { place.has_gap() }
+    if result is none {
+      place.inside().is_set_outside(slots)
+    } else {
+      result == :no_value and place.has_gap()
+    }
   }
 
   for index, operation in level.operations {
@@ -468,17 +474,31 @@ fn run_operations<N: Arithmetic>(
     proof if is_covered { inputs_are_read(level, place, index, slots) }
     inputs = operation.inputs
     slots[operation.slot] = match operation.action {
-      :join(operator) => operator.apply(inputs[0].read_from(slots), inputs[1].read_from(slots))
+      :join(:add) => inputs[0].read_from(slots).plus(inputs[1].read_from(slots))
+      :join(:multiply) => {
+        (a, b) = (inputs[0].read_from(slots), inputs[1].read_from(slots))
+        product = a.times(b)
+        if has_left_range(a, b, product) and operation.slot != value_slot {
+          return :product_out_of_range
+        }
+
+        product
+      }
       :direct(:divide, _) =>
-        inputs[0].read_from(slots).divided_by(inputs[1].read_from(slots)) else return false
+        inputs[0].read_from(slots).divided_by(inputs[1].read_from(slots)) else return :no_value
       :direct(action, _) if inputs is [:slot(slot)] =>
-        action.apply(slots[slot..=slot]) else return false
+        action.apply(slots[slot..=slot]) else return :no_value
       :direct(action, _) =>
-        action.apply(inputs.map(input => input.read_from(slots))) else return false
+        action.apply(inputs.map(input => input.read_from(slots))) else return :no_value
     }
   }
 
-  true
+  none
+}
+
+// The algebra regroups factors, so this can happen where the formula as it's written is in range.
+inline fn has_left_range<N: Arithmetic>(a: N, b: N, product: N) -> Bool {
+  product.is_out_of_range() and not a.is_out_of_range() and not b.is_out_of_range()
 }
 
 // What a stepper's state means, for claims.

@@ -88,3 +88,14 @@ test "a quotient whose start underflows doesn't become 0 for good" {
   stepper.jump_to([5])
   expect_row(edit stepper, 3, 1e-12, _ => 1e-100)
 }
+
+fn itself(number: F64) -> F64? { number }
+
+test "factors that only overflow once they're regrouped are evaluated directly at that point" {
+  // The chains are gathered, which leaves the two calls to be multiplied by themselves.
+  ridge = ten_to(-100, 1).times(ten_to(160, -10).through("f", itself))
+  var stepper = Stepper(ridge.to_the(2), counting())
+  expect stepper.is_out_of_range()
+  expect_row(edit stepper, 3, 1e-12, at => F64(10).pow(120.0 - 18.0 * at))
+  expect not stepper.is_out_of_range()
+}

@@ -12,7 +12,8 @@ pub data PlainStepper<N: Arithmetic> {
   halt: Halt? = none,
 }
 
-pub data Halt { axis: Size, is_out_of_range: Bool }
+pub data Halt { axis: Size, reason: Reason }
+pub type Reason = no_value | chain_out_of_range | product_out_of_range
 
 pub fn PlainStepper.new(formula: Formula<N>, axes: [Axis<N>]) -> PlainStepper<N> {
   plan = plain_plan(formula, axes)
@@ -24,7 +25,7 @@ pub fn PlainStepper.new(formula: Formula<N>, axes: [Axis<N>]) -> PlainStepper<N>
 
 pub fn PlainStepper.value(self) -> N? {
   halt = @halt else return @plan.output.read_from(@slots)
-  if not halt.is_out_of_range { return none }
+  if halt.reason == :no_value { return none }
   @formula.evaluate(List.filled_by(@position.size, at => {
     (@plan.levels[at].axis.name[..], @plan.levels[at].axis.at(@position[at]))
   }))
@@ -33,7 +34,8 @@ pub fn PlainStepper.value(self) -> N? {
 pub fn PlainStepper.step_along(edit self, axis: Size) {
   @position[axis] += 1
   @position[axis + 1..].fill(0)
-  if @halt is some(halt) and (halt.axis < axis or (halt.axis == axis and halt.is_out_of_range)) {
+  if @halt is some(halt)
+      and (halt.axis < axis or halt == Halt { axis, reason: :chain_out_of_range }) {
     return
   }
 
@@ -73,9 +75,8 @@ fn PlainStepper.enter(edit self, first: Size) {
 }
 
 fn PlainStepper.finish_level(edit self, axis: Size) -> Bool {
-  is_in_range = @is_in_range(axis)
-  if is_in_range and @run_operations(axis) { return true }
-  @halt = Halt { axis, is_out_of_range: not is_in_range }
+  reason: Reason? = if @is_in_range(axis) { @run_operations(axis) } else { :chain_out_of_range }
+  @halt = Halt { axis, reason: reason else return true }
   for inner in axis..@position.size {
     for operation in @plan.levels[inner].operations { @slots[operation.slot] = N.from_int(0) }
     if inner == axis { continue }
@@ -94,16 +95,23 @@ fn PlainStepper.is_in_range(self, axis: Size) -> Bool {
   })
 }
 
-fn PlainStepper.run_operations(edit self, axis: Size) -> Bool {
+fn PlainStepper.run_operations(edit self, axis: Size) -> Reason? {
   for operation in @plan.levels[axis].operations {
     inputs: List<N> = operation.inputs.map(input => input.read_from(@slots))
     @slots[operation.slot] = match operation.action {
       :join(operator) => operator.apply(inputs[0], inputs[1])
-      :direct(action, _) => action.apply(inputs) else return false
+      :direct(action, _) => action.apply(inputs) else return :no_value
+    }
+
+    if operation.action == :join(:multiply)
+        and @plan.output != :slot(operation.slot)
+        and @slots[operation.slot].is_out_of_range()
+        and not inputs.any(input => input.is_out_of_range()) {
+      return :product_out_of_range
     }
   }
 
-  true
+  none
 }
 
 fn jump<N: Arithmetic>(edit links: [N], operator: Operator, steps: Size) {

@@ -24,7 +24,7 @@ fn same_bits(a: F64, b: F64) -> Bool { a.bits() == b.bits() }
 
 fn Twins.compare(self) {
   expect @fast.position == @plain.position
-  expect @fast.is_out_of_range() == (@plain.halt is some(halt) and halt.is_out_of_range)
+  expect @fast.is_out_of_range() == (@plain.halt is some(halt) and halt.reason != :no_value)
   expect @fast.running_values.size == @plain.slots.size
   for at, slot in @plain.slots { expect @is_same(@fast.running_values[at], slot) }
   match @plain.value() {
