@@ -242,6 +242,7 @@ fn product_of_powers<N: Arithmetic>(links: [N], exponents: [Nat]) -> N {
 
     proof one_more_bit(bases, whole, bit, links.size)
     total = total.times(factor)
+    if total.is_out_of_range() { return total }
   }
 
   prove shifted(whole, 0) == whole

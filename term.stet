@@ -49,12 +49,16 @@ fn Term.is_whole(self, n: Int) -> Bool {
   self is :constant(number) and number == N.from_int(n)
 }
 
-// Such a constant can't be a link of a chain of products. It may have lost digits, which a later
-// factor would hide by bringing it back into range. So what would make one is left unmerged.
+// Such a term can't be a link of a chain of products. It may have lost digits, which a later factor
+// would hide by bringing it back into range. So what would make one is left unmerged.
 fn Term.is_out_of_range(self) -> Bool {
   claim not (is_exact<N>() and result)
 
-  self is :constant(number) and number.is_out_of_range()
+  match self {
+    :constant(number) => number.is_out_of_range()
+    :chain(chain) => chain.links.any(link => not link.is_whole(0) and link.is_out_of_range())
+    :computed(_) => false
+  }
 }
 
 // Returns a chain, without the links at its end that would change nothing.

@@ -99,3 +99,19 @@ test "factors that only overflow once they're regrouped are evaluated directly a
   expect_row(edit stepper, 3, 1e-12, at => F64(10).pow(120.0 - 18.0 * at))
   expect not stepper.is_out_of_range()
 }
+
+test "a jump keeps its digits when the product so far nearly underflows" {
+  cubic = x().to_the(3).times(Real.whole(2)).plus(Real.whole(519))
+  var stepper =
+    Stepper(cubic.as_exponent_of(0.51).to_the(2), [Axis { name: "x", start: -8.0, step: 1.0 }])
+  stepper.jump_to([6])
+  expect_row(edit stepper, 2, 1e-12, at => F64(0.51).pow(1038.0 + 4.0 * at * at * at))
+}
+
+test "a row keeps its digits when it starts from a polynomial that nearly underflows" {
+  tiny = ten_to(-162, 10).times(y().plus(Real.whole(20)))
+  axes = ["y", "x"].map(name => Axis { name, start: 0.0, step: 1.0 })
+  var stepper = Stepper(tiny.to_the(2).times(:constant(1e160)), axes)
+  stepper.jump_to([10, 2])
+  expect_row(edit stepper, 3, 1e-12, at => 900.0 * F64(10).pow(20.0 * at - 164.0))
+}

@@ -66,7 +66,11 @@ fn Term.whole(n: Int) -> Term<N> { :constant(N.from_int(n)) }
 fn Term.is_whole(self, n: Int) -> Bool { self is :constant(number) and number == N.from_int(n) }
 
 fn is_out_of_range<N: Arithmetic>(term: Term<N>) -> Bool {
-  term is :constant(number) and number.is_out_of_range()
+  match term {
+    :constant(number) => number.is_out_of_range()
+    :chain(chain) => chain.links.any(link => not link.is_whole(0) and is_out_of_range(link))
+    :computed(_, _) => false
+  }
 }
 
 fn Term.of_links(axis: Size, operator: Operator, take links: List<Term<N>>) -> Term<N> {

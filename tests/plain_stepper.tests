@@ -153,6 +153,7 @@ fn product_of_powers<N: Arithmetic>(links: [N], exponents: [Nat]) -> N {
     }
 
     total = total.times(factor)
+    if total.is_out_of_range() { return total }
   }
 
   total
