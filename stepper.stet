@@ -498,7 +498,7 @@ fn run_operations<N: Arithmetic>(
 
 // The algebra regroups factors, so this can happen where the formula as it's written is in range.
 inline fn has_left_range<N: Arithmetic>(a: N, b: N, product: N) -> Bool {
-  product.is_out_of_range() and not a.is_out_of_range() and not b.is_out_of_range()
+  product.is_out_of_range() and a != N.from_int(0) and b != N.from_int(0)
 }
 
 // What a stepper's state means, for claims.

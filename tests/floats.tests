@@ -115,3 +115,12 @@ test "a row keeps its digits when it starts from a polynomial that nearly underf
   stepper.jump_to([10, 2])
   expect_row(edit stepper, 3, 1e-12, at => 900.0 * F64(10).pow(20.0 * at - 164.0))
 }
+
+test "a divisor whose inverse nearly underflows doesn't make a row 0" {
+  divisor = y().as_exponent_of(0.5).times(:constant(1.7e308))
+  formula =
+    y().as_exponent_of(2.0).times(:constant(1e-80)).times(ten_to(200, 1).through("f", itself))
+  axes = ["y", "x"].map(name => Axis { name, start: 0.0, step: 1.0 })
+  var stepper = Stepper(formula.over(divisor), axes)
+  expect_row(edit stepper, 3, 1e-12, at => F64(10).pow(120.0 + at) / 1.7e308)
+}

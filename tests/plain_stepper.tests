@@ -106,7 +106,7 @@ fn PlainStepper.run_operations(edit self, axis: Size) -> Reason? {
     if operation.action == :join(:multiply)
         and @plan.output != :slot(operation.slot)
         and @slots[operation.slot].is_out_of_range()
-        and not inputs.any(input => input.is_out_of_range()) {
+        and not inputs.has(N.from_int(0)) {
       return :product_out_of_range
     }
   }
