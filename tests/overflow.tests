@@ -1,0 +1,120 @@
+// Rule 5, on random formulas whose running products leave a float's range and come back. They're
+// compared with direct evaluation, which shares nothing with the way that a stepper handles that.
+
+import random { Rng }
+import recurrences { Axis, Formula, Stepper }
+import ./model
+
+type Real = Formula<F64>
+
+const side = 24
+
+// Returns the formula's value straight from the definitions, unless one of its parts is out of
+// range. Then direct evaluation has lost digits itself, so it can't say what's right.
+fn value_in_range(formula: Real, axes: [Axis<F64>], position: [Size]) -> F64? {
+  value = match formula {
+    :exponential(base, exponent) => base.pow(try model.value_at(exponent, axes, position))
+    :sum(a, b) | :product(a, b) | :quotient(a, b) => {
+      (left, right) = (try value_in_range(a, axes, position), try value_in_range(b, axes, position))
+      match formula {
+        :sum(_, _) => left + right
+        :product(_, _) => left * right
+        else => left / right
+      }
+    }
+    :power(base, exponent) => (try value_in_range(base, axes, position)).powi(exponent)
+    else => try model.value_at(formula, axes, position)
+  }
+
+  if F64.smallest_normal() <= value <= F64.max_value() { value } else { none }
+}
+
+// Returns an exponent of up to third degree, which sweeps across much of a float's range. Its
+// numbers are short, so its own chain is exact.
+fn any_exponent(edit rng: Rng, axes: [Axis<F64>]) -> Real {
+  var sum = Real.whole([0, 0, 520, -520, -535, 1000, -1000][rng.below(7)] + rng.below(21) - 10)
+  for _ in 0..1 + rng.below(2) {
+    degree = 1 + rng.below(3)
+    limit = [64, 8, 2][degree - 1]
+    var term = Real.whole(rng.below(2 * limit + 1) - limit)
+    for _ in 0..degree {
+      term = term.times(:variable(axes[rng.below(axes.size)].name))
+    }
+
+    sum = sum.plus(term)
+  }
+
+  sum
+}
+
+fn root(number: F64) -> F64? { number.abs().sqrt() + 1.0 }
+
+// Every part is positive, so no digits are lost to cancelling.
+fn any_curve(edit rng: Rng, axes: [Axis<F64>], depth: Int) -> Real {
+  if depth == 0 {
+    variable = Real.variable(axes[rng.below(axes.size)].name)
+    return match rng.below(12) {
+      0 => :constant([1e-160, 1e160, 3.3, 1e-300, 1e300][rng.below(5)])
+      1 => variable.plus(Real.whole(20))
+      2 => variable.through("root", root)
+      else => any_exponent(edit rng, axes).as_exponent_of([2.0, 1.99, 0.51][rng.below(3)])
+    }
+  }
+
+  (a, b) = (any_curve(edit rng, axes, depth - 1), any_curve(edit rng, axes, rng.below(depth)))
+  match rng.below(8) {
+    0 => a.plus(b)
+    1..=4 => a.times(b)
+    5..=6 => a.over(b)
+    else => a.to_the(2)
+  }
+}
+
+// How many of the points that were compared were stepped, and how many were evaluated directly.
+data Tally { stepped: Int = 0, evaluated: Int = 0 }
+
+fn Tally.compare(edit self, stepper: Stepper<F64>, formula: Real, axes: [Axis<F64>]) {
+  expected = value_in_range(formula, axes, stepper.position) else return
+  value = stepper.value() else panic("{formula} has no value at {stepper.position}")
+
+  // A value that's within rounding of the largest float may be rounded up to infinity.
+  rounded = if value > F64.max_value() { F64.max_value() } else { value }
+  is_close = (rounded - expected).abs() <= 1e-9 * expected
+  expect (formula, axes, stepper.position, if is_close { expected } else { value })
+    == (formula, axes, stepper.position, expected)
+  if stepper.is_out_of_range() { @evaluated += 1 } else { @stepped += 1 }
+}
+
+// Goes along the rows of a random curve, some from their start and some after a jump.
+fn Tally.follow_a_curve(edit self, edit rng: Rng) {
+  axes = ["y", "x"][rng.below(2)..].map(name => {
+    Axis { name, start: F64(rng.below(3) * -8), step: [1.0, 0.5][rng.below(2)] }
+  })
+
+  formula = any_curve(edit rng, axes, rng.below(4))
+  var stepper = Stepper(formula, axes)
+  for _ in 0..8 {
+    for _ in stepper.position[axes.size - 1]..side {
+      @compare(stepper, formula, axes)
+      stepper.step()
+    }
+
+    if axes.size == 1 or rng.below(2) == 0 {
+      stepper.jump_to(axes.map(_ => Size(rng.below(side))))
+    } else {
+      stepper.step_along(0)
+    }
+  }
+}
+
+test "random curves are right wherever direct evaluation is in range" (seed: u64) {
+  var rng = random.new(seed), tally = Tally {}
+  for _ in 0..4 { tally.follow_a_curve(edit rng) }
+}
+
+// A stepper that always evaluated directly would pass the test above.
+test "most points of such curves are stepped, and many come after leaving the range" {
+  var rng = random.new(1), tally = Tally {}
+  for _ in 0..500 { tally.follow_a_curve(edit rng) }
+  expect tally.stepped > 10 * tally.evaluated and tally.evaluated > 1000
+}
