@@ -9,9 +9,7 @@ part proofs/chain
 import big { Nat }
 import ./arithmetic { Arithmetic, exact, exacts, is_exact }
 import ./in_place
-import ./proofs/links as laws {
-  combination, interchange, is_moved_up_to, is_pascal_row, pascal_row,
-}
+import ./proofs/links as laws { combination, interchange, is_moved_up_to }
 import ./rational { Rational, integer }
 
 pub table Operator | symbol: Str | identity: Int {
@@ -35,7 +33,6 @@ pub fn step<N: Arithmetic>(edit links: [N], operator: Operator) {
       is_moved_up_to(exacts(old links), exacts(links), operator, 1, at - 1)
     }
 
-    proof laws.first_step(exacts(old links), operator, at - 1)
     match operator {
       :add => links[at - 1].accumulate_sum(links[at])
       :multiply => links[at - 1] = links[at - 1].times(links[at])
@@ -76,10 +73,7 @@ pub inline fn step_products<N: Arithmetic>(edit links: [N]) -> Bool {
     result and laws.is_moved(exacts(old links), exacts(links), :multiply, 1)
   }
 
-  proof {
-    laws.first_step(exacts(links), :multiply, 0)
-    laws.first_step(exacts(links), :multiply, 1)
-  }
+  proof { laws.first_step(exacts(links), :multiply, 1) }
 
   links[0] = links[0].times(links[1])
   if links.size == 2 { return not links[0].is_out_of_range() }

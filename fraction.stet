@@ -34,7 +34,6 @@ fn reduced(numerator: Integer, denominator: Integer) -> Fraction {
   claim exact(result) == over(top, bottom)
 
   if denominator.magnitude.to_u64() is some(word) and ratio_of(numerator, word) is some(ratio) {
-    proof rational.equal_fractions(-top, -bottom, top, bottom)
     var short = Fraction.from_int(0)
     short.assign_word_ratio(
       Ratio(if denominator.negative { -ratio.numerator() } else { ratio.numerator() }, word)
@@ -53,7 +52,6 @@ fn without_factor(number: Integer, factor: Integer) -> Integer {
   claim result.value() * factor.value() == number.value()
 
   rest = number.divided_by(factor) else panic("a common divisor leaves no remainder")
-  proof rational.quotient_undoes(:integers, exact(number), exact(factor), exact(rest))
   rest
 }
 
@@ -132,6 +130,4 @@ proof fn is_whole_if_divisible(top: Int, bottom: Int) {
   spec number = over(top, bottom)
   claim Domain.integers.quotient(integer(top), integer(bottom))
     == if number.bottom == 1 { number } else { none }
-
-  unfold Domain.integers.quotient(integer(top), integer(bottom))
 }

@@ -69,11 +69,7 @@ inline fn add_three(edit total: Integer, b: [u64]) -> Bool {
   (middle, high) = split(joined(a[1], a[2]) +% joined(b[1], top) +% i128(carry))
   if high < a[2] { return false }
   prove low + (middle << 64) + (high << 128) == short_value(a) + short_value(b)
-  proof {
-    written_out(a)
-    written_out(b)
-    written_out([low, middle, high])
-  }
+  proof { written_out(b) }
 
   (a[2], a[1], a[0]) = (high, middle, low)
   true
@@ -92,11 +88,7 @@ inline fn add_four(edit total: Integer, b: [u64]) -> Bool {
   spec carry = Int(second < a[1])
   prove first + (second << 64) + (carry << 128) == a[0] + b[0] + ((a[1] + b[1]) << 64)
   prove third + (fourth << 64) == a[2] + b[2] + ((a[3] + top) << 64) + carry
-  proof {
-    written_out(a)
-    written_out(b)
-    written_out([first, second, third, fourth])
-  }
+  proof { written_out(b) }
 
   (a[3], a[2], a[1], a[0]) = (fourth, third, second, first)
   true
@@ -158,7 +150,6 @@ fn subtract_limbs(edit total: List<u64>, other: [u64]) {
 
   var borrow: i128 = 0
   for at, edit limb in total {
-    invariant -1 <= borrow <= 0 and total.size == (old total).size
     invariant limbs_value(total) + weight(at) * borrow
       == limbs_value(old total) - limbs_value(other[..min(at, other.size)])
 
@@ -178,8 +169,6 @@ inline fn trim(edit limbs: List<u64>) {
   claim limbs_value(limbs) == limbs_value(old limbs)
 
   while limbs.last() == 0 {
-    invariant limbs_value(limbs) == limbs_value(old limbs)
-
     proof zeros_on_top(limbs[..limbs.size - 1], limbs)
     _ = limbs.pop()
   }
@@ -265,17 +254,14 @@ inline fn scale_limbs(edit limbs: List<u64>, factor: u64, divisor: u64) {
 
   proof big.value_after_push(limbs, carry)
   if carry != 0 { limbs.push(carry) }
+
+  // The product is complete, and is now divided from its highest limb down.
   spec product = limbs
   prove limbs_value(product) == limbs_value(old limbs) * factor
   for at, edit limb in reverse limbs {
-    invariant limbs.size == product.size and limbs[..at] == product[..at] and remainder < divisor
     invariant limbs_value(limbs[at..]) * divisor + remainder == limbs_value(product[at..])
 
-    spec before = limbs
     (limb, remainder) = remainder.div_wide(limb, divisor)
-    proof big.value_split_at_limb(product, at)
-    proof big.value_split_at_limb(before.with_item_at(at, limb), at)
-    prove before.with_item_at(at, limb)[at + 1..] == before[at + 1..]
   }
 
   proof big.division_is_unique(limbs_value(product), divisor, limbs_value(limbs), remainder)

@@ -8,8 +8,7 @@ import ./formula { Formula, UnknownVariable }
 import ./grid { Axis, names_of, steps_along, value_on }
 import ./proofs/algebra as chains
 import ./proofs/slots {
-  Slot, begins_with, fits_level, fits_levels, have_values, more_slots, runs_chain, runs_work,
-  stand_for, stands_for, stays_local,
+  Slot, begins_with, fits_level, fits_levels, have_values, stand_for, stands_for, stays_local,
 }
 import ./rational { Rational }
 import ./sampled { sampled_chain }
@@ -64,7 +63,6 @@ pub fn plan_for<N: Arithmetic>(
   }
 
   var algebra = Algebra<N>.new()
-  proof with_no_computations(algebra.computations)
   root = sampled_chain(formula, axes) else convert(formula, axes, edit algebra)
   prove if is_covered {
     are_valid(algebra.computations)
@@ -86,8 +84,9 @@ pub fn plan_for<N: Arithmetic>(
   proof within_reach(algebra.computations)
   needed = needed_computations(algebra.computations, root)
   for index, computation in algebra.computations {
-    invariant identical(layout.computations, algebra.computations)
     invariant if is_covered { layout.adds_to(empty, reach(algebra.computations)) }
+
+    // Whatever may have no value is laid out, so the plan has a gap wherever the formula does.
     invariant if is_covered { layout.has_direct_actions(index) }
 
     if needed[index] { layout.add_operation(index, computation) }
@@ -240,7 +239,6 @@ fn Layout.add_operation(edit self, index: Size, computation: Computation<N>) {
 
   claim if is_covered { @adds_to(old self, computation.axis) }
 
-  prove if is_covered { computation.is_valid(@computations) } by { unfold are_valid(@computations) }
   inputs = @inputs_for(computation.operands, proof_only(computation.axis + 1))
   spec before = self
   slot = @reserve(1)
@@ -258,8 +256,6 @@ fn Layout.add_operation(edit self, index: Size, computation: Computation<N>) {
     work_is_added(before.levels, @levels, before.meanings, computation, added, @computations)
     prove every position: List<Size> {
       if is_defined(@computations, position) { meaning.at(position) is not none }
-    } by {
-      unfold is_defined(@computations, position)
     }
   }
 }
@@ -273,10 +269,8 @@ fn Layout.inputs_for(edit self, terms: [Term<N>], axis: ProofOnly<Int>) -> List<
 
   var inputs = List<Input<N>>()
   inputs.reserve_exact(terms.size)
-  for at, term in terms {
-    invariant identical(@computations, old @computations) and identical(@slots, old @slots)
+  for term in terms {
     invariant if is_covered { @adds_to(old self, axis - 1) }
-    invariant if is_covered { stand_for(inputs, terms[..at], @meanings) }
 
     inputs.push(@input_for(term))
   }

@@ -10,8 +10,8 @@ import ./formula { Formula }
 import ./fraction { Fraction }
 import ./grid { Axis, is_grid, names_of, next_position, point_at, value_on }
 import ./plan { Cost }
-import ./proofs/links { is_moved, one_more_step }
-import ./rational { Rational, integer }
+import ./proofs/links { is_moved }
+import ./rational { integer }
 import ./stepper { Stepper, one_state_for_each_position }
 
 // Any formula without a user's function, on any grid, in big integers or fractions.
@@ -46,8 +46,9 @@ fn moved<N: Arithmetic>(start: Stepper<N>, moves: [GridMove]) -> Stepper<N> {
 
   var stepper = copy start
   for done, move in moves {
-    invariant stepper.is_on_course() and stepper.is_set_up_like(start)
-    invariant stepper.position == grid_position(moves[..done], start.position.size)
+    // Each move keeps the stepper on course, and takes it where the moves so far lead.
+    invariant stepper.is_on_course()
+      and stepper.position == grid_position(moves[..done], start.position.size)
 
     match move {
       :step => stepper.step()
@@ -256,9 +257,7 @@ pub fn chain_jump_matches_steps(links: [Integer], operator: Operator, steps: Siz
   for done in 0..steps {
     invariant is_moved(exacts(links), exacts(stepped), operator, done)
 
-    spec before = exacts(stepped)
     chain.step(edit stepped, operator)
-    proof one_more_step(exacts(links), before, exacts(stepped), operator, done)
   }
 
   chain.jump(edit jumped, operator, steps)

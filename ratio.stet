@@ -34,7 +34,8 @@ pub fn Ratio.new(numerator: i128, denominator: u64) -> Ratio {
     greatest_common_divisor(denominator, u64(magnitude % denominator))
   }
 
-  prove common == gcd(magnitude, denominator) by { unfold gcd(magnitude, denominator) 2 }
+  // Taking the remainder was the first step of Euclid's rule.
+  prove common == gcd(magnitude, denominator)
   proof rational.cancel_gcd(numerator, denominator)
   (low, high) = split(if common == 1 { magnitude } else { magnitude / common })
   Ratio { is_negative: numerator < 0, low, high, denominator: denominator / common }
@@ -69,7 +70,6 @@ pub fn least_common_multiple(a: u64, b: u64) -> u64? {
   proof {
     rational.gcd_divides(a, b)
     exact_division(a * (b / common), a, b / common)
-    exact_division(a * (b / common), b, a / common)
   }
 
   a.checked_mul(b / common)
@@ -122,7 +122,6 @@ pub inline fn ratio_of(number: Integer, denominator: u64) -> Ratio? {
       and (denominator == 0 or ratio.is_valid())
   }
 
-  proof unfold big.limbs_value(number.magnitude.limbs) 3
   (low, high): (u64, u64) = match number.magnitude.limbs {
     [] => (0, 0)
     [only] => (only, 0)
@@ -147,7 +146,6 @@ pub inline fn Ratio.copy_numerator(self, edit number: Integer) {
     assign_limbs(edit number.magnitude.limbs, @low, @high)
   }
 
-  proof unfold big.limbs_value(number.magnitude.limbs) 3
   number.negative = @is_negative
 }
 

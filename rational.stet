@@ -2,7 +2,6 @@
 
 part proofs/rational
 
-import big
 import ./proofs/links
 
 // Each number has just one form, so `==` compares values.

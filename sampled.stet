@@ -6,14 +6,14 @@
 
 part proofs/sampled
 
-import ./arithmetic { Arithmetic, can_hold, domain, exact, is_exact }
+import ./arithmetic { Arithmetic, domain, exact, is_exact }
 import ./formula { Formula }
 import ./grid { Axis, names_of, point_at, steps_along, value_on }
 import ./proofs/algebra
 import ./proofs/links { link, link_after }
 import ./ratio { Ratio, least_common_multiple, product }
 import ./rational { Rational, integer, over }
-import ./term { Computation, Term }
+import ./term { Term }
 
 // The last link of x^34 is at least 34!, which is too large for an i128.
 const max_degree = 33

@@ -71,22 +71,13 @@ pub fn ScaledChain.load<N: Arithmetic>(edit self, links: [N]) -> Bool {
     }
 
     ratio = link.as_word_ratio() else return false
-    spec before = denominator
     denominator = least_common_multiple(denominator, ratio.denominator) else return false
-    prove every divisor: u64 {
-      if divisor > 0 and before > 0 and before % divisor == 0 and denominator % before == 0 {
-        denominator % divisor == 0
-      }
-    } by {
-      rational.multiple_is_divisible(before, denominator / before, divisor)
-    }
   }
 
   if denominator != @denominator { @factor(denominator) }
   @numerators.clear()
   @numerators.reserve_exact(links.size)
   for at, link in links {
-    invariant @denominator == denominator
     invariant if is_exact<N>() { @has_from(exacts(links)[..at], 0) }
 
     ratio = link.as_word_ratio() else return false
@@ -175,7 +166,6 @@ pub fn ScaledChain.jump<N: Arithmetic>(edit self, edit links: [N], steps: Size) 
   spec row = pascal_row(steps, links.size)
   var weights = List.filled(links.size, i128(1))
   for k in 1..links.size {
-    invariant weights.size == links.size
     invariant every i in 0..weights.size {
       weights[i] == if i < k { row[i] } else { 1 }
     }
@@ -189,11 +179,9 @@ pub fn ScaledChain.jump<N: Arithmetic>(edit self, edit links: [N], steps: Size) 
   }
 
   for at in 0..links.size {
-    invariant @denominator == old @denominator and @numerators.size == links.size
     invariant if is_covered { @has_from(start, at) and @has_moved(start, steps, at) }
 
     for k in 1..links.size - at {
-      invariant @denominator == old @denominator and @numerators.size == links.size
       invariant if is_covered { @has_from(start, at + 1) and @has_moved(start, steps, at) }
       invariant if is_covered {
         over(@numerators[at], @denominator) == combination(:add, start[at..], row, k)
@@ -244,7 +232,6 @@ inline fn ScaledChain.ratio_for(self, numerator: i128) -> Ratio {
     for at, factor in @factors {
       invariant is_cancelling(top, bottom, product_of(@factors[at..]), magnitude)
 
-      prove @factors[at..][1..] == @factors[at + 1..]
       factor.cancel(edit top, edit bottom, proof_only(@factors[at + 1..]))
     }
 
@@ -256,7 +243,6 @@ inline fn ScaledChain.ratio_for(self, numerator: i128) -> Ratio {
         top <= (1 << 126) and is_cancelling(top, bottom, product_of(@factors[at..]), magnitude)
       }
 
-      prove @factors[at..][1..] == @factors[at + 1..]
       factor.cancel_wide(edit top, edit bottom, proof_only(@factors[at + 1..]))
     }
 

@@ -9,8 +9,8 @@ import ./grid { Axis, BadGrid, check_axes, is_grid, names_of, next_position, val
 import ./plan { Cost, DirectPart, Level, Plan, plan_for }
 import ./proofs/levels { Place, chain_is_moved, inputs_are_read, same_beside, start_is_read }
 import ./proofs/links { is_moved }
-import ./proofs/slots { Slot, fits_level }
-import ./rational { Rational, integer }
+import ./proofs/slots { Slot }
+import ./rational { integer }
 import ./scaled { ScaledChain }
 import ./shortcut { Pair, Shape, has_shape, shape_of }
 
@@ -229,7 +229,6 @@ fn Stepper.enter(edit self, first: Size) {
 
   if edit @pair is some(pair) { pair.enter(@position) }
   for axis in first..@position.size {
-    invariant @position == old @position and @is_set_up_like(old self)
     invariant if is_covered { @is_running() and @is_set_outside(axis) }
     invariant if is_covered and axis == @position.size { @next_shape == @shape }
 
@@ -371,10 +370,6 @@ fn load_chains<N: Arithmetic>(level: Level<N>, edit slots: [N], place: ProofOnly
   }
 
   for index, recurrence in level.recurrences {
-    invariant if is_covered {
-      place.is_set_outside(slots) and place.has_chains(slots, 0, index, 0)
-    }
-
     for at, start in recurrence.starts {
       invariant if is_covered {
         place.is_set_outside(slots) and place.has_chains(slots, 0, index, 0)
@@ -426,8 +421,6 @@ fn jump_chains<N: Arithmetic>(
   }
 
   for index, recurrence in level.recurrences {
-    invariant if is_covered { place.is_part_moved(level, slots, index, 0, steps) }
-
     spec before = slots
     chain.jump(edit slots[recurrence.first_slot..recurrence.end_slot()], recurrence.operator, steps)
     proof if is_covered { chain_is_moved(level, place, index, before, slots, 0, steps) }

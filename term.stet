@@ -10,7 +10,7 @@ import ./chain { Operator, choose }
 import ./formula { Formula, Function }
 import ./grid { steps_along }
 import ./proofs/algebra { is_product, leibniz, weighted }
-import ./proofs/links { applied, is_moved, link_after, one_more_step }
+import ./proofs/links { applied, link_after }
 import ./rational { Rational, integer }
 
 pub type Term<N: Arithmetic> = constant(N) | chain(Chain<N>) | computed(Computed<N>)
@@ -415,21 +415,12 @@ fn next_diagonal<N: Arithmetic>(edit weights: [N], j: ProofOnly<Int>) {
   spec is_covered = is_exact<N>() and j > 0 and is_diagonal(old weights, j - 1)
   claim if is_covered { is_diagonal(weights, j) }
 
-  proof if j > 0 {
-    diagonal_is_one(j)
-    diagonal_is_one(j - 1)
-  }
-
   for k in 1..weights.size {
     invariant if is_covered {
       every i in 0..weights.size {
         exact(weights[i])
           == integer(if i < k { choose(j + i, j) } else { choose(j - 1 + i, j - 1) })
       }
-    }
-
-    prove if j > 0 {
-      choose(j + k, j) == choose(j - 1 + k, j - 1) + choose(j + k - 1, j)
     }
 
     weights[k] = weights[k].plus(weights[k - 1])
@@ -588,7 +579,6 @@ fn quotient_chain<N: Arithmetic>(a: Term<N>, b: Term<N>) -> Term<N>? {
 
   proof if is_exact<N>() {
     as_chain(a, axis, :multiply)
-    as_chain(b, axis, :multiply)
     products_divide(a.links_along(axis), b.links_along(axis), top, bottom, links, axis)
   }
 
@@ -632,9 +622,6 @@ fn exponential_chain<N: Arithmetic>(base: N, exponent: Term<N>) -> Term<N>? {
       var links = List<Term<N>>()
       for at, link in chain.links {
         invariant links.size == at and are_links_if_valid(exponent, exponent, links, chain.axis)
-        invariant if is_exact<N>() {
-          every i in 0..at { is_power(base, chain.links[i], links[i]) }
-        }
 
         links.push(try exponential_chain(base, link))
       }

@@ -54,9 +54,5 @@ proof fn whole_powers(base: Int, exponent: Int) {
 
   simple_powers(base, max(exponent, -exponent))
   rational.power_of_integer(base, max(exponent, -exponent))
-  if power == 1 or power == -1 {
-    rational.quotient_of_integers(1, power, power, 0)
-  } else if power != 0 {
-    rational.quotient_of_integers(1, power, 0, 1)
-  }
+  if power == 1 or power == -1 { rational.quotient_of_integers(1, power, power, 0) }
 }

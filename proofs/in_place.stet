@@ -16,18 +16,11 @@ inline spec fn short_value(limbs: [u64]) -> Int {
 proof fn written_out(limbs: [u64]) {
   require limbs.size <= 4
   claim limbs_value(limbs) == short_value(limbs)
-
-  unfold limbs_value(limbs) 5
 }
 
 proof fn zeros_on_top(short: [u64], long: [u64]) {
   require short.is_prefix_of(long), every at in short.size..long.size { long[at] == 0 }
   claim limbs_value(long) == limbs_value(short)
-
-  prove long == short + long[short.size..]
-
-  big.value_of_zeros(long[short.size..])
-  big.value_of_concat(short, long[short.size..])
 }
 
 // Adding to a limb, and carrying what doesn't fit, adds to the number at that limb's weight.
@@ -35,9 +28,6 @@ proof fn stored_with_carry(limbs: [u64], at: Int, limb: u64, carry: Int, added: 
   require 0 <= at < limbs.size, limb + carry * (1 << 64) == limbs[at] + added
   claim limbs_value(limbs.with_item_at(at, limb)) + weight(at + 1) * carry
     == limbs_value(limbs) + weight(at) * added
-
-  big.value_after_store(limbs, at, limb)
-  big.limb_and_carry_value(at, limb, carry, limbs[at] + added)
 }
 
 // A number is worth nothing beyond the limbs of a larger one.

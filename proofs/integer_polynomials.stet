@@ -23,8 +23,5 @@ proof fn equal_by_values(a: [Integer], b: [Integer]) {
   require exacts(a) == exacts(b)
   claim a == b
 
-  prove every at in 0..a.size { a[at] == b[at] } by {
-    prove exacts(a)[at] == exacts(b)[at]
-    a[at].equals_by_value(b[at])
-  }
+  prove every at in 0..a.size { a[at] == b[at] } by { a[at].equals_by_value(b[at]) }
 }

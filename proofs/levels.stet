@@ -4,8 +4,8 @@ import ../arithmetic { Arithmetic, exact, exacts, is_exact }
 import ../grid { agree_before, steps_along }
 import ../plan { Input, Level }
 import ../rational { Rational, integer }
-import ../term { Term, values }
-import ./links { is_moved, link_after }
+import ../term { values }
+import ./links { is_moved }
 import ./slots { Slot, fits_level, runs_chain, runs_work, stands_for }
 
 // The axis that a stepper is working on, and where it's going.
@@ -144,7 +144,6 @@ pub proof fn chain_is_moved<N: Arithmetic>(
       place.slots[at].after(place.position, from + count) == exact(after[at])
     } by {
       links.moves_add(start, exacts(before[first..end]), chain.operator, at - first, from, count)
-      prove exacts(after[first..end])[at - first] == exact(after[at])
     }
   }
 }
@@ -164,18 +163,12 @@ pub proof fn inputs_are_read<N: Arithmetic>(
   claim runs_work(operation, place.axis, index, place.slots)
   claim place.slots[operation.slot].at(place.position) == operation.action.exact(operands)
 
-  prove runs_work(operation, place.axis, index, place.slots)
   if place.slots[operation.slot].source is :work(computation) {
     prove every at, operand in computation.operands {
       operand.at(place.position) == operands[at]
     } by {
       prove stands_for(operation.inputs[at], operand, place.slots)
-      if operation.inputs[at] is :slot(input) {
-        prove place.slots[input].at(place.position) == exact(numbers[input])
-      }
     }
-
-    prove values(computation.operands, place.position) == operands
   }
 }
 

@@ -57,25 +57,6 @@ pub proof fn first_step(links: [Rational], operator: Operator, at: Int) {
     == applied(operator, link(links, operator, at), link(links, operator, at + 1))
 }
 
-pub proof fn one_more_step(
-  start: [Rational],
-  before: [Rational],
-  after: [Rational],
-  operator: Operator,
-  steps: Int,
-) {
-  require steps >= 0
-  claim if is_moved(start, before, operator, steps) and is_moved(before, after, operator, 1) {
-    is_moved(start, after, operator, steps + 1)
-  }
-
-  if is_moved(start, before, operator, steps) and is_moved(before, after, operator, 1) {
-    prove every at in 0..after.size { after[at] == link_after(start, operator, at, steps + 1) } by {
-      first_step(before, operator, at)
-    }
-  }
-}
-
 // Moving a chain that has moved already adds to its steps.
 pub proof fn moves_add(
   start: [Rational],
@@ -108,8 +89,6 @@ pub proof fn interchange(operator: Operator, a: Rational, b: Rational, c: Ration
   claim applied(operator, applied(operator, a, b), applied(operator, c, d))
     == applied(operator, applied(operator, a, c), applied(operator, b, d))
 
-  associates(operator, a, b, applied(operator, c, d))
-  associates(operator, a, c, applied(operator, b, d))
   associates(operator, b, c, d)
   associates(operator, c, b, d)
 }
@@ -159,7 +138,6 @@ pub proof fn jump_lands(links: [Rational], operator: Operator, at: Int, row: [In
       jump_lands(links, operator, at, above, steps - 1)
       jump_lands(links, operator, at + 1, above, steps - 1)
       next_row(links[at..], operator, above, row, steps, links.size - at)
-      prove links[at..][1..] == links[at + 1..]
     }
   }
 }
@@ -168,7 +146,7 @@ proof fn first_row(links: [Rational], operator: Operator, row: [Int], size: Int)
   require 1 <= size <= links.size, size <= row.size, is_pascal_row(row, 0)
   claim combination(operator, links, row, size) == links[0]
 
-  if size > 1 { first_row(links, operator, row, size - 1) } else { unfold links[0].power(1) 2 }
+  if size > 1 { first_row(links, operator, row, size - 1) }
 }
 
 proof fn next_row(

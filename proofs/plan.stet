@@ -68,11 +68,7 @@ proof fn chain_is_added<N: Arithmetic>(
     stays_local(slot, computations)
   }
 
-  prove runs_chain(recurrence, chain.axis, index, all)
-  prove every axis, level in after { fits_level(level, axis, all) } by {
-    more_slots(before[axis], axis, slots, all)
-    cases axis == chain.axis
-  }
+  prove every axis, level in after { fits_level(level, axis, all) }
 }
 
 proof fn work_is_added<N: Arithmetic>(
@@ -94,12 +90,6 @@ proof fn work_is_added<N: Arithmetic>(
   claim fits_levels(after, all)
 
   stays_local(all[slots.size], computations)
-  prove fits_level(before[work.axis], work.axis, slots)
-  prove runs_work(operation, work.axis, index, all)
-  prove every axis, level in after { fits_level(level, axis, all) } by {
-    more_slots(before[axis], axis, slots, all)
-    cases axis == work.axis
-  }
 }
 
 // Whether each direct action among the first computations has a slot.
@@ -114,29 +104,11 @@ proof fn same_gaps<N: Arithmetic>(layout: Layout<N>) {
   require layout.is_sound(), layout.has_direct_actions(layout.computations.size)
   claim every position: List<Size> {
     is_defined(layout.computations, position) == have_values(layout.meanings, position)
-  } by {
-    unfold is_defined(layout.computations, position)
-    if have_values(layout.meanings, position) {
-      prove every index, computation in layout.computations {
-        computation.at(position) is not none
-      } by {
-        if layout.slots.get(index) is some(at) {
-          prove layout.meanings[at].at(position) is not none
-        }
-      }
-    }
   }
 }
 
 proof fn within_reach<N: Arithmetic>(computations: [Computation<N>]) {
   claim every computation in computations { computation.axis <= reach(computations) }
 
-  unfold reach(computations)
   if computations.size > 0 { within_reach(computations[..computations.size - 1]) }
-}
-
-proof fn with_no_computations<N: Arithmetic>(computations: [Computation<N>]) {
-  require computations.size == 0
-  claim are_valid(computations) and reach(computations) == -1
-  claim every position: List<Size> { is_defined(computations, position) }
 }

@@ -24,10 +24,7 @@ proof fn gcd_scales(a: Int, b: Int, factor: Int) {
   decreases b
   claim gcd(a * factor, b * factor) == gcd(a, b) * factor
 
-  if b > 0 {
-    gcd_scales(b, a % b, factor)
-    big.division_is_unique(a * factor, b * factor, a / b, a % b * factor)
-  }
+  if b > 0 { gcd_scales(b, a % b, factor) }
 }
 
 // Every common divisor divides the greatest one.
@@ -36,26 +33,11 @@ proof fn divides_gcd(a: Int, b: Int, divisor: Int) {
   claim gcd(a, b) % divisor == 0
 
   gcd_scales(a / divisor, b / divisor, divisor)
-  exact_division(gcd(a, b), divisor, gcd(a / divisor, b / divisor))
-}
-
-pub proof fn multiple_is_divisible(n: Int, factor: Int, divisor: Int) {
-  require divisor > 0, n % divisor == 0
-  claim n * factor % divisor == 0
-
-  exact_division(n * factor, divisor, n / divisor * factor)
 }
 
 proof fn divides_both(a: Int, b: Int) {
   require a >= 0, b >= 0, a > 0 or b > 0
   claim a % gcd(a, b) == 0 and b % gcd(a, b) == 0
-
-  gcd_divides(a, b)
-}
-
-proof fn divides_each_other(a: Int, b: Int) {
-  require a > 0, b > 0, a % b == 0, b % a == 0
-  claim a == b
 }
 
 pub proof fn gcd_commutes(a: Int, b: Int) {
@@ -68,8 +50,6 @@ pub proof fn gcd_of_difference(small: Int, large: Int) {
   claim gcd(small, large - small) == gcd(small, large)
 
   gcd_commutes(small, large - small)
-  gcd_commutes(small, large)
-  big.division_is_unique(large, small, (large - small) / small + 1, (large - small) % small)
 }
 
 // A factor that `a` has nothing in common with changes no common divisor.
@@ -79,14 +59,10 @@ pub proof fn gcd_ignores(a: Int, b: Int, factor: Int) {
 
   (with_it, without_it) = (gcd(a, b * factor), gcd(a, b))
   divides_both(a, b * factor)
-  divides_both(a, b)
-  multiple_is_divisible(a, b, with_it)
   gcd_scales(a, factor, b)
   divides_gcd(a * b, factor * b, with_it)
   divides_gcd(a, b, with_it)
-  multiple_is_divisible(b, factor, without_it)
   divides_gcd(a, b * factor, without_it)
-  divides_each_other(with_it, without_it)
 }
 
 pub inline spec fn is_prime(n: Int) -> Bool {
@@ -101,7 +77,6 @@ pub proof fn gcd_ignores_prime(a: Int, b: Int, prime: Int, count: Int) {
   if count > 0 {
     gcd_ignores_prime(a, b, prime, count - 1)
     divides_both(a, prime)
-    prove gcd(a, prime) <= prime
     gcd_ignores(a, b * prime.power(count - 1), prime)
   }
 }
@@ -112,7 +87,6 @@ pub proof fn divisor_is_coprime(a: Int, factor: Int, b: Int) {
   claim gcd(a, b) == 1
 
   divides_both(a, b)
-  multiple_is_divisible(a, factor, gcd(a, b))
   divides_gcd(a * factor, b, gcd(a, b))
 }
 
@@ -142,7 +116,6 @@ pub proof fn equal_if_crossed(a: Rational, b: Rational) {
   gcd_scales(max(a.top, -a.top), a.bottom, b.bottom)
   gcd_scales(max(b.top, -b.top), b.bottom, a.bottom)
   prove max(a.top, -a.top) * b.bottom == max(b.top, -b.top) * a.bottom
-  prove a.bottom == b.bottom
 }
 
 pub proof fn is_fraction(number: Rational, top: Int, bottom: Int) {
@@ -150,22 +123,16 @@ pub proof fn is_fraction(number: Rational, top: Int, bottom: Int) {
   claim number == over(top, bottom)
 
   other = over(top, bottom)
-  prove number.top * other.bottom * bottom == other.top * number.bottom * bottom
   equal_if_crossed(number, other)
 }
 
-pub proof fn own_fraction(number: Rational) {
-  claim number == over(number.top, number.bottom)
-
-  is_fraction(number, number.top, number.bottom)
-}
+pub proof fn own_fraction(number: Rational) { claim number == over(number.top, number.bottom) }
 
 pub proof fn equal_fractions(a: Int, b: Int, c: Int, d: Int) {
   require b != 0, d != 0, a * d == c * b
   claim over(a, b) == over(c, d)
 
   number = over(a, b)
-  prove number.top * d * b == c * number.bottom * b
   is_fraction(number, c, d)
 }
 
@@ -180,7 +147,6 @@ pub proof fn cancel_gcd(top: Int, bottom: Int) {
   claim over(reduced, bottom / common) == over(top, bottom)
 
   gcd_divides(size, bottom)
-  gcd_scales(size / common, bottom / common, common)
   equal_fractions(reduced, bottom / common, top, bottom)
 }
 
@@ -196,8 +162,6 @@ pub proof fn sum_of_fractions(a: Int, b: Int, c: Int, d: Int) {
   claim over(a, b).plus(over(c, d)) == over(a * d + c * b, b * d)
 
   (x, y) = (over(a, b), over(c, d))
-  big.multiply_both_sides(y.bottom * d, x.top * b, a * x.bottom)
-  big.multiply_both_sides(x.bottom * b, y.top * d, c * y.bottom)
   equal_fractions(x.top * y.bottom + y.top * x.bottom, x.bottom * y.bottom, a * d + c * b, b * d)
 }
 
@@ -206,8 +170,6 @@ pub proof fn product_of_fractions(a: Int, b: Int, c: Int, d: Int) {
   claim over(a, b).times(over(c, d)) == over(a * c, b * d)
 
   (x, y) = (over(a, b), over(c, d))
-  big.multiply_both_sides(y.top * d, x.top * b, a * x.bottom)
-  big.multiply_both_sides(a * x.bottom, y.top * d, c * y.bottom)
   equal_fractions(x.top * y.top, x.bottom * y.bottom, a * c, b * d)
 }
 
@@ -224,7 +186,6 @@ pub proof fn numerators_subtract(a: Int, b: Int, bottom: Int, difference: Ration
   claim difference == over(a - b, bottom)
 
   numerators_add(-b, a, bottom)
-  numerators_add(-b, b, bottom)
   equal_fractions(0, bottom, 0, 1)
   sums_associate(over(-b, bottom), over(b, bottom), difference)
 }
@@ -239,7 +200,6 @@ pub proof fn numerator_scales(top: Int, bottom: Int, factor: Int) {
 pub proof fn sums_associate(a: Rational, b: Rational, c: Rational) {
   claim a.plus(b).plus(c) == a.plus(b.plus(c))
 
-  own_fraction(a)
   own_fraction(c)
   sum_of_fractions(a.top * b.bottom + b.top * a.bottom, a.bottom * b.bottom, c.top, c.bottom)
   sum_of_fractions(a.top, a.bottom, b.top * c.bottom + c.top * b.bottom, b.bottom * c.bottom)
@@ -271,8 +231,6 @@ pub proof fn distributes(a: Rational, b: Rational, c: Rational) {
 
 pub proof fn zero_has_top_zero(number: Rational) {
   claim (number == integer(0)) == (number.top == 0)
-
-  if number.top == 0 { equal_if_crossed(number, integer(0)) }
 }
 
 // A quotient is the one number that gives `a` when it's multiplied by `b`.
@@ -281,10 +239,8 @@ pub proof fn quotient_undoes(domain: Domain, a: Rational, b: Rational, number: R
     == (b != integer(0) and domain.has(number) and number.times(b) == a)
 
   zero_has_top_zero(b)
-  unfold domain.quotient(a, b)
   if b.top != 0 {
     (top, bottom) = (number.top * b.top, number.bottom * b.bottom)
-    prove number.times(b) == over(top, bottom)
     if number.times(b) == a { is_fraction(number, a.top * b.bottom, a.bottom * b.top) }
     if domain.quotient(a, b) == number { is_fraction(a, top, bottom) }
   }
@@ -309,11 +265,7 @@ pub proof fn quotient_of_integers(a: Int, b: Int, quotient: Int, remainder: Int)
     == if remainder == 0 { integer(quotient) } else { none }
 
   quotient_undoes(:integers, integer(a), integer(b), integer(quotient))
-  if Domain.integers.quotient(integer(a), integer(b)) is some(other) {
-    quotient_undoes(:integers, integer(a), integer(b), other)
-    prove (other.top - quotient) * b == remainder
-    prove other.top == quotient
-  }
+  if Domain.integers.quotient(integer(a), integer(b)) is some(other) { prove other.top == quotient }
 }
 
 pub proof fn power_of_fraction(top: Int, bottom: Int, exponent: Int) {
@@ -355,7 +307,6 @@ pub proof fn power_by_squaring(base: Rational, exponent: Int) {
   } else if exponent > 0 {
     power_by_squaring(base, exponent - 2)
     products_associate(base.power(exponent - 2), base, base)
-    unfold base.power(exponent) 2
   }
 }
 
@@ -370,13 +321,9 @@ pub proof fn quotient_by_inverse(domain: Domain, a: Rational, b: Rational) {
     (domain.quotient(a, b) is none) == (domain.quotient(integer(1), b) is none)
   }
 
-  unfold domain.quotient(a, b)
   if domain.quotient(integer(1), b) is some(inverse) {
     quotient_undoes(domain, integer(1), b, inverse)
     products_associate(a, inverse, b)
-    quotient_undoes(domain, a, b, a.times(inverse))
-  } else {
-    unfold domain.quotient(integer(1), b)
   }
 }
 
@@ -410,7 +357,6 @@ proof fn raised_undoes(domain: Domain, base: Rational, up: Int, down: Int, numbe
     == (domain.has(number) and number.times(base.power(down)) == base.power(up))
 
   (shared, rest) = (base.power(min(up, down)), base.power(max(up - down, down - up)))
-  unfold domain.raised(base, integer(up - down))
   exponents_add(base, max(up - down, down - up), min(up, down))
   power_stays_in(domain, base, min(up, down))
   power_stays_in(domain, base, max(up - down, down - up))
@@ -433,10 +379,7 @@ pub proof fn raised_adds(domain: Domain, base: Rational, m: Rational, n: Rationa
     domain.raised(base, m.plus(n)) == a.times(b)
   }
 
-  unfold domain.raised(base, integer(0))
   if domain.raised(base, m) is some(a) and domain.raised(base, n) is some(b) {
-    exponent_is_allowed(domain, base, m)
-    exponent_is_allowed(domain, base, n)
     (m_up, m_down, n_up, n_down) = (max(m.top, 0), max(-m.top, 0), max(n.top, 0), max(-n.top, 0))
     raised_undoes(domain, base, m_up, m_down, a)
     raised_undoes(domain, base, n_up, n_down, b)
@@ -447,21 +390,11 @@ pub proof fn raised_adds(domain: Domain, base: Rational, m: Rational, n: Rationa
   }
 }
 
-proof fn exponent_is_allowed(domain: Domain, base: Rational, exponent: Rational) {
-  require domain.raised(base, exponent) is not none
-  claim exponent == integer(exponent.top) and (base != integer(0) or exponent.top >= 0)
-
-  unfold domain.raised(base, exponent)
-  unfold domain.quotient(integer(1), base.power(-exponent.top))
-}
-
 // The prover uses these without being asked.
 
 pub proof fn over_one(n: Int) {
   about over(n, 1)
   claim over(n, 1) == integer(n)
-
-  own_fraction(integer(n))
 }
 
 pub proof fn simple_sums(a: Rational, b: Rational) {
@@ -469,8 +402,6 @@ pub proof fn simple_sums(a: Rational, b: Rational) {
   claim a.plus(b) == b.plus(a)
   claim if b == integer(0) { a.plus(b) == a }
   claim if a.bottom == 1 and b.bottom == 1 { a.plus(b) == integer(a.top + b.top) }
-
-  own_fraction(a)
 }
 
 pub proof fn simple_products(a: Rational, b: Rational) {
@@ -480,7 +411,6 @@ pub proof fn simple_products(a: Rational, b: Rational) {
   claim if a.bottom == 1 and b.bottom == 1 { a.times(b) == integer(a.top * b.top) }
   claim (a.times(b) == integer(0)) == (a == integer(0) or b == integer(0))
 
-  own_fraction(a)
   zero_has_top_zero(a)
   zero_has_top_zero(b)
   zero_has_top_zero(a.times(b))

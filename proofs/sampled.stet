@@ -57,7 +57,6 @@ proof fn sample_is_value<N: Arithmetic>(
   } else if formula is :quotient(a, b) and b is :constant(number) {
     sample_is_value(a, names, point, axis)
     rational.quotient_by_inverse(domain<N>(), sample(a, point[axis]), exact(number))
-    rational.answers_are_in(domain<N>(), integer(1), exact(number))
   }
 }
 
@@ -167,7 +166,6 @@ proof fn over_common(a: Int, left: Int, b: Int, right: Int, sign: Int, common: I
     == over(a, left).plus(over(b, right).times(integer(sign)))
 
   rational.over_multiple(a, left, common)
-  rational.over_multiple(b, right, common)
   rational.numerator_scales(b * (common / right), common, sign)
   rational.numerators_add(a * (common / left), b * (common / right) * sign, common)
 }

@@ -35,7 +35,6 @@ proof fn inverse_divides(prime: Int, inverse: Int, size: Int, n: Int, image: Int
   if n % prime == 0 {
     quotient = n / prime
     big.multiply_both_sides(quotient, inverse * prime, laps * size + 1)
-    big.division_is_unique(n * inverse, size, quotient * laps, quotient)
   }
 }
 
@@ -62,8 +61,6 @@ proof fn has_room(prime: u64, max_limb: u64, low: u64, high: u64) {
   require prime > 0, max_limb == u64.max_value() / prime
   claim if high < max_limb { (low + (high << 64)) * prime < (1 << 128) }
   claim if prime < (1 << 62) and (low + (high << 64)) * prime <= (1 << 126) { high < max_limb }
-
-  if high < max_limb { prove (high + 1) * prime <= u64.max_value() }
 }
 
 // Whether top / bottom is this number, and only `rest` of the bottom may still have a factor in
@@ -85,9 +82,7 @@ proof fn cancel_once(top: Int, bottom: Int, prime: Int, left: Int, later: Int, n
 
   rest = prime.power(left - 1) * later
   kept = bottom / (prime.power(left) * later)
-  prove bottom == kept * rest * prime
   exact_division(bottom, prime, kept * rest)
-  exact_division(bottom / prime, rest, kept)
   rational.divisor_is_coprime(top / prime, prime, kept)
   rational.equal_fractions(top / prime, bottom / prime, top, bottom)
 }
@@ -98,8 +93,6 @@ proof fn keep_the_rest(top: Int, bottom: Int, prime: Int, left: Int, later: Int,
   claim is_cancelling(top, bottom, later, number)
 
   kept = bottom / (prime.power(left) * later)
-  prove bottom == kept * prime.power(left) * later and kept > 0
-  exact_division(bottom, later, kept * prime.power(left))
   rational.gcd_ignores_prime(top, kept, prime, left)
 }
 
@@ -111,12 +104,9 @@ proof fn cancel_twos(top: Int, odd: Int, all_twos: Int, twos: Int) {
   spec bottom = odd << all_twos
   claim is_cancelling(top / (1 << twos), bottom / (1 << twos), odd, over(top, bottom))
 
-  shift_of_sum(all_twos - twos, twos)
   shift_is_power(all_twos - twos)
   exact_division(bottom, 1 << twos, odd << (all_twos - twos))
-  exact_division(odd << (all_twos - twos), odd, 1 << (all_twos - twos))
   rational.gcd_ignores_prime(top / (1 << twos), 1, 2, all_twos - twos)
-  unfold gcd(top / (1 << twos), 1) 2
   rational.equal_fractions(top / (1 << twos), bottom / (1 << twos), top, bottom)
 }
 
@@ -131,7 +121,6 @@ proof fn shared_twos(low: u64, high: u64, all_twos: Int) {
   prove twos <= all_twos and (low >> twos) << twos == low by bits
   prove twos == all_twos or ((low >> twos) & 1) == 1 by bits
   shift_of_sum(64 - twos, twos)
-  shift_of_sum(63 - twos, 1)
   exact_division(top, 1 << twos, (low >> twos) + 2 * (high << (63 - twos)))
 }
 

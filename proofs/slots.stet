@@ -60,7 +60,6 @@ pub proof fn stays_local<N: Arithmetic>(slot: Slot<N>, computations: [Computatio
 
   claim slot.is_local()
 
-  unfold slot.is_local()
   if slot.source is :link(chain, _) {
     values_are_local(chain.links, chain.axis, computations)
   } else if slot.source is :work(computation) {
@@ -104,14 +103,10 @@ proof fn term_is_local<N: Arithmetic>(
     prove every link in chain.links { link.at(here) == link.at(there) } by {
       term_is_local(link, computations, here, there)
     }
-
-    prove values(chain.links, here) == values(chain.links, there)
   } else if is_covered and term is :computed(computed) {
     prove every operand in computed.work.operands { operand.at(here) == operand.at(there) } by {
       term_is_local(operand, computations, here, there)
     }
-
-    prove values(computed.work.operands, here) == values(computed.work.operands, there)
   }
 }
 
@@ -212,18 +207,6 @@ pub spec fn fits_levels<N: Arithmetic>(levels: [Level<N>], slots: [Slot<N>]) -> 
 
 pub inline spec fn begins_with<N: Arithmetic>(slots: [Slot<N>], first: [Slot<N>]) -> Bool {
   first.size <= slots.size and every at in 0..first.size { identical(slots[at], first[at]) }
-}
-
-// More slots change nothing about the recurrences and operations that are there already.
-pub proof fn more_slots<N: Arithmetic>(
-  level: Level<N>,
-  axis: Int,
-  before: [Slot<N>],
-  after: [Slot<N>],
-) {
-  require fits_level(level, axis, before), begins_with(after, before)
-  claim every index, recurrence in level.recurrences { runs_chain(recurrence, axis, index, after) }
-  claim every index, operation in level.operations { runs_work(operation, axis, index, after) }
 }
 
 pub spec fn have_values<N: Arithmetic>(slots: [Slot<N>], position: [Size]) -> Bool {

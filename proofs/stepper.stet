@@ -125,7 +125,6 @@ proof fn row_is_moved<N: Arithmetic>(before: Stepper<N>, after: Stepper<N>, coun
   claim after.is_set_outside(after.position.size)
 
   level = before.plan.levels[before.inner()]
-  prove fits_level(level, before.inner(), before.meanings)
   chain_is_moved(level, place, 0, before.running_values, after.running_values, to - count, count)
 }
 
@@ -134,7 +133,6 @@ pub proof fn one_state_for_each_position<N: Arithmetic>(a: Stepper<N>, b: Steppe
   require a.is_on_course(), b.is_on_course(), a.is_set_up_like(b), a.position == b.position
   claim a.has_state_of(b)
 
-  prove a.halt == b.halt
   prove every at in 0..a.meanings.size {
     exact(a.running_values[at]) == exact(b.running_values[at])
   }

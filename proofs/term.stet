@@ -109,7 +109,6 @@ proof fn is_in_domain<N: Arithmetic>(term: Term<N>, position: [Size]) {
 
     operands = values(computed.work.operands, position)
     (first, second) = (operands.get(0) else integer(0), operands.get(1) else integer(0))
-    rational.answers_are_in(domain<N>(), first, second)
     if computed.work.action is :direct(:raise(base), _) {
       rational.answers_are_in(domain<N>(), exact(base), first)
     }
@@ -203,10 +202,6 @@ proof fn products_divide<N: Arithmetic>(
         == chain_at(a, :multiply, axis, position)
   } by {
     (divisors, steps) = (values(b, position), steps_along(position, axis))
-    prove every at in 0..links.size {
-      bottom[at].at(position) != integer(0)
-        and links[at].at(position).times(bottom[at].at(position)) == top[at].at(position)
-    }
 
     algebra.is_never_zero(divisors, 0, steps)
     algebra.merges(:multiply, values(links, position), divisors, values(a, position), 0, steps)
@@ -318,9 +313,4 @@ proof fn one_more_row<N: Arithmetic>(
 // Whether each weight k is C(j + k, j).
 spec fn is_diagonal<N: Arithmetic>(weights: [N], j: Int) -> Bool {
   every k in 0..weights.size { exact(weights[k]) == integer(choose(j + k, j)) }
-}
-
-proof fn diagonal_is_one(n: Int) {
-  require n >= 0
-  claim choose(n, n) == 1
 }
