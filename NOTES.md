@@ -3,6 +3,7 @@
 ## Open questions about the spec
 - **Which step does the degree bound cover on a nested grid?** We read "the stepping variable" as the innermost axis. Its coefficients may be any formulas of the outer axes. Starting a new row also updates those coefficients, so it can take more additions than the degree in the row's variable.
 - **What's the value where a formula has none,** as at a division by zero? We give none for that point, exactly where direct evaluation does, and carry on with the next.
+- **Should a running sum of floats recover from an overflow, as a running product does?** It doesn't, since that would take a test at every step. Stepping `1e305 * x^2` from -100 still gives infinity at -1.
 
 ## Rules that must always hold
 1. With exact numbers, every step gives me what evaluating the formula at that point would, and no value where that has none.
@@ -16,6 +17,7 @@
 - Any number to the power 0 is 1, including 0.
 - A fraction takes no roots, so `4^x` has no value at x = 1/2. Among the integers, a quotient has to be whole, and only 1 and -1 have negative powers.
 - A float has no quotient for a zero divisor, and no power that isn't a real number. An overflow is infinity, as usual.
+- With floats, two factors aren't merged into one chain if a link of their product would be out of range. They're multiplied at each step, and `cost` counts that.
 - Terms may not be seen to cancel unless they're polynomials in every variable. In `2^y * x^2 - 2^y * x^2 + x`, the degree counts as 2.
 - A subtraction is a multiplication by -1 and an addition, so subtracting a part that isn't a chain costs both.
 - A part that's written twice is evaluated twice.

@@ -86,20 +86,31 @@ fn main() {
 }
 ```
 
-**Floats drift,** since each step inherits the rounding of those before it, and a jump inherits the rounding of the first links. From 0 to 1 in a million steps, a cubic keeps 11 digits and e^(-x^2) keeps about 5. A high degree that runs toward zero does far worse: x^50 from -1 to 1 keeps none. Make a new stepper further along to start afresh, or use fractions. If a running product overflows or underflows, `value()` evaluates the whole formula directly, and `is_out_of_range()` says so.
+**Floats drift,** since each step inherits the rounding of those before it, and a jump inherits the rounding of the first links. From 0 to 1 in a million steps, a cubic keeps 11 digits and e^(-x^2) keeps about 5. A high degree that runs toward zero does far worse: x^50 from -1 to 1 keeps none. Make a new stepper further along to start afresh, or use fractions. If a running product overflows or underflows, or a product on the way to the value does, `value()` evaluates the whole formula directly, and `is_out_of_range()` says so. A running sum that overflows isn't noticed, and stays infinite or not a number.
 
 ## What's proved
-These are proved for `big.Integer`, and for calls that return, so running out of memory or stack isn't ruled out.
+The spec's three rules are proved in `big.Integer` and `Fraction`, about the code that you run, shortcuts included. They cover any grid, nested or not, and any formula that doesn't call a function of your own, so quotients and exponentials are in. proved.stet states them.
 
-For any formula on one axis that's built from constants, its variable, `+`, `-`, `*` and fixed powers:
-- `evaluate` gives the formula's exact value.
-- The algebra of chains finds one chain that has that value at every step, and needs no more additions than the degree as it's written. A stepper only uses the algebra for such a formula when a shortcut in machine words can't do the job. That shortcut, and running the chain, are only tested.
+1. After any steps and jumps, `value()` is the formula's exact value at the point that they lead to, and is none just where the formula has none. `evaluate` gives the same there.
+2. For a polynomial in the innermost variable, `cost()` has no more additions than its degree as it's written, and nothing else. On a nested grid, its coefficients may be any such formulas of the outer axes. A quotient only counts as a coefficient there, so `x.over(two)` isn't covered.
+3. One jump leaves the same position and running values as any steps and jumps that lead there.
+
+They rest on these, which are proved too:
+- Sums, products, quotients and powers have their exact values in both types, and so do the sums and products of big integers that are done in place.
+- A jump's binomials are right, and so is turning a count into an exact number.
+- The shortcuts in machine words give the exact links, or leave the job to the general code. Each fraction that they write is in lowest terms.
+
+Where the proofs stop:
+- They're about calls that return. They don't rule out a panic, or running out of memory or stack.
+- For fractions they're about values. That every fraction is in lowest terms, so that `==` finds equal ones to be equal, is only tested, since it rests on std's `gcd` of big numbers.
+- Rule 2 is about the cost that's reported. That a step does just that work is only tested.
+- They take std's claims about big integers as given.
 
 ## What's only tested
-- The spec's three rules: every step equals direct evaluation, a polynomial needs no more additions than its degree, and a jump leaves the same state as stepping. Random formulas, with nested grids, exponentials, division, your own functions and points with no value, are compared with a separate plain evaluator in big integers, fractions and a user's type. For integer polynomials the rules are also stated in proved.stet, as claims that are tested and not proved.
-- That the shortcuts change no plan, value or running value, down to a float's last bit. They're compared with a plain converter and stepper that are kept in tests/.
-- That the reported cost is the work that a step really does, by a number type that counts its operations.
-- Floats, on a few curves, including ones that overflow and underflow.
-- The arithmetic of `Fraction`, the arithmetic on big integers that's done in place, and the text of formulas and plans.
+- The three rules for a formula that calls your own functions, and in a number type of your own. Random formulas are compared with a separate plain evaluator.
+- That the reported cost is the work that a step really does, by a number type that counts its operations, and that every direct part is listed.
+- Everything about floats. Random curves of positive terms, which overflow, underflow and come back, are compared with direct evaluation to nine digits, wherever all of its parts are in range. Drift is tested on a few fixed curves.
+- That the shortcuts change no plan, and no float's last bit. They're compared with a plain converter and stepper that are kept in tests/.
+- The text of formulas and plans.
 
 An axis number, the size of a position and the denominator in `Fraction(a, b)` are checked at run time, and a bad one panics.
