@@ -28,9 +28,13 @@ proof fn one_more_byte(limbs: [u64], at: Int) {
 
 proof fn byte_of_low_limb(low: u64, high: Int, byte: Int) {
   require high >= 0, 0 <= byte < 8
-  claim (low + (high << 64)) / pow256(byte) % 256 == (low >> (8 * byte)) % 256 by {
+  claim (low + (high << 64)) / pow256(byte) % 256 == (low >> (8 * byte)) % 256
+
+  // The higher limbs only add a multiple of 256.
+  prove pow256(byte) == 1 << (8 * byte) by { cases byte }
+  prove (low + (high << 64)) >> (8 * byte)
+      == (low >> (8 * byte)) + 256 * (high << (56 - 8 * byte)) by {
     cases byte
-    unfold pow256(byte) 8
   }
 }
 
