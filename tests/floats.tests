@@ -124,3 +124,24 @@ test "a divisor whose inverse nearly underflows doesn't make a row 0" {
   var stepper = Stepper(formula.over(divisor), axes)
   expect_row(edit stepper, 3, 1e-12, at => F64(10).pow(120.0 + at) / 1.7e308)
 }
+
+test "a jump along a polynomial gives the value that stepping would, though its terms overflow" {
+  // The first jump's binomials overflow, and so do the second chain's last links.
+  (degree, step, steps) = each((60, 1e-6, 4_000_000), (172, 1.0, 2))
+  var stepper = Stepper(x().to_the(degree), [Axis { name: "x", start: 0.0, step }])
+  stepper.jump_to([steps])
+  expect_row(edit stepper, 3, 1e-12, at => at.powi(degree))
+}
+
+test "a polynomial comes back after it has overflowed" {
+  parabola = Real.constant(1e305).times(x().to_the(2))
+  var stepper = Stepper(parabola, [Axis { name: "x", start: -100.0, step: 1.0 }])
+  for _ in 0..99 { stepper.step() }
+  expect_row(edit stepper, 3, 1e-12, at => 1e305 * at * at)
+}
+
+test "a filter's curve has its passband, though its divisor starts too large for a float" {
+  response = Real.whole(1).over(Real.whole(1).plus(x().to_the(100)))
+  var stepper = Stepper(response, [Axis { name: "x", start: -2000.0, step: 1.0 }])
+  expect_row(edit stepper, 2003, 1e-12, at => 1.0 / (1.0 + at.powi(100)))
+}
