@@ -1,4 +1,4 @@
-// Rule 5, on random formulas whose running products leave a float's range and come back. They're
+// Rule 5, on random formulas whose running values leave a float's range and come back. They're
 // compared with direct evaluation, which shares nothing with the way that a stepper handles that.
 
 import random { Rng }
@@ -85,13 +85,17 @@ fn Tally.compare(edit self, stepper: Stepper<F64>, formula: Real, axes: [Axis<F6
   if stepper.is_out_of_range() { @evaluated += 1 } else { @stepped += 1 }
 }
 
-// Goes along the rows of a random curve, some from their start and some after a jump.
 fn Tally.follow_a_curve(edit self, edit rng: Rng) {
   axes = ["y", "x"][rng.below(2)..].map(name => {
     Axis { name, start: F64(rng.below(3) * -8), step: [1.0, 0.5][rng.below(2)] }
   })
 
   formula = any_curve(edit rng, axes, rng.below(4))
+  @follow(edit rng, formula, axes)
+}
+
+// Goes along a formula's rows, some from their start and some after a jump.
+fn Tally.follow(edit self, edit rng: Rng, formula: Real, axes: [Axis<F64>]) {
   var stepper = Stepper(formula, axes)
   for _ in 0..8 {
     for _ in stepper.position[axes.size - 1]..side {
@@ -117,4 +121,63 @@ test "most points of such curves are stepped, and many come after leaving the ra
   var rng = random.new(1), tally = Tally {}
   for _ in 0..500 { tally.follow_a_curve(edit rng) }
   expect tally.stepped > 10 * tally.evaluated and tally.evaluated > 1000
+}
+
+// Returns a polynomial of positive terms, whose links are all positive too, so it barely drifts.
+// Its degree and its steps are such that no link underflows, which NOTES.md asks about.
+fn any_high_power(edit rng: Rng) -> (Real, List<Axis<F64>>) {
+  names = ["y", "x"][rng.below(2)..]
+  degree = 1 + rng.below(if names.size == 1 { 220 } else { 24 })
+  axes = names.map(name => {
+    Axis { name, start: F64(rng.below(2)), step: F64(0.5).powi(rng.below(1 + 1000 / degree)) }
+  })
+
+  var base = Real.whole(rng.below(2))
+  for axis in axes { base = base.plus(:variable(axis.name)) }
+  (base.to_the(degree), axes)
+}
+
+// Returns a polynomial that's too large for a float at the grid's edges. Its numbers are short, so
+// its chain is exact until it overflows.
+fn any_valley(edit rng: Rng) -> (Real, List<Axis<F64>>) {
+  axes = ["y", "x"][rng.below(2)..].map(name => Axis { name, start: -12.0, step: 1.0 })
+  var valley = Real.whole(1)
+  for axis in axes {
+    shifted = Real.variable(axis.name).plus(Real.whole(rng.below(9) - 4))
+    valley = valley.plus(shifted.to_the(2 + 2 * rng.below(3)))
+  }
+
+  (valley.times(:constant(F64(2).powi(1000 + rng.below(23)))), axes)
+}
+
+// Returns the polynomial, or a formula that uses it. Some of these would hide an infinity.
+fn any_use(edit rng: Rng, polynomial: Real) -> Real {
+  slope = Real.variable("x").through("root", root)
+  match rng.below(6) {
+    0 => slope.over(polynomial)
+    1 => polynomial.over(slope)
+    2 => polynomial.through("root", root)
+    3 => Real.constant(1e300).over(polynomial).plus(slope).times(slope)
+    else => polynomial
+  }
+}
+
+test "a jump of any length along a polynomial of any degree is right" (seed: u64) {
+  var rng = random.new(seed), tally = Tally {}
+  (polynomial, axes) = any_high_power(edit rng)
+  formula = any_use(edit rng, polynomial)
+  var stepper = Stepper(formula, axes)
+  for _ in 0..8 {
+    stepper.jump_to(axes.map(_ => Size(rng.below(1 << rng.below(56)))))
+    for _ in 0..4 {
+      tally.compare(stepper, formula, axes)
+      stepper.step_along(rng.below(axes.size))
+    }
+  }
+}
+
+test "random polynomials are right once they're back in range" (seed: u64) {
+  var rng = random.new(seed), tally = Tally {}
+  (polynomial, axes) = any_valley(edit rng)
+  tally.follow(edit rng, any_use(edit rng, polynomial), axes)
 }
