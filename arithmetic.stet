@@ -53,6 +53,14 @@ pub trait Arithmetic: Owned + Copy + Equal + Shown {
     false
   }
 
+  // Whether this may be a sum that overflowed, so that adding to it further would give wrong
+  // answers. Unlike a product, a sum may be zero or tiny. An exact type has no such numbers.
+  is_overflowed_sum(self) -> Bool {
+    claim not (is_exact<Self>() and result)
+
+    false
+  }
+
   // These change a running value to what `plus` and `times` would give. A type that owns memory can
   // save time by reusing it.
   accumulate_sum(edit self, other: Self) {
@@ -170,6 +178,7 @@ F64 is Arithmetic {
   }
 
   fn is_out_of_range(self) -> Bool { not (F64.smallest_normal() <= @abs() <= F64.max_value()) }
+  fn is_overflowed_sum(self) -> Bool { not @is_finite() }
 }
 
 big.Integer is Arithmetic {

@@ -40,6 +40,18 @@ pub fn step<N: Arithmetic>(edit links: [N], operator: Operator) {
   }
 }
 
+// Whether a chain's value can be trusted. Only the first link of a chain of sums is tested, since
+// an overflow in another can't change it without making it infinite or not a number.
+pub inline fn is_in_range<N: Arithmetic>(links: [N], operator: Operator) -> Bool {
+  require links.size > 0
+  claim result or not is_exact<N>()
+
+  match operator {
+    :add => not links[0].is_overflowed_sum()
+    :multiply => not links.any(link => link.is_out_of_range())
+  }
+}
+
 // So many of a chain of floats' links are stepped in straight-line code.
 const unrolled_links = 12
 
@@ -91,7 +103,7 @@ pub inline fn step_products<N: Arithmetic>(edit links: [N]) -> Bool {
     proof laws.first_step(exacts(old links), :multiply, at - 1)
     links[at - 1] = links[at - 1].times(links[at])
     at += 1
-    if links.size == at { return not links.any(link => link.is_out_of_range()) }
+    if links.size == at { return is_in_range(links, :multiply) }
   }
 }
 

@@ -175,11 +175,11 @@ inline fn Side.step(self, edit slots: [N]) -> N? {
 
 // These two test each index as they come to it, which keeps them from being vectorized, as
 // `chain.step_sums` explains.
-inline fn step_sums<size, N: Arithmetic>(edit slots: [N], first: Size) -> N {
+inline fn step_sums<size, N: Arithmetic>(edit slots: [N], first: Size) -> N? {
   head = slots[first + 1].plus(slots[first])
   slots[first] = head
   for at in 2..size { slots[first + at - 1].accumulate_sum(slots[first + at]) }
-  head
+  if head.is_overflowed_sum() { none } else { head }
 }
 
 inline fn step_products<size, N: Arithmetic>(edit slots: [N], first: Size) -> N? {

@@ -45,7 +45,7 @@ const no_slot = Size.largest()
 // The outermost level that can't be worked out at this point. The levels inside it wait.
 data Halt { axis: Size, reason: HaltReason }
 
-// An operation that has no value is tried again at its level's next step. A running product that
+// An operation that has no value is tried again at its level's next step. A chain that
 // has left a float's range can't come back, so it stays that way until it's loaded again. An
 // operation's product that has left it is tried again.
 pub type HaltReason = no_value | out_of_range | product_out_of_range
@@ -117,9 +117,9 @@ fn Stepper.value_in_no_slot(self) -> N? {
   }
 }
 
-// Returns true while a product of floats on the way to the value has overflowed or underflowed.
-// `value` then evaluates the whole formula directly, which `cost` leaves out. For a running
-// product, that lasts until the next row or jump that brings it back.
+// Returns true while a running sum of floats has overflowed, or a product on the way to the value
+// has overflowed or underflowed. `value` then evaluates the whole formula directly, which `cost`
+// leaves out. For a running sum or product, that lasts until a row or a jump brings it back.
 pub fn Stepper.is_out_of_range(self) -> Bool {
   claim not (@is_on_course() and result)
 
@@ -162,7 +162,9 @@ pub inline fn Stepper.step(edit self) {
   axis = @position.size - 1
   if @next_shape == :sums {
     @position[axis] += 1
-    chain.step_sums(edit @running_values[@value_slot..])
+    edit links = @running_values[@value_slot..]
+    chain.step_sums(edit links)
+    if not chain.is_in_range(links, :add) { @stop(axis, :out_of_range) }
     proof took_shortcut(old self, self)
   } else if N.is_fraction and @next_shape == :scaled {
     @position[axis] += 1
@@ -431,8 +433,7 @@ fn is_in_range<N: Arithmetic>(level: Level<N>, slots: [N]) -> Bool {
   claim result or not is_exact<N>()
 
   level.recurrences.all(recurrence => {
-    recurrence.operator == :add
-      or not slots[recurrence.first_slot..recurrence.end_slot()].any(link => link.is_out_of_range())
+    chain.is_in_range(slots[recurrence.first_slot..recurrence.end_slot()], recurrence.operator)
   })
 }
 

@@ -91,7 +91,8 @@ fn PlainStepper.finish_level(edit self, axis: Size) -> Bool {
 fn PlainStepper.is_in_range(self, axis: Size) -> Bool {
   @plan.levels[axis].recurrences.all(recurrence => {
     links = @slots[recurrence.first_slot..recurrence.end_slot()]
-    recurrence.operator == :add or not links.any(link => link.is_out_of_range())
+    if recurrence.operator == :add { return not links[0].is_overflowed_sum() }
+    not links.any(link => link.is_out_of_range())
   })
 }
 
