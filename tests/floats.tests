@@ -145,3 +145,15 @@ test "a filter's curve has its passband, though its divisor starts too large for
   var stepper = Stepper(response, [Axis { name: "x", start: -2000.0, step: 1.0 }])
   expect_row(edit stepper, 2003, 1e-12, at => 1.0 / (1.0 + at.powi(100)))
 }
+
+fn exponential(number: F64) -> F64? { number.exp() }
+
+test "a divisor that's too small to invert still gives the quotient" {
+  divisor = each(y().through("exp", exponential), :constant(F64(-720).exp()))
+  axes = [
+    Axis { name: "y", start: -720.0, step: 1.0 },
+    Axis { name: "x", start: -700.0, step: 1.0 },
+  ]
+  var stepper = Stepper(x().through("exp", exponential).over(divisor), axes)
+  expect_row(edit stepper, 3, 1e-12, at => at.exp() / F64(-720).exp())
+}
