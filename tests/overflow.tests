@@ -10,7 +10,8 @@ type Real = Formula<F64>
 const side = 24
 
 // Returns the formula's value straight from the definitions, unless one of its parts is out of
-// range. Then direct evaluation has lost digits itself, so it can't say what's right.
+// range. Then direct evaluation has lost digits itself, so it can't say what's right. But a
+// constant or a function's result is just what the user gave, however small it is.
 fn value_in_range(formula: Real, axes: [Axis<F64>], position: [Size]) -> F64? {
   value = match formula {
     :exponential(base, exponent) => base.pow(try model.value_at(exponent, axes, position))
@@ -26,6 +27,7 @@ fn value_in_range(formula: Real, axes: [Axis<F64>], position: [Size]) -> F64? {
     else => try model.value_at(formula, axes, position)
   }
 
+  if formula is :constant(_) | :call(_, _) and 0.0 < value < F64.smallest_normal() { return value }
   if F64.smallest_normal() <= value <= F64.max_value() { value } else { none }
 }
 
@@ -48,15 +50,17 @@ fn any_exponent(edit rng: Rng, axes: [Axis<F64>]) -> Real {
 }
 
 fn root(number: F64) -> F64? { number.abs().sqrt() + 1.0 }
+fn tiny(number: F64) -> F64? { (number + 20.0) * 1e-311 }
 
 // Every part is positive, so no digits are lost to cancelling.
 fn any_curve(edit rng: Rng, axes: [Axis<F64>], depth: Int) -> Real {
   if depth == 0 {
     variable = Real.variable(axes[rng.below(axes.size)].name)
-    return match rng.below(12) {
-      0 => :constant([1e-160, 1e160, 3.3, 1e-300, 1e300][rng.below(5)])
+    return match rng.below(13) {
+      0 => :constant([1e-160, 1e160, 3.3, 1e-300, 1e300, 1e-310, 1.7e308][rng.below(7)])
       1 => variable.plus(Real.whole(20))
       2 => variable.through("root", root)
+      3 => variable.through("tiny", tiny)
       else => any_exponent(edit rng, axes).as_exponent_of([2.0, 1.99, 0.51][rng.below(3)])
     }
   }
@@ -180,4 +184,32 @@ test "random polynomials are right once they're back in range" (seed: u64) {
   var rng = random.new(seed), tally = Tally {}
   (polynomial, axes) = any_valley(edit rng)
   tally.follow(edit rng, any_use(edit rng, polynomial), axes)
+}
+
+fn scaled_root(number: F64, scale: F64) -> F64? { scale * try root(number) }
+
+// Returns a part of each kind that the algebra tells apart, of about this size.
+fn parts_near(scale: F64) -> List<Real> {
+  var parts: List<Real> = [:constant(scale)]
+  for name in ["y", "x"] {
+    variable = Real.variable(name)
+    parts.push(variable.through("root", scaled_root(_, scale)))
+    parts.push(variable.plus(Real.whole(1)).times(:constant(scale)))
+    parts.push(variable.as_exponent_of(0.5).times(:constant(scale)))
+  }
+
+  parts
+}
+
+test "every product and quotient of two parts is right, from the least floats to the greatest" {
+  scales = [1e-310, 1e-300, 1e-10, 1e300, 1e308]
+  axes = ["y", "x"].map(name => Axis { name, start: 0.0, step: 1.0 })
+  var rng = random.new(1), tally = Tally {}
+  (lefts, rights) = (parts_near(scales[each(0..5)]), parts_near(scales[each(0..5)]))
+  for a in lefts {
+    for b in rights {
+      tally.follow(edit rng, a.times(b), axes)
+      tally.follow(edit rng, a.over(b), axes)
+    }
+  }
 }
