@@ -16,7 +16,7 @@
 - Any number to the power 0 is 1, including 0.
 - A fraction takes no roots, so `4^x` has no value at x = 1/2. Among the integers, a quotient has to be whole, and only 1 and -1 have negative powers.
 - A float has no quotient for a zero divisor, and no power that isn't a real number. An overflow is infinity, as usual.
-- With floats, two factors aren't merged into one chain if a link of their product would be out of range. They're multiplied at each step, and `cost` counts that.
+- With floats, two factors aren't merged into one chain if a link of their product would be out of range. They're multiplied at each step, and `cost` counts that. Likewise, a constant divisor whose inverse would be out of range is divided by at each step.
 - Terms may not be seen to cancel unless they're polynomials in every variable. In `2^y * x^2 - 2^y * x^2 + x`, the degree counts as 2.
 - A subtraction is a multiplication by -1 and an addition, so subtracting a part that isn't a chain costs both.
 - A part that's written twice is evaluated twice.

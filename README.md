@@ -86,7 +86,7 @@ fn main() {
 }
 ```
 
-**Floats drift,** since each step inherits the rounding of those before it, and a jump inherits the rounding of the first links. From 0 to 1 in a million steps, a cubic keeps 11 digits and e^(-x^2) keeps about 5. A high degree that runs toward zero does far worse: x^50 from -1 to 1 keeps none. Make a new stepper further along to start afresh, or use fractions. If a running sum overflows, in a step or a jump, or a product on the way to the value overflows or underflows, `value()` evaluates the whole formula directly, and `is_out_of_range()` says so.
+**Floats drift,** since each step inherits the rounding of those before it, and a jump inherits the rounding of the first links. From 0 to 1 in a million steps, a cubic keeps 11 digits and e^(-x^2) keeps about 5. A high degree that runs toward zero does far worse: x^50 from -1 to 1 keeps none. Make a new stepper further along to start afresh, or use fractions. If a running sum overflows, in a step or a jump, or a product or a quotient on the way to the value overflows or underflows, `value()` evaluates the whole formula directly, and `is_out_of_range()` says so.
 
 ## What's proved
 The spec's three rules are proved in `big.Integer` and `Fraction`, about the code that you run, shortcuts included. They cover any grid, nested or not, and any formula that doesn't call a function of your own, so quotients and exponentials are in. proved.stet states them.

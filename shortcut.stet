@@ -62,11 +62,14 @@ pub fn shape_of<N: Arithmetic>(plan: Plan<N>, pair: Pair<N>?) -> Shape {
   if pair is none { :other } else { :pair }
 }
 
-pub fn Pair.for_level(level: Level<N>) -> Pair<N>? {
+pub fn Pair.for_level(level: Level<N>, output: Input<N>) -> Pair<N>? {
   claim N.is_float or result is none
 
   if not N.is_float { return none }
   last = try level.operations.last()
+
+  // Only the formula's own value may leave a float's range without a halt, and a pair doesn't look.
+  if output != :slot(last.slot) { return none }
   operation: Binary = match last.action {
     :join(:add) => :sum
     :join(:multiply) => :product

@@ -47,8 +47,8 @@ data Halt { axis: Size, reason: HaltReason }
 
 // An operation that has no value is tried again at its level's next step. A chain that
 // has left a float's range can't come back, so it stays that way until it's loaded again. An
-// operation's product that has left it is tried again.
-pub type HaltReason = no_value | out_of_range | product_out_of_range
+// operation's product or quotient that has left it is tried again.
+pub type HaltReason = no_value | out_of_range | result_out_of_range
 
 pub Stepper<N: Arithmetic> is Equal {
   fn equals(self, other: Self) -> Bool {
@@ -81,7 +81,7 @@ pub fn Stepper.new(formula: Formula<N>, axes: [Axis<N>]) -> Stepper<N>
   (plan, meanings) = plan_for(formula, axes)
   running_values = List.filled(plan.slot_count, N.from_int(0))
   position = List.filled(axes.size, Size(0))
-  pair = Pair.for_level(plan.levels[axes.size - 1])
+  pair = Pair.for_level(plan.levels[axes.size - 1], plan.output)
   shape = shape_of(plan, pair)
   var stepper = Stepper {
     plan,
@@ -113,13 +113,13 @@ fn Stepper.value_in_no_slot(self) -> N? {
   halt = @halt else return @plan.output.read_from(@running_values)
   match halt.reason {
     :no_value => none
-    :out_of_range | :product_out_of_range => @evaluate_directly()
+    :out_of_range | :result_out_of_range => @evaluate_directly()
   }
 }
 
-// Returns true while a running sum of floats has overflowed, or a product on the way to the value
-// has overflowed or underflowed. `value` then evaluates the whole formula directly, which `cost`
-// leaves out. For a running sum or product, that lasts until a row or a jump brings it back.
+// Returns true while a running sum of floats has overflowed, or a product or a quotient on the way
+// to the value has overflowed or underflowed. `value` then evaluates the whole formula directly,
+// which `cost` leaves out. For a running value, that lasts until a row or a jump brings it back.
 pub fn Stepper.is_out_of_range(self) -> Bool {
   claim not (@is_on_course() and result)
 
@@ -473,13 +473,20 @@ fn run_operations<N: Arithmetic>(
         (a, b) = (inputs[0].read_from(slots), inputs[1].read_from(slots))
         product = a.times(b)
         if has_left_range(a, b, product) and operation.slot != value_slot {
-          return :product_out_of_range
+          return :result_out_of_range
         }
 
         product
       }
-      :direct(:divide, _) =>
-        inputs[0].read_from(slots).divided_by(inputs[1].read_from(slots)) else return :no_value
+      :direct(:divide, _) => {
+        (a, b) = (inputs[0].read_from(slots), inputs[1].read_from(slots))
+        quotient = a.divided_by(b) else return :no_value
+        if has_left_range(a, b, quotient) and operation.slot != value_slot {
+          return :result_out_of_range
+        }
+
+        quotient
+      }
       :direct(action, _) if inputs is [:slot(slot)] =>
         action.apply(slots[slot..=slot]) else return :no_value
       :direct(action, _) =>
@@ -490,9 +497,10 @@ fn run_operations<N: Arithmetic>(
   none
 }
 
-// The algebra regroups factors, so this can happen where the formula as it's written is in range.
-inline fn has_left_range<N: Arithmetic>(a: N, b: N, product: N) -> Bool {
-  product.is_out_of_range() and a != N.from_int(0) and b != N.from_int(0)
+// The algebra regroups factors and inverts divisors, so this can happen to a product or a quotient
+// where the formula as it's written is in range.
+inline fn has_left_range<N: Arithmetic>(a: N, b: N, answer: N) -> Bool {
+  answer.is_out_of_range() and a != N.from_int(0) and b != N.from_int(0)
 }
 
 // What a stepper's state means, for claims.

@@ -513,6 +513,7 @@ pub fn Algebra.quotient(
   one = Term<N>.whole(1)
   proof by_inverse(a, b)
   if quotient_chain(one, b) is some(inverse) {
+    if inverse.is_out_of_range() { return @direct(:divide, [a, b], dividend.over(divisor)) }
     proof if is_covered { is_quotient(one, b, inverse) }
     return @combine(:multiply, a, inverse)
   }

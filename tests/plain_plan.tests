@@ -111,7 +111,11 @@ fn Algebra.convert(edit self, formula: Formula<N>) -> Term<N> {
     :quotient(a, b) => {
       (top, bottom, one) = (@convert(a), @convert(b), Term<N>.whole(1))
       if quotient_chain(top, bottom) is some(quotient) { return quotient }
-      if quotient_chain(one, bottom) is some(inverse) { return @combine(:multiply, top, inverse) }
+      if quotient_chain(one, bottom) is some(inverse) {
+        if is_out_of_range(inverse) { return @direct(:divide, [top, bottom], formula) }
+        return @combine(:multiply, top, inverse)
+      }
+
       if N.is_field and bottom.axis() < top.axis() {
         inverse = @direct(:divide, [one, bottom], Formula<N>.whole(1).over(b))
         return @combine(:multiply, top, inverse)

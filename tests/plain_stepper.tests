@@ -13,7 +13,7 @@ pub data PlainStepper<N: Arithmetic> {
 }
 
 pub data Halt { axis: Size, reason: Reason }
-pub type Reason = no_value | chain_out_of_range | product_out_of_range
+pub type Reason = no_value | chain_out_of_range | result_out_of_range
 
 pub fn PlainStepper.new(formula: Formula<N>, axes: [Axis<N>]) -> PlainStepper<N> {
   plan = plain_plan(formula, axes)
@@ -104,11 +104,11 @@ fn PlainStepper.run_operations(edit self, axis: Size) -> Reason? {
       :direct(action, _) => action.apply(inputs) else return :no_value
     }
 
-    if operation.action == :join(:multiply)
+    if operation.action is :join(:multiply) | :direct(:divide, _)
         and @plan.output != :slot(operation.slot)
         and @slots[operation.slot].is_out_of_range()
         and not inputs.has(N.from_int(0)) {
-      return :product_out_of_range
+      return :result_out_of_range
     }
   }
 
