@@ -123,14 +123,18 @@ type Binding = sum | product | power | atom
 
 fn Formula.binding(self) -> Binding {
   match self {
-    :constant(number) => {
-      if "{number}".bytes.all(byte => byte.is_digit() or byte == '.') { :atom } else { :product }
-    }
+    :constant(number) => binding_of_number("{number}")
     :sum(_, _) | :difference(_, _) => :sum
     :product(_, _) | :quotient(_, _) => :product
     :power(_, _) | :exponential(_, _) => :power
     :variable(_) | :call(_, _) => :atom
   }
+}
+
+// A user's type may be shown in any way, such as 1+2i, so text of an unknown form binds loosest.
+fn binding_of_number(text: Str) -> Binding {
+  if text.bytes.all(byte => byte.is_digit() or byte == '.') { return :atom }
+  if text.split('/').all(part => part.to_float() is not none) { :product } else { :sum }
 }
 
 // Adds the formula's text, in parentheses if it binds more loosely than its place needs.

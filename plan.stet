@@ -395,21 +395,27 @@ Plan<N: Arithmetic> is Shown {
   }
 }
 
-fn Input.label(self) -> Text {
+fn Input.as_formula(self) -> Formula<N> {
   match self {
-    :constant(number) => "{number}"
-    :slot(slot) => "v{slot}"
+    :constant(number) => :constant(number)
+    :slot(slot) => :variable("v{slot}")
   }
 }
 
+fn Input.label(self) -> Text { "{@as_formula()}" }
+
+// An operation is shown as a formula, so its numbers get the parentheses that they need.
 fn Operation.label(self) -> Text {
-  inputs = @inputs.map(input => input.label())
-  match @action {
-    :join(operator) => inputs.join(" {operator.symbol} ")
-    :direct(:divide, _) => inputs.join(" / ")
-    :direct(:raise(base), _) => "({base})^{inputs[0]}"
-    :direct(:call(function), _) => "{function.name}({inputs.join(", ")})"
+  inputs = @inputs.map(input => input.as_formula())
+  formula = match @action {
+    :join(:add) => inputs[0].plus(inputs[1])
+    :join(:multiply) => inputs[0].times(inputs[1])
+    :direct(:divide, _) => inputs[0].over(inputs[1])
+    :direct(:raise(base), _) => inputs[0].as_exponent_of(base)
+    :direct(:call(function), _) => Formula<N>.call_of(function.name, function.apply, inputs)
   }
+
+  "{formula}"
 }
 
 // What a plan does, for claims.

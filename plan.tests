@@ -67,8 +67,7 @@ test "a polynomial times an exponential is two chains and a multiplication" {
 }
 
 test "a tower of exponentials is evaluated directly" {
-  expect lines_of(two_to(two_to(x())), ["x"])
-    == [`x: v0 = {1, *, 2}`, "x: v2 = (2)^v0", "value: v2"]
+  expect lines_of(two_to(two_to(x())), ["x"]) == [`x: v0 = {1, *, 2}`, "x: v2 = 2^v0", "value: v2"]
 }
 
 test "dividing by a constant or an exponential needs no division at a step" {
