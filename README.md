@@ -51,7 +51,7 @@ What doesn't become a chain is evaluated directly. Two chains that can't merge, 
 | `direct_parts()` | Lists the divisions, powers and calls that are still evaluated directly, each with its axis |
 | `plan`, `running_values` | Give the chains and operations as data, and their state. A plan can be printed |
 
-Making a stepper, or a jump, takes some d^2 operations for degree d. For x^1000 in big integers, that's a few seconds.
+Making a stepper, or a jump, takes some d^2 operations for degree d. For x^1000 in big integers, that's a few seconds. Making one takes up to d^4 for that degree in each of two variables, and more for three.
 
 With `value()` and `step()` at every point, these were the best times for a point on one core of a 2 GHz server. They doubled when it was busy.
 
@@ -86,7 +86,9 @@ fn main() {
 }
 ```
 
-**Floats drift,** since each step inherits the rounding of those before it, and a jump inherits the rounding of the first links. From 0 to 1 in a million steps, a cubic keeps 11 digits and e^(-x^2) keeps about 5. A high degree that runs toward zero does far worse: x^50 from -1 to 1 keeps none. Make a new stepper further along to start afresh, or use fractions. If a running sum overflows, in a step or a jump, or a product or a quotient on the way to the value overflows or underflows, `value()` evaluates the whole formula directly, and `is_out_of_range()` says so.
+**Floats drift,** since each step inherits the rounding of those before it, and a jump inherits the rounding of the first links. From 0 to 1 in a million steps, a cubic keeps 11 digits and e^(-x^2) keeps about 5. A high degree that runs toward zero does far worse: x^10 from -100 in steps of 0.1 gives -13 million at 1. So does an exponential of a high degree in short steps: e^(-x^6) from -2 in steps of 0.001 gives 115 at 0. A step can also miss a pole by a rounding. **Nothing warns you of these,** so compare a few points with `evaluate`, or use fractions. A new stepper further along starts afresh.
+
+If a running sum overflows, in a step or a jump, or a product or a quotient on the way to the value overflows or underflows, `value()` evaluates the whole formula directly, and `is_out_of_range()` says so.
 
 ## What's proved
 The spec's three rules are proved in `big.Integer` and `Fraction`, about the code that you run, shortcuts included. They cover any grid, nested or not, and any formula that doesn't call a function of your own, so quotients and exponentials are in. proved.stet states them.
@@ -103,14 +105,15 @@ They rest on these, which are proved too:
 Where the proofs stop:
 - They're about calls that return. They don't rule out a panic, or running out of memory or stack.
 - For fractions they're about values. That every fraction is in lowest terms, so that `==` finds equal ones to be equal, is only tested, since it rests on std's `gcd` of big numbers.
+- They start from a formula's tree. That `minus`, `over` and the other methods build the right one is only tested.
 - Rule 2 is about the cost that's reported. That a step does just that work is only tested.
 - They take std's claims about big integers as given.
 
 ## What's only tested
 - The three rules for a formula that calls your own functions, and in a number type of your own. Random formulas are compared with a separate plain evaluator.
 - That the reported cost is the work that a step really does, by a number type that counts its operations, and that every direct part is listed.
-- Everything about floats. Random curves of positive terms, which overflow, underflow and come back, are compared with direct evaluation to nine digits, wherever all of its parts are in range. Drift is tested on a few fixed curves.
+- Everything about floats. Random curves and polynomials of positive terms, which overflow, underflow and come back, are compared with direct evaluation to nine digits, wherever all of its parts are in range. Drift is tested on a few fixed curves.
 - That the shortcuts change no plan, and no float's last bit. They're compared with a plain converter and stepper that are kept in tests/.
-- The text of formulas and plans.
+- The text of formulas and plans, which is read back and evaluated.
 
 An axis number, the size of a position and the denominator in `Fraction(a, b)` are checked at run time, and a bad one panics.
