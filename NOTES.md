@@ -2,7 +2,6 @@
 
 ## Open questions about the spec
 - **Which step does the degree bound cover on a nested grid?** We read "the stepping variable" as the innermost axis. Its coefficients may be any formulas of the outer axes. Starting a new row also updates those coefficients, so it can take more additions than the degree in the row's variable.
-- **What's the value where a formula has none,** as at a division by zero? We give none for that point, and carry on with the next. With exact numbers, that's just where direct evaluation gives none.
 - **Should a stepper of floats limit its drift, or warn of it?** It does neither, since the spec only promises exact arithmetic. Some plausible plots come out quite wrong, as README.md shows. Loading the chains afresh every so often would help, but some steps would then cost more than the degree.
 - **What if a float can't hold a chain's last links?** They're dropped with no warning, so `x^80` from 0 in steps of 1e-6 stays 0, and `e^(-x^4)` in steps of 1e-5 stays 1. Leaving such factors unmerged would mend the first, but a polynomial could then take more additions than its degree. The second would need direct evaluation.
 - **Should a float's variable be worked out afresh for a division or a call?** It's a running sum, so it can miss a pole or the edge of a domain by a rounding. From -1 in steps of 0.1, `1 / x` gives -7e15 where `coordinate` is 0, and `sqrt(1 - x^2)` has no value where it's 1. Working it out would take a multiplication more at each step.
@@ -15,6 +14,7 @@
 3. Jumping to a position leaves the stepper just as stepping there would.
 4. With exact numbers, the cost that I'm told is the work that a step does, and every part that's still evaluated directly is listed.
 5. With floats, a running sum that overflows, or a running product that overflows or underflows, doesn't spoil my later values.
+6. With floats, I never get none where direct evaluation has a value.
 
 ## Other rules
 - A formula has no value where any part of it has none, even one that's multiplied by 0 or raised to the power 0.

@@ -42,7 +42,7 @@ What doesn't become a chain is evaluated directly. Two chains that can't merge, 
 
 | Call | What it does |
 |-|-|
-| `value()` | Returns the formula's value here, or none where it has none, as at a division by zero |
+| `value()` | Returns the formula's value here, or none where it has none, as at a division by zero. Stepping carries on past such a point |
 | `step()` | Moves along the innermost axis |
 | `step_along(axis)` | Moves along any axis, and goes back to the start of those inside it |
 | `jump_to(position)` | Goes straight to a count of steps for each axis, forward or back |

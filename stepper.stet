@@ -112,7 +112,8 @@ pub inline fn Stepper.value(self) -> N? {
 fn Stepper.value_in_no_slot(self) -> N? {
   halt = @halt else return @plan.output.read_from(@running_values)
   match halt.reason {
-    :no_value => none
+    // A float's running value can be past the edge of a domain by only a rounding.
+    :no_value => if N.is_float { @evaluate_directly() } else { none }
     :out_of_range | :result_out_of_range => @evaluate_directly()
   }
 }
@@ -141,7 +142,7 @@ pub fn Stepper.coordinate(self, axis: Size) -> N {
   @plan.levels[axis].axis.at(@position[axis])
 }
 
-// Returns the work that `step` does. It does less where the formula has no value.
+// Returns the work that an ordinary `step` does. It does less where the formula has no value.
 pub fn Stepper.cost(self) -> Cost { @cost_along(@position.size - 1) }
 
 // Returns the work that `step_along` does, including setting up the axes inside this one.

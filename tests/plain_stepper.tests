@@ -25,7 +25,7 @@ pub fn PlainStepper.new(formula: Formula<N>, axes: [Axis<N>]) -> PlainStepper<N>
 
 pub fn PlainStepper.value(self) -> N? {
   halt = @halt else return @plan.output.read_from(@slots)
-  if halt.reason == :no_value { return none }
+  if halt.reason == :no_value and not N.is_float { return none }
   @formula.evaluate(List.filled_by(@position.size, at => {
     (@plan.levels[at].axis.name[..], @plan.levels[at].axis.at(@position[at]))
   }))
