@@ -1,11 +1,13 @@
 // Plots in floats that are hard to get right. Each point is reached by steps, and by a jump.
 
 import math { pi }
-import recurrences { Axis, Formula, Stepper }
+import recurrences { Axis, Cost, Formula, Fraction, Stepper }
 
 type Real = Formula<F64>
 
 fn x() -> Real { :variable("x") }
+fn y() -> Real { :variable("y") }
+fn exp(exponent: Real) -> Real { exponent.as_exponent_of(2.718281828459045) }
 
 fn from(start: F64, step: F64, names: [Str] = ["x"]) -> List<Axis<F64>> {
   names.map(name => Axis { name, start, step })
@@ -53,4 +55,51 @@ test "a negative base has its whole powers, and no others" {
   expect is_about(value_at(power, from(0.0, 0.1), [10]), -2.0)
   expect value_at(power, from(0.0, 0.1), [11]) is none
   expect is_about(value_at(power, from(0.0, 0.1), [20]), 4.0)
+}
+
+test "a high power is right after a long way down to its root" {
+  (base, start) = each((x(), -100.0), (x().minus(Real.whole(5)), -95.0))
+  (power, axes) = (base.to_the(10), from(start, 0.1))
+  expect is_about(value_at(power, axes, [1010]), 1.0)
+  expect value_at(power, axes, [1000]) == 0.0
+  expect Stepper(power, axes).cost() == Cost { additions: 10 }
+}
+
+test "an exponential of a high degree is right after many short steps" {
+  expect is_about(value_at(exp(x().to_the(6).negated()), from(-2.0, 0.001), [2000]), 1.0)
+}
+
+test "an exponential falls, though its first ratios all round to 1" {
+  expect is_about(value_at(exp(x().to_the(4).negated()), from(0.0, 1e-5), [100_000]), 0.36787944)
+}
+
+test "a power rises, though its first differences all round to 0" {
+  expect is_about(value_at(x().to_the(80), from(0.0, 1e-6), [1_000_000]), 1.0)
+}
+
+test "a hyperbola has its pole" {
+  (hyperbola, axes) = (Real.whole(1).over(x()), from(-1.0, 0.1))
+  expect is_about(value_at(hyperbola, axes, [9]), -10.0)
+  expect value_at(hyperbola, axes, [10]) is none
+  expect is_about(value_at(hyperbola, axes, [11]), 10.0)
+}
+
+test "a surface is right after a long way down each axis" {
+  surface = y().to_the(10).times(x().to_the(10))
+  expect is_about(value_at(surface, from(-100.0, 0.1, ["y", "x"]), [1010, 1020]), 1024.0)
+}
+
+test "a surface has a pole all along its diagonal, and nowhere else" {
+  (row, column) = (each(0..=20), each(0..=20))
+  surface = Real.whole(1).over(x().minus(y()))
+  expect (value_at(surface, from(-1.0, 0.1, ["y", "x"]), [row, column]) is none) == (row == column)
+}
+
+test "a high power in fractions is exact" {
+  axis = Axis { name: "x", start: Fraction(-100), step: Fraction(1, 10) }
+  var stepped = Stepper(Formula<Fraction>.variable("x").to_the(10), [axis]), jumped = copy stepped
+  for _ in 0..1010 { stepped.step() }
+  jumped.jump_to([1010])
+  expect stepped.value() == Fraction(1) and jumped == stepped
+  expect stepped.cost() == Cost { additions: 10 }
 }
