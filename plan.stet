@@ -13,8 +13,8 @@ import ./proofs/slots {
 import ./rational { Rational }
 import ./sampled { sampled_chain }
 import ./term {
-  Action, Algebra, Chain, Computation, Term, are_links, are_valid, is_added, is_defined, reach,
-  values, yields,
+  Action, Algebra, Chain, Computation, Source, Term, are_links, are_valid, is_added, is_defined,
+  reach, values, yields,
 }
 
 // A program over numbered slots, with a level for each axis, from the outermost.
@@ -46,11 +46,24 @@ pub fn Input.read_from(self, slots: [N]) -> read N {
   }
 }
 
-// Returns a formula's plan and, for proofs, what each of its slots stands for.
+// A chain of floats whose value goes to an operation, or is the formula's. Any other chain only
+// gives a link its start.
+pub data Part<N: Arithmetic> {
+  source: Source<N>,
+  axis: Size,
+  operator: Operator,
+  first_slot: Size,
+  end_slot: Size,
+  // If it's the exponent of a power that's evaluated directly, this is the base.
+  base: N? = none,
+}
+
+// Returns a formula's plan, what each of its slots stands for in proofs, and its parts. Those are
+// none if a part has been left without a chain, so that the plan can't be relied on.
 pub fn plan_for<N: Arithmetic>(
   formula: Formula<N>,
   axes: [Axis<N>],
-) -> (Plan<N>, ProofOnly<List<Slot<N>>>) fails UnknownVariable {
+) -> (Plan<N>, ProofOnly<List<Slot<N>>>, List<Part<N>>?) fails UnknownVariable {
   spec names = names_of(axes)
   spec inner = axes.size - 1
   spec is_covered = is_exact<N>() and formula.is_arithmetic_in(names)
@@ -63,7 +76,8 @@ pub fn plan_for<N: Arithmetic>(
   }
 
   var algebra = Algebra<N>.new()
-  root = sampled_chain(formula, axes) else convert(formula, axes, edit algebra)
+  var root = sampled_chain(formula, axes) else convert(formula, axes, edit algebra)
+  if N.is_float { root = root.standing_for(Frozen.of(formula)) }
   prove if is_covered {
     are_valid(algebra.computations)
       and root.is_valid(algebra.computations)
@@ -94,9 +108,10 @@ pub fn plan_for<N: Arithmetic>(
 
   output = layout.input_for(root)
   proof if is_covered { same_gaps(layout) }
+  if N.is_float { layout.note_part(root, output) }
   plan = Plan { levels: layout.levels, slot_count: layout.slot_count, output }
   prove if is_covered { identical(plan.axes(), axes) }
-  (plan, layout.meanings)
+  (plan, layout.meanings, if algebra.has_lost_an_axis { none } else { layout.parts })
 }
 
 // Converts a formula from its leaves upward.
@@ -132,15 +147,23 @@ fn convert<N: Arithmetic>(formula: Formula<N>, axes: [Axis<N>], edit algebra: Al
   match formula {
     :constant(_) | :variable(_) => term_for(formula, [], axes, edit algebra)
     :sum(a, b) | :difference(a, b) | :product(a, b) | :quotient(a, b) => {
-      operands = [convert(a, axes, edit algebra), convert(b, axes, edit algebra)]
+      operands = [
+        convert(a, axes, edit algebra).standing_for(a),
+        convert(b, axes, edit algebra).standing_for(b),
+      ]
+
       term_for(formula, operands, axes, edit algebra)
     }
     :power(a, _) | :exponential(_, a) => {
-      operand = convert(a, axes, edit algebra)
+      operand = convert(a, axes, edit algebra).standing_for(a)
       term_for(formula, [operand], axes, edit algebra)
     }
     :call(_, arguments) => {
-      operands = arguments.value.map(argument => convert(argument, axes, edit algebra))
+      operands = arguments.value.map(argument => {
+        operand = convert(argument, axes, edit algebra)
+        if N.is_float { operand.standing_for(Frozen.of(argument)) } else { operand }
+      })
+
       term_for(formula, operands, axes, edit algebra)
     }
   }
@@ -153,19 +176,36 @@ fn term_for<N: Arithmetic>(
   axes: [Axis<N>],
   edit algebra: Algebra<N>,
 ) -> Term<N> fails UnknownVariable {
-  match formula {
+  converted: Term<N> = match formula {
     :constant(number) => :constant(number)
     :variable(name) => variable_term(name, axes)
     :sum(_, _) => algebra.combine(:add, operands[0], operands[1])
     :product(_, _) => algebra.combine(:multiply, operands[0], operands[1])
     :difference(_, _) => {
-      negated = algebra.combine(:multiply, Term<N>.whole(-1), operands[1])
+      (sign, b) = (Term<N>.whole(-1), operands[1])
+      negated = algebra.combine(:multiply, sign, b).made_of(:multiply, sign, b)
       algebra.combine(:add, operands[0], negated)
     }
     :quotient(a, b) => algebra.quotient(operands[0], operands[1], a, b)
     :power(_, exponent) => algebra.power(operands[0], exponent)
     :exponential(base, _) => algebra.exponential(base, operands[0], formula)
     :call(function, _) => algebra.direct(:call(function), operands, formula)
+  }
+
+  if N.is_float and operands.any(operand => operand.axis() > converted.axis()) {
+    // These two drop their variables with no rounding.
+    if not (formula is :power(_, 0) or is_zero(formula)) { algebra.has_lost_an_axis = true }
+  }
+
+  converted
+}
+
+// Whether the formula is 0, or is written with a factor of 0.
+fn is_zero<N: Arithmetic>(formula: Formula<N>) -> Bool {
+  match formula {
+    :constant(number) => number == N.from_int(0)
+    :product(a, b) => is_zero(b) or is_zero(a)
+    else => false
   }
 }
 
@@ -223,6 +263,7 @@ type Layout<N: Arithmetic> {
   levels: List<Level<N>>,
   slots: Map<Size, Size>,
   slot_count: Size = 0,
+  parts: List<Part<N>> = [],
   computations: ProofOnly<List<Computation<N>>>,
   meanings: ProofOnly<List<Slot<N>>>,
 }
@@ -240,6 +281,11 @@ fn Layout.add_operation(edit self, index: Size, computation: Computation<N>) {
   claim if is_covered { @adds_to(old self, computation.axis) }
 
   inputs = @inputs_for(computation.operands, proof_only(computation.axis + 1))
+  if N.is_float {
+    base: N? = if computation.action is :direct(:raise(number), _) { number } else { none }
+    for at, operand in computation.operands { @note_part(operand, inputs[at], base) }
+  }
+
   spec before = self
   slot = @reserve(1)
   @slots[index] = slot
@@ -312,6 +358,20 @@ fn Layout.input_for(edit self, term: Term<N>) -> Input<N> {
 
       :slot(first_slot)
     }
+  }
+}
+
+fn Layout.note_part(edit self, term: Term<N>, input: Input<N>, base: N? = none) {
+  if term is :chain(chain) and chain.source is some(source) and input is :slot(first_slot) {
+    end_slot = first_slot + chain.links.size
+    @parts.push(Part {
+      source,
+      axis: chain.axis,
+      operator: chain.operator,
+      first_slot,
+      end_slot,
+      base,
+    })
   }
 }
 

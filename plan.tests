@@ -1,5 +1,7 @@
+import random
 import ./fraction { Fraction }
 import ./helpers { Exact, counting, f, two_to, whole, x, y }
+import ./tests/model { random_axes, random_formula }
 
 fn lines_of(formula: Exact, names: [Str]) -> List<Text> {
   "{plan_for(formula, counting(names)).0}".lines().map(line => Text(line))
@@ -91,4 +93,40 @@ test "chains are merged across a part that's evaluated directly" {
 
   product = two_to(x()).times(f(x())).over(two_to(x()))
   expect lines_of(product, ["x"]) == [`x: v0 = {0, +, 1}`, "x: v2 = f(v0)", "value: v2"]
+}
+
+type Real = Formula<F64>
+
+fn itself(number: F64) -> F64? { number }
+
+fn parts_of(formula: Real, step: F64 = 0.1) -> List<Text>? {
+  parts = try plan_for(formula, ["y", "x"].map(name => Axis { name, start: 1.0, step })).2
+  parts.map(part => "{part.source.value} on {part.axis}")
+}
+
+test "each chain of floats that gives a value knows what it stands for, however it was merged" {
+  (across, down) = (Real.variable("x"), Real.variable("y"))
+  (call, rising) = (down.times(across).through("f", itself), across.as_exponent_of(2.0))
+  expect parts_of(across.plus(down)) == ["x + y on 1"]
+  expect parts_of(across.to_the(2).plus(call).minus(down))
+    == ["y * x on 1", "x^2 + 0 + -1 * y on 1"]
+  expect parts_of(call.over(rising)) == ["y * x on 1", "1 * (1 / 2^x) on 1"]
+  expect parts_of(across.over(down)) == ["y on 0", "x / y on 1"]
+}
+
+test "every chain along a row of floats is a part" (seed: u64) {
+  var rng = random.new(seed)
+  axes = random_axes<F64>(edit rng)
+  (plan, _, parts) = plan_for(random_formula(edit rng, axes, 4), axes)
+  in_row = (parts else return).filter(part => part.axis == axes.size - 1)
+  expect in_row.map(part => (part.first_slot, part.end_slot))
+    == plan.levels[axes.size - 1].recurrences.map(chain => (chain.first_slot, chain.end_slot()))
+}
+
+test "a part of floats that's left without a chain is noticed, unless it's plainly constant" {
+  across = Real.variable("x")
+  (call, rising) = (across.through("f", itself), across.as_exponent_of(2.0))
+  expect parts_of(call.times(rising), 1e-20) is none
+  expect parts_of(across.plus(call).minus(across)) is none
+  expect parts_of(Real.whole(0).times(across).times(across).plus(across.to_the(0))) == []
 }

@@ -78,7 +78,7 @@ pub fn Stepper.new(formula: Formula<N>, axes: [Axis<N>]) -> Stepper<N>
   }
 
   check_axes(axes)
-  (plan, meanings) = plan_for(formula, axes)
+  (plan, meanings, _) = plan_for(formula, axes)
   running_values = List.filled(plan.slot_count, N.from_int(0))
   position = List.filled(axes.size, Size(0))
   pair = Pair.for_level(plan.levels[axes.size - 1], plan.output)

@@ -15,10 +15,24 @@ import ./rational { Rational, integer }
 
 pub type Term<N: Arithmetic> = constant(N) | chain(Chain<N>) | computed(Computed<N>)
 
-pub data Chain<N: Arithmetic> { axis: Size, operator: Operator, links: List<Term<N>> }
+pub data Chain<N: Arithmetic> {
+  axis: Size,
+  operator: Operator,
+  links: List<Term<N>>,
+  source: Source<N>? = none,
+}
 
 // Refers to one of the algebra's computations, so that a term that's used twice is computed once.
-pub data Computed<N: Arithmetic> { axis: Size, index: Size, work: ProofOnly<Computation<N>> }
+pub data Computed<N: Arithmetic> {
+  axis: Size,
+  index: Size,
+  work: ProofOnly<Computation<N>>,
+  source: Source<N>? = none,
+}
+
+// In floats, the formula that a term stands for, which its rounding is measured against. Every term
+// needs one before it's an operand, unless it's only used to work out another's links.
+pub type Source<N: Arithmetic> = Frozen<Formula<N>>
 
 // Work that no chain stands for, which is done again whenever its axis or an outer one moves.
 pub data Computation<N: Arithmetic> { axis: Size, action: Action<N>, operands: List<Term<N>> }
@@ -42,6 +56,37 @@ pub fn Direct.apply(self, operands: [N]) -> N? {
 }
 
 pub fn Term.whole(n: Int) -> Term<N> { :constant(N.from_int(n)) }
+
+pub inline fn Term.standing_for(take self, source: Source<N>) -> Term<N> {
+  if not N.is_float { return self }
+  match take self {
+    :constant(number) => :constant(number)
+    :chain(chain) => :chain(Chain { ..chain, source })
+    :computed(computed) => :computed(Computed { ..computed, source })
+  }
+}
+
+// The same, where this is the sum or the product of two terms.
+pub inline fn Term.made_of(take self, operator: Operator, a: Term<N>, b: Term<N>) -> Term<N> {
+  if not N.is_float or self is :constant(_) { return self }
+  (left, right) = (a.source() else return self, b.source() else return self)
+  @standing_for(Frozen.of(if operator == :add { :sum(left, right) } else { :product(left, right) }))
+}
+
+// The same, where this is 1 divided by a term.
+inline fn Term.as_inverse_of(take self, divisor: Term<N>) -> Term<N> {
+  if not N.is_float or self is :constant(_) { return self }
+  source = divisor.source() else return self
+  @standing_for(Frozen.of(:quotient(Frozen.of(Formula<N>.whole(1)), source)))
+}
+
+fn Term.source(self) -> Source<N>? {
+  match self {
+    :constant(number) => Frozen.of(Formula<N>.constant(number))
+    :chain(chain) => chain.source
+    :computed(computed) => computed.source
+  }
+}
 
 fn Term.is_whole(self, n: Int) -> Bool {
   claim if is_exact<N>() and result { self is :constant(number) and exact(number) == integer(n) }
@@ -149,6 +194,9 @@ inline fn Term.list_numbers(self, axis: Size, edit numbers: List<N>) -> Bool {
 // A computation's operands only refer to the computations before it.
 pub type Algebra<N: Arithmetic> {
   pub readonly computations: List<Computation<N>> = [],
+  // Whether a term of floats has stopped depending on its axis, as e^(-x^4) does in tiny steps.
+  // That may be only by rounding, and it leaves no chain in which to see the error.
+  pub has_lost_an_axis: Bool = false,
   // Room for `product_of_numbers` to work in, which is kept to save allocating it each time.
   scratch: List<N> = [],
 }
@@ -228,8 +276,9 @@ pub fn Algebra.combine(edit self, operator: Operator, a: Term<N>, b: Term<N>) ->
   // Chains are gathered on the left, so x^2 + f(x) + x has one chain for x^2 + x.
   (a_chain, a_rest) = @split(a, axis, operator)
   (b_chain, b_rest) = @split(b, axis, operator)
-  chains = @combine(operator, a_chain, b_chain)
+  chains = @combine(operator, a_chain, b_chain).made_of(operator, a_chain, b_chain)
   if operator == :multiply and chains.is_out_of_range() { return @join(operator, a, b) }
+  if N.is_float and chains.axis() < max(a_chain.axis(), b_chain.axis()) { @has_lost_an_axis = true }
   rest = @join(operator, a_rest, b_rest)
   prove every position: List<Size> {
     if is_covered {
@@ -482,9 +531,10 @@ pub fn Algebra.power(edit self, base: Term<N>, exponent: Size) -> Term<N> {
 
   if exponent == 0 { return Term<N>.whole(1) }
   if exponent == 1 { return base }
-  square = @combine(:multiply, base, base)
+  square = @combine(:multiply, base, base).made_of(:multiply, base, base)
   even = @power(square, exponent / 2)
-  if exponent % 2 == 0 { even } else { @combine(:multiply, even, base) }
+  if exponent % 2 == 0 { return even }
+  @combine(:multiply, even, base).made_of(:multiply, even, base)
 }
 
 // Returns `a` divided by `b`, which are the terms for the formulas `dividend` and `divisor`.
@@ -515,12 +565,12 @@ pub fn Algebra.quotient(
   if quotient_chain(one, b) is some(inverse) {
     if inverse.is_out_of_range() { return @direct(:divide, [a, b], dividend.over(divisor)) }
     proof if is_covered { is_quotient(one, b, inverse) }
-    return @combine(:multiply, a, inverse)
+    return @combine(:multiply, a, inverse.as_inverse_of(b))
   }
 
   if N.is_field and b.axis() < a.axis() {
     inverse = @direct(:divide, [one, b], Formula<N>.whole(1).over(divisor))
-    return @combine(:multiply, a, inverse)
+    return @combine(:multiply, a, inverse.as_inverse_of(b))
   }
 
   @direct(:divide, [a, b], dividend.over(divisor))
