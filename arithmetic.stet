@@ -84,11 +84,13 @@ pub trait Arithmetic: Owned + Copy + Equal + Shown {
     from_bytes<Self>(count)
   }
 
-  // These four are only for the package's shortcuts in its own number types. Leave them out.
+  // These five are only for the package's shortcuts in its own number types. Leave them out.
   // Their ratios are in lowest terms. A type can't meet this trait if it has a method with the name
   // of a member that it leaves out, so optional members need unusual names.
   const is_float: Bool = false
   const is_fraction: Bool = false
+
+  as_native_float(self) -> F64 { panic("only a float is asked for one") }
 
   as_word_ratio(self) -> Ratio? {
     claim if is_exact<Self>() and result is some(ratio) {
@@ -163,6 +165,7 @@ F64 is Arithmetic {
   fn from_int(n: Int) -> F64 { F64(n) }
   fn plus(self, other: F64) -> F64 { self + other }
   fn times(self, other: F64) -> F64 { self * other }
+  fn as_native_float(self) -> F64 { self }
 
   fn from_big_count(count: big.Nat) -> F64 {
     if count.limbs is [only] and only < (1 << 53) { F64(Int(only)) } else { from_bytes<F64>(count) }

@@ -54,6 +54,8 @@ pub data Part<N: Arithmetic> {
   operator: Operator,
   first_slot: Size,
   end_slot: Size,
+  // Whether any of its links starts from an outer level.
+  is_nested: Bool,
   // If it's the exponent of a power that's evaluated directly, this is the base.
   base: N? = none,
 }
@@ -363,13 +365,13 @@ fn Layout.input_for(edit self, term: Term<N>) -> Input<N> {
 
 fn Layout.note_part(edit self, term: Term<N>, input: Input<N>, base: N? = none) {
   if term is :chain(chain) and chain.source is some(source) and input is :slot(first_slot) {
-    end_slot = first_slot + chain.links.size
     @parts.push(Part {
       source,
       axis: chain.axis,
       operator: chain.operator,
       first_slot,
-      end_slot,
+      end_slot: first_slot + chain.links.size,
+      is_nested: chain.links.any(link => link is not :constant(_)),
       base,
     })
   }

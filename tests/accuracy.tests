@@ -1,9 +1,9 @@
 // The rules for floats, on random formulas and grids.
 
-import big { Integer }
 import random { Rng }
-import recurrences { Arithmetic, Axis, BadGrid, Formula, Fraction, Stepper, UnknownVariable }
+import recurrences { Axis, BadGrid, Formula, Stepper, UnknownVariable }
 import ./model { random_formula }
+import ./truth { any_axes, any_part, true_value }
 
 type Real = Formula<F64>
 
@@ -72,50 +72,6 @@ test "a stepper has a value wherever direct evaluation has one" (seed: u64) {
   }
 }
 
-fn exactly(number: F64) -> Fraction? {
-  (fraction, exponent) = number.frexp()
-  digits = try Integer.from_float(fraction.ldexp(53))
-  Fraction.of(digits.shl(max(exponent - 53, 0)), Integer.from_int(1).shl(max(53 - exponent, 0)))
-}
-
-fn rounded(number: Fraction) -> F64? { number.numerator.divide_to_float(number.denominator) }
-
-// Returns a polynomial's true value at the point that `coordinate` gives.
-fn true_polynomial(polynomial: Real, stepper: Stepper<F64>) -> Fraction? {
-  match polynomial {
-    :constant(number) => exactly(number)
-    :variable(_) => exactly(try evaluated(polynomial, stepper))
-    :sum(a, b) | :difference(a, b) | :product(a, b) | :quotient(a, b) => {
-      (left, right) = (try true_polynomial(a, stepper), try true_polynomial(b, stepper))
-      match polynomial {
-        :sum(_, _) => left.plus(right)
-        :difference(_, _) => left.plus(right.times(Fraction(-1)))
-        :product(_, _) => left.times(right)
-        else => left.divided_by(right)
-      }
-    }
-    :power(base, exponent) => (try true_polynomial(base, stepper)).raised_to(Fraction(exponent))
-    :exponential(_, _) | :call(_, _) => panic("this isn't a polynomial")
-  }
-}
-
-// The same for a polynomial or an exponential of one, to at least twelve digits. It's none if
-// there's no such number, or a float can't hold those digits.
-fn true_value(part: Real, stepper: Stepper<F64>) -> F64? {
-  value = if part is :exponential(base, polynomial) {
-    exponent = try true_polynomial(polynomial, stepper)
-    if base < 0.0 and exponent.denominator != Integer.from_int(1) { return none }
-    sign = if base < 0.0 and exponent.numerator.magnitude.is_odd() { -1.0 } else { 1.0 }
-    sign * base.abs().pow(try rounded(exponent))
-  } else {
-    exact = try true_polynomial(part, stepper)
-    if exact == Fraction(0) { return 0.0 }
-    try rounded(exact)
-  }
-
-  if 1e-311 < value.abs() <= F64.max_value() { value } else { none }
-}
-
 fn is_same(a: F64?, b: F64?) -> Bool {
   a == b or (a is some(first) and b is some(second) and first.is_nan() and second.is_nan())
 }
@@ -129,61 +85,6 @@ fn is_within(value: F64?, expected: F64?, error: F64) -> Bool {
 fn is_worth_checking(stepper: Stepper<F64>, direct: F64?) -> Bool {
   not is_same(stepper.value(), direct)
     and (stepper.position.sum() % 61 == 0 or not is_within(stepper.value(), direct, 1e-7))
-}
-
-fn pick(edit rng: Rng, numbers: [F64]) -> F64 { numbers[rng.below(numbers.size)] }
-
-// Some of these are so far out, or so fine, that their coordinates are badly rounded.
-fn any_axes(edit rng: Rng) -> List<Axis<F64>> {
-  ["z", "y", "x"][[0, 1, 1, 2, 2, 2][rng.below(6)]..].map(name => {
-    if rng.below(4) == 0 {
-      start = pick(edit rng, [0.0, 1.0, 1e9, -3e12, 9007199254740900.0, 1e-150, -1e30])
-      step = pick(edit rng, [0.0, 1.0, 0.1, 1e-7, 3e-17, 1e-40, 1e-160, 1e-320, 1e28])
-      return Axis { name, start, step }
-    }
-
-    step = pick(edit rng, [1.0, 2.0, 0.5, 0.1, -0.3, 0.01, 0.001, 1e-5, rng.float()])
-    Axis { name, start: step * F64(-rng.below(2) * rng.below(400)), step }
-  })
-}
-
-fn any_constant(edit rng: Rng) -> Real {
-  :constant(pick(edit rng, [0.0, 1.0, -1.0, 2.0, 3.0, 0.1, -0.7, 1e-9, 1e16, 1e-170, 1e170]))
-}
-
-// Returns a polynomial of at most this degree. Many have roots on the grid, or terms that cancel.
-fn any_polynomial(edit rng: Rng, axes: [Axis<F64>], degree: Size, depth: Int) -> Real {
-  if degree == 0 { return any_constant(edit rng) }
-  if depth == 0 {
-    axis = axes[max(rng.below(axes.size), rng.below(axes.size))]
-    variable = Real.variable(axis.name)
-    if rng.below(2) == 0 { return variable }
-    return variable.minus(:constant(axis.at(rng.below(300))))
-  }
-
-  share = 1 + rng.below(degree)
-  a = any_polynomial(edit rng, axes, share, depth - 1)
-  b = any_polynomial(edit rng, axes, degree - share, rng.below(depth))
-  match rng.below(12) {
-    0..=1 => a.plus(b)
-    2 => a.minus(b)
-    3..=5 => a.times(b)
-    6 => a.plus(b).minus(b)
-    7 => a.plus(b).minus(a)
-    8 => a.over(any_constant(edit rng))
-    else => a.to_the(rng.below(degree / share + 1))
-  }
-}
-
-fn any_part(edit rng: Rng, axes: [Axis<F64>]) -> Real {
-  if rng.below(5) < 3 {
-    degree = if axes.size == 1 and rng.below(8) == 0 { 60 } else { 16 / axes.size + 2 }
-    return any_polynomial(edit rng, axes, degree, rng.below(4))
-  }
-
-  scale = pick(edit rng, [1.0, 1.0, -1.0, -1.0, 10.0, 0.01, -1e-6, 1e-17])
-  base = pick(edit rng, [2.718281828459045, 2.0, 0.5, 0.999, 1.000000000001, -1.0, -2.0, 1.0, 0.0])
-  any_polynomial(edit rng, axes, 6, rng.below(3)).times(:constant(scale)).as_exponent_of(base)
 }
 
 fn always(_argument: F64, result: F64) -> F64? { result }
@@ -214,7 +115,7 @@ test "a polynomial or an exponential is right, or just what evaluate gives" (see
     formula = any_use(edit rng, axes, any_use(edit rng, axes, part))
     tour(edit rng, formula, axes, 400, stepper => {
       if is_worth_checking(stepper, evaluated(formula, stepper)) {
-        if not is_within(stepper.value(), true_value(part, stepper), 1e-6) {
+        if not is_within(stepper.value(), true_value(part, axes, stepper.position), 1e-6) {
           panic("{formula} is wrong at {stepper.position} on {axes}")
         }
       }
@@ -232,7 +133,7 @@ test "it's right after a jump of any length" (seed: u64) {
     for _ in 0..4 {
       value = stepper.value()
       expect is_same(value, evaluated(part, stepper))
-        or is_within(value, true_value(part, stepper), 1e-6)
+        or is_within(value, true_value(part, axes, stepper.position), 1e-6)
       stepper.step_along(max(rng.below(axes.size), rng.below(axes.size)))
     }
   }
@@ -269,8 +170,10 @@ test "so is each of two such parts in a larger formula" (seed: u64) {
     formula = joint.of_formulas(any_use(edit rng, axes, a), any_use(edit rng, axes, b))
     tour(edit rng, formula, axes, 400, stepper => {
       if is_worth_checking(stepper, evaluated(formula, stepper)) {
-        lefts = [evaluated(a, stepper), true_value(a, stepper)].filter_map(value => value)
-        rights = [evaluated(b, stepper), true_value(b, stepper)].filter_map(value => value)
+        lefts =
+          [evaluated(a, stepper), true_value(a, axes, stepper.position)].filter_map(value => value)
+        rights =
+          [evaluated(b, stepper), true_value(b, axes, stepper.position)].filter_map(value => value)
         is_right = stepper.value() is some(value)
           and lefts.any(left => rights.any(right => joint.could_give(left, right, value)))
         if not is_right { panic("{formula} is wrong at {stepper.position} on {axes}") }

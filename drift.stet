@@ -1,0 +1,205 @@
+// Bounds how far a chain of floats can be from its formula's true value, without running it.
+//
+// A chain's *size* is the value that it would reach if all of its links were positive. The size of
+// a sum or a product is at most the sum or the product of the sizes, and rounding each link once,
+// as a step does, moves any later value by at most `rounding` times the size. So one walk over a
+// formula, in the algebra's own order, bounds the error of every value in a stretch of the grid.
+// A chain of products is treated as the chain of its logarithms.
+
+import ./arithmetic { Arithmetic }
+import ./formula { Formula }
+import ./plan { Level, Part }
+
+// The most that one operation is out by, as a share of its result.
+const rounding = F64.epsilon() / 2.0
+
+// This is far more than a link can lose by underflowing in one product of chains.
+const underflow = F64.smallest_normal()
+
+// The points at which a part's chain is to be used, and how it gets to them.
+pub data Stretch<N: Arithmetic> {
+  levels: [Level<N>],
+  position: [Size],
+  axis: Size,
+  // It goes this far along the part's axis, and the last so many steps are taken one at a time.
+  end: Size,
+  single_steps: Size,
+}
+
+// Returns the most that a chain of sums is out by. It's infinite or NaN if there's no telling.
+pub fn Stretch.absolute_error(self, part: Part<N>) -> F64 {
+  sums = @polynomial(part.source)
+  steps = F64(@single_steps) + if part.is_nested { @outer_steps() } else { 0.0 }
+  jumps = @moving_axes() * (sums.degree + 4.0)
+  sums.error + (steps + jumps) * rounding * sums.size()
+}
+
+// The same for a chain of products, or a power whose exponent is the part, as a share of its value.
+pub fn Stretch.relative_error(self, part: Part<N>) -> F64 {
+  if part.base is some(base) and part.operator == :add {
+    return sensitivity(base) * @absolute_error(part)
+  }
+
+  // A jump does up to three times as much harm as the steps would, and steps may follow it.
+  products = @exponential(part.source)
+  roundings = products.roundings + 4.0 * @moving_axes()
+  products.error + roundings * rounding * @weight_of(products)
+}
+
+fn Stretch.moving_axes(self) -> F64 { F64(@axis + 1) }
+fn Stretch.outer_steps(self) -> F64 { @position[..@axis].sum(steps => F64(steps)) }
+
+// What's known of a chain of sums. Its `spread` is the size of all but its first link, and `weight`
+// is at least what its size would be if every link were 1.
+data Sums<N: Arithmetic> {
+  first: N,
+  spread: F64 = 0.0,
+  error: F64 = 0.0,
+  degree: F64 = 0.0,
+  weight: F64 = 1.0,
+}
+
+fn magnitude<N: Arithmetic>(number: N) -> F64 { number.as_native_float().abs() }
+inline fn Sums.size(self) -> F64 { magnitude(@first) + @spread }
+fn Sums.is_constant(self) -> Bool { @degree == 0.0 }
+
+// A constant that isn't a polynomial is a part of its own, and is just what `evaluate` gives.
+fn Sums.of_constant(value: N?) -> Sums<N> {
+  if value is some(first) { Sums { first } } else { Sums<N>.unknown() }
+}
+
+fn Sums.unknown() -> Sums<N> {
+  Sums { first: N.from_int(0), error: F64.infinity(), degree: F64.infinity() }
+}
+
+// Anything but a polynomial in the moving variables is unknown.
+// allow(may-not-terminate): each call is for an operand, so it's as deep as the formula.
+fn Stretch.polynomial(self, formula: Formula<N>) -> Sums<N> {
+  match formula {
+    :constant(first) => Sums { first }
+    :variable(name) => @variable(name)
+    :sum(a, b) => @polynomial(a).plus(@polynomial(b))
+    :difference(a, b) => @polynomial(a).plus(@polynomial(b).negated())
+    :product(a, b) => @polynomial(a).times(@polynomial(b), @moving_axes())
+    :quotient(a, b) => @polynomial(a).over(@polynomial(b))
+    :power(base, exponent) => @polynomial(base).to_the(exponent, @moving_axes())
+    :exponential(base, a) => {
+      exponent = @polynomial(a)
+      Sums.of_constant(if exponent.is_constant() { base.raised_to(exponent.first) } else { none })
+    }
+    :call(function, arguments) => {
+      operands = arguments.value.map(argument => @polynomial(argument))
+      if not operands.all(operand => operand.is_constant()) { return Sums<N>.unknown() }
+      Sums.of_constant(function.apply(operands.map(operand => operand.first)))
+    }
+  }
+}
+
+fn Stretch.variable(self, name: Str) -> Sums<N> {
+  at = @levels.find_where(level => level.axis.name == name) else panic("each variable has an axis")
+  axis = @levels[at].axis
+  if at > @axis or axis.step == N.from_int(0) { return Sums { first: axis.at(@position[at]) } }
+
+  // A coordinate is rounded up to three times, so the points aren't quite evenly spaced.
+  steps = F64(if at == @axis { @end } else { @position[at] })
+  spread = steps * magnitude(axis.step)
+  error = 3.0 * rounding * (magnitude(axis.start) + spread) + underflow
+  Sums { first: axis.start, spread, error, degree: 1.0, weight: 1.0 + steps }
+}
+
+inline fn Sums.negated(self) -> Sums<N> { Sums { ..self, first: @first.times(N.from_int(-1)) } }
+
+inline fn Sums.plus(self, other: Sums<N>) -> Sums<N> {
+  (first, spread) = (@first.plus(other.first), @spread + other.spread)
+  error = @error + other.error + rounding * (magnitude(first) + spread)
+  Sums { first, spread, error, degree: max(@degree, other.degree), weight: @weight + other.weight }
+}
+
+inline fn Sums.times(self, other: Sums<N>, axes: F64) -> Sums<N> {
+  (degree, weight) = (@degree + other.degree, @weight * other.weight)
+  inherited = @error * (other.size() + other.error) + @size() * other.error
+
+  // Leibniz's rule rounds each of a link's terms at most so many times, for each axis.
+  roundings = (2.0 * degree + 3.0) * axes
+  Sums {
+    first: @first.times(other.first),
+    spread: @spread * other.size() + magnitude(@first) * other.spread,
+    error: inherited + roundings * rounding * (@size() * other.size()) + underflow * weight,
+    degree,
+    weight,
+  }
+}
+
+fn Sums.over(self, divisor: Sums<N>) -> Sums<N> {
+  if not divisor.is_constant() { return Sums<N>.unknown() }
+  first = @first.divided_by(divisor.first) else return Sums<N>.unknown()
+  (size, least) = (@size() / divisor.size(), divisor.size() - divisor.error)
+  inherited = if least > 0.0 {
+    @error / least + size * (divisor.error / least)
+  } else {
+    F64.infinity()
+  }
+
+  error = inherited + rounding * size + underflow * @weight
+  Sums { ..self, first, spread: @spread / divisor.size(), error }
+}
+
+// allow(may-not-terminate): each call halves the exponent.
+fn Sums.to_the(self, exponent: Size, axes: F64) -> Sums<N> {
+  if exponent == 0 { return Sums { first: N.from_int(1) } }
+  if exponent == 1 { return self }
+  even = @times(self, axes).to_the(exponent / 2, axes)
+  if exponent % 2 == 0 { even } else { even.times(self, axes) }
+}
+
+// What's known of a chain of products. It has its exponents' `error`, and each of its links has
+// been rounded so many times since.
+data Products { error: F64 = 0.0, roundings: F64 = 0.0, degree: F64 = 0.0, weight: F64 = 1.0 }
+
+// allow(may-not-terminate): each call is for an operand, so it's as deep as the formula.
+fn Stretch.exponential(self, formula: Formula<N>) -> Products {
+  match formula {
+    :product(a, b) | :quotient(a, b) => {
+      (left, right) = (@exponential(a), @exponential(b))
+      Products {
+        error: left.error + right.error,
+        roundings: left.roundings + right.roundings + 1.0,
+        degree: max(left.degree, right.degree),
+        weight: left.weight + right.weight,
+      }
+    }
+    :power(a, exponent) => {
+      (base, count) = (@exponential(a), F64(exponent))
+      Products { ..base, error: count * base.error, roundings: count * (base.roundings + 1.0) }
+    }
+    :exponential(base, a) => {
+      exponent = @polynomial(a)
+      if exponent.is_constant() { return Products {} }
+      error = sensitivity(base) * exponent.error
+      Products { error, roundings: 2.0, degree: exponent.degree, weight: exponent.weight }
+    }
+    :constant(_) | :variable(_) | :sum(_, _) | :difference(_, _) | :call(_, _) => Products {
+      error: if @polynomial(formula).is_constant() { 0.0 } else { F64.infinity() },
+    }
+  }
+}
+
+// Returns how many of its links' roundings a value has, all told. Link k is multiplied into it
+// C(n, k) times in n steps.
+fn Stretch.weight_of(self, products: Products) -> F64 {
+  steps = F64(@end) + @outer_steps()
+  var total = 1.0, binomial = 1.0, k = 0.0
+  while k < products.degree and k < steps and total < products.weight {
+    binomial *= (steps - k) / (k + 1.0)
+    total += binomial
+    k += 1.0
+  }
+
+  min(total, products.weight)
+}
+
+// Returns what share of a power is lost for each unit that its exponent is out by. The least error
+// can leave a negative base with no power at all.
+fn sensitivity<N: Arithmetic>(base: N) -> F64 {
+  if base.as_native_float() < 0.0 { F64.infinity() } else { magnitude(base).ln().abs() }
+}
