@@ -113,7 +113,7 @@ Where the proofs stop:
 - The three rules for a formula that calls your own functions, and in a number type of your own. Random formulas are compared with a separate plain evaluator.
 - That the reported cost is the work that a step really does, by a number type that counts its operations, and that every direct part is listed.
 - Everything about floats. Random curves and polynomials of positive terms, which overflow, underflow and come back, are compared with direct evaluation to nine digits, wherever all of its parts are in range. Drift is tested on a few fixed curves.
-- That the shortcuts change no plan, and no float's last bit. They're compared with a plain converter and stepper that are kept in tests/.
+- That the shortcuts change no plan, and no float's last bit. They're compared with a plain converter and stepper that are kept with the tests.
 - The text of formulas and plans, which is read back and evaluated.
 
 An axis number, the size of a position and the denominator in `Fraction(a, b)` are checked at run time, and a bad one panics.

@@ -36,9 +36,7 @@ pub fn Stretch.absolute_error(self, part: Part<N>) -> F64 {
 
 // The same for a chain of products, or a power whose exponent is the part, as a share of its value.
 pub fn Stretch.relative_error(self, part: Part<N>) -> F64 {
-  if part.base is some(base) and part.operator == :add {
-    return sensitivity(base) * @absolute_error(part)
-  }
+  if part.base is some(base) { return sensitivity(base) * @absolute_error(part) }
 
   // A jump does up to three times as much harm as the steps would, and steps may follow it.
   products = @exponential(part.source)

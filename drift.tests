@@ -1,6 +1,5 @@
 import random { Rng }
 import ./chain
-import ./grid { Axis }
 import ./plan { Plan, plan_for }
 import ./tests/truth { any_axes, any_part, true_value }
 

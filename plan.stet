@@ -56,7 +56,7 @@ pub data Part<N: Arithmetic> {
   end_slot: Size,
   // Whether any of its links starts from an outer level.
   is_nested: Bool,
-  // If it's the exponent of a power that's evaluated directly, this is the base.
+  // If it's a polynomial that a base is raised to by direct evaluation, this is the base.
   base: N? = none,
 }
 
@@ -372,7 +372,7 @@ fn Layout.note_part(edit self, term: Term<N>, input: Input<N>, base: N? = none) 
       first_slot,
       end_slot: first_slot + chain.links.size,
       is_nested: chain.links.any(link => link is not :constant(_)),
-      base,
+      base: if chain.operator == :add { base } else { none },
     })
   }
 }

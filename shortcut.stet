@@ -6,6 +6,7 @@ import ./chain { Operator }
 import ./formula { Function }
 import ./plan { Input, Level, Plan }
 import ./stepper { HaltReason }
+import ./watch { Watch }
 
 // `sums` and `products` are one chain and nothing else, which has the formula's value and the
 // plan's last slots. `scaled` is such a chain of sums, while a ScaledChain has its fractions.
@@ -138,13 +139,14 @@ pub fn Pair.enter(edit self, position: [Size]) {
 }
 
 // Takes a step to this column, and returns why the level has to halt, if it does.
-pub inline fn Pair.step(edit self, column: Size, edit slots: [N]) -> HaltReason? {
+pub inline fn Pair.step(edit self, column: Size, edit slots: [N], watch: Watch<N>) -> HaltReason? {
   var left = @left.step(edit slots) else {
     _ = @right.step(edit slots)
     return :out_of_range
   }
 
   var right = @right.step(edit slots) else return :out_of_range
+  if not watch.allows_row(column, slots) { return :doubtful }
   if edit @left.call is some(call) {
     left = call.run(@left.slot, column, edit slots) else return :no_value
   }

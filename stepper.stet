@@ -13,6 +13,7 @@ import ./proofs/slots { Slot }
 import ./rational { integer }
 import ./scaled { ScaledChain }
 import ./shortcut { Pair, Shape, has_shape, shape_of }
+import ./watch { Watch }
 
 // A formula's value at one point of a grid, and the running values that lead to the next.
 pub type Stepper<N: Arithmetic> {
@@ -23,6 +24,7 @@ pub type Stepper<N: Arithmetic> {
   pub readonly running_values: List<N>,
   formula: Formula<N>,
   halt: Halt?,
+  watch: Watch<N>,
   // The rest only change how long a call takes.
   shape: Shape,
   pair: Pair<N>?,
@@ -47,8 +49,9 @@ data Halt { axis: Size, reason: HaltReason }
 
 // An operation that has no value is tried again at its level's next step. A chain that
 // has left a float's range can't come back, so it stays that way until it's loaded again. An
-// operation's product or quotient that has left it is tried again.
-pub type HaltReason = no_value | out_of_range | result_out_of_range
+// operation's product or quotient that has left it is tried again, and so is a chain of floats that
+// may be too far from its true value.
+pub type HaltReason = no_value | out_of_range | result_out_of_range | doubtful
 
 pub Stepper<N: Arithmetic> is Equal {
   fn equals(self, other: Self) -> Bool {
@@ -78,7 +81,7 @@ pub fn Stepper.new(formula: Formula<N>, axes: [Axis<N>]) -> Stepper<N>
   }
 
   check_axes(axes)
-  (plan, meanings, _) = plan_for(formula, axes)
+  (plan, meanings, parts) = plan_for(formula, axes)
   running_values = List.filled(plan.slot_count, N.from_int(0))
   position = List.filled(axes.size, Size(0))
   pair = Pair.for_level(plan.levels[axes.size - 1], plan.output)
@@ -89,6 +92,7 @@ pub fn Stepper.new(formula: Formula<N>, axes: [Axis<N>]) -> Stepper<N>
     running_values,
     formula,
     halt: none,
+    watch: Watch(parts, axes.size),
     shape,
     pair,
     meanings,
@@ -114,7 +118,7 @@ fn Stepper.value_in_no_slot(self) -> N? {
   match halt.reason {
     // A float's running value can be past the edge of a domain by only a rounding.
     :no_value => if N.is_float { @evaluate_directly() } else { none }
-    :out_of_range | :result_out_of_range => @evaluate_directly()
+    :out_of_range | :result_out_of_range | :doubtful => @evaluate_directly()
   }
 }
 
@@ -124,7 +128,7 @@ fn Stepper.value_in_no_slot(self) -> N? {
 pub fn Stepper.is_out_of_range(self) -> Bool {
   claim not (@is_on_course() and result)
 
-  @halt is some(halt) and halt.reason != :no_value
+  @halt is some(halt) and halt.reason is :out_of_range | :result_out_of_range
 }
 
 fn Stepper.evaluate_directly(self) -> N? {
@@ -165,7 +169,12 @@ pub inline fn Stepper.step(edit self) {
     @position[axis] += 1
     edit links = @running_values[@value_slot..]
     chain.step_sums(edit links)
-    if not chain.is_in_range(links, :add) { @stop(axis, :out_of_range) }
+    if N.is_float {
+      if not @watch.allows_row(@position[axis], @running_values) { @look_again(axis) }
+    } else if not chain.is_in_range(links, :add) {
+      @stop(axis, :out_of_range)
+    }
+
     proof took_shortcut(old self, self)
   } else if N.is_fraction and @next_shape == :scaled {
     @position[axis] += 1
@@ -173,15 +182,25 @@ pub inline fn Stepper.step(edit self) {
     proof took_shortcut(old self, self)
   } else if @next_shape == :products {
     @position[axis] += 1
-    if not chain.step_products(edit @running_values[@value_slot..]) { @stop(axis, :out_of_range) }
+    if not chain.step_products(edit @running_values[@value_slot..]) {
+      @stop(axis, :out_of_range)
+    } else if N.is_float and not @watch.allows_row(@position[axis], @running_values) {
+      @look_again(axis)
+    }
+
     proof took_shortcut(old self, self)
   } else if N.is_float and @next_shape == :pair and edit @pair is some(pair) {
     @position[axis] += 1
-    if pair.step(@position[axis], edit @running_values) is some(reason) { @stop(axis, reason) }
+    if pair.step(@position[axis], edit @running_values, @watch) is some(reason) {
+      if reason == :doubtful { @look_again(axis) } else { @stop(axis, reason) }
+    }
   } else {
     @follow_plan(axis)
   }
 }
+
+// Finishes a shortcut's step in the plain way, once its chains have moved.
+fn Stepper.look_again(edit self, axis: Size) { _ = @finish_level(axis) }
 
 // Takes a step along an axis, and goes back to the start of the axes inside it, as nested loops do.
 pub fn Stepper.step_along(edit self, axis: Size) {
@@ -231,6 +250,7 @@ fn Stepper.enter(edit self, first: Size) {
   claim if is_covered { @is_on_course() }
 
   if edit @pair is some(pair) { pair.enter(@position) }
+  if N.is_float { @watch.enter(first, @position) }
   for axis in first..@position.size {
     invariant if is_covered { @is_running() and @is_set_outside(axis) }
     invariant if is_covered and axis == @position.size { @next_shape == @shape }
@@ -284,11 +304,13 @@ inline fn Stepper.finish_level(edit self, axis: Size) -> Bool {
   }
 
   level = @plan.levels[axis]
-  reason = if is_in_range(level, @running_values) {
+  reason = if not is_in_range(level, @running_values) {
+    HaltReason.out_of_range
+  } else if N.is_float and not @watch.vouches_for(axis, @plan.levels, @position, @running_values) {
+    HaltReason.doubtful
+  } else {
     run_operations(level, edit @running_values, @value_slot, proof_only(@place(axis)))
       else return true
-  } else {
-    HaltReason.out_of_range
   }
 
   @stop(axis, reason)

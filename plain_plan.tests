@@ -1,6 +1,6 @@
 // The plain way to convert a formula, with no shortcuts. The package has to make the same plan.
 
-import recurrences {
+import ./recurrences {
   Action, Arithmetic, Axis, Direct, Formula, Input, Level, Operation, Operator, Plan, Recurrence,
 }
 

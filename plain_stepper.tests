@@ -1,7 +1,12 @@
 // The plain way to run a plan, with no shortcuts. The package has to reach the same running values.
+//
+// It asks the package's own Watch which floats to trust, since that isn't a shortcut. Those answers
+// are checked against true values in tests/accuracy.tests.
 
 import big { Nat }
-import recurrences { Arithmetic, Axis, Formula, Operator, Plan }
+import ./recurrences { Arithmetic, Axis, Formula, Operator, Plan }
+import ./plan { plan_for }
+import ./watch { Watch }
 import ./plain_plan { plain_plan }
 
 pub data PlainStepper<N: Arithmetic> {
@@ -9,16 +14,18 @@ pub data PlainStepper<N: Arithmetic> {
   plan: Plan<N>,
   position: List<Size>,
   slots: List<N>,
+  watch: Watch<N>,
   halt: Halt? = none,
 }
 
 pub data Halt { axis: Size, reason: Reason }
-pub type Reason = no_value | chain_out_of_range | result_out_of_range
+pub type Reason = no_value | chain_out_of_range | result_out_of_range | doubtful
 
 pub fn PlainStepper.new(formula: Formula<N>, axes: [Axis<N>]) -> PlainStepper<N> {
   plan = plain_plan(formula, axes)
   slots = List.filled(plan.slot_count, N.from_int(0))
-  var stepper = PlainStepper { formula, plan, position: axes.map(_ => Size(0)), slots }
+  watch = Watch(plan_for(formula, axes).2, axes.size)
+  var stepper = PlainStepper { formula, plan, position: axes.map(_ => Size(0)), slots, watch }
   stepper.enter(0)
   stepper
 }
@@ -56,6 +63,7 @@ pub fn PlainStepper.jump_to(edit self, position: [Size]) {
 }
 
 fn PlainStepper.enter(edit self, first: Size) {
+  @watch.enter(first, @position)
   for axis in first..@position.size {
     for recurrence in @plan.levels[axis].recurrences {
       for at, start in recurrence.starts {
@@ -75,7 +83,14 @@ fn PlainStepper.enter(edit self, first: Size) {
 }
 
 fn PlainStepper.finish_level(edit self, axis: Size) -> Bool {
-  reason: Reason? = if @is_in_range(axis) { @run_operations(axis) } else { :chain_out_of_range }
+  reason: Reason? = if not @is_in_range(axis) {
+    :chain_out_of_range
+  } else if not @watch.vouches_for(axis, @plan.levels, @position, @slots) {
+    :doubtful
+  } else {
+    @run_operations(axis)
+  }
+
   @halt = Halt { axis, reason: reason else return true }
   for inner in axis..@position.size {
     for operation in @plan.levels[inner].operations { @slots[operation.slot] = N.from_int(0) }

@@ -2,8 +2,8 @@
 
 import big { Integer }
 import random { Rng }
-import recurrences { Arithmetic, Axis, Formula, Fraction, Stepper }
-import ./model { Word, random_axes, random_formula, random_polynomial }
+import ./recurrences { Arithmetic, Axis, Formula, Fraction, Stepper }
+import ./tests/model { Word, random_axes, random_formula, random_polynomial }
 import ./plain_stepper { PlainStepper }
 
 // A stepper and the plain one, which are compared after every move.
@@ -24,7 +24,8 @@ fn same_bits(a: F64, b: F64) -> Bool { a.bits() == b.bits() }
 
 fn Twins.compare(self) {
   expect @fast.position == @plain.position
-  expect @fast.is_out_of_range() == (@plain.halt is some(halt) and halt.reason != :no_value)
+  expect @fast.is_out_of_range()
+    == (@plain.halt is some(halt) and halt.reason is not :no_value | :doubtful)
   expect @fast.running_values.size == @plain.slots.size
   for at, slot in @plain.slots { expect @is_same(@fast.running_values[at], slot) }
   match @plain.value() {
