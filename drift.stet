@@ -21,6 +21,9 @@ pub data Stretch<N: Arithmetic> {
   levels: [Level<N>],
   position: [Size],
   axis: Size,
+  // Where the chain was started afresh, with the other variables as constants. If this is none, its
+  // links come from the plan.
+  restart: Size? = none,
   // It goes this far along the part's axis, and the last so many steps are taken one at a time.
   end: Size,
   single_steps: Size,
@@ -44,8 +47,13 @@ pub fn Stretch.relative_error(self, part: Part<N>) -> F64 {
   products.error + roundings * rounding * @weight_of(products)
 }
 
-fn Stretch.moving_axes(self) -> F64 { F64(@axis + 1) }
-fn Stretch.outer_steps(self) -> F64 { @position[..@axis].sum(steps => F64(steps)) }
+// The chain was made for the axes from this one to its own. Any other variable was a constant.
+fn Stretch.first_axis(self) -> Size {
+  if @restart is none { 0 } else { @axis }
+}
+
+fn Stretch.moving_axes(self) -> F64 { F64(@axis + 1 - @first_axis()) }
+fn Stretch.outer_steps(self) -> F64 { @position[@first_axis()..@axis].sum(steps => F64(steps)) }
 
 // What's known of a chain of sums. Its `spread` is the size of all but its first link, and `weight`
 // is at least what its size would be if every link were 1.
@@ -96,13 +104,21 @@ fn Stretch.polynomial(self, formula: Formula<N>) -> Sums<N> {
 fn Stretch.variable(self, name: Str) -> Sums<N> {
   at = @levels.find_where(level => level.axis.name == name) else panic("each variable has an axis")
   axis = @levels[at].axis
-  if at > @axis or axis.step == N.from_int(0) { return Sums { first: axis.at(@position[at]) } }
+  if not (@first_axis() <= at <= @axis) or axis.step == N.from_int(0) {
+    return Sums { first: axis.at(@position[at]) }
+  }
 
-  // A coordinate is rounded up to three times, so the points aren't quite evenly spaced.
-  steps = F64(if at == @axis { @end } else { @position[at] })
-  spread = steps * magnitude(axis.step)
-  error = 3.0 * rounding * (magnitude(axis.start) + spread) + underflow
-  Sums { first: axis.start, spread, error, degree: 1.0, weight: 1.0 + steps }
+  // A coordinate is rounded up to three times, and so is the one that a chain restarts from.
+  (start, end) = (@restart else 0, if at == @axis { @end } else { @position[at] })
+  roundings = if start == 0 { 3.0 } else { 6.0 }
+  reach = magnitude(axis.start) + F64(end) * magnitude(axis.step)
+  Sums {
+    first: axis.at(start),
+    spread: F64(end - start) * magnitude(axis.step),
+    error: roundings * rounding * reach + underflow,
+    degree: 1.0,
+    weight: 1.0 + F64(end - start),
+  }
 }
 
 inline fn Sums.negated(self) -> Sums<N> { Sums { ..self, first: @first.times(N.from_int(-1)) } }
@@ -185,7 +201,7 @@ fn Stretch.exponential(self, formula: Formula<N>) -> Products {
 // Returns how many of its links' roundings a value has, all told. Link k is multiplied into it
 // C(n, k) times in n steps.
 fn Stretch.weight_of(self, products: Products) -> F64 {
-  steps = F64(@end) + @outer_steps()
+  steps = F64(@end - (@restart else 0)) + @outer_steps()
   var total = 1.0, binomial = 1.0, k = 0.0
   while k < products.degree and k < steps and total < products.weight {
     binomial *= (steps - k) / (k + 1.0)

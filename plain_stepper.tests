@@ -85,7 +85,7 @@ fn PlainStepper.enter(edit self, first: Size) {
 fn PlainStepper.finish_level(edit self, axis: Size) -> Bool {
   reason: Reason? = if not @is_in_range(axis) {
     :chain_out_of_range
-  } else if not @watch.vouches_for(axis, @plan.levels, @position, @slots) {
+  } else if not @watch.vouches_for(axis, @plan.levels, @position, edit @slots) {
     :doubtful
   } else {
     @run_operations(axis)

@@ -116,6 +116,25 @@ pub fn plan_for<N: Arithmetic>(
   (plan, layout.meanings, if algebra.has_lost_an_axis { none } else { layout.parts })
 }
 
+// Converts a part again, with its chain starting at this position and the other variables as
+// constants. Returns a link for each of its slots, or none if it's no longer such a chain.
+pub fn Part.links_at(self, levels: [Level<N>], position: [Size]) -> List<N>? {
+  axes = List.filled_by(levels.size, at => {
+    axis = levels[at].axis
+    step = if at == @axis { axis.step } else { N.from_int(0) }
+    Axis { name: axis.name, start: axis.at(position[at]), step }
+  })
+
+  var algebra = Algebra<N>.new()
+  converted = convert(@source, axes, edit algebra) catch _ { panic("each variable has an axis") }
+  var links = List<N>()
+  links.reserve_exact(@end_slot - @first_slot)
+  if not converted.list_numbers(@axis, @operator, edit links) { return none }
+  if links.size > @end_slot - @first_slot { return none }
+  links.grow_to(@end_slot - @first_slot, N.from_int(@operator.identity))
+  links
+}
+
 // Converts a formula from its leaves upward.
 fn convert<N: Arithmetic>(formula: Formula<N>, axes: [Axis<N>], edit algebra: Algebra<N>) -> Term<N>
     fails UnknownVariable {

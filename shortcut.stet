@@ -138,6 +138,17 @@ pub fn Pair.enter(edit self, position: [Size]) {
   }
 }
 
+// A chain that has been restarted no longer goes through the same numbers as in other rows.
+pub fn Pair.note_restarts(edit self, watch: Watch<N>) {
+  if edit @left.call is some(call) and watch.has_restarted(@left.slot) {
+    call.is_remembering = false
+  }
+
+  if edit @right.call is some(call) and watch.has_restarted(@right.slot) {
+    call.is_remembering = false
+  }
+}
+
 // Takes a step to this column, and returns why the level has to halt, if it does.
 pub inline fn Pair.step(edit self, column: Size, edit slots: [N], watch: Watch<N>) -> HaltReason? {
   var left = @left.step(edit slots) else {

@@ -303,18 +303,24 @@ inline fn Stepper.finish_level(edit self, axis: Size) -> Bool {
     @is_running() and @next_shape == old @next_shape and @is_set_outside(axis + 1)
   }
 
-  level = @plan.levels[axis]
-  reason = if not is_in_range(level, @running_values) {
+  reason = if not is_in_range(@plan.levels[axis], @running_values) {
     HaltReason.out_of_range
-  } else if N.is_float and not @watch.vouches_for(axis, @plan.levels, @position, @running_values) {
+  } else if N.is_float and not @is_trusted(axis) {
     HaltReason.doubtful
   } else {
-    run_operations(level, edit @running_values, @value_slot, proof_only(@place(axis)))
+    run_operations(@plan.levels[axis], edit @running_values, @value_slot, proof_only(@place(axis)))
       else return true
   }
 
   @stop(axis, reason)
   false
+}
+
+// Whether a level's chains of floats can be used here. It may restart some of them.
+fn Stepper.is_trusted(edit self, axis: Size) -> Bool {
+  is_trusted = @watch.vouches_for(axis, @plan.levels, @position, edit @running_values[..])
+  if edit @pair is some(pair) { pair.note_restarts(@watch) }
+  is_trusted
 }
 
 fn Stepper.resume(edit self) {

@@ -67,3 +67,40 @@ test "a formula that always divides by zero has no values" {
   stepper.step_along(0)
   expect row(edit stepper, 2) == "- -"
 }
+
+type Real = Formula<F64>
+
+fn sine(angle: F64) -> F64? { angle.sin() }
+fn exp(exponent: Real) -> Real { exponent.as_exponent_of(F64(1).exp()) }
+
+// Returns the share of a grid's points that are evaluated directly, where each axis has so many.
+fn share_evaluated(formula: Real, start: F64, step: F64, sides: [Size]) -> F64 {
+  axes = ["y", "x"][2 - sides.size..].map(name => Axis { name, start, step })
+  (rows, columns) = (if sides.size == 2 { sides[0] } else { 1 }, sides[sides.size - 1])
+  var stepper = Stepper(formula, axes), evaluated = 0
+  for _ in 0..rows {
+    for _ in 0..columns {
+      if stepper.halt is not none { evaluated += 1 }
+      stepper.step()
+    }
+
+    stepper.step_along(0)
+  }
+
+  F64(evaluated) / F64(rows * columns)
+}
+
+// A stepper that always evaluated directly would pass the tests of accuracy.
+test "a chain of floats that has drifted is restarted, so nearly every point is still stepped" {
+  (across, down) = (Real.variable("x"), Real.variable("y"))
+  expect share_evaluated(across.to_the(10), -100.0, 0.1, [2000]) < 0.02
+  expect share_evaluated(exp(across.to_the(6).negated()), -2.0, 0.001, [4000]) < 0.03
+  expect share_evaluated(exp(across.to_the(2).negated()), -5.0, 1e-5, [1_000_000]) < 0.001
+  expect share_evaluated(down.to_the(10).times(across.through("sin", sine)), -20.0, 0.1, [400, 400])
+    < 0.05
+  expect share_evaluated(down.through("sin", sine).times(across), -1.005, 0.01, [200, 200]) < 0.01
+}
+
+test "a root costs one direct evaluation" {
+  expect share_evaluated(Real.whole(1).over(:variable("x")), -1.0, 0.01, [1000]) == 0.001
+}

@@ -179,10 +179,15 @@ inline fn Term.link(self, axis: Int, at: Size) -> read Term<N> {
   if self is :chain(chain) and chain.axis == axis { chain.links[at] } else { self }
 }
 
-// Adds the term's links to a list, if it's a constant or a chain of sums of constants along `axis`.
+// Adds the term's links to a list, if it's a constant or such a chain of constants along `axis`.
 // Otherwise it returns false, and may have added some.
-inline fn Term.list_numbers(self, axis: Size, edit numbers: List<N>) -> Bool {
-  if not @has_links(axis, :add) { return false }
+pub inline fn Term.list_numbers(
+  self,
+  axis: Size,
+  operator: Operator,
+  edit numbers: List<N>,
+) -> Bool {
+  if not @has_links(axis, operator) { return false }
   for at in 0..@size_along(axis) {
     :constant(number) = @link(axis, at) else return false
     numbers.push(number)
@@ -361,9 +366,9 @@ fn Algebra.link_by_link(
 // costly to copy, and sampled.stet has a quicker way for them.
 fn Algebra.product_of_numbers(edit self, axis: Size, a: Term<N>, b: Term<N>) -> List<Term<N>>? {
   @scratch.clear()
-  if not a.list_numbers(axis, edit @scratch) { return none }
+  if not a.list_numbers(axis, :add, edit @scratch) { return none }
   height = @scratch.size
-  if not b.list_numbers(axis, edit @scratch) { return none }
+  if not b.list_numbers(axis, :add, edit @scratch) { return none }
   width = @scratch.size - height
   @scratch.grow_by(width, N.from_int(1))
   @scratch.grow_by(height + width - 1, N.from_int(0))

@@ -1,9 +1,11 @@
 // Decides where a stepper's chains of floats are close enough to their true values to be used.
 //
 // A part's error is bounded once for a stretch of steps. That gives the least value that it can be
-// trusted to have there, so an ordinary step only needs a few comparisons.
+// trusted to have there, so an ordinary step only needs a few comparisons. A chain that has drifted
+// too far is restarted from its formula.
 
 import ./arithmetic { Arithmetic }
+import ./chain
 import ./drift { Stretch }
 import ./plan { Level, Part }
 
@@ -29,8 +31,9 @@ pub type Watch<N: Arithmetic> {
 data Watched<N: Arithmetic> {
   part: Part<N>,
   limits: Limits = Limits {},
-  // Where the chain began to take single steps.
+  // Where the chain began to take single steps, and whether that was a restart.
   entered_at: Size = 0,
+  is_restarted: Bool = false,
   // How many more points to give up on before looking for new limits, and how many it was last
   // time.
   rest: Size = 0,
@@ -62,7 +65,8 @@ pub fn Watch.enter(edit self, first: Size, position: [Size]) {
 
 fn Watched.enter(edit self, first: Size, position: [Size]) {
   if @part.axis < first { return }
-  (@limits, @entered_at, @rest, @last_rest) = (Limits {}, position[@part.axis], 0, 0)
+  (@entered_at, @is_restarted) = (position[@part.axis], false)
+  (@limits, @rest, @last_rest) = (Limits {}, 0, 0)
 }
 
 // Whether the row's parts are within the limits that they have. If not, `vouches_for` may still
@@ -71,49 +75,87 @@ pub inline fn Watch.allows_row(self, column: Size, slots: [N]) -> Bool {
   @row.all(watched => watched.limits.allow(column, slots[watched.part.first_slot]))
 }
 
-// Whether every part along an axis can be trusted at this position.
+// Whether the row's chain that starts in this slot has been restarted since it was loaded.
+pub fn Watch.has_restarted(self, slot: Size) -> Bool {
+  @row.any(watched => watched.is_restarted and watched.part.first_slot == slot)
+}
+
+// Whether every part along an axis can be trusted at this position, once any that need it have been
+// restarted.
 pub fn Watch.vouches_for(
   edit self,
   axis: Size,
   levels: [Level<N>],
   position: [Size],
-  slots: [N],
+  edit slots: [N],
 ) -> Bool {
   if @is_blind { return false }
   edit list = if axis == position.size - 1 { @row } else { @outer }
   for edit watched in list {
-    if watched.part.axis == axis and not watched.review(levels, position, slots) { return false }
+    if watched.part.axis == axis and not watched.review(levels, position, edit slots) {
+      return false
+    }
   }
 
   true
 }
 
-fn Watched.review(edit self, levels: [Level<N>], position: [Size], slots: [N]) -> Bool {
-  value = slots[@part.first_slot]
-  if @limits.allow(position[@part.axis], value) { return true }
+fn Watched.review(edit self, levels: [Level<N>], position: [Size], edit slots: [N]) -> Bool {
+  (steps, value) = (position[@part.axis], slots[@part.first_slot])
+  if @limits.allow(steps, value) { return true }
   if @rest > 0 {
     @rest -= 1
     return false
   }
 
+  restart: Size? = if @is_restarted { @entered_at } else { none }
+  @limits = limits_for(@part, levels, position, restart, steps - @entered_at, value)
+
+  // One doubtful point in a row is most likely a root, where a restart wouldn't help.
+  may_restart = @last_rest > 0 or @part.axis < position.size - 1
+  is_trusted =
+    @limits.allow(steps, value) or (may_restart and @restart(levels, position, edit slots))
+
   // Looking takes longer than evaluating directly, so it's done less often the more it fails.
-  is_trusted = @find_limits(levels, position, value)
   @last_rest = if is_trusted { 0 } else { 2 * @last_rest + 1 }
   @rest = @last_rest / 2
   is_trusted
 }
 
-// Returns whether the new limits allow this value. If not, they may allow those after it.
-fn Watched.find_limits(edit self, levels: [Level<N>], position: [Size], value: N) -> Bool {
+// Gives the chain new links, and returns true, if those could be trusted here.
+fn Watched.restart(edit self, levels: [Level<N>], position: [Size], edit slots: [N]) -> Bool {
   steps = position[@part.axis]
-  for length in [max(long_stretch, steps - @entered_at), short_stretch] {
-    end = min(steps + length, Size.largest())
-    single_steps = end - @entered_at
-    @limits = limits_in(Stretch { levels, position, axis: @part.axis, end, single_steps }, @part)
-    if @limits.allow(steps, value) { return true }
+  links = @part.links_at(levels, position) else return false
+  limits = limits_for(@part, levels, position, steps, 0, links[0])
+  if not (limits.allow(steps, links[0]) and chain.is_in_range(links, @part.operator)) {
+    return false
   }
 
-  false
+  for at, link in links { slots[@part.first_slot + at] = link }
+  (@limits, @entered_at, @is_restarted) = (limits, steps, true)
+  true
+}
+
+// Returns limits for a chain that has this value after so many single steps. If none allow it, they
+// may still allow the values after it.
+fn limits_for<N: Arithmetic>(
+  part: Part<N>,
+  levels: [Level<N>],
+  position: [Size],
+  restart: Size?,
+  taken: Size,
+  value: N,
+) -> Limits {
+  (axis, steps) = (part.axis, position[part.axis])
+  var limits = Limits {}
+  for length in [max(long_stretch, taken), short_stretch] {
+    end = min(steps + length, Size.largest())
+    single_steps = taken + end - steps
+    limits = limits_in(Stretch { levels, position, axis, restart, end, single_steps }, part)
+    if limits.allow(steps, value) { break }
+  }
+
+  limits
 }
 
 fn limits_in<N: Arithmetic>(stretch: Stretch<N>, part: Part<N>) -> Limits {

@@ -103,3 +103,14 @@ test "a high power in fractions is exact" {
   expect stepped.value() == Fraction(1) and jumped == stepped
   expect stepped.cost() == Cost { additions: 10 }
 }
+
+test "a function's results aren't reused from a row whose argument only seemed the same" {
+  root = exp(x().minus(y().to_the(4))).through("sqrt", square_root)
+  var stepper = Stepper(root.times(Real.whole(2)), from(0.0, 1e-5, ["y", "x"]))
+  for row in [1, 100_000] {
+    stepper.jump_to([row, 0])
+    for _ in 0..9 { stepper.step() }
+  }
+
+  expect is_about(stepper.value(), 2.0 * F64((9e-5 - 1.0) / 2.0).exp())
+}
