@@ -6,7 +6,7 @@ import ./chain { Operator }
 import ./formula { Function }
 import ./plan { Input, Level, Plan }
 import ./stepper { HaltReason }
-import ./watch { Watch }
+import ./watch { Limits, Watch }
 
 // `sums` and `products` are one chain and nothing else, which has the formula's value and the
 // plan's last slots. `scaled` is such a chain of sums, while a ScaledChain has its fractions.
@@ -18,7 +18,14 @@ pub type Pair<N: Arithmetic> { left: Side<N>, right: Side<N>, operation: Binary,
 type Binary = sum | product | quotient
 
 // A value that's the same along a row, or a short chain's value, which may go through a function.
-data Side<N: Arithmetic> { source: Source, slot: u32, constant: N, call: Call<N>? = none }
+data Side<N: Arithmetic> {
+  source: Source,
+  slot: u32,
+  constant: N,
+  call: Call<N>? = none,
+  // A copy of the watch's limits for its chain.
+  limits: Limits = Limits {},
+}
 
 // A chain's case has its number of links.
 type Source = sums2 | sums3 | sums4 | products2 | products3 | slot | constant
@@ -138,26 +145,30 @@ pub fn Pair.enter(edit self, position: [Size]) {
   }
 }
 
-// A chain that has been restarted no longer goes through the same numbers as in other rows.
-pub fn Pair.note_restarts(edit self, watch: Watch<N>) {
-  if edit @left.call is some(call) and watch.has_restarted(@left.slot) {
-    call.is_remembering = false
-  }
-
-  if edit @right.call is some(call) and watch.has_restarted(@right.slot) {
-    call.is_remembering = false
-  }
+// Takes up the limits that the row's chains have now.
+pub fn Pair.follow(edit self, watch: Watch<N>) {
+  @left.follow(watch)
+  @right.follow(watch)
 }
 
-// Takes a step to this column, and returns why the level has to halt, if it does.
-pub inline fn Pair.step(edit self, column: Size, edit slots: [N], watch: Watch<N>) -> HaltReason? {
-  var left = @left.step(edit slots) else {
-    _ = @right.step(edit slots)
-    return :out_of_range
+fn Side.follow(edit self, watch: Watch<N>) {
+  if not @is_chain() { return }
+  watched = watch.part_in(@slot) else panic("a row's chain is a part")
+  @limits = watched.limits
+
+  // A chain that has been restarted no longer goes through the same numbers as in other rows.
+  if watched.is_restarted and edit @call is some(call) { call.is_remembering = false }
+}
+
+// Takes a step to this column, and returns why the level may have to halt. If a chain is in doubt,
+// it has only stepped the chains.
+pub inline fn Pair.step(edit self, column: Size, edit slots: [N]) -> HaltReason? {
+  var left = @left.step(column, edit slots) else {
+    _ = @right.step(column, edit slots)
+    return :doubtful
   }
 
-  var right = @right.step(edit slots) else return :out_of_range
-  if not watch.allows_row(column, slots) { return :doubtful }
+  var right = @right.step(column, edit slots) else return :doubtful
   if edit @left.call is some(call) {
     left = call.run(@left.slot, column, edit slots) else return :no_value
   }
@@ -175,27 +186,29 @@ pub inline fn Pair.step(edit self, column: Size, edit slots: [N], watch: Watch<N
   none
 }
 
-// Returns the new value, or none if its chain is out of range.
-inline fn Side.step(self, edit slots: [N]) -> N? {
+// Returns the new value, or none if its chain is out of range or outside its limits.
+inline fn Side.step(self, column: Size, edit slots: [N]) -> N? {
   first = Int(@slot)
-  match @source {
+  head = match @source {
     :sums2 => step_sums<2, N>(edit slots, first)
     :sums3 => step_sums<3, N>(edit slots, first)
     :sums4 => step_sums<4, N>(edit slots, first)
-    :products2 => step_products<2, N>(edit slots, first)
-    :products3 => step_products<3, N>(edit slots, first)
-    :slot => slots[first]
-    :constant => @constant
+    :products2 => try step_products<2, N>(edit slots, first)
+    :products3 => try step_products<3, N>(edit slots, first)
+    :slot => return slots[first]
+    :constant => return @constant
   }
+
+  if @limits.allow(column, head) { head } else { none }
 }
 
 // These two test each index as they come to it, which keeps them from being vectorized, as
 // `chain.step_sums` explains.
-inline fn step_sums<size, N: Arithmetic>(edit slots: [N], first: Size) -> N? {
+inline fn step_sums<size, N: Arithmetic>(edit slots: [N], first: Size) -> N {
   head = slots[first + 1].plus(slots[first])
   slots[first] = head
   for at in 2..size { slots[first + at - 1].accumulate_sum(slots[first + at]) }
-  if head.is_overflowed_sum() { none } else { head }
+  head
 }
 
 inline fn step_products<size, N: Arithmetic>(edit slots: [N], first: Size) -> N? {

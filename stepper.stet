@@ -13,7 +13,7 @@ import ./proofs/slots { Slot }
 import ./rational { integer }
 import ./scaled { ScaledChain }
 import ./shortcut { Pair, Shape, has_shape, shape_of }
-import ./watch { Watch }
+import ./watch { Limits, Watch }
 
 // A formula's value at one point of a grid, and the running values that lead to the next.
 pub type Stepper<N: Arithmetic> {
@@ -29,6 +29,8 @@ pub type Stepper<N: Arithmetic> {
   shape: Shape,
   pair: Pair<N>?,
   scaled: ScaledChain = ScaledChain(),
+  // A copy of the watch's limits for a row of floats that's one chain.
+  limits: Limits = Limits {},
   // The shortcut that the next step can take, which is none during a halt.
   next_shape: Shape = :other,
   // The slot that has the formula's value. It's `no_slot` for a constant, and during a halt, so one
@@ -92,7 +94,7 @@ pub fn Stepper.new(formula: Formula<N>, axes: [Axis<N>]) -> Stepper<N>
     running_values,
     formula,
     halt: none,
-    watch: Watch(parts, axes.size),
+    watch: Watch(parts),
     shape,
     pair,
     meanings,
@@ -170,7 +172,7 @@ pub inline fn Stepper.step(edit self) {
     edit links = @running_values[@value_slot..]
     chain.step_sums(edit links)
     if N.is_float {
-      if not @watch.allows_row(@position[axis], @running_values) { @look_again(axis) }
+      if not @limits.allow(@position[axis], links[0]) { @look_again(axis) }
     } else if not chain.is_in_range(links, :add) {
       @stop(axis, :out_of_range)
     }
@@ -184,14 +186,14 @@ pub inline fn Stepper.step(edit self) {
     @position[axis] += 1
     if not chain.step_products(edit @running_values[@value_slot..]) {
       @stop(axis, :out_of_range)
-    } else if N.is_float and not @watch.allows_row(@position[axis], @running_values) {
+    } else if N.is_float and not @limits.allow(@position[axis], @running_values[@value_slot]) {
       @look_again(axis)
     }
 
     proof took_shortcut(old self, self)
   } else if N.is_float and @next_shape == :pair and edit @pair is some(pair) {
     @position[axis] += 1
-    if pair.step(@position[axis], edit @running_values, @watch) is some(reason) {
+    if pair.step(@position[axis], edit @running_values) is some(reason) {
       if reason == :doubtful { @look_again(axis) } else { @stop(axis, reason) }
     }
   } else {
@@ -318,9 +320,19 @@ inline fn Stepper.finish_level(edit self, axis: Size) -> Bool {
 
 // Whether a level's chains of floats can be used here. It may restart some of them.
 fn Stepper.is_trusted(edit self, axis: Size) -> Bool {
-  is_trusted = @watch.vouches_for(axis, @plan.levels, @position, edit @running_values[..])
-  if edit @pair is some(pair) { pair.note_restarts(@watch) }
-  is_trusted
+  if not @watch.vouches_for(axis, @plan.levels, @position, edit @running_values[..]) {
+    return false
+  }
+
+  if axis == @position.size - 1 and @shape != :other {
+    if edit @pair is some(pair) {
+      pair.follow(@watch)
+    } else {
+      @limits = (@watch.part_in(@value_slot) else panic("a row's chain is a part")).limits
+    }
+  }
+
+  true
 }
 
 fn Stepper.resume(edit self) {

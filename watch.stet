@@ -15,69 +15,56 @@ const tolerance = 5e-7
 // A power is a normal float while its logarithm is within this of 0.
 const largest_logarithm = 708.0
 
-// A long stretch has at least this many steps. If its bound is too large, a short one is tried.
+// The least numbers of steps in a long stretch, and in the short one that's tried if that fails.
 const long_stretch = 128
 const short_stretch = 16
 
 // It's empty for any numbers but floats.
 pub type Watch<N: Arithmetic> {
-  // The parts along the innermost axis, and those outside it.
-  row: List<Watched<N>> = [],
-  outer: List<Watched<N>> = [],
+  parts: List<Watched<N>> = [],
   // Whether the plan has lost a part, so that none of its values can be trusted.
   is_blind: Bool = false,
 }
 
-data Watched<N: Arithmetic> {
+pub data Watched<N: Arithmetic> {
   part: Part<N>,
   limits: Limits = Limits {},
   // Where the chain began to take single steps, and whether that was a restart.
   entered_at: Size = 0,
   is_restarted: Bool = false,
-  // How many more points to give up on before looking for new limits, and how many it was last
-  // time.
-  rest: Size = 0,
-  last_rest: Size = 0,
+  doubt: Doubt? = none,
+  // Limits for the plan's own links, which hold until so many steps along every axis. Most rows and
+  // jumps need no others.
+  overall: Limits = Limits {},
 }
 
-// A part can be trusted before step `until`, wherever its magnitude is in this range.
-data Limits { until: Size = 0, floor: F64 = 0.0, ceiling: F64 = F64.max_value() }
+// The step at which a part stopped being trusted, and the one at which to try restarting it.
+pub data Doubt { since: Int, retry_at: Int }
 
-inline fn Limits.allow<N: Arithmetic>(self, steps: Size, value: N) -> Bool {
+// A part can be trusted before step `until`, wherever its magnitude is in this range.
+pub data Limits { until: Size = 0, floor: F64 = 0.0, ceiling: F64 = F64.max_value() }
+
+pub inline fn Limits.allow<N: Arithmetic>(self, steps: Size, value: N) -> Bool {
   steps < @until and @floor <= value.as_native_float().abs() <= @ceiling
 }
 
-pub fn Watch.new(take parts: List<Part<N>>?, axes: Size) -> Watch<N> {
-  var watch = Watch<N> {}
-  for part in take (parts else return Watch { is_blind: true }) {
-    edit list = if part.axis == axes - 1 { watch.row } else { watch.outer }
-    list.push(Watched { part })
-  }
+pub fn Watch.new(take parts: List<Part<N>>?) -> Watch<N> {
+  known = parts else return Watch { is_blind: true }
+  Watch { parts: known.map(part => Watched { part }) }
+}
 
-  watch
+// Returns what's known of the chain that starts in this slot, if it's a part.
+pub fn Watch.part_in(self, slot: Size) -> read Watched<N>? {
+  @parts.first_where(watched => watched.part.first_slot == slot)
 }
 
 // Notes that the levels from this one inward are being loaded from the plan.
 pub fn Watch.enter(edit self, first: Size, position: [Size]) {
-  for edit watched in @outer { watched.enter(first, position) }
-  for edit watched in @row { watched.enter(first, position) }
-}
-
-fn Watched.enter(edit self, first: Size, position: [Size]) {
-  if @part.axis < first { return }
-  (@entered_at, @is_restarted) = (position[@part.axis], false)
-  (@limits, @rest, @last_rest) = (Limits {}, 0, 0)
-}
-
-// Whether the row's parts are within the limits that they have. If not, `vouches_for` may still
-// find others for them.
-pub inline fn Watch.allows_row(self, column: Size, slots: [N]) -> Bool {
-  @row.all(watched => watched.limits.allow(column, slots[watched.part.first_slot]))
-}
-
-// Whether the row's chain that starts in this slot has been restarted since it was loaded.
-pub fn Watch.has_restarted(self, slot: Size) -> Bool {
-  @row.any(watched => watched.is_restarted and watched.part.first_slot == slot)
+  for edit watched in @parts {
+    if watched.part.axis < first { continue }
+    (watched.entered_at, watched.is_restarted) = (position[watched.part.axis], false)
+    (watched.limits, watched.doubt) = (Limits {}, none)
+  }
 }
 
 // Whether every part along an axis can be trusted at this position, once any that need it have been
@@ -90,49 +77,71 @@ pub fn Watch.vouches_for(
   edit slots: [N],
 ) -> Bool {
   if @is_blind { return false }
-  edit list = if axis == position.size - 1 { @row } else { @outer }
-  for edit watched in list {
-    if watched.part.axis == axis and not watched.review(levels, position, edit slots) {
-      return false
-    }
+  for edit watched in @parts {
+    if watched.part.axis != axis { continue }
+    if watched.limits.allow(position[axis], slots[watched.part.first_slot]) { continue }
+    if not watched.review(levels, position, edit slots) { return false }
   }
 
   true
 }
 
+// Returns whether a part that's outside its limits can be trusted after all.
 fn Watched.review(edit self, levels: [Level<N>], position: [Size], edit slots: [N]) -> Bool {
-  (steps, value) = (position[@part.axis], slots[@part.first_slot])
-  if @limits.allow(steps, value) { return true }
-  if @rest > 0 {
-    @rest -= 1
+  steps = position[@part.axis]
+  if @doubt is some(doubt) and steps <= doubt.retry_at {
+    if steps < doubt.retry_at { return false }
+    if @restart(levels, position, edit slots) { return true }
+
+    // A restart takes far longer than evaluating directly, so each one that fails doubles the wait.
+    @doubt = Doubt { ..doubt, retry_at: steps + (steps - doubt.since) }
     return false
+  }
+
+  if @extend(levels, position, slots[@part.first_slot]) { return true }
+
+  // In a row, this point may be a root or the only one that's wanted, so a restart waits a step.
+  if @part.axis < position.size - 1 and @restart(levels, position, edit slots) { return true }
+  @doubt = Doubt { since: steps, retry_at: steps + 1 }
+  false
+}
+
+// Finds new limits for the chain as it is, and returns whether they allow its value.
+fn Watched.extend(edit self, levels: [Level<N>], position: [Size], value: N) -> Bool {
+  (axis, steps) = (@part.axis, position[@part.axis])
+  if not @is_restarted {
+    if position[..=axis].any(taken => taken >= @overall.until) { @widen(levels, position) }
+    @limits = @overall
+    if @limits.allow(steps, value) { return true }
   }
 
   restart: Size? = if @is_restarted { @entered_at } else { none }
   @limits = limits_for(@part, levels, position, restart, steps - @entered_at, value)
-
-  // One doubtful point in a row is most likely a root, where a restart wouldn't help.
-  may_restart = @last_rest > 0 or @part.axis < position.size - 1
-  is_trusted =
-    @limits.allow(steps, value) or (may_restart and @restart(levels, position, edit slots))
-
-  // Looking takes longer than evaluating directly, so it's done less often the more it fails.
-  @last_rest = if is_trusted { 0 } else { 2 * @last_rest + 1 }
-  @rest = @last_rest / 2
-  is_trusted
+  @limits.allow(steps, value)
 }
 
-// Gives the chain new links, and returns true, if those could be trusted here.
+// Makes the overall limits cover this position, and some way beyond it along each axis.
+fn Watched.widen(edit self, levels: [Level<N>], position: [Size]) {
+  axis = @part.axis
+  var end = Size(long_stretch)
+  for taken in position[..=axis] {
+    while end <= taken and end < Size.largest() { end = min(2 * end, Size.largest()) }
+  }
+
+  var corner = copy position
+  corner[..=axis].fill(end)
+  @overall = limits_in(Stretch { levels, position: corner, axis, end, single_steps: end }, @part)
+}
+
+// Gives the chain new links, and returns true, if those can be trusted here.
 fn Watched.restart(edit self, levels: [Level<N>], position: [Size], edit slots: [N]) -> Bool {
   steps = position[@part.axis]
   links = @part.links_at(levels, position) else return false
+  if not chain.is_in_range(links, @part.operator) { return false }
   limits = limits_for(@part, levels, position, steps, 0, links[0])
-  if not (limits.allow(steps, links[0]) and chain.is_in_range(links, @part.operator)) {
-    return false
-  }
-
+  if not limits.allow(steps, links[0]) { return false }
   for at, link in links { slots[@part.first_slot + at] = link }
-  (@limits, @entered_at, @is_restarted) = (limits, steps, true)
+  (@limits, @entered_at, @is_restarted, @doubt) = (limits, steps, true, none)
   true
 }
 
@@ -148,7 +157,7 @@ fn limits_for<N: Arithmetic>(
 ) -> Limits {
   (axis, steps) = (part.axis, position[part.axis])
   var limits = Limits {}
-  for length in [max(long_stretch, taken), short_stretch] {
+  for length in [max(long_stretch, 3 * taken), max(short_stretch, taken / 2)] {
     end = min(steps + length, Size.largest())
     single_steps = taken + end - steps
     limits = limits_in(Stretch { levels, position, axis, restart, end, single_steps }, part)
@@ -158,15 +167,17 @@ fn limits_for<N: Arithmetic>(
   limits
 }
 
+// Where the chain can't be trusted at all, the floor is infinite or NaN.
 fn limits_in<N: Arithmetic>(stretch: Stretch<N>, part: Part<N>) -> Limits {
+  until = stretch.end
   if part.operator == :add and part.base is none {
-    return Limits { until: stretch.end, floor: stretch.absolute_error(part) / tolerance }
+    return Limits { until, floor: stretch.absolute_error(part) / tolerance }
   }
 
-  if not (stretch.relative_error(part) <= tolerance) { return Limits {} }
-  base = part.base else return Limits { until: stretch.end }
+  floor = if stretch.relative_error(part) <= tolerance { 0.0 } else { F64.infinity() }
+  base = part.base else return Limits { until, floor }
 
   // Past this, the power that it's the exponent of has too few digits to be within the tolerance.
   ceiling = largest_logarithm / base.as_native_float().abs().ln().abs()
-  Limits { until: stretch.end, ceiling: min(ceiling, F64.max_value()) }
+  Limits { until, floor, ceiling: min(ceiling, F64.max_value()) }
 }
