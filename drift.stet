@@ -29,6 +29,12 @@ pub data Stretch<N: Arithmetic> {
   single_steps: Size,
 }
 
+// Returns this stretch with more single steps, as far as an axis goes.
+pub fn Stretch.extended_by(self, steps: Size) -> Stretch<N> {
+  more = min(steps, Size.largest() - @end)
+  Stretch { ..self, end: @end + more, single_steps: @single_steps + more }
+}
+
 // Returns the most that a chain of sums is out by. It's infinite or NaN if there's no telling.
 pub fn Stretch.absolute_error(self, part: Part<N>) -> F64 {
   sums = @polynomial(part.source)

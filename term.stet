@@ -73,6 +73,11 @@ pub inline fn Term.made_of(take self, operator: Operator, a: Term<N>, b: Term<N>
   @standing_for(Frozen.of(if operator == :add { :sum(left, right) } else { :product(left, right) }))
 }
 
+// The same, for a product on the way to a power. A polynomial's always merge, so they need none.
+inline fn Term.as_power(take self, a: Term<N>, b: Term<N>) -> Term<N> {
+  if self is :chain(chain) and chain.operator == :add { self } else { @made_of(:multiply, a, b) }
+}
+
 // The same, where this is 1 divided by a term.
 inline fn Term.as_inverse_of(take self, divisor: Term<N>) -> Term<N> {
   if not N.is_float or self is :constant(_) { return self }
@@ -536,10 +541,10 @@ pub fn Algebra.power(edit self, base: Term<N>, exponent: Size) -> Term<N> {
 
   if exponent == 0 { return Term<N>.whole(1) }
   if exponent == 1 { return base }
-  square = @combine(:multiply, base, base).made_of(:multiply, base, base)
+  square = @combine(:multiply, base, base).as_power(base, base)
   even = @power(square, exponent / 2)
   if exponent % 2 == 0 { return even }
-  @combine(:multiply, even, base).made_of(:multiply, even, base)
+  @combine(:multiply, even, base).as_power(even, base)
 }
 
 // Returns `a` divided by `b`, which are the terms for the formulas `dividend` and `divisor`.

@@ -15,7 +15,7 @@ const tolerance = 5e-7
 // A power is a normal float while its logarithm is within this of 0.
 const largest_logarithm = 708.0
 
-// The least numbers of steps in a long stretch, and in the short one that's tried if that fails.
+// The least number of steps to try bounding at once, and the least to settle for if that fails.
 const long_stretch = 128
 const short_stretch = 16
 
@@ -116,7 +116,16 @@ fn Watched.extend(edit self, levels: [Level<N>], position: [Size], value: N) -> 
   }
 
   restart: Size? = if @is_restarted { @entered_at } else { none }
-  @limits = limits_for(@part, levels, position, restart, steps - @entered_at, value)
+  so_far = Stretch {
+    levels,
+    position,
+    axis,
+    restart,
+    end: steps,
+    single_steps: steps - @entered_at,
+  }
+
+  @limits = @limits_after(so_far, value)
   @limits.allow(steps, value)
 }
 
@@ -138,33 +147,33 @@ fn Watched.restart(edit self, levels: [Level<N>], position: [Size], edit slots: 
   steps = position[@part.axis]
   links = @part.links_at(levels, position) else return false
   if not chain.is_in_range(links, @part.operator) { return false }
-  limits = limits_for(@part, levels, position, steps, 0, links[0])
+  so_far = Stretch {
+    levels,
+    position,
+    axis: @part.axis,
+    restart: steps,
+    end: steps,
+    single_steps: 0,
+  }
+
+  limits = @limits_after(so_far, links[0])
   if not limits.allow(steps, links[0]) { return false }
   for at, link in links { slots[@part.first_slot + at] = link }
   (@limits, @entered_at, @is_restarted, @doubt) = (limits, steps, true, none)
   true
 }
 
-// Returns limits for a chain that has this value after so many single steps. If none allow it, they
-// may still allow the values after it.
-fn limits_for<N: Arithmetic>(
-  part: Part<N>,
-  levels: [Level<N>],
-  position: [Size],
-  restart: Size?,
-  taken: Size,
-  value: N,
-) -> Limits {
-  (axis, steps) = (part.axis, position[part.axis])
-  var limits = Limits {}
-  for length in [max(long_stretch, 3 * taken), max(short_stretch, taken / 2)] {
-    end = min(steps + length, Size.largest())
-    single_steps = taken + end - steps
-    limits = limits_in(Stretch { levels, position, axis, restart, end, single_steps }, part)
-    if limits.allow(steps, value) { break }
+// Returns limits for a stretch that goes on from the one so far, and that allow the chain's value
+// here. If none do, they may still allow the values after it.
+fn Watched.limits_after(self, so_far: Stretch<N>, value: N) -> Limits {
+  // A chain tends to last about as long again as it has, or as the one before its restart did.
+  var length = max(long_stretch, so_far.end - @entered_at)
+  shortest = max(short_stretch, so_far.single_steps / 3)
+  loop {
+    limits = limits_in(so_far.extended_by(length), @part)
+    if length <= shortest or limits.allow(so_far.end, value) { return limits }
+    length = max(shortest, length / 8)
   }
-
-  limits
 }
 
 // Where the chain can't be trusted at all, the floor is infinite or NaN.
