@@ -45,7 +45,9 @@ pub fn Stretch.absolute_error(self, part: Part<N>) -> F64 {
 
 // The same for a chain of products, or a power whose exponent is the part, as a share of its value.
 pub fn Stretch.relative_error(self, part: Part<N>) -> F64 {
-  if part.base is some(base) { return sensitivity(base) * @absolute_error(part) }
+  if part.base is some(base) {
+    return @sensitivity(base, part.source) * @absolute_error(part)
+  }
 
   // A jump does up to three times as much harm as the steps would, and steps may follow it.
   products = @exponential(part.source)
@@ -107,8 +109,12 @@ fn Stretch.polynomial(self, formula: Formula<N>) -> Sums<N> {
   }
 }
 
+inline fn Stretch.axis_of(self, name: Str) -> Size {
+  @levels.find_where(level => level.axis.name == name) else panic("each variable has an axis")
+}
+
 fn Stretch.variable(self, name: Str) -> Sums<N> {
-  at = @levels.find_where(level => level.axis.name == name) else panic("each variable has an axis")
+  at = @axis_of(name)
   axis = @levels[at].axis
   if not (@first_axis() <= at <= @axis) or axis.step == N.from_int(0) {
     return Sums { first: axis.at(@position[at]) }
@@ -195,7 +201,7 @@ fn Stretch.exponential(self, formula: Formula<N>) -> Products {
     :exponential(base, a) => {
       exponent = @polynomial(a)
       if exponent.is_constant() { return Products {} }
-      error = sensitivity(base) * exponent.error
+      error = @sensitivity(base, a) * exponent.error
       Products { error, roundings: 2.0, degree: exponent.degree, weight: exponent.weight }
     }
     :constant(_) | :variable(_) | :sum(_, _) | :difference(_, _) | :call(_, _) => Products {
@@ -218,8 +224,31 @@ fn Stretch.weight_of(self, products: Products) -> F64 {
   min(total, products.weight)
 }
 
-// Returns what share of a power is lost for each unit that its exponent is out by. The least error
-// can leave a negative base with no power at all.
-fn sensitivity<N: Arithmetic>(base: N) -> F64 {
-  if base.as_native_float() < 0.0 { F64.infinity() } else { magnitude(base).ln().abs() }
+// Returns what share of a power is lost for each unit that its exponent is out by.
+fn Stretch.sensitivity(self, base: N, exponent: Formula<N>) -> F64 {
+  logarithm = magnitude(base).ln().abs()
+  if not (base.as_native_float() < 0.0) { return logarithm }
+
+  // The least error could leave a negative base with no power. But whole numbers are only rounded
+  // to whole numbers, so if they're out by less than 1, they're exact.
+  if @is_whole(exponent) { logarithm + 1.0 } else { F64.infinity() }
+}
+
+// Whether the formula only adds and multiplies whole numbers.
+// allow(may-not-terminate): each call is for an operand, so it's as deep as the formula.
+fn Stretch.is_whole(self, formula: Formula<N>) -> Bool {
+  match formula {
+    :constant(number) => has_no_fraction(number)
+    :variable(name) => {
+      axis = @levels[@axis_of(name)].axis
+      has_no_fraction(axis.start) and has_no_fraction(axis.step)
+    }
+    :sum(a, b) | :difference(a, b) | :product(a, b) => @is_whole(a) and @is_whole(b)
+    :power(base, _) => @is_whole(base)
+    :quotient(_, _) | :exponential(_, _) | :call(_, _) => false
+  }
+}
+
+fn has_no_fraction<N: Arithmetic>(number: N) -> Bool {
+  magnitude(number).floor() == magnitude(number)
 }

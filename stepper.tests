@@ -104,3 +104,7 @@ test "a chain of floats that has drifted is restarted, so nearly every point is 
 test "a root costs one direct evaluation" {
   expect share_evaluated(Real.whole(1).over(:variable("x")), -1.0, 0.01, [1000]) == 0.001
 }
+
+test "a negative base is stepped where its exponents are all whole" {
+  expect share_evaluated(Real.variable("x").as_exponent_of(-1.001), -500.0, 1.0, [1000]) == 0.0
+}

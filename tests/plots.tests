@@ -114,3 +114,12 @@ test "a function's results aren't reused from a row whose argument only seemed t
 
   expect is_about(stepper.value(), 2.0 * F64((9e-5 - 1.0) / 2.0).exp())
 }
+
+test "a negative base follows its coordinates, where they or its exponents are rounded" {
+  // Past 2^53, every float is even.
+  expect value_at(x().as_exponent_of(-1.0), from(9007199254740992.0, 1.0), [3]) == 1.0
+
+  // 0.1 is a little over a tenth, though ten of them round to 1.
+  power = x().times(:constant(0.1)).as_exponent_of(-1.0)
+  expect value_at(power, from(0.0, 10.0), [3]) == power.evaluate([("x", 30.0)])
+}
