@@ -3,6 +3,15 @@ import ./chain
 import ./plan { Plan, plan_for }
 import ./tests/truth { any_axes, any_part, true_value }
 
+fn step_in_range(edit links: [F64], operator: chain.Operator, steps: Size) -> Bool {
+  for _ in 0..steps {
+    if not chain.is_in_range(links, operator) { return false }
+    chain.step(edit links, operator)
+  }
+
+  chain.is_in_range(links, operator)
+}
+
 // Runs a plan's chains with nothing to correct them. Each jumps, and takes its last steps singly.
 fn run(plan: Plan<F64>, position: [Size], single_steps: Size) -> List<F64>? {
   var slots = List.filled(plan.slot_count, 0.0)
@@ -18,17 +27,14 @@ fn run(plan: Plan<F64>, position: [Size], single_steps: Size) -> List<F64>? {
         chain.jump(edit links, recurrence.operator, position[axis] - singles)
       }
 
-      for step in 0..=singles {
-        if step > 0 { chain.step(edit links, recurrence.operator) }
-        if not chain.is_in_range(links, recurrence.operator) { return none }
-      }
+      if not step_in_range(edit links, recurrence.operator, singles) { return none }
     }
   }
 
   slots
 }
 
-// Returns a random chain's error as a share of its bound, if it's a chain and has a bound.
+// Returns a random chain's error as a share of its bound, if it has one. Half are restarted.
 fn share_of_bound(edit rng: Rng) -> F64? {
   axes = any_axes(edit rng)
   formula = any_part(edit rng, axes)
@@ -38,8 +44,18 @@ fn share_of_bound(edit rng: Rng) -> F64? {
 
   position = axes.map(_ => Size(rng.below(1 << rng.below(24))))
   (end, single_steps) = (position[part.axis], rng.below(500))
-  value = (try run(plan, position, single_steps))[part.first_slot]
-  stretch = Stretch { levels: plan.levels, position, axis: part.axis, end, single_steps }
+  var stretch = Stretch { levels: plan.levels, position, axis: part.axis, end, single_steps }
+  value = if rng.below(2) == 0 {
+    (try run(plan, position, single_steps))[part.first_slot]
+  } else {
+    var start = copy position
+    start[part.axis] = max(end - single_steps, 0)
+    stretch.restart = start[part.axis]
+    var links = try part.links_at(plan.levels, start)
+    if not step_in_range(edit links, part.operator, end - start[part.axis]) { return none }
+    links[0]
+  }
+
   bound = match part.operator {
     :add => stretch.absolute_error(part)
     :multiply => stretch.relative_error(part).expm1() * value.abs()

@@ -114,10 +114,22 @@ test "each chain of floats that gives a value knows what it stands for, however 
   expect parts_of(across.over(down)) == ["y on 0", "x / y on 1"]
 }
 
+// Returns a product of factors that are often too large or too small to merge.
+fn any_product(edit rng: random.Rng, axes: [Axis<F64>], depth: Int) -> Real {
+  if depth == 0 {
+    scale = Real.constant([1.0, 0.5, 2.0, 1e200, 1e-200][rng.below(5)])
+    return scale.times(random_formula(edit rng, axes, rng.below(2)))
+  }
+
+  (a, b) = (any_product(edit rng, axes, depth - 1), any_product(edit rng, axes, rng.below(depth)))
+  [a.times(b), a.times(b), a.over(b), a.to_the(3)][rng.below(4)]
+}
+
 test "every chain along a row of floats is a part" (seed: u64) {
   var rng = random.new(seed)
   axes = random_axes<F64>(edit rng)
-  (plan, _, parts) = plan_for(random_formula(edit rng, axes, 4), axes)
+  formula = each(random_formula(edit rng, axes, 4), any_product(edit rng, axes, 3))
+  (plan, _, parts) = plan_for(formula, axes)
   in_row = (parts else return).filter(part => part.axis == axes.size - 1)
   expect in_row.map(part => (part.first_slot, part.end_slot))
     == plan.levels[axes.size - 1].recurrences.map(chain => (chain.first_slot, chain.end_slot()))

@@ -4,6 +4,7 @@ import big { Integer }
 import recurrences { Axis, Formula, Stepper }
 
 type Whole = Formula<Integer>
+type Real = Formula<F64>
 
 data Mismatch { formula: Text }
 
@@ -17,6 +18,30 @@ fn check(title: Str, formula: Whole, names: [Str], additions: Int) {
   if stepper.value() != formula.evaluate(point) or stepper.cost().additions != additions {
     fail Mismatch { formula: title }
   }
+}
+
+// Steps a formula in floats that direct evaluation gets right to nine digits, and checks each
+// point.
+fn check_floats(title: Str, formula: Real, start: F64, step: F64, steps: Size) {
+  var stepper = Stepper(formula, [Axis { name: "x", start, step }])
+  for _ in 0..=steps {
+    value = stepper.value() else fail Mismatch { formula: title }
+    expected = formula.evaluate([("x", stepper.coordinate(0))])
+      else fail Mismatch { formula: title }
+    if not ((value - expected).abs() <= 1e-6 * expected.abs()) { fail Mismatch { formula: title } }
+    stepper.step()
+  }
+}
+
+fn check_plots() {
+  x = Real.variable("x")
+  check_floats("a long way down to a root", x.to_the(10), -100.0, 1e-5, 20_000_000)
+  check_floats("a long bell", x.to_the(2).negated().as_exponent_of(2.0), -40.0, 1e-5, 8_000_000)
+  check_floats("a high degree in floats", x.to_the(300), -8.0, 1e-4, 160_000)
+
+  var deepest = copy x
+  for _ in 0..100_000 { deepest = deepest.plus(Real.whole(1)) }
+  check_floats("floats of 100,000 levels", deepest, -100_000.0, 0.125, 200)
 }
 
 fn absolute(n: Integer) -> Integer? { n.abs() }
@@ -37,4 +62,5 @@ fn main() {
   var deepest = copy x
   for _ in 0..100_000 { deepest = deepest.plus(Whole.whole(1)) }
   check("a tree of 100,000 levels", deepest, ["x"], 1)
+  check_plots()
 }

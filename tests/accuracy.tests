@@ -87,6 +87,12 @@ fn is_worth_checking(stepper: Stepper<F64>, direct: F64?) -> Bool {
     and (stepper.position.sum() % 61 == 0 or not is_within(stepper.value(), direct, 1e-7))
 }
 
+// A failure shows where the value was wrong.
+fn expect_right(stepper: Stepper<F64>, formula: Real, is_right: Bool) {
+  axes = stepper.plan.levels.map(level => level.axis)
+  expect (if is_right { "" } else { "{formula} at {stepper.position} on {axes}" }) == ""
+}
+
 fn always(_argument: F64, result: F64) -> F64? { result }
 fn itself(number: F64) -> F64? { number }
 
@@ -113,11 +119,11 @@ test "a polynomial or an exponential is right, or just what evaluate gives" (see
     axes = any_axes(edit rng)
     part = any_part(edit rng, axes)
     formula = any_use(edit rng, axes, any_use(edit rng, axes, part))
-    tour(edit rng, formula, axes, 400, stepper => {
+    side = if rng.below(16) == 0 { 10_000 } else { 400 }
+    tour(edit rng, formula, axes, side, stepper => {
       if is_worth_checking(stepper, evaluated(formula, stepper)) {
-        if not is_within(stepper.value(), true_value(part, axes, stepper.position), 1e-6) {
-          panic("{formula} is wrong at {stepper.position} on {axes}")
-        }
+        expected = true_value(part, axes, stepper.position)
+        expect_right(stepper, formula, is_within(stepper.value(), expected, 1e-6))
       }
     })
   }
@@ -139,7 +145,7 @@ test "it's right after a jump of any length" (seed: u64) {
   }
 }
 
-type Joint = sum | difference | product | quotient
+type Joint = sum | difference | product | quotient | cubed_product
 
 fn Joint.of_formulas(self, a: Real, b: Real) -> Real {
   match self {
@@ -147,6 +153,7 @@ fn Joint.of_formulas(self, a: Real, b: Real) -> Real {
     :difference => a.minus(b)
     :product => a.times(b)
     :quotient => a.over(b)
+    :cubed_product => a.times(b).to_the(3)
   }
 }
 
@@ -157,6 +164,10 @@ fn Joint.could_give(self, a: F64, b: F64, value: F64) -> Bool {
     :difference => (value - (a - b)).abs() <= 1e-6 * (a.abs() + b.abs())
     :product => value == a * b or (value - a * b).abs() <= 2e-6 * (a * b).abs() + 1e-322
     :quotient => value == a / b or (value - a / b).abs() <= 2e-6 * (a / b).abs() + 1e-322
+    :cubed_product => {
+      cube = (a * b).powi(3)
+      value == cube or (value - cube).abs() <= 6e-6 * cube.abs() + 1e-322
+    }
   }
 }
 
@@ -165,7 +176,7 @@ test "so is each of two such parts in a larger formula" (seed: u64) {
   var rng = random.new(seed)
   for _ in 0..4 {
     axes = any_axes(edit rng)
-    (a, joint) = (any_part(edit rng, axes), Joint.all[rng.below(4)])
+    (a, joint) = (any_part(edit rng, axes), Joint.all[rng.below(Joint.all.size)])
     b = if rng.below(8) == 0 { copy a } else { any_part(edit rng, axes) }
     formula = joint.of_formulas(any_use(edit rng, axes, a), any_use(edit rng, axes, b))
     tour(edit rng, formula, axes, 400, stepper => {
@@ -176,7 +187,7 @@ test "so is each of two such parts in a larger formula" (seed: u64) {
           [evaluated(b, stepper), true_value(b, axes, stepper.position)].filter_map(value => value)
         is_right = stepper.value() is some(value)
           and lefts.any(left => rights.any(right => joint.could_give(left, right, value)))
-        if not is_right { panic("{formula} is wrong at {stepper.position} on {axes}") }
+        expect_right(stepper, formula, is_right)
       }
     })
   }

@@ -128,7 +128,7 @@ test "most points of such curves are stepped, and many come after leaving the ra
 }
 
 // Returns a polynomial of positive terms, whose links are all positive too, so it barely drifts.
-// Its degree and its steps are such that no link underflows, which NOTES.md asks about.
+// Its degree and its steps are such that no link underflows. accuracy.tests has those that do.
 fn any_high_power(edit rng: Rng) -> (Real, List<Axis<F64>>) {
   names = ["y", "x"][rng.below(2)..]
   degree = 1 + rng.below(if names.size == 1 { 220 } else { 24 })
