@@ -3,7 +3,7 @@
 import random { Rng }
 import recurrences { Axis, BadGrid, Formula, Stepper, UnknownVariable }
 import ./model { random_formula }
-import ./truth { any_axes, any_part, true_value }
+import ./truth { Logarithm, any_axes, any_part, true_logarithm, true_value }
 
 type Real = Formula<F64>
 
@@ -171,6 +171,21 @@ fn Joint.could_give(self, a: F64, b: F64, value: F64) -> Bool {
   }
 }
 
+// The same for true values. Merged parts can be right where one alone is out of range.
+fn Joint.truly_gives(self, a: Logarithm?, b: Logarithm?, value: F64) -> Bool {
+  (left, right) = (a else return false, b else return false)
+  (size, error) = match self {
+    :sum | :difference => return false
+    :product => (left.size + right.size, 2e-6)
+    :quotient => (left.size - right.size, 2e-6)
+    :cubed_product => (3.0 * (left.size + right.size), 6e-6)
+  }
+
+  if size == -F64.infinity() { return value == 0.0 }
+  found = Logarithm.of(value)
+  found.sign == left.sign * right.sign and (found.size - size).abs() <= error
+}
+
 // The package merges such parts across the functions between them.
 test "so is each of two such parts in a larger formula" (seed: u64) {
   var rng = random.new(seed)
@@ -185,8 +200,11 @@ test "so is each of two such parts in a larger formula" (seed: u64) {
           [evaluated(a, stepper), true_value(a, axes, stepper.position)].filter_map(value => value)
         rights =
           [evaluated(b, stepper), true_value(b, axes, stepper.position)].filter_map(value => value)
+        (true_a, true_b) =
+          (true_logarithm(a, axes, stepper.position), true_logarithm(b, axes, stepper.position))
         is_right = stepper.value() is some(value)
-          and lefts.any(left => rights.any(right => joint.could_give(left, right, value)))
+          and (lefts.any(left => rights.any(right => joint.could_give(left, right, value)))
+            or joint.truly_gives(true_a, true_b, value))
         expect_right(stepper, formula, is_right)
       }
     })

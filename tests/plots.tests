@@ -123,3 +123,10 @@ test "a negative base follows its coordinates, where they or its exponents are r
   power = x().times(:constant(0.1)).as_exponent_of(-1.0)
   expect value_at(power, from(0.0, 10.0), [3]) == power.evaluate([("x", 30.0)])
 }
+
+test "a quotient is right, though its dividend alone is too small to keep its digits" {
+  dividend = x().minus(Real.whole(62)).times(x()).times(:constant(0.01)).as_exponent_of(0.5)
+  formula = dividend.over(Real.whole(60).minus(y()).as_exponent_of(2.0))
+  expected = F64(2).pow(170.0 - 1059.68)
+  expect is_about(value_at(formula, from(0.0, 2.0, ["y", "x"]), [115, 179]), expected)
+}

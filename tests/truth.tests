@@ -53,6 +53,31 @@ pub fn true_value(part: Real, axes: [Axis<F64>], position: [Size]) -> F64? {
   if 1e-311 < value.abs() <= F64.max_value() { value } else { none }
 }
 
+// A number's sign and the logarithm of its magnitude, which reach far beyond a float's range.
+pub data Logarithm { sign: F64, size: F64 }
+
+pub fn Logarithm.of(number: F64) -> Logarithm {
+  Logarithm { sign: number.sign(), size: number.abs().ln() }
+}
+
+fn Logarithm.of_fraction(number: Fraction) -> Logarithm? {
+  (top, bottom) = (number.numerator, number.denominator)
+  bits = top.magnitude.bit_length() - bottom.magnitude.bit_length()
+  near_one = Logarithm.of(try top.shl(max(-bits, 0)).divide_to_float(bottom.shl(max(bits, 0))))
+  Logarithm { ..near_one, size: near_one.size + F64(bits) * F64(2).ln() }
+}
+
+// The same true value, for a part whose own may be out of range.
+pub fn true_logarithm(part: Real, axes: [Axis<F64>], position: [Size]) -> Logarithm? {
+  :exponential(base, polynomial) =
+    part else return Logarithm.of_fraction(try true_polynomial(part, axes, position))
+  exponent = try true_polynomial(polynomial, axes, position)
+  if base < 0.0 and exponent.denominator != Integer.from_int(1) { return none }
+  sign = if base < 0.0 and exponent.numerator.magnitude.is_odd() { -1.0 } else { 1.0 }
+  largest = if exponent.numerator.negative { -1e300 } else { 1e300 }
+  Logarithm { sign, size: (rounded(exponent) else largest) * base.abs().ln() }
+}
+
 fn pick(edit rng: Rng, numbers: [F64]) -> F64 { numbers[rng.below(numbers.size)] }
 
 // Some of these are so far out, or so fine, that their coordinates are badly rounded.
