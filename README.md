@@ -47,11 +47,15 @@ What doesn't become a chain is evaluated directly. Two chains that can't merge, 
 | `step_along(axis)` | Moves along any axis, and goes back to the start of those inside it |
 | `jump_to(position)` | Goes straight to a count of steps for each axis, forward or back |
 | `position`, `coordinate(axis)` | Say where it is, in steps and as a variable's value |
-| `cost()`, `cost_along(axis)` | Count a step's additions, multiplications and direct evaluations |
-| `direct_parts()` | Lists the divisions, powers and calls that are still evaluated directly, each with its axis |
+| `cost()`, `cost_along(axis)` | Count an ordinary step's additions, multiplications and direct evaluations |
+| `direct_parts()` | Lists the divisions, powers and calls that an ordinary step still evaluates directly, each with its axis |
 | `plan`, `running_values` | Give the chains and operations as data, and their state. A plan can be printed |
 
-Making a stepper, or a jump, takes some d^2 operations for degree d. For x^1000 in big integers, that's a few seconds. Making one takes up to d^4 for that degree in each of two variables, and more for three.
+The bound on additions is for the innermost axis. Starting a new row also updates a polynomial's coefficients, so it can take more.
+
+Making a stepper, or a jump, takes some d^2 operations for degree d. For x^1000 in big integers, that's a few seconds. Making one takes up to d^4 for that degree in each of two variables, and more for three. Two things can cost far more:
+- **A part that's used twice is converted twice,** since a formula is read as a tree. Chebyshev's polynomial of degree 34, built from its recurrence, has tens of millions of parts, and its stepper takes some 10 seconds. Each further degree takes 1.6 times as long.
+- **An exact exponential needs room for its links,** which look as many steps ahead as its degree. `2^(x^14)` from 0 needs many gigabytes, even for a table of its first two values.
 
 With `value()` and `step()` at every point, these were the best times for a point on one core of a 2 GHz server. They doubled when it was busy.
 
@@ -86,9 +90,31 @@ fn main() {
 }
 ```
 
-**Floats drift,** since each step inherits the rounding of those before it, and a jump inherits the rounding of the first links. From 0 to 1 in a million steps, a cubic keeps 11 digits and e^(-x^2) keeps about 5. A high degree that runs toward zero does far worse: x^10 from -100 in steps of 0.1 gives -13 million at 1. So does an exponential of a high degree in short steps: e^(-x^6) from -2 in steps of 0.001 gives 115 at 0. A step can also miss a pole by a rounding. **Nothing warns you of these,** so compare a few points with `evaluate`, or use fractions. A new stepper further along starts afresh.
+## Floats
+In `F64`, after any steps and jumps on any grid:
+1. A polynomial, or an exponential of one, is within one part in a million of its true value at the point that `coordinate` gives, or is just what `evaluate` gives there. That holds near a root too, and for each such part that a larger formula uses, such as a divisor or your function's argument.
+2. `value()` is none only where `evaluate` gives none.
 
-If a running sum overflows, in a step or a jump, or a product or a quotient on the way to the value overflows or underflows, `value()` evaluates the whole formula directly, and `is_out_of_range()` says so.
+Nothing more is promised. Where two separate parts nearly cancel, as in 2^x - x^2 near a root, their difference can be out by far more than a millionth of itself. So can a function of yours that magnifies a small error in its argument. A jump and the steps to the same place each keep the two rules, but may give different digits, and leave steppers that aren't equal.
+
+`cost`, `direct_parts` and the bound on additions describe an ordinary step, which in floats also compares each chain with a bound on its error. Other steps, and some jumps, do extra work:
+
+| The work | When it happens |
+|-|-|
+| Finding a new bound, which takes about as long as a few calls of `evaluate` | As the stepper is made, when a bound runs out, and when a value is too small for its bound. Many rows and jumps need none |
+| Restarting a chain from its formula, which takes up to about as long as making a stepper | When it may have drifted too far. That's about once in a row of 4,000 points for degree 10, and every 50 to 100 steps for e^(-x^6). It's also once in every row for a chain that starts from another kind of part, as in sin(y) * x^2 or 2^y * x |
+| Evaluating the whole formula directly, in `value()` | At or very near a part's root, at the point before a row's restart, and wherever the chains give no value. It's also wherever a restart doesn't help, as described below |
+
+These are evaluated directly at most or all of their points, so stepping saves nothing there:
+- A chain whose links a float can't hold, such as x^80 from 0 in steps of 1e-6, or e^(-x^4) from 0 in steps of 1e-5.
+- A polynomial whose terms are far larger than its value, such as Chebyshev's of a high degree.
+- A formula with a part whose variable cancels out, such as x + sin(x) - x, or with a part that's 0 all along the row.
+- A power of a negative base, unless the exponent only adds and multiplies whole numbers.
+- A stretch where a power overflows or underflows, such as e^(-x^2) beyond 27.
+
+Very short rows gain little either, if each needs a bound or a restart. In bench/load.stet, the extra work adds up to a quarter to a sweep, and up to a third to making a stepper. A jump and 100 steps take up to a tenth longer in most of its plots, half as long again for the surface, and three times as long for degree 10.
+
+If a running sum overflows, in a step or a jump, or a product or a quotient on the way to the value overflows or underflows, `value()` also evaluates the whole formula directly. `is_out_of_range()` is true then, and not for the other extra work.
 
 ## What's proved
 The spec's three rules are proved in `big.Integer` and `Fraction`, about the code that you run, shortcuts included. They cover any grid, nested or not, and any formula that doesn't call a function of your own, so quotients and exponentials are in. proved.stet states them.
@@ -112,8 +138,8 @@ Where the proofs stop:
 ## What's only tested
 - The three rules for a formula that calls your own functions, and in a number type of your own. Random formulas are compared with a separate plain evaluator.
 - That the reported cost is the work that a step really does, by a number type that counts its operations, and that every direct part is listed.
-- Everything about floats. Random curves and polynomials of positive terms, which overflow, underflow and come back, are compared with direct evaluation to nine digits, wherever all of its parts are in range. Drift is tested on a few fixed curves.
-- That the shortcuts change no plan, and no float's last bit. They're compared with a plain converter and stepper that are kept with the tests.
+- Everything about floats. Random polynomials and exponentials, alone and in larger formulas, are compared with their true values in fractions, and so are the bounds on their errors. Random formulas with poles and edges are checked for missing values. Random curves and polynomials of positive terms, which overflow, underflow and come back, are compared with direct evaluation to nine digits, wherever all of its parts are in range.
+- That the shortcuts change no plan, and no float's last bit. They're compared with a plain converter and stepper that are kept with the tests. That stepper shares the package's choice of which floats to trust.
 - The text of formulas and plans, which is read back and evaluated.
 
 An axis number, the size of a position and the denominator in `Fraction(a, b)` are checked at run time, and a bad one panics.

@@ -148,18 +148,19 @@ pub fn Stepper.coordinate(self, axis: Size) -> N {
   @plan.levels[axis].axis.at(@position[axis])
 }
 
-// Returns the work that an ordinary `step` does. It does less where the formula has no value.
+// Returns the work that an ordinary `step` does. It does less where the formula has no value. In
+// floats, it does more where a chain can't be trusted as it is.
 pub fn Stepper.cost(self) -> Cost { @cost_along(@position.size - 1) }
 
-// Returns the work that `step_along` does, including setting up the axes inside this one.
+// The same for `step_along`, including setting up the axes inside this one.
 pub fn Stepper.cost_along(self, axis: Size) -> Cost {
   require axis < @position.size
 
   @plan.cost_along(axis)
 }
 
-// Returns the parts of the formula that still need direct evaluation. If there are none, every step
-// is made of additions and multiplications alone.
+// Returns the parts of the formula that still need direct evaluation. If there are none, an
+// ordinary step is made of additions and multiplications alone.
 pub fn Stepper.direct_parts(self) -> List<DirectPart<N>> { @plan.direct_parts() }
 
 // Takes a step along the innermost axis.
