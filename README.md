@@ -112,7 +112,7 @@ These are evaluated directly at most or all of their points, so stepping saves n
 - A power of a negative base, unless the exponent only adds and multiplies whole numbers.
 - A stretch where a power overflows or underflows, such as e^(-x^2) beyond 27.
 
-Very short rows gain little either, if each needs a bound or a restart. In bench/load.stet, the extra work adds up to a quarter to a sweep, and up to a third to making a stepper. A jump and 100 steps take up to a tenth longer in most of its plots, half as long again for the surface, and three times as long for degree 10.
+Very short rows gain little either, if each needs a bound or a restart. In bench/load.stet, the extra work adds up to about a third to a sweep, or to making a stepper. A jump and 100 steps take up to a tenth longer in most of its plots, half as long again for the surface, and three times as long for degree 10.
 
 If a running sum overflows, in a step or a jump, or a product or a quotient on the way to the value overflows or underflows, `value()` also evaluates the whole formula directly. `is_out_of_range()` is true then, and not for the other extra work.
 
