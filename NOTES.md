@@ -11,6 +11,12 @@ None.
 5. With floats, a running sum that overflows, or a running product that overflows or underflows, doesn't spoil my later values.
 6. With floats, my polynomial or exponential is right to one part in a million, or is just what direct evaluation gives, however I got to the point. So is each such part of a larger formula.
 7. With floats, I never get none where direct evaluation has a value.
+8. Each of those rules also holds for a formula that I read from text.
+9. In integers, fractions and floats, my formula's printed text reads back, given its functions, with the same value everywhere, if text can hold its names and numbers. In floats, a constant's power may round differently.
+10. With exact numbers, naming a part never changes a value, or where there's none.
+11. Naming a part never raises a step's cost, or stops my polynomial from becoming one chain. A call, division or power in it that's evaluated directly is counted, listed and done once in an ordinary step.
+12. Reading, printing, evaluating, making a stepper and the extra work in floats never take time in proportion to my formula with its named parts written out.
+13. Reading never crashes or hangs. Bad text gives me a reason, and the place of its first fault.
 
 ## Other rules
 - A formula has no value where any part of it has none, even one that's multiplied by 0 or raised to the power 0.
@@ -22,7 +28,12 @@ None.
 - Terms may not be seen to cancel unless they're polynomials in every variable. In `2^y * x^2 - 2^y * x^2 + x`, the degree counts as 2.
 - A subtraction is a multiplication by -1 and an addition, so subtracting a part that isn't a chain costs both.
 - With floats, restarting a chain changes `running_values`, and never `plan`, `cost` or `direct_parts`.
-- A part that's written twice is evaluated twice.
+- A part that's written twice is evaluated twice. So is a named part of a formula that's combined with itself.
+- A named part that's a chain has running values for each operation that uses it, as it would if it were written out.
+- A number in text may also look like `5.` or `1E3`, and tabs count as spaces. A float that's too small to hold is 0.
+- A written number is whole if its exact value is, so `x^2.0` and `x^2.5e1` have counts. A supplied constant is never a count.
+- A text's first fault is the one that starts earliest, so `sin(1e999, x)` is refused at 0. A definition that's never used is checked like any other.
+- A base with no value, as in `(1/0)^x`, isn't refused. The formula has no value.
 - With floats, a user's function of the row's own variable may not be called again in later rows, since a stepper can remember its results for the first 65,536 columns. `cost` still counts the call.
 - A user's function of constants is called once, as the stepper is made. With floats, it's called again in the extra work that README.md describes. A constant part with no value is listed as a direct part of axis 0.
 - An axis has no end. Stepping past position 2^56 panics.
