@@ -97,10 +97,8 @@ fn Stretch.polynomial(self, formula: Formula<N>) -> Sums<N> {
     :product(a, b) => @polynomial(a).times(@polynomial(b), @moving_axes())
     :quotient(a, b) => @polynomial(a).over(@polynomial(b))
     :power(base, exponent) => @polynomial(base).to_the(exponent, @moving_axes())
-    :exponential(base, a) => {
-      exponent = @polynomial(a)
-      Sums.of_constant(if exponent.is_constant() { base.raised_to(exponent.first) } else { none })
-    }
+    :exponential(first, a) => Sums { first }.raised_to(@polynomial(a))
+    :raised(a, b, _) => @polynomial(a).raised_to(@polynomial(b))
     :call(function, arguments) => {
       operands = arguments.value.map(argument => @polynomial(argument))
       if not operands.all(operand => operand.is_constant()) { return Sums<N>.unknown() }
@@ -178,6 +176,11 @@ fn Sums.to_the(self, exponent: Size, axes: F64) -> Sums<N> {
   if exponent % 2 == 0 { even } else { even.times(self, axes) }
 }
 
+fn Sums.raised_to(self, exponent: Sums<N>) -> Sums<N> {
+  if not (@is_constant() and exponent.is_constant()) { return Sums<N>.unknown() }
+  Sums.of_constant(@first.raised_to(exponent.first))
+}
+
 // What's known of a chain of products. It has its exponents' `error`, and each of its links has
 // been rounded so many times since.
 data Products { error: F64 = 0.0, roundings: F64 = 0.0, degree: F64 = 0.0, weight: F64 = 1.0 }
@@ -198,16 +201,27 @@ fn Stretch.exponential(self, formula: Formula<N>) -> Products {
       (base, count) = (@exponential(a), F64(exponent))
       Products { ..base, error: count * base.error, roundings: count * (base.roundings + 1.0) }
     }
-    :exponential(base, a) => {
-      exponent = @polynomial(a)
-      if exponent.is_constant() { return Products {} }
-      error = @sensitivity(base, a) * exponent.error
-      Products { error, roundings: 2.0, degree: exponent.degree, weight: exponent.weight }
+    :exponential(base, a) => @power_of(base, a)
+    :raised(a, b, :fixed) => {
+      base = @polynomial(a)
+      if base.is_constant() { @power_of(base.first, b) } else { Products { error: F64.infinity() } }
     }
-    :constant(_) | :variable(_) | :sum(_, _) | :difference(_, _) | :call(_, _) => Products {
-      error: if @polynomial(formula).is_constant() { 0.0 } else { F64.infinity() },
-    }
+    :constant(_)
+      | :variable(_)
+      | :sum(_, _)
+      | :difference(_, _)
+      | :raised(_, _, :varying)
+      | :call(_, _) => Products {
+        error: if @polynomial(formula).is_constant() { 0.0 } else { F64.infinity() },
+      }
   }
+}
+
+fn Stretch.power_of(self, base: N, exponent: Formula<N>) -> Products {
+  sums = @polynomial(exponent)
+  if sums.is_constant() { return Products {} }
+  error = @sensitivity(base, exponent) * sums.error
+  Products { error, roundings: 2.0, degree: sums.degree, weight: sums.weight }
 }
 
 // Returns how many of its links' roundings a value has, all told. Link k is multiplied into it
@@ -245,7 +259,7 @@ fn Stretch.is_whole(self, formula: Formula<N>) -> Bool {
     }
     :sum(a, b) | :difference(a, b) | :product(a, b) => @is_whole(a) and @is_whole(b)
     :power(base, _) => @is_whole(base)
-    :quotient(_, _) | :exponential(_, _) | :call(_, _) => false
+    :quotient(_, _) | :exponential(_, _) | :raised(_, _, _) | :call(_, _) => false
   }
 }
 

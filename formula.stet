@@ -13,7 +13,11 @@ pub type Formula<N: Arithmetic> =
   | quotient(Frozen<Formula<N>>, Frozen<Formula<N>>)
   | power(Frozen<Formula<N>>, Size)
   | exponential(N, Frozen<Formula<N>>)
+  | raised(Frozen<Formula<N>>, Frozen<Formula<N>>, Base)
   | call(Function<N>, Frozen<List<Formula<N>>>)
+
+// Whether a power's base is written with no variables, which makes the power an exponential.
+pub type Base = fixed | varying
 
 // A function of the user's. It returns none where it has no value.
 pub data Function<N: Arithmetic> { name: Text, apply: fn([N]) -> N? }
@@ -91,6 +95,7 @@ pub fn Formula.evaluate(self, point: [(Str, N)]) -> N? fails UnknownVariable {
     :quotient(a, b) => (try a.evaluate(point)).divided_by(try b.evaluate(point))
     :power(base, exponent) => whole_power(try base.evaluate(point), exponent)
     :exponential(base, exponent) => base.raised_to(try exponent.evaluate(point))
+    :raised(a, b, _) => (try a.evaluate(point)).raised_to(try b.evaluate(point))
     :call(function, arguments) => {
       var values = List<N>()
       for argument in arguments.value { values.push(try argument.evaluate(point)) }
@@ -126,7 +131,7 @@ fn Formula.binding(self) -> Binding {
     :constant(number) => binding_of_number("{number}")
     :sum(_, _) | :difference(_, _) => :sum
     :product(_, _) | :quotient(_, _) => :product
-    :power(_, _) | :exponential(_, _) => :power
+    :power(_, _) | :exponential(_, _) | :raised(_, _, _) => :power
     :variable(_) | :call(_, _) => :atom
   }
 }
@@ -164,6 +169,11 @@ fn Formula.write(self, needed: Binding, edit out: Text) {
       out.add("^")
       exponent.write(:atom, edit out)
     }
+    :raised(base, exponent, _) => {
+      base.write(:atom, edit out)
+      out.add("^")
+      exponent.write(:atom, edit out)
+    }
     :call(function, arguments) => {
       out.add("{function.name}(")
       for index, argument in arguments.value {
@@ -185,7 +195,7 @@ internal spec fn Formula.is_arithmetic_in(self, names: [[u8]]) -> Bool {
   match self {
     :constant(_) => true
     :variable(name) => names.has(name.bytes)
-    :sum(a, b) | :difference(a, b) | :product(a, b) | :quotient(a, b) =>
+    :sum(a, b) | :difference(a, b) | :product(a, b) | :quotient(a, b) | :raised(a, b, _) =>
       a.is_arithmetic_in(names) and b.is_arithmetic_in(names)
     :power(a, _) | :exponential(_, a) => a.is_arithmetic_in(names)
     :call(_, _) => false
@@ -206,6 +216,8 @@ internal spec fn Formula.value_at(self, names: [[u8]], values: [Rational]) -> Ra
     :power(base, exponent) => (try base.value_at(names, values)).power(exponent)
     :exponential(base, exponent) =>
       domain<N>().raised(exact(base), try exponent.value_at(names, values))
+    :raised(a, b, _) =>
+      domain<N>().raised(try a.value_at(names, values), try b.value_at(names, values))
     :call(_, _) => none
   }
 }
@@ -218,7 +230,7 @@ internal spec fn Formula.is_polynomial_over(self, outer: [[u8]]) -> Bool {
     :sum(a, b) | :difference(a, b) | :product(a, b) =>
       a.is_polynomial_over(outer) and b.is_polynomial_over(outer)
     :power(base, _) => base.is_polynomial_over(outer)
-    :quotient(_, _) | :exponential(_, _) | :call(_, _) =>
+    :quotient(_, _) | :exponential(_, _) | :raised(_, _, _) | :call(_, _) =>
       outer.size > 0 and @is_arithmetic_in(outer)
   }
 }
@@ -233,6 +245,6 @@ internal spec fn Formula.degree_in(self, variable: [u8]) -> Int {
     :product(a, b) => a.degree_in(variable) + b.degree_in(variable)
     :quotient(a, _) => a.degree_in(variable)
     :power(base, exponent) => base.degree_in(variable) * exponent
-    :constant(_) | :exponential(_, _) | :call(_, _) => 0
+    :constant(_) | :exponential(_, _) | :raised(_, _, _) | :call(_, _) => 0
   }
 }

@@ -131,6 +131,14 @@ fn Algebra.convert(edit self, formula: Formula<N>) -> Term<N> {
       exponent = @convert(a)
       exponential_chain(base, exponent) else @direct(:raise(base), [exponent], formula)
     }
+    :raised(a, b, kind) => {
+      (base, exponent) = (@convert(a), @convert(b))
+      if kind == :fixed and base is :constant(number) {
+        exponential_chain(number, exponent) else @direct(:raise(number), [exponent], formula)
+      } else {
+        @direct(:power, [base, exponent], formula)
+      }
+    }
     :call(function, arguments) => {
       operands = arguments.value.map(argument => @convert(argument))
       @direct(:call(function), operands, formula)

@@ -167,7 +167,7 @@ fn convert<N: Arithmetic>(formula: Formula<N>, axes: [Axis<N>], edit algebra: Al
   // The work is in another function, since this one's use of the stack limits a formula's depth.
   match formula {
     :constant(_) | :variable(_) => term_for(formula, [], axes, edit algebra)
-    :sum(a, b) | :difference(a, b) | :product(a, b) | :quotient(a, b) => {
+    :sum(a, b) | :difference(a, b) | :product(a, b) | :quotient(a, b) | :raised(a, b, _) => {
       operands = [
         convert(a, axes, edit algebra).standing_for(a),
         convert(b, axes, edit algebra).standing_for(b),
@@ -210,6 +210,9 @@ fn term_for<N: Arithmetic>(
     :quotient(a, b) => algebra.quotient(operands[0], operands[1], a, b)
     :power(_, exponent) => algebra.power(operands[0], exponent)
     :exponential(base, _) => algebra.exponential(base, operands[0], formula)
+    :raised(_, _, :fixed) if operands[0] is :constant(base) =>
+      algebra.exponential(base, operands[1], formula)
+    :raised(_, _, _) => algebra.direct(:power, operands, formula)
     :call(function, _) => algebra.direct(:call(function), operands, formula)
   }
 
@@ -493,6 +496,7 @@ fn Operation.label(self) -> Text {
     :join(:multiply) => inputs[0].times(inputs[1])
     :direct(:divide, _) => inputs[0].over(inputs[1])
     :direct(:raise(base), _) => inputs[0].as_exponent_of(base)
+    :direct(:power, _) => :raised(Frozen.of(inputs[0]), Frozen.of(inputs[1]), :varying)
     :direct(:call(function), _) => Formula<N>.call_of(function.name, function.apply, inputs)
   }
 

@@ -72,6 +72,15 @@ test "a tower of exponentials is evaluated directly" {
   expect lines_of(two_to(two_to(x())), ["x"]) == [`x: v0 = {1, *, 2}`, "x: v2 = 2^v0", "value: v2"]
 }
 
+test "a power of a formula is an exponential if its base is fixed, and is direct if not" {
+  fixed: Exact = :raised(Frozen.of(whole(1).plus(whole(2))), Frozen.of(x()), :fixed)
+  expect lines_of(fixed, ["x"]) == [`x: v0 = {1, *, 3}`, "value: v0"]
+
+  varying: Exact = :raised(Frozen.of(x()), Frozen.of(y()), :varying)
+  expect lines_of(varying, ["y", "x"])
+    == [`y: v2 = {0, +, 1}`, `x: v0 = {0, +, 1}`, "x: v4 = v0^v2", "value: v4"]
+}
+
 test "dividing by a constant or an exponential needs no division at a step" {
   expect lines_of(x().to_the(2).over(whole(4)), ["x"])
     == [`x: v0 = {0, +, 1/4, +, 1/2}`, "value: v0"]

@@ -19,6 +19,7 @@ pub type Fraction = fraction.Fraction
 // A formula, the grid that it's evaluated on, and the stepper that does that.
 pub type Formula<N: Arithmetic> = formula.Formula<N>
 pub type Function<N: Arithmetic> = formula.Function<N>
+pub type Base = formula.Base
 pub type Axis<N: Arithmetic> = grid.Axis<N>
 pub type Stepper<N: Arithmetic> = stepper.Stepper<N>
 

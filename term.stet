@@ -41,7 +41,8 @@ pub data Computation<N: Arithmetic> { axis: Size, action: Action<N>, operands: L
 pub type Action<N: Arithmetic> = join(Operator) | direct(Direct<N>, Formula<N>)
 
 // An operation that may have no value. `raise` holds the base, and its operand is the exponent.
-pub type Direct<N: Arithmetic> = divide | raise(N) | call(Function<N>)
+// The operands of `power` are the base and the exponent.
+pub type Direct<N: Arithmetic> = divide | raise(N) | power | call(Function<N>)
 
 pub fn Direct.apply(self, operands: [N]) -> N? {
   claim if is_exact<N>() and self is not :call(_) {
@@ -51,6 +52,7 @@ pub fn Direct.apply(self, operands: [N]) -> N? {
   match self {
     :divide => operands[0].divided_by(operands[1])
     :raise(base) => base.raised_to(operands[0])
+    :power => operands[0].raised_to(operands[1])
     :call(function) => function.apply(operands)
   }
 }
@@ -821,6 +823,7 @@ internal spec fn Direct.exact(self, operands: [Rational]) -> Rational? {
   match self {
     :divide => domain<N>().quotient(first, second)
     :raise(base) => domain<N>().raised(exact(base), first)
+    :power => domain<N>().raised(first, second)
     :call(_) => none
   }
 }
@@ -832,7 +835,7 @@ internal spec fn Action.is_arithmetic(self, operands: Int) -> Bool {
 
 internal spec fn Direct.is_arithmetic(self, operands: Int) -> Bool {
   match self {
-    :divide => operands == 2
+    :divide | :power => operands == 2
     :raise(_) => operands == 1
     :call(_) => false
   }

@@ -68,6 +68,7 @@ fn metered(formula: Formula<Word>) -> Formula<Metered> {
     :quotient(a, b) => metered(a).over(metered(b))
     :power(a, exponent) => metered(a).to_the(exponent)
     :exponential(word, a) => metered(a).as_exponent_of(Metered { word })
+    :raised(a, b, base) => :raised(Frozen.of(metered(a)), Frozen.of(metered(b)), base)
     :call(function, arguments) => {
       Formula<Metered>.call_of(function.name, on_words(_, function.apply), arguments.map(metered))
     }

@@ -27,6 +27,7 @@ pub fn value_at<N: Arithmetic>(formula: Formula<N>, axes: [Axis<N>], position: [
       total
     }
     :exponential(base, a) => base.raised_to(try value_at(a, axes, position))
+    :raised(a, b, _) => (try value_at(a, axes, position)).raised_to(try value_at(b, axes, position))
     :call(function, arguments) => {
       values = arguments.value.filter_map(argument => value_at(argument, axes, position))
       if values.size == arguments.value.size { function.apply(values) } else { none }
@@ -77,8 +78,9 @@ fn random_number<N: Arithmetic>(edit rng: Rng) -> N {
 
 pub fn random_formula<N: Arithmetic>(edit rng: Rng, axes: [Axis<N>], depth: Int) -> Formula<N> {
   if depth == 0 or rng.below(8) == 0 {
-    return match rng.below(4) {
-      0 => random_exponent(edit rng, axes).as_exponent_of(random_number<N>(edit rng))
+    return match rng.below(12) {
+      0..=2 => random_exponent(edit rng, axes).as_exponent_of(random_number<N>(edit rng))
+      3 => random_power(edit rng, axes)
       else => random_leaf(edit rng, axes)
     }
   }
@@ -142,6 +144,17 @@ fn random_exponent<N: Arithmetic>(edit rng: Rng, axes: [Axis<N>]) -> Formula<N> 
     3 => a.times(b).plus(c)
     4 => a.times(b.plus(c)).over(Formula<N>.whole(2))
     else => a.plus(b.through("f", square_but_not_of_two<N>))
+  }
+}
+
+// Returns a power whose base is a formula. A fixed one may have no value.
+fn random_power<N: Arithmetic>(edit rng: Rng, axes: [Axis<N>]) -> Formula<N> {
+  exponent = Frozen.of(random_exponent(edit rng, axes))
+  number = Formula.constant(random_number<N>(edit rng))
+  if rng.below(2) == 0 {
+    :raised(Frozen.of(number.over(:constant(random_number<N>(edit rng)))), exponent, :fixed)
+  } else {
+    :raised(Frozen.of(number.plus(:variable(axes[rng.below(axes.size)].name))), exponent, :varying)
   }
 }
 
