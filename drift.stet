@@ -7,7 +7,7 @@
 // A chain of products is treated as the chain of its logarithms.
 
 import ./arithmetic { Arithmetic }
-import ./formula { Formula }
+import ./formula { Definition, Formula }
 import ./plan { Level, Part }
 
 // The most that one operation is out by, as a share of its result.
@@ -37,7 +37,8 @@ pub fn Stretch.extended_by(self, steps: Size) -> Stretch<N> {
 
 // Returns the most that a chain of sums is out by. It's infinite or NaN if there's no telling.
 pub fn Stretch.absolute_error(self, part: Part<N>) -> F64 {
-  sums = @polynomial(part.source)
+  var known = Known { definitions: part.definitions.value }
+  sums = @polynomial(part.source, edit known)
   steps = F64(@single_steps) + if part.is_nested { @outer_steps() } else { 0.0 }
   jumps = @moving_axes() * (sums.degree + 4.0)
   sums.error + (steps + jumps) * rounding * sums.size()
@@ -45,12 +46,13 @@ pub fn Stretch.absolute_error(self, part: Part<N>) -> F64 {
 
 // The same for a chain of products, or a power whose exponent is the part, as a share of its value.
 pub fn Stretch.relative_error(self, part: Part<N>) -> F64 {
+  var known = Known { definitions: part.definitions.value }
   if part.base is some(base) {
-    return @sensitivity(base, part.source) * @absolute_error(part)
+    return @sensitivity(base, part.source, edit known) * @absolute_error(part)
   }
 
   // A jump does up to three times as much harm as the steps would, and steps may follow it.
-  products = @exponential(part.source)
+  products = @exponential(part.source, edit known)
   roundings = products.roundings + 4.0 * @moving_axes()
   products.error + roundings * rounding * @weight_of(products)
 }
@@ -62,6 +64,14 @@ fn Stretch.first_axis(self) -> Size {
 
 fn Stretch.moving_axes(self) -> F64 { F64(@axis + 1 - @first_axis()) }
 fn Stretch.outer_steps(self) -> F64 { @position[@first_axis()..@axis].sum(steps => F64(steps)) }
+
+// What has been found for a source's named parts, so that a walk visits each of them once.
+data Known<N: Arithmetic> {
+  definitions: [Definition<N>],
+  sums: Map<Size, Sums<N>> = Map(),
+  products: Map<Size, Products> = Map(),
+  are_whole: Map<Size, Bool> = Map(),
+}
 
 // What's known of a chain of sums. Its `spread` is the size of all but its first link, and `weight`
 // is at least what its size would be if every link were 1.
@@ -87,23 +97,30 @@ fn Sums.unknown() -> Sums<N> {
 }
 
 // Anything but a polynomial in the moving variables is unknown.
-// allow(may-not-terminate): each call is for an operand, so it's as deep as the formula.
-fn Stretch.polynomial(self, formula: Formula<N>) -> Sums<N> {
+// allow(may-not-terminate): each call is for an operand or an earlier definition.
+fn Stretch.polynomial(self, formula: Formula<N>, edit known: Known<N>) -> Sums<N> {
   match formula {
     :constant(first) => Sums { first }
     :variable(name) => @variable(name)
-    :sum(a, b) => @polynomial(a).plus(@polynomial(b))
-    :difference(a, b) => @polynomial(a).plus(@polynomial(b).negated())
-    :product(a, b) => @polynomial(a).times(@polynomial(b), @moving_axes())
-    :quotient(a, b) => @polynomial(a).over(@polynomial(b))
-    :power(base, exponent) => @polynomial(base).to_the(exponent, @moving_axes())
-    :exponential(first, a) => Sums { first }.raised_to(@polynomial(a))
-    :raised(a, b, _) => @polynomial(a).raised_to(@polynomial(b))
+    :sum(a, b) => @polynomial(a, edit known).plus(@polynomial(b, edit known))
+    :difference(a, b) => @polynomial(a, edit known).plus(@polynomial(b, edit known).negated())
+    :product(a, b) => @polynomial(a, edit known).times(@polynomial(b, edit known), @moving_axes())
+    :quotient(a, b) => @polynomial(a, edit known).over(@polynomial(b, edit known))
+    :power(base, exponent) => @polynomial(base, edit known).to_the(exponent, @moving_axes())
+    :exponential(first, a) => Sums { first }.raised_to(@polynomial(a, edit known))
+    :raised(a, b, _) => @polynomial(a, edit known).raised_to(@polynomial(b, edit known))
     :call(function, arguments) => {
-      operands = arguments.value.map(argument => @polynomial(argument))
+      operands = arguments.value.map(argument => @polynomial(argument, edit known))
       if not operands.all(operand => operand.is_constant()) { return Sums<N>.unknown() }
       Sums.of_constant(function.apply(operands.map(operand => operand.first)))
     }
+    :named(index) => {
+      if known.sums.get(index) is some(sums) { return sums }
+      sums = @polynomial(known.definitions[index].formula, edit known)
+      known.sums[index] = sums
+      sums
+    }
+    :with_names(_, _) => panic("a source is flat")
   }
 }
 
@@ -185,11 +202,11 @@ fn Sums.raised_to(self, exponent: Sums<N>) -> Sums<N> {
 // been rounded so many times since.
 data Products { error: F64 = 0.0, roundings: F64 = 0.0, degree: F64 = 0.0, weight: F64 = 1.0 }
 
-// allow(may-not-terminate): each call is for an operand, so it's as deep as the formula.
-fn Stretch.exponential(self, formula: Formula<N>) -> Products {
+// allow(may-not-terminate): each call is for an operand or an earlier definition.
+fn Stretch.exponential(self, formula: Formula<N>, edit known: Known<N>) -> Products {
   match formula {
     :product(a, b) | :quotient(a, b) => {
-      (left, right) = (@exponential(a), @exponential(b))
+      (left, right) = (@exponential(a, edit known), @exponential(b, edit known))
       Products {
         error: left.error + right.error,
         roundings: left.roundings + right.roundings + 1.0,
@@ -198,13 +215,17 @@ fn Stretch.exponential(self, formula: Formula<N>) -> Products {
       }
     }
     :power(a, exponent) => {
-      (base, count) = (@exponential(a), F64(exponent))
+      (base, count) = (@exponential(a, edit known), F64(exponent))
       Products { ..base, error: count * base.error, roundings: count * (base.roundings + 1.0) }
     }
-    :exponential(base, a) => @power_of(base, a)
+    :exponential(base, a) => @power_of(base, a, edit known)
     :raised(a, b, :fixed) => {
-      base = @polynomial(a)
-      if base.is_constant() { @power_of(base.first, b) } else { Products { error: F64.infinity() } }
+      base = @polynomial(a, edit known)
+      if base.is_constant() {
+        @power_of(base.first, b, edit known)
+      } else {
+        Products { error: F64.infinity() }
+      }
     }
     :constant(_)
       | :variable(_)
@@ -212,15 +233,22 @@ fn Stretch.exponential(self, formula: Formula<N>) -> Products {
       | :difference(_, _)
       | :raised(_, _, :varying)
       | :call(_, _) => Products {
-        error: if @polynomial(formula).is_constant() { 0.0 } else { F64.infinity() },
+        error: if @polynomial(formula, edit known).is_constant() { 0.0 } else { F64.infinity() },
       }
+    :named(index) => {
+      if known.products.get(index) is some(products) { return products }
+      products = @exponential(known.definitions[index].formula, edit known)
+      known.products[index] = products
+      products
+    }
+    :with_names(_, _) => panic("a source is flat")
   }
 }
 
-fn Stretch.power_of(self, base: N, exponent: Formula<N>) -> Products {
-  sums = @polynomial(exponent)
+fn Stretch.power_of(self, base: N, exponent: Formula<N>, edit known: Known<N>) -> Products {
+  sums = @polynomial(exponent, edit known)
   if sums.is_constant() { return Products {} }
-  error = @sensitivity(base, exponent) * sums.error
+  error = @sensitivity(base, exponent, edit known) * sums.error
   Products { error, roundings: 2.0, degree: sums.degree, weight: sums.weight }
 }
 
@@ -239,27 +267,35 @@ fn Stretch.weight_of(self, products: Products) -> F64 {
 }
 
 // Returns what share of a power is lost for each unit that its exponent is out by.
-fn Stretch.sensitivity(self, base: N, exponent: Formula<N>) -> F64 {
+fn Stretch.sensitivity(self, base: N, exponent: Formula<N>, edit known: Known<N>) -> F64 {
   logarithm = magnitude(base).ln().abs()
   if not (base.as_native_float() < 0.0) { return logarithm }
 
   // The least error could leave a negative base with no power. But whole numbers are only rounded
   // to whole numbers, so if they're out by less than 1, they're exact.
-  if @is_whole(exponent) { logarithm + 1.0 } else { F64.infinity() }
+  if @is_whole(exponent, edit known) { logarithm + 1.0 } else { F64.infinity() }
 }
 
 // Whether the formula only adds and multiplies whole numbers.
-// allow(may-not-terminate): each call is for an operand, so it's as deep as the formula.
-fn Stretch.is_whole(self, formula: Formula<N>) -> Bool {
+// allow(may-not-terminate): each call is for an operand or an earlier definition.
+fn Stretch.is_whole(self, formula: Formula<N>, edit known: Known<N>) -> Bool {
   match formula {
     :constant(number) => has_no_fraction(number)
     :variable(name) => {
       axis = @levels[@axis_of(name)].axis
       has_no_fraction(axis.start) and has_no_fraction(axis.step)
     }
-    :sum(a, b) | :difference(a, b) | :product(a, b) => @is_whole(a) and @is_whole(b)
-    :power(base, _) => @is_whole(base)
+    :sum(a, b) | :difference(a, b) | :product(a, b) =>
+      @is_whole(a, edit known) and @is_whole(b, edit known)
+    :power(base, _) => @is_whole(base, edit known)
     :quotient(_, _) | :exponential(_, _) | :raised(_, _, _) | :call(_, _) => false
+    :named(index) => {
+      if known.are_whole.get(index) is some(is_whole) { return is_whole }
+      is_whole = @is_whole(known.definitions[index].formula, edit known)
+      known.are_whole[index] = is_whole
+      is_whole
+    }
+    :with_names(_, _) => panic("a source is flat")
   }
 }
 

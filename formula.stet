@@ -1,6 +1,7 @@
 // Expression trees, with the direct evaluation that says what they mean.
 
 import ./arithmetic { Arithmetic, domain, exact, exact_or_none, is_exact }
+import ./flat { Flat }
 import ./rational { Rational, integer }
 
 // Formulas share their parts, so copying one is cheap.
@@ -15,6 +16,14 @@ pub type Formula<N: Arithmetic> =
   | exponential(N, Frozen<Formula<N>>)
   | raised(Frozen<Formula<N>>, Frozen<Formula<N>>, Base)
   | call(Function<N>, Frozen<List<Formula<N>>>)
+  // The part with this index among the definitions of the nearest `with_names` around it.
+  | named(Size)
+  // Its value is its body's. A definition that the body doesn't lead to has no effect.
+  | with_names(Definitions<N>, Frozen<Formula<N>>)
+
+// A named part, which may use those before it. It's worked out once, however often it's used.
+pub data Definition<N: Arithmetic> { name: Text, formula: Formula<N> }
+pub type Definitions<N: Arithmetic> = Frozen<List<Definition<N>>>
 
 // Whether a power's base is written with no variables, which makes the power an exponential.
 pub type Base = fixed | varying
@@ -71,6 +80,11 @@ pub fn Formula.call_of(
   :call(Function { name, apply }, Frozen.of(arguments))
 }
 
+// Returns a formula that stands alone, from one that may use these named parts.
+internal fn Formula.within(take self, definitions: Definitions<N>) -> Formula<N> {
+  if definitions.value.is_empty() { self } else { :with_names(definitions, Frozen.of(self)) }
+}
+
 fn apply_to_first<N: Arithmetic>(arguments: [N], function: fn(N) -> N?) -> N? {
   function(arguments[0])
 }
@@ -83,23 +97,56 @@ pub fn Formula.evaluate(self, point: [(Str, N)]) -> N? fails UnknownVariable {
     succeeds and exact_or_none(result) == @value_at(names, point.map(pair => exact(pair.1)))
   }
 
+  var known = Map<Size, N>()
+  @evaluate_in([], point, edit known)
+}
+
+// `known` has the values of the named parts that have been worked out so far.
+// allow(may-not-terminate): each call is for an operand or an earlier definition.
+fn Formula.evaluate_in(
+  self,
+  definitions: [Definition<N>],
+  point: [(Str, N)],
+  edit known: Map<Size, N>,
+) -> N? fails UnknownVariable {
   match self {
     :constant(number) => number
     :variable(name) => {
       (_, value) = point.first_where(pair => pair.0 == name) else fail UnknownVariable { name }
       value
     }
-    :sum(a, b) => (try a.evaluate(point)).plus(try b.evaluate(point))
-    :difference(a, b) => (try a.evaluate(point)).plus((try b.evaluate(point)).times(N.from_int(-1)))
-    :product(a, b) => (try a.evaluate(point)).times(try b.evaluate(point))
-    :quotient(a, b) => (try a.evaluate(point)).divided_by(try b.evaluate(point))
-    :power(base, exponent) => whole_power(try base.evaluate(point), exponent)
-    :exponential(base, exponent) => base.raised_to(try exponent.evaluate(point))
-    :raised(a, b, _) => (try a.evaluate(point)).raised_to(try b.evaluate(point))
+    :sum(a, b) | :difference(a, b) | :product(a, b) | :quotient(a, b) | :raised(a, b, _) => {
+      left = try a.evaluate_in(definitions, point, edit known)
+      right = try b.evaluate_in(definitions, point, edit known)
+      match self {
+        :sum(_, _) => left.plus(right)
+        :difference(_, _) => left.plus(right.times(N.from_int(-1)))
+        :product(_, _) => left.times(right)
+        :quotient(_, _) => left.divided_by(right)
+        else => left.raised_to(right)
+      }
+    }
+    :power(base, exponent) =>
+      whole_power(try base.evaluate_in(definitions, point, edit known), exponent)
+    :exponential(base, exponent) =>
+      base.raised_to(try exponent.evaluate_in(definitions, point, edit known))
     :call(function, arguments) => {
       var values = List<N>()
-      for argument in arguments.value { values.push(try argument.evaluate(point)) }
+      for argument in arguments.value {
+        values.push(try argument.evaluate_in(definitions, point, edit known))
+      }
+
       function.apply(values)
+    }
+    :named(index) => {
+      if known.get(index) is some(value) { return value }
+      value = try definitions[index].formula.evaluate_in(definitions, point, edit known)
+      known[index] = value
+      value
+    }
+    :with_names(own, body) => {
+      var own_values = Map<Size, N>()
+      body.evaluate_in(own.value, point, edit own_values)
     }
   }
 }
@@ -117,9 +164,16 @@ fn whole_power<N: Arithmetic>(base: N, exponent: Size) -> N {
 
 Formula<N: Arithmetic> is Shown {
   fn text(self) -> Text {
-    var out = ""
-    @write(:sum, edit out)
-    out
+    flat = Flat.of(self)
+    var printer = Printer { names: flat.distinct_names() }
+    for index, definition in flat.definitions {
+      printer.out.add("{printer.names[index]} = ")
+      printer.write(definition.formula, :sum)
+      printer.out.add("; ")
+    }
+
+    printer.write(flat.body, :sum)
+    printer.out
   }
 }
 
@@ -132,7 +186,7 @@ fn Formula.binding(self) -> Binding {
     :sum(_, _) | :difference(_, _) => :sum
     :product(_, _) | :quotient(_, _) => :product
     :power(_, _) | :exponential(_, _) | :raised(_, _, _) => :power
-    :variable(_) | :call(_, _) => :atom
+    :variable(_) | :call(_, _) | :named(_) | :with_names(_, _) => :atom
   }
 }
 
@@ -142,109 +196,191 @@ fn binding_of_number(text: Str) -> Binding {
   if text.split('/').all(part => part.to_float() is not none) { :product } else { :sum }
 }
 
+// The text of a flat formula so far, and the names that it gives to the definitions.
+type Printer { names: List<Text>, out: Text = "" }
+
 // Adds the formula's text, in parentheses if it binds more loosely than its place needs.
 // allow(may-not-terminate): each call is for an operand, so it's as deep as the formula.
-fn Formula.write(self, needed: Binding, edit out: Text) {
-  is_wrapped = Int(@binding()) < Int(needed)
-  if is_wrapped { out.add("(") }
-  match self {
-    :constant(number) => out.add("{number}")
-    :variable(name) => out.add(name)
+fn Printer.write<N: Arithmetic>(edit self, formula: Formula<N>, needed: Binding) {
+  is_wrapped = Int(formula.binding()) < Int(needed)
+  if is_wrapped { @out.add("(") }
+  match formula {
+    :constant(number) => @out.add("{number}")
+    :variable(name) => @out.add(name)
     :sum(a, b) | :difference(a, b) => {
-      a.write(:sum, edit out)
-      out.add(if self is :sum(_, _) { " + " } else { " - " })
-      b.write(:product, edit out)
+      @write(a, :sum)
+      @out.add(if formula is :sum(_, _) { " + " } else { " - " })
+      @write(b, :product)
     }
     :product(a, b) | :quotient(a, b) => {
-      a.write(:product, edit out)
-      out.add(if self is :product(_, _) { " * " } else { " / " })
-      b.write(:power, edit out)
+      @write(a, :product)
+      @out.add(if formula is :product(_, _) { " * " } else { " / " })
+      @write(b, :power)
     }
     :power(base, exponent) => {
-      base.write(:atom, edit out)
-      out.add("^{exponent}")
+      @write(base, :atom)
+      @out.add("^{exponent}")
     }
     :exponential(base, exponent) => {
-      Formula<N>.constant(base).write(:atom, edit out)
-      out.add("^")
-      exponent.write(:atom, edit out)
+      @write(Formula<N>.constant(base), :atom)
+      @out.add("^")
+      @write(exponent, :atom)
     }
     :raised(base, exponent, _) => {
-      base.write(:atom, edit out)
-      out.add("^")
-      exponent.write(:atom, edit out)
+      @write(base, :atom)
+      @out.add("^")
+      @write(exponent, :atom)
     }
     :call(function, arguments) => {
-      out.add("{function.name}(")
+      @out.add("{function.name}(")
       for index, argument in arguments.value {
-        if index > 0 { out.add(", ") }
-        argument.write(:sum, edit out)
+        if index > 0 { @out.add(", ") }
+        @write(argument, :sum)
       }
 
-      out.add(")")
+      @out.add(")")
     }
+    :named(index) => @out.add(@names[index])
+    :with_names(_, _) => panic("the formula is flat")
   }
 
-  if is_wrapped { out.add(")") }
+  if is_wrapped { @out.add(")") }
 }
 
-// What a formula means, for claims.
+// What a formula means, for claims. A named part means just what its definition does, so each of
+// these is about the formula written out in full. `earlier` has the definitions that it may use.
 
 // Whether the formula calls none of the user's functions, and has no variables but these.
-internal spec fn Formula.is_arithmetic_in(self, names: [[u8]]) -> Bool {
+internal inline spec fn Formula.is_arithmetic_in(self, names: [[u8]]) -> Bool {
+  @is_arithmetic_after([], names)
+}
+
+internal spec fn Formula.is_arithmetic_after(
+  self,
+  earlier: [Definition<N>],
+  names: [[u8]],
+) -> Bool {
+  decreases @extent(earlier)
+
   match self {
     :constant(_) => true
     :variable(name) => names.has(name.bytes)
     :sum(a, b) | :difference(a, b) | :product(a, b) | :quotient(a, b) | :raised(a, b, _) =>
-      a.is_arithmetic_in(names) and b.is_arithmetic_in(names)
-    :power(a, _) | :exponential(_, a) => a.is_arithmetic_in(names)
+      a.is_arithmetic_after(earlier, names) and b.is_arithmetic_after(earlier, names)
+    :power(a, _) | :exponential(_, a) => a.is_arithmetic_after(earlier, names)
     :call(_, _) => false
+    :named(at) =>
+      at < earlier.size and earlier[at].formula.is_arithmetic_after(earlier[..at], names)
+    :with_names(own, body) => body.is_arithmetic_after(own.value, names)
   }
 }
 
 // Such a formula's exact value, where the variables with these names have these values.
-internal spec fn Formula.value_at(self, names: [[u8]], values: [Rational]) -> Rational? {
+internal inline spec fn Formula.value_at(self, names: [[u8]], values: [Rational]) -> Rational? {
+  @value_after([], names, values)
+}
+
+internal spec fn Formula.value_after(
+  self,
+  earlier: [Definition<N>],
+  names: [[u8]],
+  values: [Rational],
+) -> Rational? {
+  decreases @extent(earlier)
+
   match self {
     :constant(number) => exact(number)
     :variable(name) => values.get(try names.find(name.bytes))
-    :sum(a, b) => (try a.value_at(names, values)).plus(try b.value_at(names, values))
-    :difference(a, b) =>
-      (try a.value_at(names, values)).plus((try b.value_at(names, values)).times(integer(-1)))
-    :product(a, b) => (try a.value_at(names, values)).times(try b.value_at(names, values))
-    :quotient(a, b) =>
-      domain<N>().quotient(try a.value_at(names, values), try b.value_at(names, values))
-    :power(base, exponent) => (try base.value_at(names, values)).power(exponent)
+    :sum(a, b) | :difference(a, b) | :product(a, b) | :quotient(a, b) | :raised(a, b, _) => {
+      left = try a.value_after(earlier, names, values)
+      right = try b.value_after(earlier, names, values)
+      match self {
+        :sum(_, _) => left.plus(right)
+        :difference(_, _) => left.plus(right.times(integer(-1)))
+        :product(_, _) => left.times(right)
+        :quotient(_, _) => domain<N>().quotient(left, right)
+        else => domain<N>().raised(left, right)
+      }
+    }
+    :power(base, exponent) => (try base.value_after(earlier, names, values)).power(exponent)
     :exponential(base, exponent) =>
-      domain<N>().raised(exact(base), try exponent.value_at(names, values))
-    :raised(a, b, _) =>
-      domain<N>().raised(try a.value_at(names, values), try b.value_at(names, values))
+      domain<N>().raised(exact(base), try exponent.value_after(earlier, names, values))
     :call(_, _) => none
+    :named(at) => if at < earlier.size {
+      earlier[at].formula.value_after(earlier[..at], names, values)
+    } else {
+      none
+    }
+    :with_names(own, body) => body.value_after(own.value, names, values)
   }
 }
 
 // Whether the formula is a polynomial in one more variable than these outer ones. If there are any,
 // its coefficients may have quotients and exponentials of them.
-internal spec fn Formula.is_polynomial_over(self, outer: [[u8]]) -> Bool {
+internal inline spec fn Formula.is_polynomial_over(self, outer: [[u8]]) -> Bool {
+  @is_polynomial_after([], outer)
+}
+
+internal spec fn Formula.is_polynomial_after(
+  self,
+  earlier: [Definition<N>],
+  outer: [[u8]],
+) -> Bool {
+  decreases @extent(earlier)
+
   match self {
     :constant(_) | :variable(_) => true
     :sum(a, b) | :difference(a, b) | :product(a, b) =>
-      a.is_polynomial_over(outer) and b.is_polynomial_over(outer)
-    :power(base, _) => base.is_polynomial_over(outer)
+      a.is_polynomial_after(earlier, outer) and b.is_polynomial_after(earlier, outer)
+    :power(base, _) => base.is_polynomial_after(earlier, outer)
     :quotient(_, _) | :exponential(_, _) | :raised(_, _, _) | :call(_, _) =>
-      outer.size > 0 and @is_arithmetic_in(outer)
+      outer.size > 0 and @is_arithmetic_after(earlier, outer)
+    :named(at) =>
+      at < earlier.size and earlier[at].formula.is_polynomial_after(earlier[..at], outer)
+    :with_names(own, body) => body.is_polynomial_after(own.value, outer)
   }
 }
 
 // A polynomial's degree in a variable as it's written, whether or not its highest terms cancel.
-internal spec fn Formula.degree_in(self, variable: [u8]) -> Int {
+internal inline spec fn Formula.degree_in(self, variable: [u8]) -> Int {
+  @degree_after([], variable)
+}
+
+internal spec fn Formula.degree_after(self, earlier: [Definition<N>], variable: [u8]) -> Int {
+  decreases @extent(earlier)
   claim result >= 0
 
   match self {
     :variable(name) => if name.bytes == variable { 1 } else { 0 }
-    :sum(a, b) | :difference(a, b) => max(a.degree_in(variable), b.degree_in(variable))
-    :product(a, b) => a.degree_in(variable) + b.degree_in(variable)
-    :quotient(a, _) => a.degree_in(variable)
-    :power(base, exponent) => base.degree_in(variable) * exponent
+    :sum(a, b) | :difference(a, b) =>
+      max(a.degree_after(earlier, variable), b.degree_after(earlier, variable))
+    :product(a, b) => a.degree_after(earlier, variable) + b.degree_after(earlier, variable)
+    :quotient(a, _) => a.degree_after(earlier, variable)
+    :power(base, exponent) => base.degree_after(earlier, variable) * exponent
     :constant(_) | :exponential(_, _) | :raised(_, _, _) | :call(_, _) => 0
+    :named(at) => if at < earlier.size {
+      earlier[at].formula.degree_after(earlier[..at], variable)
+    } else {
+      0
+    }
+    :with_names(own, body) => body.degree_after(own.value, variable)
+  }
+}
+
+// This falls with each step to an operand or a definition, so the functions above come to an end.
+spec fn Formula.extent(self, earlier: [Definition<N>]) -> Int {
+  @size() + earlier.sum(definition => definition.formula.size())
+}
+
+spec fn Formula.size(self) -> Int {
+  claim result > 0
+
+  match self {
+    :constant(_) | :variable(_) | :call(_, _) | :named(_) => 1
+    :sum(a, b) | :difference(a, b) | :product(a, b) | :quotient(a, b) | :raised(a, b, _) =>
+      1 + a.size() + b.size()
+    :power(a, _) | :exponential(_, a) => 1 + a.size()
+    :with_names(own, body) =>
+      1 + body.size() + own.value.sum(definition => definition.formula.size())
   }
 }

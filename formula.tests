@@ -1,5 +1,5 @@
 import ./fraction { Fraction }
-import ./helpers { Exact, x, y }
+import ./helpers { Exact, f, named, whole, with_names, x, y }
 
 fn root(x: F64) -> F64? {
   if x < 0.0 { none } else { x.sqrt() }
@@ -35,6 +35,22 @@ test "a formula is shown with the parentheses that it needs" {
   expect "{x().minus(y().minus(x())).times(y().to_the(2))}" == "(x - (y - x)) * y^2"
   expect "{x().over(x().times(y())).plus(x().to_the(2).to_the(3))}" == "x / (x * y) + (x^2)^3"
   expect "{x().negated().as_exponent_of(Fraction(1, 2))}" == "(1/2)^(-1 * x)"
+}
+
+test "a named part stands for its definition, and one that isn't used has no effect" {
+  parts = [("unused", y().over(whole(0))), ("a", x().plus(whole(1))), ("b", named(1).over(x()))]
+  formula = with_names(parts, named(2).times(named(1)))
+  expect formula.evaluate([("x", Fraction(2))]) == Fraction(9, 2)
+  expect formula.evaluate([("x", Fraction(0))]) is none
+  expect "{formula}" == "a = x + 1; b = a / x; b * a"
+}
+
+test "combined formulas keep their own names, which are shown apart from every other name" {
+  square = with_names([("a", x().plus(whole(1)))], named(0).times(named(0)))
+  double = with_names([("a", x()), ("y", named(0)), ("f", named(1))], named(2).plus(named(2)))
+  formula = square.times(double).plus(f(y()))
+  expect formula.evaluate([("x", Fraction(3)), ("y", Fraction(4))]) == Fraction(100)
+  expect "{formula}" == "a = x + 1; a_2 = x; y_3 = a_2; f_4 = y_3; a * a * (f_4 + f_4) + f(y)"
 }
 
 data Complex { real: Int, imaginary: Int }

@@ -1,14 +1,22 @@
 // The plain way to convert a formula, with no shortcuts. The package has to make the same plan.
 
 import ./recurrences {
-  Action, Arithmetic, Axis, Direct, Formula, Input, Level, Operation, Operator, Plan, Recurrence,
+  Action, Arithmetic, Axis, Definition, Direct, Formula, Input, Level, Operation, Operator, Plan,
+  Recurrence,
 }
 
 type Term<N: Arithmetic> = constant(N) | chain(Chain<N>) | computed(Size, Size)
 
 data Chain<N: Arithmetic> { axis: Size, operator: Operator, links: List<Term<N>> }
 data Computation<N: Arithmetic> { axis: Size, action: Action<N>, operands: List<Term<N>> }
-data Algebra<N: Arithmetic> { axes: List<Axis<N>>, computations: List<Computation<N>> = [] }
+
+data Algebra<N: Arithmetic> {
+  axes: List<Axis<N>>,
+  computations: List<Computation<N>> = [],
+  definitions: List<Definition<N>> = [],
+  named: Map<Size, Term<N>> = Map(),
+}
+
 data Layout<N: Arithmetic> { levels: List<Level<N>>, slots: Map<Size, Size>, slot_count: Size = 0 }
 
 pub fn plain_plan<N: Arithmetic>(formula: Formula<N>, axes: [Axis<N>]) -> Plan<N> {
@@ -143,6 +151,18 @@ fn Algebra.convert(edit self, formula: Formula<N>) -> Term<N> {
       operands = arguments.value.map(argument => @convert(argument))
       @direct(:call(function), operands, formula)
     }
+    :named(index) => {
+      if @named.get(index) is some(term) { return term }
+      term = @convert(@definitions[index].formula)
+      @named[index] = term
+      term
+    }
+    :with_names(own, body) => {
+      outer = (replace(edit @definitions, own.value), replace(edit @named, Map()))
+      term = @convert(body)
+      (@definitions, @named) = outer
+      term
+    }
   }
 }
 
@@ -265,7 +285,8 @@ fn Algebra.direct(
     return :constant(number)
   }
 
-  @compute(:direct(action, part), operands)
+  whole: Formula<N> = :with_names(Frozen.of(@definitions), Frozen.of(part))
+  @compute(:direct(action, whole), operands)
 }
 
 fn Algebra.join(edit self, operator: Operator, a: Term<N>, b: Term<N>) -> Term<N> {

@@ -4,7 +4,8 @@ part proofs/plan
 
 import ./arithmetic { Arithmetic, exact, is_exact }
 import ./chain { Operator }
-import ./formula { Formula, UnknownVariable }
+import ./flat { Flat }
+import ./formula { Definition, Definitions, Formula, UnknownVariable }
 import ./grid { Axis, names_of, steps_along, value_on }
 import ./proofs/algebra as chains
 import ./proofs/slots {
@@ -50,6 +51,8 @@ pub fn Input.read_from(self, slots: [N]) -> read N {
 // gives a link its start.
 pub data Part<N: Arithmetic> {
   source: Source<N>,
+  // The named parts that its source may use.
+  definitions: Definitions<N>,
   axis: Size,
   operator: Operator,
   first_slot: Size,
@@ -77,9 +80,13 @@ pub fn plan_for<N: Arithmetic>(
     result.0.has_only_sums(formula.degree_in(names[inner]))
   }
 
+  // In floats, one source can join parts of several formulas, so they need one list of definitions.
+  flat = if N.is_float { Flat.of(formula) } else { Flat { body: formula } }
+  definitions = Frozen.of(flat.definitions)
   var algebra = Algebra<N>.new()
-  var root = sampled_chain(formula, axes) else convert(formula, axes, edit algebra)
-  if N.is_float { root = root.standing_for(Frozen.of(formula)) }
+  var root =
+    sampled_chain(formula, axes) else convert_body(flat.body, definitions, axes, edit algebra)
+  if N.is_float { root = root.standing_for(Frozen.of(flat.body)) }
   prove if is_covered {
     are_valid(algebra.computations)
       and root.is_valid(algebra.computations)
@@ -92,6 +99,7 @@ pub fn plan_for<N: Arithmetic>(
   var layout = Layout<N> {
     levels: axes.map(axis => Level<N> { axis }),
     slots: Map(),
+    definitions,
     computations: proof_only(algebra.computations),
     meanings: proof_only([]),
   }
@@ -126,7 +134,10 @@ pub fn Part.links_at(self, levels: [Level<N>], position: [Size]) -> List<N>? {
   })
 
   var algebra = Algebra<N>.new()
-  converted = convert(@source, axes, edit algebra) catch _ { panic("each variable has an axis") }
+  converted = convert_body(@source, @definitions, axes, edit algebra) catch _ {
+    panic("each variable has an axis")
+  }
+
   var links = List<N>()
   links.reserve_exact(@end_slot - @first_slot)
   if not converted.list_numbers(@axis, @operator, edit links) { return none }
@@ -135,9 +146,28 @@ pub fn Part.links_at(self, levels: [Level<N>], position: [Size]) -> List<N>? {
   links
 }
 
+// Converts a formula, when none of the named parts that it may use has been converted yet.
+fn convert_body<N: Arithmetic>(
+  formula: Formula<N>,
+  definitions: Definitions<N>,
+  axes: [Axis<N>],
+  edit algebra: Algebra<N>,
+) -> Term<N> fails UnknownVariable {
+  var scope = Scope { definitions }
+  convert(formula, axes, edit scope, edit algebra)
+}
+
+// Named parts, and what those that have been converted so far became.
+type Scope<N: Arithmetic> { definitions: Definitions<N>, terms: Map<Size, Term<N>> = Map() }
+
 // Converts a formula from its leaves upward.
-fn convert<N: Arithmetic>(formula: Formula<N>, axes: [Axis<N>], edit algebra: Algebra<N>) -> Term<N>
-    fails UnknownVariable {
+// allow(may-not-terminate): each call is for an operand or an earlier definition.
+fn convert<N: Arithmetic>(
+  formula: Formula<N>,
+  axes: [Axis<N>],
+  edit scope: Scope<N>,
+  edit algebra: Algebra<N>,
+) -> Term<N> fails UnknownVariable {
   spec names = names_of(axes)
   spec before = (old algebra).computations
   spec is_covered = is_exact<N>() and are_valid(before) and formula.is_arithmetic_in(names)
@@ -166,34 +196,50 @@ fn convert<N: Arithmetic>(formula: Formula<N>, axes: [Axis<N>], edit algebra: Al
 
   // The work is in another function, since this one's use of the stack limits a formula's depth.
   match formula {
-    :constant(_) | :variable(_) => term_for(formula, [], axes, edit algebra)
+    :constant(_) | :variable(_) => term_for(formula, [], scope.definitions, axes, edit algebra)
     :sum(a, b) | :difference(a, b) | :product(a, b) | :quotient(a, b) | :raised(a, b, _) => {
       operands = [
-        convert(a, axes, edit algebra).standing_for(a),
-        convert(b, axes, edit algebra).standing_for(b),
+        convert(a, axes, edit scope, edit algebra).standing_for(a),
+        convert(b, axes, edit scope, edit algebra).standing_for(b),
       ]
 
-      term_for(formula, operands, axes, edit algebra)
+      term_for(formula, operands, scope.definitions, axes, edit algebra)
     }
     :power(a, _) | :exponential(_, a) => {
-      operand = convert(a, axes, edit algebra).standing_for(a)
-      term_for(formula, [operand], axes, edit algebra)
+      operand = convert(a, axes, edit scope, edit algebra).standing_for(a)
+      term_for(formula, [operand], scope.definitions, axes, edit algebra)
     }
     :call(_, arguments) => {
       operands = arguments.value.map(argument => {
-        operand = convert(argument, axes, edit algebra)
+        operand = convert(argument, axes, edit scope, edit algebra)
         if N.is_float { operand.standing_for(Frozen.of(argument)) } else { operand }
       })
 
-      term_for(formula, operands, axes, edit algebra)
+      term_for(formula, operands, scope.definitions, axes, edit algebra)
     }
+    :named(index) => convert_named(index, axes, edit scope, edit algebra)
+    :with_names(own, body) => convert_body(body, own, axes, edit algebra)
   }
+}
+
+fn convert_named<N: Arithmetic>(
+  index: Size,
+  axes: [Axis<N>],
+  edit scope: Scope<N>,
+  edit algebra: Algebra<N>,
+) -> Term<N> fails UnknownVariable {
+  if scope.terms.get(index) is some(known) { return known }
+  definitions = copy scope.definitions
+  converted = convert(definitions.value[index].formula, axes, edit scope, edit algebra)
+  scope.terms[index] = converted
+  converted
 }
 
 // Returns what a formula becomes, given what its operands became.
 fn term_for<N: Arithmetic>(
   formula: Formula<N>,
   operands: [Term<N>],
+  definitions: Definitions<N>,
   axes: [Axis<N>],
   edit algebra: Algebra<N>,
 ) -> Term<N> fails UnknownVariable {
@@ -207,28 +253,39 @@ fn term_for<N: Arithmetic>(
       negated = algebra.combine(:multiply, sign, b).made_of(:multiply, sign, b)
       algebra.combine(:add, operands[0], negated)
     }
-    :quotient(a, b) => algebra.quotient(operands[0], operands[1], a, b)
+    :quotient(a, b) => algebra.quotient(operands[0], operands[1], a, b, definitions)
     :power(_, exponent) => algebra.power(operands[0], exponent)
-    :exponential(base, _) => algebra.exponential(base, operands[0], formula)
+    :exponential(base, _) => algebra.exponential(base, operands[0], formula.within(definitions))
     :raised(_, _, :fixed) if operands[0] is :constant(base) =>
-      algebra.exponential(base, operands[1], formula)
-    :raised(_, _, _) => algebra.direct(:power, operands, formula)
-    :call(function, _) => algebra.direct(:call(function), operands, formula)
+      algebra.exponential(base, operands[1], formula.within(definitions))
+    :raised(_, _, _) => algebra.direct(:power, operands, formula.within(definitions))
+    :call(function, _) => algebra.direct(:call(function), operands, formula.within(definitions))
+    :named(_) | :with_names(_, _) => panic("these have no operands")
   }
 
   if N.is_float and operands.any(operand => operand.axis() > converted.axis()) {
     // These two drop their variables with no rounding.
-    if not (formula is :power(_, 0) or is_zero(formula)) { algebra.has_lost_an_axis = true }
+    var seen = Set<Size>()
+    if not (formula is :power(_, 0) or is_zero(formula, definitions.value, edit seen)) {
+      algebra.has_lost_an_axis = true
+    }
   }
 
   converted
 }
 
-// Whether the formula is 0, or is written with a factor of 0.
-fn is_zero<N: Arithmetic>(formula: Formula<N>) -> Bool {
+// Whether the formula is 0, or is written with a factor of 0. It skips the named parts that have
+// been `seen`.
+// allow(may-not-terminate): each call is for an operand or an earlier definition.
+fn is_zero<N: Arithmetic>(
+  formula: Formula<N>,
+  definitions: [Definition<N>],
+  edit seen: Set<Size>,
+) -> Bool {
   match formula {
     :constant(number) => number == N.from_int(0)
-    :product(a, b) => is_zero(b) or is_zero(a)
+    :product(a, b) => is_zero(b, definitions, edit seen) or is_zero(a, definitions, edit seen)
+    :named(index) => seen.add(index) and is_zero(definitions[index].formula, definitions, edit seen)
     else => false
   }
 }
@@ -288,6 +345,7 @@ type Layout<N: Arithmetic> {
   slots: Map<Size, Size>,
   slot_count: Size = 0,
   parts: List<Part<N>> = [],
+  definitions: Definitions<N>,
   computations: ProofOnly<List<Computation<N>>>,
   meanings: ProofOnly<List<Slot<N>>>,
 }
@@ -389,6 +447,7 @@ fn Layout.note_part(edit self, term: Term<N>, input: Input<N>, base: N? = none) 
   if term is :chain(chain) and chain.source is some(source) and input is :slot(first_slot) {
     @parts.push(Part {
       source,
+      definitions: @definitions,
       axis: chain.axis,
       operator: chain.operator,
       first_slot,

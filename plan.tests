@@ -1,6 +1,6 @@
 import random
 import ./fraction { Fraction }
-import ./helpers { Exact, counting, f, two_to, whole, x, y }
+import ./helpers { Exact, counting, f, named, two_to, whole, with_names, x, y }
 import ./tests/model { random_axes, random_formula }
 
 fn lines_of(formula: Exact, names: [Str]) -> List<Text> {
@@ -102,6 +102,14 @@ test "chains are merged across a part that's evaluated directly" {
 
   product = two_to(x()).times(f(x())).over(two_to(x()))
   expect lines_of(product, ["x"]) == [`x: v0 = {0, +, 1}`, "x: v2 = f(v0)", "value: v2"]
+}
+
+test "a named part is converted once, and a direct part has the definitions that it needs" {
+  parts = [("a", x().plus(whole(1))), ("b", f(named(0))), ("c", named(0).over(named(1)))]
+  formula = with_names(parts, named(1).times(named(2)))
+  expect lines_of(formula, ["x"]).filter(line => line.contains("f(")) == ["x: v2 = f(v0)"]
+  expect plan_for(formula, counting(["x"])).0.direct_parts().map(part => "{part.formula}")
+    == ["a = x + 1; f(a)", "a = x + 1; b = f(a); a / b"]
 }
 
 type Real = Formula<F64>

@@ -148,7 +148,12 @@ spec fn is_polynomial_in(formula: Formula<Integer>, variable: Str) -> Bool {
     :sum(a, b) | :difference(a, b) | :product(a, b) =>
       is_polynomial_in(a, variable) and is_polynomial_in(b, variable)
     :power(base, _) => is_polynomial_in(base, variable)
-    :quotient(_, _) | :exponential(_, _) | :raised(_, _, _) | :call(_, _) => false
+    :quotient(_, _)
+      | :exponential(_, _)
+      | :raised(_, _, _)
+      | :call(_, _)
+      | :named(_)
+      | :with_names(_, _) => false
   }
 }
 

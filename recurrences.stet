@@ -20,6 +20,7 @@ pub type Fraction = fraction.Fraction
 pub type Formula<N: Arithmetic> = formula.Formula<N>
 pub type Function<N: Arithmetic> = formula.Function<N>
 pub type Base = formula.Base
+pub type Definition<N: Arithmetic> = formula.Definition<N>
 pub type Axis<N: Arithmetic> = grid.Axis<N>
 pub type Stepper<N: Arithmetic> = stepper.Stepper<N>
 

@@ -159,7 +159,12 @@ fn degree_of<N: Arithmetic>(
     :power(a, exponent) => (try degree_of(a, axes, levels - 1, edit variable)) * exponent
     :quotient(a, b) if N.is_fraction and b is :constant(_) =>
       try degree_of(a, axes, levels - 1, edit variable)
-    :quotient(_, _) | :exponential(_, _) | :raised(_, _, _) | :call(_, _) => return none
+    :quotient(_, _)
+      | :exponential(_, _)
+      | :raised(_, _, _)
+      | :call(_, _)
+      | :named(_)
+      | :with_names(_, _) => return none
   }
 
   if degree <= max_degree { degree } else { none }
@@ -238,7 +243,7 @@ fn Sampler.push<N: Arithmetic>(edit self, formula: Formula<N>) -> u64? {
       (left, right) = (try @push(a), @push_constant(try reciprocal(divisor)))
       @multiply(left, right)
     }
-    :exponential(_, _) | :raised(_, _, _) | :call(_, _) => none
+    :exponential(_, _) | :raised(_, _, _) | :call(_, _) | :named(_) | :with_names(_, _) => none
   }
 }
 

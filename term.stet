@@ -7,7 +7,7 @@ part proofs/term
 
 import ./arithmetic { Arithmetic, domain, exact, exact_or_none, exacts, is_exact }
 import ./chain { Operator, choose }
-import ./formula { Formula, Function }
+import ./formula { Definitions, Formula, Function }
 import ./grid { steps_along }
 import ./proofs/algebra { is_product, leibniz, weighted }
 import ./proofs/links { applied, link_after }
@@ -549,13 +549,15 @@ pub fn Algebra.power(edit self, base: Term<N>, exponent: Size) -> Term<N> {
   @combine(:multiply, even, base).as_power(even, base)
 }
 
-// Returns `a` divided by `b`, which are the terms for the formulas `dividend` and `divisor`.
+// Returns `a` divided by `b`, which are the terms for the formulas `dividend` and `divisor`. Those
+// may use the `definitions`.
 pub fn Algebra.quotient(
   edit self,
   a: Term<N>,
   b: Term<N>,
   dividend: Formula<N>,
   divisor: Formula<N>,
+  definitions: Definitions<N>,
 ) -> Term<N> {
   spec is_covered = covers(old @computations, a) and covers(old @computations, b)
   spec limit = max(0, max(a.axis(), b.axis()))
@@ -575,17 +577,20 @@ pub fn Algebra.quotient(
   one = Term<N>.whole(1)
   proof by_inverse(a, b)
   if quotient_chain(one, b) is some(inverse) {
-    if inverse.is_out_of_range() { return @direct(:divide, [a, b], dividend.over(divisor)) }
+    if inverse.is_out_of_range() {
+      return @direct(:divide, [a, b], dividend.over(divisor).within(definitions))
+    }
+
     proof if is_covered { is_quotient(one, b, inverse) }
     return @combine(:multiply, a, inverse.as_inverse_of(b))
   }
 
   if N.is_field and b.axis() < a.axis() {
-    inverse = @direct(:divide, [one, b], Formula<N>.whole(1).over(divisor))
+    inverse = @direct(:divide, [one, b], Formula<N>.whole(1).over(divisor).within(definitions))
     return @combine(:multiply, a, inverse.as_inverse_of(b))
   }
 
-  @direct(:divide, [a, b], dividend.over(divisor))
+  @direct(:divide, [a, b], dividend.over(divisor).within(definitions))
 }
 
 // Divides link by link. Returns none unless that's known to be exact at every point.

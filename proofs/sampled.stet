@@ -15,7 +15,7 @@ spec fn is_sampled<N: Arithmetic>(formula: Formula<N>) -> Bool {
     :sum(a, b) | :difference(a, b) | :product(a, b) => is_sampled(a) and is_sampled(b)
     :power(a, _) => is_sampled(a)
     :quotient(a, b) => is_sampled(a) and inverse(b) is not none
-    :exponential(_, _) | :raised(_, _, _) | :call(_, _) => false
+    :exponential(_, _) | :raised(_, _, _) | :call(_, _) | :named(_) | :with_names(_, _) => false
   }
 }
 
@@ -33,7 +33,8 @@ spec fn sample<N: Arithmetic>(formula: Formula<N>, x: Rational) -> Rational {
     :product(a, b) => sample(a, x).times(sample(b, x))
     :power(a, exponent) => sample(a, x).power(exponent)
     :quotient(a, b) => sample(a, x).times(inverse(b) else integer(0))
-    :exponential(_, _) | :raised(_, _, _) | :call(_, _) => integer(0)
+    :exponential(_, _) | :raised(_, _, _) | :call(_, _) | :named(_) | :with_names(_, _) =>
+      integer(0)
   }
 }
 
@@ -72,7 +73,9 @@ spec fn chain_of<N: Arithmetic>(formula: Formula<N>, axis: Axis<N>) -> [Rational
     :product(a, b) => product_of(chain_of(a, axis), chain_of(b, axis))
     :power(a, exponent) => power_of(chain_of(a, axis), exponent)
     :quotient(a, b) => product_of(chain_of(a, axis), [inverse(b) else integer(0)])
-    :exponential(_, _) | :raised(_, _, _) | :call(_, _) => [integer(0)]
+    :exponential(_, _) | :raised(_, _, _) | :call(_, _) | :named(_) | :with_names(_, _) => [
+      integer(0),
+    ]
   }
 }
 

@@ -1,7 +1,7 @@
 // Compares the cost that a stepper reports with the arithmetic that it's seen to do.
 
 import random
-import recurrences { Arithmetic, Axis, Cost, Formula, Stepper }
+import recurrences { Arithmetic, Axis, Cost, Definition, Formula, Stepper }
 import ./model { Word, random_axes, random_formula }
 
 port Meter {
@@ -71,6 +71,11 @@ fn metered(formula: Formula<Word>) -> Formula<Metered> {
     :raised(a, b, base) => :raised(Frozen.of(metered(a)), Frozen.of(metered(b)), base)
     :call(function, arguments) => {
       Formula<Metered>.call_of(function.name, on_words(_, function.apply), arguments.map(metered))
+    }
+    :named(index) => :named(index)
+    :with_names(definitions, body) => {
+      own = definitions.map(part => Definition { name: part.name, formula: metered(part.formula) })
+      :with_names(Frozen.of(own), Frozen.of(metered(body)))
     }
   }
 }

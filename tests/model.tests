@@ -1,7 +1,7 @@
 // Random formulas, and a plain evaluator that shares no code with the package's.
 
 import random { Rng }
-import recurrences { Arithmetic, Axis, Formula }
+import recurrences { Arithmetic, Axis, Definition, Formula }
 
 // Returns the formula's value at a position, straight from the definitions.
 pub fn value_at<N: Arithmetic>(formula: Formula<N>, axes: [Axis<N>], position: [Size]) -> N? {
@@ -32,6 +32,29 @@ pub fn value_at<N: Arithmetic>(formula: Formula<N>, axes: [Axis<N>], position: [
       values = arguments.value.filter_map(argument => value_at(argument, axes, position))
       if values.size == arguments.value.size { function.apply(values) } else { none }
     }
+    :named(_) | :with_names(_, _) => value_at(written_out(formula), axes, position)
+  }
+}
+
+// Returns the formula with a copy of a named part's definition wherever it's used.
+pub fn written_out<N: Arithmetic>(
+  formula: Formula<N>,
+  earlier: [Definition<N>] = [],
+) -> Formula<N> {
+  match formula {
+    :constant(_) | :variable(_) => formula
+    :sum(a, b) => written_out(a, earlier).plus(written_out(b, earlier))
+    :difference(a, b) => written_out(a, earlier).minus(written_out(b, earlier))
+    :product(a, b) => written_out(a, earlier).times(written_out(b, earlier))
+    :quotient(a, b) => written_out(a, earlier).over(written_out(b, earlier))
+    :power(a, exponent) => written_out(a, earlier).to_the(exponent)
+    :exponential(base, a) => written_out(a, earlier).as_exponent_of(base)
+    :raised(a, b, base) =>
+      :raised(Frozen.of(written_out(a, earlier)), Frozen.of(written_out(b, earlier)), base)
+    :call(function, arguments) =>
+      :call(function, Frozen.of(arguments.map(argument => written_out(argument, earlier))))
+    :named(index) => written_out(earlier[index].formula, earlier[..index])
+    :with_names(own, body) => written_out(body, own.value)
   }
 }
 

@@ -32,7 +32,8 @@ fn true_polynomial(polynomial: Real, axes: [Axis<F64>], position: [Size]) -> Fra
     }
     :power(base, exponent) =>
       (try true_polynomial(base, axes, position)).raised_to(Fraction(exponent))
-    :exponential(_, _) | :raised(_, _, _) | :call(_, _) => panic("this isn't a polynomial")
+    :exponential(_, _) | :raised(_, _, _) | :call(_, _) | :named(_) | :with_names(_, _) =>
+      panic("this isn't a polynomial")
   }
 }
 
