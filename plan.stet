@@ -82,8 +82,9 @@ pub fn plan_for<N: Arithmetic>(
 
   // In floats, one source can join parts of several formulas, so they need one list of definitions.
   flat = if N.is_float { Flat.of(formula) } else { Flat { body: formula } }
-  definitions = Frozen.of(flat.definitions)
+  definitions = Frozen.of(copy flat.definitions)
   var algebra = Algebra<N>.new()
+  algebra.named_sources = flat.definitions
   var root =
     sampled_chain(formula, axes) else convert_body(flat.body, definitions, axes, edit algebra)
   if N.is_float { root = root.standing_for(Frozen.of(flat.body)) }
@@ -99,7 +100,11 @@ pub fn plan_for<N: Arithmetic>(
   var layout = Layout<N> {
     levels: axes.map(axis => Level<N> { axis }),
     slots: Map(),
-    definitions,
+    definitions: if algebra.named_sources.is_empty() {
+      definitions
+    } else {
+      Frozen.of(copy algebra.named_sources)
+    },
     computations: proof_only(algebra.computations),
     meanings: proof_only([]),
   }
@@ -250,7 +255,8 @@ fn term_for<N: Arithmetic>(
     :product(_, _) => algebra.combine(:multiply, operands[0], operands[1])
     :difference(_, _) => {
       (sign, b) = (Term<N>.whole(-1), operands[1])
-      negated = algebra.combine(:multiply, sign, b).made_of(:multiply, sign, b)
+      negated =
+        algebra.combine(:multiply, sign, b).made_of(:multiply, sign, b, edit algebra.named_sources)
       algebra.combine(:add, operands[0], negated)
     }
     :quotient(a, b) => algebra.quotient(operands[0], operands[1], a, b, definitions)

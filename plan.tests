@@ -1,7 +1,7 @@
 import random
 import ./fraction { Fraction }
 import ./helpers { Exact, counting, f, named, two_to, whole, with_names, x, y }
-import ./tests/model { random_axes, random_formula }
+import ./tests/model { random_axes, random_formula, random_with_names, written_out }
 
 fn lines_of(formula: Exact, names: [Str]) -> List<Text> {
   "{plan_for(formula, counting(names)).0}".lines().map(line => Text(line))
@@ -150,6 +150,18 @@ test "every chain along a row of floats is a part" (seed: u64) {
   in_row = (parts else return).filter(part => part.axis == axes.size - 1)
   expect in_row.map(part => (part.first_slot, part.end_slot))
     == plan.levels[axes.size - 1].recurrences.map(chain => (chain.first_slot, chain.end_slot()))
+}
+
+fn written_parts(formula: Real, axes: [Axis<F64>]) -> Set<Text>? {
+  parts = try plan_for(formula, axes).2
+  Set.of(parts.map(part => "{written_out(part.source, part.definitions.value)} on {part.axis}"))
+}
+
+test "chains of floats stand for the same with named parts as without" (seed: u64) {
+  var rng = random.new(seed)
+  axes = random_axes<F64>(edit rng)
+  formula = random_with_names(edit rng, axes, 4).times(random_formula(edit rng, axes, 2))
+  expect written_parts(formula, axes) == written_parts(written_out(formula), axes)
 }
 
 test "a part of floats that's left without a chain is noticed, unless it's plainly constant" {

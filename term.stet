@@ -7,7 +7,7 @@ part proofs/term
 
 import ./arithmetic { Arithmetic, domain, exact, exact_or_none, exacts, is_exact }
 import ./chain { Operator, choose }
-import ./formula { Definitions, Formula, Function }
+import ./formula { Definition, Definitions, Formula, Function }
 import ./grid { steps_along }
 import ./proofs/algebra { is_product, leibniz, weighted }
 import ./proofs/links { applied, link_after }
@@ -68,16 +68,35 @@ pub inline fn Term.standing_for(take self, source: Source<N>) -> Term<N> {
   }
 }
 
-// The same, where this is the sum or the product of two terms.
-pub inline fn Term.made_of(take self, operator: Operator, a: Term<N>, b: Term<N>) -> Term<N> {
+// The same, where this is the sum or the product of two terms. If the formula has named parts, the
+// new source becomes one of them. Otherwise merging such a part with itself would double its walk.
+pub inline fn Term.made_of(
+  take self,
+  operator: Operator,
+  a: Term<N>,
+  b: Term<N>,
+  edit named: List<Definition<N>>,
+) -> Term<N> {
   if not N.is_float or self is :constant(_) { return self }
   (left, right) = (a.source() else return self, b.source() else return self)
-  @standing_for(Frozen.of(if operator == :add { :sum(left, right) } else { :product(left, right) }))
+  formula: Formula<N> = if operator == :add { :sum(left, right) } else { :product(left, right) }
+  if named.is_empty() { return @standing_for(Frozen.of(formula)) }
+  named.push(Definition { name: "merged", formula })
+  @standing_for(Frozen.of(:named(named.size - 1)))
 }
 
 // The same, for a product on the way to a power. A polynomial's always merge, so they need none.
-inline fn Term.as_power(take self, a: Term<N>, b: Term<N>) -> Term<N> {
-  if self is :chain(chain) and chain.operator == :add { self } else { @made_of(:multiply, a, b) }
+inline fn Term.as_power(
+  take self,
+  a: Term<N>,
+  b: Term<N>,
+  edit named: List<Definition<N>>,
+) -> Term<N> {
+  if self is :chain(chain) and chain.operator == :add {
+    self
+  } else {
+    @made_of(:multiply, a, b, edit named)
+  }
 }
 
 // The same, where this is 1 divided by a term.
@@ -209,6 +228,8 @@ pub type Algebra<N: Arithmetic> {
   // Whether a term of floats has stopped depending on its axis, as e^(-x^4) does in tiny steps.
   // That may be only by rounding, and it leaves no chain in which to see the error.
   pub has_lost_an_axis: Bool = false,
+  // In floats, the named parts that sources may use.
+  pub named_sources: List<Definition<N>> = [],
   // Room for `product_of_numbers` to work in, which is kept to save allocating it each time.
   scratch: List<N> = [],
 }
@@ -288,7 +309,8 @@ pub fn Algebra.combine(edit self, operator: Operator, a: Term<N>, b: Term<N>) ->
   // Chains are gathered on the left, so x^2 + f(x) + x has one chain for x^2 + x.
   (a_chain, a_rest) = @split(a, axis, operator)
   (b_chain, b_rest) = @split(b, axis, operator)
-  chains = @combine(operator, a_chain, b_chain).made_of(operator, a_chain, b_chain)
+  chains =
+    @combine(operator, a_chain, b_chain).made_of(operator, a_chain, b_chain, edit @named_sources)
   if operator == :multiply and chains.is_out_of_range() { return @join(operator, a, b) }
   if N.is_float and chains.axis() < max(a_chain.axis(), b_chain.axis()) { @has_lost_an_axis = true }
   rest = @join(operator, a_rest, b_rest)
@@ -543,10 +565,10 @@ pub fn Algebra.power(edit self, base: Term<N>, exponent: Size) -> Term<N> {
 
   if exponent == 0 { return Term<N>.whole(1) }
   if exponent == 1 { return base }
-  square = @combine(:multiply, base, base).as_power(base, base)
+  square = @combine(:multiply, base, base).as_power(base, base, edit @named_sources)
   even = @power(square, exponent / 2)
   if exponent % 2 == 0 { return even }
-  @combine(:multiply, even, base).as_power(even, base)
+  @combine(:multiply, even, base).as_power(even, base, edit @named_sources)
 }
 
 // Returns `a` divided by `b`, which are the terms for the formulas `dividend` and `divisor`. Those

@@ -104,7 +104,9 @@ test "a step does the work that its cost says" (seed: u64) {
     var seen = Meter.take_reading()
 
     // A stored function can't reach the meter.
-    seen.direct_evaluations += parts.count(part => part.formula is :call(_, _))
+    seen.direct_evaluations += parts.count(
+      part => part.formula is :call(_, _) | :with_names(_, :call(_, _))
+    )
     if has_value {
       expect seen == cost
     } else {

@@ -108,8 +108,35 @@ pub fn random_formula<N: Arithmetic>(edit rng: Rng, axes: [Axis<N>], depth: Int)
     }
   }
 
+  if rng.below(8) == 0 { return random_with_names(edit rng, axes, depth) }
   a = random_formula(edit rng, axes, depth - 1)
   b = random_formula(edit rng, axes, depth - 1)
+  random_operation(edit rng, a, b)
+}
+
+// Returns a formula that's about this deep when it's written out. Some of its parts are used many
+// times and some never, and their names clash with each other's and with the formula's.
+pub fn random_with_names<N: Arithmetic>(edit rng: Rng, axes: [Axis<N>], depth: Int) -> Formula<N> {
+  var definitions = List<Definition<N>>(), formula = random_formula(edit rng, axes, 0)
+  for level in 0..depth {
+    definitions.push(Definition { name: ["a", "a_2", "f", "x"][rng.below(4)], formula })
+    a = random_use(edit rng, axes, level)
+    b = random_use(edit rng, axes, level)
+    formula = random_operation(edit rng, a, b)
+  }
+
+  :with_names(Frozen.of(definitions), Frozen.of(formula))
+}
+
+fn random_use<N: Arithmetic>(edit rng: Rng, axes: [Axis<N>], last: Size) -> Formula<N> {
+  match rng.below(4) {
+    0 => random_formula(edit rng, axes, rng.below(last + 1))
+    1 => :named(rng.below(last + 1))
+    else => :named(last)
+  }
+}
+
+fn random_operation<N: Arithmetic>(edit rng: Rng, a: Formula<N>, b: Formula<N>) -> Formula<N> {
   match rng.below(14) {
     0..=2 => a.plus(b)
     3..=4 => a.minus(b)

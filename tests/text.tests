@@ -36,6 +36,13 @@ type Reader { text: Text, at: Size = 0, names: Map<Text, Fraction> }
 
 fn value_of(text: Str, names: Map<Text, Fraction>) -> Fraction? {
   var reader = Reader { text: text.replace(" ", ""), names }
+  while reader.text[reader.at..].cut('=') is (before, some(_)) {
+    name = Text(before)
+    reader.at += name.size + 1
+    part = try reader.sum_before(";")
+    reader.names[name] = part
+  }
+
   value = try reader.sum()
   expect reader.at == reader.text.size
   value
@@ -84,7 +91,10 @@ fn Reader.atom(edit self) -> Fraction? {
   }
 
   start = @at
-  while @text.get(@at) is some(byte) and (byte.is_digit() or byte.is_letter()) { @at += 1 }
+  while @text.get(@at) is some(byte) and (byte.is_digit() or byte.is_letter() or byte == '_') {
+    @at += 1
+  }
+
   word = @text[start..@at]
   if @names.get(word) is some(value) { return value }
 
