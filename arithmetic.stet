@@ -84,13 +84,14 @@ pub trait Arithmetic: Owned + Copy + Equal + Shown {
     from_bytes<Self>(count)
   }
 
-  // These five are only for the package's shortcuts in its own number types. Leave them out.
+  // These six are only for the package's own number types. Leave them out.
   // Their ratios are in lowest terms. A type can't meet this trait if it has a method with the name
   // of a member that it leaves out, so optional members need unusual names.
   const is_float: Bool = false
   const is_fraction: Bool = false
 
   as_native_float(self) -> F64 { panic("only a float is asked for one") }
+  from_native_float(_number: F64) -> Self { panic("only a float is given one") }
 
   as_word_ratio(self) -> Ratio? {
     claim if is_exact<Self>() and result is some(ratio) {
@@ -166,6 +167,7 @@ F64 is Arithmetic {
   fn plus(self, other: F64) -> F64 { self + other }
   fn times(self, other: F64) -> F64 { self * other }
   fn as_native_float(self) -> F64 { self }
+  fn from_native_float(number: F64) -> F64 { number }
 
   fn from_big_count(count: big.Nat) -> F64 {
     if count.limbs is [only] and only < (1 << 53) { F64(Int(only)) } else { from_bytes<F64>(count) }

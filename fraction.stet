@@ -1,6 +1,6 @@
 // Exact fractions of any size, for tables whose step isn't a whole number.
 
-import big { Integer }
+import big { Integer, Nat }
 import ./arithmetic { Arithmetic, exact, exact_or_none, integer_power }
 import ./ratio { Ratio, ratio_of }
 import ./rational { Domain, Rational, integer, over }
@@ -71,6 +71,10 @@ pub Fraction is Arithmetic {
 
   fn from_int(n: Int) -> Fraction {
     Fraction { numerator: Integer.from_int(n), denominator: Integer.from_int(1) }
+  }
+
+  fn from_big_count(count: Nat) -> Fraction {
+    Fraction { numerator: count.to_integer(), denominator: Integer.from_int(1) }
   }
 
   fn plus(self, other: Fraction) -> Fraction {
