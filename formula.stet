@@ -3,6 +3,7 @@
 import ./arithmetic { Arithmetic, domain, exact, exact_or_none, is_exact }
 import ./flat { Flat }
 import ./rational { Rational, integer }
+import ./reader { BadText, read_formula }
 
 // Formulas share their parts, so copying one is cheap.
 pub type Formula<N: Arithmetic> =
@@ -39,6 +40,9 @@ UnknownVariable is Shown {
 }
 
 pub fn Formula.whole(n: Int) -> Formula<N> { :constant(N.from_int(n)) }
+
+// Reads a formula from text, whose rules are in README.md.
+pub fn Formula.read(text: Str) -> Formula<N> fails BadText { read_formula<N>(text) }
 
 pub fn Formula.plus(take self, take other: Formula<N>) -> Formula<N> {
   :sum(Frozen.of(self), Frozen.of(other))

@@ -9,6 +9,7 @@ import ./formula
 import ./fraction
 import ./grid
 import ./plan
+import ./reader
 import ./stepper
 import ./term
 
@@ -27,6 +28,9 @@ pub type Stepper<N: Arithmetic> = stepper.Stepper<N>
 // What a stepper reports about its work.
 pub type Cost = plan.Cost
 pub type DirectPart<N: Arithmetic> = plan.DirectPart<N>
+
+// Why text can't be read.
+pub type BadText = reader.BadText
 
 // Why a stepper can't be made.
 pub type BadGrid = grid.BadGrid

@@ -1,0 +1,141 @@
+// What text means, and where it's refused.
+
+import big { Integer }
+import recurrences { Arithmetic, Axis, BadText, Cost, Formula, Fraction, Stepper }
+
+type Exact = Formula<Fraction>
+type Whole = Formula<Integer>
+
+fn along_x<N: Arithmetic>(formula: Formula<N>, start: N, step: N) -> Stepper<N> {
+  Stepper(formula, [Axis { name: "x", start, step }])
+}
+
+fn counting<N: Arithmetic>(formula: Formula<N>, start: Int) -> Stepper<N> {
+  along_x(formula, N.from_int(start), N.from_int(1))
+}
+
+// Returns the values that stepping and a jump give at a position.
+fn both_ways<N: Arithmetic>(start: Stepper<N>, position: Size) -> List<N?> {
+  var stepped = copy start, jumped = copy start
+  for _ in 0..position { stepped.step() }
+  jumped.jump_to([position])
+  [stepped.value(), jumped.value()]
+}
+
+// Returns the text of the exact values at these positions.
+fn values<N: Arithmetic>(start: Stepper<N>, positions: [Size]) -> Text {
+  shown = positions.map(position => {
+    found = both_ways(start, position)
+    expect found[0] == found[1]
+    found[0].map(value => "{value}") else "none"
+  })
+
+  shown.join(", ")
+}
+
+test "operators bind as they do at school" {
+  (text, value) = each(
+    ("-2^2", "-4"),
+    ("2^3^2", "512"),
+    ("2^-1", "1/2"),
+    ("8/2/2 - 1 - 3", "-2"),
+    (".1 + 0.2", "3/10"),
+    ("2^-2^2 * 3", "3/16"),
+    ("1 - --2 * -3", "7"),
+    (" ( 1\r\n+\t2 ) ^ 2\n", "9"),
+  )
+
+  expect values(counting(Exact.read(text), 0), [0, 1]) == "{value}, {value}"
+}
+
+test "a polynomial that's read is one chain" {
+  stepper = along_x(Exact.read("x^3/6 - 0.1*x + 1e-3"), Fraction(0), Fraction(1, 10))
+  expect values(stepper, [0, 1, 10]) == "1/1000, -53/6000, 203/3000"
+  expect stepper.cost() == Cost { additions: 3 }
+}
+
+test "a power is a count, an exponential or a direct part, whichever fits first" {
+  (text, expected, direct_parts) = each(
+    ("x^-2", "1, none, 1, 1/4", 1),
+    ("x^(2.0 * -(1 - 2) + 1e0)", "-1, 0, 1, 8", 0),
+    ("(1 + 1/2)^x", "2/3, 1, 3/2, 9/4", 0),
+    ("(-2)^(x^2)", "-2, 1, -2, 16", 0),
+    ("(1/0)^x", "none, none, none, none", 2),
+    ("x^x", "-1, 1, 1, 4", 1),
+    ("x^(4/2)", "1, 0, 1, 4", 1),
+    ("x^2^2", "1, 0, 1, 16", 1),
+    ("(x - x + 2)^x", "1/2, 1, 2, 4", 1),
+  )
+
+  stepper = counting(Exact.read(text), -1)
+  expect values(stepper, [0, 1, 2, 3]) == expected
+  expect stepper.direct_parts().size == direct_parts
+}
+
+// Whole numbers modulo 12, with no division or powers of their own.
+data Hour { value: Int }
+
+Hour is Shown {
+  fn text(self) -> Text { "{@value}" }
+}
+
+Hour is Arithmetic {
+  fn from_int(n: Int) -> Hour { Hour { value: n.floor_mod(12) } }
+  fn plus(self, other: Hour) -> Hour { Hour.from_int(@value + other.value) }
+  fn times(self, other: Hour) -> Hour { Hour.from_int(@value * other.value) }
+}
+
+test "a count is what's written, whatever that number is in the user's type" {
+  expect values(counting(Formula<Hour>.read("x^13"), 0), [2]) == "8"
+  expect values(counting(Formula<Hour>.read("x + 1e30"), 0), [2]) == "6"
+}
+
+test "today's text is read" {
+  expect values(counting(Exact.read("x / (1/2) - -3/4 * (-1/2)^(-1 * x)"), 0), [2]) == "7"
+  expect is_about(counting(Formula<F64>.read("1e+305 * x + 1e-7 / (-0.1)"), 0), 0, -1e-6)
+}
+
+fn is_about(start: Stepper<F64>, position: Size, expected: F64) -> Bool {
+  both_ways(start, position).all(found => {
+    found is some(value) and (value - expected).abs() <= 1e-6 * expected.abs()
+  })
+}
+
+fn place_of_fault(text: Str) -> Size? {
+  _ = Formula<F64>.read(text) catch fault { return fault.at }
+  none
+}
+
+test "bad text is refused at its first fault" {
+  (text, at) = each(
+    ("", 0),
+    ("  ", 2),
+    ("2x", 1),
+    ("x +", 3),
+    ("(x + 1", 6),
+    ("1e999", 0),
+    ("x + 1)", 5),
+    ("+x", 0),
+    ("x ** 2", 3),
+    ("x * é", 4),
+    ("1 + 1e999 +", 4),
+    ("x^-99999999999999999999", 2),
+  )
+
+  expect place_of_fault(text) == at
+}
+
+test "a number has to fit its type" {
+  expect Whole.read("x + 0.5") fails BadText { at: 4, .. }
+  expect values(counting(Whole.read("x + 2.5e1"), 0), [1]) == "26"
+}
+
+test "extreme text gives a formula or a refusal" {
+  expect Exact.read("(".repeat(1_000_000)) fails BadText { at: 10_001, .. }
+  expect Exact.read("-".repeat(1_000_000) + "x") fails BadText { at: 10_001, .. }
+  expect Exact.read("x+".repeat(1_000_000) + "x") fails BadText { at: 200_003, .. }
+  expect Exact.read("1e999999999") fails BadText { at: 0, .. }
+  expect Exact.read("1e99999+".repeat(1000) + "x") fails BadText { at: 800, .. }
+  expect Exact.read("x^99999999999999999999") fails BadText { at: 2, .. }
+  expect "{Exact.read("(9^9^9)^x")}" == "(9^(9^9))^x"
+}
