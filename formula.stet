@@ -4,6 +4,7 @@ import ./arithmetic { Arithmetic, domain, exact, exact_or_none, is_exact }
 import ./flat { Flat }
 import ./rational { Rational, integer }
 import ./reader { BadText, read_formula }
+import ./vocabulary { Vocabulary }
 
 // Formulas share their parts, so copying one is cheap.
 pub type Formula<N: Arithmetic> =
@@ -41,8 +42,12 @@ UnknownVariable is Shown {
 
 pub fn Formula.whole(n: Int) -> Formula<N> { :constant(N.from_int(n)) }
 
-// Reads a formula from text, whose rules are in README.md.
-pub fn Formula.read(text: Str) -> Formula<N> fails BadText { read_formula<N>(text) }
+// Reads a formula from text, whose rules are in README.md. A name that's neither in the vocabulary
+// nor defined in the text is a variable.
+pub fn Formula.read(text: Str, vocabulary: Vocabulary<N> = Vocabulary<N>()) -> Formula<N>
+    fails BadText {
+  read_formula(text, vocabulary)
+}
 
 pub fn Formula.plus(take self, take other: Formula<N>) -> Formula<N> {
   :sum(Frozen.of(self), Frozen.of(other))

@@ -1,7 +1,7 @@
 // Builds a formula from the pieces of its text, and decides which kind of power each `^` is.
 
 import ./arithmetic { Arithmetic }
-import ./formula { Formula }
+import ./formula { Formula, Function }
 
 // A formula, and what's known of how it was written, so that it never has to be walked again.
 pub data Piece<N: Arithmetic> {
@@ -18,6 +18,9 @@ pub type Count = exactly(Int) | too_large
 pub fn Count.of(value: Int?) -> Count {
   if value is some(small) { :exactly(small) } else { :too_large }
 }
+
+// Walking through a call takes more of the stack than an operator does.
+const call_levels = 3
 
 pub type Sign = plus | minus | times | over
 
@@ -59,6 +62,14 @@ pub fn Piece.negated(take self) -> Piece<N> {
   }
 
   minus_one.joined(:times, self)
+}
+
+pub fn Piece.call_of(function: Function<N>, arguments: [Piece<N>]) -> Piece<N> {
+  Piece {
+    formula: :call(function, Frozen.of(arguments.map(argument => argument.formula))),
+    has_variables: arguments.any(argument => argument.has_variables),
+    levels: call_levels + (arguments.map(argument => argument.levels).max() else 0),
+  }
 }
 
 // Returns none if the exponent is a count that's too large.

@@ -4,6 +4,7 @@ import ./arithmetic { Arithmetic }
 import ./formula { Formula }
 import ./numeral { Numeral }
 import ./piece { Count, Piece, Sign }
+import ./vocabulary { Vocabulary }
 
 // The text's first fault. Its place is in bytes from 0, and its reason can be shown to the author.
 pub data BadText { at: Size, reason: Text }
@@ -23,8 +24,9 @@ const max_total_digits = 10_000_000
 const blanks = ascii_set(" \t\r\n")
 const name_bytes = ascii_set_where(byte => byte is 'a'..='z' | 'A'..='Z' | '0'..='9' | '_')
 
-pub fn read_formula<N: Arithmetic>(text: Str) -> Formula<N> fails BadText {
-  var reader = Reader<N> { text }
+pub fn read_formula<N: Arithmetic>(text: Str, vocabulary: Vocabulary<N>) -> Formula<N>
+    fails BadText {
+  var reader = Reader<N> { text, vocabulary }
   formula = reader.whole_text()
   if reader.fault is some(fault) { fail fault }
   formula
@@ -32,6 +34,7 @@ pub fn read_formula<N: Arithmetic>(text: Str) -> Formula<N> fails BadText {
 
 type Reader<N: Arithmetic> {
   text: Str,
+  vocabulary: read Vocabulary<N>,
   at: Size = 0,
   // The earliest fault so far. Reading goes on where it can, since a fault that starts earlier may
   // only show later.
@@ -87,6 +90,10 @@ fn Reader.power(edit self) -> Piece<N> {
   if not @eat('^') { return base }
   start = @next_place()
   exponent = @factor()
+  @raised(base, exponent, start)
+}
+
+fn Reader.raised(edit self, take base: Piece<N>, take exponent: Piece<N>, start: Size) -> Piece<N> {
   base.raised_to(exponent) else @misfit(start, "this exponent is too large")
 }
 
@@ -107,7 +114,47 @@ fn Reader.atom(edit self) -> Piece<N> {
   }
 
   name = @eat_name() else fail @refusal("expected a number, a name or an opening parenthesis")
-  Piece { formula: :variable(name), has_variables: true }
+  if @eat('(') { @call(name, start) } else { @value_of(name, start) }
+}
+
+fn Reader.value_of(edit self, name: Str, start: Size) -> Piece<N> {
+  match @vocabulary.meaning_of(name) {
+    none => Piece { formula: :variable(name), has_variables: true }
+    some(:constant(number)) => Piece { formula: :constant(number) }
+    some(_) => @misfit(start, "{name} is a function, so it needs parentheses after it")
+  }
+}
+
+// Reads a call from after its opening parenthesis.
+fn Reader.call(edit self, name: Str, start: Size) -> Piece<N> {
+  wanted = @vocabulary.meaning_of(name)?.arguments()
+  misuse = if wanted is some(count) {
+    "{name} takes {count.with_noun("argument", "arguments")}"
+  } else {
+    "{name} isn't a function"
+  }
+
+  if wanted is none { @note(start, misuse) }
+  first = @next_place()
+  var arguments = List<Piece<N>>()
+  while not @eat(')') {
+    if not (arguments.is_empty() or @eat(',')) {
+      fail @refusal("expected an operator, a comma or a closing parenthesis")
+    }
+
+    // It's noted now, since the text may not be readable as far as the call's end.
+    has_more = not arguments.is_empty() or @peek() is not none
+    if has_more and arguments.size == wanted { @note(start, misuse) }
+    arguments.push(@sum())
+  }
+
+  match @vocabulary.meaning_of(name) {
+    some(:function(function, count)) if count == arguments.size =>
+      Piece.call_of(function, arguments)
+    some(:power_of(base)) if arguments is [exponent] =>
+      @raised(Piece { formula: :constant(base) }, exponent, first)
+    else => @misfit(start, misuse)
+  }
 }
 
 fn Reader.number(edit self, numeral: Numeral, start: Size) -> Piece<N> {

@@ -12,6 +12,7 @@ import ./plan
 import ./reader
 import ./stepper
 import ./term
+import ./vocabulary
 
 // Numbers. F64 and big.Integer have arithmetic too.
 pub trait Arithmetic = arithmetic.Arithmetic
@@ -28,6 +29,12 @@ pub type Stepper<N: Arithmetic> = stepper.Stepper<N>
 // What a stepper reports about its work.
 pub type Cost = plan.Cost
 pub type DirectPart<N: Arithmetic> = plan.DirectPart<N>
+
+// The constants and functions that a formula's text may use.
+pub type Vocabulary<N: Arithmetic> = vocabulary.Vocabulary<N>
+
+// Returns pi, e, sqrt, ln, sin, cos, tan, abs and exp, to which more can be added.
+pub fn float_vocabulary() -> Vocabulary<F64> { vocabulary.for_floats() }
 
 // Why text can't be read.
 pub type BadText = reader.BadText

@@ -1,10 +1,14 @@
 // What text means, and where it's refused.
 
 import big { Integer }
-import recurrences { Arithmetic, Axis, BadText, Cost, Formula, Fraction, Stepper }
+import recurrences {
+  Arithmetic, Axis, BadText, Cost, Formula, Fraction, Stepper, Vocabulary, float_vocabulary,
+}
 
 type Exact = Formula<Fraction>
 type Whole = Formula<Integer>
+
+fn real(text: Str) -> Formula<F64> { Formula.read(text, float_vocabulary()) }
 
 fn along_x<N: Arithmetic>(formula: Formula<N>, start: N, step: N) -> Stepper<N> {
   Stepper(formula, [Axis { name: "x", start, step }])
@@ -101,8 +105,51 @@ fn is_about(start: Stepper<F64>, position: Size, expected: F64) -> Bool {
   })
 }
 
+test "floats have a ready-made vocabulary" {
+  bell = along_x(real("exp(-x^2)"), 0.0, 0.5)
+  expect is_about(bell, 2, 0.36787944) and bell.cost() == Cost { multiplications: 2 }
+  expect real("exp(-x^2) * exp(2)") == real("e^-x^2 * e^2")
+
+  (text, expected) = each(
+    ("sqrt(x)", 1.22474487),
+    ("ln(x * e)", 1.40546511),
+    ("sin(x)", 0.99749499),
+    ("cos(x)", 0.07073720),
+    ("tan(x)", 14.10141995),
+    ("abs(x - pi)", 1.64159265),
+  )
+
+  expect is_about(along_x(real(text), 0.0, 0.5), 3, expected)
+}
+
+test "its functions have no value outside their domains" {
+  text = each("ln(x)", "ln(x - 1)", "sqrt(x - 1)", "sin(1e308 * 10)", "tan(1e308 * 10)")
+  expect values(along_x(real(text), 0.0, 0.5), [0]) == "none"
+  expect values(along_x(real("sqrt(x)"), 0.0, 0.5), [0]) == "0"
+}
+
+fn gap(pair: [F64]) -> F64? { pair[0] - pair[1] }
+fn seven(_none: [F64]) -> F64? { 7.0 }
+
+test "a caller adds constants and functions, and may replace those that are there" {
+  var vocabulary = float_vocabulary()
+  vocabulary.add_constant("e", 3.0)
+  vocabulary.add_function("gap_2", 2, gap)
+  vocabulary.add_function("seven", 0, seven)
+  stepper = counting(Formula.read("gap_2(x^e, seven ()) + exp(0 * x)", vocabulary), 0)
+  expect values(stepper, [3]) == "21"
+  expect stepper.direct_parts().size == 2
+  expect Formula.read("gap_2(x)", vocabulary) fails BadText {
+    at: 0,
+    reason: "gap_2 takes 2 arguments",
+  }
+
+  expect Formula.read("gap_2(x,)", vocabulary) fails BadText { at: 8, .. }
+  expect Formula.read("seven(x)", vocabulary) fails BadText { at: 0, .. }
+}
+
 fn place_of_fault(text: Str) -> Size? {
-  _ = Formula<F64>.read(text) catch fault { return fault.at }
+  _ = real(text) catch fault { return fault.at }
   none
 }
 
@@ -114,6 +161,15 @@ test "bad text is refused at its first fault" {
     ("x +", 3),
     ("(x + 1", 6),
     ("1e999", 0),
+    ("x + foo(x)", 4),
+    ("1 + sin(x, y)", 4),
+    ("1 + sin()", 4),
+    ("1 + sin", 4),
+    ("1 + pi(x)", 4),
+    ("sin(1e999, y +", 0),
+    ("sin(x,", 0),
+    ("sin(x y)", 6),
+    ("sin(,x)", 4),
     ("x + 1)", 5),
     ("+x", 0),
     ("x ** 2", 3),
