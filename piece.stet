@@ -19,8 +19,8 @@ pub fn Count.of(value: Int?) -> Count {
   if value is some(small) { :exactly(small) } else { :too_large }
 }
 
-// Walking through a call takes more of the stack than an operator does.
-const call_levels = 3
+// Walking through a call or a name takes more of the stack than an operator does.
+const heavy_levels = 3
 
 pub type Sign = plus | minus | times | over
 
@@ -68,7 +68,17 @@ pub fn Piece.call_of(function: Function<N>, arguments: [Piece<N>]) -> Piece<N> {
   Piece {
     formula: :call(function, Frozen.of(arguments.map(argument => argument.formula))),
     has_variables: arguments.any(argument => argument.has_variables),
-    levels: call_levels + (arguments.map(argument => argument.levels).max() else 0),
+    levels: heavy_levels + (arguments.map(argument => argument.levels).max() else 0),
+  }
+}
+
+// Returns a use of this piece, once it's the definition with this index.
+pub fn Piece.named(self, index: Size) -> Piece<N> {
+  Piece {
+    formula: :named(index),
+    count: @count,
+    has_variables: @has_variables,
+    levels: @levels + heavy_levels,
   }
 }
 

@@ -1,7 +1,8 @@
 // Reads a formula from text, by recursive descent.
 
 import ./arithmetic { Arithmetic }
-import ./formula { Formula }
+import ./flat { Flat }
+import ./formula { Definition, Formula }
 import ./numeral { Numeral }
 import ./piece { Count, Piece, Sign }
 import ./vocabulary { Vocabulary }
@@ -29,7 +30,10 @@ pub fn read_formula<N: Arithmetic>(text: Str, vocabulary: Vocabulary<N>) -> Form
   var reader = Reader<N> { text, vocabulary }
   formula = reader.whole_text()
   if reader.fault is some(fault) { fail fault }
-  formula
+
+  // This drops the definitions that aren't used.
+  flat = Flat.of(formula)
+  flat.body.within(Frozen.of(flat.definitions))
 }
 
 type Reader<N: Arithmetic> {
@@ -39,17 +43,46 @@ type Reader<N: Arithmetic> {
   // The earliest fault so far. Reading goes on where it can, since a fault that starts earlier may
   // only show later.
   fault: BadText? = none,
+  definitions: List<Definition<N>> = [],
+  // What each name that has been defined stands for.
+  uses: Map<Text, Piece<N>> = Map(),
+  variables: Set<Text> = Set(),
+  // The name whose definition is being read, and its place.
+  defining: (Text, Size)? = none,
   nesting: Size = 0,
   total_digits: Int = 0,
 }
 
 fn Reader.whole_text(edit self) -> Formula<N> {
+  while @eat_definition() {}
   body = @sum()
   if @peek() is not none {
     fail @refusal("expected an operator or the end of the formula")
   }
 
-  body.formula
+  body.formula.within(Frozen.of(replace(edit @definitions, [])))
+}
+
+// Returns false, and reads nothing, if a definition doesn't come next.
+fn Reader.eat_definition(edit self) -> Bool {
+  start = @next_place()
+  name = @eat_name() else return false
+  if not @eat('=') {
+    @at = start
+    return false
+  }
+
+  if @vocabulary.meaning_of(name) is not none { @note(start, "{name} already has a meaning") }
+  if @uses.has(name) { @note(start, "{name} is already defined") }
+  if @variables.has(name) { @note(start, "{name} is already used as a variable") }
+
+  @defining = (name, start)
+  piece = @sum()
+  if not @eat(';') { fail @refusal("expected an operator or a semicolon") }
+  @defining = none
+  @uses[name] = piece.named(@definitions.size)
+  @definitions.push(Definition { name, formula: piece.formula })
+  true
 }
 
 fn Reader.sum(edit self) -> Piece<N> {
@@ -118,11 +151,21 @@ fn Reader.atom(edit self) -> Piece<N> {
 }
 
 fn Reader.value_of(edit self, name: Str, start: Size) -> Piece<N> {
+  if @uses.get(name) is some(use) { return use }
   match @vocabulary.meaning_of(name) {
-    none => Piece { formula: :variable(name), has_variables: true }
+    none => @variable(name)
     some(:constant(number)) => Piece { formula: :constant(number) }
     some(_) => @misfit(start, "{name} is a function, so it needs parentheses after it")
   }
+}
+
+fn Reader.variable(edit self, name: Str) -> Piece<N> {
+  if @defining is some((defined, start)) and defined == name {
+    @note(start, "{name} is used in its own definition")
+  }
+
+  _ = @variables.add(name)
+  Piece { formula: :variable(name), has_variables: true }
 }
 
 // Reads a call from after its opening parenthesis.

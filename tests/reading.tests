@@ -62,6 +62,10 @@ test "a power is a count, an exponential or a direct part, whichever fits first"
   (text, expected, direct_parts) = each(
     ("x^-2", "1, none, 1, 1/4", 1),
     ("x^(2.0 * -(1 - 2) + 1e0)", "-1, 0, 1, 8", 0),
+    ("n = 4; x^(n - 1)", "-1, 0, 1, 8", 0),
+    ("n = 4/2; x^n", "1, 0, 1, 4", 1),
+    ("b = 1 + 1; b^x", "1/2, 1, 2, 4", 0),
+    ("b = x; b^x", "-1, 1, 1, 4", 1),
     ("(1 + 1/2)^x", "2/3, 1, 3/2, 9/4", 0),
     ("(-2)^(x^2)", "-2, 1, -2, 16", 0),
     ("(1/0)^x", "none, none, none, none", 2),
@@ -170,6 +174,17 @@ test "bad text is refused at its first fault" {
     ("sin(x,", 0),
     ("sin(x y)", 6),
     ("sin(,x)", 4),
+    ("pi = 3; pi", 0),
+    ("sin = 3; 1", 0),
+    ("a = 1; a = 2; a", 7),
+    ("b = a; a = 1; b", 7),
+    ("a = a + 1; a", 0),
+    ("a = 1e999 + a +", 0),
+    ("a = 1; a(2)", 7),
+    ("a = 1", 5),
+    ("a = 1;", 6),
+    ("a = b = 1; a", 6),
+    ("x; x", 1),
     ("x + 1)", 5),
     ("+x", 0),
     ("x ** 2", 3),
@@ -194,4 +209,59 @@ test "extreme text gives a formula or a refusal" {
   expect Exact.read("1e99999+".repeat(1000) + "x") fails BadText { at: 800, .. }
   expect Exact.read("x^99999999999999999999") fails BadText { at: 2, .. }
   expect "{Exact.read("(9^9^9)^x")}" == "(9^(9^9))^x"
+}
+
+test "a loan's balance has a named part, and no direct ones" {
+  balance = Exact.read("g = (1 + 0.06/12)^n; 1000*g - 100*(g - 1)/0.005")
+  stepper = Stepper(balance, [Axis { name: "n", start: Fraction(0), step: Fraction(1) }])
+  expect values(stepper, [0, 1, 2]) == "1000, 905, 32381/40"
+  expect stepper.direct_parts().is_empty()
+}
+
+test "a name for a count keeps a polynomial one chain" {
+  expect counting(Exact.read("n = 4; x^(n - 1)"), -1).cost() == Cost { additions: 3 }
+}
+
+test "a definition that's never used has no effect" {
+  formula = Exact.read("unused = 1/0 + z; x")
+  expect values(counting(formula, -1), [0, 1, 2, 3]) == "-1, 0, 1, 2"
+  expect formula == Exact.variable("x")
+}
+
+fn plus_square(numbers: [Integer]) -> Integer? { numbers[0].mul(numbers[0]).add(numbers[0]) }
+
+test "a named call is one direct part" {
+  wave = along_x(real("s = sin(pi * x / 3); s*s + s"), 0.0, 0.5)
+  expect is_about(wave, 1, 0.75)
+  expect wave.direct_parts().map(part => "{part.formula}") == ["sin(3.141592653589793 * x / 3)"]
+
+  var vocabulary = Vocabulary<Integer>()
+  vocabulary.add_function("f", 1, plus_square)
+  stepper = counting(Whole.read("s = f(x); s*s + s", vocabulary), 0)
+  expect values(stepper, [2]) == "42"
+
+  // A stored function can't count its calls, but cost.tests finds that a step does just its plan.
+  expect stepper.cost() == Cost { additions: 2, multiplications: 1, direct_evaluations: 1 }
+}
+
+fn chebyshev(degree: Size) -> Text {
+  var text = "t0 = 1; t1 = x; "
+  for k in 2..=degree { text.add("t{k} = 2*x*t{k - 1} - t{k - 2}; ") }
+  text + "t{degree}"
+}
+
+test "Chebyshev's polynomial of degree 60 is read from its recurrence" {
+  formula = Whole.read(chebyshev(60))
+  expect "{formula}".size < 10_000
+  stepper = counting(each(formula, Whole.read("{formula}")), 0)
+  expect values(stepper, [0, 1, 2]) == "1, 1, 10371053063543435155375719067260001"
+  expect stepper.cost() == Cost { additions: 60 } and stepper == copy stepper
+
+  plot = along_x(real(chebyshev(60)), -1.0, 0.001)
+  expect [0, 500, 1000, 1500, 2000].all(position => is_about(plot, position, 1.0))
+}
+
+test "formulas that were read combine, and each keeps its own names" {
+  product = Whole.read("a = x + 1; a*a").times(Whole.read("a = 2*x; a + a"))
+  expect values(counting(each(product, Whole.read("{product}")), 0), [3]) == "192"
 }
