@@ -2,6 +2,7 @@
 
 import ./arithmetic { Arithmetic, domain, exact, exact_or_none, is_exact }
 import ./flat { Flat }
+import ./numeral { Numeral }
 import ./rational { Rational, integer }
 import ./reader { BadText, read_formula }
 import ./vocabulary { Vocabulary }
@@ -179,6 +180,7 @@ Formula<N: Arithmetic> is Shown {
       printer.out.add("{printer.names[index]} = ")
       printer.write(definition.formula, :sum)
       printer.out.add("; ")
+      printer.are_counts.push(printer.reads_as_count(definition.formula))
     }
 
     printer.write(flat.body, :sum)
@@ -205,8 +207,23 @@ fn binding_of_number(text: Str) -> Binding {
   if text.split('/').all(part => part.to_float() is not none) { :product } else { :sum }
 }
 
-// The text of a flat formula so far, and the names that it gives to the definitions.
-type Printer { names: List<Text>, out: Text = "" }
+// The text of a flat formula so far, the names that it gives to the definitions, and whether each
+// of those that it has written reads as a count.
+type Printer { names: List<Text>, are_counts: List<Bool> = [], out: Text = "" }
+
+// Whether the formula's text only adds, subtracts, multiplies and negates whole numbers.
+fn Printer.reads_as_count<N: Arithmetic>(self, formula: Formula<N>) -> Bool {
+  match formula {
+    :constant(number) => {
+      text = "{number}"
+      digits = text.trim_prefix("-")
+      Numeral.at_start_of(digits) is some(numeral) and numeral.text == digits and numeral.is_whole()
+    }
+    :sum(a, b) | :difference(a, b) | :product(a, b) => @reads_as_count(b) and @reads_as_count(a)
+    :named(index) => @are_counts[index]
+    else => false
+  }
+}
 
 // Adds the formula's text, in parentheses if it binds more loosely than its place needs.
 // allow(may-not-terminate): each call is for an operand, so it's as deep as the formula.
@@ -238,7 +255,15 @@ fn Printer.write<N: Arithmetic>(edit self, formula: Formula<N>, needed: Binding)
     :raised(base, exponent, _) => {
       @write(base, :atom)
       @out.add("^")
-      @write(exponent, :atom)
+
+      // A count is multiplied out, which needn't give the number type's own power.
+      if @reads_as_count(exponent) {
+        @out.add("(")
+        @write(exponent, :product)
+        @out.add(" / 1)")
+      } else {
+        @write(exponent, :atom)
+      }
     }
     :call(function, arguments) => {
       @out.add("{function.name}(")

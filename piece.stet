@@ -101,7 +101,7 @@ pub fn Piece.raised_to(take self, take exponent: Piece<N>) -> Piece<N>? {
   }
 
   // Any other base is left to be worked out later, since one such as 9^9^9 could take hours.
-  formula: Formula<N> = if @formula is :constant(base) {
+  formula: Formula<N> = if exponent.has_variables and @formula is :constant(base) {
     exponent.formula.as_exponent_of(base)
   } else {
     :raised(

@@ -1,7 +1,7 @@
 // Random formulas, and a plain evaluator that shares no code with the package's.
 
 import random { Rng }
-import recurrences { Arithmetic, Axis, Definition, Formula }
+import recurrences { Arithmetic, Axis, Definition, Formula, Vocabulary }
 
 // Returns the formula's value at a position, straight from the definitions.
 pub fn value_at<N: Arithmetic>(formula: Formula<N>, axes: [Axis<N>], position: [Size]) -> N? {
@@ -207,6 +207,17 @@ fn random_power<N: Arithmetic>(edit rng: Rng, axes: [Axis<N>]) -> Formula<N> {
     :raised(Frozen.of(number.plus(:variable(axes[rng.below(axes.size)].name))), exponent, :varying)
   }
 }
+
+// Returns the functions that a random formula calls. One that doesn't call f may have a part with
+// that name.
+pub fn functions_of<N: Arithmetic>(formula: Formula<N>) -> Vocabulary<N> {
+  var functions = Vocabulary<N>()
+  if "{formula}".contains("f(") { functions.add_function("f", 1, square_of_first<N>) }
+  functions.add_function("g", 2, first_plus_twice_second<N>)
+  functions
+}
+
+fn square_of_first<N: Arithmetic>(one: [N]) -> N? { square_but_not_of_two(one[0]) }
 
 fn square_but_not_of_two<N: Arithmetic>(n: N) -> N? {
   if n == N.from_int(2) { none } else { n.times(n) }
