@@ -108,17 +108,31 @@ pub fn Formula.evaluate(self, point: [(Str, N)]) -> N? fails UnknownVariable {
   }
 
   var known = Map<Size, N>()
-  @evaluate_in([], point, edit known)
+  @evaluate_in([], point, edit known, proof_only(0))
 }
 
-// `known` has the values of the named parts that have been worked out so far.
+// `known` has the values of the named parts that have been worked out so far. The formula may use
+// the first `usable` definitions.
 // allow(may-not-terminate): each call is for an operand or an earlier definition.
 fn Formula.evaluate_in(
   self,
   definitions: [Definition<N>],
   point: [(Str, N)],
   edit known: Map<Size, N>,
+  usable: ProofOnly<Size>,
 ) -> N? fails UnknownVariable {
+  spec names = point.map(pair => pair.0.bytes)
+  spec at = point.map(pair => exact(pair.1))
+  spec is_covered = is_exact<N>()
+    and usable <= definitions.size
+    and @is_arithmetic_after(definitions[..usable], names)
+    and are_values_of(old known, definitions, names, at)
+  claim if is_covered {
+    succeeds
+      and exact_or_none(result) == @value_after(definitions[..usable], names, at)
+      and are_values_of(known, definitions, names, at)
+  }
+
   match self {
     :constant(number) => number
     :variable(name) => {
@@ -126,8 +140,8 @@ fn Formula.evaluate_in(
       value
     }
     :sum(a, b) | :difference(a, b) | :product(a, b) | :quotient(a, b) | :raised(a, b, _) => {
-      left = try a.evaluate_in(definitions, point, edit known)
-      right = try b.evaluate_in(definitions, point, edit known)
+      left = try a.evaluate_in(definitions, point, edit known, usable)
+      right = try b.evaluate_in(definitions, point, edit known, usable)
       match self {
         :sum(_, _) => left.plus(right)
         :difference(_, _) => left.plus(right.times(N.from_int(-1)))
@@ -137,26 +151,31 @@ fn Formula.evaluate_in(
       }
     }
     :power(base, exponent) =>
-      whole_power(try base.evaluate_in(definitions, point, edit known), exponent)
+      whole_power(try base.evaluate_in(definitions, point, edit known, usable), exponent)
     :exponential(base, exponent) =>
-      base.raised_to(try exponent.evaluate_in(definitions, point, edit known))
+      base.raised_to(try exponent.evaluate_in(definitions, point, edit known, usable))
     :call(function, arguments) => {
       var values = List<N>()
       for argument in arguments.value {
-        values.push(try argument.evaluate_in(definitions, point, edit known))
+        values.push(try argument.evaluate_in(definitions, point, edit known, usable))
       }
 
       function.apply(values)
     }
     :named(index) => {
       if known.get(index) is some(value) { return value }
-      value = try definitions[index].formula.evaluate_in(definitions, point, edit known)
+      value = try definitions[index].formula.evaluate_in(
+        definitions,
+        point,
+        edit known,
+        proof_only(index),
+      )
       known[index] = value
       value
     }
     :with_names(own, body) => {
       var own_values = Map<Size, N>()
-      body.evaluate_in(own.value, point, edit own_values)
+      body.evaluate_in(own.value, point, edit own_values, proof_only(own.value.size))
     }
   }
 }
@@ -346,6 +365,18 @@ internal spec fn Formula.value_after(
       none
     }
     :with_names(own, body) => body.value_after(own.value, names, values)
+  }
+}
+
+spec fn are_values_of<N: Arithmetic>(
+  known: Map<Size, N>,
+  definitions: [Definition<N>],
+  names: [[u8]],
+  values: [Rational],
+) -> Bool {
+  every at, number in known {
+    at < definitions.size
+      and definitions[at].formula.value_after(definitions[..at], names, values) == exact(number)
   }
 }
 

@@ -6,7 +6,7 @@ import ./arithmetic { Arithmetic, exact, is_exact }
 import ./chain { Operator }
 import ./flat { Flat }
 import ./formula { Definition, Definitions, Formula, UnknownVariable }
-import ./grid { Axis, names_of, steps_along, value_on }
+import ./grid { Axis, names_of, point_at, steps_along, value_on }
 import ./proofs/algebra as chains
 import ./proofs/slots {
   Slot, begins_with, fits_level, fits_levels, have_values, stand_for, stands_for, stays_local,
@@ -158,65 +158,61 @@ fn convert_body<N: Arithmetic>(
   axes: [Axis<N>],
   edit algebra: Algebra<N>,
 ) -> Term<N> fails UnknownVariable {
+  spec before = (old algebra).computations
+  claim if is_exact<N>()
+      and are_valid(before)
+      and formula.is_arithmetic_after(definitions.value, names_of(axes)) {
+    succeeds and converts(formula, definitions.value, axes, result, before, algebra.computations)
+  }
+
   var scope = Scope { definitions }
-  convert(formula, axes, edit scope, edit algebra)
+  convert(formula, axes, edit scope, edit algebra, proof_only(definitions.value.size))
 }
 
 // Named parts, and what those that have been converted so far became.
 type Scope<N: Arithmetic> { definitions: Definitions<N>, terms: Map<Size, Term<N>> = Map() }
 
-// Converts a formula from its leaves upward.
+// Converts a formula from its leaves upward. It may use the first `usable` definitions.
 // allow(may-not-terminate): each call is for an operand or an earlier definition.
 fn convert<N: Arithmetic>(
   formula: Formula<N>,
   axes: [Axis<N>],
   edit scope: Scope<N>,
   edit algebra: Algebra<N>,
+  usable: ProofOnly<Size>,
 ) -> Term<N> fails UnknownVariable {
-  spec names = names_of(axes)
   spec before = (old algebra).computations
-  spec is_covered = is_exact<N>() and are_valid(before) and formula.is_arithmetic_in(names)
+  spec definitions = (old scope).definitions.value
+  spec earlier = definitions[..min(usable, definitions.size)]
+  spec is_covered = is_exact<N>()
+    and are_valid(before)
+    and (old scope).is_right(axes, before)
+    and formula.is_arithmetic_after(earlier, names_of(axes))
+  claim identical(scope.definitions, (old scope).definitions)
   claim if is_covered {
-    succeeds and is_added(result, before, algebra.computations, axes.size)
+    succeeds and converts(formula, earlier, axes, result, before, algebra.computations)
   }
 
-  claim if is_covered and succeeds {
-    every position: List<Size> {
-      yields(before, algebra.computations, result, position, value_on(formula, axes, position))
-    }
-  }
-
-  // What has no variable of the innermost axis is no work for it.
-  spec inner = axes.size - 1
-  claim if is_covered and succeeds and inner > 0 and formula.is_arithmetic_in(names[..inner]) {
-    result.axis() < inner and reach(algebra.computations) <= max(reach(before), inner - 1)
-  }
-
-  // A polynomial becomes one chain, with no more links than its degree needs.
-  claim if is_covered and succeeds and inner >= 0 and formula.is_polynomial_over(names[..inner]) {
-    result.is_polynomial(inner)
-      and result.degree(inner) <= formula.degree_in(names[inner])
-      and reach(algebra.computations) <= max(reach(before), inner - 1)
-  }
+  claim if is_covered { scope.is_right(axes, algebra.computations) }
 
   // The work is in another function, since this one's use of the stack limits a formula's depth.
   match formula {
     :constant(_) | :variable(_) => term_for(formula, [], scope.definitions, axes, edit algebra)
     :sum(a, b) | :difference(a, b) | :product(a, b) | :quotient(a, b) | :raised(a, b, _) => {
       operands = [
-        convert(a, axes, edit scope, edit algebra).standing_for(a),
-        convert(b, axes, edit scope, edit algebra).standing_for(b),
+        convert(a, axes, edit scope, edit algebra, usable).standing_for(a),
+        convert(b, axes, edit scope, edit algebra, usable).standing_for(b),
       ]
 
       term_for(formula, operands, scope.definitions, axes, edit algebra)
     }
     :power(a, _) | :exponential(_, a) => {
-      operand = convert(a, axes, edit scope, edit algebra).standing_for(a)
+      operand = convert(a, axes, edit scope, edit algebra, usable).standing_for(a)
       term_for(formula, [operand], scope.definitions, axes, edit algebra)
     }
     :call(_, arguments) => {
       operands = arguments.value.map(argument => {
-        operand = convert(argument, axes, edit scope, edit algebra)
+        operand = convert(argument, axes, edit scope, edit algebra, usable)
         if N.is_float { operand.standing_for(Frozen.of(argument)) } else { operand }
       })
 
@@ -233,9 +229,25 @@ fn convert_named<N: Arithmetic>(
   edit scope: Scope<N>,
   edit algebra: Algebra<N>,
 ) -> Term<N> fails UnknownVariable {
+  spec before = (old algebra).computations
+  spec all = (old scope).definitions.value
+  spec is_covered = is_exact<N>()
+    and are_valid(before)
+    and (old scope).is_right(axes, before)
+    and index < all.size
+    and all[index].formula.is_arithmetic_after(all[..index], names_of(axes))
+  claim identical(scope.definitions, (old scope).definitions)
+  claim if is_covered {
+    succeeds
+      and converts(all[index].formula, all[..index], axes, result, before, algebra.computations)
+  }
+
+  claim if is_covered { scope.is_right(axes, algebra.computations) }
+
   if scope.terms.get(index) is some(known) { return known }
   definitions = copy scope.definitions
-  converted = convert(definitions.value[index].formula, axes, edit scope, edit algebra)
+  converted =
+    convert(definitions.value[index].formula, axes, edit scope, edit algebra, proof_only(index))
   scope.terms[index] = converted
   converted
 }
@@ -566,6 +578,44 @@ fn Operation.label(self) -> Text {
   }
 
   "{formula}"
+}
+
+// What a conversion does, for claims.
+
+// Whether the formula became this term, by adding to the computations that there were before.
+inline spec fn converts<N: Arithmetic>(
+  formula: Formula<N>,
+  earlier: [Definition<N>],
+  axes: [Axis<N>],
+  converted: Term<N>,
+  before: [Computation<N>],
+  after: [Computation<N>],
+) -> Bool {
+  (names, inner) = (names_of(axes), axes.size - 1)
+  is_added(converted, before, after, axes.size)
+    and (every position: List<Size> {
+      value = formula.value_after(earlier, names, point_at(axes, position))
+      yields(before, after, converted, position, value)
+    })
+    // What has no variable of the innermost axis is no work for it.
+    and (if inner > 0 and formula.is_arithmetic_after(earlier, names[..inner]) {
+      converted.axis() < inner and reach(after) <= max(reach(before), inner - 1)
+    })
+    // A polynomial becomes one chain, with no more links than its degree needs.
+    and if inner >= 0 and formula.is_polynomial_after(earlier, names[..inner]) {
+      converted.is_polynomial(inner)
+        and converted.degree(inner) <= formula.degree_after(earlier, names[inner])
+        and reach(after) <= max(reach(before), inner - 1)
+    }
+}
+
+// Whether each term that's kept would do for its named part again, with nothing added.
+spec fn Scope.is_right(self, axes: [Axis<N>], computations: [Computation<N>]) -> Bool {
+  all = @definitions.value
+  every at, converted in @terms {
+    at < all.size
+      and converts(all[at].formula, all[..at], axes, converted, computations, computations)
+  }
 }
 
 // What a plan does, for claims.

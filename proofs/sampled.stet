@@ -136,7 +136,7 @@ proof fn chain_has_values<N: Arithmetic>(formula: Formula<N>, axis: Axis<N>, ste
 }
 
 proof fn chain_fits_degree<N: Arithmetic>(formula: Formula<N>, axis: Axis<N>, name: [u8]) {
-  require has_only(formula, name)
+  require is_sampled(formula), has_only(formula, name)
   claim chain_of(formula, axis).size == formula.degree_in(name) + 1
 
   if formula is :sum(a, b) | :difference(a, b) | :product(a, b) | :quotient(a, b) {

@@ -111,6 +111,8 @@ proof fn is_in_domain<N: Arithmetic>(term: Term<N>, position: [Size]) {
     (first, second) = (operands.get(0) else integer(0), operands.get(1) else integer(0))
     if computed.work.action is :direct(:raise(base), _) {
       rational.answers_are_in(domain<N>(), exact(base), first)
+    } else {
+      rational.answers_are_in(domain<N>(), first, second)
     }
   }
 }
