@@ -60,3 +60,11 @@ proof fn whole_powers(base: Int, exponent: Int) {
   rational.power_of_integer(base, max(exponent, -exponent))
   if power == 1 or power == -1 { rational.quotient_of_integers(1, power, power, 0) }
 }
+
+// Only a user's type uses `from_bytes` for exact numbers. A generic function is proved for the
+// types that it's called with, so this calls it with one that the proofs are about.
+pub fn count_by_bytes(count: big.Nat) -> big.Integer {
+  claim exact(result) == integer(count.value())
+
+  from_bytes<big.Integer>(count)
+}
