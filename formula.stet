@@ -1,5 +1,6 @@
 // Expression trees, with the direct evaluation that says what they mean.
 
+import hint
 import ./arithmetic { Arithmetic, domain, exact, exact_or_none, is_exact }
 import ./flat { Flat }
 import ./numeral { Numeral }
@@ -142,13 +143,7 @@ fn Formula.evaluate_in(
     :sum(a, b) | :difference(a, b) | :product(a, b) | :quotient(a, b) | :raised(a, b, _) => {
       left = try a.evaluate_in(definitions, point, edit known, usable)
       right = try b.evaluate_in(definitions, point, edit known, usable)
-      match self {
-        :sum(_, _) => left.plus(right)
-        :difference(_, _) => left.plus(right.times(N.from_int(-1)))
-        :product(_, _) => left.times(right)
-        :quotient(_, _) => left.divided_by(right)
-        else => left.raised_to(right)
-      }
+      if N.is_fraction { @operate_apart(left, right) } else { @operate_on(left, right) }
     }
     :power(base, exponent) =>
       whole_power(try base.evaluate_in(definitions, point, edit known, usable), exponent)
@@ -178,6 +173,24 @@ fn Formula.evaluate_in(
       body.evaluate_in(own.value, point, edit own_values, proof_only(own.value.size))
     }
   }
+}
+
+// Does a formula's outermost operation, on the values of its two operands.
+inline fn Formula.operate_on(self, left: N, right: N) -> N? {
+  match self {
+    :sum(_, _) => left.plus(right)
+    :difference(_, _) => left.plus(right.times(N.from_int(-1)))
+    :product(_, _) => left.times(right)
+    :quotient(_, _) => left.divided_by(right)
+    else => left.raised_to(right)
+  }
+}
+
+// The same, for fractions. Their code would add so much to `evaluate_in`'s use of the stack that a
+// formula of 100,000 levels wouldn't fit.
+fn Formula.operate_apart(self, left: N, right: N) -> N? {
+  hint.no_inline()
+  @operate_on(left, right)
 }
 
 // allow(may-not-terminate): each call halves the exponent.

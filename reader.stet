@@ -1,7 +1,6 @@
 // Reads a formula from text, by recursive descent.
 
 import ./arithmetic { Arithmetic }
-import ./flat { Flat }
 import ./formula { Definition, Formula }
 import ./numeral { Numeral }
 import ./piece { Count, Piece, Sign }
@@ -30,10 +29,7 @@ pub fn read_formula<N: Arithmetic>(text: Str, vocabulary: Vocabulary<N>) -> Form
   var reader = Reader<N> { text, vocabulary }
   formula = reader.whole_text()
   if reader.fault is some(fault) { fail fault }
-
-  // This drops the definitions that aren't used.
-  flat = Flat.of(formula)
-  flat.body.within(Frozen.of(flat.definitions))
+  formula
 }
 
 type Reader<N: Arithmetic> {

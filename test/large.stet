@@ -1,7 +1,7 @@
 // Runs formulas that are too large for the other tests, and compares them with direct evaluation.
 
 import big { Integer }
-import recurrences { Axis, Formula, Stepper }
+import recurrences { Arithmetic, Axis, Formula, Fraction, Stepper, Vocabulary }
 
 type Whole = Formula<Integer>
 type Real = Formula<F64>
@@ -44,6 +44,87 @@ fn check_plots() {
   check_floats("floats of 100,000 levels", deepest, -100_000.0, 0.125, 200)
 }
 
+fn first<N: Arithmetic>(arguments: [N]) -> N? { arguments[0] }
+
+// Returns definitions from a0, which is x, to the last one, which is the formula. In `next`, a ?
+// stands for the name before.
+fn definitions(last: Size, next: Str) -> Text {
+  var text = "a0 = x; "
+  for k in 1..=last { text.add("a{k} = {next.replace("?", "a{k - 1}")}; ") }
+  text + "a{last}"
+}
+
+// Reads text that's at the reader's limits, and prints it, reads it back, evaluates it and steps
+// it.
+fn check_limits<N: Arithmetic>() {
+  var vocabulary = Vocabulary<N>()
+  vocabulary.add_function("f", 1, first<N>)
+  texts: List<(Text, Int)> = [
+    ("x" + "+1".repeat(100_000), 100_001),
+    ("a = x; f(a)" + "+a".repeat(99_994), 99_995),
+    ("f(x)" + "/f(x)".repeat(99_997), 1),
+    ("f(".repeat(10_000) + "x" + ")".repeat(10_000), 1),
+    ("1+(".repeat(10_000) + "x" + "+1".repeat(90_000) + ")".repeat(10_000), 100_001),
+    (definitions(33_332, "?"), 1),
+    (definitions(24_999, "? + x"), 25_000),
+    (definitions(16_666, "f(?)"), 1),
+    (definitions(12_000, "? + ? - ?"), 1),
+    (definitions(12_000, "f(?) * ? / ?"), 1),
+  ]
+
+  one = N.from_int(1)
+  for (text, value) in texts {
+    formula = Formula.read(text, vocabulary)
+    again = Formula.read("{formula}", vocabulary)
+    var stepper = Stepper(formula, [Axis { name: "x", start: N.from_int(0), step: one }])
+    stepper.step()
+    if stepper.value() != N.from_int(value) or again.evaluate([("x", one)]) != N.from_int(value) {
+      fail Mismatch { formula: text.first_bytes(40) }
+    }
+  }
+}
+
+data TooSlow { text: Text }
+
+// Reads text within a second. If it's a formula and there's an axis, that includes 2,000 steps.
+fn check_time<N: Arithmetic>(text: Str, axis: Axis<N>? = none) {
+  started = Clock.monotonic()
+  if axis is some(x) {
+    var stepper = Stepper(Formula<N>.read(text), [x])
+    for _ in 0..2000 {
+      stepper.step()
+      if stepper.value() is none { fail Mismatch { formula: text } }
+    }
+  } else {
+    _ = Formula<N>.read(text) catch _ {}
+  }
+
+  if Clock.monotonic() - started > 1s { fail TooSlow { text: text.first_bytes(40) } }
+}
+
+fn check_reading() {
+  check_limits<F64>()
+  check_limits<Integer>()
+  check_limits<Fraction>()
+
+  var chebyshev = "t0 = 1; t1 = x; "
+  for k in 2..=60 { chebyshev.add("t{k} = 2*x*t{k - 1} - t{k - 2}; ") }
+  chebyshev.add("t60")
+  check_time<F64>(chebyshev, Axis { name: "x", start: -1.0, step: 0.001 })
+  check_time<Integer>(chebyshev, Axis {
+    name: "x",
+    start: Integer.from_int(0),
+    step: Integer.from_int(1),
+  })
+
+  check_time<Fraction>("(".repeat(1_000_000))
+  check_time<Fraction>("-".repeat(1_000_000) + "x")
+  for text in ["1e999999999", "x^99999999999999999999", "(9^9^9)^x"] { check_time<Fraction>(text) }
+  if "{Formula<Integer>.read("7".repeat(100_000))}" != "7".repeat(100_000) {
+    fail Mismatch { formula: "the longest number" }
+  }
+}
+
 fn absolute(n: Integer) -> Integer? { n.abs() }
 
 fn main() {
@@ -63,4 +144,5 @@ fn main() {
   for _ in 0..100_000 { deepest = deepest.plus(Whole.whole(1)) }
   check("a tree of 100,000 levels", deepest, ["x"], 1)
   check_plots()
+  check_reading()
 }

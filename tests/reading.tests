@@ -225,7 +225,7 @@ test "a name for a count keeps a polynomial one chain" {
 test "a definition that's never used has no effect" {
   formula = Exact.read("unused = 1/0 + z; x")
   expect values(counting(formula, -1), [0, 1, 2, 3]) == "-1, 0, 1, 2"
-  expect formula == Exact.variable("x")
+  expect "{formula}" == "x" and counting(formula, -1).direct_parts().is_empty()
 }
 
 fn plus_square(numbers: [Integer]) -> Integer? { numbers[0].mul(numbers[0]).add(numbers[0]) }
