@@ -33,6 +33,7 @@ None.
 - A number in text may also look like `5.` or `1E3`, and tabs count as spaces. A float that's too small to hold is 0.
 - A written number is whole if its exact value is, so `x^2.0` and `x^2.5e1` have counts. A supplied constant is never a count.
 - A text's first fault is the one that starts earliest, so `sin(1e999, x)` is refused at 0. A definition that's never used is checked like any other.
+- A refusal for too many arguments is at the function's name, even if the call is never closed.
 - A base with no value, as in `(1/0)^x`, isn't refused. The formula has no value.
 - With floats, a user's function of the row's own variable may not be called again in later rows, since a stepper can remember its results for the first 65,536 columns. `cost` still counts the call.
 - A user's function of constants is called once, as the stepper is made. With floats, it's called again in the extra work that README.md describes. A constant part with no value is listed as a direct part of axis 0.

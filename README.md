@@ -37,6 +37,60 @@ Start from `Formula<N>.variable("x")`, `.constant(number)` or `.whole(3)`. A For
 
 What doesn't become a chain is evaluated directly. Two chains that can't merge, as in x * 2^x, are joined by one addition or multiplication. `formula.evaluate([("x", number)])` evaluates a whole formula directly.
 
+## Reading text
+`Formula<N>.read(text)` reads a formula in any number type. A `Vocabulary` supplies constants and functions, and any other name is a variable, unless the text defines it.
+
+```stet
+import local/recurrences { Formula, float_vocabulary }
+
+fn hypot(sides: [F64]) -> F64? { sides[0].hypot(sides[1]) }
+
+fn main() {
+  var vocabulary = float_vocabulary()  // For an empty one, write Vocabulary<N>().
+  vocabulary.add_constant("tilt", 0.25)
+  vocabulary.add_function("hypot", 2, hypot)
+
+  formula = Formula.read("r = hypot(x, y); r * exp(-r) + tilt * x", vocabulary) catch fault {
+    Console.print("{fault.reason}, at byte {fault.at}")
+    return
+  }
+
+  Console.print("{formula}")  // r = hypot(x, y); r * 2.718281828459045^(-1 * r) + 0.25 * x
+}
+```
+
+`float_vocabulary()` has `pi`, `e`, `sqrt`, `ln`, `sin`, `cos`, `tan`, `abs` and `exp`. They give none outside their domains, and `exp(a)` means `e^a`. Adding a name again replaces its meaning.
+
+- Text has numbers, names, calls such as `f(a, b)`, parentheses, `+ - * / ^` and leading minus signs, with any spaces and line breaks between them. `2x` is refused.
+- `^` binds tightest, and from the right, and its exponent may begin with a minus. Then come a leading minus, `*` and `/`, and last `+` and `-`, from the left.
+- Numbers look like `12`, `0.25`, `.5` or `1e+3`. Floats take the nearest value, and other types the exact one. One that doesn't fit is refused, such as `1e999` in floats or `0.5` in integers.
+- A name has ASCII letters, digits and underscores, and doesn't begin with a digit.
+
+A power is the first of these that fits:
+
+| If | As in | It is |
+|-|-|-|
+| The exponent only adds, subtracts, multiplies and negates written whole numbers, or parts named for those | `x^3`, `x^-2` | A count, in every number type. `x^-2` is `1 / x^2` |
+| The base has no variables | `(1 + 0.06/12)^n` | An exponential |
+| Otherwise | `x^y`, `x^0.5`, `x^(4/2)` | The number type's own power, and a direct part |
+
+**Named parts.** Definitions may come first, each ended by a semicolon. A name stands for its part in all that follows, and can't be defined if it's supplied, already defined or used as a variable. A definition that's never used has no effect. A named part is worked out once, however often it's used, so Chebyshev's polynomial of degree 60 converts in a few milliseconds from `t0 = 1; t1 = x; t2 = 2*x*t1 - t0;` and so on. A call, division or power in one is counted, listed and done once in a step.
+
+Formulas that were read combine like any others, and each keeps its own names. If you match on one, `with_names` holds its definitions, `named` is a use of one, and `raised` is a power whose base is a formula.
+
+**Printing.** In integers, fractions and floats, a formula's text reads back with the same values, given the functions that it calls, if text can hold its names and numbers. In floats, a constant's power may round differently. Supplied constants are printed as numbers, a name that would clash gets a suffix, as in `a_2`, and an exponent that would turn into a count is printed like `(3 / 1)`.
+
+**Refusals.** Bad text fails with a `BadText`, which has a `reason` to show its author and the place of the first fault, `at`, in bytes from 0. Text is also refused past these limits, even if it was printed. The first two are sized for a native program's stack.
+
+| Limit | On |
+|-|-|
+| 10,000 | Parentheses, calls, exponents and leading minus signs inside each other |
+| 100,000 | Operations between the formula and any of its leaves, as in a sum of that many terms. A call or a use of a name counts as 3 |
+| 2^56 | A count, with either sign. Each number on the way to it has to fit in an Int |
+| 100,000 | Digits in a number that's written out with no exponent, and 10 million in all of a text's numbers. Floats have neither limit |
+
+Reading works out no power and calls no function, so it's quick even for `(9^9^9)^x` or `x^1000000000`. Evaluating those, or making their steppers, may not be. If the text is a stranger's, do that under a limit on time and memory, as `tasks.isolated` can.
+
 ## Steppers
 `Stepper(formula, axes)` takes the axes from the outermost, like nested loops, and numbers them from 0. It fails if there's no axis, if two have one name, or if a variable has none.
 
@@ -54,7 +108,7 @@ What doesn't become a chain is evaluated directly. Two chains that can't merge, 
 The bound on additions is for the innermost axis. Starting a new row also updates a polynomial's coefficients, so it can take more.
 
 Making a stepper, or a jump, takes some d^2 operations for degree d. For x^1000 in big integers, that's a few seconds. Making one takes up to d^4 for that degree in each of two variables, and more for three. Two things can cost far more:
-- **A part that's used twice is converted twice,** since a formula is read as a tree. Chebyshev's polynomial of degree 34, built from its recurrence, has tens of millions of parts, and its stepper takes some 10 seconds. Each further degree takes 1.6 times as long.
+- **A part that's used twice is converted twice,** unless it's a named part. Chebyshev's polynomial of degree 34, built from its recurrence with `times` and `minus`, has tens of millions of parts, and its stepper takes some 10 seconds. Each further degree takes 1.6 times as long.
 - **An exact exponential needs room for its links,** which look as many steps ahead as its degree. `2^(x^14)` from 0 needs many gigabytes, even for a table of its first two values.
 
 With `value()` and `step()` at every point, these were the best times for a point on one core of a 2 GHz server. They doubled when it was busy.
@@ -95,7 +149,7 @@ In `F64`, after any steps and jumps on any grid:
 1. A polynomial, or an exponential of one, is within one part in a million of its true value at the point that `coordinate` gives, or is just what `evaluate` gives there. That holds near a root too, and for each such part that a larger formula uses, such as a divisor or your function's argument.
 2. `value()` is none only where `evaluate` gives none.
 
-Nothing more is promised. Where two separate parts nearly cancel, as in 2^x - x^2 near a root, their difference can be out by far more than a millionth of itself. So can a function of yours that magnifies a small error in its argument. A jump and the steps to the same place each keep the two rules, but may give different digits, and leave steppers that aren't equal.
+Nothing more is promised. Where two separate parts nearly cancel, as in 2^x - x^2 near a root, their difference can be out by far more than a millionth of itself. So can a function, or a power such as `x^y`, that magnifies a small error in its argument. A jump and the steps to the same place each keep the two rules, but may give different digits, and leave steppers that aren't equal.
 
 `cost`, `direct_parts` and the bound on additions describe an ordinary step, which in floats also compares each chain with a bound on its error. Other steps, and some jumps, do extra work:
 
@@ -112,12 +166,14 @@ These are evaluated directly at most or all of their points, so stepping saves n
 - A power of a negative base, unless the exponent only adds and multiplies whole numbers.
 - A stretch where a power overflows or underflows, such as e^(-x^2) beyond 27.
 
+Each chain is bounded and restarted by itself, which visits each named part that it leads to once. So a large part that feeds many separate calls is visited for each of them.
+
 Very short rows gain little either, if each needs a bound or a restart. In bench/load.stet, the extra work adds up to about a third to a sweep, or to making a stepper. A jump and 100 steps take up to a tenth longer in most of its plots, half as long again for the surface, and three times as long for degree 10.
 
 If a running sum overflows, in a step or a jump, or a product or a quotient on the way to the value overflows or underflows, `value()` also evaluates the whole formula directly. `is_out_of_range()` is true then, and not for the other extra work.
 
 ## What's proved
-The spec's three rules are proved in `big.Integer` and `Fraction`, about the code that you run, shortcuts included. They cover any grid, nested or not, and any formula that doesn't call a function of your own, so quotients and exponentials are in. proved.stet states them.
+The spec's three rules are proved in `big.Integer` and `Fraction`, about the code that you run, shortcuts included. They cover any grid, nested or not, and any formula that doesn't call a function of your own, so quotients, powers and named parts are in. A named part counts as its definition written out, so naming one changes no value, and no bound on the additions. proved.stet states them.
 
 1. After any steps and jumps, `value()` is the formula's exact value at the point that they lead to, and is none just where the formula has none. `evaluate` gives the same there.
 2. For a polynomial in the innermost variable, `cost()` has no more additions than its degree as it's written, and nothing else. On a nested grid, its coefficients may be any such formulas of the outer axes. A quotient only counts as a coefficient there, so `x.over(two)` isn't covered.
@@ -131,7 +187,7 @@ They rest on these, which are proved too:
 Where the proofs stop:
 - They're about calls that return. They don't rule out a panic, or running out of memory or stack.
 - For fractions they're about values. That every fraction is in lowest terms, so that `==` finds equal ones to be equal, is only tested, since it rests on std's `gcd` of big numbers.
-- They start from a formula's tree. That `minus`, `over` and the other methods build the right one is only tested.
+- They start from a formula's tree. That `read`, `minus`, `over` and the other methods build the right one is only tested.
 - Rule 2 is about the cost that's reported. That a step does just that work is only tested.
 - They take std's claims about big integers as given.
 
@@ -141,5 +197,7 @@ Where the proofs stop:
 - Everything about floats. Random polynomials and exponentials, alone and in larger formulas, are compared with their true values in fractions, and so are the bounds on their errors. Random formulas with poles and edges are checked for missing values. Random curves and polynomials of positive terms, which overflow, underflow and come back, are compared with direct evaluation to nine digits, wherever all of its parts are in range.
 - That the shortcuts change no plan, and no float's last bit. They're compared with a plain converter and stepper that are kept with the tests. That stepper shares the package's choice of which floats to trust.
 - The text of formulas and plans, which is read back and evaluated.
+- Reading. Random text is compared with the value that it was written to have, and random scraps of text have to give a formula or a fault. test/large.stet runs text at the limits.
+- That a named part is worked out only once, and never raises a step's cost. Random formulas are compared with the same ones written out in full.
 
-An axis number, the size of a position and the denominator in `Fraction(a, b)` are checked at run time, and a bad one panics.
+An axis number, the size of a position, the index in a `named` that you build yourself and the denominator in `Fraction(a, b)` are checked at run time, and a bad one panics.
