@@ -9,6 +9,9 @@ pub type Numeral { pub readonly text: Str, digits: Text, scale: Int }
 
 const decimal = ascii_set("0123456789")
 
+// This is for exact numbers, where a few bytes such as 1e999999999 could fill the memory.
+pub const max_digits = 100_000
+
 // No text has enough digits to make up for a larger exponent, so those are all alike.
 const farthest_exponent = 1 << 60
 
@@ -51,11 +54,12 @@ pub fn Numeral.to_int(self) -> Int? {
 }
 
 // Returns the nearest float, or the exact value in any other type, or none if there's no such
-// number. An exact value needs room for all of its `full_size`.
+// number. An exact value also can't have a `full_size` above `max_digits`.
 pub fn Numeral.value<N: Arithmetic>(self) -> N? {
   if N.is_float { return N.from_native_float(try @text.to_float()) }
   if @to_int() is some(small) { return N.from_int(small) }
 
+  if @full_size() > max_digits { return none }
   digits = Integer.parse_decimal(@digits, @digits.size) else panic("they're all digits")
   ten = Integer.from_int(10)
 

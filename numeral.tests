@@ -25,6 +25,7 @@ test "an exact type takes a number's exact value, if it has it" {
   expect value_of<Integer>("1200e-2") == Integer.from_int(12)
   expect value_of<Integer>("3e30") == Integer.from_int(10).pow(30).mul_int(3)
   expect value_of<Integer>("0.5") is none
+  expect value_of<Integer>("3e99999999999999999") is none
   expect value_of<Word>("0.2")?.times(Word.from_int(5)) == Word.from_int(1)
   expect value_of<Word>("0.5") is none
 }

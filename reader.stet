@@ -2,7 +2,7 @@
 
 import ./arithmetic { Arithmetic }
 import ./formula { Definition, Formula }
-import ./numeral { Numeral }
+import ./numeral { Numeral, max_digits }
 import ./piece { Count, Piece, Sign }
 import ./vocabulary { Vocabulary }
 
@@ -17,8 +17,7 @@ BadText is Shown {
 const max_nesting = 10_000
 const max_levels = 100_000
 
-// These are for exact numbers, where a few bytes such as 1e999999999 could fill the memory.
-const max_digits = 100_000
+// Without this, a short text of many numbers such as 1e99999 could fill the memory.
 const max_total_digits = 10_000_000
 
 const blanks = ascii_set(" \t\r\n")
