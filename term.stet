@@ -676,7 +676,12 @@ fn quotient_chain<N: Arithmetic>(a: Term<N>, b: Term<N>) -> Term<N>? {
 }
 
 // Returns `base` to the power `exponent`, which is the formula `part`.
-pub fn Algebra.exponential(edit self, base: N, exponent: Term<N>, part: Formula<N>) -> Term<N> {
+pub fn Algebra.exponential(
+  edit self,
+  base: N,
+  exponent: Term<N>,
+  take part: Formula<N>,
+) -> Term<N> {
   spec is_covered = covers(old @computations, exponent)
   claim if is_covered {
     is_added(result, old @computations, @computations, max(0, exponent.axis()))
@@ -728,7 +733,7 @@ pub fn Algebra.direct(
   edit self,
   action: Direct<N>,
   take operands: List<Term<N>>,
-  part: Formula<N>,
+  take part: Formula<N>,
 ) -> Term<N> {
   spec is_covered = is_exact<N>()
     and are_valid(old @computations)
