@@ -1,6 +1,5 @@
 // Expression trees, with the direct evaluation that says what they mean.
 
-import hint
 import ./arithmetic { Arithmetic, domain, exact, exact_or_none, is_exact }
 import ./flat { Flat }
 import ./numeral { Numeral }
@@ -143,7 +142,7 @@ fn Formula.evaluate_in(
     :sum(a, b) | :difference(a, b) | :product(a, b) | :quotient(a, b) | :raised(a, b, _) => {
       left = try a.evaluate_in(definitions, point, edit known, usable)
       right = try b.evaluate_in(definitions, point, edit known, usable)
-      if N.is_fraction { @operate_apart(left, right) } else { @operate_on(left, right) }
+      @operate_on(left, right)
     }
     :power(base, exponent) =>
       whole_power(try base.evaluate_in(definitions, point, edit known, usable), exponent)
@@ -175,8 +174,9 @@ fn Formula.evaluate_in(
   }
 }
 
-// Does a formula's outermost operation, on the values of its two operands.
-inline fn Formula.operate_on(self, left: N, right: N) -> N? {
+// Does a formula's outermost operation, on the values of its two operands. Inside `evaluate_in`,
+// this would take so much of the stack that 100,000 levels of fractions wouldn't fit.
+fn Formula.operate_on(self, left: N, right: N) -> N? {
   match self {
     :sum(_, _) => left.plus(right)
     :difference(_, _) => left.plus(right.times(N.from_int(-1)))
@@ -184,13 +184,6 @@ inline fn Formula.operate_on(self, left: N, right: N) -> N? {
     :quotient(_, _) => left.divided_by(right)
     else => left.raised_to(right)
   }
-}
-
-// The same, for fractions. Their code would add so much to `evaluate_in`'s use of the stack that a
-// formula of 100,000 levels wouldn't fit.
-fn Formula.operate_apart(self, left: N, right: N) -> N? {
-  hint.no_inline()
-  @operate_on(left, right)
 }
 
 // allow(may-not-terminate): each call halves the exponent.

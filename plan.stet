@@ -2,7 +2,6 @@
 
 part proofs/plan
 
-import hint
 import ./arithmetic { Arithmetic, exact, is_exact }
 import ./chain { Operator }
 import ./flat { Flat }
@@ -245,8 +244,6 @@ fn convert_named<N: Arithmetic>(
 
   claim if is_covered { scope.is_right(axes, algebra.computations) }
 
-  // Inside `convert`, this would take room on the stack at every level.
-  hint.no_inline()
   if scope.terms.get(index) is some(known) { return known }
   definitions = copy scope.definitions
   converted =
