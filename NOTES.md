@@ -11,12 +11,14 @@ None.
 5. With floats, a running sum that overflows, or a running product that overflows or underflows, doesn't spoil my later values.
 6. With floats, my polynomial or exponential is right to one part in a million, or is just what direct evaluation gives, however I got to the point. So is each such part of a larger formula.
 7. With floats, I never get none where direct evaluation has a value.
-8. Each of those rules also holds for a formula that I read from text.
+8. Each of those rules also holds for a formula that I read from text, or make by a substitution.
 9. In integers, fractions and floats, my formula's printed text reads back, given its functions, with the same value everywhere, if text can hold its names and numbers. In floats, a constant's power may round differently.
 10. With exact numbers, naming a part never changes a value, or where there's none.
 11. Naming a part never raises a step's cost, or stops my polynomial from becoming one chain. A call, division or power in it that's evaluated directly is counted, listed and done once in an ordinary step.
-12. Reading, printing, evaluating, making a stepper and the extra work in floats never take time in proportion to my formula with its named parts written out.
+12. Reading, printing, substituting, evaluating, making a stepper and the extra work in floats never take time in proportion to my formula with its named parts written out.
 13. Reading never crashes or hangs. Bad text gives me a reason, and the place of its first fault.
+14. With exact numbers, after I put a replacement in for a variable, the value at any point is my old formula's, with the variable set to the replacement's value there. If the old one uses the variable, there's no value where the replacement has none.
+15. If my formula doesn't use the variable, a substitution changes none of its values or costs, whatever the replacement is.
 
 ## Other rules
 - A formula has no value where any part of it has none, even one that's multiplied by 0 or raised to the power 0.
@@ -34,6 +36,8 @@ None.
 - A written number is whole if its exact value is, so `x^2.0` and `x^2.5e1` have counts. A supplied constant is never a count.
 - A text's first fault is the one that starts earliest, so `sin(1e999, x)` is refused at 0. A definition that's never used is checked like any other.
 - A refusal for too many arguments is at the function's name, even if the call is never closed.
+- A variable that's only in a definition that's never used doesn't count as used, in a formula or in its replacement.
+- After a substitution, a base has no variables left if none is written in it. With `t - t` or `0*t` put in for `x`, `x^n` is still a direct part.
 - A base with no value, as in `(1/0)^x`, isn't refused. The formula has no value.
 - With floats, a user's function of the row's own variable may not be called again in later rows, since a stepper can remember its results for the first 65,536 columns. `cost` still counts the call.
 - A user's function of constants is called once, as the stepper is made. With floats, it's called again in the extra work that README.md describes. A constant part with no value is listed as a direct part of axis 0.
