@@ -64,6 +64,24 @@ fn Gatherer.place_of(edit self, index: Size, own: [Definition<N>]) -> Size {
   @gathered.size - 1
 }
 
+// Whether the formula uses the variable with this name.
+pub fn Flat.has_variable(self, name: Str) -> Bool {
+  mentions(@body, name) or @definitions.any(definition => mentions(definition.formula, name))
+}
+
+// It doesn't look into named parts.
+fn mentions<N: Arithmetic>(formula: Formula<N>, name: Str) -> Bool {
+  match formula {
+    :constant(_) | :named(_) => false
+    :variable(found) => found == name
+    :sum(a, b) | :difference(a, b) | :product(a, b) | :quotient(a, b) | :raised(a, b, _) =>
+      mentions(b, name) or mentions(a, name)
+    :power(a, _) | :exponential(_, a) => mentions(a, name)
+    :call(_, arguments) => arguments.value.any(argument => mentions(argument, name))
+    :with_names(_, _) => panic("the formula is flat")
+  }
+}
+
 // Returns a name for each definition that no variable, function or other definition has. It's the
 // definition's own if that's free.
 pub fn Flat.distinct_names(self) -> List<Text> {

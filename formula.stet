@@ -5,6 +5,7 @@ import ./flat { Flat }
 import ./numeral { Numeral }
 import ./rational { Rational, integer }
 import ./reader { BadText, read_formula }
+import ./substitution { substituted }
 import ./vocabulary { Vocabulary }
 
 // Formulas share their parts, so copying one is cheap.
@@ -88,6 +89,12 @@ pub fn Formula.call_of(
   take arguments: List<Formula<N>>,
 ) -> Formula<N> {
   :call(Function { name, apply }, Frozen.of(arguments))
+}
+
+// Returns this formula with the replacement in place of a variable. The replacement's own variables
+// aren't replaced, and nor is a function or a named part with that name.
+pub fn Formula.substitute(self, name: Str, replacement: Formula<N>) -> Formula<N> {
+  substituted(self, name, replacement)
 }
 
 // Returns a formula that stands alone, from one that may use these named parts.

@@ -4,6 +4,7 @@ import big { Integer }
 import recurrences {
   Arithmetic, Axis, BadText, Cost, Formula, Fraction, Stepper, Vocabulary, float_vocabulary,
 }
+import ./positions { is_about, values }
 
 type Exact = Formula<Fraction>
 type Whole = Formula<Integer>
@@ -16,25 +17,6 @@ fn along_x<N: Arithmetic>(formula: Formula<N>, start: N, step: N) -> Stepper<N> 
 
 fn counting<N: Arithmetic>(formula: Formula<N>, start: Int) -> Stepper<N> {
   along_x(formula, N.from_int(start), N.from_int(1))
-}
-
-// Returns the values that stepping and a jump give at a position.
-fn both_ways<N: Arithmetic>(start: Stepper<N>, position: Size) -> List<N?> {
-  var stepped = copy start, jumped = copy start
-  for _ in 0..position { stepped.step() }
-  jumped.jump_to([position])
-  [stepped.value(), jumped.value()]
-}
-
-// Returns the text of the exact values at these positions.
-fn values<N: Arithmetic>(start: Stepper<N>, positions: [Size]) -> Text {
-  shown = positions.map(position => {
-    found = both_ways(start, position)
-    expect found[0] == found[1]
-    found[0].map(value => "{value}") else "none"
-  })
-
-  shown.join(", ")
 }
 
 test "operators bind as they do at school" {
@@ -101,12 +83,6 @@ test "a count is what's written, whatever that number is in the user's type" {
 test "today's text is read" {
   expect values(counting(Exact.read("x / (1/2) - -3/4 * (-1/2)^(-1 * x)"), 0), [2]) == "7"
   expect is_about(counting(Formula<F64>.read("1e+305 * x + 1e-7 / (-0.1)"), 0), 0, -1e-6)
-}
-
-fn is_about(start: Stepper<F64>, position: Size, expected: F64) -> Bool {
-  both_ways(start, position).all(found => {
-    found is some(value) and (value - expected).abs() <= 1e-6 * expected.abs()
-  })
 }
 
 test "floats have a ready-made vocabulary" {
