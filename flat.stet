@@ -64,20 +64,24 @@ fn Gatherer.place_of(edit self, index: Size, own: [Definition<N>]) -> Size {
   @gathered.size - 1
 }
 
-// Whether the formula uses the variable with this name.
-pub fn Flat.has_variable(self, name: Str) -> Bool {
-  mentions(@body, name) or @definitions.any(definition => mentions(definition.formula, name))
+// Returns the names of the variables that the formula uses.
+pub fn Flat.variables(self) -> Set<Text> {
+  var found = Set<Text>()
+  note_variables(@body, edit found)
+  for definition in @definitions { note_variables(definition.formula, edit found) }
+  found
 }
 
-// It doesn't look into named parts.
-fn mentions<N: Arithmetic>(formula: Formula<N>, name: Str) -> Bool {
+fn note_variables<N: Arithmetic>(formula: Formula<N>, edit found: Set<Text>) {
   match formula {
-    :constant(_) | :named(_) => false
-    :variable(found) => found == name
-    :sum(a, b) | :difference(a, b) | :product(a, b) | :quotient(a, b) | :raised(a, b, _) =>
-      mentions(b, name) or mentions(a, name)
-    :power(a, _) | :exponential(_, a) => mentions(a, name)
-    :call(_, arguments) => arguments.value.any(argument => mentions(argument, name))
+    :constant(_) | :named(_) => {}
+    :variable(name) => _ = found.add(name)
+    :sum(a, b) | :difference(a, b) | :product(a, b) | :quotient(a, b) | :raised(a, b, _) => {
+      note_variables(a, edit found)
+      note_variables(b, edit found)
+    }
+    :power(a, _) | :exponential(_, a) => note_variables(a, edit found)
+    :call(_, arguments) => for argument in arguments.value { note_variables(argument, edit found) }
     :with_names(_, _) => panic("the formula is flat")
   }
 }

@@ -100,20 +100,22 @@ pub fn Piece.raised_to(take self, take exponent: Piece<N>) -> Piece<N>? {
     }
   }
 
-  // Any other base is left to be worked out later, since one such as 9^9^9 could take hours.
-  formula: Formula<N> = if exponent.has_variables and @formula is :constant(base) {
-    exponent.formula.as_exponent_of(base)
-  } else {
-    :raised(
-      Frozen.of(@formula),
-      Frozen.of(exponent.formula),
-      if @has_variables { :varying } else { :fixed },
-    )
-  }
-
   Piece {
-    formula,
+    formula: power_of(@formula, @has_variables, exponent.formula, exponent.has_variables),
     has_variables: @has_variables or exponent.has_variables,
     levels: 1 + max(@levels, exponent.levels),
   }
+}
+
+// Returns a power whose exponent isn't a count, given which of its operands have variables.
+pub fn power_of<N: Arithmetic>(
+  take base: Formula<N>,
+  base_varies: Bool,
+  take exponent: Formula<N>,
+  exponent_varies: Bool,
+) -> Formula<N> {
+  // Any other base is left to be worked out later, since one such as 9^9^9 could take hours. And
+  // an `exponential` of a whole number would be printed as a count.
+  if exponent_varies and base is :constant(number) { return exponent.as_exponent_of(number) }
+  :raised(Frozen.of(base), Frozen.of(exponent), if base_varies { :varying } else { :fixed })
 }

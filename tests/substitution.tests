@@ -107,3 +107,48 @@ test "a result can be substituted into, or put in, again and again" {
   stepper = counting(each(formula, Whole.read("{formula}")), "x", 0)
   expect values(stepper, [0, 5]) == "60, 65" and stepper.cost() == Cost { additions: 1 }
 }
+
+test "a growth rate is put in, and the power becomes an exponential" {
+  balance = Exact.read("g = (1 + r)^n; 1000*g").substitute("r", :constant(Fraction(1, 20)))
+  stepper = counting(balance, "n", 0)
+  expect values(stepper, [0, 1, 2]) == "1000, 1050, 2205/2"
+  expect stepper.direct_parts().is_empty()
+}
+
+test "a power only becomes an exponential when its base has no variables left" {
+  (text, replacement, direct_parts) = each(
+    ("r^n", "2", 0),
+    ("r^n", "a = 1; a + a", 0),
+    ("r^n", "unused = n; 2", 0),
+    ("b = r + 1; c = b; c^n", "1", 0),
+    ("(r^r / 2)^n", "2", 0),
+    ("r^n", "n - n + 2", 1),
+    ("r^n", "a = 0*n; a + 2", 1),
+    ("b = 0*n; (r + b)^n", "2", 1),
+  )
+
+  stepper = counting(Exact.read(text).substitute("r", Exact.read(replacement)), "n", -1)
+  expect values(stepper, [0, 1, 4]) == "1/2, 1, 8"
+  expect stepper.direct_parts().size == direct_parts
+}
+
+test "a base may lose its variables one at a time, and inside a call" {
+  halfway = real("sqrt(a + b)^n").substitute("a", Real.whole(1))
+  stepper = counting(halfway.substitute("b", Real.whole(3)), "n", 0)
+  expect is_about(stepper, 10, 1024.0) and stepper.cost() == Cost { multiplications: 1 }
+}
+
+test "an exponent doesn't become a count, even when it's printed and read" {
+  cube = Exact.read("x^n").substitute("n", Exact.read(each("3", "1 + 2", "k = 3; k")))
+  stepper = counting(each(cube, Exact.read("{cube}")), "x", -1)
+  expect values(stepper, [0, 1, 2, 3]) == "-1, 0, 1, 8"
+  expect stepper.direct_parts().size == 1
+}
+
+// As counts, these would be too large, be 0, have no value and round differently.
+test "nor does an exponential's" {
+  (text, n) = each(("1^n", 1e30), ("2^n", -1074.0), ("0.5^n", -2000.0), ("exp(n)", 100.0))
+  power = real(text).substitute("n", :constant(n))
+  expected = real(text).evaluate([("n", n)])
+  expect power.evaluate([]) == expected and real("{power}").evaluate([]) == expected
+}
