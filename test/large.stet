@@ -55,7 +55,7 @@ fn definitions(last: Size, next: Str) -> Text {
 }
 
 // Reads text that's at the reader's limits, and prints it, reads it back, evaluates it and steps
-// it.
+// it. It's also given a replacement, and used as one.
 fn check_limits<N: Arithmetic>() {
   var vocabulary = Vocabulary<N>()
   vocabulary.add_function("f", 1, first<N>)
@@ -80,6 +80,15 @@ fn check_limits<N: Arithmetic>() {
     stepper.step()
     if stepper.value() != N.from_int(value) or again.evaluate([("x", one)]) != N.from_int(value) {
       fail Mismatch { formula: text.first_bytes(40) }
+    }
+
+    shifted = formula.substitute("x", Formula<N>.read("t + 1"))
+    for result in [shifted, Formula<N>.read("y + y - y").substitute("y", shifted)] {
+      if Stepper(result, [Axis { name: "t", start: N.from_int(0), step: one }]).value()
+            != N.from_int(value)
+          or result.evaluate([("t", N.from_int(0))]) != N.from_int(value) {
+        fail Mismatch { formula: "a substitution in {text.first_bytes(40)}" }
+      }
     }
   }
 }
