@@ -2,15 +2,18 @@
 
 import ./arithmetic { Arithmetic }
 import ./formula { Definition, Formula }
+import ./rational { Rational }
 
 // Neither the body nor a definition has a list of its own. Every definition is used, and two may
 // have the same name.
 pub data Flat<N: Arithmetic> { definitions: List<Definition<N>> = [], body: Formula<N> }
 
 pub fn Flat.of(formula: Formula<N>) -> Flat<N> {
+  claim is_kept_as(formula, [], result.body, result.definitions)
+
   if not has_names(formula) { return Flat { body: formula } }
   var gatherer = Gatherer<N> {}
-  body = gatherer.moved(formula, [])
+  body = gatherer.moved(formula, [], proof_only([]))
   Flat { definitions: gatherer.gathered, body: body.value }
 }
 
@@ -28,26 +31,41 @@ fn has_names<N: Arithmetic>(formula: Formula<N>) -> Bool {
 // `places` says where each definition of the list that's being walked has been put so far.
 type Gatherer<N: Arithmetic> { gathered: List<Definition<N>> = [], places: Map<Size, Size> = Map() }
 
-// Returns the same formula, with its named parts among those gathered.
+// Returns the same formula, with its named parts among those gathered. `own` is the start of `all`.
 // allow(may-not-terminate): each call is for an operand or an earlier definition.
-fn Gatherer.moved(edit self, formula: Formula<N>, own: [Definition<N>]) -> Frozen<Formula<N>> {
+fn Gatherer.moved(
+  edit self,
+  formula: Formula<N>,
+  own: [Definition<N>],
+  all: ProofOnly<List<Definition<N>>>,
+) -> Frozen<Formula<N>> {
+  spec is_covered = begins_with(all, own) and (old self).has_places_for(all)
+  claim begins_with(@gathered, old @gathered)
+  claim if is_covered { @has_places_for(all) }
+  claim every later: List<Definition<N>> {
+    if is_covered and begins_with(later, @gathered) {
+      is_kept_as(formula, own, result.value, later)
+    }
+  }
+
   copied: Formula<N> = match formula {
     :constant(_) | :variable(_) => formula
-    :sum(a, b) => :sum(@moved(a, own), @moved(b, own))
-    :difference(a, b) => :difference(@moved(a, own), @moved(b, own))
-    :product(a, b) => :product(@moved(a, own), @moved(b, own))
-    :quotient(a, b) => :quotient(@moved(a, own), @moved(b, own))
-    :power(a, exponent) => :power(@moved(a, own), exponent)
-    :exponential(base, a) => :exponential(base, @moved(a, own))
-    :raised(a, b, base) => :raised(@moved(a, own), @moved(b, own), base)
-    :call(function, arguments) => :call(
-      function,
-      Frozen.of(arguments.value.map(argument => @moved(argument, own).into_owned())),
-    )
-    :named(index) => :named(@place_of(index, own))
+    :sum(a, b) => :sum(@moved(a, own, all), @moved(b, own, all))
+    :difference(a, b) => :difference(@moved(a, own, all), @moved(b, own, all))
+    :product(a, b) => :product(@moved(a, own, all), @moved(b, own, all))
+    :quotient(a, b) => :quotient(@moved(a, own, all), @moved(b, own, all))
+    :power(a, exponent) => :power(@moved(a, own, all), exponent)
+    :exponential(base, a) => :exponential(base, @moved(a, own, all))
+    :raised(a, b, base) => :raised(@moved(a, own, all), @moved(b, own, all), base)
+    :call(function, arguments) => :call(function, Frozen.of(arguments.value.map(argument => {
+      invariant begins_with(@gathered, old @gathered) and if is_covered { @has_places_for(all) }
+
+      @moved(argument, own, all).into_owned()
+    })))
+    :named(index) => :named(@place_of(index, own, all))
     :with_names(definitions, body) => {
       outer = replace(edit @places, Map())
-      inner = @moved(body, definitions.value)
+      inner = @moved(body, definitions.value, proof_only(definitions.value))
       @places = outer
       return inner
     }
@@ -56,9 +74,18 @@ fn Gatherer.moved(edit self, formula: Formula<N>, own: [Definition<N>]) -> Froze
   Frozen.of(copied)
 }
 
-fn Gatherer.place_of(edit self, index: Size, own: [Definition<N>]) -> Size {
+fn Gatherer.place_of(
+  edit self,
+  index: Size,
+  own: [Definition<N>],
+  all: ProofOnly<List<Definition<N>>>,
+) -> Size {
+  spec is_covered = begins_with(all, own) and (old self).has_places_for(all)
+  claim begins_with(@gathered, old @gathered)
+  claim if is_covered { @has_places_for(all) and @places.get(index) == result }
+
   if @places.get(index) is some(place) { return place }
-  formula = @moved(own[index].formula, own[..index]).into_owned()
+  formula = @moved(own[index].formula, own[..index], all).into_owned()
   @places[index] = @gathered.size
   @gathered.push(Definition { name: own[index].name, formula })
   @gathered.size - 1
@@ -66,13 +93,29 @@ fn Gatherer.place_of(edit self, index: Size, own: [Definition<N>]) -> Size {
 
 // Returns the names of the variables that the formula uses.
 pub fn Flat.variables(self) -> Set<Text> {
+  claim every name: Text {
+    if @body.uses_after(@definitions, name) { result.has(name) }
+  }
+
   var found = Set<Text>()
+  for done, definition in @definitions {
+    invariant has_variables_of(found, @definitions[..done])
+
+    note_variables(definition.formula, edit found)
+  }
+
   note_variables(@body, edit found)
-  for definition in @definitions { note_variables(definition.formula, edit found) }
   found
 }
 
 fn note_variables<N: Arithmetic>(formula: Formula<N>, edit found: Set<Text>) {
+  claim every name in old found { found.has(name) }
+  claim every earlier: List<Definition<N>>, name: Text {
+    if has_variables_of(old found, earlier) and formula.uses_after(earlier, name) {
+      found.has(name)
+    }
+  }
+
   match formula {
     :constant(_) | :named(_) => {}
     :variable(name) => _ = found.add(name)
@@ -116,5 +159,48 @@ fn note_names<N: Arithmetic>(formula: Formula<N>, edit names: Set<Text>) {
       for argument in arguments.value { note_names(argument, edit names) }
     }
     :with_names(_, _) => panic("the formula is flat")
+  }
+}
+
+// What gathering keeps, for claims.
+
+pub spec fn begins_with<N: Arithmetic>(all: [Definition<N>], first: [Definition<N>]) -> Bool {
+  first.size <= all.size and identical(all[..first.size], first)
+}
+
+// Whether a formula that calls none of the user's functions has the variables and the values of
+// another, when each has its own definitions.
+pub spec fn is_kept_as<N: Arithmetic>(
+  formula: Formula<N>,
+  earlier: [Definition<N>],
+  moved: Formula<N>,
+  gathered: [Definition<N>],
+) -> Bool {
+  every names: List<List<u8>> {
+    if formula.is_arithmetic_after(earlier, names) {
+      moved.is_arithmetic_after(gathered, names)
+        and (every name: Text {
+          moved.uses_after(gathered, name) == formula.uses_after(earlier, name)
+        })
+        and every values: List<Rational> {
+          moved.value_after(gathered, names, values) == formula.value_after(earlier, names, values)
+        }
+    }
+  }
+}
+
+spec fn Gatherer.has_places_for(self, all: [Definition<N>]) -> Bool {
+  every index, place in @places {
+    index < all.size
+      and place < @gathered.size
+      and is_kept_as(all[index].formula, all[..index], @gathered[place].formula, @gathered[..place])
+  }
+}
+
+spec fn has_variables_of<N: Arithmetic>(found: Set<Text>, definitions: [Definition<N>]) -> Bool {
+  every at, definition in definitions {
+    every name: Text {
+      if definition.formula.uses_after(definitions[..at], name) { found.has(name) }
+    }
   }
 }

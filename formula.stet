@@ -381,6 +381,21 @@ internal spec fn Formula.value_after(
   }
 }
 
+// Whether such a formula uses this variable.
+internal spec fn Formula.uses_after(self, earlier: [Definition<N>], variable: Str) -> Bool {
+  decreases @extent(earlier)
+
+  match self {
+    :constant(_) | :call(_, _) => false
+    :variable(name) => name == variable
+    :sum(a, b) | :difference(a, b) | :product(a, b) | :quotient(a, b) | :raised(a, b, _) =>
+      a.uses_after(earlier, variable) or b.uses_after(earlier, variable)
+    :power(a, _) | :exponential(_, a) => a.uses_after(earlier, variable)
+    :named(at) => at < earlier.size and earlier[at].formula.uses_after(earlier[..at], variable)
+    :with_names(own, body) => body.uses_after(own.value, variable)
+  }
+}
+
 spec fn are_values_of<N: Arithmetic>(
   known: Map<Size, N>,
   definitions: [Definition<N>],
