@@ -1,8 +1,7 @@
 // Gathers a formula's named parts into one list, however many formulas it was combined from.
 
 import ./arithmetic { Arithmetic }
-import ./formula { Definition, Formula }
-import ./rational { Rational }
+import ./formula { Definition, Formula, Point }
 
 // Neither the body nor a definition has a list of its own. Every definition is used, and two may
 // have the same name.
@@ -176,14 +175,14 @@ pub spec fn is_kept_as<N: Arithmetic>(
   moved: Formula<N>,
   gathered: [Definition<N>],
 ) -> Bool {
-  every names: List<List<u8>> {
+  every point: Point {
+    (names, values) = (point.names, point.values)
     if formula.is_arithmetic_after(earlier, names) {
       moved.is_arithmetic_after(gathered, names)
-        and (every name: Text {
+        and moved.value_after(gathered, names, values)
+          == formula.value_after(earlier, names, values)
+        and every name: Text {
           moved.uses_after(gathered, name) == formula.uses_after(earlier, name)
-        })
-        and every values: List<Rational> {
-          moved.value_after(gathered, names, values) == formula.value_after(earlier, names, values)
         }
     }
   }

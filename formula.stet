@@ -5,7 +5,7 @@ import ./flat { Flat }
 import ./numeral { Numeral }
 import ./rational { Rational, integer }
 import ./reader { BadText, read_formula }
-import ./substitution { substituted }
+import ./substitution { is_substitution, substituted }
 import ./vocabulary { Vocabulary }
 
 // Formulas share their parts, so copying one is cheap.
@@ -94,6 +94,8 @@ pub fn Formula.call_of(
 // Returns this formula with the replacement in place of a variable. The replacement's own variables
 // aren't replaced, and nor is a function or a named part with that name.
 pub fn Formula.substitute(self, name: Str, replacement: Formula<N>) -> Formula<N> {
+  claim is_substitution(self, [], name, replacement, result, [])
+
   substituted(self, name, replacement)
 }
 
@@ -381,6 +383,14 @@ internal spec fn Formula.value_after(
   }
 }
 
+// Variables and their values. Unlike a list of code's, it always has room for one more.
+internal spec data Point { names: List<List<u8>>, values: List<Rational> }
+
+// Returns the point with this variable set, whether or not it was before.
+internal spec fn Point.setting(self, name: Str, value: Rational) -> Point {
+  Point { names: [name.bytes] + @names, values: [value] + @values }
+}
+
 // Whether such a formula uses this variable.
 internal spec fn Formula.uses_after(self, earlier: [Definition<N>], variable: Str) -> Bool {
   decreases @extent(earlier)
@@ -461,7 +471,7 @@ internal spec fn Formula.degree_after(self, earlier: [Definition<N>], variable: 
 }
 
 // This falls with each step to an operand or a definition, so the functions above come to an end.
-spec fn Formula.extent(self, earlier: [Definition<N>]) -> Int {
+internal spec fn Formula.extent(self, earlier: [Definition<N>]) -> Int {
   @size() + earlier.sum(definition => definition.formula.size())
 }
 

@@ -1,5 +1,5 @@
-// The spec's three rules, as laws about the calls that a user makes. This file is only here for its
-// claims.
+// The spec's three rules and the rule for substitution, as laws about the calls that a user makes.
+// This file is only here for its claims.
 
 part proofs/integer_polynomials
 
@@ -133,6 +133,69 @@ pub fn laws_for_fractions(formula: Formula<Fraction>, axes: [Axis<Fraction>], mo
 
   _ = (answers_after(formula, axes, moves), cost_on_grid(formula, axes, moves))
   _ = jump_matches_moves(formula, axes, moves)
+}
+
+// The values of a substitution's result and of its replacement at a point, and of the old formula
+// with the variable set to the second.
+pub data Substituted<N: Arithmetic> { after: N?, replacement: N?, before: N? }
+
+// The new formula's value is the old one's, with the variable set to the replacement's value. If
+// the old one uses the variable, there's none where the replacement has none.
+pub fn substitution_at<N: Arithmetic>(
+  formula: Formula<N>,
+  name: Str,
+  replacement: Formula<N>,
+  point: [(Str, N)],
+) -> Substituted<N> {
+  spec names = point.map(pair => pair.0.bytes)
+  proved require is_exact<N>()
+    and formula.is_arithmetic_in([name.bytes] + names)
+    and replacement.is_arithmetic_in(names)
+  claim succeeds
+    and if result.replacement is none and formula.uses_after([], name) {
+      result.after is none
+    } else {
+      exact_or_none(result.after) == exact_or_none(result.before)
+    }
+
+  value = replacement.evaluate(point)
+  var wider: List<(Str, N)> = [(name, value else N.from_int(0))]
+  wider.extend(point)
+  prove wider.map(pair => pair.0.bytes) == [name.bytes] + names
+  prove wider.map(pair => exact(pair.1)) == [exact(wider[0].1)] + point.map(pair => exact(pair.1))
+  Substituted {
+    after: formula.substitute(name, replacement).evaluate(point),
+    replacement: value,
+    before: formula.evaluate(wider),
+  }
+}
+
+pub fn substitution_in_integers(
+  formula: Formula<Integer>,
+  name: Str,
+  replacement: Formula<Integer>,
+  point: [(Str, Integer)],
+) {
+  spec names = point.map(pair => pair.0.bytes)
+  proved require formula.is_arithmetic_in([name.bytes] + names)
+    and replacement.is_arithmetic_in(names)
+  claim succeeds
+
+  _ = substitution_at(formula, name, replacement, point)
+}
+
+pub fn substitution_in_fractions(
+  formula: Formula<Fraction>,
+  name: Str,
+  replacement: Formula<Fraction>,
+  point: [(Str, Fraction)],
+) {
+  spec names = point.map(pair => pair.0.bytes)
+  proved require formula.is_arithmetic_in([name.bytes] + names)
+    and replacement.is_arithmetic_in(names)
+  claim succeeds
+
+  _ = substitution_at(formula, name, replacement, point)
 }
 
 // Polynomials over the integers on one axis. These laws are stated in plain Ints, so they also
