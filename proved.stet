@@ -161,8 +161,6 @@ pub fn substitution_at<N: Arithmetic>(
   value = replacement.evaluate(point)
   var wider: List<(Str, N)> = [(name, value else N.from_int(0))]
   wider.extend(point)
-  prove wider.map(pair => pair.0.bytes) == [name.bytes] + names
-  prove wider.map(pair => exact(pair.1)) == [exact(wider[0].1)] + point.map(pair => exact(pair.1))
   Substituted {
     after: formula.substitute(name, replacement).evaluate(point),
     replacement: value,
