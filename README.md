@@ -91,6 +91,32 @@ Formulas that were read combine like any others, and each keeps its own names. I
 
 Reading works out no power and calls no function, so it's quick even for `(9^9^9)^x` or `x^1000000000`. Evaluating those, or making their steppers, may not be. If the text is a stranger's, do that under a limit on time and memory, as `tasks.isolated` can.
 
+## Substitution
+`formula.substitute(name, replacement)` returns a new formula, in which a number or any other formula stands for a variable. The two that it's given stay as they were.
+
+```stet
+import local/recurrences { Axis, Formula, Stepper }
+
+fn main() {
+  general = Formula<F64>.read("a*x^2 + b")
+  curve = general.substitute("a", :constant(3.0)).substitute("b", :constant(0.5))
+  Console.print("{curve}")  // 3 * x^2 + 0.5
+
+  // On a logarithmic scale, the only axis is u.
+  scaled = curve.substitute("x", Formula<F64>.read("10^u"))
+  var stepper = Stepper(scaled, [Axis { name: "u", start: 0.0, step: 1.0 }])
+  stepper.step()
+  if stepper.value() is some(value) { Console.print("{value}") }  // 300.5
+}
+```
+
+- The replacement's own variables aren't replaced, so putting `x + 1` in for `x` shifts a curve. Nor is a function or a named part with the variable's name.
+- If the formula doesn't use the variable, it's returned as it is. Otherwise the result has no value where the replacement has none, even in `0*x`.
+- A polynomial in a polynomial is one chain. A power whose base has no variables left is an exponential, as `(1 + r)^n` is once `r` is a number. An exponent never becomes a count, so `x^n` with 3 for `n` is still a direct part.
+- A replacement that's more than a number or a name becomes a named part, so it's worked out once. The example's `scaled` prints as `part = 10^u; 3 * part^2 + 0.5`.
+
+A call works out no power and calls no function. It copies the two formulas, visiting each named part once, and any other part each time that it's used. The result can be as deep as the two together, and a few levels more.
+
 ## Steppers
 `Stepper(formula, axes)` takes the axes from the outermost, like nested loops, and numbers them from 0. It fails if there's no axis, if two have one name, or if a variable has none.
 
@@ -179,6 +205,8 @@ The spec's three rules are proved in `big.Integer` and `Fraction`, about the cod
 2. For a polynomial in the innermost variable, `cost()` has no more additions than its degree as it's written, and nothing else. On a nested grid, its coefficients may be any such formulas of the outer axes. A quotient only counts as a coefficient there, so `x.over(two)` isn't covered.
 3. One jump leaves the same position and running values as any steps and jumps that lead there.
 
+Substitution is proved in the same two types, where neither the formula nor the replacement calls a function of your own. At any point, the result's exact value is the old formula's, with the variable set to the replacement's value there. Where the replacement has none, so does the result if the old formula uses the variable, and otherwise it keeps the old value. The result has no variables but the replacement's and the formula's others, and rules 1 and 3 cover it.
+
 They rest on these, which are proved too:
 - Sums, products, quotients and powers have their exact values in both types, and so do the sums and products of big integers that are done in place.
 - A jump's binomials are right, and so is turning a count into an exact number.
@@ -198,6 +226,7 @@ Where the proofs stop:
 - That the shortcuts change no plan, and no float's last bit. They're compared with a plain converter and stepper that are kept with the tests. That stepper shares the package's choice of which floats to trust.
 - The text of formulas and plans, which is read back and evaluated.
 - Reading. Random text is compared with the value that it was written to have, and random scraps of text have to give a formula or a fault. test/large.stet runs text at the limits.
+- Substitution with your own functions or number type, or in floats. So is all that's said of its result's text and cost, such as which powers become exponentials, and that a polynomial in a polynomial is one chain. Random substitutions are compared with the plain evaluator, and with reading the same text with a supplied constant.
 - That a named part is worked out only once, and never raises a step's cost. Random formulas are compared with the same ones written out in full.
 
 An axis number, the size of a position, the index in a `named` that you build yourself and the denominator in `Fraction(a, b)` are checked at run time, and a bad one panics.
