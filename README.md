@@ -199,28 +199,27 @@ Very short rows gain little either, if each needs a bound or a restart. In bench
 If a running sum overflows, in a step or a jump, or a product or a quotient on the way to the value overflows or underflows, `value()` also evaluates the whole formula directly. `is_out_of_range()` is true then, and not for the other extra work.
 
 ## What's proved
-The spec's three rules are proved in `big.Integer` and `Fraction`, about the code that you run, shortcuts included. They cover any grid, nested or not, and any formula that doesn't call a function of your own, so quotients, powers and named parts are in. A named part counts as its definition written out, so naming one changes no value, and no bound on the additions. proved.stet states them.
+These four rules are proved in `big.Integer` and `Fraction`, about the code that you run, shortcuts included. They cover any grid, nested or not, and formulas that call no function of your own. A named part counts as its definition written out, so naming one changes no value, and no bound on the additions. proved.stet states them.
 
 1. After any steps and jumps, `value()` is the formula's exact value at the point that they lead to, and is none just where the formula has none. `evaluate` gives the same there.
-2. For a polynomial in the innermost variable, `cost()` has no more additions than its degree as it's written, and nothing else. On a nested grid, its coefficients may be any such formulas of the outer axes. A quotient only counts as a coefficient there, so `x.over(two)` isn't covered.
+2. For a polynomial in the innermost variable, `cost()` has no more additions than its degree as it's written, and nothing else. This is proved for sums, differences, products and counts such as `^3`. On a nested grid, a coefficient may also be any formula of the outer variables, as in `(1/y) * x^2`. No other division or power is covered, so the cost of `x/2` is only tested, and on one axis so is that of `(1/2) * x`.
 3. One jump leaves the same position and running values as any steps and jumps that lead there.
-
-Substitution is proved in the same two types, where neither the formula nor the replacement calls a function of your own. At any point, the result's exact value is the old formula's, with the variable set to the replacement's value there. Where the replacement has none, so does the result if the old formula uses the variable, and otherwise it keeps the old value. The result has no variables but the replacement's and the formula's others, and rules 1 and 3 cover it.
+4. After a substitution, the value at any point is the old formula's, with the variable set to the replacement's value there. Where the replacement has none, the result has none too, unless the old formula doesn't use the variable. The result's only variables are the replacement's and those that weren't replaced, and rules 1 and 3 cover it.
 
 They rest on these, which are proved too:
 - Sums, products, quotients and powers have their exact values in both types, and so do the sums and products of big integers that are done in place.
 - A jump's binomials are right, and so is turning a count into an exact number.
-- The shortcuts in machine words give the exact links, or leave the job to the general code. Each fraction that they write is in lowest terms.
+- The shortcuts in machine words give the exact running values, or leave the job to the general code.
 
 Where the proofs stop:
-- They're about calls that return. They don't rule out a panic, or running out of memory or stack.
-- For fractions they're about values. That every fraction is in lowest terms, so that `==` finds equal ones to be equal, is only tested, since it rests on std's `gcd` of big numbers.
-- They start from a formula's tree. That `read`, `minus`, `over` and the other methods build the right one is only tested.
+- They're about calls that return. They don't limit how long one takes, or rule out a panic, or running out of memory or stack.
+- For fractions they're about values. That every fraction is in lowest terms, so that `==` finds equal ones to be equal, is only tested.
+- They start from a formula's tree. That `read`, `minus`, `over` and the other builders make the right one is only tested.
 - Rule 2 is about the cost that's reported. That a step does just that work is only tested.
 - They take std's claims about big integers as given.
 
 ## What's only tested
-- The three rules for a formula that calls your own functions, and in a number type of your own. Random formulas are compared with a separate plain evaluator.
+- Rules 1 to 3 above, for a formula that calls your own functions, and in a number type of your own. Random formulas are compared with a separate plain evaluator.
 - That the reported cost is the work that a step really does, by a number type that counts its operations, and that every direct part is listed.
 - Everything about floats. Random polynomials and exponentials, alone and in larger formulas, are compared with their true values in fractions, and so are the bounds on their errors. Random formulas with poles and edges are checked for missing values. Random curves and polynomials of positive terms, which overflow, underflow and come back, are compared with direct evaluation to nine digits, wherever all of its parts are in range.
 - That the shortcuts change no plan, and no float's last bit. They're compared with a plain converter and stepper that are kept with the tests. That stepper shares the package's choice of which floats to trust.
