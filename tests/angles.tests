@@ -1,0 +1,34 @@
+// The ready-made sine, cosine and tangent, whose angles have to be right to a millionth of a
+// radian.
+
+import recurrences { Axis, Cost, Formula, Stepper, float_vocabulary }
+
+type Real = Formula<F64>
+
+fn real(text: Str) -> Real { Formula.read(text, float_vocabulary()) }
+
+// test/built/tables.stet steps all the way to these points, which takes too long here.
+fn value_after_a_jump(text: Str, axis: Axis<F64>, position: Size, last_steps: Size) -> F64 {
+  var stepper = Stepper(real(text), [axis])
+  stepper.jump_to([position - last_steps])
+  for _ in 0..last_steps { stepper.step() }
+  stepper.value() else panic("these formulas have a value everywhere")
+}
+
+test "a sine of a Unix time doesn't drift" {
+  clock = Axis { name: "t", start: 1_700_000_000.0, step: 0.001 }
+  (position, expected) = each((1_000_000, 0.5296312), (11_000_000, -0.2450605))
+  expect (value_after_a_jump("sin(t)", clock, position, each(0, 20_000)) - expected).abs() <= 2e-6
+  expect Stepper(real("sin(t)"), [clock]).cost() == Cost { additions: 1, direct_evaluations: 1 }
+}
+
+test "nor does a tone, after 49 minutes" {
+  samples = Axis { name: "t", start: 0.0, step: 1.0 / 44100.0 }
+  (text, expected, error) = each(
+    ("sin(2*pi*440*t)", 0.8242270, 2e-6),
+    ("cos(2*pi*440*t)", 0.5662595, 2e-6),
+    ("sin(2*pi*440*t + sin(t))", 0.9673313, 4e-6),
+  )
+
+  expect (value_after_a_jump(text, samples, 130_000_000, each(0, 50_000)) - expected).abs() <= error
+}
