@@ -1,8 +1,8 @@
 // The rules for floats, on random formulas and grids.
 
 import random { Rng }
-import recurrences { Axis, BadGrid, Formula, Stepper, UnknownVariable }
-import ./model { random_formula }
+import recurrences { Axis, BadGrid, Formula, Stepper, UnknownVariable, float_vocabulary }
+import ./model { random_formula, value_at }
 import ./truth { Logarithm, any_axes, any_part, true_logarithm, true_value }
 
 type Real = Formula<F64>
@@ -205,6 +205,66 @@ test "so is each of two such parts in a larger formula" (seed: u64) {
         is_right = stepper.value() is some(value)
           and (lefts.any(left => rights.any(right => joint.could_give(left, right, value)))
             or joint.truly_gives(true_a, true_b, value))
+        expect_right(stepper, formula, is_right)
+      }
+    })
+  }
+}
+
+// Returns a polynomial or an exponential that's between 1 and 10^10 somewhere near the grid's
+// start. Such an exponential may be too small for a float at the start itself, and then it's no
+// chain.
+fn any_angle(edit rng: Rng, axes: [Axis<F64>]) -> Real {
+  (part, size) = (any_part(edit rng, axes), F64(10).pow(10.0 * rng.float()))
+  position = axes.map(_ => Size(rng.below(400)))
+  if part is :exponential(base, exponent) {
+    steep = exponent.value.times(Real.whole([1, 1, 30][rng.below(3)]))
+    shift = size.ln() / base.abs().ln() - (value_at(steep, axes, position) else return part)
+    if shift.is_finite() { steep.plus(:constant(shift.round())).as_exponent_of(base) } else { part }
+  } else {
+    scale = size / (value_at(part, axes, position) else return part)
+    if scale.is_finite() { part.times(:constant(scale)) } else { part }
+  }
+}
+
+fn zero(_arguments: [F64]) -> F64? { 0.0 }
+
+// Each is the function F of the angle A. The package can't see into `zero`.
+const angle_texts: List<Text> = [
+  "F(A)",
+  "F(A + zero(x))",
+  "F(zero(x) - (zero(x) - (A)))",
+  "F(zero(x) - (zero(x) + -(A) + zero(x)))",
+  "F((A + zero(x)) / 1024 * 1024)",
+  "a = A; F(a)",
+  "a = A + zero(x); zero(a) + F(a) + zero(a)",
+  "2 * F(A) / 2",
+]
+
+// Whether a function could give this value for an angle within a millionth of a radian of this one.
+fn is_value_near(function: Str, angle: F64, value: F64) -> Bool {
+  error = match function {
+    "sin" => value - angle.sin()
+    "cos" => value - angle.cos()
+    else => (value.atan() - angle.tan().atan()).sin()
+  }
+
+  error.abs() <= 1e-6
+}
+
+test "an angle is right to a millionth of a radian, or just what evaluate gives" (seed: u64) {
+  var rng = random.new(seed), vocabulary = float_vocabulary()
+  vocabulary.add_function("zero", 1, zero)
+  for _ in 0..4 {
+    axes = any_axes(edit rng)
+    (angle, function) = (any_angle(edit rng, axes), ["sin", "cos", "tan"][rng.below(3)])
+    text = angle_texts[rng.below(angle_texts.size)].replace("F", function).replace("A", "{angle}")
+    formula = Real.read(text, vocabulary)
+    tour(edit rng, formula, axes, 400, stepper => {
+      if is_worth_checking(stepper, evaluated(formula, stepper)) {
+        // An exponential that's too small for a float has no true value, and is as good as 0.
+        expected = true_value(angle, axes, stepper.position) else 0.0
+        is_right = stepper.value() is some(value) and is_value_near(function, expected, value)
         expect_right(stepper, formula, is_right)
       }
     })
