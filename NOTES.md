@@ -19,6 +19,7 @@ None.
 13. Reading never crashes or hangs. Bad text gives me a reason, and the place of its first fault.
 14. With exact numbers, after I put a replacement in for a variable, the value at any point is my old formula's, with the variable set to the replacement's value there. If the old one uses the variable, there's no value where the replacement has none.
 15. If my formula doesn't use the variable, a substitution changes none of its values or costs, whatever the replacement is.
+16. In floats, a ready-made sine or cosine of my polynomial is within 0.000001 of its true value, or is just what direct evaluation gives, however I got to the point. For the ready-made sine, cosine and tangent, each polynomial or exponential that is the angle, or is added into it, is within a millionth of a radian, or is just what direct evaluation gives.
 
 ## Other rules
 - A formula has no value where any part of it has none, even one that's multiplied by 0 or raised to the power 0.
@@ -28,6 +29,7 @@ None.
 - With floats, two factors aren't merged into one chain of products if a link of their product would be out of range. They're multiplied at each step, and `cost` counts that. Likewise, a constant divisor whose inverse would be out of range is divided by at each step.
 - With floats, a row whose exponential is multiplied by 0, such as `y * 2^x` at y = 0, counts as out of range, and is evaluated directly.
 - Terms may not be seen to cancel unless they're polynomials in every variable. In `2^y * x^2 - 2^y * x^2 + x`, the degree counts as 2.
+- A part that's subtracted in an angle, or multiplied by a constant there, counts as added into it. My own function never counts as ready-made, even if I call it `sin`.
 - A subtraction is a multiplication by -1 and an addition, so subtracting a part that isn't a chain costs both.
 - With floats, restarting a chain changes `running_values`, and never `plan`, `cost` or `direct_parts`.
 - A part that's written twice is evaluated twice. So is a named part of a formula that's combined with itself.

@@ -174,8 +174,9 @@ fn main() {
 In `F64`, after any steps and jumps on any grid:
 1. A polynomial, or an exponential of one, is within one part in a million of its true value at the point that `coordinate` gives, or is just what `evaluate` gives there. That holds near a root too, and for each such part that a larger formula uses, such as a divisor or your function's argument.
 2. `value()` is none only where `evaluate` gives none.
+3. For the ready-made `sin`, `cos` and `tan`, each polynomial or exponential that is the angle, or is added into it, is also within a millionth of a radian of its true value, or is just what `evaluate` gives.
 
-Nothing more is promised. Where two separate parts nearly cancel, as in 2^x - x^2 near a root, their difference can be out by far more than a millionth of itself. So can a function, or a power such as `x^y`, that magnifies a small error in its argument. A jump and the steps to the same place each keep the two rules, but may give different digits, and leave steppers that aren't equal.
+Nothing more is promised. Where two separate parts nearly cancel, as in 2^x - x^2 near a root, their difference can be out by far more than a millionth of itself. So can a function, or a power such as `x^y`, that magnifies a small error in its argument, as your own sine of a large angle does. A jump and the steps to the same place each keep the three rules, but may give different digits, and leave steppers that aren't equal.
 
 `cost`, `direct_parts` and the bound on additions describe an ordinary step, which in floats also compares each chain with a bound on its error. Other steps, and some jumps, do extra work:
 
@@ -189,6 +190,7 @@ These are evaluated directly at most or all of their points, so stepping saves n
 - A chain whose links a float can't hold, such as x^80 from 0 in steps of 1e-6, or e^(-x^4) from 0 in steps of 1e-5.
 - A polynomial whose terms are far larger than its value, such as Chebyshev's of a high degree.
 - A formula with a part whose variable cancels out, such as x + sin(x) - x, or with a part that's 0 all along the row.
+- A ready-made sine, cosine or tangent of an angle above about 100 million, such as a Unix time.
 - A power of a negative base, unless the exponent only adds and multiplies whole numbers.
 - A stretch where a power overflows or underflows, such as e^(-x^2) beyond 27.
 
@@ -221,7 +223,7 @@ Where the proofs stop:
 ## What's only tested
 - Rules 1 to 3 above, for a formula that calls your own functions, and in a number type of your own. Random formulas are compared with a separate plain evaluator.
 - That the reported cost is the work that a step really does, by a number type that counts its operations, and that every direct part is listed.
-- Everything about floats. Random polynomials and exponentials, alone and in larger formulas, are compared with their true values in fractions, and so are the bounds on their errors. Random formulas with poles and edges are checked for missing values. Random curves and polynomials of positive terms, which overflow, underflow and come back, are compared with direct evaluation to nine digits, wherever all of its parts are in range.
+- Everything about floats. Random polynomials and exponentials, alone and in larger formulas, are compared with their true values in fractions, and so are random angles, and the bounds on the errors. Random formulas with poles and edges are checked for missing values. Random curves and polynomials of positive terms, which overflow, underflow and come back, are compared with direct evaluation to nine digits, wherever all of its parts are in range.
 - That the shortcuts change no plan, and no float's last bit. They're compared with a plain converter and stepper that are kept with the tests. That stepper shares the package's choice of which floats to trust.
 - The text of formulas and plans, which is read back and evaluated.
 - Reading. Random text is compared with the value that it was written to have, and random scraps of text have to give a formula or a fault. test/large.stet runs text at the limits.

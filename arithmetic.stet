@@ -90,8 +90,8 @@ pub trait Arithmetic: Owned + Copy + Equal + Shown {
   const is_float: Bool = false
   const is_fraction: Bool = false
 
-  as_native_float(self) -> F64 { panic("only a float is asked for one") }
-  from_native_float(_number: F64) -> Self { panic("only a float is given one") }
+  as_native_float(self) -> F64 uses nothing { panic("only a float is asked for one") }
+  from_native_float(_number: F64) -> Self uses nothing { panic("only a float is given one") }
 
   as_word_ratio(self) -> Ratio? {
     claim if is_exact<Self>() and result is some(ratio) {

@@ -2,6 +2,7 @@
 
 part proofs/plan
 
+import ./angle { leverages }
 import ./arithmetic { Arithmetic, exact, is_exact }
 import ./chain { Operator }
 import ./flat { Flat }
@@ -61,6 +62,8 @@ pub data Part<N: Arithmetic> {
   is_nested: Bool,
   // If it's a polynomial that a base is raised to by direct evaluation, this is the base.
   base: N? = none,
+  // How many radians an angle moves when the part, or that power, moves by 1.
+  leverage: F64 = 0.0,
 }
 
 // Returns a formula's plan, what each of its slots stands for in proofs, and its parts. Those are
@@ -112,13 +115,16 @@ pub fn plan_for<N: Arithmetic>(
   spec empty = layout
   proof within_reach(algebra.computations)
   needed = needed_computations(algebra.computations, root)
+  in_angles: List<F64> = if N.is_float { leverages(algebra.computations) } else { [] }
   for index, computation in algebra.computations {
     invariant if is_covered { layout.adds_to(empty, reach(algebra.computations)) }
 
     // Whatever may have no value is laid out, so the plan has a gap wherever the formula does.
     invariant if is_covered { layout.has_direct_actions(index) }
 
-    if needed[index] { layout.add_operation(index, computation) }
+    if needed[index] {
+      layout.add_operation(index, computation, if N.is_float { in_angles[index] } else { 0.0 })
+    }
   }
 
   output = layout.input_for(root)
@@ -368,7 +374,7 @@ type Layout<N: Arithmetic> {
   meanings: ProofOnly<List<Slot<N>>>,
 }
 
-fn Layout.add_operation(edit self, index: Size, computation: Computation<N>) {
+fn Layout.add_operation(edit self, index: Size, computation: Computation<N>, leverage: F64) {
   spec is_covered = (old self).is_sound()
     and are_valid(old @computations)
     and index < old @computations.size
@@ -383,7 +389,7 @@ fn Layout.add_operation(edit self, index: Size, computation: Computation<N>) {
   inputs = @inputs_for(computation.operands, proof_only(computation.axis + 1))
   if N.is_float {
     base: N? = if computation.action is :direct(:raise(number), _) { number } else { none }
-    for at, operand in computation.operands { @note_part(operand, inputs[at], base) }
+    for at, operand in computation.operands { @note_part(operand, inputs[at], base, leverage) }
   }
 
   spec before = self
@@ -461,7 +467,13 @@ fn Layout.input_for(edit self, term: Term<N>) -> Input<N> {
   }
 }
 
-fn Layout.note_part(edit self, term: Term<N>, input: Input<N>, base: N? = none) {
+fn Layout.note_part(
+  edit self,
+  term: Term<N>,
+  input: Input<N>,
+  base: N? = none,
+  leverage: F64 = 0.0,
+) {
   if term is :chain(chain) and chain.source is some(source) and input is :slot(first_slot) {
     @parts.push(Part {
       source,
@@ -472,6 +484,7 @@ fn Layout.note_part(edit self, term: Term<N>, input: Input<N>, base: N? = none) 
       end_slot: first_slot + chain.links.size,
       is_nested: chain.links.any(link => link is not :constant(_)),
       base: if chain.operator == :add { base } else { none },
+      leverage,
     })
   }
 }

@@ -1,5 +1,6 @@
 import big { Integer }
 import ./helpers { counting, f, whole, x, y }
+import ./recurrences { float_vocabulary }
 
 // Returns the next few values along the innermost axis, with a dash where there's none.
 fn row<N: Arithmetic>(edit stepper: Stepper<N>, count: Size) -> Text {
@@ -107,4 +108,11 @@ test "a root costs one direct evaluation" {
 
 test "a negative base is stepped where its exponents are all whole" {
   expect share_evaluated(Real.variable("x").as_exponent_of(-1.001), -500.0, 1.0, [1000]) == 0.0
+}
+
+test "an angle is stepped until it's too large, and a user's own function of it always is" {
+  tone = Real.read("sin(2*pi*440*x)", float_vocabulary())
+  expect share_evaluated(tone, 3000.0, 1.0 / 44100.0, [100_000]) < 0.02
+  expect share_evaluated(tone, 1e6, 1.0 / 44100.0, [1000]) == 1.0
+  expect share_evaluated(Real.variable("x").through("sin", sine), 1.7e9, 0.001, [1000]) == 0.0
 }

@@ -41,14 +41,20 @@ pub fn for_floats() -> Vocabulary<F64> {
   vocabulary.add_constant("e", e)
   vocabulary.meanings["exp"] = :power_of(e)
   for function in Elementary.all {
-    vocabulary.add_function(function.name, 1, apply(function, _))
+    vocabulary.add_function(function.name, 1, apply<F64>(function, _))
   }
 
   vocabulary
 }
 
-fn apply(function: Elementary, arguments: [F64]) -> F64? {
-  x = arguments[0]
+// Whether it's the ready-made sine, cosine or tangent. A user's own function may have their names.
+pub fn takes_an_angle<N: Arithmetic>(function: Function<N>) -> Bool {
+  [Elementary.sin, Elementary.cos, Elementary.tan].any(own => function.apply == apply<N>(own, _))
+}
+
+// It's only for floats, but is generic so that any formula's functions can be compared with it.
+fn apply<N: Arithmetic>(function: Elementary, arguments: [N]) -> N? {
+  x = arguments[0].as_native_float()
   value = match function {
     :sqrt => x.sqrt()
     :ln => if x > 0.0 { x.ln() } else { return none }
@@ -58,5 +64,5 @@ fn apply(function: Elementary, arguments: [F64]) -> F64? {
     :abs => x.abs()
   }
 
-  if value.is_nan() { none } else { value }
+  if value.is_nan() { none } else { N.from_native_float(value) }
 }

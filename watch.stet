@@ -9,7 +9,8 @@ import ./chain
 import ./drift { Stretch }
 import ./plan { Level, Part }
 
-// This is half of what's promised, which covers the rounding of the bounds themselves.
+// This is half of what's promised, which covers the rounding of the bounds themselves. It's a share
+// of a part's value, and also a number of radians.
 const tolerance = 5e-7
 
 // A power is a normal float while its logarithm is within this of 0.
@@ -180,13 +181,20 @@ fn Watched.limits_after(self, so_far: Stretch<N>, value: N) -> Limits {
 fn limits_in<N: Arithmetic>(stretch: Stretch<N>, part: Part<N>) -> Limits {
   until = stretch.end
   if part.operator == :add and part.base is none {
-    return Limits { until, floor: stretch.absolute_error(part) / tolerance }
+    error = stretch.absolute_error(part)
+    floor = if error * part.leverage > tolerance { F64.infinity() } else { error / tolerance }
+    return Limits { until, floor }
   }
 
-  floor = if stretch.relative_error(part) <= tolerance { 0.0 } else { F64.infinity() }
-  base = part.base else return Limits { until, floor }
+  share = stretch.relative_error(part)
+  floor = if share <= tolerance { 0.0 } else { F64.infinity() }
 
-  // Past this, the power that it's the exponent of has too few digits to be within the tolerance.
-  ceiling = largest_logarithm / base.as_native_float().abs().ln().abs()
+  // Past this, that share of the value and its last rounding could turn an angle too far.
+  largest = min(tolerance / ((share + F64.epsilon()) * part.leverage), F64.max_value())
+  base = part.base else return Limits { until, floor, ceiling: largest }
+
+  // An exponent has one ceiling for both signs, which keeps its power from being too large, and
+  // from having too few digits to be within the tolerance.
+  ceiling = min(largest.ln(), largest_logarithm) / base.as_native_float().abs().ln().abs()
   Limits { until, floor, ceiling: min(ceiling, F64.max_value()) }
 }

@@ -32,3 +32,15 @@ test "nor does a tone, after 49 minutes" {
 
   expect (value_after_a_jump(text, samples, 130_000_000, each(0, 50_000)) - expected).abs() <= error
 }
+
+test "nor does a chirp, whether or not it starts too small for a float" {
+  formula = real(each("sin(exp(t))", "sin(1000 * exp(t))", "cos(t - exp(t))"))
+  start = each(0.0, -800.0)
+  var stepper = Stepper(formula, [Axis { name: "t", start, step: 0.001 }])
+  stepper.jump_to([Size(1000 * (start.abs().to_int() else panic("it's whole")))])
+  for _ in 0..22_000 {
+    expected = formula.evaluate([("t", stepper.coordinate(0))]) else panic("it has a value")
+    expect stepper.value() is some(value) and (value - expected).abs() <= 2e-6
+    stepper.step()
+  }
+}
