@@ -1,10 +1,13 @@
-// Sweeps long tables from their start, and checks their last values, which a jump has to give too.
+// Sweeps long tables from their start, and checks their times and their last values, which a jump
+// has to give too.
 
-import recurrences { Arithmetic, Axis, Formula, Stepper, float_vocabulary }
+import big { Integer }
+import recurrences { Arithmetic, Axis, Formula, Fraction, Stepper, float_vocabulary }
 
 type Real = Formula<F64>
 
 data Wrong { text: Text, value: Text }
+data TooSlow { text: Text, time: Duration }
 
 fn real(text: Str) -> Real { Formula.read(text, float_vocabulary()) }
 
@@ -37,6 +40,13 @@ fn check_value(text: Str, axes: [Axis<F64>], position: [Size], expected: F64, er
   }
 }
 
+fn check_time<E>(text: Str, limit: Duration, work: fn() fails E) fails E | TooSlow {
+  started = Clock.monotonic()
+  work()
+  time = Clock.monotonic() - started
+  if time > limit { fail TooSlow { text: text.first_bytes(40), time } }
+}
+
 fn check_sines() {
   clock = [Axis { name: "t", start: 1_700_000_000.0, step: 0.001 }]
   check_value("sin(t)", clock, [1_000_000], 0.5296312, 2e-6)
@@ -48,4 +58,31 @@ fn check_sines() {
   check_value("sin(2*pi*440*t + sin(t))", samples, [130_000_000], 0.9673313, 4e-6)
 }
 
-fn main() { check_sines() }
+fn check_interest() {
+  days = [Axis { name: "n", start: Fraction(0), step: Fraction(1) }]
+  (top, bottom) = (Integer.from_int(146_021).pow(14_600), Integer.from_int(146_000).pow(14_600))
+  balance = "1000*(1+0.0525/365)^n"
+  for (less, fee, limit) in [("", 0, 5s), (" - 100", 100, 10s)] {
+    text = "{balance}{less}"
+    formula = Formula<Fraction>.read(text)
+    expected = Fraction.of(top.mul_int(1000).sub(bottom.mul_int(fee)), bottom)
+    check_time(text, limit, () => {
+      if sweep(formula, days, [14_600]) != expected { fail Wrong { text, value: "by steps" } }
+    })
+
+    if jump(formula, days, [14_600]) != expected { fail Wrong { text, value: "by a jump" } }
+    if sweep(formula, days, [1]) != Fraction(146_021 - 146 * fee, 146) {
+      fail Wrong { text, value: "after a day" }
+    }
+  }
+
+  last = jump(Formula<Fraction>.read(balance), days, [14_600]) else panic("it has a value")
+  amount = last.numerator.divide_to_float(last.denominator) else panic("it's in range")
+  found = "{amount.to_fixed(4)} {last.numerator.decimal().size} {last.denominator.decimal().size}"
+  if found != "8164.9368 75401 75397" { fail Wrong { text: balance, value: found } }
+}
+
+fn main() {
+  check_interest()
+  check_sines()
+}
