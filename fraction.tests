@@ -1,3 +1,5 @@
+import random
+
 test "a fraction is kept in lowest terms" {
   expect Fraction(6, -4) == Fraction(-3, 2)
   expect "{Fraction(6, -4)} {Fraction(8, 4)} {Fraction(0, -5)}" == "-3/2 2 0"
@@ -36,4 +38,29 @@ test "a fraction is in lowest terms, whether or not its parts fit in words" (
 test "a count of any size becomes the same number" (limbs: [u64; 3], size: u8) {
   count = big.Nat.from_limbs(limbs[..size % 4])
   expect Fraction.from_big_count(count) == Fraction.of(count.to_integer(), Integer.from_int(1))
+}
+
+// Returns a fraction of any length, whose parts often have factors in common with another's.
+fn any_fraction(edit rng: random.Rng) -> Fraction {
+  var parts = [rng.below(5) - 2, 1].map(n => Integer.from_int(n))
+  for factor in [2, 3, 10, 146_021, (1 << 61) - 1] {
+    edit part = parts[rng.below(2)]
+    part = part.mul(Integer.from_int(factor).pow(rng.below(1 << rng.below(5))))
+  }
+
+  Fraction.of(parts[0], parts[1]) else panic("the denominator is positive")
+}
+
+test "fractions of any length follow the school rules, and stay in lowest terms" (seed: u64) {
+  var rng = random.new(seed)
+  left = any_fraction(edit rng)
+  right = each(any_fraction(edit rng), left, left.times(Fraction(-1)))
+  (a, b, c, d) = (left.numerator, left.denominator, right.numerator, right.denominator)
+  expect left.plus(right) == Fraction.of(a.mul(d).add(c.mul(b)), b.mul(d))
+  expect left.times(right) == Fraction.of(a.mul(c), b.mul(d))
+  expect left.divided_by(right) == Fraction.of(a.mul(d), b.mul(c))
+
+  count = Size(rng.below(4))
+  expect left.raised_to(Fraction(count)) == Fraction.of(a.pow(count), b.pow(count))
+  expect left.raised_to(Fraction(-count)) == Fraction.of(b.pow(count), a.pow(count))
 }

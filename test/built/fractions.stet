@@ -1,0 +1,84 @@
+// Checks that each operation on a long fraction and a short one takes time in proportion to the
+// long one's length. It's compared with multiplying the long one's parts by a short integer, which
+// does.
+
+import big { Integer, Nat }
+import random { Rng }
+import recurrences { Arithmetic, Formula, Fraction }
+
+// A few divisions take far less than this many multiplications. The greatest common divisor of two
+// long numbers takes thousands.
+const most_multiplications = 200.0
+const long_limbs = 4000
+
+type Operation = sum | product | quotient
+
+data TooSlow { work: Text, multiplications: F64 }
+
+fn Operation.of(self, a: Fraction, b: Fraction) -> Fraction? {
+  match self {
+    :sum => a.plus(b)
+    :product => a.times(b)
+    :quotient => a.divided_by(b)
+  }
+}
+
+// With no limbs, it's 1.
+fn any_integer(edit rng: Rng, limbs: Size) -> Integer {
+  Nat.from_limbs(List.filled_by(limbs, _ => u64(rng.below(1 << 62)))).to_integer().add_int(1)
+}
+
+// Returns a fraction whose parts have so many limbs, and often share factors with another's.
+fn any_fraction(edit rng: Rng, top_limbs: Size, bottom_limbs: Size) -> Fraction {
+  top = any_integer(edit rng, top_limbs).mul_int([1, -1, 6, -35][rng.below(4)])
+  bottom = any_integer(edit rng, bottom_limbs).mul_int([1, 1, 10, 21][rng.below(4)])
+  Fraction.of(top, bottom) else panic("the denominator is positive")
+}
+
+// It's the best of a few tries, since the machine may be busy.
+fn seconds_for<E>(work: fn() -> Bool fails E) -> F64 fails E {
+  var best = F64.infinity()
+  for _ in 0..5 {
+    started = Clock.monotonic()
+    if not work() { panic("the work has an answer") }
+    best = min(best, (Clock.monotonic() - started).float_seconds())
+  }
+
+  best
+}
+
+fn check_operations(edit rng: Rng, long: Fraction) {
+  for limbs in 0..4 {
+    for short in [any_fraction(edit rng, limbs, limbs), any_fraction(edit rng, limbs, 0)] {
+      factor = any_integer(edit rng, max(limbs, 1))
+      unit = seconds_for(() => long.numerator.mul(factor) != long.denominator.mul(factor))
+      for operation in Operation.all {
+        for (a, b) in [(copy long, copy short), (copy short, copy long)] {
+          multiplications = seconds_for(() => operation.of(a, b) is not none) / unit
+          if multiplications > most_multiplications {
+            fail TooSlow { work: "a {operation.name} with {short}", multiplications }
+          }
+        }
+      }
+    }
+  }
+}
+
+// Each minus sign is such a multiplication.
+fn check_reading() {
+  number = "0.{Integer.from_int(3).pow(209_589)}"
+  (plain, signed) = (Formula<Fraction>.read(number), "-".repeat(10_000) + number)
+  started = Clock.monotonic()
+  if Formula<Fraction>.read(signed) != plain { panic("the signs cancel") }
+  if Clock.monotonic() - started > 10s { panic("reading 10,000 minus signs is too slow") }
+}
+
+fn main() {
+  var rng = random.new(1)
+  for (top, bottom) in [(long_limbs, long_limbs), (long_limbs, 1), (0, long_limbs)] {
+    long = any_fraction(edit rng, top, bottom)
+    check_operations(edit rng, long)
+  }
+
+  check_reading()
+}
