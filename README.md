@@ -149,7 +149,9 @@ With `value()` and `step()` at every point, these were the best times for a poin
 A row of floats is fastest when it's one chain, or one operation on two short chains or functions of them. To skip such a function in later rows, a stepper may keep 8 bytes for each column, up to 512 KB. A polynomial in fractions is fastest while its links have a common denominator below 2^64, and numerators over it below 2^126. Past that it's tens of times slower. None of this changes an answer.
 
 ## Numbers
-`F64`, `big.Integer` and this package's `Fraction` work as they are. Int doesn't, since a chain holds differences that can overflow where the formula's values don't. A type of your own needs three functions, and may add `divided_by` and `raised_to`, whose laws are in arithmetic.stet. One that owns memory can add `accumulate_sum` and `accumulate_product`, to reuse it.
+`F64`, `big.Integer` and this package's `Fraction` work as they are. Int doesn't, since a chain holds differences that can overflow where the formula's values don't. A Fraction is always in lowest terms, and a sum, product or quotient of a long one and a short one takes time in proportion to the long one's length. So 40 years of daily interest, which ends at 75,000 digits, takes about a second.
+
+A type of your own needs three functions, and may add `divided_by` and `raised_to`, whose laws are in arithmetic.stet. One that owns memory can add `accumulate_sum` and `accumulate_product`, to reuse it.
 
 ```stet
 import local/recurrences { Arithmetic, Axis, Formula, Stepper }

@@ -55,6 +55,30 @@ fn without_factor(number: Integer, factor: Integer) -> Integer {
   rest
 }
 
+// Returns none for 0.
+fn Fraction.inverse(self) -> Fraction? {
+  claim exact_or_none(result)
+    == if @numerator.value() == 0 { none } else { over(@denominator.value(), @numerator.value()) }
+
+  if @numerator.is_zero() { return none }
+  numerator = Integer.from_sign_and_magnitude(@numerator.negative, @denominator.magnitude)
+  denominator = @numerator.abs()
+  proof rational.equal_fractions(
+    numerator.value(),
+    denominator.value(),
+    @denominator.value(),
+    @numerator.value(),
+  )
+
+  Fraction { numerator, denominator }
+}
+
+// For two such fractions, it's quickest to reduce the whole answer. For longer ones, that takes the
+// square of their length, so only the parts that can have a common factor are reduced.
+fn Fraction.fits_in_words(self) -> Bool {
+  @numerator.magnitude.limbs.size <= 1 and @denominator.magnitude.limbs.size <= 1
+}
+
 fn Fraction.is_whole(self) -> Bool { @denominator == Integer.from_int(1) }
 
 Fraction is Shown {
@@ -79,18 +103,37 @@ pub Fraction is Arithmetic {
 
   fn plus(self, other: Fraction) -> Fraction {
     proof school_rules(self, other)
-    numerator = @numerator.mul(other.denominator).add(other.numerator.mul(@denominator))
-    reduced(numerator, @denominator.mul(other.denominator))
+    if @fits_in_words() and other.fits_in_words() {
+      numerator = @numerator.mul(other.denominator).add(other.numerator.mul(@denominator))
+      return reduced(numerator, @denominator.mul(other.denominator))
+    }
+
+    // Only a factor that the denominators share can cancel.
+    common = @denominator.magnitude.gcd(other.denominator.magnitude).to_integer()
+    (own, others) =
+      (without_factor(@denominator, common), without_factor(other.denominator, common))
+    part = reduced(@numerator.mul(others).add(other.numerator.mul(own)), common)
+    Fraction { numerator: part.numerator, denominator: part.denominator.mul(own).mul(others) }
   }
 
   fn times(self, other: Fraction) -> Fraction {
     proof school_rules(self, other)
-    reduced(@numerator.mul(other.numerator), @denominator.mul(other.denominator))
+    if @fits_in_words() and other.fits_in_words() {
+      return reduced(@numerator.mul(other.numerator), @denominator.mul(other.denominator))
+    }
+
+    // A numerator can only cancel with the other fraction's denominator.
+    (first, second) =
+      (reduced(@numerator, other.denominator), reduced(other.numerator, @denominator))
+    Fraction {
+      numerator: first.numerator.mul(second.numerator),
+      denominator: first.denominator.mul(second.denominator),
+    }
   }
 
   fn divided_by(self, divisor: Fraction) -> Fraction? {
     proof school_rules(self, divisor)
-    Fraction.of(@numerator.mul(divisor.denominator), @denominator.mul(divisor.numerator))
+    @times(try divisor.inverse())
   }
 
   fn as_word_ratio(self) -> Ratio? { ratio_of(@numerator, try @denominator.magnitude.to_u64()) }
@@ -111,7 +154,9 @@ pub Fraction is Arithmetic {
       rational.quotient_of_fractions(1, 1, top.value(), bottom.value())
     }
 
-    if count.negative { Fraction.of(bottom, top) } else { Fraction.of(top, bottom) }
+    // The parts have no common factor, so nor do their powers.
+    power = Fraction { numerator: top, denominator: bottom }
+    if count.negative { power.inverse() } else { power }
   }
 }
 
