@@ -83,13 +83,22 @@ fn check_interest() {
 }
 
 fn grid(y_start: F64, y_step: F64, x_start: F64, x_step: F64) -> List<Axis<F64>> {
-  [Axis { name: "y", start: y_start, step: y_step }, Axis { name: "x", start: x_start, step: x_step }]
+  [
+    Axis { name: "y", start: y_start, step: y_step },
+    Axis { name: "x", start: x_start, step: x_step },
+  ]
 }
 
 fn check_long_formulas() {
   axes = grid(1.0, 1.0, 0.0, 0.1)
   check_value("a=x;a+sin(x)+sin(y)" + "+x".repeat(70_000), axes, [0, 2], 14001.24, 0.014)
-  check_value("a=x;a*cos(x)*sin(y)" + "*1.0000001^x".repeat(99_000), axes, [0, 2], 0.1652664, 1.6e-7)
+  check_value(
+    "a=x;a*cos(x)*sin(y)" + "*1.0000001^x".repeat(99_000),
+    axes,
+    [0, 2],
+    0.1652664,
+    1.6e-7,
+  )
 }
 
 fn main() {
