@@ -21,6 +21,7 @@ None.
 15. If my formula doesn't use the variable, a substitution changes none of its values or costs, whatever the replacement is.
 16. In floats, a ready-made sine or cosine of my polynomial is within 0.000001 of its true value, or is just what direct evaluation gives, however I got to the point. For the ready-made sine, cosine and tangent, each polynomial or exponential that is the angle, or is added into it, is within a millionth of a radian, or is just what direct evaluation gives.
 17. Multiplying a long fraction by a short one, or adding a short one, takes time in proportion to the long one's length.
+18. In a native program, a formula that the reader accepted doesn't run out of stack as its stepper is made, steps or jumps.
 
 ## Other rules
 - A formula has no value where any part of it has none, even one that's multiplied by 0 or raised to the power 0.

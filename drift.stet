@@ -37,7 +37,7 @@ pub fn Stretch.extended_by(self, steps: Size) -> Stretch<N> {
 
 // Returns the most that a chain of sums is out by. It's infinite or NaN if there's no telling.
 pub fn Stretch.absolute_error(self, part: Part<N>) -> F64 {
-  var known = Known { definitions: part.definitions.value }
+  var known = @known_merges(part)
   sums = @polynomial(part.source, edit known)
   steps = F64(@single_steps) + if part.is_nested { @outer_steps() } else { 0.0 }
   jumps = @moving_axes() * (sums.degree + 4.0)
@@ -46,7 +46,7 @@ pub fn Stretch.absolute_error(self, part: Part<N>) -> F64 {
 
 // The same for a chain of products, or a power whose exponent is the part, as a share of its value.
 pub fn Stretch.relative_error(self, part: Part<N>) -> F64 {
-  var known = Known { definitions: part.definitions.value }
+  var known = @known_merges(part)
   if part.base is some(base) {
     return @sensitivity(base, part.source, edit known) * @absolute_error(part)
   }
@@ -71,6 +71,17 @@ data Known<N: Arithmetic> {
   sums: Map<Size, Sums<N>> = Map(),
   products: Map<Size, Products> = Map(),
   are_whole: Map<Size, Bool> = Map(),
+}
+
+fn Stretch.known_merges(self, part: Part<N>) -> Known<N> {
+  var known = Known { definitions: part.definitions.value }
+  for index in part.merges() {
+    // A chain of products has polynomials among its factors too, which are constant along it.
+    _ = @polynomial(:named(index), edit known)
+    if part.operator == :multiply { _ = @exponential(:named(index), edit known) }
+  }
+
+  known
 }
 
 // What's known of a chain of sums. Its `spread` is the size of all but its first link, and `weight`

@@ -135,6 +135,25 @@ pub fn plan_for<N: Arithmetic>(
   (plan, layout.meanings, if algebra.has_lost_an_axis { none } else { layout.parts })
 }
 
+// Returns the named sums and products that the source is gathered from, with the earliest first.
+// They can lead far deeper than the formula does, so a walk over the source has to visit them in
+// this order beforehand. Then it finds each one's operands already known, and stays shallow.
+pub fn Part.merges(self) -> List<Size> {
+  :named(last) = @source.value else return []
+  var found: List<Size> = [last], seen = Set<Size>(), done = 0
+  while done < found.size {
+    if @definitions.value[found[done]].formula is :sum(a, b) | :product(a, b) {
+      if a.value is :named(index) and seen.add(index) { found.push(index) }
+      if b.value is :named(index) and seen.add(index) { found.push(index) }
+    }
+
+    done += 1
+  }
+
+  found.sort()
+  found
+}
+
 // Converts a part again, with its chain starting at this position and the other variables as
 // constants. Returns a link for each of its slots, or none if it's no longer such a chain.
 pub fn Part.links_at(self, levels: [Level<N>], position: [Size]) -> List<N>? {
@@ -144,8 +163,11 @@ pub fn Part.links_at(self, levels: [Level<N>], position: [Size]) -> List<N>? {
     Axis { name: axis.name, start: axis.at(position[at]), step }
   })
 
-  var algebra = Algebra<N>.new()
-  converted = convert_body(@source, @definitions, axes, edit algebra) catch _ {
+  var algebra = Algebra<N>.new(), scope = Scope { definitions: @definitions }
+  converted = {
+    for index in @merges() { _ = convert_named(index, axes, edit scope, edit algebra) }
+    convert(@source, axes, edit scope, edit algebra, proof_only(@definitions.value.size))
+  } catch _ {
     panic("each variable has an axis")
   }
 
