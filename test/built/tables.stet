@@ -101,7 +101,15 @@ fn check_long_formulas() {
   )
 }
 
+fn check_peak() {
+  (text, axes) = ("(cos(x)*exp(-x^2-y^2))^100000", grid(-0.015, 0.00003, -0.015, 0.00003))
+  check_time(text, 1s, () => _ = sweep(real(text), axes, [999, 999]))
+  check_value(text, axes, [500, 500], 1.0, 0.0001)
+  check_value(text, axes, [500, 600], 0.25924, 0.0001)
+}
+
 fn main() {
+  check_peak()
   check_long_formulas()
   check_interest()
   check_sines()
