@@ -171,3 +171,45 @@ test "a part of floats that's left without a chain is noticed, unless it's plain
   expect parts_of(across.plus(call).minus(across)) is none
   expect parts_of(Real.whole(0).times(across).times(across).plus(across.to_the(0))) == []
 }
+
+// Returns a formula of calls and exponentials, whose powers are no dearer to convert than to
+// evaluate.
+fn any_high_power(edit rng: random.Rng, depth: Int) -> Real {
+  if depth == 0 {
+    variable = Real.variable(["y", "x"][rng.below(2)])
+    return [variable.through("f", itself), variable.as_exponent_of(1.0000001)][rng.below(2)]
+  }
+
+  (a, b) = (any_high_power(edit rng, depth - 1), any_high_power(edit rng, rng.below(depth)))
+  count = Size(rng.below(1 << rng.below(12)))
+  [a.plus(b), a.minus(b), a.times(b), a.over(b), a.times(b).to_the(count)][rng.below(5)]
+}
+
+// Counts the operations and leaves that a walk visits. A count has one for each of its bits.
+fn visits(formula: Real, definitions: [Definition<F64>], edit seen: Set<Size>) -> Int {
+  1 + match formula {
+    :constant(_) | :variable(_) => 0
+    :sum(a, b) | :difference(a, b) | :product(a, b) | :quotient(a, b) | :raised(a, b, _) =>
+      visits(a, definitions, edit seen) + visits(b, definitions, edit seen)
+    :power(a, count) => 64 - Int(u64(count).leading_zeros()) + visits(a, definitions, edit seen)
+    :exponential(_, a) => visits(a, definitions, edit seen)
+    :call(_, arguments) => visits(arguments.value[0], definitions, edit seen)
+    :named(at) => if seen.add(at) {
+      visits(definitions[at].formula, definitions, edit seen)
+    } else {
+      0
+    }
+    :with_names(_, _) => panic("these formulas are flat")
+  }
+}
+
+test "a walk over what a chain stands for is about as long as one over the formula" (seed: u64) {
+  var rng = random.new(seed), seen = Set<Size>()
+  formula = any_high_power(edit rng, 1 + rng.below(3))
+  most = 8 * visits(formula, [], edit seen)
+  axes = ["y", "x"].map(name => Axis { name, start: 1.0, step: 0.1 })
+  for part in plan_for(formula, axes).2 else return {
+    seen.clear()
+    expect visits(part.source, part.definitions.value, edit seen) <= most
+  }
+}
