@@ -118,7 +118,7 @@ fn itself(number: F64) -> F64? { number }
 
 fn parts_of(formula: Real, step: F64 = 0.1) -> List<Text>? {
   parts = try plan_for(formula, ["y", "x"].map(name => Axis { name, start: 1.0, step })).2
-  parts.map(part => "{part.source.value} on {part.axis}")
+  parts.map(part => "{written_out(part.source, part.definitions.value)} on {part.axis}")
 }
 
 test "each chain of floats that gives a value knows what it stands for, however it was merged" {

@@ -68,8 +68,8 @@ pub inline fn Term.standing_for(take self, source: Source<N>) -> Term<N> {
   }
 }
 
-// The same, where this is the sum or the product of two terms. If the formula has named parts, the
-// new source becomes one of them. Otherwise merging such a part with itself would double its walk.
+// The same, where this is the sum or the product of two terms. The new source becomes a named part.
+// Otherwise merging it with itself, as a power does, would double its walk.
 pub inline fn Term.made_of(
   take self,
   operator: Operator,
@@ -80,7 +80,6 @@ pub inline fn Term.made_of(
   if not N.is_float or self is :constant(_) { return self }
   (left, right) = (a.source() else return self, b.source() else return self)
   formula: Formula<N> = if operator == :add { :sum(left, right) } else { :product(left, right) }
-  if named.is_empty() { return @standing_for(Frozen.of(formula)) }
   named.push(Definition { name: "merged", formula })
   @standing_for(Frozen.of(:named(named.size - 1)))
 }
