@@ -164,6 +164,10 @@ pub fn Part.links_at(self, levels: [Level<N>], position: [Size]) -> List<N>? {
   })
 
   var algebra = Algebra<N>.new(), scope = Scope { definitions: @definitions }
+
+  // The chain keeps its slots and its bound, so this needn't be found out, which can take a long
+  // walk.
+  algebra.has_lost_an_axis = true
   converted = {
     for index in @merges() { _ = convert_named(index, axes, edit scope, edit algebra) }
     convert(@source, axes, edit scope, edit algebra, proof_only(@definitions.value.size))
@@ -309,7 +313,9 @@ fn term_for<N: Arithmetic>(
     :named(_) | :with_names(_, _) => panic("these have no operands")
   }
 
-  if N.is_float and operands.any(operand => operand.axis() > converted.axis()) {
+  if N.is_float
+      and not algebra.has_lost_an_axis
+      and operands.any(operand => operand.axis() > converted.axis()) {
     // These two drop their variables with no rounding.
     var seen = Set<Size>()
     if not (formula is :power(_, 0) or is_zero(formula, definitions.value, edit seen)) {

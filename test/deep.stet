@@ -1,7 +1,7 @@
 // Makes, steps and jumps formulas of many shapes, each about as deep as the reader allows. None may
 // run out of stack. built.sh runs this too, since the optimizer changes the sizes of its frames.
 
-import recurrences { Arithmetic, Axis, Formula, Fraction, Stepper, Vocabulary }
+import recurrences { Arithmetic, Axis, Formula, Fraction, Stepper, Vocabulary, float_vocabulary }
 
 const levels = 99_980
 
@@ -74,7 +74,21 @@ fn check_all<N: Arithmetic>(k: N, is_near: fn(N, N) -> Bool) {
   }
 }
 
+// The running value of y - 1 just misses 0 in the tenth row, where a restart finds that it's 0.
+fn check_vanishing() {
+  text = "cos(x)*(y-1)" + "*1.0000001^x".repeat(levels)
+  axes = ["y", "x"].map(name => Axis { name, start: 0.0, step: 0.1 })
+  var stepper = Stepper(Formula.read(text, float_vocabulary()), axes)
+  for _ in 0..10 { stepper.step_along(0) }
+  started = Clock.monotonic()
+  for _ in 0..3 { stepper.step() }
+  if stepper.value() != 0.0 or Clock.monotonic() - started > 20s {
+    fail Mismatch { text: text.first_bytes(60) }
+  }
+}
+
 fn main() {
+  check_vanishing()
   check_all<F64>(1.0000001, (a, b) => a.is_near(b, 1e-6 * b.abs()))
 
   // Of the exact types, fractions take the most stack.
