@@ -108,7 +108,28 @@ fn check_peak() {
   check_value(text, axes, [500, 600], 0.25924, 0.0001)
 }
 
+fn check_payments() {
+  text = "y*({List.filled_by(360, k => "(1+x)^{k + 1}").join(" + ")})"
+  (formula, axes) = (real(text), grid(100.0, 1.0, 0.0, 0.00001))
+  started = Clock.monotonic()
+  for at in 0..100_000 {
+    _ = formula.evaluate([("y", axes[0].at(at / 1000)), ("x", axes[1].at(at % 1000))])
+  }
+
+  check_time(text, (Clock.monotonic() - started) * 3, () => _ = sweep(formula, axes, [99, 999]))
+  check_value(text, axes, [0, 0], 36_000.0, 0.036)
+  check_value(text, axes, [99, 999], 700_575.63, 0.7)
+}
+
+fn check_high_degree() {
+  (text, axes) = ("y*x^1000", grid(1.0, 1.0, 0.0, 0.001))
+  check_time(text, 3s, () => _ = sweep(real(text), axes, [999, 999]))
+  check_value(text, axes, [999, 999], 367.69542, 0.00036)
+}
+
 fn main() {
+  check_payments()
+  check_high_degree()
   check_peak()
   check_long_formulas()
   check_interest()
