@@ -1,7 +1,7 @@
 # Notes
 
 ## Open questions about the spec
-None.
+- Does rule 19 mean a whole evaluation at every point? I took it to. `evaluate` stops at the first part that has no value, so where most points have none and the rest of the formula is long, a sweep can take more than three times as long as those short calls.
 
 ## Rules that must always hold
 1. With exact numbers, every step gives me what evaluating the formula at that point would, and no value where that has none.
@@ -22,6 +22,7 @@ None.
 16. In floats, a ready-made sine or cosine of my polynomial is within 0.000001 of its true value, or is just what direct evaluation gives, however I got to the point. For the ready-made sine, cosine and tangent, each polynomial or exponential that is the angle, or is added into it, is within a millionth of a radian, or is just what direct evaluation gives.
 17. Multiplying a long fraction by a short one, or adding a short one, takes time in proportion to the long one's length.
 18. In a native program, a formula that the reader accepted doesn't run out of stack as its stepper is made, steps or jumps.
+19. In floats, once my stepper is made, sweeping rows of 1,000 points or more takes at most about three times as long as its ordinary steps and evaluating every point would together.
 
 ## Other rules
 - A formula has no value where any part of it has none, even one that's multiplied by 0 or raised to the power 0.
@@ -34,6 +35,7 @@ None.
 - A part that's subtracted in an angle, or multiplied by a constant there, counts as added into it. My own function never counts as ready-made, even if I call it `sin`.
 - A subtraction is a multiplication by -1 and an addition, so subtracting a part that isn't a chain costs both.
 - With floats, restarting a chain changes `running_values`, and never `plan`, `cost` or `direct_parts`.
+- With floats, a value's last digits may depend on the rows and jumps before it, and on which parts are named, since those decide which restarts can be paid for. The same calls always give the same digits.
 - A part that's written twice is evaluated twice. So is a named part of a formula that's combined with itself.
 - A named part that's a chain has running values for each operation that uses it, as it would if it were written out.
 - A number in text may also look like `5.` or `1E3`, and tabs count as spaces. A float that's too small to hold is 0.

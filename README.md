@@ -188,8 +188,11 @@ Nothing more is promised. Where two separate parts nearly cancel, as in 2^x - x^
 | Restarting a chain from its formula, which takes up to about as long as making a stepper | When it may have drifted too far. That's about once in a row of 4,000 points for degree 10, and every 50 to 100 steps for e^(-x^6). It's also once in every row for a chain that starts from another kind of part, as in sin(y) * x^2 or 2^y * x |
 | Evaluating the whole formula directly, in `value()` | At or very near a part's root, at the point before a row's restart, and wherever the chains give no value. It's also wherever a restart doesn't help, as described below |
 
+Bounds and restarts have a budget, of about half an evaluation for each point that's visited, with a head start of 1,000 points. Where that has run out, the formula is evaluated directly. So once a stepper is made, sweeping rows of 1,000 points or more takes at most about three times as long as its ordinary steps and evaluating every point would together. That counts a whole evaluation even where `evaluate` stops early, at a part with no value.
+
 These are evaluated directly at most or all of their points, so stepping saves nothing there:
 - A chain whose links a float can't hold, such as x^80 from 0 in steps of 1e-6, or e^(-x^4) from 0 in steps of 1e-5.
+- A chain that would take longer to restart than it saves, such as y * x^1000.
 - A polynomial whose terms are far larger than its value, such as Chebyshev's of a high degree.
 - A formula with a part whose variable cancels out, such as x + sin(x) - x, or with a part that's 0 all along the row.
 - A ready-made sine, cosine or tangent of an angle above about 100 million, such as a Unix time.
@@ -226,6 +229,7 @@ Where the proofs stop:
 - Rules 1 to 3 above, for a formula that calls your own functions, and in a number type of your own. Random formulas are compared with a separate plain evaluator.
 - That the reported cost is the work that a step really does, by a number type that counts its operations, and that every direct part is listed.
 - Everything about floats. Random polynomials and exponentials, alone and in larger formulas, are compared with their true values in fractions, and so are random angles, and the bounds on the errors. Random formulas with poles and edges are checked for missing values. Random curves and polynomials of positive terms, which overflow, underflow and come back, are compared with direct evaluation to nine digits, wherever all of its parts are in range.
+- Times and depths. test/built.sh times random rows of floats, operations on long fractions and some long tables. test/deep.stet steps formulas of many shapes at the reader's depth.
 - That the shortcuts change no plan, and no float's last bit. They're compared with a plain converter and stepper that are kept with the tests. That stepper shares the package's choice of which floats to trust.
 - The text of formulas and plans, which is read back and evaluated.
 - Reading. Random text is compared with the value that it was written to have, and random scraps of text have to give a formula or a fault. test/large.stet runs text at the limits.

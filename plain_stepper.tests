@@ -24,7 +24,7 @@ pub type Reason = no_value | chain_out_of_range | result_out_of_range | doubtful
 pub fn PlainStepper.new(formula: Formula<N>, axes: [Axis<N>]) -> PlainStepper<N> {
   plan = plain_plan(formula, axes)
   slots = List.filled(plan.slot_count, N.from_int(0))
-  watch = Watch(plan_for(formula, axes).2)
+  watch = Watch(formula, plan_for(formula, axes).2)
   var stepper = PlainStepper { formula, plan, position: axes.map(_ => Size(0)), slots, watch }
   stepper.enter(0)
   stepper
@@ -39,6 +39,8 @@ pub fn PlainStepper.value(self) -> N? {
 }
 
 pub fn PlainStepper.step_along(edit self, axis: Size) {
+  inner = @position.size - 1
+  if axis < inner { @watch.change_row(@position[inner], 0) }
   @position[axis] += 1
   @position[axis + 1..].fill(0)
   if @halt is some(halt)
@@ -57,6 +59,7 @@ pub fn PlainStepper.step_along(edit self, axis: Size) {
 }
 
 pub fn PlainStepper.jump_to(edit self, position: [Size]) {
+  @watch.change_row(@position[position.size - 1], position[position.size - 1])
   @position = position
   @halt = none
   @enter(0)

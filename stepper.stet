@@ -88,13 +88,14 @@ pub fn Stepper.new(formula: Formula<N>, axes: [Axis<N>]) -> Stepper<N>
   position = List.filled(axes.size, Size(0))
   pair = Pair.for_level(plan.levels[axes.size - 1], plan.output)
   shape = shape_of(plan, pair)
+  watch = Watch(formula, parts)
   var stepper = Stepper {
     plan,
     position,
     running_values,
     formula,
     halt: none,
-    watch: Watch(parts),
+    watch,
     shape,
     pair,
     meanings,
@@ -220,6 +221,10 @@ fn Stepper.follow_plan(edit self, axis: Size) {
   claim @position == next_position(old @position, axis) and @is_set_up_like(old self)
   claim if is_covered { @is_on_course() }
 
+  if N.is_float and axis + 1 < @position.size {
+    @watch.change_row(@position[@position.size - 1], 0)
+  }
+
   @position[axis] += 1
   @position[axis + 1..].fill(0)
   proof if is_covered { keeps_outer_levels(old self, @position, axis) }
@@ -237,6 +242,10 @@ fn Stepper.follow_plan(edit self, axis: Size) {
 pub fn Stepper.jump_to(edit self, position: [Size]) {
   require position.size == @position.size
   claim @position == position
+
+  if N.is_float {
+    @watch.change_row(@position[position.size - 1], position[position.size - 1])
+  }
 
   @position = position
   @resume()

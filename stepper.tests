@@ -116,3 +116,9 @@ test "an angle is stepped until it's too large, and a user's own function of it 
   expect share_evaluated(tone, 1e6, 1.0 / 44100.0, [1000]) == 1.0
   expect share_evaluated(Real.variable("x").through("sin", sine), 1.7e9, 0.001, [1000]) == 0.0
 }
+
+test "every row can pay for its restart, however many there are" {
+  dense = List.filled_by(12, k => "x^{k}/{k + 1}").join("+")
+  waves = Real.read("sin(y)*({dense})", float_vocabulary())
+  expect share_evaluated(waves, 0.5, 0.001, [1000, 100]) == 0.01
+}

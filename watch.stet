@@ -2,11 +2,15 @@
 //
 // A part's error is bounded once for a stretch of steps. That gives the least value that it can be
 // trusted to have there, so an ordinary step only needs a few comparisons. A chain that has drifted
-// too far is restarted from its formula.
+// too far is restarted from its formula. Bounds and restarts are paid for from a budget, and a
+// part that has to wait for one isn't trusted until then.
 
 import ./arithmetic { Arithmetic }
+import ./budget { Budget }
 import ./chain
 import ./drift { Stretch }
+import ./effort { Effort, evaluation_effort }
+import ./formula { Formula }
 import ./plan { Level, Part }
 
 // This is half of what's promised, which covers the rounding of the bounds themselves. It's a share
@@ -25,6 +29,7 @@ pub type Watch<N: Arithmetic> {
   parts: List<Watched<N>> = [],
   // Whether the plan has lost a part, so that none of its values can be trusted.
   is_blind: Bool = false,
+  budget: Budget,
 }
 
 pub data Watched<N: Arithmetic> {
@@ -37,6 +42,8 @@ pub data Watched<N: Arithmetic> {
   // Limits for the plan's own links, which hold until so many steps along every axis. Most rows and
   // jumps need no others.
   overall: Limits = Limits {},
+  // It's worked out when it's first needed, since that takes a walk over the part.
+  known_effort: Effort? = none,
 }
 
 // The step at which a part stopped being trusted, and the one at which to try restarting it.
@@ -49,10 +56,14 @@ pub inline fn Limits.allow<N: Arithmetic>(self, steps: Size, value: N) -> Bool {
   steps < @until and @floor <= value.as_native_float().abs() <= @ceiling
 }
 
-pub fn Watch.new(take parts: List<Part<N>>?) -> Watch<N> {
-  known = parts else return Watch { is_blind: true }
-  Watch { parts: known.map(part => Watched { part }) }
+pub fn Watch.new(formula: Formula<N>, take parts: List<Part<N>>?) -> Watch<N> {
+  budget = Budget(if N.is_float { evaluation_effort(formula) } else { 0.0 })
+  known = parts else return Watch { is_blind: true, budget }
+  Watch { parts: known.map(part => Watched { part }), budget }
 }
+
+// Notes a step to another row, or a jump, from one column to another.
+pub fn Watch.change_row(edit self, from: Size, to: Size) { @budget.change_row(from, to) }
 
 // Returns what's known of the chain that starts in this slot, if it's a part.
 pub fn Watch.part_in(self, slot: Size) -> read Watched<N>? {
@@ -81,37 +92,56 @@ pub fn Watch.vouches_for(
   for edit watched in @parts {
     if watched.part.axis != axis { continue }
     if watched.limits.allow(position[axis], slots[watched.part.first_slot]) { continue }
-    if not watched.review(levels, position, edit slots) { return false }
+    if not watched.review(levels, position, edit slots, edit @budget) { return false }
   }
 
   true
 }
 
 // Returns whether a part that's outside its limits can be trusted after all.
-fn Watched.review(edit self, levels: [Level<N>], position: [Size], edit slots: [N]) -> Bool {
+fn Watched.review(
+  edit self,
+  levels: [Level<N>],
+  position: [Size],
+  edit slots: [N],
+  edit budget: Budget,
+) -> Bool {
   steps = position[@part.axis]
   if @doubt is some(doubt) and steps <= doubt.retry_at {
     if steps < doubt.retry_at { return false }
-    if @restart(levels, position, edit slots) { return true }
+    if @restart(levels, position, edit slots, edit budget) { return true }
 
     // A restart takes far longer than evaluating directly, so each one that fails doubles the wait.
     @doubt = Doubt { ..doubt, retry_at: steps + (steps - doubt.since) }
     return false
   }
 
-  if @extend(levels, position, slots[@part.first_slot]) { return true }
+  if budget.is_spent_at(position[position.size - 1]) { return false }
+  if @extend(levels, position, slots[@part.first_slot], edit budget) { return true }
 
   // In a row, this point may be a root or the only one that's wanted, so a restart waits a step.
-  if @part.axis < position.size - 1 and @restart(levels, position, edit slots) { return true }
+  if @part.axis < position.size - 1 and @restart(levels, position, edit slots, edit budget) {
+    return true
+  }
+
   @doubt = Doubt { since: steps, retry_at: steps + 1 }
   false
 }
 
 // Finds new limits for the chain as it is, and returns whether they allow its value.
-fn Watched.extend(edit self, levels: [Level<N>], position: [Size], value: N) -> Bool {
+fn Watched.extend(
+  edit self,
+  levels: [Level<N>],
+  position: [Size],
+  value: N,
+  edit budget: Budget,
+) -> Bool {
   (axis, steps) = (@part.axis, position[@part.axis])
   if not @is_restarted {
-    if position[..=axis].any(taken => taken >= @overall.until) { @widen(levels, position) }
+    if position[..=axis].any(taken => taken >= @overall.until) {
+      @widen(levels, position, edit budget)
+    }
+
     @limits = @overall
     if @limits.allow(steps, value) { return true }
   }
@@ -126,12 +156,12 @@ fn Watched.extend(edit self, levels: [Level<N>], position: [Size], value: N) -> 
     single_steps: steps - @entered_at,
   }
 
-  @limits = @limits_after(so_far, value)
+  @limits = @limits_after(so_far, value, edit budget)
   @limits.allow(steps, value)
 }
 
 // Makes the overall limits cover this position, and some way beyond it along each axis.
-fn Watched.widen(edit self, levels: [Level<N>], position: [Size]) {
+fn Watched.widen(edit self, levels: [Level<N>], position: [Size], edit budget: Budget) {
   axis = @part.axis
   var end = Size(long_stretch)
   for taken in position[..=axis] {
@@ -140,11 +170,19 @@ fn Watched.widen(edit self, levels: [Level<N>], position: [Size]) {
 
   var corner = copy position
   corner[..=axis].fill(end)
+  budget.spend(@effort(levels).bound)
   @overall = limits_in(Stretch { levels, position: corner, axis, end, single_steps: end }, @part)
 }
 
-// Gives the chain new links, and returns true, if those can be trusted here.
-fn Watched.restart(edit self, levels: [Level<N>], position: [Size], edit slots: [N]) -> Bool {
+// Gives the chain new links, and returns true, if those can be paid for and trusted here.
+fn Watched.restart(
+  edit self,
+  levels: [Level<N>],
+  position: [Size],
+  edit slots: [N],
+  edit budget: Budget,
+) -> Bool {
+  if not budget.try_to_spend(@effort(levels).restart, position[position.size - 1]) { return false }
   steps = position[@part.axis]
   links = @part.links_at(levels, position) else return false
   if not chain.is_in_range(links, @part.operator) { return false }
@@ -157,7 +195,7 @@ fn Watched.restart(edit self, levels: [Level<N>], position: [Size], edit slots: 
     single_steps: 0,
   }
 
-  limits = @limits_after(so_far, links[0])
+  limits = @limits_after(so_far, links[0], edit budget)
   if not limits.allow(steps, links[0]) { return false }
   for at, link in links { slots[@part.first_slot + at] = link }
   (@limits, @entered_at, @is_restarted, @doubt) = (limits, steps, true, none)
@@ -166,15 +204,22 @@ fn Watched.restart(edit self, levels: [Level<N>], position: [Size], edit slots: 
 
 // Returns limits for a stretch that goes on from the one so far, and that allow the chain's value
 // here. If none do, they may still allow the values after it.
-fn Watched.limits_after(self, so_far: Stretch<N>, value: N) -> Limits {
+fn Watched.limits_after(edit self, so_far: Stretch<N>, value: N, edit budget: Budget) -> Limits {
   // A chain tends to last about as long again as it has, or as the one before its restart did.
   var length = max(long_stretch, so_far.end - @entered_at)
   shortest = max(short_stretch, so_far.single_steps / 3)
   loop {
+    budget.spend(@effort(so_far.levels).bound)
     limits = limits_in(so_far.extended_by(length), @part)
     if length <= shortest or limits.allow(so_far.end, value) { return limits }
     length = max(shortest, length / 8)
   }
+}
+
+fn Watched.effort(edit self, levels: [Level<N>]) -> Effort {
+  effort = @known_effort else Effort.of(@part, levels)
+  @known_effort = effort
+  effort
 }
 
 // Where the chain can't be trusted at all, the floor is infinite or NaN.

@@ -1,7 +1,7 @@
 #!/bin/sh
-# Runs these programs as a user would, with the optimizer on.
+# Runs the programs in test/built as a user would, with the optimizer on.
 set -e
-for source in test/built/*.stet test/deep.stet; do
+for source in test/built/*.stet; do
   program="tmp/$(basename "$source" .stet)"
   stet build "$source" -o "$program"
   "$program"

@@ -1,5 +1,5 @@
 // Makes, steps and jumps formulas of many shapes, each about as deep as the reader allows. None may
-// run out of stack. built.sh runs this too, since the optimizer changes the sizes of its frames.
+// run out of stack.
 
 import recurrences { Arithmetic, Axis, Formula, Fraction, Stepper, Vocabulary, float_vocabulary }
 

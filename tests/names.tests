@@ -2,9 +2,9 @@
 
 import big { Integer }
 import random { Rng }
-import recurrences { Arithmetic, Axis, Definition, Formula, Fraction, Stepper }
+import recurrences { Arithmetic, Axis, Formula, Fraction, Stepper }
 import ./model { Word, random_axes, random_with_names, written_out }
-import ./truth { any_axes, any_part }
+import ./truth { any_axes, any_named_parts, any_part, defining, sine }
 
 type Real = Formula<F64>
 
@@ -15,13 +15,17 @@ fn chain_count<N: Arithmetic>(stepper: Stepper<N>) -> Int {
   stepper.plan.levels.sum(level => level.recurrences.size)
 }
 
-fn expect_alike<N: Arithmetic>(edit rng: Rng, formula: Formula<N>, axes: [Axis<N>], side: Size) {
-  var named = Stepper(formula, axes), plain = Stepper(written_out(formula), axes)
-  for axis in 0..axes.size {
+fn expect_no_dearer<N: Arithmetic>(named: Stepper<N>, plain: Stepper<N>) {
+  for axis in 0..named.position.size {
     (cost, most) = (named.cost_along(axis), plain.cost_along(axis))
     expect cost.additions <= most.additions and cost.multiplications <= most.multiplications
     expect cost.direct_evaluations <= most.direct_evaluations
   }
+}
+
+fn expect_alike<N: Arithmetic>(edit rng: Rng, formula: Formula<N>, axes: [Axis<N>], side: Size) {
+  var named = Stepper(formula, axes), plain = Stepper(written_out(formula), axes)
+  expect_no_dearer(named, plain)
 
   // Chains of floats take turns to be restarted, so a plan with more of them may give other digits.
   // plan.tests compares what such plans' chains stand for.
@@ -54,24 +58,12 @@ test "naming parts changes no value, and raises no cost" (seed: u64) {
   expect_alike_at_random<F64>(seed, 4)
 }
 
-fn defining(parts: [Real], body: Real) -> Real {
-  :with_names(Frozen.of(parts.map(formula => Definition { name: "a", formula })), Frozen.of(body))
-}
-
-fn sine(angle: F64) -> F64? { angle.sin() }
-
-// So what accuracy.tests finds for a formula that's written out also holds for one with names.
-test "floats are trusted and restarted just as if their parts were written out" (seed: u64) {
+// watch.tests compares the digits of these.
+test "nor does naming floats that are hard to get right raise a cost" (seed: u64) {
   var rng = random.new(seed)
   axes = any_axes(edit rng)
-  (a, b, c) = (Real.named(0), Real.named(1), Real.named(2))
-  wave = Real.variable("x").through("sin", sine)
-  mixed = [a.plus(wave), a.times(wave), a.over(b), b.as_exponent_of(-2.0)][rng.below(4)]
-  body = [a, a.times(b), c.plus(c).plus(b), c.times(c).times(b), c.minus(a)][rng.below(5)]
-  first = defining([any_part(edit rng, axes), any_part(edit rng, axes), mixed], body)
-  second = defining([any_part(edit rng, axes)], a)
-  formula = [first, first.plus(second), first.times(second)][rng.below(3)]
-  expect_alike(edit rng, formula, axes, 400)
+  formula = any_named_parts(edit rng, axes)
+  expect_no_dearer(Stepper(formula, axes), Stepper(written_out(formula), axes))
 }
 
 test "a fixed base that's a formula is stepped just as its value would be" (seed: u64) {

@@ -2,7 +2,7 @@
 
 import big { Integer }
 import random { Rng }
-import recurrences { Arithmetic, Axis, Formula, Fraction }
+import recurrences { Arithmetic, Axis, Definition, Formula, Fraction }
 import ./model { value_at }
 
 type Real = Formula<F64>
@@ -133,4 +133,21 @@ pub fn any_part(edit rng: Rng, axes: [Axis<F64>]) -> Real {
   scale = pick(edit rng, [1.0, 1.0, -1.0, -1.0, 10.0, 0.01, -1e-6, 1e-17])
   base = pick(edit rng, [2.718281828459045, 2.0, 0.5, 0.999, 1.000000000001, -1.0, -2.0, 1.0, 0.0])
   any_polynomial(edit rng, axes, 6, rng.below(3)).times(:constant(scale)).as_exponent_of(base)
+}
+
+pub fn defining(parts: [Real], body: Real) -> Real {
+  :with_names(Frozen.of(parts.map(formula => Definition { name: "a", formula })), Frozen.of(body))
+}
+
+pub fn sine(angle: F64) -> F64? { angle.sin() }
+
+// Returns a formula that has such parts as named ones, and may merge them across a call.
+pub fn any_named_parts(edit rng: Rng, axes: [Axis<F64>]) -> Real {
+  (a, b, c) = (Real.named(0), Real.named(1), Real.named(2))
+  wave = Real.variable("x").through("sin", sine)
+  mixed = [a.plus(wave), a.times(wave), a.over(b), b.as_exponent_of(-2.0)][rng.below(4)]
+  body = [a, a.times(b), c.plus(c).plus(b), c.times(c).times(b), c.minus(a)][rng.below(5)]
+  first = defining([any_part(edit rng, axes), any_part(edit rng, axes), mixed], body)
+  second = defining([any_part(edit rng, axes)], a)
+  [first, first.plus(second), first.times(second)][rng.below(3)]
 }
