@@ -113,6 +113,7 @@ pub Fraction is Arithmetic {
     (own, others) =
       (without_factor(@denominator, common), without_factor(other.denominator, common))
     part = reduced(@numerator.mul(others).add(other.numerator.mul(own)), common)
+    proof sum_over_common_factor(self, other, common.value(), own.value(), others.value(), part)
     Fraction { numerator: part.numerator, denominator: part.denominator.mul(own).mul(others) }
   }
 
@@ -125,6 +126,7 @@ pub Fraction is Arithmetic {
     // A numerator can only cancel with the other fraction's denominator.
     (first, second) =
       (reduced(@numerator, other.denominator), reduced(other.numerator, @denominator))
+    proof crossed_product(self, other, first, second)
     Fraction {
       numerator: first.numerator.mul(second.numerator),
       denominator: first.denominator.mul(second.denominator),
@@ -171,6 +173,42 @@ proof fn school_rules(left: Fraction, right: Fraction) {
   rational.sum_of_fractions(a, b, c, d)
   rational.product_of_fractions(a, b, c, d)
   rational.quotient_of_fractions(a, b, c, d)
+}
+
+proof fn sum_over_common_factor(
+  left: Fraction,
+  right: Fraction,
+  common: Int,
+  own: Int,
+  others: Int,
+  part: Fraction,
+) {
+  spec (a, b) = (left.numerator.value(), left.denominator.value())
+  spec (c, d) = (right.numerator.value(), right.denominator.value())
+
+  require own * common == b, others * common == d, exact(part) == over(a * others + c * own, common)
+
+  spec (top, bottom) = (part.numerator.value(), part.denominator.value())
+  claim over(top, bottom * own * others) == over(a * d + c * b, b * d)
+
+  rational.product_of_fractions(top, bottom, 1, own * others)
+  rational.product_of_fractions(a * others + c * own, common, 1, own * others)
+  rational.equal_fractions(a * others + c * own, common * (own * others), a * d + c * b, b * d)
+}
+
+proof fn crossed_product(left: Fraction, right: Fraction, first: Fraction, second: Fraction) {
+  spec (a, b) = (left.numerator.value(), left.denominator.value())
+  spec (c, d) = (right.numerator.value(), right.denominator.value())
+
+  require exact(first) == over(a, d), exact(second) == over(c, b)
+
+  claim over(
+    first.numerator.value() * second.numerator.value(),
+    first.denominator.value() * second.denominator.value(),
+  ) == over(a * c, b * d)
+
+  school_rules(first, second)
+  rational.product_of_fractions(a, d, c, b)
 }
 
 proof fn is_whole_if_divisible(top: Int, bottom: Int) {
