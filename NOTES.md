@@ -2,21 +2,24 @@
 
 ## Open questions about the spec
 - Does rule 19 mean a whole evaluation at every point? I took it to. `evaluate` stops at the first part that has no value, so where most points have none and the rest of the formula is long, a sweep can take more than three times as long as those short calls.
+- Does rule 18 cover my own number type, whatever its size? I took it not to. The stack holds a formula at the reader's limits in a type of 128 bytes, but not in one of 256.
 
 ## Rules that must always hold
+The rules for floats are about a stepper in `F64`. They don't cover code that's written from its plan, or an inexact type of my own.
+
 1. With exact numbers, every step gives me what evaluating the formula at that point would, and no value where that has none.
 2. An ordinary step along the innermost axis takes no more additions than my polynomial's degree, and nothing else. With exact numbers, every step is ordinary.
 3. With exact numbers, jumping to a position leaves the stepper just as stepping there would.
 4. With exact numbers, the cost that I'm told is the work that a step does, and every part that's still evaluated directly is listed.
 5. With floats, a running sum that overflows, or a running product that overflows or underflows, doesn't spoil my later values.
-6. With floats, my polynomial or exponential is right to one part in a million, or is just what direct evaluation gives, however I got to the point. So is each such part of a larger formula.
+6. With floats, my polynomial or exponential is right to one part in a million, or is just what direct evaluation gives, however I got to the point. So is each such part of a larger formula, though my own function of it may land on the wrong side of an edge, and a pole may be missed where separate parts cancel.
 7. With floats, I never get none where direct evaluation has a value.
-8. Each of those rules also holds for a formula that I read from text, or make by a substitution.
-9. In integers, fractions and floats, my formula's printed text reads back, given its functions, with the same value everywhere, if text can hold its names and numbers. In floats, a constant's power may round differently.
+8. Each of those rules also holds for a formula that I read from text, or make by a substitution, unless the substitution's result is too deep for the stack.
+9. In integers, fractions and floats, my formula's printed text reads back, given its functions, with the same value everywhere, if text can hold its names and numbers. In floats, a constant's power may round differently, and at the edge of the range may read back as 0, or with no value.
 10. With exact numbers, naming a part never changes a value, or where there's none.
 11. Naming a part never raises a step's cost, or stops my polynomial from becoming one chain. A call, division or power in it that's evaluated directly is counted, listed and done once in an ordinary step.
-12. Reading, printing, substituting, evaluating, making a stepper and the extra work in floats never take time in proportion to my formula with its named parts written out.
-13. Reading never crashes or hangs. Bad text gives me a reason, and the place of its first fault.
+12. Reading, printing, substituting, evaluating, making a stepper and the extra work in floats never take time in proportion to my formula with its named parts written out. But making a stepper, and its steps, may take time that follows my formula's degree, which has no limit.
+13. Reading never hangs, and in a native program it never crashes. Bad text gives me a reason, and the place of its first fault.
 14. With exact numbers, after I put a replacement in for a variable, the value at any point is my old formula's, with the variable set to the replacement's value there. If the old one uses the variable, there's no value where the replacement has none.
 15. If my formula doesn't use the variable, a substitution changes none of its values or costs, whatever the replacement is.
 16. In floats, a ready-made sine or cosine of my polynomial is within 0.000001 of its true value, or is just what direct evaluation gives, however I got to the point. For the ready-made sine, cosine and tangent, each polynomial or exponential that is the angle, or is added into it, is within a millionth of a radian, or is just what direct evaluation gives.

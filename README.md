@@ -78,7 +78,7 @@ A power is the first of these that fits:
 
 Formulas that were read combine like any others, and each keeps its own names. If you match on one, `with_names` holds its definitions, `named` is a use of one, and `raised` is a power whose base is a formula.
 
-**Printing.** In integers, fractions and floats, a formula's text reads back with the same values, given the functions that it calls, if text can hold its names and numbers. In floats, a constant's power may round differently. Supplied constants are printed as numbers, a name that would clash gets a suffix, as in `a_2`, and an exponent that would turn into a count is printed like `(3 / 1)`.
+**Printing.** In integers, fractions and floats, a formula's text reads back with the same values, given the functions that it calls, if text can hold its names and numbers. In floats, a constant's power may round differently, and one at the edge of the range may read back as 0 or with no value, as a built `10^(-310)` and `0.5^(-1100)` do. Supplied constants are printed as numbers, a name that would clash gets a suffix, as in `a_2`, and an exponent that would turn into a count is printed like `(3 / 1)`.
 
 **Refusals.** Bad text fails with a `BadText`, which has a `reason` to show its author and the place of the first fault, `at`, in bytes from 0. Text is also refused past these limits, even if it was printed. The first two are sized for a native program's stack.
 
@@ -88,6 +88,8 @@ Formulas that were read combine like any others, and each keeps its own names. I
 | 100,000 | Operations between the formula and any of its leaves, as in a sum of that many terms. A call or a use of a name counts as 3 |
 | 2^56 | A count, with either sign. Each number on the way to it has to fit in an Int |
 | 100,000 | Digits in a number that's written out with no exponent, and 10 million in all of a text's numbers. Floats have neither limit |
+
+Reading is only promised not to crash in a native program. There, a formula that was accepted also has enough stack to make a stepper, step and jump, unless it's in a type of your own that takes more than 128 bytes. A web page has far less stack, so there keep to 100 things inside each other and 300 levels of operations. JavaScript builds, and Wasm builds in floats, managed at least four times that under Node, but haven't been tried in a browser.
 
 Reading works out no power and calls no function, so it's quick even for `(9^9^9)^x` or `x^1000000000`. Evaluating those, or making their steppers, may not be. If the text is a stranger's, do that under a limit on time and memory, as `tasks.isolated` can.
 
@@ -115,7 +117,7 @@ fn main() {
 - A polynomial in a polynomial is one chain. A power whose base has no variables left is an exponential, as `(1 + r)^n` is once `r` is a number. An exponent never becomes a count, so `x^n` with 3 for `n` is still a direct part.
 - A replacement that's more than a number or a name becomes a named part, so it's worked out once. The example's `scaled` prints as `part = 10^u; 3 * part^2 + 0.5`.
 
-A call works out no power and calls no function. It copies the two formulas, visiting each named part once, and any other part each time that it's used. The result can be as deep as the two together, and a few levels more.
+A call works out no power and calls no function. It copies the two formulas, visiting each named part once, and any other part each time that it's used. The result can be as deep as the two together, and a few levels more. That can be too deep for the stack even in a native program, as when a sum of 100,000 terms is put into another.
 
 ## Steppers
 `Stepper(formula, axes)` takes the axes from the outermost, like nested loops, and numbers them from 0. It fails if there's no axis, if two have one name, or if a variable has none.
@@ -133,7 +135,8 @@ A call works out no power and calls no function. It copies the two formulas, vis
 
 The bound on additions is for the innermost axis. Starting a new row also updates a polynomial's coefficients, so it can take more.
 
-Making a stepper, or a jump, takes some d^2 operations for degree d. For x^1000 in big integers, that's a few seconds. Making one takes up to d^4 for that degree in each of two variables, and more for three. Two things can cost far more:
+Making a stepper, or a jump, takes some d^2 operations for degree d. For x^1000 in big integers, that's a few seconds. Making one takes up to d^4 for that degree in each of two variables, and more for three. Three things can cost far more:
+- **There's no limit on degree,** and a short text can have a huge one. The logistic map's 17th iterate is 18 short definitions, but its degree is 131,072, and its stepper in floats takes some 20 seconds to make.
 - **A part that's used twice is converted twice,** unless it's a named part. Chebyshev's polynomial of degree 34, built from its recurrence with `times` and `minus`, has tens of millions of parts, and its stepper takes some 10 seconds. Each further degree takes 1.6 times as long.
 - **An exact exponential needs room for its links,** which look as many steps ahead as its degree. `2^(x^14)` from 0 needs many gigabytes, even for a table of its first two values.
 
@@ -178,7 +181,9 @@ In `F64`, after any steps and jumps on any grid:
 2. `value()` is none only where `evaluate` gives none.
 3. For the ready-made `sin`, `cos` and `tan`, each polynomial or exponential that is the angle, or is added into it, is also within a millionth of a radian of its true value, or is just what `evaluate` gives.
 
-Nothing more is promised. Where two separate parts nearly cancel, as in 2^x - x^2 near a root, their difference can be out by far more than a millionth of itself. So can a function, or a power such as `x^y`, that magnifies a small error in its argument, as your own sine of a large angle does. A jump and the steps to the same place each keep the three rules, but may give different digits, and leave steppers that aren't equal.
+Nothing more is promised. Where two separate parts nearly cancel, as in 2^x - x^2 near a root, their difference can be out by far more than a millionth of itself. So can a function, or a power such as `x^y`, that magnifies a small error in its argument, as your own sine of a large angle does. Your own function may land on the wrong side of its edge, so a floor can give 0 where `coordinate` is 1. A pole may be missed where separate parts cancel, so `1/(exp(x) - 1)` can be huge at 0, and not none. A jump and the steps to the same place each keep the three rules, but may give different digits, and leave steppers that aren't equal.
+
+The rules are kept by the stepper, and only in `F64`. Code that's written from a float plan gets none of its accuracy, and nor does an inexact number type of your own, such as a complex one. Either can drift, or lose a part altogether, with no warning.
 
 `cost`, `direct_parts` and the bound on additions describe an ordinary step, which in floats also compares each chain with a bound on its error. Other steps, and some jumps, do extra work:
 
@@ -195,7 +200,7 @@ These are evaluated directly at most or all of their points, so stepping saves n
 - A chain that would take longer to restart than it saves, such as y * x^1000.
 - A polynomial whose terms are far larger than its value, such as Chebyshev's of a high degree.
 - A formula with a part whose variable cancels out, such as x + sin(x) - x, or with a part that's 0 all along the row.
-- A ready-made sine, cosine or tangent of an angle above about 100 million, such as a Unix time.
+- A ready-made sine, cosine or tangent of an angle of hundreds of millions or more, such as a Unix time.
 - A power of a negative base, unless the exponent only adds and multiplies whole numbers.
 - A stretch where a power overflows or underflows, such as e^(-x^2) beyond 27.
 
