@@ -229,11 +229,11 @@ fn Stretch.exponential(self, formula: Formula<N>, edit known: Known<N>) -> Produ
       (base, count) = (@exponential(a, edit known), F64(exponent))
       Products { ..base, error: count * base.error, roundings: count * (base.roundings + 1.0) }
     }
-    :exponential(base, a) => @power_of(base, a, edit known)
+    :exponential(base, a) => @fixed_base_power(base, a, edit known)
     :raised(a, b, :fixed) => {
       base = @polynomial(a, edit known)
       if base.is_constant() {
-        @power_of(base.first, b, edit known)
+        @fixed_base_power(base.first, b, edit known)
       } else {
         Products { error: F64.infinity() }
       }
@@ -256,7 +256,7 @@ fn Stretch.exponential(self, formula: Formula<N>, edit known: Known<N>) -> Produ
   }
 }
 
-fn Stretch.power_of(self, base: N, exponent: Formula<N>, edit known: Known<N>) -> Products {
+fn Stretch.fixed_base_power(self, base: N, exponent: Formula<N>, edit known: Known<N>) -> Products {
   sums = @polynomial(exponent, edit known)
   if sums.is_constant() { return Products {} }
   error = @sensitivity(base, exponent, edit known) * sums.error

@@ -101,14 +101,16 @@ pub fn Piece.raised_to(take self, take exponent: Piece<N>) -> Piece<N>? {
   }
 
   Piece {
-    formula: power_of(@formula, @has_variables, exponent.formula, exponent.has_variables),
+    formula: exponential_or_raised(
+      @formula, @has_variables, exponent.formula, exponent.has_variables,
+    ),
     has_variables: @has_variables or exponent.has_variables,
     levels: 1 + max(@levels, exponent.levels),
   }
 }
 
 // Returns a power whose exponent isn't a count, given which of its operands have variables.
-pub fn power_of<N: Arithmetic>(
+pub fn exponential_or_raised<N: Arithmetic>(
   take base: Formula<N>,
   base_varies: Bool,
   take exponent: Formula<N>,

@@ -189,7 +189,7 @@ fn Reader.call(edit self, name: Str, start: Size) -> Piece<N> {
   match @vocabulary.meaning_of(name) {
     some(:function(function, count)) if count == arguments.size =>
       Piece.call_of(function, arguments)
-    some(:power_of(base)) if arguments is [exponent] =>
+    some(:exponential(base)) if arguments is [exponent] =>
       @raised(Piece { formula: :constant(base) }, exponent, first)
     else => @misfit(start, misuse)
   }

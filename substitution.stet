@@ -5,7 +5,7 @@ part proofs/substitution
 import ./arithmetic { Arithmetic }
 import ./flat { Flat, begins_with, is_kept_as }
 import ./formula { Definition, Formula, Point }
-import ./piece { power_of }
+import ./piece { exponential_or_raised }
 import ./rational { Rational, integer }
 
 // The variable's own name might be one that text can't hold, or that a vocabulary supplies.
@@ -93,11 +93,15 @@ fn rebuilt<N: Arithmetic>(formula: Formula<N>, operands: [Swapped<N>]) -> Swappe
     :product(_, _) => :product(operands[0].formula, operands[1].formula)
     :quotient(_, _) => :quotient(operands[0].formula, operands[1].formula)
     :power(_, count) => :power(operands[0].formula, count)
-    :exponential(base, _) =>
-      power_of(:constant(base), false, operands[0].formula.value, operands[0].has_variables)
+    :exponential(base, _) => exponential_or_raised(
+      :constant(base),
+      false,
+      operands[0].formula.value,
+      operands[0].has_variables,
+    )
     :raised(_, _, _) => {
       (base, exponent) = (operands[0], operands[1])
-      power_of(
+      exponential_or_raised(
         base.formula.value, base.has_variables, exponent.formula.value, exponent.has_variables,
       )
     }

@@ -6,8 +6,8 @@ import ./formula { Function }
 
 pub type Vocabulary<N: Arithmetic> { meanings: Map<Text, Meaning<N>> }
 
-// `power_of` is written as a call, and means this base to the power of its one argument.
-pub type Meaning<N: Arithmetic> = constant(N) | function(Function<N>, Size) | power_of(N)
+// An exponential is written as a call, and means this base to the power of its one argument.
+pub type Meaning<N: Arithmetic> = constant(N) | function(Function<N>, Size) | exponential(N)
 
 pub fn Vocabulary.new() -> Vocabulary<N> { Vocabulary { meanings: Map() } }
 
@@ -28,7 +28,7 @@ pub fn Meaning.arguments(self) -> Size? {
   match self {
     :constant(_) => none
     :function(_, count) => count
-    :power_of(_) => 1
+    :exponential(_) => 1
   }
 }
 
@@ -39,7 +39,7 @@ pub fn for_floats() -> Vocabulary<F64> {
   var vocabulary = Vocabulary<F64>()
   vocabulary.add_constant("pi", math.pi)
   vocabulary.add_constant("e", e)
-  vocabulary.meanings["exp"] = :power_of(e)
+  vocabulary.meanings["exp"] = :exponential(e)
   for function in Elementary.all {
     vocabulary.add_function(function.name, 1, apply<F64>(function, _))
   }
