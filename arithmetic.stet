@@ -13,18 +13,18 @@ import ./rational { Domain, Rational, integer }
 // the other members keep the laws in their comments. Only the first three have to be given.
 pub trait Arithmetic: Owned + Copy + Equal + Shown {
   from_int(n: Int) -> Self
-    claim if is_exact<Self>() { exact(result) == integer(n) }
+    claim if is_proved_type<Self>() { exact(result) == integer(n) }
 
   plus(self, other: Self) -> Self
-    claim if is_exact<Self>() { exact(result) == exact(self).plus(exact(other)) }
+    claim if is_proved_type<Self>() { exact(result) == exact(self).plus(exact(other)) }
 
   times(self, other: Self) -> Self
-    claim if is_exact<Self>() { exact(result) == exact(self).times(exact(other)) }
+    claim if is_proved_type<Self>() { exact(result) == exact(self).times(exact(other)) }
 
   // Returns the one number that gives this one when it's multiplied by `divisor`, or none if there
   // isn't exactly one.
   divided_by(self, divisor: Self) -> Self? {
-    claim if is_exact<Self>() {
+    claim if is_proved_type<Self>() {
       exact_or_none(result) == domain<Self>().quotient(exact(self), exact(divisor))
     }
 
@@ -34,7 +34,7 @@ pub trait Arithmetic: Owned + Copy + Equal + Shown {
   // Returns this number to a power, or none if the type has no such number. Wherever the powers
   // `a` and `b` exist, the power `a + b` has to exist too, and be their product.
   raised_to(self, _exponent: Self) -> Self? {
-    claim if is_exact<Self>() {
+    claim if is_proved_type<Self>() {
       exact_or_none(result) == domain<Self>().raised(exact(self), exact(_exponent))
     }
 
@@ -48,7 +48,7 @@ pub trait Arithmetic: Owned + Copy + Equal + Shown {
   // Whether this may be a product that overflowed or underflowed, so that multiplying it further
   // would give wrong answers. An exact type has no such numbers.
   is_out_of_range(self) -> Bool {
-    claim not (is_exact<Self>() and result)
+    claim not (is_proved_type<Self>() and result)
 
     false
   }
@@ -56,7 +56,7 @@ pub trait Arithmetic: Owned + Copy + Equal + Shown {
   // Whether this may be a sum that overflowed, so that adding to it further would give wrong
   // answers. Unlike a product, a sum may be zero or tiny. An exact type has no such numbers.
   is_overflowed_sum(self) -> Bool {
-    claim not (is_exact<Self>() and result)
+    claim not (is_proved_type<Self>() and result)
 
     false
   }
@@ -64,13 +64,13 @@ pub trait Arithmetic: Owned + Copy + Equal + Shown {
   // These change a running value to what `plus` and `times` would give. A type that owns memory can
   // save time by reusing it.
   accumulate_sum(edit self, other: Self) {
-    claim if is_exact<Self>() { exact(self) == exact(old self).plus(exact(other)) }
+    claim if is_proved_type<Self>() { exact(self) == exact(old self).plus(exact(other)) }
 
     self = @plus(other)
   }
 
   accumulate_product(edit self, a: Self, b: Self) {
-    claim if is_exact<Self>() {
+    claim if is_proved_type<Self>() {
       exact(self) == exact(old self).plus(exact(a).times(exact(b)))
     }
 
@@ -79,7 +79,7 @@ pub trait Arithmetic: Owned + Copy + Equal + Shown {
 
   // Returns a count that may be too large for `from_int`.
   from_big_count(count: big.Nat) -> Self {
-    claim if is_exact<Self>() { exact(result) == integer(count.value()) }
+    claim if is_proved_type<Self>() { exact(result) == integer(count.value()) }
 
     from_bytes<Self>(count)
   }
@@ -94,7 +94,7 @@ pub trait Arithmetic: Owned + Copy + Equal + Shown {
   from_native_float(_number: F64) -> Self uses nothing { panic("only a float is given one") }
 
   as_word_ratio(self) -> Ratio? {
-    claim if is_exact<Self>() and result is some(ratio) {
+    claim if is_proved_type<Self>() and result is some(ratio) {
       can_hold<Self>(ratio) and ratio.value() == exact(self)
     }
 
@@ -102,7 +102,7 @@ pub trait Arithmetic: Owned + Copy + Equal + Shown {
   }
 
   assign_word_ratio(edit self, _ratio: Ratio) {
-    claim if is_exact<Self>() and can_hold<Self>(_ratio) { exact(self) == _ratio.value() }
+    claim if is_proved_type<Self>() and can_hold<Self>(_ratio) { exact(self) == _ratio.value() }
 
     panic("only a type that has ratios is given one")
   }
@@ -114,8 +114,9 @@ pub trait Arithmetic: Owned + Copy + Equal + Shown {
   spec value_in_proofs(self) -> Rational { integer(0) }
 }
 
-// Whether this is one of the two types that the proofs are about.
-pub inline spec fn is_exact<N: Arithmetic>() -> Bool {
+// Whether this is big.Integer or Fraction, which are the types that the proofs are about. A user's
+// own type can be exact too, but is only tested.
+pub inline spec fn is_proved_type<N: Arithmetic>() -> Bool {
   N.is_integer != N.is_fraction and N.is_field == N.is_fraction and not N.is_float
 }
 
@@ -144,12 +145,12 @@ pub spec fn can_hold<N: Arithmetic>(ratio: Ratio) -> Bool {
 
 // Builds a number from its highest byte down. A float is rounded at each one.
 fn from_bytes<N: Arithmetic>(count: big.Nat) -> N {
-  claim if is_exact<N>() { exact(result) == integer(count.value()) }
+  claim if is_proved_type<N>() { exact(result) == integer(count.value()) }
 
   proof no_bytes_above(count.value())
   var total = N.from_int(0)
   for at in reverse 0..count.bit_length().ceil_div(8) {
-    invariant if is_exact<N>() { exact(total) == integer(count.value() / pow256(at)) }
+    invariant if is_proved_type<N>() { exact(total) == integer(count.value() / pow256(at)) }
 
     byte = u8.wrap(count.limbs[at / 8] >> (8 * (at % 8)))
     proof one_more_byte(count.limbs, at)

@@ -7,7 +7,7 @@
 part proofs/chain
 
 import big { Nat }
-import ./arithmetic { Arithmetic, exact, exacts, is_exact }
+import ./arithmetic { Arithmetic, exact, exacts, is_proved_type }
 import ./in_place
 import ./proofs/links as laws { combination, interchange, is_moved_up_to }
 import ./rational { Rational, integer }
@@ -26,10 +26,10 @@ pub fn Operator.apply<N: Arithmetic>(self, a: N, b: N) -> N {
 
 // Takes one step, with one operation for each link but the last.
 pub fn step<N: Arithmetic>(edit links: [N], operator: Operator) {
-  claim if is_exact<N>() { laws.is_moved(exacts(old links), exacts(links), operator, 1) }
+  claim if is_proved_type<N>() { laws.is_moved(exacts(old links), exacts(links), operator, 1) }
 
   for at in 1..links.size {
-    invariant if is_exact<N>() {
+    invariant if is_proved_type<N>() {
       is_moved_up_to(exacts(old links), exacts(links), operator, 1, at - 1)
     }
 
@@ -44,7 +44,7 @@ pub fn step<N: Arithmetic>(edit links: [N], operator: Operator) {
 // an overflow in another can't change it without making it infinite or not a number.
 pub inline fn is_in_range<N: Arithmetic>(links: [N], operator: Operator) -> Bool {
   require links.size > 0
-  claim result or not is_exact<N>()
+  claim result or not is_proved_type<N>()
 
   match operator {
     :add => not links[0].is_overflowed_sum()
@@ -58,7 +58,7 @@ const unrolled_links = 12
 // Steps a chain of sums that has at least two links.
 pub inline fn step_sums<N: Arithmetic>(edit links: [N]) {
   require links.size >= 2
-  claim if is_exact<N>() { laws.is_moved(exacts(old links), exacts(links), :add, 1) }
+  claim if is_proved_type<N>() { laws.is_moved(exacts(old links), exacts(links), :add, 1) }
 
   if not N.is_float { return step(edit links, :add) }
 
@@ -81,7 +81,7 @@ pub inline fn step_sums<N: Arithmetic>(edit links: [N]) {
 // range.
 pub inline fn step_products<N: Arithmetic>(edit links: [N]) -> Bool {
   require links.size >= 2
-  claim if is_exact<N>() {
+  claim if is_proved_type<N>() {
     result and laws.is_moved(exacts(old links), exacts(links), :multiply, 1)
   }
 
@@ -96,7 +96,7 @@ pub inline fn step_products<N: Arithmetic>(edit links: [N]) -> Bool {
 
   var at = 3
   loop {
-    invariant if is_exact<N>() {
+    invariant if is_proved_type<N>() {
       is_moved_up_to(exacts(old links), exacts(links), :multiply, 1, at - 1)
     }
 
@@ -109,7 +109,7 @@ pub inline fn step_products<N: Arithmetic>(edit links: [N]) -> Bool {
 
 // Takes any number of steps at once.
 pub fn jump<N: Arithmetic>(edit links: [N], operator: Operator, steps: Size) {
-  claim if is_exact<N>() {
+  claim if is_proved_type<N>() {
     laws.is_moved(exacts(old links), exacts(links), operator, steps)
   }
 
@@ -120,19 +120,21 @@ pub fn jump<N: Arithmetic>(edit links: [N], operator: Operator, steps: Size) {
     :add => {
       weights = binomial_weights<N>(steps, links.size)
       for at in 0..links.size {
-        invariant if is_exact<N>() { is_moved_up_to(start, exacts(links), :add, steps, at) }
+        invariant if is_proved_type<N>() { is_moved_up_to(start, exacts(links), :add, steps, at) }
 
-        prove if is_exact<N>() { exacts(links[at..]) == start[at..] }
-        proof if is_exact<N>() { laws.jump_lands(start, :add, at, counts_in(weights), steps) }
+        prove if is_proved_type<N>() { exacts(links[at..]) == start[at..] }
+        proof if is_proved_type<N>() { laws.jump_lands(start, :add, at, counts_in(weights), steps) }
         links[at] = weighted_sum(links[at..], weights)
       }
     }
     :multiply => {
       counts = binomials(steps, links.size)
       for at in 0..links.size {
-        invariant if is_exact<N>() { is_moved_up_to(start, exacts(links), :multiply, steps, at) }
+        invariant if is_proved_type<N>() {
+          is_moved_up_to(start, exacts(links), :multiply, steps, at)
+        }
 
-        prove if is_exact<N>() { exacts(links[at..]) == start[at..] }
+        prove if is_proved_type<N>() { exacts(links[at..]) == start[at..] }
         proof laws.jump_lands(start, :multiply, at, naturals(counts), steps)
         links[at] = product_of_powers(links[at..], counts)
       }
@@ -159,7 +161,7 @@ inline fn binomials(n: Size, size: Size) -> List<Nat> {
 // The same, as numbers of a chain's type. It doesn't allocate a Nat for each.
 inline fn binomial_weights<N: Arithmetic>(n: Size, size: Size) -> List<N> {
   claim result.size == size
-  claim if is_exact<N>() {
+  claim if is_proved_type<N>() {
     every k in 0..size { exact(result[k]) == integer(choose(n, k)) }
   }
 
@@ -185,7 +187,7 @@ inline fn next_binomial(edit count: Nat, n: Size, k: Size) {
 
 fn weighted_sum<N: Arithmetic>(links: [N], weights: [N]) -> N {
   require links.size <= weights.size
-  spec is_whole = is_exact<N>() and every weight in weights { exact(weight).bottom == 1 }
+  spec is_whole = is_proved_type<N>() and every weight in weights { exact(weight).bottom == 1 }
   claim if is_whole {
     exact(result) == combination(:add, exacts(links), counts_in(weights), links.size)
   }
@@ -206,7 +208,7 @@ fn weighted_sum<N: Arithmetic>(links: [N], weights: [N]) -> N {
 // powers often overflow and underflow where their product is an ordinary number.
 fn product_of_powers<N: Arithmetic>(links: [N], exponents: [Nat]) -> N {
   require links.size <= exponents.size
-  claim if is_exact<N>() {
+  claim if is_proved_type<N>() {
     exact(result) == powers(exacts(links), naturals(exponents), links.size)
   }
 
@@ -224,13 +226,13 @@ fn product_of_powers<N: Arithmetic>(links: [N], exponents: [Nat]) -> N {
 
   var total = N.from_int(1)
   for bit in reverse 0..bits {
-    invariant if is_exact<N>() {
+    invariant if is_proved_type<N>() {
       exact(total) == powers(bases, shifted(whole, bit), links.size)
     }
 
     var factor = copy total
     for at, link in links {
-      invariant if is_exact<N>() {
+      invariant if is_proved_type<N>() {
         exact(factor) == exact(total).times(picked(bases, whole, bit, at))
       }
 

@@ -1,6 +1,6 @@
 // Expression trees, with the direct evaluation that says what they mean.
 
-import ./arithmetic { Arithmetic, domain, exact, exact_or_none, is_exact }
+import ./arithmetic { Arithmetic, domain, exact, exact_or_none, is_proved_type }
 import ./flat { Flat }
 import ./numeral { Numeral }
 import ./rational { Rational, integer }
@@ -112,7 +112,7 @@ fn apply_to_first<N: Arithmetic>(arguments: [N], function: fn(N) -> N?) -> N? {
 // Returns none if any part of it has no value there.
 pub fn Formula.evaluate(self, point: [(Str, N)]) -> N? fails UnknownVariable {
   spec names = point.map(pair => pair.0.bytes)
-  claim if is_exact<N>() and @is_arithmetic_in(names) {
+  claim if is_proved_type<N>() and @is_arithmetic_in(names) {
     succeeds and exact_or_none(result) == @value_at(names, point.map(pair => exact(pair.1)))
   }
 
@@ -132,7 +132,7 @@ fn Formula.evaluate_in(
 ) -> N? fails UnknownVariable {
   spec names = point.map(pair => pair.0.bytes)
   spec at = point.map(pair => exact(pair.1))
-  spec is_covered = is_exact<N>()
+  spec is_covered = is_proved_type<N>()
     and usable <= definitions.size
     and @is_arithmetic_after(definitions[..usable], names)
     and are_values_of(old known, definitions, names, at)
@@ -197,7 +197,7 @@ fn Formula.operate_on(self, left: N, right: N) -> N? {
 
 // allow(may-not-terminate): each call halves the exponent.
 fn whole_power<N: Arithmetic>(base: N, exponent: Size) -> N {
-  claim if is_exact<N>() { exact(result) == exact(base).power(exponent) }
+  claim if is_proved_type<N>() { exact(result) == exact(base).power(exponent) }
 
   proof rational.power_by_squaring(exact(base), exponent)
   if exponent == 0 { return N.from_int(1) }

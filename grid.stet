@@ -1,6 +1,6 @@
 // The evenly spaced points that a formula is evaluated at.
 
-import ./arithmetic { Arithmetic, exact, is_exact }
+import ./arithmetic { Arithmetic, exact, is_proved_type }
 import ./formula { Formula }
 import ./rational { Rational, integer }
 
@@ -8,7 +8,7 @@ import ./rational { Rational, integer }
 pub data Axis<N: Arithmetic> { name: Text, start: N, step: N }
 
 pub fn Axis.at(self, steps: Size) -> N {
-  claim if is_exact<N>() { exact(result) == @value_at(steps) }
+  claim if is_proved_type<N>() { exact(result) == @value_at(steps) }
 
   @start.plus(@step.times(N.from_int(steps)))
 }

@@ -3,7 +3,7 @@
 part proofs/plan
 
 import ./angle { leverages }
-import ./arithmetic { Arithmetic, exact, is_exact }
+import ./arithmetic { Arithmetic, exact, is_proved_type }
 import ./chain { Operator }
 import ./flat { Flat }
 import ./formula { Definition, Definitions, Formula, UnknownVariable }
@@ -74,7 +74,7 @@ pub fn plan_for<N: Arithmetic>(
 ) -> (Plan<N>, ProofOnly<List<Slot<N>>>, List<Part<N>>?) fails UnknownVariable {
   spec names = names_of(axes)
   spec inner = axes.size - 1
-  spec is_covered = is_exact<N>() and formula.is_arithmetic_in(names)
+  spec is_covered = is_proved_type<N>() and formula.is_arithmetic_in(names)
   claim if is_covered {
     succeeds and identical(result.0.axes(), axes) and result.0.runs(formula, result.1)
   }
@@ -191,7 +191,7 @@ fn convert_body<N: Arithmetic>(
   edit algebra: Algebra<N>,
 ) -> Term<N> fails UnknownVariable {
   spec before = (old algebra).computations
-  claim if is_exact<N>()
+  claim if is_proved_type<N>()
       and are_valid(before)
       and formula.is_arithmetic_after(definitions.value, names_of(axes)) {
     succeeds and converts(formula, definitions.value, axes, result, before, algebra.computations)
@@ -216,7 +216,7 @@ fn convert<N: Arithmetic>(
   spec before = (old algebra).computations
   spec definitions = (old scope).definitions.value
   spec earlier = definitions[..min(usable, definitions.size)]
-  spec is_covered = is_exact<N>()
+  spec is_covered = is_proved_type<N>()
     and are_valid(before)
     and (old scope).is_right(axes, before)
     and formula.is_arithmetic_after(earlier, names_of(axes))
@@ -263,7 +263,7 @@ fn convert_named<N: Arithmetic>(
 ) -> Term<N> fails UnknownVariable {
   spec before = (old algebra).computations
   spec all = (old scope).definitions.value
-  spec is_covered = is_exact<N>()
+  spec is_covered = is_proved_type<N>()
     and are_valid(before)
     and (old scope).is_right(axes, before)
     and index < all.size
@@ -345,7 +345,7 @@ fn is_zero<N: Arithmetic>(
 fn variable_term<N: Arithmetic>(name: Str, axes: [Axis<N>]) -> Term<N> fails UnknownVariable {
   spec found = names_of(axes).find(name.bytes)
   claim succeeds == (found is not none)
-  claim if is_exact<N>() and found is some(axis) and succeeds {
+  claim if is_proved_type<N>() and found is some(axis) and succeeds {
     result.is_polynomial(axis)
       and result.degree(axis) <= 1
       and (every computations: List<Computation<N>> { result.is_valid(computations) })

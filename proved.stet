@@ -4,7 +4,7 @@
 part proofs/integer_polynomials
 
 import big { Integer }
-import ./arithmetic { Arithmetic, exact, exact_or_none, exacts, is_exact }
+import ./arithmetic { Arithmetic, exact, exact_or_none, exacts, is_proved_type }
 import ./chain { Operator }
 import ./formula { Formula }
 import ./fraction { Fraction }
@@ -19,15 +19,17 @@ import ./stepper { Stepper, one_state_for_each_position }
 pub type GridMove = step | step_along(Size) | jump_to(List<Size>)
 
 spec fn is_covered<N: Arithmetic>(formula: Formula<N>, axes: [Axis<N>]) -> Bool {
-  is_exact<N>() and is_grid(axes) and formula.is_arithmetic_in(names_of(axes))
+  is_proved_type<N>() and is_grid(axes) and formula.is_arithmetic_in(names_of(axes))
 }
 
 spec fn outer_names<N: Arithmetic>(axes: [Axis<N>]) -> [[u8]] {
   names_of(axes)[..max(axes.size - 1, 0)]
 }
 
-// The laws below would say nothing about a type that didn't count as exact.
-pub proof fn both_types_are_exact() { claim is_exact<Integer>() and is_exact<Fraction>() }
+// The laws below would say nothing about a type that `is_proved_type` left out.
+pub proof fn both_types_are_proved() {
+  claim is_proved_type<Integer>() and is_proved_type<Fraction>()
+}
 
 // Where some moves lead, on a grid with so many axes.
 spec fn grid_position(moves: [GridMove], axes: Int) -> [Int] {
@@ -148,7 +150,7 @@ pub fn substitution_at<N: Arithmetic>(
   point: [(Str, N)],
 ) -> Substituted<N> {
   spec names = point.map(pair => pair.0.bytes)
-  proved require is_exact<N>()
+  proved require is_proved_type<N>()
     and formula.is_arithmetic_in([name.bytes] + names)
     and replacement.is_arithmetic_in(names)
   claim succeeds

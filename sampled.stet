@@ -6,7 +6,7 @@
 
 part proofs/sampled
 
-import ./arithmetic { Arithmetic, domain, exact, is_exact }
+import ./arithmetic { Arithmetic, domain, exact, is_proved_type }
 import ./formula { Formula }
 import ./grid { Axis, names_of, point_at, steps_along, value_on }
 import ./proofs/algebra
@@ -24,11 +24,11 @@ const max_levels = 1000
 // Returns none if the formula isn't such a polynomial, or its numbers don't fit in machine words.
 pub fn sampled_chain<N: Arithmetic>(formula: Formula<N>, axes: [Axis<N>]) -> Term<N>? {
   spec inner = axes.size - 1
-  claim if is_exact<N>() and result is some(root) {
+  claim if is_proved_type<N>() and result is some(root) {
     every position: List<Size> { value_on(formula, axes, position) == root.at(position) }
   }
 
-  claim if is_exact<N>() and result is some(root) {
+  claim if is_proved_type<N>() and result is some(root) {
     root.is_valid([])
       and inner >= 0
       and root.is_polynomial(inner)
@@ -42,7 +42,7 @@ pub fn sampled_chain<N: Arithmetic>(formula: Formula<N>, axes: [Axis<N>]) -> Ter
   var sampler = try Sampler.along(axes[axis], count)
   denominator = try sampler.push(formula)
   spec chain = chain_of(formula, axes[axis])
-  proof if is_exact<N>() {
+  proof if is_proved_type<N>() {
     chain_fits_degree(formula, axes[axis], names_of(axes)[axis])
     chain_is_right(formula, axes, axis)
     prove every k in 0..count {
@@ -53,7 +53,7 @@ pub fn sampled_chain<N: Arithmetic>(formula: Formula<N>, axes: [Axis<N>]) -> Ter
   }
 
   links = try differences<N>(edit sampler.stack[count..], denominator, proof_only(chain))
-  prove if is_exact<N>() {
+  prove if is_proved_type<N>() {
     every position: List<Size> { term.values(links, position) == chain }
   }
 
@@ -66,7 +66,7 @@ inline fn differences<N: Arithmetic>(
   denominator: u64,
   chain: ProofOnly<List<Rational>>,
 ) -> List<Term<N>>? {
-  spec is_covered = is_exact<N>()
+  spec is_covered = is_proved_type<N>()
     and is_denominator<N>(denominator)
     and every k in 0..(old values).size {
       over((old values)[k], denominator) == link_after(chain, :add, 0, k)
@@ -176,7 +176,7 @@ type Sampler { stack: List<i128>, count: Size, variable_denominator: u64 }
 
 fn Sampler.along<N: Arithmetic>(axis: Axis<N>, count: Size) -> Sampler? {
   require count > 0
-  claim if is_exact<N>() and result is some(sampler) {
+  claim if is_proved_type<N>() and result is some(sampler) {
     sampler.count == count
       and sampler.stack.size == count
       and is_denominator<N>(sampler.variable_denominator)
@@ -197,9 +197,9 @@ fn Sampler.along<N: Arithmetic>(axis: Axis<N>, count: Size) -> Sampler? {
   }
 
   prove every k in 0..count {
-    if is_exact<N>() { over(stack[k], denominator) == axis.value_at(k) }
+    if is_proved_type<N>() { over(stack[k], denominator) == axis.value_at(k) }
   } by {
-    if is_exact<N>() {
+    if is_proved_type<N>() {
       rational.numerator_scales(increase, denominator, k)
       rational.numerators_add(first, increase * k, denominator)
     }
@@ -211,8 +211,9 @@ fn Sampler.along<N: Arithmetic>(axis: Axis<N>, count: Size) -> Sampler? {
 // Pushes a polynomial's row, and returns its denominator.
 // allow(may-not-terminate): each call is for an operand, so it's as deep as the formula.
 fn Sampler.push<N: Arithmetic>(edit self, formula: Formula<N>) -> u64? {
-  spec is_covered =
-    is_exact<N>() and old @stack.size >= old @count and is_denominator<N>(old @variable_denominator)
+  spec is_covered = is_proved_type<N>()
+    and old @stack.size >= old @count
+    and is_denominator<N>(old @variable_denominator)
   claim if is_covered and result is some(denominator) {
     is_sampled(formula) and is_denominator<N>(denominator) and @has_row_on(old @stack, old self)
   }

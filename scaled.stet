@@ -6,7 +6,7 @@
 part proofs/scaled
 
 import big
-import ./arithmetic { Arithmetic, exact, exacts, is_exact }
+import ./arithmetic { Arithmetic, exact, exacts, is_proved_type }
 import ./chain { choose }
 import ./in_place { joined, split, unsigned }
 import ./proofs/links as laws { combination, is_moved, is_moved_up_to, link_after, pascal_row }
@@ -53,18 +53,18 @@ inline fn fits(numerator: i128) -> Bool {
 
 // Whether this chain has the same links as these fractions.
 pub spec fn ScaledChain.has<N: Arithmetic>(self, links: [N]) -> Bool {
-  is_exact<N>() and N.is_fraction and @has_from(exacts(links), 0)
+  is_proved_type<N>() and N.is_fraction and @has_from(exacts(links), 0)
 }
 
 pub fn ScaledChain.new() -> ScaledChain { ScaledChain {} }
 
 // Takes on a chain's links. Returns false if they don't fit in machine words.
 pub fn ScaledChain.load<N: Arithmetic>(edit self, links: [N]) -> Bool {
-  claim if is_exact<N>() and N.is_fraction and result { @has(links) }
+  claim if is_proved_type<N>() and N.is_fraction and result { @has(links) }
 
   var denominator: u64 = 1
   for at, link in reverse links {
-    invariant if is_exact<N>() {
+    invariant if is_proved_type<N>() {
       denominator > 0 and every i in at..links.size {
         links[i].as_word_ratio() is some(ratio) and denominator % ratio.denominator == 0
       }
@@ -78,7 +78,7 @@ pub fn ScaledChain.load<N: Arithmetic>(edit self, links: [N]) -> Bool {
   @numerators.clear()
   @numerators.reserve_exact(links.size)
   for at, link in links {
-    invariant if is_exact<N>() { @has_from(exacts(links)[..at], 0) }
+    invariant if is_proved_type<N>() { @has_from(exacts(links)[..at], 0) }
 
     ratio = link.as_word_ratio() else return false
     numerator = ratio.numerator_over(denominator) else return false

@@ -2,7 +2,7 @@
 
 part proofs/stepper
 
-import ./arithmetic { Arithmetic, exact, exact_or_none, exacts, is_exact }
+import ./arithmetic { Arithmetic, exact, exact_or_none, exacts, is_proved_type }
 import ./chain
 import ./formula { Formula, UnknownVariable }
 import ./grid { Axis, BadGrid, check_axes, is_grid, names_of, next_position, value_on }
@@ -70,7 +70,7 @@ pub fn Stepper.new(formula: Formula<N>, axes: [Axis<N>]) -> Stepper<N>
     fails BadGrid | UnknownVariable {
   spec names = names_of(axes)
   spec inner = axes.size - 1
-  spec is_covered = is_exact<N>() and is_grid(axes) and formula.is_arithmetic_in(names)
+  spec is_covered = is_proved_type<N>() and is_grid(axes) and formula.is_arithmetic_in(names)
   claim if is_covered {
     succeeds
       and result.is_on_course()
@@ -481,7 +481,7 @@ fn jump_chains<N: Arithmetic>(
 }
 
 fn is_in_range<N: Arithmetic>(level: Level<N>, slots: [N]) -> Bool {
-  claim result or not is_exact<N>()
+  claim result or not is_proved_type<N>()
 
   level.recurrences.all(recurrence => {
     chain.is_in_range(slots[recurrence.first_slot..recurrence.end_slot()], recurrence.operator)

@@ -5,7 +5,7 @@
 
 part proofs/term
 
-import ./arithmetic { Arithmetic, domain, exact, exact_or_none, exacts, is_exact }
+import ./arithmetic { Arithmetic, domain, exact, exact_or_none, exacts, is_proved_type }
 import ./chain { Operator, choose }
 import ./formula { Definition, Definitions, Formula, Function }
 import ./grid { steps_along }
@@ -45,7 +45,7 @@ pub type Action<N: Arithmetic> = join(Operator) | direct(Direct<N>, Formula<N>)
 pub type Direct<N: Arithmetic> = divide | raise(N) | power | call(Function<N>)
 
 pub fn Direct.apply(self, operands: [N]) -> N? {
-  claim if is_exact<N>() and self is not :call(_) {
+  claim if is_proved_type<N>() and self is not :call(_) {
     exact_or_none(result) == @exact(exacts(operands))
   }
 
@@ -114,7 +114,9 @@ fn Term.source(self) -> Source<N>? {
 }
 
 fn Term.is_whole(self, n: Int) -> Bool {
-  claim if is_exact<N>() and result { self is :constant(number) and exact(number) == integer(n) }
+  claim if is_proved_type<N>() and result {
+    self is :constant(number) and exact(number) == integer(n)
+  }
 
   self is :constant(number) and number == N.from_int(n)
 }
@@ -122,7 +124,7 @@ fn Term.is_whole(self, n: Int) -> Bool {
 // Such a term can't be a link of a chain of products. It may have lost digits, which a later factor
 // would hide by bringing it back into range. So what would make one is left unmerged.
 fn Term.is_out_of_range(self) -> Bool {
-  claim not (is_exact<N>() and result)
+  claim not (is_proved_type<N>() and result)
 
   match self {
     :constant(number) => number.is_out_of_range()
@@ -144,7 +146,7 @@ pub fn Term.of_links(axis: Size, operator: Operator, take links: List<Term<N>>) 
       and result.size_along(axis) <= (old links).size
   }
 
-  claim if is_exact<N>() {
+  claim if is_proved_type<N>() {
     every position: List<Size> {
       result.at(position) == chain_at(old links, operator, axis, position)
     }
@@ -154,7 +156,7 @@ pub fn Term.of_links(axis: Size, operator: Operator, take links: List<Term<N>>) 
   var kept = links
   while kept.size > 1 and kept[kept.size - 1].is_whole(operator.identity) {
     invariant kept.size > 0 and identical(kept, all[..kept.size])
-    invariant if is_exact<N>() {
+    invariant if is_proved_type<N>() {
       every at in kept.size..all.size {
         all[at] is :constant(number) and exact(number) == integer(operator.identity)
       }
@@ -164,7 +166,7 @@ pub fn Term.of_links(axis: Size, operator: Operator, take links: List<Term<N>>) 
   }
 
   prove every position: List<Size> {
-    if is_exact<N>() {
+    if is_proved_type<N>() {
       chain_at(kept, operator, axis, position) == chain_at(all, operator, axis, position)
     }
   } by {
@@ -494,7 +496,7 @@ fn Algebra.step_links(edit self, edit links: [Term<N>], axis: ProofOnly<Size>) {
 
 // Changes each weight k from C(j - 1 + k, j - 1) to C(j + k, j).
 fn next_diagonal<N: Arithmetic>(edit weights: [N], j: ProofOnly<Int>) {
-  spec is_covered = is_exact<N>() and j > 0 and is_diagonal(old weights, j - 1)
+  spec is_covered = is_proved_type<N>() and j > 0 and is_diagonal(old weights, j - 1)
   claim if is_covered { is_diagonal(weights, j) }
 
   for k in 1..weights.size {
@@ -617,7 +619,7 @@ pub fn Algebra.quotient(
 // Divides link by link. Returns none unless that's known to be exact at every point.
 // allow(may-not-terminate): it recurses on links, which belong to an outer axis.
 fn quotient_chain<N: Arithmetic>(a: Term<N>, b: Term<N>) -> Term<N>? {
-  claim if is_exact<N>() and result is some(quotient) { divides(a, b, quotient) }
+  claim if is_proved_type<N>() and result is some(quotient) { divides(a, b, quotient) }
   claim every computations: List<Computation<N>> {
     if result is some(quotient) and a.is_valid(computations) and b.is_valid(computations) {
       quotient.is_valid(computations) and quotient.axis() <= max(a.axis(), b.axis())
@@ -638,14 +640,14 @@ fn quotient_chain<N: Arithmetic>(a: Term<N>, b: Term<N>) -> Term<N>? {
   if b.axis() < axis and a.links(axis, :add) is some(addends) {
     for at, addend in addends {
       invariant links.size == at and are_links_if_valid(a, b, links, axis)
-      invariant if is_exact<N>() {
+      invariant if is_proved_type<N>() {
         every i in 0..at { divides(addends[i], b, links[i]) }
       }
 
       links.push(try quotient_chain(addend, b))
     }
 
-    proof if is_exact<N>() { sums_divide(addends, b, links, axis) }
+    proof if is_proved_type<N>() { sums_divide(addends, b, links, axis) }
     return Term<N>.of_links(axis, :add, links)
   }
 
@@ -657,7 +659,7 @@ fn quotient_chain<N: Arithmetic>(a: Term<N>, b: Term<N>) -> Term<N>? {
   prove are_links_if_valid(a, b, top, axis) and are_links_if_valid(a, b, bottom, axis)
   for at in 0..size {
     invariant links.size == at and are_links_if_valid(a, b, links, axis)
-    invariant if is_exact<N>() {
+    invariant if is_proved_type<N>() {
       every i in 0..at { divides(top[i], bottom[i], links[i]) }
     }
 
@@ -666,7 +668,7 @@ fn quotient_chain<N: Arithmetic>(a: Term<N>, b: Term<N>) -> Term<N>? {
     links.push(link)
   }
 
-  proof if is_exact<N>() {
+  proof if is_proved_type<N>() {
     as_chain(a, axis, :multiply)
     products_divide(a.links_along(axis), b.links_along(axis), top, bottom, links, axis)
   }
@@ -700,7 +702,7 @@ pub fn Algebra.exponential(
 // the formula may still have values: 2^(9 - x) starts with ten integers, though 2^-1 isn't one.
 // allow(may-not-terminate): it recurses on links, which belong to an outer axis.
 fn exponential_chain<N: Arithmetic>(base: N, exponent: Term<N>) -> Term<N>? {
-  claim if is_exact<N>() and result is some(power) { is_power(base, exponent, power) }
+  claim if is_proved_type<N>() and result is some(power) { is_power(base, exponent, power) }
   claim every computations: List<Computation<N>> {
     if result is some(power) and exponent.is_valid(computations) {
       power.is_valid(computations) and power.axis() <= exponent.axis()
@@ -720,7 +722,7 @@ fn exponential_chain<N: Arithmetic>(base: N, exponent: Term<N>) -> Term<N>? {
         links.push(try exponential_chain(base, link))
       }
 
-      proof if is_exact<N>() { sums_raise(base, chain.links, links, chain.axis) }
+      proof if is_proved_type<N>() { sums_raise(base, chain.links, links, chain.axis) }
       Term<N>.of_links(chain.axis, :multiply, links)
     }
     :chain(_) | :computed(_) => none
@@ -734,7 +736,7 @@ pub fn Algebra.direct(
   take operands: List<Term<N>>,
   take part: Formula<N>,
 ) -> Term<N> {
-  spec is_covered = is_exact<N>()
+  spec is_covered = is_proved_type<N>()
     and are_valid(old @computations)
     and action.is_arithmetic((old operands).size)
     and every operand in old operands { operand.is_valid(old @computations) }
@@ -905,7 +907,7 @@ pub spec fn are_valid<N: Arithmetic>(computations: [Computation<N>]) -> Bool {
 }
 
 pub inline spec fn covers<N: Arithmetic>(computations: [Computation<N>], term: Term<N>) -> Bool {
-  is_exact<N>() and are_valid(computations) and term.is_valid(computations)
+  is_proved_type<N>() and are_valid(computations) and term.is_valid(computations)
 }
 
 inline spec fn covers_links<N: Arithmetic>(
@@ -913,7 +915,7 @@ inline spec fn covers_links<N: Arithmetic>(
   links: [Term<N>],
   axis: Int,
 ) -> Bool {
-  is_exact<N>() and are_valid(computations) and are_links(links, axis, computations)
+  is_proved_type<N>() and are_valid(computations) and are_links(links, axis, computations)
 }
 
 // Whether all of the computations have values at this position.

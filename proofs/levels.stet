@@ -1,6 +1,6 @@
 // How the running values of one level get to what its slots stand for. There's no code.
 
-import ../arithmetic { Arithmetic, exact, exacts, is_exact }
+import ../arithmetic { Arithmetic, exact, exacts, is_proved_type }
 import ../grid { agree_before, steps_along }
 import ../plan { Input, Level }
 import ../rational { Rational, integer }
@@ -29,7 +29,7 @@ pub spec fn Place.is_set_outside(self, numbers: [N]) -> Bool {
 }
 
 pub inline spec fn Place.fits(self, level: Level<N>, numbers: [N]) -> Bool {
-  is_exact<N>()
+  is_proved_type<N>()
     and @position.size <= Size.max_items()
     and fits_level(level, @axis, @slots)
     and numbers.size == @slots.size

@@ -4,7 +4,7 @@ part of plan
 
 // Whether the levels fit the slots, and `@slots` leads from each computation to its own.
 spec fn Layout.is_sound(self) -> Bool {
-  is_exact<N>()
+  is_proved_type<N>()
     and @meanings.size == @slot_count
     and fits_levels(@levels, @meanings)
     and (every index, at in @slots {

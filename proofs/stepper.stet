@@ -10,7 +10,7 @@ inline spec fn Stepper.inner(self) -> Int { @position.size - 1 }
 
 // Whether the parts that never change fit together.
 spec fn Stepper.is_sound(self) -> Bool {
-  is_exact<N>()
+  is_proved_type<N>()
     and @plan.runs(@formula, @meanings)
     and @position.size == @plan.levels.size
     and @running_values.size == @meanings.size
