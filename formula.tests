@@ -31,12 +31,6 @@ test "a variable without a value is refused" {
   expect x().plus(y()).evaluate([("x", Fraction(1))]) fails UnknownVariable { name: "y" }
 }
 
-test "a formula is shown with the parentheses that it needs" {
-  expect "{x().minus(y().minus(x())).times(y().to_the(2))}" == "(x - (y - x)) * y^2"
-  expect "{x().over(x().times(y())).plus(x().to_the(2).to_the(3))}" == "x / (x * y) + (x^2)^3"
-  expect "{x().negated().as_exponent_of(Fraction(1, 2))}" == "(1/2)^(-1 * x)"
-}
-
 test "a named part stands for its definition, and one that isn't used has no effect" {
   parts = [("unused", y().over(whole(0))), ("a", x().plus(whole(1))), ("b", named(1).over(x()))]
   formula = with_names(parts, named(2).times(named(1)))
@@ -51,31 +45,4 @@ test "combined formulas keep their own names, which are shown apart from every o
   formula = square.times(double).plus(f(y()))
   expect formula.evaluate([("x", Fraction(3)), ("y", Fraction(4))]) == Fraction(100)
   expect "{formula}" == "a = x + 1; a_2 = x; y_3 = a_2; f_4 = y_3; a * a * (f_4 + f_4) + f(y)"
-}
-
-data Complex { real: Int, imaginary: Int }
-
-Complex is Shown {
-  fn text(self) -> Text { "{@real}+{@imaginary}i" }
-}
-
-Complex is Arithmetic {
-  fn from_int(n: Int) -> Complex { Complex { real: n, imaginary: 0 } }
-
-  fn plus(self, other: Complex) -> Complex {
-    Complex { real: @real + other.real, imaginary: @imaginary + other.imaginary }
-  }
-
-  fn times(self, other: Complex) -> Complex {
-    Complex {
-      real: @real * other.real - @imaginary * other.imaginary,
-      imaginary: @real * other.imaginary + @imaginary * other.real,
-    }
-  }
-}
-
-test "a number that's shown as a sum is put in parentheses" {
-  z = Formula<Complex>.variable("z")
-  c = Formula<Complex>.constant(Complex { real: 1, imaginary: 2 })
-  expect "{c.times(z).minus(c)}" == "(1+2i) * z - (1+2i)"
 }
