@@ -100,14 +100,17 @@ pub fn Flat.variables(self) -> Set<Text> {
   for done, definition in @definitions {
     invariant has_variables_of(found, @definitions[..done])
 
-    note_variables(definition.formula, edit found)
+    note_names(definition.formula, :variables, edit found)
   }
 
-  note_variables(@body, edit found)
+  note_names(@body, :variables, edit found)
   found
 }
 
-fn note_variables<N: Arithmetic>(formula: Formula<N>, edit found: Set<Text>) {
+type Wanted = variables | variables_and_functions
+
+// Adds the names that are written in a formula, without following its named parts.
+fn note_names<N: Arithmetic>(formula: Formula<N>, wanted: Wanted, edit found: Set<Text>) {
   claim every name in old found { found.has(name) }
   claim every earlier: List<Definition<N>>, name: Text {
     if has_variables_of(old found, earlier) and formula.uses_after(earlier, name) {
@@ -119,11 +122,14 @@ fn note_variables<N: Arithmetic>(formula: Formula<N>, edit found: Set<Text>) {
     :constant(_) | :named(_) => {}
     :variable(name) => _ = found.add(name)
     :sum(a, b) | :difference(a, b) | :product(a, b) | :quotient(a, b) | :raised(a, b, _) => {
-      note_variables(a, edit found)
-      note_variables(b, edit found)
+      note_names(a, wanted, edit found)
+      note_names(b, wanted, edit found)
     }
-    :power(a, _) | :exponential(_, a) => note_variables(a, edit found)
-    :call(_, arguments) => for argument in arguments.value { note_variables(argument, edit found) }
+    :power(a, _) | :exponential(_, a) => note_names(a, wanted, edit found)
+    :call(function, arguments) => {
+      if wanted == :variables_and_functions { _ = found.add(function.name) }
+      for argument in arguments.value { note_names(argument, wanted, edit found) }
+    }
     :with_names(_, _) => panic("the formula is flat")
   }
 }
@@ -133,32 +139,16 @@ fn note_variables<N: Arithmetic>(formula: Formula<N>, edit found: Set<Text>) {
 pub fn Flat.distinct_names(self) -> List<Text> {
   if @definitions.is_empty() { return [] }
   var taken = Set<Text>()
-  note_names(@body, edit taken)
-  for definition in @definitions { note_names(definition.formula, edit taken) }
+  note_names(@body, :variables_and_functions, edit taken)
+  for definition in @definitions {
+    note_names(definition.formula, :variables_and_functions, edit taken)
+  }
 
   List.filled_by(@definitions.size, index => {
     var name = copy @definitions[index].name
     while not taken.add(name) { name.add("_{index + 1}") }
     name
   })
-}
-
-// Adds the names of the formula's variables and functions.
-fn note_names<N: Arithmetic>(formula: Formula<N>, edit names: Set<Text>) {
-  match formula {
-    :constant(_) | :named(_) => {}
-    :variable(name) => _ = names.add(name)
-    :sum(a, b) | :difference(a, b) | :product(a, b) | :quotient(a, b) | :raised(a, b, _) => {
-      note_names(a, edit names)
-      note_names(b, edit names)
-    }
-    :power(a, _) | :exponential(_, a) => note_names(a, edit names)
-    :call(function, arguments) => {
-      _ = names.add(function.name)
-      for argument in arguments.value { note_names(argument, edit names) }
-    }
-    :with_names(_, _) => panic("the formula is flat")
-  }
 }
 
 // What gathering keeps, for claims.
