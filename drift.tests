@@ -1,6 +1,6 @@
 import random { Rng }
 import ./chain
-import ./plan { Plan, plan_for }
+import ./plan { Plan, Planned, plan_for }
 import ./tests/truth { any_axes, any_part, true_value }
 
 fn step_in_range(edit links: [F64], operator: chain.Operator, steps: Size) -> Bool {
@@ -38,7 +38,7 @@ fn run(plan: Plan<F64>, position: [Size], single_steps: Size) -> List<F64>? {
 fn share_of_bound(edit rng: Rng) -> F64? {
   axes = any_axes(edit rng)
   formula = any_part(edit rng, axes)
-  (plan, _, parts) = plan_for(formula, axes)
+  Planned { plan, parts, .. } = plan_for(formula, axes)
   [part] = try parts else return none
   if plan.output != :slot(part.first_slot) { return none }
 

@@ -66,21 +66,26 @@ pub data Part<N: Arithmetic> {
   leverage: F64 = 0.0,
 }
 
-// Returns a formula's plan, what each of its slots stands for in proofs, and its parts. Those are
-// none if a part has been left without a chain, so that the plan can't be relied on.
-pub fn plan_for<N: Arithmetic>(
-  formula: Formula<N>,
-  axes: [Axis<N>],
-) -> (Plan<N>, ProofOnly<List<Slot<N>>>, List<Part<N>>?) fails UnknownVariable {
+// A formula's plan, with what a stepper needs beside it.
+pub data Planned<N: Arithmetic> {
+  plan: Plan<N>,
+  // What each of its slots stands for, in proofs.
+  meanings: ProofOnly<List<Slot<N>>>,
+  // These are none if a part has been left without a chain, so that the plan can't be relied on.
+  parts: List<Part<N>>?,
+}
+
+pub fn plan_for<N: Arithmetic>(formula: Formula<N>, axes: [Axis<N>]) -> Planned<N>
+    fails UnknownVariable {
   spec names = names_of(axes)
   spec inner = axes.size - 1
   spec is_covered = is_proved_type<N>() and formula.is_arithmetic_in(names)
   claim if is_covered {
-    succeeds and identical(result.0.axes(), axes) and result.0.runs(formula, result.1)
+    succeeds and identical(result.plan.axes(), axes) and result.plan.runs(formula, result.meanings)
   }
 
   claim if is_covered and succeeds and inner >= 0 and formula.is_polynomial_over(names[..inner]) {
-    result.0.has_only_sums(formula.degree_in(names[inner]))
+    result.plan.has_only_sums(formula.degree_in(names[inner]))
   }
 
   // In floats, one source can join parts of several formulas, so they need one list of definitions.
@@ -132,7 +137,8 @@ pub fn plan_for<N: Arithmetic>(
   if N.is_float { layout.note_part(root, output) }
   plan = Plan { levels: layout.levels, slot_count: layout.slot_count, output }
   prove if is_covered { identical(plan.axes(), axes) }
-  (plan, layout.meanings, if algebra.has_lost_an_axis { none } else { layout.parts })
+  parts = if algebra.has_lost_an_axis { none } else { layout.parts }
+  Planned { plan, meanings: layout.meanings, parts }
 }
 
 // Returns the named sums and products that the source is gathered from, with the earliest first.

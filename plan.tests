@@ -4,7 +4,7 @@ import ./helpers { Exact, counting, f, named, two_to, whole, with_names, x, y }
 import ./tests/model { random_axes, random_formula, random_with_names, written_out }
 
 fn lines_of(formula: Exact, names: [Str]) -> List<Text> {
-  "{plan_for(formula, counting(names)).0}".lines().map(line => Text(line))
+  "{plan_for(formula, counting(names)).plan}".lines().map(line => Text(line))
 }
 
 test "a variable is a chain, and constants are worked out at once" {
@@ -64,7 +64,7 @@ test "an exponential on a nested grid gets its ratio from the outer axis" {
 
 test "a polynomial times an exponential is two chains and a multiplication" {
   expect lines_of(x().times(two_to(x())), ["x"]).size == 4
-  expect plan_for(x().times(two_to(x())), counting(["x"])).0.cost_along(0)
+  expect plan_for(x().times(two_to(x())), counting(["x"])).plan.cost_along(0)
     == Cost { additions: 1, multiplications: 2 }
 }
 
@@ -85,11 +85,11 @@ test "dividing by a constant or an exponential needs no division at a step" {
   expect lines_of(x().to_the(2).over(whole(4)), ["x"])
     == [`x: v0 = {0, +, 1/4, +, 1/2}`, "value: v0"]
   expect lines_of(whole(3).over(two_to(x())), ["x"]) == [`x: v0 = {3, *, 1/2}`, "value: v0"]
-  expect plan_for(x().over(two_to(x())), counting(["x"])).0.direct_parts().is_empty()
+  expect plan_for(x().over(two_to(x())), counting(["x"])).plan.direct_parts().is_empty()
 }
 
 test "a divisor that's the same along a row is inverted once for the row" {
-  plan = plan_for(x().to_the(2).over(y()).plus(x()), counting(["y", "x"])).0
+  plan = plan_for(x().to_the(2).over(y()).plus(x()), counting(["y", "x"])).plan
   expect plan.cost_along(1) == Cost { additions: 2 }
   expect plan.direct_parts() == [DirectPart { formula: whole(1).over(y()), axis: 0 }]
 }
@@ -97,7 +97,7 @@ test "a divisor that's the same along a row is inverted once for the row" {
 test "chains are merged across a part that's evaluated directly" {
   sum = x().to_the(2).plus(f(x())).plus(x()).plus(whole(1))
   expect lines_of(sum, ["x"])[1] == `x: v3 = {1, +, 2, +, 2}`
-  expect plan_for(sum, counting(["x"])).0.cost_along(0)
+  expect plan_for(sum, counting(["x"])).plan.cost_along(0)
     == Cost { additions: 4, direct_evaluations: 1 }
 
   product = two_to(x()).times(f(x())).over(two_to(x()))
@@ -108,7 +108,7 @@ test "a named part is converted once, and a direct part has the definitions that
   parts = [("a", x().plus(whole(1))), ("b", f(named(0))), ("c", named(0).over(named(1)))]
   formula = with_names(parts, named(1).times(named(2)))
   expect lines_of(formula, ["x"]).filter(line => line.contains("f(")) == ["x: v2 = f(v0)"]
-  expect plan_for(formula, counting(["x"])).0.direct_parts().map(part => "{part.formula}")
+  expect plan_for(formula, counting(["x"])).plan.direct_parts().map(part => "{part.formula}")
     == ["a = x + 1; f(a)", "a = x + 1; b = f(a); a / b"]
 }
 
@@ -117,7 +117,7 @@ type Real = Formula<F64>
 fn itself(number: F64) -> F64? { number }
 
 fn parts_of(formula: Real, step: F64 = 0.1) -> List<Text>? {
-  parts = try plan_for(formula, ["y", "x"].map(name => Axis { name, start: 1.0, step })).2
+  parts = try plan_for(formula, ["y", "x"].map(name => Axis { name, start: 1.0, step })).parts
   parts.map(part => "{written_out(part.source, part.definitions.value)} on {part.axis}")
 }
 
@@ -146,14 +146,14 @@ test "every chain along a row of floats is a part" (seed: u64) {
   var rng = random.new(seed)
   axes = random_axes<F64>(edit rng)
   formula = each(random_formula(edit rng, axes, 4), any_product(edit rng, axes, 3))
-  (plan, _, parts) = plan_for(formula, axes)
+  Planned { plan, parts, .. } = plan_for(formula, axes)
   in_row = (parts else return).filter(part => part.axis == axes.size - 1)
   expect in_row.map(part => (part.first_slot, part.end_slot))
     == plan.levels[axes.size - 1].recurrences.map(chain => (chain.first_slot, chain.end_slot()))
 }
 
 fn written_parts(formula: Real, axes: [Axis<F64>]) -> Set<Text>? {
-  parts = try plan_for(formula, axes).2
+  parts = try plan_for(formula, axes).parts
   Set.of(parts.map(part => "{written_out(part.source, part.definitions.value)} on {part.axis}"))
 }
 
@@ -208,7 +208,7 @@ test "a walk over what a chain stands for is about as long as one over the formu
   formula = any_high_power(edit rng, 1 + rng.below(3))
   most = 8 * visits(formula, [], edit seen)
   axes = ["y", "x"].map(name => Axis { name, start: 1.0, step: 0.1 })
-  for part in plan_for(formula, axes).2 else return {
+  for part in plan_for(formula, axes).parts else return {
     seen.clear()
     expect visits(part.source, part.definitions.value, edit seen) <= most
   }

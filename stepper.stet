@@ -6,7 +6,7 @@ import ./arithmetic { Arithmetic, exact, exact_or_none, exacts, is_proved_type }
 import ./chain
 import ./formula { Formula, UnknownVariable }
 import ./grid { Axis, BadGrid, check_axes, is_grid, names_of, next_position, value_on }
-import ./plan { Cost, DirectPart, Level, Plan, plan_for }
+import ./plan { Cost, DirectPart, Level, Plan, Planned, plan_for }
 import ./proofs/levels { Place, chain_is_moved, inputs_are_read, same_beside, start_is_read }
 import ./proofs/links { is_moved }
 import ./proofs/slots { Slot }
@@ -83,7 +83,7 @@ pub fn Stepper.new(formula: Formula<N>, axes: [Axis<N>]) -> Stepper<N>
   }
 
   check_axes(axes)
-  (plan, meanings, parts) = plan_for(formula, axes)
+  Planned { plan, meanings, parts } = plan_for(formula, axes)
   running_values = List.filled(plan.slot_count, N.from_int(0))
   position = List.filled(axes.size, Size(0))
   pair = Pair.for_level(plan.levels[axes.size - 1], plan.output)
