@@ -5,18 +5,15 @@ part proofs/plan
 import ./angle { leverages }
 import ./arithmetic { Arithmetic, exact, is_proved_type }
 import ./chain { Operator }
-import ./flat { Flat }
-import ./formula { Definition, Definitions, Formula, UnknownVariable }
-import ./grid { Axis, names_of, point_at, steps_along, value_on }
-import ./proofs/algebra as chains
+import ./conversion { Conversion, Scope, convert, convert_named }
+import ./formula { Definitions, Formula, UnknownVariable }
+import ./grid { Axis, names_of, value_on }
 import ./proofs/slots {
   Slot, begins_with, fits_level, fits_levels, have_values, stand_for, stands_for, stays_local,
 }
 import ./rational { Rational }
-import ./sampled { sampled_chain }
 import ./term {
-  Action, Algebra, Chain, Computation, Source, Term, are_links, are_valid, is_added, is_defined,
-  reach, values, yields,
+  Action, Algebra, Chain, Computation, Source, Term, are_links, are_valid, is_defined, reach,
 }
 
 // A program over numbered slots, with a level for each axis, from the outermost.
@@ -88,23 +85,9 @@ pub fn plan_for<N: Arithmetic>(formula: Formula<N>, axes: [Axis<N>]) -> Planned<
     result.plan.has_only_sums(formula.degree_in(names[inner]))
   }
 
-  // In floats, one source can join parts of several formulas, so they need one list of definitions.
-  flat = if N.is_float { Flat.of(formula) } else { Flat { body: formula } }
-  definitions = Frozen.of(copy flat.definitions)
-  var algebra = Algebra<N>.new()
-  algebra.named_sources = flat.definitions
-  var root =
-    sampled_chain(formula, axes) else convert_body(flat.body, definitions, axes, edit algebra)
-  if N.is_float { root = root.standing_for(Frozen.of(flat.body)) }
-  prove if is_covered {
-    are_valid(algebra.computations)
-      and root.is_valid(algebra.computations)
-      and every position: List<Size> {
-        value_on(formula, axes, position)
-          == if is_defined(algebra.computations, position) { root.at(position) } else { none }
-      }
-  }
-
+  conversion = Conversion.of(formula, axes)
+  (root, algebra) = (conversion.root, conversion.algebra)
+  definitions = conversion.definitions
   var layout = Layout<N> {
     levels: axes.map(axis => Level<N> { axis }),
     slots: Map(),
@@ -187,188 +170,6 @@ pub fn Part.links_at(self, levels: [Level<N>], position: [Size]) -> List<N>? {
   if links.size > @end_slot - @first_slot { return none }
   links.grow_to(@end_slot - @first_slot, N.from_int(@operator.identity))
   links
-}
-
-// Converts a formula, when none of the named parts that it may use has been converted yet.
-fn convert_body<N: Arithmetic>(
-  formula: Formula<N>,
-  definitions: Definitions<N>,
-  axes: [Axis<N>],
-  edit algebra: Algebra<N>,
-) -> Term<N> fails UnknownVariable {
-  spec before = (old algebra).computations
-  claim if is_proved_type<N>()
-      and are_valid(before)
-      and formula.is_arithmetic_after(definitions.value, names_of(axes)) {
-    succeeds and converts(formula, definitions.value, axes, result, before, algebra.computations)
-  }
-
-  var scope = Scope { definitions }
-  convert(formula, axes, edit scope, edit algebra, proof_only(definitions.value.size))
-}
-
-// Named parts, and what those that have been converted so far became.
-type Scope<N: Arithmetic> { definitions: Definitions<N>, terms: Map<Size, Term<N>> = Map() }
-
-// Converts a formula from its leaves upward. It may use the first `usable` definitions.
-// allow(may-not-terminate): each call is for an operand or an earlier definition.
-fn convert<N: Arithmetic>(
-  formula: Formula<N>,
-  axes: [Axis<N>],
-  edit scope: Scope<N>,
-  edit algebra: Algebra<N>,
-  usable: ProofOnly<Size>,
-) -> Term<N> fails UnknownVariable {
-  spec before = (old algebra).computations
-  spec definitions = (old scope).definitions.value
-  spec earlier = definitions[..min(usable, definitions.size)]
-  spec is_covered = is_proved_type<N>()
-    and are_valid(before)
-    and (old scope).is_right(axes, before)
-    and formula.is_arithmetic_after(earlier, names_of(axes))
-  claim identical(scope.definitions, (old scope).definitions)
-  claim if is_covered {
-    succeeds and converts(formula, earlier, axes, result, before, algebra.computations)
-  }
-
-  claim if is_covered { scope.is_right(axes, algebra.computations) }
-
-  // The work is in another function, since this one's use of the stack limits a formula's depth.
-  match formula {
-    :constant(_) | :variable(_) => term_for(formula, [], scope.definitions, axes, edit algebra)
-    :sum(a, b) | :difference(a, b) | :product(a, b) | :quotient(a, b) | :raised(a, b, _) => {
-      operands = [
-        convert(a, axes, edit scope, edit algebra, usable).standing_for(a),
-        convert(b, axes, edit scope, edit algebra, usable).standing_for(b),
-      ]
-
-      term_for(formula, operands, scope.definitions, axes, edit algebra)
-    }
-    :power(a, _) | :exponential(_, a) => {
-      operand = convert(a, axes, edit scope, edit algebra, usable).standing_for(a)
-      term_for(formula, [operand], scope.definitions, axes, edit algebra)
-    }
-    :call(_, arguments) => {
-      operands = arguments.value.map(argument => {
-        operand = convert(argument, axes, edit scope, edit algebra, usable)
-        if N.is_float { operand.standing_for(Frozen.of(argument)) } else { operand }
-      })
-
-      term_for(formula, operands, scope.definitions, axes, edit algebra)
-    }
-    :named(index) => convert_named(index, axes, edit scope, edit algebra)
-    :with_names(own, body) => convert_body(body, own, axes, edit algebra)
-  }
-}
-
-fn convert_named<N: Arithmetic>(
-  index: Size,
-  axes: [Axis<N>],
-  edit scope: Scope<N>,
-  edit algebra: Algebra<N>,
-) -> Term<N> fails UnknownVariable {
-  spec before = (old algebra).computations
-  spec all = (old scope).definitions.value
-  spec is_covered = is_proved_type<N>()
-    and are_valid(before)
-    and (old scope).is_right(axes, before)
-    and index < all.size
-    and all[index].formula.is_arithmetic_after(all[..index], names_of(axes))
-  claim identical(scope.definitions, (old scope).definitions)
-  claim if is_covered {
-    succeeds
-      and converts(all[index].formula, all[..index], axes, result, before, algebra.computations)
-  }
-
-  claim if is_covered { scope.is_right(axes, algebra.computations) }
-
-  if scope.terms.get(index) is some(known) { return known }
-  definitions = copy scope.definitions
-  converted =
-    convert(definitions.value[index].formula, axes, edit scope, edit algebra, proof_only(index))
-  scope.terms[index] = converted
-  converted
-}
-
-// Returns what a formula becomes, given what its operands became.
-fn term_for<N: Arithmetic>(
-  formula: Formula<N>,
-  operands: [Term<N>],
-  definitions: Definitions<N>,
-  axes: [Axis<N>],
-  edit algebra: Algebra<N>,
-) -> Term<N> fails UnknownVariable {
-  converted: Term<N> = match formula {
-    :constant(number) => :constant(number)
-    :variable(name) => variable_term(name, axes)
-    :sum(_, _) => algebra.combine(:add, operands[0], operands[1])
-    :product(_, _) => algebra.combine(:multiply, operands[0], operands[1])
-    :difference(_, _) => {
-      (sign, b) = (Term<N>.whole(-1), operands[1])
-      negated =
-        algebra.combine(:multiply, sign, b).made_of(:multiply, sign, b, edit algebra.named_sources)
-      algebra.combine(:add, operands[0], negated)
-    }
-    :quotient(a, b) => algebra.quotient(operands[0], operands[1], a, b, definitions)
-    :power(_, exponent) => algebra.power(operands[0], exponent)
-    :exponential(base, _) => algebra.exponential(base, operands[0], formula.within(definitions))
-    :raised(_, _, :fixed) if operands[0] is :constant(base) =>
-      algebra.exponential(base, operands[1], formula.within(definitions))
-    :raised(_, _, _) => algebra.direct(:power, operands, formula.within(definitions))
-    :call(function, _) => algebra.direct(:call(function), operands, formula.within(definitions))
-    :named(_) | :with_names(_, _) => panic("these have no operands")
-  }
-
-  if N.is_float
-      and not algebra.has_lost_an_axis
-      and operands.any(operand => operand.axis() > converted.axis()) {
-    // These two drop their variables with no rounding.
-    var seen = Set<Size>()
-    if not (formula is :power(_, 0) or is_zero(formula, definitions.value, edit seen)) {
-      algebra.has_lost_an_axis = true
-    }
-  }
-
-  converted
-}
-
-// Whether the formula is 0, or is written with a factor of 0. It skips the named parts that have
-// been `seen`.
-// allow(may-not-terminate): each call is for an operand or an earlier definition.
-fn is_zero<N: Arithmetic>(
-  formula: Formula<N>,
-  definitions: [Definition<N>],
-  edit seen: Set<Size>,
-) -> Bool {
-  match formula {
-    :constant(number) => number == N.from_int(0)
-    :product(a, b) => is_zero(b, definitions, edit seen) or is_zero(a, definitions, edit seen)
-    :named(index) => seen.add(index) and is_zero(definitions[index].formula, definitions, edit seen)
-    else => false
-  }
-}
-
-fn variable_term<N: Arithmetic>(name: Str, axes: [Axis<N>]) -> Term<N> fails UnknownVariable {
-  spec found = names_of(axes).find(name.bytes)
-  claim succeeds == (found is not none)
-  claim if is_proved_type<N>() and found is some(axis) and succeeds {
-    result.is_polynomial(axis)
-      and result.degree(axis) <= 1
-      and (every computations: List<Computation<N>> { result.is_valid(computations) })
-      and every position: List<Size> {
-        result.at(position) == axes[axis].value_at(steps_along(position, axis))
-      }
-  }
-
-  at = axes.find_where(axis => axis.name == name) else fail UnknownVariable { name }
-  links: List<Term<N>> = [:constant(axes[at].start), :constant(axes[at].step)]
-  prove every position: List<Size> {
-    term.chain_at(links, :add, at, position) == axes[at].value_at(steps_along(position, at))
-  } by {
-    chains.even_steps(values(links, position), steps_along(position, at))
-  }
-
-  Term<N>.of_links(at, :add, links)
 }
 
 // A direct action is needed even if its value isn't, as in 0 * (1 / x), since the formula has no
@@ -625,44 +426,6 @@ fn Operation.label(self) -> Text {
   }
 
   "{formula}"
-}
-
-// What a conversion does, for claims.
-
-// Whether the formula became this term, by adding to the computations that there were before.
-inline spec fn converts<N: Arithmetic>(
-  formula: Formula<N>,
-  earlier: [Definition<N>],
-  axes: [Axis<N>],
-  converted: Term<N>,
-  before: [Computation<N>],
-  after: [Computation<N>],
-) -> Bool {
-  (names, inner) = (names_of(axes), axes.size - 1)
-  is_added(converted, before, after, axes.size)
-    and (every position: List<Size> {
-      value = formula.value_after(earlier, names, point_at(axes, position))
-      yields(before, after, converted, position, value)
-    })
-    // What has no variable of the innermost axis is no work for it.
-    and (if inner > 0 and formula.is_arithmetic_after(earlier, names[..inner]) {
-      converted.axis() < inner and reach(after) <= max(reach(before), inner - 1)
-    })
-    // A polynomial becomes one chain, with no more links than its degree needs.
-    and if inner >= 0 and formula.is_polynomial_after(earlier, names[..inner]) {
-      converted.is_polynomial(inner)
-        and converted.degree(inner) <= formula.degree_after(earlier, names[inner])
-        and reach(after) <= max(reach(before), inner - 1)
-    }
-}
-
-// Whether each term that's kept would do for its named part again, with nothing added.
-spec fn Scope.is_right(self, axes: [Axis<N>], computations: [Computation<N>]) -> Bool {
-  all = @definitions.value
-  every at, converted in @terms {
-    at < all.size
-      and converts(all[at].formula, all[..at], axes, converted, computations, computations)
-  }
 }
 
 // What a plan does, for claims.

@@ -1,4 +1,5 @@
 import random
+import ./formula { Definition }
 import ./fraction { Fraction }
 import ./helpers { Exact, counting, f, named, two_to, whole, with_names, x, y }
 import ./tests/model { random_axes, random_formula, random_with_names, written_out }
