@@ -7,8 +7,9 @@
 // A chain of products is treated as the chain of its logarithms.
 
 import ./arithmetic { Arithmetic }
+import ./float_part { Part }
 import ./formula { Definition, Formula }
-import ./plan { Level, Part }
+import ./plan { Level }
 
 // The most that one operation is out by, as a share of its result.
 const rounding = F64.epsilon() / 2.0

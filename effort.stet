@@ -5,8 +5,9 @@
 // same digits in every run.
 
 import ./arithmetic { Arithmetic }
+import ./float_part { Part }
 import ./formula { Definition, Formula }
-import ./plan { Level, Part }
+import ./plan { Level }
 
 // What it takes to find one bound for a chain, and to give it new links.
 pub data Effort { bound: F64, restart: F64 }

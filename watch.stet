@@ -10,8 +10,9 @@ import ./budget { Budget }
 import ./chain
 import ./drift { Stretch }
 import ./effort { Effort, evaluation_effort }
+import ./float_part { Part }
 import ./formula { Formula }
-import ./plan { Level, Part }
+import ./plan { Level }
 
 // This is half of what's promised, which covers the rounding of the bounds themselves. It's a share
 // of a part's value, and also a number of radians.
