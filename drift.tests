@@ -1,6 +1,7 @@
 import random { Rng }
 import ./chain
-import ./plan { Plan, Planned, plan_for }
+import ./layout { Planned, plan_for }
+import ./plan { Plan }
 import ./tests/truth { any_axes, any_part, true_value }
 
 fn step_in_range(edit links: [F64], operator: chain.Operator, steps: Size) -> Bool {

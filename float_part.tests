@@ -1,6 +1,6 @@
 import random
 import ./formula { Definition, Formula }
-import ./plan { Planned, plan_for }
+import ./layout { Planned, plan_for }
 import ./tests/model { random_axes, random_formula, random_with_names, written_out }
 
 type Real = Formula<F64>

@@ -5,7 +5,7 @@
 
 import big { Nat }
 import ./recurrences { Arithmetic, Axis, Formula, Operator, Plan }
-import ./plan { plan_for }
+import ./layout { plan_for }
 import ./watch { Watch }
 import ./plain_plan { plain_plan }
 

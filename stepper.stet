@@ -6,7 +6,8 @@ import ./arithmetic { Arithmetic, exact, exact_or_none, exacts, is_proved_type }
 import ./chain
 import ./formula { Formula, UnknownVariable }
 import ./grid { Axis, BadGrid, check_axes, is_grid, names_of, next_position, value_on }
-import ./plan { Cost, DirectPart, Level, Plan, Planned, plan_for }
+import ./layout { Planned, plan_for }
+import ./plan { Cost, DirectPart, Level, Plan }
 import ./proofs/levels { Place, chain_is_moved, inputs_are_read, same_beside, start_is_read }
 import ./proofs/links { is_moved }
 import ./proofs/slots { Slot }

@@ -1,6 +1,6 @@
 // Why a layout stays sound as chains and operations are added to it.
 
-part of plan
+part of layout
 
 // Whether the levels fit the slots, and `@slots` leads from each computation to its own.
 spec fn Layout.is_sound(self) -> Bool {

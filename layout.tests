@@ -1,5 +1,6 @@
 import ./fraction { Fraction }
 import ./helpers { Exact, counting, f, named, two_to, whole, with_names, x, y }
+import ./plan { Cost, DirectPart }
 
 fn lines_of(formula: Exact, names: [Str]) -> List<Text> {
   "{plan_for(formula, counting(names)).plan}".lines().map(line => Text(line))
