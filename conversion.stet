@@ -113,7 +113,7 @@ pub fn convert<N: Arithmetic>(
   }
 }
 
-pub fn convert_named<N: Arithmetic>(
+fn convert_named<N: Arithmetic>(
   index: Size,
   axes: [Axis<N>],
   edit scope: Scope<N>,

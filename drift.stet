@@ -38,8 +38,8 @@ pub fn Stretch.extended_by(self, steps: Size) -> Stretch<N> {
 
 // Returns the most that a chain of sums is out by. It's infinite or NaN if there's no telling.
 pub fn Stretch.absolute_error(self, part: Part<N>) -> F64 {
-  var known = @known_merges(part)
-  sums = @polynomial(part.source, edit known)
+  var known = Known { definitions: part.definitions.value }
+  sums = part.walk(formula => @polynomial(formula, edit known))
   steps = F64(@single_steps) + if part.is_nested { @outer_steps() } else { 0.0 }
   jumps = @moving_axes() * (sums.degree + 4.0)
   sums.error + (steps + jumps) * rounding * sums.size()
@@ -47,13 +47,18 @@ pub fn Stretch.absolute_error(self, part: Part<N>) -> F64 {
 
 // The same for a chain of products, or a power whose exponent is the part, as a share of its value.
 pub fn Stretch.relative_error(self, part: Part<N>) -> F64 {
-  var known = @known_merges(part)
+  var known = Known { definitions: part.definitions.value }
   if part.base is some(base) {
-    return @sensitivity(base, part.source, edit known) * @absolute_error(part)
+    return part.walk(exponent => @sensitivity(base, exponent, edit known)) * @absolute_error(part)
   }
 
+  products = part.walk(formula => {
+    // A merge may be in a polynomial factor, which is constant along the chain.
+    if formula is :named(_) { _ = @polynomial(formula, edit known) }
+    @exponential(formula, edit known)
+  })
+
   // A jump does up to three times as much harm as the steps would, and steps may follow it.
-  products = @exponential(part.source, edit known)
   roundings = products.roundings + 4.0 * @moving_axes()
   products.error + roundings * rounding * @weight_of(products)
 }
@@ -72,17 +77,6 @@ data Known<N: Arithmetic> {
   sums: Map<Size, Sums<N>> = Map(),
   products: Map<Size, Products> = Map(),
   are_whole: Map<Size, Bool> = Map(),
-}
-
-fn Stretch.known_merges(self, part: Part<N>) -> Known<N> {
-  var known = Known { definitions: part.definitions.value }
-  for index in part.merges() {
-    // A chain of products has polynomials among its factors too, which are constant along it.
-    _ = @polynomial(:named(index), edit known)
-    if part.operator == :multiply { _ = @exponential(:named(index), edit known) }
-  }
-
-  known
 }
 
 // What's known of a chain of sums. Its `spread` is the size of all but its first link, and `weight`

@@ -14,11 +14,7 @@ pub data Effort { bound: F64, restart: F64 }
 
 pub fn Effort.of<N: Arithmetic>(part: Part<N>, levels: [Level<N>]) -> Effort {
   var tally = Tally { variable: levels[part.axis].axis.name }
-  for index in part.merges() {
-    _ = tally.add(Formula<N>.named(index), part.definitions.value)
-  }
-
-  _ = tally.add(part.source, part.definitions.value)
+  _ = part.walk(formula => tally.add(formula, part.definitions.value))
   links = F64(part.end_slot - part.first_slot)
   Effort {
     bound: 5.0 + 1.7 * tally.evaluation,

@@ -2,34 +2,64 @@
 
 import ./arithmetic { Arithmetic }
 import ./chain { Operator }
-import ./conversion { Scope, convert, convert_named }
-import ./formula { Definitions }
+import ./conversion { Scope, convert }
+import ./formula { Definitions, Formula }
 import ./grid { Axis }
-import ./plan { Level }
-import ./term { Algebra, Source }
+import ./plan { Input, Level }
+import ./term { Algebra, Source, Term }
 
 // A chain of floats whose value goes to an operation, or is the formula's. Any other chain only
 // gives a link its start.
-pub data Part<N: Arithmetic> {
+pub type Part<N: Arithmetic> {
+  // It's private so that other modules have to read it by `walk`, which can't run out of stack.
   source: Source<N>,
   // The named parts that its source may use.
-  definitions: Definitions<N>,
-  axis: Size,
-  operator: Operator,
-  first_slot: Size,
-  end_slot: Size,
+  pub readonly definitions: Definitions<N>,
+  pub readonly axis: Size,
+  pub readonly operator: Operator,
+  pub readonly first_slot: Size,
+  pub readonly end_slot: Size,
   // Whether any of its links starts from an outer level.
-  is_nested: Bool,
+  pub readonly is_nested: Bool,
   // If it's a polynomial that a base is raised to by direct evaluation, this is the base.
-  base: N? = none,
+  pub readonly base: N?,
   // How many radians an angle moves when the part, or that power, moves by 1.
-  leverage: F64 = 0.0,
+  pub readonly leverage: F64,
+}
+
+// Returns the part for a term whose value is at this input, or none unless the term is a chain.
+pub inline fn Part.of(
+  term: Term<N>,
+  input: Input<N>,
+  definitions: Definitions<N>,
+  base: N?,
+  leverage: F64,
+) -> Part<N>? {
+  (:chain(chain), :slot(first_slot)) = (term, input) else return none
+  Part {
+    source: try chain.source,
+    definitions,
+    axis: chain.axis,
+    operator: chain.operator,
+    first_slot,
+    end_slot: first_slot + chain.links.size,
+    is_nested: chain.links.any(link => link is not :constant(_)),
+    base: if chain.operator == :add { base } else { none },
+    leverage,
+  }
+}
+
+// Returns what `visit` gives for the part's source. It has to remember its answers for named parts.
+//
+// A source's merges can lead far deeper than the formula does. So each of those is visited first,
+// from the earliest. Then every visit finds its operands already known, and stays shallow.
+pub inline fn Part.walk<N, T, E>(self, visit: fn(Formula<N>) -> T fails E) -> T fails E {
+  for index in @merges() { _ = visit(:named(index)) }
+  visit(@source)
 }
 
 // Returns the named sums and products that the source is gathered from, with the earliest first.
-// They can lead far deeper than the formula does, so a walk over the source has to visit them in
-// this order beforehand. Then it finds each one's operands already known, and stays shallow.
-pub fn Part.merges(self) -> List<Size> {
+fn Part.merges(self) -> List<Size> {
   :named(last) = @source.value else return []
   var found: List<Size> = [last], seen = Set<Size>(), done = 0
   while done < found.size {
@@ -59,10 +89,8 @@ pub fn Part.links_at(self, levels: [Level<N>], position: [Size]) -> List<N>? {
   // The chain keeps its slots and its bound, so this needn't be found out, which can take a long
   // walk.
   algebra.has_lost_an_axis = true
-  converted = {
-    for index in @merges() { _ = convert_named(index, axes, edit scope, edit algebra) }
-    convert(@source, axes, edit scope, edit algebra, proof_only(@definitions.value.size))
-  } catch _ {
+  usable: ProofOnly<Size> = proof_only(@definitions.value.size)
+  converted = @walk(formula => convert(formula, axes, edit scope, edit algebra, usable)) catch _ {
     panic("each variable has an axis")
   }
 

@@ -1,5 +1,5 @@
 import random
-import ./formula { Definition, Formula }
+import ./formula { Definition }
 import ./layout { Planned, plan_for }
 import ./tests/model { random_axes, random_formula, random_with_names, written_out }
 

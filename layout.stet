@@ -212,19 +212,7 @@ fn Layout.note_part(
   base: N? = none,
   leverage: F64 = 0.0,
 ) {
-  if term is :chain(chain) and chain.source is some(source) and input is :slot(first_slot) {
-    @parts.push(Part {
-      source,
-      definitions: @definitions,
-      axis: chain.axis,
-      operator: chain.operator,
-      first_slot,
-      end_slot: first_slot + chain.links.size,
-      is_nested: chain.links.any(link => link is not :constant(_)),
-      base: if chain.operator == :add { base } else { none },
-      leverage,
-    })
-  }
+  if Part.of(term, input, @definitions, base, leverage) is some(part) { @parts.push(part) }
 }
 
 fn Layout.reserve(edit self, count: Size) -> Size {
