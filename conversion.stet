@@ -7,14 +7,11 @@ import ./grid { Axis, names_of, point_at, steps_along, value_on }
 import ./proofs/algebra as chains
 import ./rational { Rational }
 import ./sampled { sampled_chain }
+import ./source { Ledger, with_source }
 import ./term { Algebra, Computation, Term, are_valid, is_added, is_defined, reach, values, yields }
 
 // What a whole formula became, and the algebra that has the computations it refers to.
-pub data Conversion<N: Arithmetic> {
-  root: Term<N>,
-  algebra: Algebra<N>,
-  definitions: Definitions<N>,
-}
+pub data Conversion<N: Arithmetic> { root: Term<N>, algebra: Algebra<N> }
 
 pub fn Conversion.of(formula: Formula<N>, axes: [Axis<N>]) -> Conversion<N> fails UnknownVariable {
   spec names = names_of(axes)
@@ -32,13 +29,12 @@ pub fn Conversion.of(formula: Formula<N>, axes: [Axis<N>]) -> Conversion<N> fail
 
   // In floats, one source can join parts of several formulas, so they need one list of definitions.
   flat = if N.is_float { Flat.of(formula) } else { Flat { body: formula } }
-  definitions = Frozen.of(copy flat.definitions)
-  var algebra = Algebra<N>.new()
-  algebra.named_sources = flat.definitions
+  definitions = Frozen.of(flat.definitions)
+  var algebra = Algebra(Ledger.for_plan(definitions))
   var root =
     sampled_chain(formula, axes) else convert_body(flat.body, definitions, axes, edit algebra)
-  if N.is_float { root = root.standing_for(Frozen.of(flat.body)) }
-  Conversion { root, algebra, definitions }
+  if N.is_float { root = with_source(root, Frozen.of(flat.body)) }
+  Conversion { root, algebra }
 }
 
 // Converts a formula, when none of the named parts that it may use has been converted yet.
@@ -90,20 +86,20 @@ pub fn convert<N: Arithmetic>(
     :constant(_) | :variable(_) => term_for(formula, [], scope.definitions, axes, edit algebra)
     :sum(a, b) | :difference(a, b) | :product(a, b) | :quotient(a, b) | :raised(a, b, _) => {
       operands = [
-        convert(a, axes, edit scope, edit algebra, usable).standing_for(a),
-        convert(b, axes, edit scope, edit algebra, usable).standing_for(b),
+        with_source(convert(a, axes, edit scope, edit algebra, usable), a),
+        with_source(convert(b, axes, edit scope, edit algebra, usable), b),
       ]
 
       term_for(formula, operands, scope.definitions, axes, edit algebra)
     }
     :power(a, _) | :exponential(_, a) => {
-      operand = convert(a, axes, edit scope, edit algebra, usable).standing_for(a)
+      operand = with_source(convert(a, axes, edit scope, edit algebra, usable), a)
       term_for(formula, [operand], scope.definitions, axes, edit algebra)
     }
     :call(_, arguments) => {
       operands = arguments.value.map(argument => {
         operand = convert(argument, axes, edit scope, edit algebra, usable)
-        if N.is_float { operand.standing_for(Frozen.of(argument)) } else { operand }
+        if N.is_float { with_source(operand, Frozen.of(argument)) } else { operand }
       })
 
       term_for(formula, operands, scope.definitions, axes, edit algebra)
@@ -157,8 +153,7 @@ fn term_for<N: Arithmetic>(
     :product(_, _) => algebra.combine(:multiply, operands[0], operands[1])
     :difference(_, _) => {
       (sign, b) = (Term<N>.whole(-1), operands[1])
-      negated =
-        algebra.combine(:multiply, sign, b).made_of(:multiply, sign, b, edit algebra.named_sources)
+      negated = algebra.ledger.merge(algebra.combine(:multiply, sign, b), :multiply, sign, b)
       algebra.combine(:add, operands[0], negated)
     }
     :quotient(a, b) => algebra.quotient(operands[0], operands[1], a, b, definitions)
@@ -171,33 +166,8 @@ fn term_for<N: Arithmetic>(
     :named(_) | :with_names(_, _) => panic("these have no operands")
   }
 
-  if N.is_float
-      and not algebra.has_lost_an_axis
-      and operands.any(operand => operand.axis() > converted.axis()) {
-    // These two drop their variables with no rounding.
-    var seen = Set<Size>()
-    if not (formula is :power(_, 0) or is_zero(formula, definitions.value, edit seen)) {
-      algebra.has_lost_an_axis = true
-    }
-  }
-
+  algebra.ledger.check_conversion(formula, operands, converted)
   converted
-}
-
-// Whether the formula is 0, or is written with a factor of 0. It skips the named parts that have
-// been `seen`.
-// allow(may-not-terminate): each call is for an operand or an earlier definition.
-fn is_zero<N: Arithmetic>(
-  formula: Formula<N>,
-  definitions: [Definition<N>],
-  edit seen: Set<Size>,
-) -> Bool {
-  match formula {
-    :constant(number) => number == N.from_int(0)
-    :product(a, b) => is_zero(b, definitions, edit seen) or is_zero(a, definitions, edit seen)
-    :named(index) => seen.add(index) and is_zero(definitions[index].formula, definitions, edit seen)
-    else => false
-  }
 }
 
 fn variable_term<N: Arithmetic>(name: Str, axes: [Axis<N>]) -> Term<N> fails UnknownVariable {

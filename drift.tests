@@ -40,7 +40,7 @@ fn share_of_bound(edit rng: Rng) -> F64? {
   axes = any_axes(edit rng)
   formula = any_part(edit rng, axes)
   Planned { plan, parts, .. } = plan_for(formula, axes)
-  [part] = try parts else return none
+  [part] = parts else return none
   if plan.output != :slot(part.first_slot) { return none }
 
   position = axes.map(_ => Size(rng.below(1 << rng.below(24))))

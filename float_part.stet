@@ -6,7 +6,8 @@ import ./conversion { Scope, convert }
 import ./formula { Definitions, Formula }
 import ./grid { Axis }
 import ./plan { Input, Level }
-import ./term { Algebra, Source, Term }
+import ./source { Ledger, Source }
+import ./term { Algebra, Term }
 
 // A chain of floats whose value goes to an operation, or is the formula's. Any other chain only
 // gives a link its start.
@@ -84,11 +85,8 @@ pub fn Part.links_at(self, levels: [Level<N>], position: [Size]) -> List<N>? {
     Axis { name: axis.name, start: axis.at(position[at]), step }
   })
 
-  var algebra = Algebra<N>.new(), scope = Scope { definitions: @definitions }
-
-  // The chain keeps its slots and its bound, so this needn't be found out, which can take a long
-  // walk.
-  algebra.has_lost_an_axis = true
+  var algebra = Algebra(Ledger.for_restart(@definitions))
+  var scope = Scope { definitions: @definitions }
   usable: ProofOnly<Size> = proof_only(@definitions.value.size)
   converted = @walk(formula => convert(formula, axes, edit scope, edit algebra, usable)) catch _ {
     panic("each variable has an axis")

@@ -7,9 +7,15 @@ type Real = Formula<F64>
 
 fn itself(number: F64) -> F64? { number }
 
-fn parts_of(formula: Real, step: F64 = 0.1) -> List<Text>? {
-  parts = try plan_for(formula, ["y", "x"].map(name => Axis { name, start: 1.0, step })).parts
+// Returns what each part stands for, or none if one has been lost.
+fn written_parts(formula: Real, axes: [Axis<F64>]) -> List<Text>? {
+  Planned { parts, coverage, .. } = plan_for(formula, axes)
+  if coverage == :part_lost { return none }
   parts.map(part => "{written_out(part.source, part.definitions.value)} on {part.axis}")
+}
+
+fn parts_of(formula: Real, step: F64 = 0.1) -> List<Text>? {
+  written_parts(formula, ["y", "x"].map(name => Axis { name, start: 1.0, step }))
 }
 
 test "each chain of floats that gives a value knows what it stands for, however it was merged" {
@@ -37,22 +43,19 @@ test "every chain along a row of floats is a part" (seed: u64) {
   var rng = random.new(seed)
   axes = random_axes<F64>(edit rng)
   formula = each(random_formula(edit rng, axes, 4), any_product(edit rng, axes, 3))
-  Planned { plan, parts, .. } = plan_for(formula, axes)
-  in_row = (parts else return).filter(part => part.axis == axes.size - 1)
+  Planned { plan, parts, coverage, .. } = plan_for(formula, axes)
+  if coverage == :part_lost { return }
+  in_row = parts.filter(part => part.axis == axes.size - 1)
   expect in_row.map(part => (part.first_slot, part.end_slot))
     == plan.levels[axes.size - 1].recurrences.map(chain => (chain.first_slot, chain.end_slot()))
-}
-
-fn written_parts(formula: Real, axes: [Axis<F64>]) -> Set<Text>? {
-  parts = try plan_for(formula, axes).parts
-  Set.of(parts.map(part => "{written_out(part.source, part.definitions.value)} on {part.axis}"))
 }
 
 test "chains of floats stand for the same with named parts as without" (seed: u64) {
   var rng = random.new(seed)
   axes = random_axes<F64>(edit rng)
   formula = random_with_names(edit rng, axes, 4).times(random_formula(edit rng, axes, 2))
-  expect written_parts(formula, axes) == written_parts(written_out(formula), axes)
+  expect written_parts(formula, axes).map(parts => Set.of(parts))
+    == written_parts(written_out(formula), axes).map(parts => Set.of(parts))
 }
 
 test "a part of floats that's left without a chain is noticed, unless it's plainly constant" {
@@ -99,7 +102,7 @@ test "a walk over what a chain stands for is about as long as one over the formu
   formula = any_high_power(edit rng, 1 + rng.below(3))
   most = 8 * visits(formula, [], edit seen)
   axes = ["y", "x"].map(name => Axis { name, start: 1.0, step: 0.1 })
-  for part in plan_for(formula, axes).parts else return {
+  for part in plan_for(formula, axes).parts {
     seen.clear()
     expect visits(part.source, part.definitions.value, edit seen) <= most
   }

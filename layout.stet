@@ -6,12 +6,13 @@ import ./angle { leverages }
 import ./arithmetic { Arithmetic, is_proved_type }
 import ./conversion { Conversion }
 import ./float_part { Part }
-import ./formula { Definitions, Formula, UnknownVariable }
+import ./formula { Formula, UnknownVariable }
 import ./grid { Axis, names_of }
 import ./plan { Input, Level, Operation, Plan, Recurrence }
 import ./proofs/slots {
   Slot, begins_with, fits_level, fits_levels, have_values, stand_for, stands_for, stays_local,
 }
+import ./source { Coverage, Ledger }
 import ./term { Chain, Computation, Term, are_links, are_valid, is_defined, reach }
 
 // A formula's plan, with what a stepper needs beside it.
@@ -19,8 +20,9 @@ pub data Planned<N: Arithmetic> {
   plan: Plan<N>,
   // What each of its slots stands for, in proofs.
   meanings: ProofOnly<List<Slot<N>>>,
-  // These are none if a part has been left without a chain, so that the plan can't be relied on.
-  parts: List<Part<N>>?,
+  // The chains of floats that have to be watched. There are none unless the coverage is complete.
+  parts: List<Part<N>>,
+  coverage: Coverage,
 }
 
 pub fn plan_for<N: Arithmetic>(formula: Formula<N>, axes: [Axis<N>]) -> Planned<N>
@@ -37,26 +39,21 @@ pub fn plan_for<N: Arithmetic>(formula: Formula<N>, axes: [Axis<N>]) -> Planned<
   }
 
   conversion = Conversion.of(formula, axes)
-  (root, algebra) = (conversion.root, conversion.algebra)
-  definitions = conversion.definitions
+  (root, computations) = (conversion.root, conversion.algebra.computations)
   var layout = Layout<N> {
     levels: axes.map(axis => Level<N> { axis }),
     slots: Map(),
-    definitions: if algebra.named_sources.is_empty() {
-      definitions
-    } else {
-      Frozen.of(copy algebra.named_sources)
-    },
-    computations: proof_only(algebra.computations),
+    ledger: conversion.algebra.ledger,
+    computations: proof_only(computations),
     meanings: proof_only([]),
   }
 
   spec empty = layout
-  proof within_reach(algebra.computations)
-  needed = needed_computations(algebra.computations, root)
-  in_angles: List<F64> = if N.is_float { leverages(algebra.computations) } else { [] }
-  for index, computation in algebra.computations {
-    invariant if is_covered { layout.adds_to(empty, reach(algebra.computations)) }
+  proof within_reach(computations)
+  needed = needed_computations(computations, root)
+  in_angles: List<F64> = if N.is_float { leverages(computations) } else { [] }
+  for index, computation in computations {
+    invariant if is_covered { layout.adds_to(empty, reach(computations)) }
 
     // Whatever may have no value is laid out, so the plan has a gap wherever the formula does.
     invariant if is_covered { layout.has_direct_actions(index) }
@@ -71,8 +68,7 @@ pub fn plan_for<N: Arithmetic>(formula: Formula<N>, axes: [Axis<N>]) -> Planned<
   if N.is_float { layout.note_part(root, output) }
   plan = Plan { levels: layout.levels, slot_count: layout.slot_count, output }
   prove if is_covered { identical(plan.axes(), axes) }
-  parts = if algebra.has_lost_an_axis { none } else { layout.parts }
-  Planned { plan, meanings: layout.meanings, parts }
+  Planned { plan, meanings: layout.meanings, parts: layout.parts, coverage: layout.ledger.coverage }
 }
 
 // A direct action is needed even if its value isn't, as in 0 * (1 / x), since the formula has no
@@ -107,7 +103,7 @@ type Layout<N: Arithmetic> {
   slots: Map<Size, Size>,
   slot_count: Size = 0,
   parts: List<Part<N>> = [],
-  definitions: Definitions<N>,
+  ledger: read Ledger<N>,
   computations: ProofOnly<List<Computation<N>>>,
   meanings: ProofOnly<List<Slot<N>>>,
 }
@@ -212,7 +208,8 @@ fn Layout.note_part(
   base: N? = none,
   leverage: F64 = 0.0,
 ) {
-  if Part.of(term, input, @definitions, base, leverage) is some(part) { @parts.push(part) }
+  if not @ledger.is_kept() { return }
+  if Part.of(term, input, @ledger.definitions, base, leverage) is some(part) { @parts.push(part) }
 }
 
 fn Layout.reserve(edit self, count: Size) -> Size {

@@ -24,7 +24,8 @@ pub type Reason = no_value | chain_out_of_range | result_out_of_range | doubtful
 pub fn PlainStepper.new(formula: Formula<N>, axes: [Axis<N>]) -> PlainStepper<N> {
   plan = plain_plan(formula, axes)
   slots = List.filled(plan.slot_count, N.from_int(0))
-  watch = Watch(formula, plan_for(formula, axes).parts)
+  planned = plan_for(formula, axes)
+  watch = Watch(formula, planned.parts, planned.coverage)
   var stepper = PlainStepper { formula, plan, position: axes.map(_ => Size(0)), slots, watch }
   stepper.enter(0)
   stepper

@@ -84,12 +84,12 @@ pub fn Stepper.new(formula: Formula<N>, axes: [Axis<N>]) -> Stepper<N>
   }
 
   check_axes(axes)
-  Planned { plan, meanings, parts } = plan_for(formula, axes)
+  Planned { plan, meanings, parts, coverage } = plan_for(formula, axes)
   running_values = List.filled(plan.slot_count, N.from_int(0))
   position = List.filled(axes.size, Size(0))
   pair = Pair.for_level(plan.levels[axes.size - 1], plan.output)
   shape = shape_of(plan, pair)
-  watch = Watch(formula, parts)
+  watch = Watch(formula, parts, coverage)
   var stepper = Stepper {
     plan,
     position,

@@ -2,16 +2,20 @@
 //
 // Axes are numbered from the outermost. A chain runs along one axis, and its links are terms that
 // only depend on the axes outside it.
+//
+// A term's `source` and the algebra's `ledger` are only for floats, and never change what a formula
+// becomes. source.stet explains them.
 
 part proofs/term
 
 import ./arithmetic { Arithmetic, domain, exact, exact_or_none, exacts, is_proved_type }
 import ./chain { Operator, choose }
-import ./formula { Definition, Definitions, Formula, Function }
+import ./formula { Definitions, Formula, Function }
 import ./grid { steps_along }
-import ./proofs/algebra { is_product, leibniz, weighted }
+import ./proofs/algebra { leibniz }
 import ./proofs/links { applied, link_after }
 import ./rational { Rational, integer }
+import ./source { Ledger, Source, as_inverse }
 
 pub type Term<N: Arithmetic> = constant(N) | chain(Chain<N>) | computed(Computed<N>)
 
@@ -29,10 +33,6 @@ pub data Computed<N: Arithmetic> {
   work: ProofOnly<Computation<N>>,
   source: Source<N>? = none,
 }
-
-// In floats, the formula that a term stands for, which its rounding is measured against. Every term
-// needs one before it's an operand, unless it's only used to work out another's links.
-pub type Source<N: Arithmetic> = Frozen<Formula<N>>
 
 // Work that no chain stands for, which is done again whenever its axis or an outer one moves.
 pub data Computation<N: Arithmetic> { axis: Size, action: Action<N>, operands: List<Term<N>> }
@@ -58,60 +58,6 @@ pub fn Direct.apply(self, operands: [N]) -> N? {
 }
 
 pub fn Term.whole(n: Int) -> Term<N> { :constant(N.from_int(n)) }
-
-pub inline fn Term.standing_for(take self, source: Source<N>) -> Term<N> {
-  if not N.is_float { return self }
-  match take self {
-    :constant(number) => :constant(number)
-    :chain(chain) => :chain(Chain { ..chain, source })
-    :computed(computed) => :computed(Computed { ..computed, source })
-  }
-}
-
-// The same, where this is the sum or the product of two terms. The new source becomes a named part.
-// Otherwise merging it with itself, as a power does, would double its walk.
-pub inline fn Term.made_of(
-  take self,
-  operator: Operator,
-  a: Term<N>,
-  b: Term<N>,
-  edit named: List<Definition<N>>,
-) -> Term<N> {
-  if not N.is_float or self is :constant(_) { return self }
-  (left, right) = (a.source() else return self, b.source() else return self)
-  formula: Formula<N> = if operator == :add { :sum(left, right) } else { :product(left, right) }
-  named.push(Definition { name: "merged", formula })
-  @standing_for(Frozen.of(:named(named.size - 1)))
-}
-
-// The same, for a product on the way to a power. A polynomial's always merge, so they need none.
-inline fn Term.as_power(
-  take self,
-  a: Term<N>,
-  b: Term<N>,
-  edit named: List<Definition<N>>,
-) -> Term<N> {
-  if self is :chain(chain) and chain.operator == :add {
-    self
-  } else {
-    @made_of(:multiply, a, b, edit named)
-  }
-}
-
-// The same, where this is 1 divided by a term.
-inline fn Term.as_inverse_of(take self, divisor: Term<N>) -> Term<N> {
-  if not N.is_float or self is :constant(_) { return self }
-  source = divisor.source() else return self
-  @standing_for(Frozen.of(:quotient(Frozen.of(Formula<N>.whole(1)), source)))
-}
-
-fn Term.source(self) -> Source<N>? {
-  match self {
-    :constant(number) => Frozen.of(Formula<N>.constant(number))
-    :chain(chain) => chain.source
-    :computed(computed) => computed.source
-  }
-}
 
 fn Term.is_whole(self, n: Int) -> Bool {
   claim if is_proved_type<N>() and result {
@@ -226,16 +172,12 @@ pub inline fn Term.list_numbers(
 // A computation's operands only refer to the computations before it.
 pub type Algebra<N: Arithmetic> {
   pub readonly computations: List<Computation<N>> = [],
-  // Whether a term of floats has stopped depending on its axis, as e^(-x^4) does in tiny steps.
-  // That may be only by rounding, and it leaves no chain in which to see the error.
-  pub has_lost_an_axis: Bool = false,
-  // In floats, the named parts that sources may use.
-  pub named_sources: List<Definition<N>> = [],
+  pub ledger: Ledger<N>,
   // Room for `product_of_numbers` to work in, which is kept to save allocating it each time.
   scratch: List<N> = [],
 }
 
-pub fn Algebra.new() -> Algebra<N> { Algebra {} }
+pub fn Algebra.new(take ledger: Ledger<N>) -> Algebra<N> { Algebra { ledger } }
 
 // Returns the sum or the product of two terms.
 // allow(may-not-terminate): it recurses on links, which belong to an outer axis, or once on
@@ -310,10 +252,9 @@ pub fn Algebra.combine(edit self, operator: Operator, a: Term<N>, b: Term<N>) ->
   // Chains are gathered on the left, so x^2 + f(x) + x has one chain for x^2 + x.
   (a_chain, a_rest) = @split(a, axis, operator)
   (b_chain, b_rest) = @split(b, axis, operator)
-  chains =
-    @combine(operator, a_chain, b_chain).made_of(operator, a_chain, b_chain, edit @named_sources)
+  chains = @ledger.merge(@combine(operator, a_chain, b_chain), operator, a_chain, b_chain)
   if operator == :multiply and chains.is_out_of_range() { return @join(operator, a, b) }
-  if N.is_float and chains.axis() < max(a_chain.axis(), b_chain.axis()) { @has_lost_an_axis = true }
+  @ledger.check_merge(chains, a_chain, b_chain)
   rest = @join(operator, a_rest, b_rest)
   prove every position: List<Size> {
     if is_covered {
@@ -566,10 +507,10 @@ pub fn Algebra.power(edit self, base: Term<N>, exponent: Size) -> Term<N> {
 
   if exponent == 0 { return Term<N>.whole(1) }
   if exponent == 1 { return base }
-  square = @combine(:multiply, base, base).as_power(base, base, edit @named_sources)
+  square = @ledger.merge_for_power(@combine(:multiply, base, base), base, base)
   even = @power(square, exponent / 2)
   if exponent % 2 == 0 { return even }
-  @combine(:multiply, even, base).as_power(even, base, edit @named_sources)
+  @ledger.merge_for_power(@combine(:multiply, even, base), even, base)
 }
 
 // Returns `a` divided by `b`, which are the terms for the formulas `dividend` and `divisor`. Those
@@ -605,12 +546,12 @@ pub fn Algebra.quotient(
     }
 
     proof if is_covered { is_quotient(one, b, inverse) }
-    return @combine(:multiply, a, inverse.as_inverse_of(b))
+    return @combine(:multiply, a, as_inverse(inverse, b))
   }
 
   if N.is_field and b.axis() < a.axis() {
     inverse = @direct(:divide, [one, b], Formula<N>.whole(1).over(divisor).within(definitions))
-    return @combine(:multiply, a, inverse.as_inverse_of(b))
+    return @combine(:multiply, a, as_inverse(inverse, b))
   }
 
   @direct(:divide, [a, b], dividend.over(divisor).within(definitions))

@@ -13,6 +13,7 @@ import ./effort { Effort, evaluation_effort }
 import ./float_part { Part }
 import ./formula { Formula }
 import ./plan { Level }
+import ./source { Coverage }
 
 // This is half of what's promised, which covers the rounding of the bounds themselves. It's a share
 // of a part's value, and also a number of radians.
@@ -26,12 +27,7 @@ const long_stretch = 128
 const short_stretch = 16
 
 // It's empty for any numbers but floats.
-pub type Watch<N: Arithmetic> {
-  parts: List<Watched<N>> = [],
-  // Whether the plan has lost a part, so that none of its values can be trusted.
-  is_blind: Bool = false,
-  budget: Budget,
-}
+pub type Watch<N: Arithmetic> { parts: List<Watched<N>>, coverage: Coverage, budget: Budget }
 
 pub data Watched<N: Arithmetic> {
   part: Part<N>,
@@ -57,10 +53,9 @@ pub inline fn Limits.allow<N: Arithmetic>(self, steps: Size, value: N) -> Bool {
   steps < @until and @floor <= value.as_native_float().abs() <= @ceiling
 }
 
-pub fn Watch.new(formula: Formula<N>, take parts: List<Part<N>>?) -> Watch<N> {
+pub fn Watch.new(formula: Formula<N>, take parts: List<Part<N>>, coverage: Coverage) -> Watch<N> {
   budget = Budget(if N.is_float { evaluation_effort(formula) } else { 0.0 })
-  known = parts else return Watch { is_blind: true, budget }
-  Watch { parts: known.map(part => Watched { part }), budget }
+  Watch { parts: parts.map(part => Watched { part }), coverage, budget }
 }
 
 // Notes a step to another row, or a jump, from one column to another.
@@ -89,7 +84,7 @@ pub fn Watch.vouches_for(
   position: [Size],
   edit slots: [N],
 ) -> Bool {
-  if @is_blind { return false }
+  if @coverage == :part_lost { return false }
   for edit watched in @parts {
     if watched.part.axis != axis { continue }
     if watched.limits.allow(position[axis], slots[watched.part.first_slot]) { continue }
