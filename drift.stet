@@ -45,13 +45,15 @@ pub fn Stretch.absolute_error(self, part: Part<N>) -> F64 {
   sums.error + (steps + jumps) * rounding * sums.size()
 }
 
-// The same for a chain of products, or a power whose exponent is the part, as a share of its value.
+// The same for a power whose exponent is such a chain, as a share of the power's value.
+pub fn Stretch.error_of_power(self, base: N, exponent: Part<N>) -> F64 {
+  var known = Known { definitions: exponent.definitions.value }
+  exponent.walk(formula => @sensitivity(base, formula, edit known)) * @absolute_error(exponent)
+}
+
+// The same for a chain of products, as a share of its value.
 pub fn Stretch.relative_error(self, part: Part<N>) -> F64 {
   var known = Known { definitions: part.definitions.value }
-  if part.base is some(base) {
-    return part.walk(exponent => @sensitivity(base, exponent, edit known)) * @absolute_error(part)
-  }
-
   products = part.walk(formula => {
     // A merge may be in a polynomial factor, which is constant along the chain.
     if formula is :named(_) { _ = @polynomial(formula, edit known) }

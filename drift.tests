@@ -53,18 +53,18 @@ fn share_of_bound(edit rng: Rng) -> F64? {
     start[part.axis] = max(end - single_steps, 0)
     stretch.restart = start[part.axis]
     var links = try part.links_at(plan.levels, start)
-    if not step_in_range(edit links, part.operator, end - start[part.axis]) { return none }
+    if not step_in_range(edit links, part.operator(), end - start[part.axis]) { return none }
     links[0]
   }
 
-  bound = match part.operator {
+  bound = match part.operator() {
     :add => stretch.absolute_error(part)
     :multiply => stretch.relative_error(part).expm1() * value.abs()
   }
 
   // The true value has been rounded too, and a power magnifies that by its logarithm.
   expected = try true_value(formula, axes, position)
-  slack = if part.operator == :add { 1.0 } else { 2.0 + expected.abs().ln().abs() }
+  slack = if part.operator() == :add { 1.0 } else { 2.0 + expected.abs().ln().abs() }
   error = (value - expected).abs() - slack * rounding * expected.abs()
   if bound.is_finite() { error / bound } else { none }
 }

@@ -17,18 +17,22 @@ pub type Part<N: Arithmetic> {
   // The named parts that its source may use.
   pub readonly definitions: Definitions<N>,
   pub readonly axis: Size,
-  pub readonly operator: Operator,
+  pub readonly kind: Kind<N>,
   pub readonly first_slot: Size,
   pub readonly end_slot: Size,
   // Whether any of its links starts from an outer level.
   pub readonly is_nested: Bool,
-  // If it's a polynomial that a base is raised to by direct evaluation, this is the base.
-  pub readonly base: N?,
-  // How many radians an angle moves when the part, or that power, moves by 1.
+  // How many radians an angle moves when the part, or an exponent's power, moves by 1.
   pub readonly leverage: F64,
 }
 
-// Returns the part for a term whose value is at this input, or none unless the term is a chain.
+// An exponential is a chain of products, and the others are chains of sums. An exponent is a
+// polynomial that this base is raised to by direct evaluation, so it's the power that has to be
+// right.
+pub type Kind<N: Arithmetic> = polynomial | exponential | exponent(N)
+
+// Returns the part for a term whose value is at this input, or none unless the term is a chain. If
+// the term is an exponent, `base` is what's raised to it.
 pub inline fn Part.of(
   term: Term<N>,
   input: Input<N>,
@@ -41,13 +45,20 @@ pub inline fn Part.of(
     source: try chain.source,
     definitions,
     axis: chain.axis,
-    operator: chain.operator,
+    kind: match (chain.operator, base) {
+      (:multiply, _) => :exponential
+      (:add, some(number)) => :exponent(number)
+      (:add, none) => :polynomial
+    },
     first_slot,
     end_slot: first_slot + chain.links.size,
     is_nested: chain.links.any(link => link is not :constant(_)),
-    base: if chain.operator == :add { base } else { none },
     leverage,
   }
+}
+
+pub fn Part.operator(self) -> Operator {
+  if @kind is :exponential { :multiply } else { :add }
 }
 
 // Returns what `visit` gives for the part's source. It has to remember its answers for named parts.
@@ -94,8 +105,8 @@ pub fn Part.links_at(self, levels: [Level<N>], position: [Size]) -> List<N>? {
 
   var links = List<N>()
   links.reserve_exact(@end_slot - @first_slot)
-  if not converted.list_numbers(@axis, @operator, edit links) { return none }
+  if not converted.list_numbers(@axis, @operator(), edit links) { return none }
   if links.size > @end_slot - @first_slot { return none }
-  links.grow_to(@end_slot - @first_slot, N.from_int(@operator.identity))
+  links.grow_to(@end_slot - @first_slot, N.from_int(@operator().identity))
   links
 }

@@ -4,9 +4,10 @@
 import ./arithmetic { Arithmetic }
 import ./chain { Operator }
 import ./formula { Function }
+import ./limits { Limits, untrusted }
 import ./plan { Input, Level, Plan }
 import ./stepper { HaltReason }
-import ./watch { Limits, Watch }
+import ./watch { Watch }
 
 // `sums` and `products` are one chain and nothing else, which has the formula's value and the
 // plan's last slots. `scaled` is such a chain of sums, while a ScaledChain has its fractions.
@@ -24,7 +25,7 @@ data Side<N: Arithmetic> {
   constant: N,
   call: Call<N>? = none,
   // A copy of the watch's limits for its chain.
-  limits: Limits = Limits {},
+  limits: Limits = untrusted,
 }
 
 // A chain's case has its number of links.

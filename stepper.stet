@@ -7,6 +7,7 @@ import ./chain
 import ./formula { Formula, UnknownVariable }
 import ./grid { Axis, BadGrid, check_axes, is_grid, names_of, next_position, value_on }
 import ./layout { Planned, plan_for }
+import ./limits { Limits, untrusted }
 import ./plan { Cost, DirectPart, Level, Plan }
 import ./proofs/levels { Place, chain_is_moved, inputs_are_read, same_beside, start_is_read }
 import ./proofs/links { is_moved }
@@ -14,7 +15,7 @@ import ./proofs/slots { Slot }
 import ./rational { integer }
 import ./scaled { ScaledChain }
 import ./shortcut { Pair, Shape, has_shape, shape_of }
-import ./watch { Limits, Watch }
+import ./watch { Watch }
 
 // A formula's value at one point of a grid, and the running values that lead to the next.
 pub type Stepper<N: Arithmetic> {
@@ -31,7 +32,7 @@ pub type Stepper<N: Arithmetic> {
   pair: Pair<N>?,
   scaled: ScaledChain = ScaledChain(),
   // A copy of the watch's limits for a row of floats that's one chain.
-  limits: Limits = Limits {},
+  limits: Limits = untrusted,
   // The shortcut that the next step can take, which is none during a halt.
   next_shape: Shape = :other,
   // The slot that has the formula's value. It's `no_slot` for a constant, and during a halt, so one

@@ -12,15 +12,9 @@ import ./drift { Stretch }
 import ./effort { Effort, evaluation_effort }
 import ./float_part { Part }
 import ./formula { Formula }
+import ./limits { Limits, limits_in, untrusted }
 import ./plan { Level }
 import ./source { Coverage }
-
-// This is half of what's promised, which covers the rounding of the bounds themselves. It's a share
-// of a part's value, and also a number of radians.
-const tolerance = 5e-7
-
-// A power is a normal float while its logarithm is within this of 0.
-const largest_logarithm = 708.0
 
 // The least number of steps to try bounding at once, and the least to settle for if that fails.
 const long_stretch = 128
@@ -31,27 +25,21 @@ pub type Watch<N: Arithmetic> { parts: List<Watched<N>>, coverage: Coverage, bud
 
 pub data Watched<N: Arithmetic> {
   part: Part<N>,
-  limits: Limits = Limits {},
+  limits: Limits = untrusted,
   // Where the chain began to take single steps, and whether that was a restart.
   entered_at: Size = 0,
   is_restarted: Bool = false,
   doubt: Doubt? = none,
   // Limits for the plan's own links, which hold until so many steps along every axis. Most rows and
   // jumps need no others.
-  overall: Limits = Limits {},
+  overall: Limits = untrusted,
+  overall_end: Size = 0,
   // It's worked out when it's first needed, since that takes a walk over the part.
   known_effort: Effort? = none,
 }
 
 // The step at which a part stopped being trusted, and the one at which to try restarting it.
 pub data Doubt { since: Int, retry_at: Int }
-
-// A part can be trusted before step `until`, wherever its magnitude is in this range.
-pub data Limits { until: Size = 0, floor: F64 = 0.0, ceiling: F64 = F64.max_value() }
-
-pub inline fn Limits.allow<N: Arithmetic>(self, steps: Size, value: N) -> Bool {
-  steps < @until and @floor <= value.as_native_float().abs() <= @ceiling
-}
 
 pub fn Watch.new(formula: Formula<N>, take parts: List<Part<N>>, coverage: Coverage) -> Watch<N> {
   budget = Budget(if N.is_float { evaluation_effort(formula) } else { 0.0 })
@@ -71,7 +59,7 @@ pub fn Watch.enter(edit self, first: Size, position: [Size]) {
   for edit watched in @parts {
     if watched.part.axis < first { continue }
     (watched.entered_at, watched.is_restarted) = (position[watched.part.axis], false)
-    (watched.limits, watched.doubt) = (Limits {}, none)
+    (watched.limits, watched.doubt) = (untrusted, none)
   }
 }
 
@@ -134,7 +122,7 @@ fn Watched.extend(
 ) -> Bool {
   (axis, steps) = (@part.axis, position[@part.axis])
   if not @is_restarted {
-    if position[..=axis].any(taken => taken >= @overall.until) {
+    if position[..=axis].any(taken => taken >= @overall_end) {
       @widen(levels, position, edit budget)
     }
 
@@ -168,6 +156,7 @@ fn Watched.widen(edit self, levels: [Level<N>], position: [Size], edit budget: B
   corner[..=axis].fill(end)
   budget.spend(@effort(levels).bound)
   @overall = limits_in(Stretch { levels, position: corner, axis, end, single_steps: end }, @part)
+  @overall_end = end
 }
 
 // Gives the chain new links, and returns true, if those can be paid for and trusted here.
@@ -181,7 +170,7 @@ fn Watched.restart(
   if not budget.try_to_spend(@effort(levels).restart, position[position.size - 1]) { return false }
   steps = position[@part.axis]
   links = @part.links_at(levels, position) else return false
-  if not chain.is_in_range(links, @part.operator) { return false }
+  if not chain.is_in_range(links, @part.operator()) { return false }
   so_far = Stretch {
     levels,
     position,
@@ -216,26 +205,4 @@ fn Watched.effort(edit self, levels: [Level<N>]) -> Effort {
   effort = @known_effort else Effort.of(@part, levels)
   @known_effort = effort
   effort
-}
-
-// Where the chain can't be trusted at all, the floor is infinite or NaN.
-fn limits_in<N: Arithmetic>(stretch: Stretch<N>, part: Part<N>) -> Limits {
-  until = stretch.end
-  if part.operator == :add and part.base is none {
-    error = stretch.absolute_error(part)
-    floor = if error * part.leverage > tolerance { F64.infinity() } else { error / tolerance }
-    return Limits { until, floor }
-  }
-
-  share = stretch.relative_error(part)
-  floor = if share <= tolerance { 0.0 } else { F64.infinity() }
-
-  // Past this, that share of the value and its last rounding could turn an angle too far.
-  largest = min(tolerance / ((share + F64.epsilon()) * part.leverage), F64.max_value())
-  base = part.base else return Limits { until, floor, ceiling: largest }
-
-  // An exponent has one ceiling for both signs, which keeps its power from being too large, and
-  // from having too few digits to be within the tolerance.
-  ceiling = min(largest.ln(), largest_logarithm) / base.as_native_float().abs().ln().abs()
-  Limits { until, floor, ceiling: min(ceiling, F64.max_value()) }
 }
