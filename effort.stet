@@ -9,6 +9,29 @@ import ./float_part { Part }
 import ./formula { Definition, Formula }
 import ./plan { Level }
 
+// An evaluation takes one unit for each operation and leaf, and these more: for a call or a power
+// that isn't a count, for remembering a named part, and for each squaring in a count.
+const per_heavy_operation = 5.0
+const per_named_part = 3.0
+const per_squaring = 0.5
+
+// A bound is set up, and then walks the part's source, which takes as long as this many
+// evaluations.
+const bound_setup = 5.0
+const bound_evaluations = 1.7
+
+// A restart is set up too, and then converts the source. That takes as long as this many
+// evaluations, and more for each of the chain's links, since each operation may work on all of
+// them.
+const restart_setup = 20.0
+const restart_evaluations = 6.0
+const restart_evaluations_per_link = 0.5
+
+// It also multiplies out polynomials, which takes this much for each pair of their links. Setting
+// up one product takes about as long as a few more links on each side would.
+const per_link_product = 0.55
+const product_setup_links = 2.0
+
 // What it takes to find one bound for a chain, and to give it new links.
 pub data Effort { bound: F64, restart: F64 }
 
@@ -16,9 +39,10 @@ pub fn Effort.of<N: Arithmetic>(part: Part<N>, levels: [Level<N>]) -> Effort {
   var tally = Tally { variable: levels[part.axis].axis.name }
   _ = part.walk(formula => tally.add(formula, part.definitions.value))
   links = F64(part.end_slot - part.first_slot)
+  converting = (restart_evaluations + restart_evaluations_per_link * links) * tally.evaluation
   Effort {
-    bound: 5.0 + 1.7 * tally.evaluation,
-    restart: 20.0 + (6.0 + 0.5 * links) * tally.evaluation + 0.55 * tally.link_products,
+    bound: bound_setup + bound_evaluations * tally.evaluation,
+    restart: restart_setup + converting + per_link_product * tally.link_products,
   }
 }
 
@@ -37,10 +61,6 @@ type Tally {
   // The degrees of the named parts that have been counted.
   degrees: Map<Size, F64> = Map(),
 }
-
-// What a call or a power that isn't a count adds, and what remembering a named part does.
-const heavy = 5.0
-const remembering = 3.0
 
 // Counts a formula, and returns its degree as it's written.
 // allow(may-not-terminate): each call is for an operand or an earlier definition.
@@ -67,7 +87,7 @@ fn Tally.add<N: Arithmetic>(edit self, formula: Formula<N>, definitions: [Defini
     }
     :named(index) => {
       if @degrees.get(index) is some(degree) { return degree }
-      @evaluation += remembering
+      @evaluation += per_named_part
       degree = @add(definitions[index].formula, definitions)
       @degrees[index] = degree
       degree
@@ -83,20 +103,21 @@ fn Tally.add<N: Arithmetic>(edit self, formula: Formula<N>, definitions: [Defini
 
 // These three count an operation, and return its degree. This one's is no polynomial.
 fn Tally.add_heavy(edit self) -> F64 {
-  @evaluation += heavy
+  @evaluation += per_heavy_operation
   0.0
 }
 
 fn Tally.add_product(edit self, left: F64, right: F64) -> F64 {
-  // Setting up takes about as long as two more links on each side would.
-  @link_products += (left + 3.0) * (right + 3.0)
+  // A chain has one more link than its degree.
+  beyond_degree = 1.0 + product_setup_links
+  @link_products += (left + beyond_degree) * (right + beyond_degree)
   left + right
 }
 
 // allow(may-not-terminate): each call halves the exponent.
 fn Tally.add_power(edit self, base: F64, exponent: Size) -> F64 {
   if exponent <= 1 { return base * F64(exponent) }
-  @evaluation += 0.5
+  @evaluation += per_squaring
   even = @add_power(@add_product(base, base), exponent / 2)
   if exponent % 2 == 0 { even } else { @add_product(even, base) }
 }
