@@ -1,8 +1,7 @@
-// Short ways to write the tests' formulas and grids.
+// Short ways to write the tests' formulas in fractions.
 
 import ./formula { Definition, Formula }
 import ./fraction { Fraction }
-import ./grid { Axis }
 
 pub type Exact = Formula<Fraction>
 
@@ -25,8 +24,3 @@ pub fn with_names(parts: [(Str, Exact)], body: Exact) -> Exact {
 pub fn f(argument: Exact) -> Exact { argument.through("f", numerator) }
 
 fn numerator(number: Fraction) -> Fraction? { Fraction.of(number.numerator, Fraction(1).numerator) }
-
-// Returns axes that count from 0.
-pub fn counting(names: [Str]) -> List<Axis<Fraction>> {
-  names.map(name => Axis { name, start: Fraction(0), step: Fraction(1) })
-}

@@ -1,9 +1,10 @@
 import ./fraction { Fraction }
-import ./helpers { Exact, counting, f, named, two_to, whole, with_names, x, y }
+import ./helpers { Exact, f, named, two_to, whole, with_names, x, y }
 import ./plan { Cost, DirectPart }
+import ./tests/common { counting }
 
 fn lines_of(formula: Exact, names: [Str]) -> List<Text> {
-  "{plan_for(formula, counting(names)).plan}".lines().map(line => Text(line))
+  "{plan_for(formula, counting<Fraction>(names)).plan}".lines().map(line => Text(line))
 }
 
 test "a variable is a chain, and constants are worked out at once" {
@@ -63,7 +64,7 @@ test "an exponential on a nested grid gets its ratio from the outer axis" {
 
 test "a polynomial times an exponential is two chains and a multiplication" {
   expect lines_of(x().times(two_to(x())), ["x"]).size == 4
-  expect plan_for(x().times(two_to(x())), counting(["x"])).plan.cost_along(0)
+  expect plan_for(x().times(two_to(x())), counting<Fraction>(["x"])).plan.cost_along(0)
     == Cost { additions: 1, multiplications: 2 }
 }
 
@@ -84,11 +85,11 @@ test "dividing by a constant or an exponential needs no division at a step" {
   expect lines_of(x().to_the(2).over(whole(4)), ["x"])
     == [`x: v0 = {0, +, 1/4, +, 1/2}`, "value: v0"]
   expect lines_of(whole(3).over(two_to(x())), ["x"]) == [`x: v0 = {3, *, 1/2}`, "value: v0"]
-  expect plan_for(x().over(two_to(x())), counting(["x"])).plan.direct_parts().is_empty()
+  expect plan_for(x().over(two_to(x())), counting<Fraction>(["x"])).plan.direct_parts().is_empty()
 }
 
 test "a divisor that's the same along a row is inverted once for the row" {
-  plan = plan_for(x().to_the(2).over(y()).plus(x()), counting(["y", "x"])).plan
+  plan = plan_for(x().to_the(2).over(y()).plus(x()), counting<Fraction>(["y", "x"])).plan
   expect plan.cost_along(1) == Cost { additions: 2 }
   expect plan.direct_parts() == [DirectPart { formula: whole(1).over(y()), axis: 0 }]
 }
@@ -96,7 +97,7 @@ test "a divisor that's the same along a row is inverted once for the row" {
 test "chains are merged across a part that's evaluated directly" {
   sum = x().to_the(2).plus(f(x())).plus(x()).plus(whole(1))
   expect lines_of(sum, ["x"])[1] == `x: v3 = {1, +, 2, +, 2}`
-  expect plan_for(sum, counting(["x"])).plan.cost_along(0)
+  expect plan_for(sum, counting<Fraction>(["x"])).plan.cost_along(0)
     == Cost { additions: 4, direct_evaluations: 1 }
 
   product = two_to(x()).times(f(x())).over(two_to(x()))
@@ -107,6 +108,8 @@ test "a named part is converted once, and a direct part has the definitions that
   parts = [("a", x().plus(whole(1))), ("b", f(named(0))), ("c", named(0).over(named(1)))]
   formula = with_names(parts, named(1).times(named(2)))
   expect lines_of(formula, ["x"]).filter(line => line.contains("f(")) == ["x: v2 = f(v0)"]
-  expect plan_for(formula, counting(["x"])).plan.direct_parts().map(part => "{part.formula}")
+  expect plan_for(formula, counting<Fraction>(["x"])).plan
+      .direct_parts()
+      .map(part => "{part.formula}")
     == ["a = x + 1; f(a)", "a = x + 1; b = f(a); a / b"]
 }

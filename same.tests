@@ -185,8 +185,8 @@ test "a plotter's surfaces" {
 test "a table maker's polynomials" {
   var rng = random.new(1)
   start = each(0, -300)
-  counting = Axis { name: "x", start: Integer.from_int(start), step: Integer.from_int(1) }
-  var integers = Twins(dense<Integer>("x", 10), [counting], equal<Integer>)
+  units = Axis { name: "x", start: Integer.from_int(start), step: Integer.from_int(1) }
+  var integers = Twins(dense<Integer>("x", 10), [units], equal<Integer>)
   integers.step(600)
   for _ in 0..10 { integers.wander(edit rng, 21) }
 

@@ -1,8 +1,10 @@
 import big { Integer }
-import ./helpers { Exact, counting, f, whole, x, y }
+import ./fraction { Fraction }
+import ./helpers { Exact, f, whole, x, y }
+import ./tests/common { counting }
 
 fn links_of(formula: Exact) -> List<Text>? {
-  :chain(chain) = (try sampled_chain(formula, counting(["y", "x"]))) else return []
+  :chain(chain) = (try sampled_chain(formula, counting<Fraction>(["y", "x"]))) else return []
   chain.links.map(link => if link is :constant(number) { "{number}" } else { "?" })
 }
 

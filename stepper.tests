@@ -1,6 +1,8 @@
 import big { Integer }
-import ./helpers { counting, f, whole, x, y }
+import ./fraction { Fraction }
+import ./helpers { f, whole, x, y }
 import ./recurrences { float_vocabulary }
+import ./tests/common { counting }
 
 // Returns the next few values along the innermost axis, with a dash where there's none.
 fn row<N: Arithmetic>(edit stepper: Stepper<N>, count: Size) -> Text {
@@ -14,12 +16,13 @@ fn row<N: Arithmetic>(edit stepper: Stepper<N>, count: Size) -> Text {
 }
 
 test "a stepper carries on past a pole" {
-  var stepper = Stepper(whole(1).over(x().minus(whole(2))), counting(["x"]))
+  var stepper = Stepper(whole(1).over(x().minus(whole(2))), counting<Fraction>(["x"]))
   expect row(edit stepper, 5) == "-1/2 -1 - 1 1/2"
 }
 
 test "a new row starts from its first point, even after a row that has no values" {
-  var stepper = Stepper(x().plus(whole(1).over(y().minus(whole(1)))), counting(["y", "x"]))
+  var stepper =
+    Stepper(x().plus(whole(1).over(y().minus(whole(1)))), counting<Fraction>(["y", "x"]))
   for expected in ["-1 0 1", "- - -", "1 2 3"] {
     expect row(edit stepper, 3) == expected
     stepper.step_along(0)
@@ -29,12 +32,12 @@ test "a new row starts from its first point, even after a row that has no values
 }
 
 test "a bad grid is refused" {
-  expect Stepper(whole(1), counting([])) fails BadGrid.no_axes
-  expect Stepper(whole(0).times(y()), counting(["x"])) fails UnknownVariable { name: "y" }
+  expect Stepper(whole(1), counting<Fraction>([])) fails BadGrid.no_axes
+  expect Stepper(whole(0).times(y()), counting<Fraction>(["x"])) fails UnknownVariable { name: "y" }
 }
 
 test "the parts that are evaluated directly are listed with their axes" {
-  stepper = Stepper(f(y()).times(f(whole(1).over(x()))), counting(["y", "x"]))
+  stepper = Stepper(f(y()).times(f(whole(1).over(x()))), counting<Fraction>(["y", "x"]))
   expect stepper.direct_parts().map(part => "{part.formula} on {part.axis}")
     == ["f(y) on 0", "1 / x on 1", "f(1 / x) on 1"]
   expect stepper.cost() == Cost { additions: 1, multiplications: 1, direct_evaluations: 2 }
@@ -63,7 +66,7 @@ test "a quotient of integers is a chain if it's whole at every step" {
 }
 
 test "a formula that always divides by zero has no values" {
-  var stepper = Stepper(each(x(), whole(0)).over(x().minus(x())), counting(["y", "x"]))
+  var stepper = Stepper(each(x(), whole(0)).over(x().minus(x())), counting<Fraction>(["y", "x"]))
   expect row(edit stepper, 2) == "- -"
   stepper.step_along(0)
   expect row(edit stepper, 2) == "- -"

@@ -1,6 +1,7 @@
 import random
 import ./grid { Axis }
 import ./plain_stepper { PlainStepper }
+import ./tests/common { chain_count, shown }
 import ./tests/model { written_out }
 import ./tests/truth { any_axes, any_named_parts }
 
@@ -12,15 +13,6 @@ fn with_no_limit(formula: Formula<F64>, axes: [Axis<F64>]) -> PlainStepper<F64> 
   stepper
 }
 
-// The text of a float tells it from any other, and is the same for every NaN.
-fn shown(stepper: PlainStepper<F64>) -> Text {
-  stepper.value().map(number => "{number}") else "none"
-}
-
-fn chain_count(stepper: PlainStepper<F64>) -> Int {
-  stepper.plan.levels.sum(level => level.recurrences.size)
-}
-
 // So what accuracy.tests finds for a formula that's written out also holds for one with names.
 test "floats are trusted and restarted just as if their parts were written out" (seed: u64) {
   var rng = random.new(seed)
@@ -29,10 +21,11 @@ test "floats are trusted and restarted just as if their parts were written out" 
   var named = with_no_limit(formula, axes), plain = with_no_limit(written_out(formula), axes)
 
   // Chains take turns to be restarted, so a plan with more of them may give other digits.
-  if chain_count(named) != chain_count(plain) { return }
+  if chain_count(named.plan) != chain_count(plain.plan) { return }
   for _ in 0..3 {
     for _ in 0..rng.below(400) {
-      expect (formula, named.position, shown(named)) == (formula, plain.position, shown(plain))
+      expect (formula, named.position, shown(named.value()))
+        == (formula, plain.position, shown(plain.value()))
       named.step_along(axes.size - 1)
       plain.step_along(axes.size - 1)
     }

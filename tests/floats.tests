@@ -1,6 +1,7 @@
 // Floats aren't exact, so these compare a stepper with the usual float expression, to a tolerance.
 
 import recurrences { Axis, Cost, Formula, Stepper }
+import ./common { counting }
 
 type Real = Formula<F64>
 
@@ -64,10 +65,8 @@ fn ten_to(start: Int, slope: Int, bend: Int = 0) -> Real {
   line.plus(Real.whole(bend).times(x().to_the(2))).as_exponent_of(10.0)
 }
 
-fn counting() -> List<Axis<F64>> { [Axis { name: "x", start: 0.0, step: 1.0 }] }
-
 test "a jump keeps its digits when a product on the way nearly underflows" {
-  var stepper = Stepper(ten_to(-300, -110, 50), counting())
+  var stepper = Stepper(ten_to(-300, -110, 50), counting<F64>(["x"]))
   stepper.jump_to([3])
   expect_row(edit stepper, 2, 1e-12, at => F64(10).pow(-300.0 - 110.0 * at + 50.0 * at * at))
 }
@@ -75,7 +74,7 @@ test "a jump keeps its digits when a product on the way nearly underflows" {
 test "factors whose starts underflow or overflow together don't spoil the product" {
   (start, slope) = each((-160, 20), (-200, 30), (200, -30))
   formula = ten_to(start, slope).to_the(2).times(ten_to(-start, -slope))
-  var stepper = Stepper(formula, counting())
+  var stepper = Stepper(formula, counting<F64>(["x"]))
   stepper.jump_to([3])
   expect_row(edit stepper, 5, 1e-12, at => F64(10).pow(F64(start) + F64(slope) * at))
 }
@@ -84,7 +83,7 @@ test "a quotient whose start underflows doesn't become 0 for good" {
   rising = x().times(Real.whole(100)).as_exponent_of(2.0)
   formula =
     rising.times(:constant(1e-200)).over(:constant(1e200)).over(rising.times(:constant(1e-300)))
-  var stepper = Stepper(formula, counting())
+  var stepper = Stepper(formula, counting<F64>(["x"]))
   stepper.jump_to([5])
   expect_row(edit stepper, 3, 1e-12, _ => 1e-100)
 }
@@ -94,7 +93,7 @@ fn itself(number: F64) -> F64? { number }
 test "factors that only overflow once they're regrouped are evaluated directly at that point" {
   // The chains are gathered, which leaves the two calls to be multiplied by themselves.
   ridge = ten_to(-100, 1).times(ten_to(160, -10).through("f", itself))
-  var stepper = Stepper(ridge.to_the(2), counting())
+  var stepper = Stepper(ridge.to_the(2), counting<F64>(["x"]))
   expect stepper.is_out_of_range()
   expect_row(edit stepper, 3, 1e-12, at => F64(10).pow(120.0 - 18.0 * at))
   expect not stepper.is_out_of_range()
@@ -110,7 +109,7 @@ test "a jump keeps its digits when the product so far nearly underflows" {
 
 test "a row keeps its digits when it starts from a polynomial that nearly underflows" {
   tiny = ten_to(-162, 10).times(y().plus(Real.whole(20)))
-  axes = ["y", "x"].map(name => Axis { name, start: 0.0, step: 1.0 })
+  axes = counting<F64>(["y", "x"])
   var stepper = Stepper(tiny.to_the(2).times(:constant(1e160)), axes)
   stepper.jump_to([10, 2])
   expect_row(edit stepper, 3, 1e-12, at => 900.0 * F64(10).pow(20.0 * at - 164.0))
@@ -120,7 +119,7 @@ test "a divisor whose inverse nearly underflows doesn't make a row 0" {
   divisor = y().as_exponent_of(0.5).times(:constant(1.7e308))
   formula =
     y().as_exponent_of(2.0).times(:constant(1e-80)).times(ten_to(200, 1).through("f", itself))
-  axes = ["y", "x"].map(name => Axis { name, start: 0.0, step: 1.0 })
+  axes = counting<F64>(["y", "x"])
   var stepper = Stepper(formula.over(divisor), axes)
   expect_row(edit stepper, 3, 1e-12, at => F64(10).pow(120.0 + at) / 1.7e308)
 }

@@ -3,17 +3,11 @@
 import big { Integer }
 import random { Rng }
 import recurrences { Arithmetic, Axis, Formula, Fraction, Stepper }
+import ./common { chain_count, shown }
 import ./model { Word, random_axes, random_with_names, written_out }
 import ./truth { any_axes, any_named_parts, any_part, defining, sine }
 
 type Real = Formula<F64>
-
-// The text of a float tells it from any other, and is the same for every NaN.
-fn shown<N: Arithmetic>(value: N?) -> Text { value.map(number => "{number}") else "none" }
-
-fn chain_count<N: Arithmetic>(stepper: Stepper<N>) -> Int {
-  stepper.plan.levels.sum(level => level.recurrences.size)
-}
 
 fn expect_no_dearer<N: Arithmetic>(named: Stepper<N>, plain: Stepper<N>) {
   for axis in 0..named.position.size {
@@ -29,7 +23,7 @@ fn expect_alike<N: Arithmetic>(edit rng: Rng, formula: Formula<N>, axes: [Axis<N
 
   // Chains of floats take turns to be restarted, so a plan with more of them may give other digits.
   // plan.tests compares what such plans' chains stand for.
-  if N.is_float and chain_count(named) != chain_count(plain) { return }
+  if N.is_float and chain_count(named.plan) != chain_count(plain.plan) { return }
   for _ in 0..3 {
     for _ in 0..rng.below(side) {
       expect (formula, named.position, shown(named.value()))

@@ -1,5 +1,6 @@
-// Rule 5, on random formulas whose running values leave a float's range and come back. They're
-// compared with direct evaluation, which shares nothing with the way that a stepper handles that.
+// A running value that overflows or underflows mustn't spoil the values after it. These random
+// formulas leave a float's range and come back. They're compared with direct evaluation, which
+// shares nothing with the way that a stepper handles that.
 
 import random { Rng }
 import recurrences { Axis, Formula, Stepper }

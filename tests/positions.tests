@@ -1,6 +1,7 @@
 // A stepper's values along its one axis, checked by stepping and by a jump.
 
 import recurrences { Arithmetic, Stepper }
+import ./common { shown }
 
 // Returns the values that stepping and a jump give at a position.
 fn both_ways<N: Arithmetic>(start: Stepper<N>, position: Size) -> List<N?> {
@@ -12,13 +13,13 @@ fn both_ways<N: Arithmetic>(start: Stepper<N>, position: Size) -> List<N?> {
 
 // Returns the text of the exact values at these positions.
 pub fn values<N: Arithmetic>(start: Stepper<N>, positions: [Size]) -> Text {
-  shown = positions.map(position => {
+  texts = positions.map(position => {
     found = both_ways(start, position)
     expect found[0] == found[1]
-    found[0].map(value => "{value}") else "none"
+    shown(found[0])
   })
 
-  shown.join(", ")
+  texts.join(", ")
 }
 
 pub fn is_about(start: Stepper<F64>, position: Size, expected: F64) -> Bool {

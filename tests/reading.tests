@@ -4,6 +4,7 @@ import big { Integer }
 import recurrences {
   Arithmetic, Axis, BadText, Cost, Formula, Fraction, Stepper, Vocabulary, float_vocabulary,
 }
+import ./common { by_ones }
 import ./positions { is_about, values }
 
 type Exact = Formula<Fraction>
@@ -13,10 +14,6 @@ fn real(text: Str) -> Formula<F64> { Formula.read(text, float_vocabulary()) }
 
 fn along_x<N: Arithmetic>(formula: Formula<N>, start: N, step: N) -> Stepper<N> {
   Stepper(formula, [Axis { name: "x", start, step }])
-}
-
-fn counting<N: Arithmetic>(formula: Formula<N>, start: Int) -> Stepper<N> {
-  along_x(formula, N.from_int(start), N.from_int(1))
 }
 
 test "operators bind as they do at school" {
@@ -31,7 +28,7 @@ test "operators bind as they do at school" {
     (" ( 1\r\n+\t2 ) ^ 2\n", "9"),
   )
 
-  expect values(counting(Exact.read(text), 0), [0, 1]) == "{value}, {value}"
+  expect values(by_ones(Exact.read(text), "x", 0), [0, 1]) == "{value}, {value}"
 }
 
 test "a polynomial that's read is one chain" {
@@ -57,7 +54,7 @@ test "a power is a count, an exponential or a direct part, whichever fits first"
     ("(x - x + 2)^x", "1/2, 1, 2, 4", 1),
   )
 
-  stepper = counting(Exact.read(text), -1)
+  stepper = by_ones(Exact.read(text), "x", -1)
   expect values(stepper, [0, 1, 2, 3]) == expected
   expect stepper.direct_parts().size == direct_parts
 }
@@ -76,13 +73,13 @@ Hour is Arithmetic {
 }
 
 test "a count is what's written, whatever that number is in the user's type" {
-  expect values(counting(Formula<Hour>.read("x^13"), 0), [2]) == "8"
-  expect values(counting(Formula<Hour>.read("x + 1e30"), 0), [2]) == "6"
+  expect values(by_ones(Formula<Hour>.read("x^13"), "x", 0), [2]) == "8"
+  expect values(by_ones(Formula<Hour>.read("x + 1e30"), "x", 0), [2]) == "6"
 }
 
-test "today's text is read" {
-  expect values(counting(Exact.read("x / (1/2) - -3/4 * (-1/2)^(-1 * x)"), 0), [2]) == "7"
-  expect is_about(counting(Formula<F64>.read("1e+305 * x + 1e-7 / (-0.1)"), 0), 0, -1e-6)
+test "the printer's ways of writing fractions, signs and exponents are read" {
+  expect values(by_ones(Exact.read("x / (1/2) - -3/4 * (-1/2)^(-1 * x)"), "x", 0), [2]) == "7"
+  expect is_about(by_ones(Formula<F64>.read("1e+305 * x + 1e-7 / (-0.1)"), "x", 0), 0, -1e-6)
 }
 
 test "floats have a ready-made vocabulary" {
@@ -116,7 +113,7 @@ test "a caller adds constants and functions, and may replace those that are ther
   vocabulary.add_constant("e", 3.0)
   vocabulary.add_function("gap_2", 2, gap)
   vocabulary.add_function("seven", 0, seven)
-  stepper = counting(Formula.read("gap_2(x^e, seven ()) + exp(0 * x)", vocabulary), 0)
+  stepper = by_ones(Formula.read("gap_2(x^e, seven ()) + exp(0 * x)", vocabulary), "x", 0)
   expect values(stepper, [3]) == "21"
   expect stepper.direct_parts().size == 2
   expect Formula.read("gap_2(x)", vocabulary) fails BadText {
@@ -174,7 +171,7 @@ test "bad text is refused at its first fault" {
 
 test "a number has to fit its type" {
   expect Whole.read("x + 0.5") fails BadText { at: 4, .. }
-  expect values(counting(Whole.read("x + 2.5e1"), 0), [1]) == "26"
+  expect values(by_ones(Whole.read("x + 2.5e1"), "x", 0), [1]) == "26"
 }
 
 test "extreme text gives a formula or a refusal" {
@@ -195,13 +192,13 @@ test "a loan's balance has a named part, and no direct ones" {
 }
 
 test "a name for a count keeps a polynomial one chain" {
-  expect counting(Exact.read("n = 4; x^(n - 1)"), -1).cost() == Cost { additions: 3 }
+  expect by_ones(Exact.read("n = 4; x^(n - 1)"), "x", -1).cost() == Cost { additions: 3 }
 }
 
 test "a definition that's never used has no effect" {
   formula = Exact.read("unused = 1/0 + z; x")
-  expect values(counting(formula, -1), [0, 1, 2, 3]) == "-1, 0, 1, 2"
-  expect "{formula}" == "x" and counting(formula, -1).direct_parts().is_empty()
+  expect values(by_ones(formula, "x", -1), [0, 1, 2, 3]) == "-1, 0, 1, 2"
+  expect "{formula}" == "x" and by_ones(formula, "x", -1).direct_parts().is_empty()
 }
 
 fn plus_square(numbers: [Integer]) -> Integer? { numbers[0].mul(numbers[0]).add(numbers[0]) }
@@ -213,7 +210,7 @@ test "a named call is one direct part" {
 
   var vocabulary = Vocabulary<Integer>()
   vocabulary.add_function("f", 1, plus_square)
-  stepper = counting(Whole.read("s = f(x); s*s + s", vocabulary), 0)
+  stepper = by_ones(Whole.read("s = f(x); s*s + s", vocabulary), "x", 0)
   expect values(stepper, [2]) == "42"
 
   // A stored function can't count its calls, but cost.tests finds that a step does just its plan.
@@ -229,7 +226,7 @@ fn chebyshev(degree: Size) -> Text {
 test "Chebyshev's polynomial of degree 60 is read from its recurrence" {
   formula = Whole.read(chebyshev(60))
   expect "{formula}".size < 10_000
-  stepper = counting(each(formula, Whole.read("{formula}")), 0)
+  stepper = by_ones(each(formula, Whole.read("{formula}")), "x", 0)
   expect values(stepper, [0, 1, 2]) == "1, 1, 10371053063543435155375719067260001"
   expect stepper.cost() == Cost { additions: 60 } and stepper == copy stepper
 
@@ -239,5 +236,5 @@ test "Chebyshev's polynomial of degree 60 is read from its recurrence" {
 
 test "formulas that were read combine, and each keeps its own names" {
   product = Whole.read("a = x + 1; a*a").times(Whole.read("a = 2*x; a + a"))
-  expect values(counting(each(product, Whole.read("{product}")), 0), [3]) == "192"
+  expect values(by_ones(each(product, Whole.read("{product}")), "x", 0), [3]) == "192"
 }

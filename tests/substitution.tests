@@ -4,6 +4,7 @@ import big { Integer }
 import recurrences {
   Arithmetic, Axis, Cost, Formula, Fraction, Stepper, UnknownVariable, float_vocabulary,
 }
+import ./common { by_ones, shown }
 import ./positions { is_about, values }
 
 type Exact = Formula<Fraction>
@@ -12,19 +13,14 @@ type Real = Formula<F64>
 
 fn real(text: Str) -> Real { Formula.read(text, float_vocabulary()) }
 
-fn counting<N: Arithmetic>(formula: Formula<N>, name: Str, start: Int) -> Stepper<N> {
-  Stepper(formula, [Axis { name, start: N.from_int(start), step: N.from_int(1) }])
-}
-
 fn evaluated<N: Arithmetic>(formula: Formula<N>, point: [(Str, Int)]) -> Text {
-  value = formula.evaluate(point.map(((name, number)) => (name, N.from_int(number))))
-  value.map(number => "{number}") else "none"
+  shown(formula.evaluate(point.map(((name, number)) => (name, N.from_int(number)))))
 }
 
 test "numbers are put in for coefficients, and the first formula stays as it was" {
   general = Exact.read("a*x^2 + b")
   curve = general.substitute("a", Exact.whole(3)).substitute("b", :constant(Fraction(1, 2)))
-  stepper = counting(curve, "x", 0)
+  stepper = by_ones(curve, "x", 0)
   expect values(stepper, [0, 1, 2]) == "1/2, 7/2, 25/2"
   expect stepper.cost() == Cost { additions: 2 }
   expect "{curve}" == "3 * x^2 + 1/2"
@@ -33,7 +29,7 @@ test "numbers are put in for coefficients, and the first formula stays as it was
 
 test "a replacement may have the variable that it replaces" {
   shifted = Whole.read("x^2 - x").substitute("x", Whole.read("x + 1"))
-  stepper = counting(shifted, "x", 0)
+  stepper = by_ones(shifted, "x", 0)
   expect values(stepper, [0, 1, 2, 3]) == "0, 2, 6, 12"
   expect stepper.cost() == Cost { additions: 2 }
   expect "{shifted}" == "part = x + 1; part^2 - part"
@@ -44,19 +40,19 @@ test "a curve is plotted on a logarithmic scale" {
   stepper = Stepper(curve, [Axis { name: "u", start: 0.0, step: 0.5 }])
   expect is_about(stepper, 1, 1.1512925) and is_about(stepper, 2, 2.3025851)
   expect stepper.direct_parts().size == 1
-  expect counting(curve, "x", 0) fails UnknownVariable { name: "u" }
+  expect by_ones(curve, "x", 0) fails UnknownVariable { name: "u" }
 }
 
 test "there's no value where the replacement has none" {
   formula = Exact.read(each("0*x + 1", "x^0", "a = x; a - a + 1"))
-  expect values(counting(formula.substitute("x", Exact.read("1/t")), "t", -1), [0, 1, 2])
+  expect values(by_ones(formula.substitute("x", Exact.read("1/t")), "t", -1), [0, 1, 2])
     == "1, none, 1"
 }
 
 test "a formula that doesn't use the variable is left as it is" {
   formula = Exact.read(each("y + 1", "unused = x; y + 1", "x = y; x + 1"))
   same = formula.substitute("x", Exact.read("z/0"))
-  expect values(counting(same, "y", 0), [0, 1, 2]) == "1, 2, 3"
+  expect values(by_ones(same, "y", 0), [0, 1, 2]) == "1, 2, 3"
   expect same == formula
 }
 
@@ -77,7 +73,7 @@ test "nor is a function" {
 test "the formula and the replacement each keep their own names" {
   formula = Whole.read("a = x + 1; a*a").times(Whole.read("a = 2*x; a + a"))
   result = formula.substitute("x", Whole.read("a = x - 1; part = a + a; part + a"))
-  expect values(counting(each(result, Whole.read("{result}")), "x", 0), [2]) == "192"
+  expect values(by_ones(each(result, Whole.read("{result}")), "x", 0), [2]) == "192"
 }
 
 test "text reads back when the variable had a name that it can't define" {
@@ -88,7 +84,7 @@ test "text reads back when the variable had a name that it can't define" {
 
 test "a replacement is worked out once, and so is each named part" {
   formula = real("s = sin(x); s*s + x").plus(real("x*x"))
-  stepper = counting(formula.substitute("x", real("c = cos(t); sqrt(c*c + 1)")), "t", 0)
+  stepper = by_ones(formula.substitute("x", real("c = cos(t); sqrt(c*c + 1)")), "t", 0)
   expect stepper.direct_parts().size == 3 and stepper.cost().direct_evaluations == 3
 }
 
@@ -104,13 +100,13 @@ test "a result can be substituted into, or put in, again and again" {
     }
   }
 
-  stepper = counting(each(formula, Whole.read("{formula}")), "x", 0)
+  stepper = by_ones(each(formula, Whole.read("{formula}")), "x", 0)
   expect values(stepper, [0, 5]) == "60, 65" and stepper.cost() == Cost { additions: 1 }
 }
 
 test "a growth rate is put in, and the power becomes an exponential" {
   balance = Exact.read("g = (1 + r)^n; 1000*g").substitute("r", :constant(Fraction(1, 20)))
-  stepper = counting(balance, "n", 0)
+  stepper = by_ones(balance, "n", 0)
   expect values(stepper, [0, 1, 2]) == "1000, 1050, 2205/2"
   expect stepper.direct_parts().is_empty()
 }
@@ -127,20 +123,20 @@ test "a power only becomes an exponential when its base has no variables left" {
     ("b = 0*n; (r + b)^n", "2", 1),
   )
 
-  stepper = counting(Exact.read(text).substitute("r", Exact.read(replacement)), "n", -1)
+  stepper = by_ones(Exact.read(text).substitute("r", Exact.read(replacement)), "n", -1)
   expect values(stepper, [0, 1, 4]) == "1/2, 1, 8"
   expect stepper.direct_parts().size == direct_parts
 }
 
 test "a base may lose its variables one at a time, and inside a call" {
   halfway = real("sqrt(a + b)^n").substitute("a", Real.whole(1))
-  stepper = counting(halfway.substitute("b", Real.whole(3)), "n", 0)
+  stepper = by_ones(halfway.substitute("b", Real.whole(3)), "n", 0)
   expect is_about(stepper, 10, 1024.0) and stepper.cost() == Cost { multiplications: 1 }
 }
 
 test "an exponent doesn't become a count, even when it's printed and read" {
   cube = Exact.read("x^n").substitute("n", Exact.read(each("3", "1 + 2", "k = 3; k")))
-  stepper = counting(each(cube, Exact.read("{cube}")), "x", -1)
+  stepper = by_ones(each(cube, Exact.read("{cube}")), "x", -1)
   expect values(stepper, [0, 1, 2, 3]) == "-1, 0, 1, 8"
   expect stepper.direct_parts().size == 1
 }

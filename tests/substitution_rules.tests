@@ -3,10 +3,8 @@
 import big { Integer }
 import random { Rng }
 import recurrences { Arithmetic, Axis, Cost, Formula, Fraction, Stepper }
+import ./common { shown }
 import ./model { Word, functions_of, random_axes, random_formula, random_polynomial, value_at }
-
-// The text of a float tells it from any other, and is the same for every NaN.
-fn shown<N: Arithmetic>(value: N?) -> Text { value.map(number => "{number}") else "none" }
 
 fn fixed_at<N: Arithmetic>(name: Str, start: N) -> Axis<N> {
   Axis { name, start, step: N.from_int(0) }
