@@ -2,10 +2,7 @@ import random
 import ./formula { Definition }
 import ./layout { Planned, plan_for }
 import ./tests/model { random_axes, random_formula, random_with_names, written_out }
-
-type Real = Formula<F64>
-
-fn itself(number: F64) -> F64? { number }
+import ./tests/reals { Real, itself }
 
 // Returns what each part stands for, or none if one has been lost.
 fn written_parts(formula: Real, axes: [Axis<F64>]) -> List<Text>? {

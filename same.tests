@@ -5,6 +5,7 @@ import random { Rng }
 import ./recurrences { Arithmetic, Axis, Formula, Fraction, Stepper }
 import ./tests/model { Word, random_axes, random_formula, random_polynomial }
 import ./plain_stepper { PlainStepper }
+import ./tests/reals { sine }
 
 // A stepper and the plain one, which are compared after every move.
 data Twins<N: Arithmetic> { fast: Stepper<N>, plain: PlainStepper<N>, is_same: fn(N, N) -> Bool }
@@ -157,8 +158,6 @@ fn dense<N: Arithmetic>(name: Str, degree: Size, denominator: Int = 1) -> Formul
 
   sum
 }
-
-fn sine(angle: F64) -> F64? { angle.sin() }
 
 test "a plotter's surfaces" {
   (x, y) = (Formula<F64>.variable("x"), Formula<F64>.variable("y"))

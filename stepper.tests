@@ -1,8 +1,9 @@
 import big { Integer }
 import ./fraction { Fraction }
 import ./helpers { f, whole, x, y }
-import ./recurrences { float_vocabulary }
 import ./tests/common { counting }
+import ./tests/reals { Real, exp, sine }
+import ./tests/texts { real }
 
 // Returns the next few values along the innermost axis, with a dash where there's none.
 fn row<N: Arithmetic>(edit stepper: Stepper<N>, count: Size) -> Text {
@@ -72,11 +73,6 @@ test "a formula that always divides by zero has no values" {
   expect row(edit stepper, 2) == "- -"
 }
 
-type Real = Formula<F64>
-
-fn sine(angle: F64) -> F64? { angle.sin() }
-fn exp(exponent: Real) -> Real { exponent.as_exponent_of(F64(1).exp()) }
-
 // Returns the share of a grid's points that are evaluated directly, where each axis has so many.
 fn share_evaluated(formula: Real, start: F64, step: F64, sides: [Size]) -> F64 {
   axes = ["y", "x"][2 - sides.size..].map(name => Axis { name, start, step })
@@ -114,7 +110,7 @@ test "a negative base is stepped where its exponents are all whole" {
 }
 
 test "an angle is stepped until it's too large, and a user's own function of it always is" {
-  tone = Real.read("sin(2*pi*440*x)", float_vocabulary())
+  tone = real("sin(2*pi*440*x)")
   expect share_evaluated(tone, 3000.0, 1.0 / 44100.0, [100_000]) < 0.02
   expect share_evaluated(tone, 1e6, 1.0 / 44100.0, [1000]) == 1.0
   expect share_evaluated(Real.variable("x").through("sin", sine), 1.7e9, 0.001, [1000]) == 0.0
@@ -122,6 +118,6 @@ test "an angle is stepped until it's too large, and a user's own function of it 
 
 test "every row can pay for its restart, however many there are" {
   dense = List.filled_by(12, k => "x^{k}/{k + 1}").join("+")
-  waves = Real.read("sin(y)*({dense})", float_vocabulary())
+  waves = real("sin(y)*({dense})")
   expect share_evaluated(waves, 0.5, 0.001, [1000, 100]) == 0.01
 }

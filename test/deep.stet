@@ -1,7 +1,9 @@
 // Makes, steps and jumps formulas of many shapes, each about as deep as the reader allows. None may
 // run out of stack.
 
-import recurrences { Arithmetic, Axis, Formula, Fraction, Stepper, Vocabulary, float_vocabulary }
+import recurrences { Arithmetic, Axis, Formula, Fraction, Stepper, Vocabulary }
+import ../tests/texts { chained, real }
+import ./checks { Wrong, check_time, start_of }
 
 const levels = 99_980
 
@@ -38,8 +40,6 @@ const definitions: List<(Text, Text, Size)> = [
   ("y", "1^?", 4),
 ]
 
-data Mismatch { text: Text }
-
 fn always_one<N: Arithmetic>(_arguments: [N]) -> N? { N.from_int(1) }
 
 // Each row of floats starts at a root or from a function of y, so its chains are restarted.
@@ -53,7 +53,7 @@ fn check<N: Arithmetic>(text: Str, vocabulary: Vocabulary<N>, is_near: fn(N, N) 
   for _ in 0..3 { stepper.step() }
   expected = formula.evaluate([("y", one), ("x", N.from_int(3))])
   if not (stepper.value() is some(a) and expected is some(b) and is_near(a, b)) {
-    fail Mismatch { text: text.first_bytes(60) }
+    fail Wrong { work: start_of(text) }
   }
 }
 
@@ -68,9 +68,8 @@ fn check_all<N: Arithmetic>(k: N, is_near: fn(N, N) -> Bool) {
   }
 
   for (start, next, added) in definitions {
-    var text = "a0={start};"
-    for at in 0..levels / added { text.add("a{at + 1}={next.replace("?", "a{at}")};") }
-    for use in ["*x", "*k^x"] { check("{text}a{levels / added}{use}", vocabulary, is_near) }
+    text = chained(start, next, levels / added)
+    for use in ["*x", "*k^x"] { check(text + use, vocabulary, is_near) }
   }
 }
 
@@ -78,13 +77,13 @@ fn check_all<N: Arithmetic>(k: N, is_near: fn(N, N) -> Bool) {
 fn check_vanishing() {
   text = "cos(x)*(y-1)" + "*1.0000001^x".repeat(levels)
   axes = ["y", "x"].map(name => Axis { name, start: 0.0, step: 0.1 })
-  var stepper = Stepper(Formula.read(text, float_vocabulary()), axes)
+  var stepper = Stepper(real(text), axes)
   for _ in 0..10 { stepper.step_along(0) }
-  started = Clock.monotonic()
-  for _ in 0..3 { stepper.step() }
-  if stepper.value() != 0.0 or Clock.monotonic() - started > 20s {
-    fail Mismatch { text: text.first_bytes(60) }
-  }
+  check_time(text, limit: 20.0, tries: 1, work: () => {
+    for _ in 0..3 { stepper.step() }
+  })
+
+  if stepper.value() != 0.0 { fail Wrong { work: start_of(text) } }
 }
 
 fn main() {

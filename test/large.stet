@@ -2,11 +2,11 @@
 
 import big { Integer }
 import recurrences { Arithmetic, Axis, Formula, Fraction, Stepper, Vocabulary }
+import ../tests/texts { chained, chebyshev }
+import ./checks { Wrong, check_time, start_of }
 
 type Whole = Formula<Integer>
 type Real = Formula<F64>
-
-data Mismatch { formula: Text }
 
 fn check(title: Str, formula: Whole, names: [Str], additions: Int) {
   axes = names.map(name => Axis { name, start: Integer.from_int(-2), step: Integer.from_int(3) })
@@ -16,7 +16,7 @@ fn check(title: Str, formula: Whole, names: [Str], additions: Int) {
 
   point = List.filled_by(names.size, axis => (names[axis], stepper.coordinate(axis)))
   if stepper.value() != formula.evaluate(point) or stepper.cost().additions != additions {
-    fail Mismatch { formula: title }
+    fail Wrong { work: title }
   }
 }
 
@@ -25,10 +25,9 @@ fn check(title: Str, formula: Whole, names: [Str], additions: Int) {
 fn check_floats(title: Str, formula: Real, start: F64, step: F64, steps: Size) {
   var stepper = Stepper(formula, [Axis { name: "x", start, step }])
   for _ in 0..=steps {
-    value = stepper.value() else fail Mismatch { formula: title }
-    expected = formula.evaluate([("x", stepper.coordinate(0))])
-      else fail Mismatch { formula: title }
-    if not ((value - expected).abs() <= 1e-6 * expected.abs()) { fail Mismatch { formula: title } }
+    value = stepper.value() else fail Wrong { work: title }
+    expected = formula.evaluate([("x", stepper.coordinate(0))]) else fail Wrong { work: title }
+    if not ((value - expected).abs() <= 1e-6 * expected.abs()) { fail Wrong { work: title } }
     stepper.step()
   }
 }
@@ -46,14 +45,6 @@ fn check_plots() {
 
 fn first<N: Arithmetic>(arguments: [N]) -> N? { arguments[0] }
 
-// Returns definitions from a0, which is x, to the last one, which is the formula. In `next`, a ?
-// stands for the name before.
-fn definitions(last: Size, next: Str) -> Text {
-  var text = "a0 = x; "
-  for k in 1..=last { text.add("a{k} = {next.replace("?", "a{k - 1}")}; ") }
-  text + "a{last}"
-}
-
 // Reads text that's at the reader's limits, and prints it, reads it back, evaluates it and steps
 // it. It's also given a replacement, and used as one.
 fn check_limits<N: Arithmetic>() {
@@ -65,11 +56,11 @@ fn check_limits<N: Arithmetic>() {
     ("f(x)" + "/f(x)".repeat(99_997), 1),
     ("f(".repeat(10_000) + "x" + ")".repeat(10_000), 1),
     ("1+(".repeat(10_000) + "x" + "+1".repeat(90_000) + ")".repeat(10_000), 100_001),
-    (definitions(33_332, "?"), 1),
-    (definitions(24_999, "? + x"), 25_000),
-    (definitions(16_666, "f(?)"), 1),
-    (definitions(12_000, "? + ? - ?"), 1),
-    (definitions(12_000, "f(?) * ? / ?"), 1),
+    (chained("x", "?", 33_332), 1),
+    (chained("x", "? + x", 24_999), 25_000),
+    (chained("x", "f(?)", 16_666), 1),
+    (chained("x", "? + ? - ?", 12_000), 1),
+    (chained("x", "f(?) * ? / ?", 12_000), 1),
   ]
 
   one = N.from_int(1)
@@ -79,7 +70,7 @@ fn check_limits<N: Arithmetic>() {
     var stepper = Stepper(formula, [Axis { name: "x", start: N.from_int(0), step: one }])
     stepper.step()
     if stepper.value() != N.from_int(value) or again.evaluate([("x", one)]) != N.from_int(value) {
-      fail Mismatch { formula: text.first_bytes(40) }
+      fail Wrong { work: start_of(text) }
     }
 
     shifted = formula.substitute("x", Formula<N>.read("t + 1"))
@@ -87,28 +78,26 @@ fn check_limits<N: Arithmetic>() {
       if Stepper(result, [Axis { name: "t", start: N.from_int(0), step: one }]).value()
             != N.from_int(value)
           or result.evaluate([("t", N.from_int(0))]) != N.from_int(value) {
-        fail Mismatch { formula: "a substitution in {text.first_bytes(40)}" }
+        fail Wrong { work: "a substitution in {start_of(text)}" }
       }
     }
   }
 }
 
-data TooSlow { text: Text }
-
-// Reads text within a second. If it's a formula and there's an axis, that includes 2,000 steps.
-fn check_time<N: Arithmetic>(text: Str, axis: Axis<N>? = none) {
-  started = Clock.monotonic()
-  if axis is some(x) {
-    var stepper = Stepper(Formula<N>.read(text), [x])
+// Reads text and takes 2,000 steps, all within a second.
+fn check_quick_steps<N: Arithmetic>(text: Str, start: N, step: N) {
+  check_time(text, limit: 1.0, tries: 1, work: () => {
+    var stepper = Stepper(Formula<N>.read(text), [Axis { name: "x", start, step }])
     for _ in 0..2000 {
       stepper.step()
-      if stepper.value() is none { fail Mismatch { formula: text } }
+      if stepper.value() is none { fail Wrong { work: start_of(text) } }
     }
-  } else {
-    _ = Formula<N>.read(text) catch _ {}
-  }
+  })
+}
 
-  if Clock.monotonic() - started > 1s { fail TooSlow { text: text.first_bytes(40) } }
+// Reads text, or refuses it, within a second.
+fn check_quick_answer(text: Str) {
+  check_time(text, limit: 1.0, tries: 1, work: () => _ = Formula<Fraction>.read(text) catch _ {})
 }
 
 fn check_reading() {
@@ -116,21 +105,14 @@ fn check_reading() {
   check_limits<Integer>()
   check_limits<Fraction>()
 
-  var chebyshev = "t0 = 1; t1 = x; "
-  for k in 2..=60 { chebyshev.add("t{k} = 2*x*t{k - 1} - t{k - 2}; ") }
-  chebyshev.add("t60")
-  check_time<F64>(chebyshev, Axis { name: "x", start: -1.0, step: 0.001 })
-  check_time<Integer>(chebyshev, Axis {
-    name: "x",
-    start: Integer.from_int(0),
-    step: Integer.from_int(1),
-  })
+  check_quick_steps<F64>(chebyshev(60), -1.0, 0.001)
+  check_quick_steps(chebyshev(60), Integer.from_int(0), Integer.from_int(1))
 
-  check_time<Fraction>("(".repeat(1_000_000))
-  check_time<Fraction>("-".repeat(1_000_000) + "x")
-  for text in ["1e999999999", "x^99999999999999999999", "(9^9^9)^x"] { check_time<Fraction>(text) }
+  check_quick_answer("(".repeat(1_000_000))
+  check_quick_answer("-".repeat(1_000_000) + "x")
+  for text in ["1e999999999", "x^99999999999999999999", "(9^9^9)^x"] { check_quick_answer(text) }
   if "{Formula<Integer>.read("7".repeat(100_000))}" != "7".repeat(100_000) {
-    fail Mismatch { formula: "the longest number" }
+    fail Wrong { work: "the longest number" }
   }
 }
 

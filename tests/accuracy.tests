@@ -1,11 +1,10 @@
 // The rules for floats, on random formulas and grids.
 
 import random { Rng }
-import recurrences { Axis, BadGrid, Formula, Stepper, UnknownVariable, float_vocabulary }
+import recurrences { Axis, BadGrid, Stepper, UnknownVariable, float_vocabulary }
 import ./model { random_formula, value_at }
+import ./reals { Real, is_within, itself }
 import ./truth { Logarithm, any_axes, any_part, true_logarithm, true_value }
-
-type Real = Formula<F64>
 
 fn evaluated(formula: Real, stepper: Stepper<F64>) -> F64? {
   formula.evaluate(List.filled_by(stepper.position.size, at => {
@@ -76,10 +75,6 @@ fn is_same(a: F64?, b: F64?) -> Bool {
   a == b or (a is some(first) and b is some(second) and first.is_nan() and second.is_nan())
 }
 
-fn is_within(value: F64?, expected: F64?, error: F64) -> Bool {
-  value is some(a) and expected is some(b) and (a - b).abs() <= error * b.abs()
-}
-
 // True values are slow to work out, so most points where a stepper agrees with direct evaluation to
 // seven digits are skipped.
 fn is_worth_checking(stepper: Stepper<F64>, direct: F64?) -> Bool {
@@ -94,7 +89,6 @@ fn expect_right(stepper: Stepper<F64>, formula: Real, is_right: Bool) {
 }
 
 fn always(_argument: F64, result: F64) -> F64? { result }
-fn itself(number: F64) -> F64? { number }
 
 // Returns this number as a function of a variable, which the package can't see into.
 fn hidden(edit rng: Rng, axes: [Axis<F64>], number: F64) -> Real {

@@ -1,11 +1,8 @@
 // The ready-made sine, cosine and tangent, whose angles have to be right to a millionth of a
 // radian.
 
-import recurrences { Axis, Cost, Formula, Stepper, float_vocabulary }
-
-type Real = Formula<F64>
-
-fn real(text: Str) -> Real { Formula.read(text, float_vocabulary()) }
+import recurrences { Axis, Cost, Stepper }
+import ./texts { real }
 
 // test/built/tables.stet steps all the way to these points, which takes too long here.
 fn value_after_a_jump(text: Str, axis: Axis<F64>, position: Size, last_steps: Size) -> F64 {

@@ -1,13 +1,8 @@
 // Floats aren't exact, so these compare a stepper with the usual float expression, to a tolerance.
 
-import recurrences { Axis, Cost, Formula, Stepper }
+import recurrences { Axis, Cost, Stepper }
 import ./common { counting }
-
-type Real = Formula<F64>
-
-fn x() -> Real { :variable("x") }
-fn y() -> Real { :variable("y") }
-fn exp(exponent: Real) -> Real { exponent.as_exponent_of(F64(1).exp()) }
+import ./reals { Real, exp, itself, x, y }
 
 // Checks each value along a row to a relative error, down to where floats lose their digits.
 fn expect_row(edit stepper: Stepper<F64>, count: Size, error: F64, expected_at: fn(F64) -> F64) {
@@ -87,8 +82,6 @@ test "a quotient whose start underflows doesn't become 0 for good" {
   stepper.jump_to([5])
   expect_row(edit stepper, 3, 1e-12, _ => 1e-100)
 }
-
-fn itself(number: F64) -> F64? { number }
 
 test "factors that only overflow once they're regrouped are evaluated directly at that point" {
   // The chains are gathered, which leaves the two calls to be multiplied by themselves.

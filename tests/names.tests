@@ -5,9 +5,8 @@ import random { Rng }
 import recurrences { Arithmetic, Axis, Formula, Fraction, Stepper }
 import ./common { chain_count, shown }
 import ./model { Word, random_axes, random_with_names, written_out }
-import ./truth { any_axes, any_named_parts, any_part, defining, sine }
-
-type Real = Formula<F64>
+import ./reals { Real, sine }
+import ./truth { any_axes, any_named_parts, any_part, defining }
 
 fn expect_no_dearer<N: Arithmetic>(named: Stepper<N>, plain: Stepper<N>) {
   for axis in 0..named.position.size {

@@ -3,10 +3,9 @@
 // shares nothing with the way that a stepper handles that.
 
 import random { Rng }
-import recurrences { Axis, Formula, Stepper }
+import recurrences { Axis, Stepper }
 import ./model
-
-type Real = Formula<F64>
+import ./reals { Real }
 
 const side = 24
 

@@ -1,20 +1,26 @@
-// A stepper's values along its one axis, checked by stepping and by a jump.
+// A stepper's value at a position, checked by stepping and by a jump.
 
 import recurrences { Arithmetic, Stepper }
 import ./common { shown }
+import ./reals { is_within }
 
 // Returns the values that stepping and a jump give at a position.
-fn both_ways<N: Arithmetic>(start: Stepper<N>, position: Size) -> List<N?> {
+pub fn both_ways<N: Arithmetic>(start: Stepper<N>, position: [Size]) -> List<N?> {
   var stepped = copy start, jumped = copy start
-  for _ in 0..position { stepped.step() }
-  jumped.jump_to([position])
+  for axis, steps in position {
+    for _ in 0..steps {
+      if axis == position.size - 1 { stepped.step() } else { stepped.step_along(axis) }
+    }
+  }
+
+  jumped.jump_to(position)
   [stepped.value(), jumped.value()]
 }
 
-// Returns the text of the exact values at these positions.
+// Returns the text of the exact values at these positions along the only axis.
 pub fn values<N: Arithmetic>(start: Stepper<N>, positions: [Size]) -> Text {
   texts = positions.map(position => {
-    found = both_ways(start, position)
+    found = both_ways(start, [position])
     expect found[0] == found[1]
     shown(found[0])
   })
@@ -22,8 +28,10 @@ pub fn values<N: Arithmetic>(start: Stepper<N>, positions: [Size]) -> Text {
   texts.join(", ")
 }
 
-pub fn is_about(start: Stepper<F64>, position: Size, expected: F64) -> Bool {
-  both_ways(start, position).all(found => {
-    found is some(value) and (value - expected).abs() <= 1e-6 * expected.abs()
-  })
+pub fn is_about(start: Stepper<F64>, position: [Size], expected: F64) -> Bool {
+  both_ways(start, position).all(found => is_within(found, expected, 1e-6))
+}
+
+pub fn is_exactly<N: Arithmetic>(start: Stepper<N>, position: [Size], expected: N?) -> Bool {
+  both_ways(start, position).all(found => found == expected)
 }

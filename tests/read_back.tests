@@ -5,9 +5,8 @@ import random
 import recurrences { Arithmetic, Axis, Formula, Fraction, float_vocabulary }
 import ./common { shown }
 import ./model { functions_of, random_axes, random_formula, value_at, written_out }
+import ./reals { Real }
 import ./truth { any_axes, any_part }
-
-type Real = Formula<F64>
 
 fn expect_same_values<N: Arithmetic>(edit rng: random.Rng, formula: Formula<N>, axes: [Axis<N>]) {
   again = Formula.read("{formula}", functions_of(formula))

@@ -6,11 +6,10 @@ import recurrences {
 }
 import ./common { by_ones }
 import ./positions { is_about, values }
+import ./texts { chebyshev, real }
 
 type Exact = Formula<Fraction>
 type Whole = Formula<Integer>
-
-fn real(text: Str) -> Formula<F64> { Formula.read(text, float_vocabulary()) }
 
 fn along_x<N: Arithmetic>(formula: Formula<N>, start: N, step: N) -> Stepper<N> {
   Stepper(formula, [Axis { name: "x", start, step }])
@@ -79,12 +78,12 @@ test "a count is what's written, whatever that number is in the user's type" {
 
 test "the printer's ways of writing fractions, signs and exponents are read" {
   expect values(by_ones(Exact.read("x / (1/2) - -3/4 * (-1/2)^(-1 * x)"), "x", 0), [2]) == "7"
-  expect is_about(by_ones(Formula<F64>.read("1e+305 * x + 1e-7 / (-0.1)"), "x", 0), 0, -1e-6)
+  expect is_about(by_ones(Formula<F64>.read("1e+305 * x + 1e-7 / (-0.1)"), "x", 0), [0], -1e-6)
 }
 
 test "floats have a ready-made vocabulary" {
   bell = along_x(real("exp(-x^2)"), 0.0, 0.5)
-  expect is_about(bell, 2, 0.36787944) and bell.cost() == Cost { multiplications: 2 }
+  expect is_about(bell, [2], 0.36787944) and bell.cost() == Cost { multiplications: 2 }
   expect real("exp(-x^2) * exp(2)") == real("e^-x^2 * e^2")
 
   (text, expected) = each(
@@ -96,7 +95,7 @@ test "floats have a ready-made vocabulary" {
     ("abs(x - pi)", 1.64159265),
   )
 
-  expect is_about(along_x(real(text), 0.0, 0.5), 3, expected)
+  expect is_about(along_x(real(text), 0.0, 0.5), [3], expected)
 }
 
 test "its functions have no value outside their domains" {
@@ -205,7 +204,7 @@ fn plus_square(numbers: [Integer]) -> Integer? { numbers[0].mul(numbers[0]).add(
 
 test "a named call is one direct part" {
   wave = along_x(real("s = sin(pi * x / 3); s*s + s"), 0.0, 0.5)
-  expect is_about(wave, 1, 0.75)
+  expect is_about(wave, [1], 0.75)
   expect wave.direct_parts().map(part => "{part.formula}") == ["sin(3.141592653589793 * x / 3)"]
 
   var vocabulary = Vocabulary<Integer>()
@@ -217,12 +216,6 @@ test "a named call is one direct part" {
   expect stepper.cost() == Cost { additions: 2, multiplications: 1, direct_evaluations: 1 }
 }
 
-fn chebyshev(degree: Size) -> Text {
-  var text = "t0 = 1; t1 = x; "
-  for k in 2..=degree { text.add("t{k} = 2*x*t{k - 1} - t{k - 2}; ") }
-  text + "t{degree}"
-}
-
 test "Chebyshev's polynomial of degree 60 is read from its recurrence" {
   formula = Whole.read(chebyshev(60))
   expect "{formula}".size < 10_000
@@ -231,7 +224,7 @@ test "Chebyshev's polynomial of degree 60 is read from its recurrence" {
   expect stepper.cost() == Cost { additions: 60 } and stepper == copy stepper
 
   plot = along_x(real(chebyshev(60)), -1.0, 0.001)
-  expect [0, 500, 1000, 1500, 2000].all(position => is_about(plot, position, 1.0))
+  expect [0, 500, 1000, 1500, 2000].all(position => is_about(plot, [position], 1.0))
 }
 
 test "formulas that were read combine, and each keeps its own names" {

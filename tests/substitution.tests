@@ -1,17 +1,14 @@
 // Putting a number or a formula in for a variable.
 
 import big { Integer }
-import recurrences {
-  Arithmetic, Axis, Cost, Formula, Fraction, Stepper, UnknownVariable, float_vocabulary,
-}
+import recurrences { Arithmetic, Axis, Cost, Formula, Fraction, Stepper, UnknownVariable }
 import ./common { by_ones, shown }
 import ./positions { is_about, values }
+import ./reals { Real }
+import ./texts { real }
 
 type Exact = Formula<Fraction>
 type Whole = Formula<Integer>
-type Real = Formula<F64>
-
-fn real(text: Str) -> Real { Formula.read(text, float_vocabulary()) }
 
 fn evaluated<N: Arithmetic>(formula: Formula<N>, point: [(Str, Int)]) -> Text {
   shown(formula.evaluate(point.map(((name, number)) => (name, N.from_int(number)))))
@@ -38,7 +35,7 @@ test "a replacement may have the variable that it replaces" {
 test "a curve is plotted on a logarithmic scale" {
   curve = real("ln(x)").substitute("x", real("10^u"))
   stepper = Stepper(curve, [Axis { name: "u", start: 0.0, step: 0.5 }])
-  expect is_about(stepper, 1, 1.1512925) and is_about(stepper, 2, 2.3025851)
+  expect is_about(stepper, [1], 1.1512925) and is_about(stepper, [2], 2.3025851)
   expect stepper.direct_parts().size == 1
   expect by_ones(curve, "x", 0) fails UnknownVariable { name: "u" }
 }
@@ -131,7 +128,7 @@ test "a power only becomes an exponential when its base has no variables left" {
 test "a base may lose its variables one at a time, and inside a call" {
   halfway = real("sqrt(a + b)^n").substitute("a", Real.whole(1))
   stepper = by_ones(halfway.substitute("b", Real.whole(3)), "n", 0)
-  expect is_about(stepper, 10, 1024.0) and stepper.cost() == Cost { multiplications: 1 }
+  expect is_about(stepper, [10], 1024.0) and stepper.cost() == Cost { multiplications: 1 }
 }
 
 test "an exponent doesn't become a count, even when it's printed and read" {

@@ -2,10 +2,9 @@
 
 import big { Integer }
 import random { Rng }
-import recurrences { Arithmetic, Axis, Definition, Formula, Fraction }
+import recurrences { Arithmetic, Axis, Definition, Fraction }
 import ./model { value_at }
-
-type Real = Formula<F64>
+import ./reals { Real, sine }
 
 fn exactly(number: F64) -> Fraction? {
   (fraction, exponent) = number.frexp()
@@ -138,8 +137,6 @@ pub fn any_part(edit rng: Rng, axes: [Axis<F64>]) -> Real {
 pub fn defining(parts: [Real], body: Real) -> Real {
   :with_names(Frozen.of(parts.map(formula => Definition { name: "a", formula })), Frozen.of(body))
 }
-
-pub fn sine(angle: F64) -> F64? { angle.sin() }
 
 // Returns a formula that has such parts as named ones, and may merge them across a call.
 pub fn any_named_parts(edit rng: Rng, axes: [Axis<F64>]) -> Real {

@@ -5,6 +5,7 @@
 import big { Integer, Nat }
 import random { Rng }
 import recurrences { Arithmetic, Formula, Fraction }
+import ../checks { Wrong, check_time, seconds_for }
 
 // A few divisions take far less than this many multiplications. The greatest common divisor of two
 // long numbers takes thousands.
@@ -12,8 +13,6 @@ const most_multiplications = 200.0
 const long_limbs = 4000
 
 type Operation = sum | product | quotient
-
-data TooSlow { work: Text, multiplications: F64 }
 
 fn Operation.of(self, a: Fraction, b: Fraction) -> Fraction? {
   match self {
@@ -35,29 +34,22 @@ fn any_fraction(edit rng: Rng, top_limbs: Size, bottom_limbs: Size) -> Fraction 
   Fraction.of(top, bottom) else panic("the denominator is positive")
 }
 
-// It's the best of a few tries, since the machine may be busy.
-fn seconds_for<E>(work: fn() -> Bool fails E) -> F64 fails E {
-  var best = F64.infinity()
-  for _ in 0..5 {
-    started = Clock.monotonic()
-    if not work() { panic("the work has an answer") }
-    best = min(best, (Clock.monotonic() - started).float_seconds())
-  }
-
-  best
-}
-
 fn check_operations(edit rng: Rng, long: Fraction) {
   for limbs in 0..4 {
     for short in [any_fraction(edit rng, limbs, limbs), any_fraction(edit rng, limbs, 0)] {
       factor = any_integer(edit rng, max(limbs, 1))
-      unit = seconds_for(() => long.numerator.mul(factor) != long.denominator.mul(factor))
+      unit = seconds_for(tries: 5, work: () => {
+        if long.numerator.mul(factor) == long.denominator.mul(factor) {
+          panic("the fraction isn't 1")
+        }
+      })
+
       for operation in Operation.all {
+        title = "a {operation.name} with {short}"
         for (a, b) in [(copy long, copy short), (copy short, copy long)] {
-          multiplications = seconds_for(() => operation.of(a, b) is not none) / unit
-          if multiplications > most_multiplications {
-            fail TooSlow { work: "a {operation.name} with {short}", multiplications }
-          }
+          check_time(title, limit: most_multiplications * unit, tries: 5, work: () => {
+            if operation.of(a, b) is none { fail Wrong { work: title } }
+          })
         }
       }
     }
@@ -68,9 +60,10 @@ fn check_operations(edit rng: Rng, long: Fraction) {
 fn check_reading() {
   number = "0.{Integer.from_int(3).pow(209_589)}"
   (plain, signed) = (Formula<Fraction>.read(number), "-".repeat(10_000) + number)
-  started = Clock.monotonic()
-  if Formula<Fraction>.read(signed) != plain { panic("the signs cancel") }
-  if Clock.monotonic() - started > 10s { panic("reading 10,000 minus signs is too slow") }
+  title = "reading 10,000 minus signs"
+  check_time(title, limit: 10.0, tries: 1, work: () => {
+    if Formula<Fraction>.read(signed) != plain { fail Wrong { work: title } }
+  })
 }
 
 fn main() {

@@ -2,11 +2,11 @@
 // evaluating every point would together. The formulas are random, and most need extra work.
 
 import random { Rng }
-import recurrences { Axis, Formula, Stepper, float_vocabulary }
+import recurrences { Axis, Formula, Stepper }
+import ../../tests/texts { real }
+import ../checks { TooSlow, seconds_for, start_of }
 
 const columns = 1000
-
-data TooSlow { text: Text, axes: List<Axis<F64>>, rows: Size, times_as_long: F64 }
 
 // In a term, a # is its number, from 1.
 fn series(term: Str, count: Size) -> Text {
@@ -49,12 +49,9 @@ fn any_axis(edit rng: Rng, name: Str) -> Axis<F64> {
   Axis { name, start, step: [1e-5, 0.001, 0.002, 0.1][rng.below(4)] }
 }
 
-fn seconds_for<E>(work: fn() -> F64 fails E) -> F64 fails E {
-  started = Clock.monotonic()
-
-  // Its answer is used, so that the work can't be left out.
-  if work() == F64.max_value() { Log.line("what a coincidence") }
-  (Clock.monotonic() - started).float_seconds()
+// Uses a total, so that the work of finding it can't be left out.
+fn use(total: F64) {
+  if total == F64.max_value() { Log.line("what a coincidence") }
 }
 
 fn sweep(take made: Stepper<F64>, rows: Size) -> F64 {
@@ -85,19 +82,19 @@ fn do_both(formula: Formula<F64>, axes: [Axis<F64>], operations: Size, rows: Siz
 }
 
 fn check(text: Str, axes: [Axis<F64>], rows: Size) {
-  formula = Formula.read(text, float_vocabulary())
+  formula = real(text)
   stepper = Stepper(formula, axes)
   operations = stepper.cost().additions + stepper.cost().multiplications
 
-  // A slow try is repeated, since the machine may be busy.
-  var best = F64.infinity()
-  for _ in 0..8 {
-    allowed = seconds_for(() => do_both(formula, axes, operations, rows))
-    best = min(best, seconds_for(() => sweep(copy stepper, rows)) / allowed)
-    if best <= 3.0 { return }
+  // A slow try is repeated, since the machine may be busy. Its limit is timed again too.
+  for tries in 1..=8 {
+    limit = 3.0 * seconds_for(1, () => use(do_both(formula, axes, operations, rows)))
+    seconds = seconds_for(1, () => use(sweep(copy stepper, rows)))
+    if seconds <= limit { return }
+    if tries == 8 {
+      fail TooSlow { work: "{rows} rows of {start_of(text)} on {axes}", seconds, limit }
+    }
   }
-
-  fail TooSlow { text: text.first_bytes(60), axes, rows, times_as_long: best }
 }
 
 fn main() {

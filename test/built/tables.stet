@@ -2,14 +2,9 @@
 // has to give too.
 
 import big { Integer }
-import recurrences { Arithmetic, Axis, Formula, Fraction, Stepper, float_vocabulary }
-
-type Real = Formula<F64>
-
-data Wrong { text: Text, value: Text }
-data TooSlow { text: Text, time: Duration }
-
-fn real(text: Str) -> Real { Formula.read(text, float_vocabulary()) }
+import recurrences { Arithmetic, Axis, Formula, Fraction, Stepper }
+import ../../tests/texts { real }
+import ../checks { Wrong, check_time, seconds_for, start_of }
 
 // Asks for the value at every point of each row up to this position, and returns the last one.
 fn sweep<N: Arithmetic>(formula: Formula<N>, axes: [Axis<N>], last: [Size]) -> N? {
@@ -33,21 +28,10 @@ fn jump<N: Arithmetic>(formula: Formula<N>, axes: [Axis<N>], position: [Size]) -
 
 fn check_value(text: Str, axes: [Axis<F64>], position: [Size], expected: F64, error: F64) {
   for found in [sweep(real(text), axes, position), jump(real(text), axes, position)] {
-    value = found else fail Wrong { text: text.first_bytes(40), value: "none" }
+    value = found else fail Wrong { work: "{start_of(text)} has no value" }
     if not ((value - expected).abs() <= error) {
-      fail Wrong { text: text.first_bytes(40), value: "{value}" }
+      fail Wrong { work: "{start_of(text)} is {value}" }
     }
-  }
-}
-
-// A slow try is repeated, since the machine may be busy.
-fn check_time<E>(text: Str, limit: Duration, work: fn() fails E) fails E | TooSlow {
-  for tries in 1..=3 {
-    started = Clock.monotonic()
-    work()
-    time = Clock.monotonic() - started
-    if time <= limit { return }
-    if tries == 3 { fail TooSlow { text: text.first_bytes(40), time } }
   }
 }
 
@@ -66,24 +50,24 @@ fn check_interest() {
   days = [Axis { name: "n", start: Fraction(0), step: Fraction(1) }]
   (top, bottom) = (Integer.from_int(146_021).pow(14_600), Integer.from_int(146_000).pow(14_600))
   balance = "1000*(1+0.0525/365)^n"
-  for (less, fee, limit) in [("", 0, 5s), (" - 100", 100, 10s)] {
+  for (less, fee, limit) in [("", 0, 5.0), (" - 100", 100, 10.0)] {
     text = "{balance}{less}"
     formula = Formula<Fraction>.read(text)
     expected = Fraction.of(top.mul_int(1000).sub(bottom.mul_int(fee)), bottom)
-    check_time(text, limit, () => {
-      if sweep(formula, days, [14_600]) != expected { fail Wrong { text, value: "by steps" } }
+    check_time(text, limit, tries: 3, work: () => {
+      if sweep(formula, days, [14_600]) != expected { fail Wrong { work: "{text} by steps" } }
     })
 
-    if jump(formula, days, [14_600]) != expected { fail Wrong { text, value: "by a jump" } }
+    if jump(formula, days, [14_600]) != expected { fail Wrong { work: "{text} by a jump" } }
     if sweep(formula, days, [1]) != Fraction(146_021 - 146 * fee, 146) {
-      fail Wrong { text, value: "after a day" }
+      fail Wrong { work: "{text} after a day" }
     }
   }
 
   last = jump(Formula<Fraction>.read(balance), days, [14_600]) else panic("it has a value")
   amount = last.numerator.divide_to_float(last.denominator) else panic("it's in range")
   found = "{amount.to_fixed(4)} {last.numerator.decimal().size} {last.denominator.decimal().size}"
-  if found != "8164.9368 75401 75397" { fail Wrong { text: balance, value: found } }
+  if found != "8164.9368 75401 75397" { fail Wrong { work: "{balance} is {found}" } }
 }
 
 fn grid(y_start: F64, y_step: F64, x_start: F64, x_step: F64) -> List<Axis<F64>> {
@@ -107,7 +91,7 @@ fn check_long_formulas() {
 
 fn check_peak() {
   (text, axes) = ("(cos(x)*exp(-x^2-y^2))^100000", grid(-0.015, 0.00003, -0.015, 0.00003))
-  check_time(text, 1s, () => _ = sweep(real(text), axes, [999, 999]))
+  check_time(text, limit: 1.0, tries: 3, work: () => _ = sweep(real(text), axes, [999, 999]))
   check_value(text, axes, [500, 500], 1.0, 0.0001)
   check_value(text, axes, [500, 600], 0.25924, 0.0001)
 }
@@ -115,19 +99,21 @@ fn check_peak() {
 fn check_payments() {
   text = "y*({List.filled_by(360, k => "(1+x)^{k + 1}").join(" + ")})"
   (formula, axes) = (real(text), grid(100.0, 1.0, 0.0, 0.00001))
-  started = Clock.monotonic()
-  for at in 0..100_000 {
-    _ = formula.evaluate([("y", axes[0].at(at / 1000)), ("x", axes[1].at(at % 1000))])
-  }
+  evaluating = seconds_for(1, () => {
+    for at in 0..100_000 {
+      _ = formula.evaluate([("y", axes[0].at(at / 1000)), ("x", axes[1].at(at % 1000))])
+    }
+  })
 
-  check_time(text, (Clock.monotonic() - started) * 3, () => _ = sweep(formula, axes, [99, 999]))
+  limit = 3.0 * evaluating
+  check_time(text, limit, tries: 3, work: () => _ = sweep(formula, axes, [99, 999]))
   check_value(text, axes, [0, 0], 36_000.0, 0.036)
   check_value(text, axes, [99, 999], 700_575.63, 0.7)
 }
 
 fn check_high_degree() {
   (text, axes) = ("y*x^1000", grid(1.0, 1.0, 0.0, 0.001))
-  check_time(text, 3s, () => _ = sweep(real(text), axes, [999, 999]))
+  check_time(text, limit: 3.0, tries: 3, work: () => _ = sweep(real(text), axes, [999, 999]))
   check_value(text, axes, [999, 999], 367.69542, 0.00036)
 }
 
