@@ -13,7 +13,7 @@ fn with_no_limit(formula: Formula<F64>, axes: [Axis<F64>]) -> PlainStepper<F64> 
   stepper
 }
 
-// So what accuracy.tests finds for a formula that's written out also holds for one with names.
+// tests/accuracy.tests checks the same formulas on a real stepper, whose budget can run out.
 test "floats are trusted and restarted just as if their parts were written out" (seed: u64) {
   var rng = random.new(seed)
   axes = any_axes(edit rng)

@@ -2,9 +2,9 @@
 
 import random { Rng }
 import recurrences { Axis, BadGrid, Stepper, UnknownVariable, float_vocabulary }
-import ./model { random_formula, value_at }
+import ./model { random_formula, value_at, written_out }
 import ./reals { Real, is_within, itself }
-import ./truth { Logarithm, any_axes, any_part, true_logarithm, true_value }
+import ./truth { Logarithm, any_axes, any_named_parts, any_part, true_logarithm, true_value }
 
 fn evaluated(formula: Real, stepper: Stepper<F64>) -> F64? {
   formula.evaluate(List.filled_by(stepper.position.size, at => {
@@ -12,15 +12,18 @@ fn evaluated(formula: Real, stepper: Stepper<F64>) -> F64? {
   }))
 }
 
-// Visits runs of up to `side` points, which start after a jump or a step along any axis.
+// Visits runs of up to `side` points, which start after a jump or a step along any axis. Before
+// those it takes some `idle_jumps`, which can use up the stepper's budget.
 fn tour<E>(
   edit rng: Rng,
   formula: Real,
   axes: [Axis<F64>],
   side: Size,
   visit: fn(Stepper<F64>) fails E,
+  idle_jumps: Size = 0,
 ) fails E | BadGrid | UnknownVariable {
   var stepper = Stepper(formula, axes)
+  for _ in 0..idle_jumps { stepper.jump_to(axes.map(_ => Size(rng.below(side)))) }
   for _ in 0..6 {
     for _ in 0..rng.below(side) {
       visit(stepper)
@@ -203,6 +206,88 @@ test "so is each of two such parts in a larger formula" (seed: u64) {
       }
     })
   }
+}
+
+// A value, and how far from it a stepper's may be.
+data Estimate { value: F64, error: F64 = 0.0 }
+
+// Returns what an operation may give, allowing for its own rounding and underflow.
+fn Estimate.joined(self, operation: Real, other: Estimate) -> Estimate {
+  (a, b) = (@value, other.value)
+  (value, error) = match operation {
+    :sum(_, _) => (a + b, @error + other.error + 1e-14 * (a.abs() + b.abs()))
+    :difference(_, _) => (a - b, @error + other.error + 1e-14 * (a.abs() + b.abs()))
+    :product(_, _) => (a * b, @error * (b.abs() + other.error) + a.abs() * other.error)
+    else => (a / b, (@error + (a / b).abs() * other.error) / max(b.abs() - other.error, 0.0))
+  }
+
+  Estimate { value, error: error + 1e-14 * value.abs() + 1e-322 }
+}
+
+fn is_polynomial(formula: Real) -> Bool {
+  match formula {
+    :constant(_) | :variable(_) => true
+    :sum(a, b) | :difference(a, b) | :product(a, b) => is_polynomial(a) and is_polynomial(b)
+    :quotient(a, :constant(_)) | :power(a, _) => is_polynomial(a)
+    else => false
+  }
+}
+
+// Returns what the rule for accuracy allows one of `any_named_parts` to be, once it's written out.
+// It's none if that can't be told here, as where a part is out of range.
+fn allowed(formula: Real, stepper: Stepper<F64>) -> List<Estimate>? {
+  if is_polynomial(formula) or (formula is :exponential(_, a) and is_polynomial(a)) {
+    value = try true_value(formula, stepper.plan.levels.map(level => level.axis), stepper.position)
+    direct = Estimate { value: try evaluated(formula, stepper) }
+    return [direct, Estimate { value, error: 1e-6 * value.abs() }]
+  }
+
+  match formula {
+    :sum(a, b) | :difference(a, b) | :product(a, b) | :quotient(a, b) => {
+      (lefts, rights) = (try allowed(a, stepper), try allowed(b, stepper))
+      all = lefts.flat_map(left => rights.map(right => left.joined(formula, right)))
+      if all.all(estimate => estimate.error.is_finite()) { all } else { none }
+    }
+    // The only call is a sine, which moves no further than its angle does.
+    :call(_, arguments) => (try allowed(arguments.value[0], stepper)).map(angle => {
+      Estimate { value: angle.value.sin(), error: angle.error + 1e-15 * angle.value.sin().abs() }
+    })
+    // Nothing is promised for a power of an exponential.
+    else => none
+  }
+}
+
+// Returns how many points had a value that wasn't just what `evaluate` gives, and were checked.
+fn expect_named_parts_right(edit rng: Rng) -> Int {
+  axes = any_axes(edit rng)
+  formula = any_named_parts(edit rng, axes)
+  idle_jumps = Size(1000 * rng.below(2))
+  var checked = 0
+  tour(edit rng, formula, axes, 400, stepper => {
+    if is_worth_checking(stepper, evaluated(formula, stepper))
+        and allowed(written_out(formula), stepper) is some(estimates) {
+      is_right = stepper.value() is some(value)
+        and estimates.any(estimate => (value - estimate.value).abs() <= estimate.error)
+      expect_right(stepper, formula, is_right)
+      checked += 1
+    }
+  }, idle_jumps)
+
+  checked
+}
+
+// watch.tests compares these with the same formulas written out, but on a budget that never runs
+// out.
+test "so is each part of a formula that names them, on the stepper's own budget" (seed: u64) {
+  var rng = random.new(seed)
+  for _ in 0..4 { _ = expect_named_parts_right(edit rng) }
+}
+
+// The test above would pass if `allowed` were always none.
+test "many points of such formulas are stepped and checked" {
+  var rng = random.new(1), checked = 0
+  for _ in 0..200 { checked += expect_named_parts_right(edit rng) }
+  expect checked > 300
 }
 
 // Returns a polynomial or an exponential that's between 1 and 10^10 somewhere near the grid's

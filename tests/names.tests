@@ -51,7 +51,7 @@ test "naming parts changes no value, and raises no cost" (seed: u64) {
   expect_alike_at_random<F64>(seed, 4)
 }
 
-// watch.tests compares the digits of these.
+// accuracy.tests checks the values of these, and watch.tests compares their digits.
 test "nor does naming floats that are hard to get right raise a cost" (seed: u64) {
   var rng = random.new(seed)
   axes = any_axes(edit rng)
