@@ -4,8 +4,8 @@ import recurrences { Arithmetic, Stepper }
 import ./common { shown }
 import ./reals { is_within }
 
-// Returns the values that stepping and a jump give at a position.
-pub fn both_ways<N: Arithmetic>(start: Stepper<N>, position: [Size]) -> List<N?> {
+// Returns a stepper that has stepped to a position, and one that has jumped there.
+pub fn reached<N: Arithmetic>(start: Stepper<N>, position: [Size]) -> List<Stepper<N>> {
   var stepped = copy start, jumped = copy start
   for axis, steps in position {
     for _ in 0..steps {
@@ -14,7 +14,12 @@ pub fn both_ways<N: Arithmetic>(start: Stepper<N>, position: [Size]) -> List<N?>
   }
 
   jumped.jump_to(position)
-  [stepped.value(), jumped.value()]
+  [stepped, jumped]
+}
+
+// Returns the values that those two have.
+pub fn both_ways<N: Arithmetic>(start: Stepper<N>, position: [Size]) -> List<N?> {
+  reached(start, position).map(stepper => stepper.value())
 }
 
 // Returns the text of the exact values at these positions along the only axis.
