@@ -21,7 +21,7 @@ fn expect_alike<N: Arithmetic>(edit rng: Rng, formula: Formula<N>, axes: [Axis<N
   expect_no_dearer(named, plain)
 
   // Chains of floats take turns to be restarted, so a plan with more of them may give other digits.
-  // plan.tests compares what such plans' chains stand for.
+  // float_part.tests compares what such plans' chains stand for.
   if N.is_float and chain_count(named.plan) != chain_count(plain.plan) { return }
   for _ in 0..3 {
     for _ in 0..rng.below(side) {
